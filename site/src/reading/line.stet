@@ -1,0 +1,56 @@
+// One line of an email's body, and what the stages have found out about it.
+import unicode
+
+pub type Role = blank | prose | code | attribution | signature | snip
+
+// The stages can change a line's depth and role, but not its marker or its text. That's how code
+// keeps its spacing.
+pub type Line {
+  pub readonly marker: Text,
+  pub readonly text: Text,
+  // The depth that the marker shows, before any stage has corrected it.
+  pub readonly marked_depth: Size,
+  pub depth: Size,
+  pub role: Role,
+}
+  claim is_marker(@marker)
+
+// A marker has only `>` signs and the spaces that go with them. It takes at most one space after
+// its last sign, so it can't swallow an indent.
+spec fn is_marker(marker: [u8]) -> Bool {
+  marker.all(byte => byte == '>' or byte == ' ')
+    and (marker.is_empty() or marker.ends_with(">") or marker.ends_with("> "))
+}
+
+// Takes up to `max_depth` quote signs off the front of `raw`. Most mail programs put a space after
+// the last sign, and `is_padded` says that this one did.
+pub fn Line.new(raw: Str, max_depth: Int = Int.max_value(), is_padded: Bool = true) -> Line {
+  claim result.marker + result.text == raw
+
+  var end: Size = 0, depth: Size = 0
+  while depth < max_depth and next_sign(raw, end) is some(at) {
+    end = at + 1
+    depth += 1
+  }
+
+  // An mbox file writes ">From " for a line that begins with "From ", which isn't a quotation.
+  if is_padded and depth > 0 and raw[end..].starts_with("From ") { depth -= 1 }
+  if is_padded and end > 0 and raw.get(end) == ' ' { end += 1 }
+
+  text = raw[end..]
+  role: Role = if unicode.trim(text).is_empty() { :blank } else { :prose }
+  Line { marker: raw[..end], text, marked_depth: depth, depth, role }
+}
+
+// A sign that's further off than a mail program would put it belongs to the text, as does ">= ".
+fn next_sign(raw: Str, from: Size) -> Size? {
+  var at = from
+  if raw.get(at) == ' ' { at += 1 }
+  if from > 0 and raw.get(at) == ' ' { at += 1 }
+  if raw.get(at) == '>' and not raw[at..].starts_with(">= ") { at } else { none }
+}
+
+pub fn Line.raw(self) -> Text { @marker + @text }
+
+// Whether the line holds something that a speaker said, as opposed to the packaging around it.
+pub fn Line.is_speech(self) -> Bool { @role is :prose | :code }

@@ -1,0 +1,101 @@
+// Reads an attribution, such as "On 3 March 2026, Ngozi Okafor wrote:".
+import ./person { Person, cut_address, looks_like_name }
+import ./stamp { Stamp }
+
+pub data Credit { person: Person, stamp: Stamp? = none }
+
+const openers: List<Text> = ["On ", "At ", "Am ", "Le ", "El ", "Il ", "Em ", "Op ", "Den ", "在 "]
+
+const closing_verbs: List<Text> = [
+  "wrote", "writes", "a écrit", "escribió", "ha scritto", "escreveu", "napisał", "пишет", "写道",
+]
+
+const middle_verbs: List<Text> = [" schrieb ", " schreef ", " skrev "]
+
+// These can follow the last number of a date, and aren't the start of a name.
+const date_endings: List<Text> = [
+  "AM", "PM", "am", "pm", "Uhr", "UTC", "GMT", "CET", "CEST", "PST", "PDT", "EST", "EDT", "BST",
+]
+
+const separators = ascii_set(" ,[]")
+
+pub fn Credit.read(sentence: Str) -> Credit? {
+  if sentence.strip_prefix("Quoting ") is some(rest) { return read_quoting(rest.trim_suffix(":")) }
+  bare =
+    (try (sentence.strip_suffix(":") else sentence.strip_suffix("："))).trim_suffix("\u{a0}").trim()
+  for verb in closing_verbs {
+    if bare.strip_suffix(verb) is some(rest) { return read_date_and_name(rest.trim()) }
+  }
+
+  for verb in middle_verbs {
+    if bare.cut_text(verb) is (start, some(name)) {
+      return Credit {
+        person: try Person.read(name),
+        stamp: try read_stamp(try strip_opener(start)),
+      }
+    }
+  }
+
+  (name, some(date)) = bare.cut_text(" wrote on ") else return none
+  Credit { person: try read_named(name), stamp: read_stamp(date) }
+}
+
+// "Bob wrote:" could be an ordinary sentence, but one with a date or an address is a program's.
+pub fn Credit.is_formal(self) -> Bool { @stamp is not none or not @person.address.is_empty() }
+
+pub fn has_opener(text: Str) -> Bool { strip_opener(text) is not none }
+
+fn strip_opener(text: Str) -> Str? {
+  opener = try openers.first_where(opener => text.starts_with(opener))
+  text.strip_prefix(opener)
+}
+
+// As in "Quoting Ngozi Okafor (2026-03-03 09:14:02)".
+fn read_quoting(rest: Str) -> Credit? {
+  if rest.cut_last_text(" (") is (name, some(date))
+      and read_stamp(date.trim_suffix(")")) is some(stamp) {
+    return Credit { person: try read_named(name), stamp }
+  }
+
+  Credit { person: try read_named(rest) }
+}
+
+fn read_date_and_name(text: Str) -> Credit? {
+  dated = strip_opener(text) else return Credit { person: try read_named(text.trim_prefix("* ")) }
+  (before, address, _) = cut_address(dated)
+  words = before.words().list()
+  var date_size = 1 + (try words.find_last_where(starts_with_number))
+  while words.get(date_size) is some(word) and date_endings.has(word.trim_suffix(",")) {
+    date_size += 1
+  }
+
+  name = words[date_size..].map(word => "{word}").join(" ")
+  date = words[..date_size].map(word => "{word}").join(" ")
+  person = Person(name, address: address)
+  is_plausible = not address.is_empty() or looks_like_name(person.name) or is_full_date(date)
+  if person.label().is_empty() or not is_plausible { return none }
+  Credit { person, stamp: try read_stamp(date) }
+}
+
+fn is_full_date(date: Str) -> Bool { Stamp.read(date.trim_chars(separators))?.clock is not none }
+
+fn read_named(text: Str) -> Person? {
+  person = try Person.read(text)
+  if person.address.is_empty() {
+    is_sentence = ["I", "You", "As", "So", "And", "But", "The"].has(person.name.cut(' ').0)
+    if is_sentence or not looks_like_name(person.name) { return none }
+  } else if person.name.count(" ") > 4 {
+    return none
+  }
+
+  person
+}
+
+fn read_stamp(date: Str) -> Stamp? {
+  if date.bytes.count(byte => byte.is_digit()) < 3 { return none }
+  Stamp.read(date.trim_chars(separators))
+}
+
+fn starts_with_number(word: Str) -> Bool {
+  word.trim_start_chars(ascii_set("+-(")).get(0) is some('0'..='9') or word.starts_with("GMT")
+}

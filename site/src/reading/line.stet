@@ -1,5 +1,6 @@
 // One line of an email's body, and what the stages have found out about it.
 import unicode
+import ./credit { Credit }
 
 pub type Role = blank | prose | code | attribution | signature | snip
 
@@ -12,6 +13,8 @@ pub type Line {
   pub readonly marked_depth: Size,
   pub depth: Size,
   pub role: Role,
+  // On the first line of an attribution, this says who wrote the quotation one layer deeper.
+  pub credit: Credit? = none,
 }
   claim is_marker(@marker)
 

@@ -1,0 +1,138 @@
+// The second stage, which finds the lines that say who is being quoted.
+import ./credit { Credit, has_opener }
+import ./line { Line }
+import ./person { Person }
+import ./stamp { Stamp }
+
+const max_wrapped_lines = 3
+const max_header_lines = 20
+
+const sender_fields: List<Text> = ["From", "Von", "De"]
+const date_fields: List<Text> = ["Sent", "Date", "Gesendet", "Datum", "Envoyé", "Enviado"]
+
+const other_fields: List<Text> = [
+  "To", "Cc", "Subject", "An", "Betreff", "À", "Objet", "Para", "Asunto",
+]
+
+// An attribution that starts at some line. `end` is the line after its last.
+data Found { credit: Credit, end: Int }
+
+pub fn mark(edit lines: [Line]) {
+  var at = 0
+  while at < lines.size {
+    if find_header(lines, at) is some(found) {
+      mark_header(edit lines, at, found)
+      at = found.end
+    } else if find_sentence(lines, at) is some(found) {
+      mark_sentence(edit lines, at, found)
+      at = found.end
+    } else {
+      at += 1
+    }
+  }
+}
+
+// A long attribution gets wrapped, and its last words may have lost their markers too.
+fn find_sentence(lines: [Line], start: Int) -> Found? {
+  var sentence = ""
+  for at in start..min(start + max_wrapped_lines, lines.size) {
+    if lines[at].role != :prose or lines[at].depth > lines[start].depth { break }
+    if at > start and not sentence.ends_with("<") { sentence.add(" ") }
+    sentence.add(lines[at].text.trim())
+    if Credit.read(sentence) is some(credit) {
+      is_convincing = credit.is_formal() or is_quote_next(lines, at + 1, lines[start].depth)
+      return if is_convincing { Found { credit, end: at + 1 } } else { none }
+    }
+
+    if not could_be_wrapped(sentence) { break }
+  }
+
+  none
+}
+
+fn could_be_wrapped(start: Str) -> Bool {
+  if start.ends_with(".") { return false }
+  (has_opener(start) and start.bytes.count(byte => byte.is_digit()) >= 4) or start.ends_with(">")
+}
+
+fn is_quote_next(lines: [Line], from: Int, depth: Int) -> Bool {
+  lines[from..].first_where(line => line.role != :blank) is some(next) and next.depth > depth
+}
+
+// Text that's copied from a webmail's screen has its attributions but no markers. There, all that
+// follows an attribution is the quotation.
+fn mark_sentence(edit lines: [Line], start: Int, found: Found) {
+  follows_words = lines[..start].any(line => line.is_speech())
+  set_attribution(edit lines[start..found.end], lines[start].depth, found.credit)
+  if follows_words and lines.all(line => line.marked_depth == 0) {
+    deepen(edit lines[found.end..], lines[start].depth)
+  }
+}
+
+// Outlook introduces a quotation with a copy of its header.
+fn find_header(lines: [Line], start: Int) -> Found? {
+  var first = start
+  if is_banner(lines[start].text) {
+    first = start + 1 + (try lines[start + 1..].find_where(line => line.role != :blank))
+  }
+
+  (name, sender) = try read_field(lines[first].text)
+  if not sender_fields.has(name) { return none }
+
+  var stamp: Stamp? = none, last = first
+  for at in first + 1..min(first + max_header_lines, lines.size) {
+    if lines[at].role == :blank or lines[at].depth != lines[first].depth { break }
+    (field, value) = read_field(lines[at].text) else continue
+    if date_fields.has(field) { stamp = Stamp.read(value) }
+    last = at
+  }
+
+  // A patch has a From line by itself, to name its author.
+  if last == first { return none }
+  Found { credit: Credit { person: try Person.read(sender), stamp }, end: last + 1 }
+}
+
+pub fn is_banner(text: Str) -> Bool {
+  words = text.trim_chars(ascii_set(" -:")).lower_ascii()
+  is_rule = text.size >= 20 and text.trim().bytes.all(byte => byte == '_') and not text.is_blank()
+  is_rule or ["original message", "forwarded message", "begin forwarded message"].has(words)
+}
+
+fn read_field(text: Str) -> (Str, Str)? {
+  (written, some(value)) = text.cut(':') else return none
+  name = written.trim_chars(ascii_set(" *"))
+  is_known = sender_fields.has(name) or date_fields.has(name) or other_fields.has(name)
+  if is_known { (name, value.trim_chars(ascii_set(" *"))) } else { none }
+}
+
+// The header is inside the quotation if Outlook was set to add markers. Otherwise the quotation
+// has none, and is all that follows.
+fn mark_header(edit lines: [Line], start: Int, found: Found) {
+  depth = lines[found.end - 1].depth
+  if depth > 0 and opens_quotation(lines, start, depth) {
+    set_attribution(edit lines[start..found.end], depth - 1, found.credit)
+  } else {
+    set_attribution(edit lines[start..found.end], depth, found.credit)
+    if not is_quote_next(lines, found.end, depth) { deepen(edit lines[found.end..], depth) }
+  }
+}
+
+fn opens_quotation(lines: [Line], start: Int, depth: Int) -> Bool {
+  previous = lines[..start].last_where(line => line.role != :blank) else return true
+  previous.depth < depth and previous.role != :attribution
+}
+
+fn set_attribution(edit lines: [Line], depth: Size, credit: Credit) {
+  for edit line in lines {
+    line.role = :attribution
+    line.depth = depth
+  }
+
+  lines[0].credit = credit
+}
+
+fn deepen(edit lines: [Line], from_depth: Int) {
+  for edit line in lines {
+    if line.depth >= from_depth { line.depth += 1 }
+  }
+}

@@ -4,6 +4,10 @@ import ./credit { Credit }
 
 pub type Role = blank | prose | code | attribution | signature | snip
 
+// How rewrapping broke a line. A `spilled` one has the end of the line above, and too few markers.
+// A `refilled` one was wrapped with its markers as if they were words.
+pub type Damage = spilled | refilled
+
 // The stages can change a line's depth and role, but not its marker or its text. That's how code
 // keeps its spacing.
 pub type Line {
@@ -15,6 +19,7 @@ pub type Line {
   pub role: Role,
   // On the first line of an attribution, this says who wrote the quotation one layer deeper.
   pub credit: Credit? = none,
+  pub damage: Damage? = none,
 }
   claim is_marker(@marker)
 

@@ -1,0 +1,77 @@
+// Runs the stages that read one email, and applies the reader's corrections to its lines.
+import json { Json }
+import ./attributions
+import ./code
+import ./envelope { Envelope }
+import ./line { Line, Role }
+import ./markers
+import ./rewrap
+import ./signatures
+
+pub data Paste is Json { id: Int, text: Text }
+
+// Names a line in a way that lasts while other pastes come and go. `email` counts within the paste.
+pub data LineId is Json { paste: Int, email: Int, line: Int }
+
+// A limit on corrections, far beyond any real email, so that a saved one can't be absurd.
+pub type Depth = Int where 0 <= it <= 1000
+pub type FixedRole = prose | code | removed
+FixedRole is Json
+
+// What the reader says that a line really is.
+pub data LineFix is Json { at: LineId, depth: Depth, role: FixedRole }
+
+pub data Email { paste: Int, number: Int, envelope: Envelope, lines: List<Line> }
+
+pub fn Email.line_id(self, line: Int) -> LineId { LineId { paste: @paste, email: @number, line } }
+
+pub fn read_all(pastes: [Paste], fixes: [LineFix] = []) -> List<Email> {
+  var emails = List<Email>()
+  for paste in pastes {
+    for number, envelope in envelope.split(paste.text) {
+      var lines = read_lines(envelope)
+      for fix in fixes {
+        if fix.at.paste == paste.id
+            and fix.at.email == number
+            and edit lines.get(fix.at.line) is some(line) {
+          apply(fix, edit line)
+        }
+      }
+
+      emails.push(Email { paste: paste.id, number, envelope, lines })
+    }
+  }
+
+  emails
+}
+
+fn read_lines(envelope: Envelope) -> List<Line> {
+  var lines = markers.read(envelope.body)
+  attributions.mark(edit lines)
+  rewrap.repair(edit lines)
+  names = first_names(envelope, lines)
+  signatures.mark(edit lines, names)
+  code.mark(edit lines)
+  lines
+}
+
+fn first_names(envelope: Envelope, lines: [Line]) -> List<Text> {
+  var people = lines.filter_map(line => line.credit?.person)
+  if envelope.sender is some(sender) { people.push(sender) }
+  people.map(person => "{person.name.cut(' ').0}").filter(name => not name.is_empty())
+}
+
+fn apply(fix: LineFix, edit line: Line) {
+  // Code that's shallower than its marker, such as ">>> 1 + 1", gets those signs back.
+  if fix.role == :code and fix.depth < line.marked_depth and line.damage is none {
+    line = Line(line.raw(), max_depth: fix.depth)
+  }
+
+  line.depth = fix.depth
+  line.credit = none
+  line.role = match fix.role {
+    :prose => Role.prose
+    :code => Role.code
+    :removed => Role.signature
+  }
+}

@@ -1,0 +1,125 @@
+// Splits a paste into emails, and reads their headers.
+import extra/mime
+import ./attributions { is_banner }
+import ./person { Person }
+import ./stamp { Stamp }
+
+// What's missing from a paste is none or empty, since people often copy only the body.
+pub data Envelope {
+  sender: Person? = none,
+  stamp: Stamp? = none,
+  subject: Text = "",
+  id: Text? = none,
+  reply_to: Text? = none,
+  body: Text,
+}
+
+// A header that starts at some line. Its body starts at `end`.
+data Header { start: Int, end: Int }
+
+pub fn split(paste: Str) -> List<Envelope> {
+  text = paste.trim_prefix("\u{feff}").replace("\r\n", "\n").replace("\r", "\n")
+  lines = text.lines()
+  headers = find_headers(lines)
+  var envelopes = List<Envelope>()
+  opening = without_blank_ends(join(lines[..(headers.first()?.start else lines.size)]))
+  if not opening.is_blank() { envelopes.push(Envelope { body: opening }) }
+  for i, header in headers {
+    end = headers.get(i + 1)?.start else lines.size
+    envelopes.push(read(join(lines[header.start..header.end]), join(lines[header.end..end])))
+  }
+
+  envelopes
+}
+
+fn join(lines: [Str]) -> Text { lines.map(line => "{line}\n").join("") }
+
+fn find_headers(lines: [Str]) -> List<Header> {
+  var headers = List<Header>(), at = 0, previous: Str? = none
+  while at < lines.size {
+    end = fields_end(lines, at)
+    is_quoted = previous is some(above) and is_banner(above)
+    if not is_quoted and is_email_header(lines[at..end], is_first: previous is none) {
+      headers.push(Header { start: at, end })
+    }
+
+    next = max(end, at + 1)
+    if not lines[next - 1].is_blank() { previous = lines[next - 1] }
+    at = next
+  }
+
+  headers
+}
+
+// Returns the end of the run of fields that begins at `start`, which may have an mbox's From line.
+fn fields_end(lines: [Str], start: Int) -> Int {
+  var end = start
+  if is_mbox_separator(lines[start]) { end += 1 }
+  while lines.get(end) is some(line) {
+    is_folded = end > start and line.get(0) is some(' ' | '\t') and not line.is_blank()
+    if field_name(line) is none and not is_folded { break }
+    end += 1
+  }
+
+  end
+}
+
+fn is_mbox_separator(line: Str) -> Bool { line.starts_with("From ") and line.count(":") >= 2 }
+
+fn field_name(line: Str) -> Text? {
+  (name, some(_)) = line.cut(':') else return none
+  is_plain = name.bytes.all(byte => byte is 'a'..='z' | 'A'..='Z' | '0'..='9' | '-' | '_')
+  if is_plain and not name.is_empty() { name.lower_ascii() } else { none }
+}
+
+// Further down a paste, a From line by itself names a patch's author, and one with Sent is
+// Outlook's way of quoting.
+fn is_email_header(lines: [Str], is_first: Bool) -> Bool {
+  names = lines.filter_map(field_name)
+  if not names.has("from") { return false }
+  is_first or (not names.has("sent") and (names.has("date") or names.has("subject")))
+}
+
+fn read(header: Str, body: Str) -> Envelope {
+  fields = if is_mbox_separator(header.cut('\n').0) { header.cut('\n').1 else "" } else { header }
+  headers = mime.Headers.parse("{fields}\n".bytes)
+  date = headers.get_text("date") else headers.get_text("sent") else ""
+  Envelope {
+    sender: Person.read(headers.get_text("from") else ""),
+    // An archive's page has a link after the date.
+    stamp: Stamp.read(date.cut('[').0.trim()),
+    subject: (headers.get_text("subject") else "").trim(),
+    id: first_id(headers, "message-id"),
+    reply_to: first_id(headers, "in-reply-to"),
+    body: without_blank_ends(if is_encoded(headers) { decode(fields, body) } else { body }),
+  }
+}
+
+fn first_id(headers: mime.Headers, field: Str) -> Text? {
+  copy mime.parse_message_ids(try headers.get(field)).first()
+}
+
+// Any other body was decoded on its way to the clipboard, whatever charset its header names.
+fn is_encoded(headers: mime.Headers) -> Bool {
+  headers.content_type() != "text/plain"
+    or headers.transfer_encoding() is :base64 | :quoted_printable
+}
+
+// An email that has only HTML gives no text.
+fn decode(fields: Str, body: Str) -> Text {
+  source = "{fields}{body}"
+  (message, _) = mime.parse(source.bytes, mime.Limits {})
+  parts =
+    message.body_parts("text/plain").filter(part => part.headers.content_type() == "text/plain")
+
+  // Someone copied the header of a multipart email, but only the text of its body.
+  if message.is_multipart and message.parts.is_empty() { return body }
+  parts.map(part => part.text_lossy().replace("\r\n", "\n")).join("\n")
+}
+
+fn without_blank_ends(body: Str) -> Text {
+  lines = body.lines()
+  first = lines.find_where(line => not line.is_blank()) else return ""
+  last = lines.find_last_where(line => not line.is_blank()) else first
+  join(lines[first..=last])
+}

@@ -1,0 +1,42 @@
+const from_ann = "From: Ann Lee <ann@example.org>\nDate: Tue, 3 Mar 2026 09:14:02 +0100\n"
+
+fn bodies(paste: Str) -> List<Text> { split(paste).map(envelope => copy envelope.body) }
+
+test "a header is read, with its folded and encoded fields" {
+  [envelope] = split(
+    "From: =?utf-8?Q?J=C3=B6rg?= <j@example.org>\r\nSubject: a long\r\n subject\r\n"
+      + "Date: Tue, 3 Mar 2026 09:14:02 +0100\t[thread overview]\r\n"
+      + "Message-ID: <2@x> (raw)\r\nIn-Reply-To: <1@x>\r\n\r\n\tbody\r\n"
+  ) else panic("there should be one email")
+  expect envelope.sender == Person { name: "Jörg", address: "j@example.org" }
+  expect envelope.stamp.map(stamp => stamp.label()) == "3 Mar 2026, 09:14"
+  expect envelope.subject == "a long subject" and envelope.body == "\tbody\n"
+  expect envelope.id == "2@x" and envelope.reply_to == "1@x"
+}
+
+test "one paste can hold several emails, with or without an mbox's lines" {
+  expect bodies("a\n\n{from_ann}\nb\n{from_ann}\nc") == ["a\n", "b\n", "c\n"]
+  separator = "From ann@example.org Tue Mar  3 09:14:02 2026\n"
+  expect bodies("{separator}{from_ann}\na\n\n{separator}{from_ann}\nb") == ["a\n", "b\n"]
+  expect bodies(" \n").is_empty()
+}
+
+test "a quoted header, or a patch's From line, doesn't start an email" {
+  expect split("{from_ann}\nFrom: Bo <bo@example.org>\n\nFix it.").size == 1
+  expect split("b\n\nFrom: Ann\nSent: 3 March 2026\nSubject: x\n\na").size == 1
+  expect split("b\n\n---------- Forwarded message ---------\n{from_ann}\na").size == 1
+}
+
+test "an encoded body is decoded, and only its plain text is kept" {
+  printable =
+    "Content-Type: text/plain; charset=utf-8\nContent-Transfer-Encoding: quoted-printable\n"
+  expect bodies("{from_ann}{printable}\n> caf=C3=A9 =\nau lait\n=09x =3D 1;")
+    == ["> café au lait\n\tx = 1;\n"]
+
+  parts =
+    "--b\nContent-Type: text/plain\n\nplain\n--b\nContent-Type: text/html\n\n<p>rich</p>\n--b--\n"
+  multipart = "{from_ann}Content-Type: multipart/alternative; boundary=b\n\n"
+  expect bodies("{multipart}{parts}") == ["plain\n"]
+  expect bodies("{multipart}just the text") == ["just the text\n"]
+  expect bodies("{from_ann}Content-Type: text/html\n\n<p>rich</p>") == [""]
+}

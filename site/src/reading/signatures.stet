@@ -1,0 +1,106 @@
+// The fourth stage, which sets aside signatures, sign-offs, lists' footers and marks such as
+// "[snip]".
+import ./code { paragraph_end }
+import ./line { Line, Role }
+import ./person { looks_like_name }
+
+// More than this after "-- " is likelier to be something that its writer wanted read.
+const max_signature_lines = 12
+
+// A bare "--" is also used as a divider, so it gets less room.
+const max_doubtful_lines = 4
+
+const farewells: List<Text> = [
+  "thanks", "thank you", "many thanks", "thx", "cheers", "regards", "best", "best regards",
+  "kind regards", "warm regards", "br", "sincerely", "yours",
+]
+
+const footer_openers: List<Text> = [
+  "Sent from my ",
+  "Get Outlook for ",
+  "To unsubscribe from this ",
+]
+
+// `first_names` are those of the people in this email, who may sign with nothing else.
+pub fn mark(edit lines: [Line], first_names: [Text]) {
+  for at in 0..lines.size {
+    if lines[at].role != :prose { continue }
+    if is_snip(lines, at) {
+      lines[at].role = :snip
+    } else if (signature_end(lines, at) else sign_off_end(lines, at, first_names)) is some(end) {
+      for edit line in lines[at..end] {
+        if line.role == :prose { line.role = :signature }
+      }
+    }
+  }
+}
+
+// Dots by themselves could be part of what someone is saying, unless they touch a quotation.
+fn is_snip(lines: [Line], at: Int) -> Bool {
+  text = lines[at].text.trim()
+  inside = text.trim_chars(ascii_set("[]<>()-* ")).lower_ascii()
+  if inside is "snip" | "snipped" | "trimmed" | "cut" { return text.size > inside.size }
+  if inside is not "..." | ".." | "…" { return false }
+  neighbors = [
+    lines[..at].last_where(line => line.role != :blank)?.depth,
+    lines[at + 1..].first_where(line => line.role != :blank)?.depth,
+  ]
+  text.starts_with("[") or neighbors.any(depth => (depth else 0) > lines[at].depth)
+}
+
+fn signature_end(lines: [Line], start: Int) -> Int? {
+  text = lines[start].text
+  if footer_openers.any(opener => text.starts_with(opener)) and starts_paragraph(lines, start) {
+    end = paragraph_end(lines, start)
+    return if end - start <= max_doubtful_lines and not text.ends_with(",") { end } else { none }
+  }
+
+  is_list_footer = text.starts_with("______")
+    and lines.get(start + 1) is some(next)
+    and next.text.contains("mailing list")
+  if is_list_footer { return paragraph_end(lines, start) }
+  if text.trim_end() != "--" and text != "--\u{a0}" { return none }
+
+  rest = lines[start + 1..]
+  size = rest.find_where(line => line.depth != lines[start].depth or line.role == :attribution)
+    else rest.size
+  limit = if text == "--" { max_doubtful_lines } else { max_signature_lines }
+  if rest[..size].count(line => line.role == :prose) <= limit { start + 1 + size } else { none }
+}
+
+// A sign-off is a farewell and a name, or just the first name of someone in the email.
+fn sign_off_end(lines: [Line], start: Int, first_names: [Text]) -> Int? {
+  if not starts_paragraph(lines, start) { return none }
+  end = paragraph_end(lines, start)
+  if end == start + 1 and first_names.has(bare_name(lines[start].text)) { return end }
+  if not is_farewell(lines[start].text) { return none }
+
+  has_gap = end == start + 1 and lines.get(end)?.role == Role.blank
+  name_at = if has_gap { end + 1 } else { start + 1 }
+  name = try lines.get(name_at)
+  is_signed = name.role == :prose
+    and name.depth == lines[start].depth
+    and paragraph_end(lines, name_at) == name_at + 1
+    and signed_name(name.text) is not none
+  if is_signed { name_at + 1 } else { none }
+}
+
+fn starts_paragraph(lines: [Line], at: Int) -> Bool {
+  at == 0 or not lines[at - 1].is_speech() or lines[at - 1].depth != lines[at].depth
+}
+
+fn is_farewell(text: Str) -> Bool {
+  farewells.has(text.trim_chars(ascii_set(" \t,.!")).lower_ascii())
+}
+
+fn bare_name(text: Str) -> Str { text.trim_chars(ascii_set(" \t-~/")) }
+
+// Returns the name on a line of a signature, if it's just a name.
+pub fn signed_name(text: Str) -> Str? {
+  name = bare_name(text.cut('<').0)
+  if looks_like_name(name) and not is_farewell(name) and not name.ends_with(".") {
+    name
+  } else {
+    none
+  }
+}

@@ -1,0 +1,177 @@
+// Peels emails into layers, each of which is one email's copy of one message.
+import ../reading/code { is_list_item }
+import ../reading/credit { Credit }
+import ../reading/email { Email }
+import ../reading/line { Line }
+import ../reading/signatures { signed_name }
+import ./word { Opening, Word, words_of }
+
+// The layer at depth 0 is an original, and its credit comes from the header. A cited layer is one
+// that a sentence such as "The manual says:" brings in, and isn't what the email was replying to.
+pub data Layer {
+  email: Int,
+  depth: Int,
+  quoter: Int? = none,
+  credit: Credit? = none,
+  is_cited: Bool = false,
+  signed_name: Text? = none,
+  fragments: List<Int> = [],
+}
+
+pub fn Layer.is_original(self) -> Bool { @depth == 0 }
+
+// A run of a layer's words that nothing interrupts. `follows` is the word just above it, if that's
+// one that it answers, or one that cites it.
+pub data Fragment { layer: Int, start: Int, end: Int, follows: Int? }
+
+// Words, fragments and layers refer to each other by their positions in these lists.
+pub data Corpus {
+  words: List<Word> = [],
+  fragment_of_word: List<Int> = [],
+  fragments: List<Fragment> = [],
+  layers: List<Layer> = [],
+  // For each line of each email, this has the layer that's open at each depth down to the line's.
+  line_layers: List<List<List<Int>>> = [],
+}
+
+pub fn Corpus.layer_of_word(self, word: Int) -> Int { @fragments[@fragment_of_word[word]].layer }
+
+const citing_endings: List<Text> = ["says:", "said:", "wrote:", "reads:", "states:", "put it:"]
+
+// A line that's shorter than this, and opens its paragraph, was ended on purpose.
+const short_line = 30
+
+// The state of a walk down one email.
+type Walk {
+  email: Int,
+  // The layer that a line at each depth belongs to.
+  open: List<Int>,
+  // What `open` was before each citation that's under way, and the depth of the line that cited it.
+  suspended: List<(Int, List<Int>)> = [],
+  last_speech: Int? = none,
+  is_interrupted: Bool = true,
+}
+
+pub fn peel(emails: [Email]) -> Corpus {
+  var corpus = Corpus {}
+  for number, email in emails {
+    credit = email.envelope.sender.map(person => Credit { person, stamp: email.envelope.stamp })
+    corpus.layers.push(Layer { email: number, depth: 0, credit })
+    var walk = Walk { email: number, open: [corpus.layers.size - 1] }
+    var line_layers = List<List<Int>>()
+    for at, line in email.lines {
+      walk.read(edit corpus, email, at)
+      line_layers.push(walk.open.first_items(line.depth + 1).list())
+    }
+
+    corpus.line_layers.push(line_layers)
+  }
+
+  corpus
+}
+
+fn Walk.read(edit self, edit corpus: Corpus, email: Email, at: Int) {
+  line = email.lines[at]
+  if line.role == :blank { return }
+  while @suspended.last() is some((depth, _)) and line.depth <= depth {
+    @open = (@suspended.pop() else break).1
+  }
+
+  if line.is_speech() { return @read_speech(edit corpus, email, at) }
+  @reach(edit corpus, line.depth)
+  @is_interrupted = true
+  if line.credit is some(credit) {
+    @open.truncate(line.depth + 1)
+    @open_layer(edit corpus, credit)
+    @last_speech = none
+  } else if line.role == :signature {
+    edit layer = corpus.layers[@open[line.depth]]
+    if layer.signed_name is none and signed_name(line.text) is some(name) {
+      layer.signed_name = name
+    }
+  }
+}
+
+fn Walk.read_speech(edit self, edit corpus: Corpus, email: Email, at: Int) {
+  line = email.lines[at]
+  above = @last_speech.map(last => email.lines[last].depth)
+  is_cited = @last_speech is some(last) and cites(email.lines[last], line)
+  if is_cited { @open_citation(edit corpus, line.depth) }
+  @reach(edit corpus, line.depth)
+
+  opening = if @last_speech is some(last) and above == line.depth and not @is_interrupted {
+    opening_after(email.lines, last, at)
+  } else {
+    Opening.unknown
+  }
+
+  words = words_of(line, email.line_id(at), opening)
+  if words.is_empty() { return }
+  if opening == :unknown {
+    is_linked = is_cited or (above else 0) > line.depth
+    corpus.start_fragment(@open[line.depth], if is_linked { corpus.words.size - 1 } else { none })
+  }
+
+  corpus.add_words(words)
+  @last_speech = at
+  @is_interrupted = false
+}
+
+fn cites(above: Line, line: Line) -> Bool {
+  above.role == :prose
+    and line.depth == above.depth + 1
+    and citing_endings.any(ending => above.text.trim_end().ends_with(ending))
+}
+
+fn Walk.open_citation(edit self, edit corpus: Corpus, depth: Int) {
+  @suspended.push((depth - 1, copy @open))
+  @open.truncate(depth)
+  @open_layer(edit corpus, none, is_cited: true)
+}
+
+// Depths that no attribution has introduced get nameless layers.
+fn Walk.reach(edit self, edit corpus: Corpus, depth: Int) {
+  while @open.size <= depth { @open_layer(edit corpus, none) }
+}
+
+fn Walk.open_layer(edit self, edit corpus: Corpus, credit: Credit?, is_cited: Bool = false) {
+  corpus.layers.push(Layer {
+    email: @email,
+    depth: @open.size,
+    quoter: copy @open.last(),
+    credit,
+    is_cited,
+  })
+
+  @open.push(corpus.layers.size - 1)
+}
+
+fn Corpus.start_fragment(edit self, layer: Int, follows: Int?) {
+  @layers[layer].fragments.push(@fragments.size)
+  @fragments.push(Fragment { layer, start: @words.size, end: @words.size, follows })
+}
+
+fn Corpus.add_words(edit self, take words: List<Word>) {
+  fragment = @fragments.size - 1
+  @fragment_of_word.grow_by(words.size, fragment)
+  @words.append(words)
+  @fragments[fragment].end = @words.size
+}
+
+// Most line breaks in prose are only where the mail program wrapped it.
+fn opening_after(lines: [Line], above: Int, at: Int) -> Opening {
+  if at > above + 1 { return :paragraph(at - above - 1) }
+  if lines[above].role == :code or lines[at].role == :code { return :line }
+  if lines[at].damage is not none { return :space }
+  opens_paragraph = above == 0 or not lines[above - 1].is_speech()
+  is_meant = (opens_paragraph and lines[above].text.size < short_line)
+    or is_list_item(lines[at].text)
+    or is_trailer(lines[at].text)
+  if is_meant { :line } else { :space }
+}
+
+// As in "Reviewed-by: Ngozi Okafor".
+fn is_trailer(text: Str) -> Bool {
+  (name, some(_)) = text.cut_text(": ") else return false
+  not name.has(' ') and (name.ends_with("-by") or name is "Fixes" | "Link" | "Closes" | "Cc")
+}

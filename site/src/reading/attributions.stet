@@ -34,11 +34,9 @@ pub fn mark(edit lines: [Line]) {
 
 // A long attribution gets wrapped, and its last words may have lost their markers too.
 fn find_sentence(lines: [Line], start: Int) -> Found? {
-  var sentence = ""
   for at in start..min(start + max_wrapped_lines, lines.size) {
     if lines[at].role != :prose or lines[at].depth > lines[start].depth { break }
-    if at > start and not sentence.ends_with("<") { sentence.add(" ") }
-    sentence.add(lines[at].text.trim())
+    sentence = lines[start..=at].map(line => "{line.text.trim()}").join(" ")
     if Credit.read(sentence) is some(credit) {
       is_convincing = credit.is_formal() or is_quote_next(lines, at + 1, lines[start].depth)
       return if is_convincing { Found { credit, end: at + 1 } } else { none }

@@ -1,0 +1,150 @@
+// Works out which layers are copies of one message, going from the best evidence to the weakest.
+import ../reading/email { Email }
+import ./groups { Groups }
+import ./layers { Corpus }
+import ./overlaps
+import ./tokens { Tokens }
+
+type Grouping {
+  emails: [Email],
+  corpus: read Corpus,
+  tokens: read Tokens,
+  groups: Groups,
+  // Each email's own layer.
+  originals: List<Int>,
+}
+
+pub fn group(emails: [Email], corpus: Corpus, tokens: Tokens) -> Groups {
+  originals = List
+    .filled_by(corpus.layers.size, at => Int(at))
+    .filter(layer => corpus.layers[layer].is_original())
+  var grouping = Grouping { emails, corpus, tokens, groups: Groups(corpus), originals }
+  grouping.join_double_pastes()
+  grouping.join_by_text()
+  grouping.join_by_credit()
+  while grouping.join_by_place() {}
+  grouping.groups
+}
+
+fn Grouping.join_double_pastes(edit self) {
+  bodies = @emails.map(email => email.envelope.body.words().list())
+  for later in 0..@emails.size {
+    for earlier in 0..later {
+      (a, b) = (@originals[earlier], @originals[later])
+      is_same = if @emails[earlier].envelope.id is some(id)
+          and @emails[later].envelope.id is some(other) {
+        id == other
+      } else {
+        bodies[earlier] == bodies[later] and not @groups.of(a).contradicts(@groups.of(b))
+      }
+
+      if is_same { @groups.merge(a, b) }
+    }
+  }
+}
+
+// Two versions of a patch match a quotation equally, so a matching credit goes first.
+fn Grouping.join_by_text(edit self) {
+  found = overlaps.find(@corpus, @tokens).sorted_by(overlap => {
+    (not @is_vouched_for(overlap.copy_layer, overlap.source), -overlap.shared)
+  })
+
+  for overlap in found {
+    (a, b) = (overlap.copy_layer, overlap.source)
+    if @groups.group_of[a] == @groups.group_of[b] { continue }
+    is_likely = overlap.is_suggestive(@corpus)
+      or (overlap.shared == overlap.size and @groups.of(a).shares_person(@groups.of(b)))
+    if not is_likely or not @groups.can_merge(@corpus, a, b) { continue }
+    if overlap.is_decisive() or not @groups.of(a).contradicts(@groups.of(b)) { @groups.merge(a, b) }
+  }
+}
+
+fn Grouping.is_vouched_for(self, layer: Int, source: Int) -> Bool {
+  is_parent =
+    @corpus.layers[layer].depth == 1 and @replied_to(@corpus.layers[layer].email) == source
+  is_parent or @groups.of(layer).shares_person_and_time(@groups.of(source))
+}
+
+// Returns the original that an email's In-Reply-To names.
+fn Grouping.replied_to(self, email: Int) -> Int? { @originals[try parent_email(@emails, email)] }
+
+pub fn parent_email(emails: [Email], email: Int) -> Int? {
+  id = try emails[email].envelope.reply_to
+  emails.find_where(other => other.envelope.id == id)
+}
+
+// This catches copies that were trimmed to different parts, and quotations too short to tell by.
+fn Grouping.join_by_credit(edit self) {
+  leaders = Set.of(@groups.group_of).keys()
+  for i, a in leaders {
+    for b in leaders[..i] {
+      if @groups.of(a).shares_person_and_time(@groups.of(b)) { _ = @join_if_consistent(a, b) }
+    }
+  }
+
+  for layer in leaders {
+    for original in copy @originals {
+      is_likely =
+        @groups.of(layer).shares_person(@groups.of(original)) or @has_same_text(layer, original)
+      if is_likely and not @corpus.layers[layer].fragments.is_empty() {
+        _ = @join_if_consistent(layer, original)
+      }
+    }
+  }
+}
+
+fn Grouping.has_same_text(self, a: Int, b: Int) -> Bool {
+  (ours, theirs) = (@corpus.layers[a].fragments, @corpus.layers[b].fragments)
+  ours.size == 1
+    and theirs.size == 1
+    and @tokens.of_fragment(@corpus, ours[0]) == @tokens.of_fragment(@corpus, theirs[0])
+}
+
+// What two copies of a message quote is one message too, and so is what an In-Reply-To names.
+// Returns whether anything was joined, since that can tell more about the next layer in.
+fn Grouping.join_by_place(edit self) -> Bool {
+  quoted = quoted_layers(@corpus)
+  var has_joined = false
+  for leader in Set.of(@groups.group_of) {
+    members = copy @groups.of(leader).layers
+    if members.any(layer => quoted[layer].size > 1) { continue }
+    var parents = members.filter_map(layer => copy quoted[layer].first())
+    if @groups.of(leader).original is some(original)
+        and @replied_to(@corpus.layers[original].email) is some(parent) {
+      parents.push(parent)
+    }
+
+    for parent in parents {
+      if @join_if_consistent(parents[0], parent) { has_joined = true }
+    }
+  }
+
+  has_joined
+}
+
+// Lists the layers that each layer replies to directly.
+pub fn quoted_layers(corpus: Corpus) -> List<List<Int>> {
+  var quoted = List.filled(corpus.layers.size, List<Int>())
+  for at, layer in corpus.layers {
+    if layer.quoter is some(quoter) and not layer.is_cited { quoted[quoter].push(at) }
+  }
+
+  quoted
+}
+
+// Evidence that isn't the text itself counts only if nothing speaks against it.
+fn Grouping.join_if_consistent(edit self, a: Int, b: Int) -> Bool {
+  is_consistent = @groups.can_merge(@corpus, a, b)
+    and not @groups.of(a).contradicts(@groups.of(b))
+    and @fits_original(a, b)
+    and @fits_original(b, a)
+  if is_consistent { @groups.merge(a, b) }
+  is_consistent
+}
+
+// The patches of a series are sent in the same minute, so a quotation has to be in the pasted one.
+fn Grouping.fits_original(self, layer: Int, other: Int) -> Bool {
+  original = @groups.of(other).original else return true
+  fragments = @groups.of(layer).layers.flat_map(member => copy @corpus.layers[member].fragments)
+  fragments.is_empty() or fragments.any(fragment => @tokens.is_within(@corpus, fragment, original))
+}

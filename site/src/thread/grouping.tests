@@ -1,0 +1,56 @@
+import ./helpers { read_emails }
+import ./layers
+
+const claim_text = "The reader takes no lock, so the entry may be freed while it looks at it."
+const from_ann = "From: Ann\nDate: Tue, 3 Mar 2026 09:14:02 +0100\n\n"
+const ann_wrote = "On Tue, Mar 3, 2026 at 8:14 AM Ann wrote:\n"
+
+// Gives each layer's group. The layers of each email are listed from the outside in.
+fn groups_of(texts: List<Text>) -> List<Int> {
+  emails = read_emails(texts)
+  corpus = layers.peel(emails)
+  copy group(emails, corpus, Tokens(corpus)).group_of
+}
+
+test "a quotation is matched with its original by its text, however it's wrapped" {
+  quoted = "> The reader takes no\n> lock, so the entry may\nWhy?"
+  expect groups_of(["{from_ann}{claim_text}", quoted]) == [0, 1, 0]
+}
+
+test "the text outweighs a wrong attribution" {
+  expect groups_of(["{from_ann}{claim_text}", "Bo wrote:\n> {claim_text}\nWhy?"]) == [0, 1, 0]
+}
+
+test "two people who use the same phrase stay apart" {
+  phrase = "> Looks good to me, thanks a lot.\nFine."
+  expect groups_of(["Ann wrote:\n{phrase}", "Bo wrote:\n{phrase}"]) == [0, 1, 2, 3]
+  expect groups_of(["From: Ann\n\n+1", "From: Bo\n\n+1"]) == [0, 1]
+}
+
+test "copies that were trimmed to different parts are matched by their credit" {
+  expect groups_of(["{ann_wrote}> One.\nb", "{ann_wrote}> Two.\nc"]) == [0, 1, 2, 1]
+}
+
+test "a patch that was sent in the same minute isn't the pasted one" {
+  expect groups_of(["{from_ann}Patch one.", "{ann_wrote}> Patch two.\nb"]) == [0, 1, 2]
+}
+
+test "of two versions with the same text, a quotation goes to the one that it names" {
+  second = "From: Ann\nDate: Wed, 4 Mar 2026 10:00:00 +0100\n\n{claim_text}"
+  expect groups_of([second, "{from_ann}{claim_text}", "{ann_wrote}> {claim_text}\nb"])
+    == [0, 1, 2, 1]
+}
+
+test "a nameless layer is matched by its place under a known message" {
+  expect groups_of(["Ann wrote:\n> Why?\n{claim_text}", "> > Why?\n> {claim_text}\nc"])
+    == [0, 1, 2, 0, 1]
+}
+
+test "a short quotation is matched by In-Reply-To" {
+  parent = "From: Ann\nMessage-ID: <1@x>\n\nDone. Ship it?"
+  expect groups_of([parent, "From: Bo\nIn-Reply-To: <1@x>\n\n> Ship it?\nYes."]) == [0, 1, 0]
+}
+
+test "an email that's pasted twice is one message, even if once without its header" {
+  expect groups_of(["> a\nb", "{from_ann}> a\nb"]) == [0, 1, 0, 1]
+}

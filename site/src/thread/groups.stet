@@ -1,0 +1,73 @@
+// Sets of layers that are copies of one message, and the rules for when two sets may be one.
+import ../reading/credit { Credit }
+import ./layers { Corpus }
+
+// `credits` has each different thing that's said about who wrote the message, and when.
+pub data Group { layers: List<Int>, original: Int?, credits: List<Credit> }
+
+// A group is known by one of its layers. Those that were merged into others are left empty.
+pub type Groups { pub readonly group_of: List<Int>, pub readonly all: List<Group> }
+
+pub fn Groups.new(corpus: Corpus) -> Groups {
+  all = List.filled_by(corpus.layers.size, at => Group {
+    layers: [at],
+    original: if corpus.layers[at].is_original() { at } else { none },
+    credits: if corpus.layers[at].credit is some(credit) { [credit] } else { [] },
+  })
+
+  Groups { group_of: List.filled_by(all.size, at => Int(at)), all }
+}
+
+pub fn Groups.of(self, layer: Int) -> read Group { @all[@group_of[layer]] }
+
+// Joins the groups of two layers, whatever speaks against it.
+pub fn Groups.merge(edit self, a: Int, b: Int) {
+  (kept, emptied) = (min(@group_of[a], @group_of[b]), max(@group_of[a], @group_of[b]))
+  if kept == emptied { return }
+  moved = replace(edit @all[emptied], Group { layers: [], original: none, credits: [] })
+  for layer in moved.layers { @group_of[layer] = kept }
+  edit group = @all[kept]
+  group.layers.extend(moved.layers)
+  if group.original is none { group.original = moved.original }
+  for credit in moved.credits {
+    if not group.credits.has(credit) { group.credits.push(credit) }
+  }
+}
+
+// Two pasted emails are two messages, and no message quotes itself.
+pub fn Groups.can_merge(self, corpus: Corpus, a: Int, b: Int) -> Bool {
+  @group_of[a] != @group_of[b]
+    and (@of(a).original is none or @of(b).original is none)
+    and not @is_quoted_by(corpus, a, b)
+    and not @is_quoted_by(corpus, b, a)
+}
+
+fn Groups.is_quoted_by(self, corpus: Corpus, inner: Int, outer: Int) -> Bool {
+  for layer in @of(inner).layers {
+    var quoter = corpus.layers[layer].quoter
+    while quoter is some(above) {
+      if @group_of[above] == @group_of[outer] { return true }
+      quoter = corpus.layers[above].quoter
+    }
+  }
+
+  false
+}
+
+pub fn Group.contradicts(self, other: Group) -> Bool {
+  @credits.any(ours => other.credits.any(theirs => {
+    stamps_agree(ours, theirs) == false or ours.person.differs_from(theirs.person)
+  }))
+}
+
+pub fn Group.shares_person(self, other: Group) -> Bool {
+  @credits.any(ours => other.credits.any(theirs => ours.person.is_same(theirs.person)))
+}
+
+pub fn Group.shares_person_and_time(self, other: Group) -> Bool {
+  @credits.any(ours => other.credits.any(theirs => {
+    stamps_agree(ours, theirs) == true and ours.person.is_same(theirs.person)
+  }))
+}
+
+fn stamps_agree(a: Credit, b: Credit) -> Bool? { (try a.stamp).agrees_with(try b.stamp) }

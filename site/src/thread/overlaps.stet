@@ -1,0 +1,71 @@
+// Finds the pairs of layers that share enough text to be copies of one message.
+import ./layers { Corpus }
+import ./tokens { Tokens, shingle, shingle_size }
+
+// `copy_layer` has `shared` of its `size` tokens in common with `source`, which is a better
+// witness.
+pub data Overlap { copy_layer: Int, source: Int, shared: Int, size: Int }
+
+// Copies of a message are linked through its best few, which keeps a long thread quick.
+const max_witnesses = 4
+
+// It's unlikely that two people write this many words alike.
+const telling_size = 12
+
+// An overlap like this outweighs an attribution that says otherwise.
+pub fn Overlap.is_decisive(self) -> Bool { @shared >= telling_size and @shared * 5 >= @size * 4 }
+
+// Two trimmed copies may share only a little, but most of a quotation has to be in its original.
+pub fn Overlap.is_suggestive(self, corpus: Corpus) -> Bool {
+  (@shared > shingle_size + 1 and @shared * 2 >= @size)
+    or (@shared >= telling_size and not corpus.layers[@source].is_original())
+}
+
+pub fn find(corpus: Corpus, tokens: Tokens) -> List<Overlap> {
+  var witnesses = Map<Int, List<Int>>(), overlaps = List<Overlap>()
+  for layer in tokens.layers_by_authority(corpus) {
+    is_original = corpus.layers[layer].is_original()
+    if not is_original {
+      size = tokens.layer_size(corpus, layer)
+      for source, shared in count_shared(corpus, tokens, layer, witnesses) {
+        overlaps.push(Overlap { copy_layer: layer, source, shared, size })
+      }
+    }
+
+    for fragment in corpus.layers[layer].fragments {
+      ids = tokens.of_fragment(corpus, fragment)
+      for at in 0..=ids.size - shingle_size {
+        edit layers = witnesses.get_or_insert(shingle(ids, at), [])
+        if layers.last() != layer and (is_original or layers.size < max_witnesses) {
+          layers.push(layer)
+        }
+      }
+    }
+  }
+
+  overlaps
+}
+
+// Counts, for each witness, the tokens of `layer` that are in a shingle which that witness has too.
+fn count_shared(
+  corpus: Corpus,
+  tokens: Tokens,
+  layer: Int,
+  witnesses: Map<Int, List<Int>>,
+) -> Map<Int, Int> {
+  var shared = Map<Int, Int>()
+  for fragment in corpus.layers[layer].fragments {
+    ids = tokens.of_fragment(corpus, fragment)
+    var counted_to = Map<Int, Int>()
+    for at in 0..=ids.size - shingle_size {
+      sources = witnesses.get(shingle(ids, at)) else continue
+      for source in sources {
+        end = at + shingle_size
+        shared.get_or_insert(source, 0) += end - max(at, counted_to.get(source) else 0)
+        counted_to[source] = end
+      }
+    }
+  }
+
+  shared
+}

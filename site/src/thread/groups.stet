@@ -42,7 +42,7 @@ pub fn Groups.can_merge(self, corpus: Corpus, a: Int, b: Int) -> Bool {
     and not @is_quoted_by(corpus, b, a)
 }
 
-fn Groups.is_quoted_by(self, corpus: Corpus, inner: Int, outer: Int) -> Bool {
+pub fn Groups.is_quoted_by(self, corpus: Corpus, inner: Int, outer: Int) -> Bool {
   for layer in @of(inner).layers {
     var quoter = corpus.layers[layer].quoter
     while quoter is some(above) {

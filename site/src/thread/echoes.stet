@@ -1,0 +1,86 @@
+// Finds passages that were quoted again out of their place: further down the same quotation, or in
+// a later message's layer.
+import ./groups { Groups }
+import ./layers { Corpus }
+import ./tokens { Tokens, shingle, shingle_size }
+
+// Anything shorter could be a coincidence.
+const min_echo_size = 8
+
+// Maps each fragment that's an echo to the token where its source starts. Following the sources
+// from one echo to the next always comes to an end.
+pub fn find(corpus: Corpus, tokens: Tokens, groups: Groups) -> Map<Int, Int> {
+  places = index_openings(corpus, tokens)
+  var echoes = Map<Int, Int>()
+  for at, fragment in corpus.fragments {
+    ids = tokens.of_fragment(corpus, at)
+    if ids.size < min_echo_size or corpus.layers[fragment.layer].is_original() { continue }
+    if groups.of(fragment.layer).original is some(original)
+        and tokens.is_within(corpus, at, original) {
+      continue
+    }
+
+    for place in places.get(shingle(ids, 0)) else [] {
+      source = corpus.fragment_of_word[tokens.word_of[place]]
+      is_echo = source != at
+        and tokens.ids[place..tokens.starts[corpus.fragments[source].end]].starts_with(ids)
+        and could_be_source(corpus, tokens, groups, at, source)
+        and not leads_to(corpus, tokens, echoes, source, at)
+      if is_echo {
+        echoes[at] = place
+        break
+      }
+    }
+  }
+
+  echoes
+}
+
+// Lists where the opening of each fragment occurs, with the better witnesses first.
+fn index_openings(corpus: Corpus, tokens: Tokens) -> Map<Int, List<Int>> {
+  var places = Map<Int, List<Int>>()
+  for at in 0..corpus.fragments.size {
+    ids = tokens.of_fragment(corpus, at)
+    if ids.size >= min_echo_size { places[shingle(ids, 0)] = [] }
+  }
+
+  for layer in tokens.layers_by_authority(corpus) {
+    for fragment in corpus.layers[layer].fragments {
+      (start, end) = (corpus.fragments[fragment].start, corpus.fragments[fragment].end)
+      for at in tokens.starts[start]..=tokens.starts[end] - shingle_size {
+        if edit places.get(shingle(tokens.ids, at)) is some(found) { found.push(at) }
+      }
+    }
+  }
+
+  places
+}
+
+fn could_be_source(corpus: Corpus, tokens: Tokens, groups: Groups, echo: Int, source: Int) -> Bool {
+  (layer, source_layer) = (corpus.fragments[echo].layer, corpus.fragments[source].layer)
+  is_fuller = (tokens.of_fragment(corpus, source).size, echo)
+    > (tokens.of_fragment(corpus, echo).size, source)
+  if layer == source_layer { return is_fuller }
+  if groups.group_of[layer] == groups.group_of[source_layer] { return false }
+
+  // Words can only be quoted from an earlier message.
+  if groups.is_quoted_by(corpus, layer, source_layer) { return false }
+  if groups.is_quoted_by(corpus, source_layer, layer) { return true }
+
+  // Between unrelated messages, a name that's attached to the words is believed.
+  is_unclaimed = groups.of(layer).original is not none or groups.of(layer).credits.is_empty()
+  is_unclaimed
+    and (is_fuller
+      or not groups.of(source_layer).credits.is_empty()
+      or corpus.layers[source_layer].is_original())
+}
+
+fn leads_to(corpus: Corpus, tokens: Tokens, echoes: Map<Int, Int>, from: Int, goal: Int) -> Bool {
+  var fragment = from
+  while fragment != goal {
+    place = echoes.get(fragment) else return false
+    fragment = corpus.fragment_of_word[tokens.word_of[place]]
+  }
+
+  true
+}

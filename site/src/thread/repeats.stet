@@ -1,0 +1,118 @@
+// The fifth stage, which traces every repeated word back to the one copy of it that will be shown.
+import ./echoes
+import ./groups { Groups }
+import ./layers { Corpus, Fragment }
+import ./runs { Known }
+import ./tokens { Tokens }
+
+pub data Repeats {
+  // For each word, this is the copy of it that's shown, which may be the word itself.
+  origins: List<Int>,
+  // Words that are quoted as part of a message, though a better copy shows that they weren't in it.
+  strays: Set<Int>,
+}
+
+pub fn Repeats.is_shown(self, word: Int) -> Bool { @origins[word] == word }
+
+pub fn find(corpus: Corpus, tokens: Tokens, groups: Groups) -> Repeats {
+  var repeats = Repeats { origins: List.filled_by(corpus.words.size, at => Int(at)), strays: Set() }
+  echoes = echoes.find(corpus, tokens, groups)
+  for _, layers in tokens.layers_by_authority(corpus).group_by(layer => groups.group_of[layer]) {
+    repeats.trace_copies(corpus, tokens, layers, echoes)
+  }
+
+  for fragment, place in echoes {
+    repeats.trace_echo(tokens, corpus.fragments[fragment], place)
+  }
+
+  repeats.skip_to_origins()
+  repeats
+}
+
+// `layers` are the copies of one message, with the best first.
+fn Repeats.trace_copies(
+  edit self,
+  corpus: Corpus,
+  tokens: Tokens,
+  layers: [Int],
+  echoes: Map<Int, Int>,
+) {
+  is_complete = corpus.layers[layers[0]].is_original()
+  var known = Known(corpus, tokens, is_complete)
+  for layer in layers {
+    fragments = corpus.layers[layer].fragments
+      .filter(at => not echoes.has(at))
+      .map(at => corpus.fragments[at])
+    if layer != layers[0] {
+      var cursor = 0
+      for fragment in fragments {
+        @trace_fragment(tokens, fragment, known.find_repeats(fragment, edit cursor))
+        @find_strays(corpus, fragment, is_complete)
+      }
+    }
+
+    for fragment in fragments {
+      if @has_shown_words(fragment) { known.add(fragment) }
+    }
+  }
+}
+
+fn Repeats.has_shown_words(self, fragment: Fragment) -> Bool {
+  for word in fragment.start..fragment.end {
+    if @is_shown(word) { return true }
+  }
+
+  false
+}
+
+// A word with no tokens, such as "[...]", goes the way of the words that follow it.
+fn Repeats.trace_fragment(edit self, tokens: Tokens, fragment: Fragment, matches: [Int?]) {
+  for i in reverse 0..matches.size {
+    word = fragment.start + i
+    if matches[i] is some(origin) {
+      @origins[word] = origin
+    } else if tokens.of_words(word, word + 1).is_empty()
+        and word + 1 < fragment.end
+        and not @is_shown(word + 1) {
+      @origins[word] = @origins[word + 1]
+    }
+  }
+}
+
+fn Repeats.find_strays(edit self, corpus: Corpus, fragment: Fragment, is_complete: Bool) {
+  var start = fragment.start
+  while start < fragment.end {
+    var end = start + 1
+    if @is_shown(start) {
+      while end < fragment.end and @is_shown(end) and runs_on(corpus, end) { end += 1 }
+      if is_complete or @is_rewording(corpus, start, end) {
+        for word in start..end { @strays.add(word) }
+      }
+    }
+
+    start = end
+  }
+}
+
+// New words can extend a sentence that a better copy cut short, but can't go into the middle of it.
+fn Repeats.is_rewording(self, corpus: Corpus, start: Int, end: Int) -> Bool {
+  (runs_on(corpus, start) and runs_on(corpus, @origins[start - 1] + 1))
+    or (runs_on(corpus, end) and runs_on(corpus, @origins[end]))
+}
+
+// Whether this word continues the line of thought of the word before it.
+fn runs_on(corpus: Corpus, word: Int) -> Bool { corpus.words.get(word)?.opening is some(:space) }
+
+fn Repeats.trace_echo(edit self, tokens: Tokens, fragment: Fragment, place: Int) {
+  for word in fragment.start..fragment.end {
+    offset = max(tokens.starts[word + 1] - 1 - tokens.starts[fragment.start], 0)
+    @origins[word] = tokens.word_of[place + offset]
+  }
+}
+
+// A word may have been matched with one that's itself a repeat.
+fn Repeats.skip_to_origins(edit self) {
+  for word in 0..@origins.size {
+    while not @is_shown(@origins[word]) { @origins[word] = @origins[@origins[word]] }
+  }
+}

@@ -1,0 +1,134 @@
+// Matches the words of a quotation with those of the earlier copies of its message.
+import ../reading/prose { ends_sentence }
+import ./layers { Corpus, Fragment }
+import ./tokens { Tokens, shingle_size }
+
+// A run of this many tokens is a repeat wherever it starts and ends.
+const sure_size = 12
+
+// `size` tokens from `start` are the same as those from `target`, which is in an earlier copy.
+data Run { start: Int, target: Int, size: Int }
+
+// The earlier copies of one message. It's complete if its original is among them.
+pub type Known {
+  corpus: read Corpus,
+  tokens: read Tokens,
+  is_complete: Bool,
+  // Where each token occurs.
+  places: Map<Int, List<Int>> = Map(),
+}
+
+pub fn Known.new(corpus: Corpus, tokens: Tokens, is_complete: Bool) -> Known {
+  Known { corpus, tokens, is_complete }
+}
+
+pub fn Known.add(edit self, fragment: Fragment) {
+  for at in @tokens.starts[fragment.start]..@tokens.starts[fragment.end] {
+    @places.get_or_insert(@tokens.ids[at], []).push(at)
+  }
+}
+
+// Returns, for each word of the fragment, the known word that it repeats. Quoters mostly keep to
+// the order of what they quote, so `cursor` remembers where the last match ended.
+pub fn Known.find_repeats(self, fragment: Fragment, edit cursor: Int) -> List<Int?> {
+  var repeats = List<Int?>(), word = fragment.start
+  while word < fragment.end {
+    run = @best_run(fragment, word, cursor) else {
+      repeats.push(none)
+      word += 1
+      continue
+    }
+
+    while word < fragment.end and @tokens.starts[word + 1] <= run.start + run.size {
+      last_token = @tokens.starts[word + 1] - 1
+      repeats.push(@tokens.word_of[run.target + last_token - run.start])
+      word += 1
+    }
+
+    cursor = run.target + run.size
+  }
+
+  repeats
+}
+
+fn Known.best_run(self, fragment: Fragment, word: Int, cursor: Int) -> Run? {
+  start = @tokens.starts[word]
+  if start == @tokens.starts[word + 1] { return none }
+  var best: Run? = none, best_score = (0, false, false)
+  for target in try @places.get(@tokens.ids[start]) {
+    run = @extend(fragment, start, target)
+    if run.size == 0 or run.size < best_score.0 or not @is_repeat(fragment, run, cursor) {
+      continue
+    }
+
+    score = (run.size, @has_same_context(fragment, run) == true, target >= cursor)
+    if score > best_score { (best, best_score) = (run, score) }
+  }
+
+  best
+}
+
+// A run stays within both fragments, and doesn't end partway through a line of code.
+fn Known.extend(self, fragment: Fragment, start: Int, target: Int) -> Run {
+  end = @tokens.starts[fragment.end]
+  target_end = @tokens.starts[@fragment_at(target).end]
+  size = @tokens.ids[start..end].common_prefix(@tokens.ids[target..target_end]).size
+  if start + size == end { return Run { start, target, size } }
+  Run { start, target, size: @tokens.starts[@tokens.word_of[start + size]] - start }
+}
+
+fn Known.fragment_at(self, token: Int) -> read Fragment {
+  @corpus.fragments[@corpus.fragment_of_word[@tokens.word_of[token]]]
+}
+
+// People use the same phrase twice, and patches the same line. So a short run is a repeat only if
+// each of its ends is at a place where one of the two copies could have been trimmed.
+fn Known.is_repeat(self, fragment: Fragment, run: Run, cursor: Int) -> Bool {
+  if run.size >= sure_size { return true }
+  ours = (@is_edge(fragment, run.start), @is_edge(fragment, run.start + run.size))
+  if @is_complete { return ours.0 and ours.1 }
+
+  target = @fragment_at(run.target)
+  theirs = (@is_edge(target, run.target), @is_edge(target, run.target + run.size))
+  if not ((ours.0 or theirs.0) and (ours.1 or theirs.1)) { return false }
+  if run.size >= shingle_size { return true }
+
+  // Someone can say "Yes." twice in one email.
+  is_whole = run.size == @tokens.of_words(fragment.start, fragment.end).size
+  (is_whole or (ours.0 and theirs.0) or (ours.1 and theirs.1))
+    and run.target >= cursor
+    and @has_same_context(fragment, run) != false
+}
+
+// Whether a copy could have been trimmed just before this token of the fragment.
+fn Known.is_edge(self, fragment: Fragment, token: Int) -> Bool {
+  if token == @tokens.starts[fragment.start] or token == @tokens.starts[fragment.end] {
+    return true
+  }
+
+  (last, next) = (@tokens.word_of[token - 1], @tokens.word_of[token])
+  if last == next { return false }
+  (before, after) = (@corpus.words[last], @corpus.words[next])
+  is_elided = next > last + 1
+  if @is_complete {
+    is_elided or after.opening != :space or ends_sentence(before.text)
+  } else {
+    is_elided or (after.opening is :paragraph(_) and not (before.is_code and after.is_code))
+  }
+}
+
+// Whether both copies have the run under the same words. It's none unless it opens an answer in
+// both.
+fn Known.has_same_context(self, fragment: Fragment, run: Run) -> Bool? {
+  target = @fragment_at(run.target)
+  if run.start != @tokens.starts[fragment.start] or run.target != @tokens.starts[target.start] {
+    return none
+  }
+
+  @context(try fragment.follows) == @context(try target.follows)
+}
+
+fn Known.context(self, word: Int) -> [Int] {
+  fragment = @corpus.fragments[@corpus.fragment_of_word[word]]
+  @tokens.of_words(fragment.start, word + 1).last_items(1)
+}

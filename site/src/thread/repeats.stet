@@ -14,6 +14,17 @@ pub data Repeats {
 
 pub fn Repeats.is_shown(self, word: Int) -> Bool { @origins[word] == word }
 
+pub fn Repeats.shown_words(self, corpus: Corpus, layer: Int) -> List<Int> {
+  var shown = List<Int>()
+  for fragment in corpus.layers[layer].fragments {
+    for word in corpus.fragments[fragment].start..corpus.fragments[fragment].end {
+      if @is_shown(word) { shown.push(word) }
+    }
+  }
+
+  shown
+}
+
 pub fn find(corpus: Corpus, tokens: Tokens, groups: Groups) -> Repeats {
   var repeats = Repeats { origins: List.filled_by(corpus.words.size, at => Int(at)), strays: Set() }
   echoes = echoes.find(corpus, tokens, groups)
@@ -44,16 +55,13 @@ fn Repeats.trace_copies(
       .filter(at => not echoes.has(at))
       .map(at => corpus.fragments[at])
     if layer != layers[0] {
-      var cursor = 0
       for fragment in fragments {
-        @trace_fragment(tokens, fragment, known.find_repeats(fragment, edit cursor))
+        @trace_fragment(tokens, fragment, known.find_repeats(fragment))
         @find_strays(corpus, fragment, is_complete)
       }
     }
 
-    for fragment in fragments {
-      if @has_shown_words(fragment) { known.add(fragment) }
-    }
+    known.add_copy(fragments.filter(fragment => @has_shown_words(fragment)))
   }
 }
 

@@ -16,24 +16,29 @@ pub type Known {
   is_complete: Bool,
   // Where each token occurs.
   places: Map<Int, List<Int>> = Map(),
+  // What the copy that's being read has matched so far.
+  matched: List<Run> = [],
 }
 
 pub fn Known.new(corpus: Corpus, tokens: Tokens, is_complete: Bool) -> Known {
   Known { corpus, tokens, is_complete }
 }
 
-pub fn Known.add(edit self, fragment: Fragment) {
-  for at in @tokens.starts[fragment.start]..@tokens.starts[fragment.end] {
-    @places.get_or_insert(@tokens.ids[at], []).push(at)
+// Makes a copy's fragments known, once that copy has been read.
+pub fn Known.add_copy(edit self, fragments: [Fragment]) {
+  @matched.clear()
+  for fragment in fragments {
+    for at in @tokens.starts[fragment.start]..@tokens.starts[fragment.end] {
+      @places.get_or_insert(@tokens.ids[at], []).push(at)
+    }
   }
 }
 
-// Returns, for each word of the fragment, the known word that it repeats. Quoters mostly keep to
-// the order of what they quote, so `cursor` remembers where the last match ended.
-pub fn Known.find_repeats(self, fragment: Fragment, edit cursor: Int) -> List<Int?> {
+// Returns, for each word of the fragment, the known word that it repeats.
+pub fn Known.find_repeats(edit self, fragment: Fragment) -> List<Int?> {
   var repeats = List<Int?>(), word = fragment.start
   while word < fragment.end {
-    run = @best_run(fragment, word, cursor) else {
+    run = @best_run(fragment, word) else {
       repeats.push(none)
       word += 1
       continue
@@ -45,21 +50,21 @@ pub fn Known.find_repeats(self, fragment: Fragment, edit cursor: Int) -> List<In
       word += 1
     }
 
-    cursor = run.target + run.size
+    @matched.push(run)
   }
 
   repeats
 }
 
-fn Known.best_run(self, fragment: Fragment, word: Int, cursor: Int) -> Run? {
+// Quoters mostly keep to the order of what they quote, so that settles a tie.
+fn Known.best_run(self, fragment: Fragment, word: Int) -> Run? {
+  cursor = @matched.last().map(run => run.target + run.size) else 0
   start = @tokens.starts[word]
   if start == @tokens.starts[word + 1] { return none }
   var best: Run? = none, best_score = (0, false, false)
   for target in try @places.get(@tokens.ids[start]) {
     run = @extend(fragment, start, target)
-    if run.size == 0 or run.size < best_score.0 or not @is_repeat(fragment, run, cursor) {
-      continue
-    }
+    if run.size == 0 or run.size < best_score.0 or not @is_repeat(fragment, run) { continue }
 
     score = (run.size, @has_same_context(fragment, run) == true, target >= cursor)
     if score > best_score { (best, best_score) = (run, score) }
@@ -83,7 +88,7 @@ fn Known.fragment_at(self, token: Int) -> read Fragment {
 
 // People use the same phrase twice, and patches the same line. So a short run is a repeat only if
 // each of its ends is at a place where one of the two copies could have been trimmed.
-fn Known.is_repeat(self, fragment: Fragment, run: Run, cursor: Int) -> Bool {
+fn Known.is_repeat(self, fragment: Fragment, run: Run) -> Bool {
   if run.size >= sure_size { return true }
   ours = (@is_edge(fragment, run.start), @is_edge(fragment, run.start + run.size))
   if @is_complete { return ours.0 and ours.1 }
@@ -96,7 +101,7 @@ fn Known.is_repeat(self, fragment: Fragment, run: Run, cursor: Int) -> Bool {
   // Someone can say "Yes." twice in one email.
   is_whole = run.size == @tokens.of_words(fragment.start, fragment.end).size
   (is_whole or (ours.0 and theirs.0) or (ours.1 and theirs.1))
-    and run.target >= cursor
+    and not @matched.any(other => other.target <= run.target < other.target + other.size)
     and @has_same_context(fragment, run) != false
 }
 

@@ -62,11 +62,20 @@ pub fn Person.is_same(self, other: Person) -> Bool {
   not @name.is_empty() and unicode.name_key(@name) == unicode.name_key(other.name)
 }
 
+// Some programs credit a quotation with a first name only.
+pub fn Person.could_be(self, other: Person) -> Bool {
+  @is_same(other) or is_first_name_of(@name, other.name) or is_first_name_of(other.name, @name)
+}
+
+fn is_first_name_of(short: Str, full: Str) -> Bool {
+  not short.is_empty() and unicode.equals_no_case(short, full.cut(' ').0)
+}
+
 // A name alone and an address alone may well be the same person.
 pub fn Person.differs_from(self, other: Person) -> Bool {
   can_compare = (not @name.is_empty() and not other.name.is_empty())
     or (not @address.is_empty() and not other.address.is_empty())
-  can_compare and not @is_same(other)
+  can_compare and not @could_be(other)
 }
 
 pub fn looks_like_name(text: Str) -> Bool {

@@ -61,12 +61,12 @@ pub fn Group.contradicts(self, other: Group) -> Bool {
 }
 
 pub fn Group.shares_person(self, other: Group) -> Bool {
-  @credits.any(ours => other.credits.any(theirs => ours.person.is_same(theirs.person)))
+  @credits.any(ours => other.credits.any(theirs => ours.person.could_be(theirs.person)))
 }
 
 pub fn Group.shares_person_and_time(self, other: Group) -> Bool {
   @credits.any(ours => other.credits.any(theirs => {
-    stamps_agree(ours, theirs) == true and ours.person.is_same(theirs.person)
+    stamps_agree(ours, theirs) == true and ours.person.could_be(theirs.person)
   }))
 }
 

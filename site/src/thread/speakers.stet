@@ -1,0 +1,76 @@
+// Decides who wrote a message, and how sure that is.
+import ../reading/person { Person }
+
+// `credited` has each different name that an attribution line gives.
+pub data Evidence { sender: Text? = none, credited: List<Text> = [], signed: Text? = none }
+
+// What the reader says about a message.
+pub type Ruling = named(Text) | unattributed
+
+pub table Basis | is_doubtful: Bool {
+  ruled         | false
+  header        | false
+  attribution   | false
+  signature     | true
+  disputed      | true
+  unknown       | true
+}
+
+// A speaker with no name is unattributed.
+pub data Speaker { name: Text?, basis: Basis }
+
+pub fn decide(evidence: Evidence, ruling: Ruling?) -> Speaker {
+  // The reader has the last word, and after her the header.
+  claim if ruling is some(:named(name)) { result.name == name }
+  claim if ruling == Ruling.unattributed { result.name is none }
+  claim if ruling is none and evidence.sender is some(name) { result.name == name }
+  claim if ruling is none and evidence.sender is none and evidence.credited.size == 1 {
+    result.name == evidence.credited[0]
+  }
+
+  // No name is made up, or chosen over another that has as good a claim.
+  claim if ruling is none and evidence.sender is none and result.name is some(name) {
+    evidence.credited.all(other => other == name)
+      and (not evidence.credited.is_empty()
+        or (evidence.signed == name and result.basis.is_doubtful))
+  }
+
+  claim if ruling is none and result.name is none { result.basis.is_doubtful }
+
+  match ruling {
+    some(:named(name)) => return Speaker { name, basis: :ruled }
+    some(:unattributed) => return Speaker { name: none, basis: :ruled }
+    none => {}
+  }
+
+  if evidence.sender is some(name) { return Speaker { name, basis: :header } }
+  match evidence.credited {
+    [] => Speaker {
+      name: evidence.signed,
+      basis: if evidence.signed is none { :unknown } else { :signature },
+    }
+    [name] => Speaker { name, basis: :attribution }
+    else => Speaker { name: none, basis: :disputed }
+  }
+}
+
+// Returns the one name by which someone goes throughout. `cast` has everyone as they were named
+// anywhere, with the headers first.
+pub fn name_in(cast: [Person], person: Person) -> Text {
+  known = cast.first_where(other => not other.name.is_empty() and other.is_same(person)) else person
+  if known.name.has(' ') { return known.name }
+  namesakes = cast.filter(other => other.name.has(' ') and other.could_be(known))
+  if namesakes.first() is some(first) and namesakes.all(other => other.is_same(first)) {
+    return first.name
+  }
+
+  known.label()
+}
+
+test "a first name or an address stands for a full name, unless two people share it" {
+  cast = [Person("Ann Lee", address: "ann@example.org"), Person("Bo Chen"), Person("Bo Diaz")]
+  expect name_in(cast, Person("", address: "Ann@example.org")) == "Ann Lee"
+  expect name_in(cast, Person("Ann")) == "Ann Lee"
+  expect name_in(cast, Person("Bo")) == "Bo"
+  expect name_in(cast, Person("", address: "cy@example.org")) == "cy@example.org"
+}

@@ -1,0 +1,199 @@
+// Untangles emails into messages and passages, and links each answer to what it answers.
+import ../reading/email { Email }
+import ./grouping
+import ./layers { Corpus }
+import ./messages { Message, Woven }
+import ./passages
+import ./repeats { Repeats }
+import ./tokens { Tokens }
+import ./word { Spot, Word }
+
+// How a passage joins the conversation. `answers` and `cited_by` have another passage's position.
+pub type Link = opens | continues | answers(Int) | cited_by(Int)
+
+// Every place where a passage's first word was found. The reader's choices are saved under this,
+// so they last for as long as one of those emails is there.
+pub type Anchor = List<Spot>
+
+pub data Passage { message: Int, words: List<Word>, link: Link, anchor: Anchor, times_quoted: Int }
+
+// What became of a line. `voices` has the message at each depth down to the line's own, and
+// `passages` the passage that each of its words is shown in.
+pub data Trace { voices: List<Int>, passages: List<Int> = [], is_repeat: Bool = false }
+
+// The passages are listed message by message, in the order that they were written.
+pub data Thread {
+  emails: List<Email>,
+  messages: List<Message>,
+  passages: List<Passage>,
+  // There's one for each line of each email.
+  traces: List<List<Trace>>,
+}
+
+// A position among a message's words.
+data Place { message: Int, word: Int }
+
+pub fn untangle(take emails: List<Email>) -> Thread {
+  corpus = layers.peel(emails)
+  tokens = Tokens(corpus)
+  groups = grouping.group(emails, corpus, tokens)
+  repeats = repeats.find(corpus, tokens, groups)
+  woven = messages.gather(emails, corpus, tokens.layers_by_authority(corpus), groups, repeats)
+
+  places = find_places(woven)
+  links = find_links(corpus, repeats, woven, places)
+  var passages = cut_messages(woven, places, links)
+  passage_of = number_words(corpus, repeats, woven, passages)
+  link_passages(edit passages, corpus, links, passage_of)
+  note_copies(edit passages, corpus, repeats, passage_of)
+
+  traces = trace_lines(corpus, repeats, woven, passage_of)
+  Thread { emails, messages: woven.map(each => copy each.message), passages, traces }
+}
+
+pub fn Thread.find(self, anchor: Anchor) -> Int? {
+  for spot in anchor {
+    (paste, number) = (spot.line.paste, spot.line.email)
+    email =
+      @emails.find_where(email => email.paste == paste and email.number == number) else continue
+    trace = @traces[email].get(spot.line.line) else continue
+    if trace.passages.get(spot.word) is some(passage) { return passage }
+  }
+
+  none
+}
+
+fn find_places(woven: [Woven]) -> Map<Int, Place> {
+  var places = Map<Int, Place>()
+  for message, each in woven {
+    for word, placed in each.words { places[placed.at] = Place { message, word } }
+  }
+
+  places
+}
+
+// Maps the first word of each answer or citation to the word that it was written under. Trimming
+// can put an answer under the wrong words, so the best copy decides.
+fn find_links(
+  corpus: Corpus,
+  repeats: Repeats,
+  woven: [Woven],
+  places: Map<Int, Place>,
+) -> Map<Int, Int> {
+  var links = Map<Int, Int>()
+  for message, each in woven {
+    witnesses = if each.message.source == :pasted {
+      each.layers.first_items(1)
+    } else {
+      each.layers[..]
+    }
+
+    for at in witnesses.flat_map(layer => copy corpus.layers[layer].fragments) {
+      fragment = corpus.fragments[at]
+      above = fragment.follows else continue
+      if is_citation(corpus, fragment.start, above) and each.message.source != :cited { continue }
+      (first, target) = (repeats.origins[fragment.start], repeats.origins[above])
+      is_own = places[first].message == message and places[target].message != message
+      if is_own and corpus.words[first].opening == :unknown and not links.has(first) {
+        links[first] = target
+      }
+    }
+  }
+
+  links
+}
+
+fn is_citation(corpus: Corpus, first: Int, above: Int) -> Bool {
+  corpus.layers[corpus.layer_of_word(above)].depth
+    < corpus.layers[corpus.layer_of_word(first)].depth
+}
+
+fn cut_messages(woven: [Woven], places: Map<Int, Place>, links: Map<Int, Int>) -> List<Passage> {
+  texts = woven.map(each => each.words.map(placed => copy placed.word))
+  var starts = List.filled(woven.size, Set<Int>())
+  for first, target in links {
+    (answer, answered) = (places[first], places[target])
+    starts[answer.message].add(answer.word)
+    starts[answered.message].add(passages.sentence_end(texts[answered.message], answered.word))
+  }
+
+  var all = List<Passage>()
+  for message, text in texts {
+    for i, words in passages.cut(text, starts[message]) {
+      all.push(Passage {
+        message,
+        words,
+        link: if i == 0 { :opens } else { :continues },
+        anchor: [],
+        times_quoted: 0,
+      })
+    }
+  }
+
+  all
+}
+
+// Returns the passage in which each word of the corpus is shown.
+fn number_words(corpus: Corpus, repeats: Repeats, woven: [Woven], all: [Passage]) -> List<Int> {
+  shown = woven.flat_map(each => each.words.map(placed => placed.at))
+  var passage_of = List.filled(corpus.words.size, 0), next = 0
+  for at, passage in all {
+    for word in shown[next..next + passage.words.size] { passage_of[word] = at }
+    next += passage.words.size
+  }
+
+  repeats.origins.map(origin => passage_of[origin])
+}
+
+fn link_passages(edit all: [Passage], corpus: Corpus, links: Map<Int, Int>, passage_of: [Int]) {
+  for first, target in links {
+    fragment = corpus.fragments[corpus.fragment_of_word[first]]
+    is_cited = fragment.follows is some(above) and is_citation(corpus, first, above)
+    all[passage_of[first]].link = if is_cited {
+      :cited_by(passage_of[target])
+    } else {
+      :answers(passage_of[target])
+    }
+  }
+}
+
+fn note_copies(edit all: [Passage], corpus: Corpus, repeats: Repeats, passage_of: [Int]) {
+  var quotings = List.filled(corpus.words.size, 0)
+  for at, origin in repeats.origins {
+    edit passage = all[passage_of[at]]
+    if corpus.words[origin].spot == passage.words[0].spot {
+      passage.anchor.push(corpus.words[at].spot)
+    }
+
+    is_same_word = at > 0 and repeats.origins[at - 1] == origin
+    if not is_same_word and not corpus.layers[corpus.layer_of_word(at)].is_original() {
+      quotings[origin] += 1
+    }
+
+    passage.times_quoted = max(passage.times_quoted, quotings[origin])
+  }
+}
+
+fn trace_lines(
+  corpus: Corpus,
+  repeats: Repeats,
+  woven: [Woven],
+  passage_of: [Int],
+) -> List<List<Trace>> {
+  var message_of = List.filled(corpus.layers.size, 0)
+  for message, each in woven {
+    for layer in each.layers { message_of[layer] = message }
+  }
+
+  var traces = corpus.line_layers.map(lines => {
+    lines.map(open => Trace { voices: open.map(layer => message_of[layer]) })
+  })
+
+  for at, word in corpus.words {
+    edit trace = traces[corpus.layers[corpus.layer_of_word(at)].email][word.spot.line.line]
+    trace.is_repeat = (trace.is_repeat or trace.passages.is_empty()) and not repeats.is_shown(at)
+    trace.passages.push(passage_of[at])
+  }
+
+  traces
+}

@@ -2,22 +2,24 @@
 import ../reading/prose { ends_sentence }
 import ./word { Word }
 
-// Starts a new passage at each word whose position is in `starts`.
-pub fn cut(words: [Word], starts: Set<Int>) -> List<List<Word>> {
-  // Read one after another, the passages are the message.
-  claim result.flatten() == words
-  claim every passage in result { not passage.is_empty() }
+pub spec fn joined<T: Copy>(pieces: [List<T>]) -> [T] { pieces.flat_map(piece => piece) }
 
-  var passages = List<List<Word>>(), current = List<Word>()
-  for at, word in words {
-    invariant passages.flatten() + current == words[..at]
+// Starts a new piece at each item whose position is in `starts`.
+pub fn cut<T: Copy + Equal>(items: [T], starts: Set<Int>) -> List<List<T>> {
+  // Read one after another, the pieces are the whole.
+  claim joined(result) == items
+  claim every piece in result { not piece.is_empty() }
 
-    if starts.has(at) and not current.is_empty() { passages.push(replace(edit current, [])) }
-    current.push(word)
+  var pieces = List<List<T>>(), current = List<T>()
+  for at, item in items {
+    invariant joined(pieces) + current == items[..at]
+
+    if starts.has(at) and not current.is_empty() { pieces.push(replace(edit current, [])) }
+    current.push(item)
   }
 
-  if not current.is_empty() { passages.push(current) }
-  passages
+  if not current.is_empty() { pieces.push(current) }
+  pieces
 }
 
 // Quoters trim by lines, so an answer can sit in the middle of the sentence that it's about. This

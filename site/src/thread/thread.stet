@@ -51,6 +51,15 @@ pub fn untangle(take emails: List<Email>) -> Thread {
   Thread { emails, messages: woven.map(each => copy each.message), passages, traces }
 }
 
+pub fn Thread.message_of(self, passage: Int) -> read Message {
+  @messages[@passages[passage].message]
+}
+
+// Whether another passage comes before this one in its message.
+pub fn Thread.has_previous(self, passage: Int) -> Bool {
+  passage > 0 and @passages[passage - 1].message == @passages[passage].message
+}
+
 pub fn Thread.find(self, anchor: Anchor) -> Int? {
   for spot in anchor {
     (paste, number) = (spot.line.paste, spot.line.email)

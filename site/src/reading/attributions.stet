@@ -62,7 +62,8 @@ fn is_quote_next(lines: [Line], from: Int, depth: Int) -> Bool {
 fn mark_sentence(edit lines: [Line], start: Int, found: Found) {
   follows_words = lines[..start].any(line => line.is_speech())
   set_attribution(edit lines[start..found.end], lines[start].depth, found.credit)
-  if follows_words and lines.all(line => line.marked_depth == 0) {
+  is_hanging = lines[found.end..].first_where(line => line.role != :blank)?.text.trim() == "--"
+  if follows_words and not is_hanging and lines.all(line => line.marked_depth == 0) {
     deepen(edit lines[found.end..], lines[start].depth)
   }
 }

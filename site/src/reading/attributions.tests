@@ -46,5 +46,6 @@ test "a patch's From line is left alone" {
 
 test "with no markers at all, an attribution below a reply deepens the rest" {
   expect outline("b\nOn 3 March 2026, Ann wrote:\na") == "0 0Ann 1"
+  expect outline("b\nOn 3 March 2026, Ann wrote:\n-- \nBo") == "0 0Ann 0 0"
   expect outline("On 3 March 2026, Ann wrote:\nI agree.") == "0Ann 0"
 }

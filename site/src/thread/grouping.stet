@@ -2,7 +2,7 @@
 import ../reading/email { Email }
 import ./groups { Groups }
 import ./layers { Corpus }
-import ./overlaps
+import ./overlaps { Overlap }
 import ./tokens { Tokens }
 
 type Grouping {
@@ -52,11 +52,18 @@ fn Grouping.join_by_text(edit self) {
   for overlap in found {
     (a, b) = (overlap.copy_layer, overlap.source)
     if @groups.group_of[a] == @groups.group_of[b] { continue }
-    is_likely = overlap.is_suggestive(@corpus)
-      or (overlap.shared == overlap.size and @groups.of(a).shares_person(@groups.of(b)))
+    is_likely = overlap.is_suggestive(@corpus) or @is_short_copy(overlap)
     if not is_likely or not @groups.can_merge(@corpus, a, b) { continue }
     if overlap.is_decisive() or not @groups.of(a).contradicts(@groups.of(b)) { @groups.merge(a, b) }
   }
+}
+
+// A few words in common could be chance, unless they have the same writer or are whole paragraphs.
+fn Grouping.is_short_copy(self, overlap: Overlap) -> Bool {
+  if overlap.shared < overlap.size { return false }
+  if @groups.of(overlap.copy_layer).shares_person(@groups.of(overlap.source)) { return true }
+  theirs = @tokens.paragraphs(@corpus, overlap.source)
+  @tokens.paragraphs(@corpus, overlap.copy_layer).all(paragraph => theirs.has(paragraph))
 }
 
 fn Grouping.is_vouched_for(self, layer: Int, source: Int) -> Bool {

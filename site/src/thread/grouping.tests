@@ -54,3 +54,10 @@ test "a short quotation is matched by In-Reply-To" {
 test "an email that's pasted twice is one message, even if once without its header" {
   expect groups_of(["> a\nb", "{from_ann}> a\nb"]) == [0, 1, 0, 1]
 }
+
+test "a short nameless quotation is matched if it's a whole paragraph" {
+  expect groups_of(["> Is this still needed?\nb", "Ann wrote:\n> Is this still needed?\nc"])
+    == [0, 1, 2, 1]
+  expect groups_of(["> I don't think so\nb", "Ann wrote:\n> No, I don't think so at all\nc"])
+    == [0, 1, 2, 3]
+}

@@ -6,6 +6,8 @@ import ./tokens { Tokens, shingle_size }
 // A run of this many tokens is a repeat wherever it starts and ends.
 const sure_size = 12
 
+const stock_code: List<Text> = ["return", "goto", "break;", "}", "unlock", "free", "#endif"]
+
 // `size` tokens from `start` are the same as those from `target`, which is in an earlier copy.
 data Run { start: Int, target: Int, size: Int }
 
@@ -96,13 +98,20 @@ fn Known.is_repeat(self, fragment: Fragment, run: Run) -> Bool {
   target = @fragment_at(run.target)
   theirs = (@is_edge(target, run.target), @is_edge(target, run.target + run.size))
   if not ((ours.0 or theirs.0) and (ours.1 or theirs.1)) { return false }
+  is_whole = run.size == @tokens.of_words(fragment.start, fragment.end).size
+  if not is_whole and @is_stock_code(run) { return false }
   if run.size >= shingle_size { return true }
 
   // Someone can say "Yes." twice in one email.
-  is_whole = run.size == @tokens.of_words(fragment.start, fragment.end).size
   (is_whole or (ours.0 and theirs.0) or (ours.1 and theirs.1))
     and not @matched.any(other => other.target <= run.target < other.target + other.size)
     and @has_same_context(fragment, run) != false
+}
+
+// Many functions end with the same few lines.
+fn Known.is_stock_code(self, run: Run) -> Bool {
+  words = @corpus.words[@tokens.word_of[run.start]..=@tokens.word_of[run.start + run.size - 1]]
+  words.all(word => word.is_code and stock_code.any(part => word.text.contains(part)))
 }
 
 // Whether a copy could have been trimmed just before this token of the fragment.
@@ -118,7 +127,7 @@ fn Known.is_edge(self, fragment: Fragment, token: Int) -> Bool {
   if @is_complete {
     is_elided or after.opening != :space or ends_sentence(before.text)
   } else {
-    is_elided or (after.opening is :paragraph(_) and not (before.is_code and after.is_code))
+    is_elided or after.opening is :paragraph(_)
   }
 }
 

@@ -4,6 +4,9 @@ import ./stamp { Stamp }
 
 pub data Credit { person: Person, stamp: Stamp? = none }
 
+// The name that a reply from this page gives to an unattributed speaker.
+pub const nobody = "Someone"
+
 const openers: List<Text> = ["On ", "At ", "Am ", "Le ", "El ", "Il ", "Em ", "Op ", "Den ", "在 "]
 
 const closing_verbs: List<Text> = [

@@ -1,6 +1,6 @@
 // Peels emails into layers, each of which is one email's copy of one message.
 import ../reading/code { is_list_item }
-import ../reading/credit { Credit }
+import ../reading/credit { Credit, nobody }
 import ../reading/email { Email }
 import ../reading/line { Line }
 import ../reading/signatures { signed_name }
@@ -82,7 +82,7 @@ fn Walk.read(edit self, edit corpus: Corpus, email: Email, at: Int) {
   @is_interrupted = true
   if line.credit is some(credit) {
     @open.truncate(line.depth + 1)
-    @open_layer(edit corpus, credit)
+    @open_layer(edit corpus, if credit.person.name == nobody { none } else { credit })
     @last_speech = none
   } else if line.role == :signature {
     edit layer = corpus.layers[@open[line.depth]]

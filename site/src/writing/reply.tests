@@ -1,0 +1,108 @@
+import random
+import ../thread/arguments { Habits, invent }
+import ../thread/conversation
+import ../thread/helpers { read_emails }
+import ../thread/speakers
+import ../thread/thread
+
+const argument = """
+  From: Cy
+
+  Bo wrote:
+  > On 3 March 2026 09:14, Ann wrote:
+  > > a1
+  > b1
+  c1
+  > > \tx  =  1;
+  > >
+  > >
+  > > \ty();
+  > b2
+  c2
+  > > a3
+  """
+
+fn speakers_of(untangled: Thread) -> List<Speaker> {
+  untangled.messages.map(message => speakers.decide(message.evidence, none))
+}
+
+fn reply_to(untangled: Thread, picks: Map<Int, Text>) -> Text {
+  write(
+    untangled,
+    speakers_of(untangled),
+    plan(untangled, conversation.arrange(untangled), picks),
+    picks,
+  )
+}
+
+// Picks passages by their first words.
+fn reply(text: Text, chosen: List<(Text, Text)>) -> Text {
+  untangled = thread.untangle(read_emails([text]))
+  reply_to(untangled, Map.of(chosen, ((start, answer)) => {
+    passage =
+      untangled.passages.find_where(passage => passage.words[0].text.trim().starts_with(start))
+    (passage else panic("no passage starts with that"), copy answer)
+  }))
+}
+
+test "an exchange is quoted with its attributions, and its code as it was" {
+  expect reply(argument, [("b2", "No.\n"), ("x", "")]).lines() == [
+    "Bo wrote:",
+    "> On 3 March 2026 09:14, Ann wrote:",
+    "> > \tx  =  1;",
+    "> >",
+    "> >",
+    "> > \ty();",
+    ">",
+    "> b2",
+    "",
+    "No.",
+  ]
+}
+
+test "a message that isn't quoted takes up no layer" {
+  expect reply(argument, [("a1", ""), ("c1", "")])
+    == "Cy wrote:\n> On 3 March 2026 09:14, Ann wrote:\n> > a1\n>\n> c1\n"
+}
+
+test "a cut between two passages of one message is marked" {
+  expect reply(argument, [("a1", ""), ("a3", "")])
+    == "On 3 March 2026 09:14, Ann wrote:\n> a1\n>\n> [...]\n>\n> a3\n"
+}
+
+test "an unattributed or doubtful speaker is marked as such" {
+  expect reply("> a\nb", [("a", "")]) == "Someone (unattributed) wrote:\n> a\n"
+  expect reply("> a\n> -- \n> Ann\nb", [("a", "")]) == "Ann (presumably) wrote:\n> a\n"
+}
+
+test "prose is wrapped to fit with its markers" {
+  lines = reply("Ann wrote:\n> {"word ".repeat(40)}", [("word", "")]).lines()
+  expect lines.map(line => line.size) == [10, 76, 76, 51]
+}
+
+// Lists each word with its speaker.
+fn spoken(untangled: Thread, passages: [Int]) -> List<(Text, Text)> {
+  names = speakers_of(untangled).map(speaker => copy speaker.name else "")
+  passages
+    .flat_map(at => {
+      passage = untangled.passages[at]
+      passage.words.map(word => (copy word.text, copy names[passage.message]))
+    })
+    .sorted()
+}
+
+test "untangling a reply gives just the picked words, under the same speakers" (
+  seed: u32,
+  habits: Habits,
+) {
+  untangled =
+    thread.untangle(read_emails(invent(seed, 2 + seed % 7, habits).map(email => copy email.text)))
+  var rng = random.new(seed), picks = Map<Int, Text>()
+  for passage in 0..untangled.passages.size {
+    if rng.below(3) == 0 { picks[passage] = "" }
+  }
+
+  again = thread.untangle(read_emails([reply_to(untangled, picks)]))
+  expect spoken(again, List.filled_by(again.passages.size, at => Int(at)))
+    == spoken(untangled, picks.keys())
+}

@@ -8,6 +8,17 @@ import ./thread { Thread }
 // message.
 pub data Turn { passage: Int, level: Int = 0, under: Int? = none, is_displaced: Bool = false }
 
+// The words that go between a turn's speaker and the speaker of the passage that it's under.
+pub fn Turn.relation(self, thread: Thread) -> Str {
+  if thread.message_of(@passage).source == :altered { return "quoted as" }
+  match thread.passages[@passage].link {
+    :answers(_) => if @is_displaced { "going back to" } else { "answering" }
+    :cited_by(_) => "cited by"
+    :opens => "replying to"
+    :continues => "still to"
+  }
+}
+
 pub fn arrange(thread: Thread) -> List<Turn> {
   // Every passage is shown, and only once.
   claim is_permutation(result.map(turn => turn.passage), range_list(0, thread.passages.size))

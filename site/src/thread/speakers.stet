@@ -19,6 +19,11 @@ pub table Basis | is_doubtful: Bool {
 // A speaker with no name is unattributed.
 pub data Speaker { name: Text?, basis: Basis }
 
+pub fn Speaker.label(self) -> Text {
+  name = @name else return "Unattributed"
+  if @basis.is_doubtful { "{name}?" } else { name }
+}
+
 pub fn decide(evidence: Evidence, ruling: Ruling?) -> Speaker {
   // The reader has the last word, and after her the header.
   claim if ruling is some(:named(name)) { result.name == name }

@@ -1,0 +1,28 @@
+import ../thread/conversation
+import ../thread/helpers { read_emails }
+import ../thread/speakers
+import ../thread/thread
+
+fn transcript(texts: List<Text>) -> Text {
+  untangled = thread.untangle(read_emails(texts))
+  names = untangled.messages.map(message => speakers.decide(message.evidence, none))
+  write(untangled, names, conversation.arrange(untangled))
+}
+
+test "a transcript names each speaker, and rules off each exchange" {
+  expect transcript(["From: Bo\n\n> One.\n\nb1\n>   x();\n\nb2"]).lines() == [
+    "[Unattributed]",
+    "One.",
+    "",
+    "[Bo, answering Unattributed]",
+    "b1",
+    "",
+    "=".repeat(72),
+    "",
+    "[Unattributed]",
+    "  x();",
+    "",
+    "[Bo, answering Unattributed]",
+    "b2",
+  ]
+}

@@ -127,8 +127,8 @@ fn walk_replies(thread: Thread) -> Walk {
 
 // A plain back-and-forth reads best flat, so replies are indented only where the talk branches.
 fn reply_level(turn: Turn, replies: [List<Int>]) -> Int {
-  is_last_reply = turn.under is some(above) and replies[above].last() == turn.passage
+  is_only_reply = turn.under is some(above) and replies[above].size == 1
   is_flat =
-    is_last_reply and replies[turn.passage].size == 1 and not turn.is_displaced and turn.level > 0
+    is_only_reply and replies[turn.passage].size == 1 and not turn.is_displaced and turn.level > 0
   if is_flat { turn.level } else { turn.level + 1 }
 }

@@ -18,7 +18,7 @@ test "each point is followed by its own answers, and a back-and-forth stays flat
 }
 
 test "the talk is indented where it branches" {
-  expect outline(["> > a1\n> b1.\nc1\n> b2.\nc2"]) == "a1 -b1. --c1 -b2. -c2"
+  expect outline(["> > a1\n> b1.\nc1\n> b2.\nc2"]) == "a1 -b1. --c1 -b2. --c2"
 }
 
 test "replies at the top of an email are read from the oldest" {

@@ -1,0 +1,19 @@
+// Who wrote each message of the thread.
+import ../thread/speakers { Speaker }
+import ./inbox
+
+// There's one for each message.
+pub live speakers = inbox.thread.messages.map(message => speakers.decide(message.evidence, none))
+
+// Everyone who has a name, in the order that they joined the thread.
+pub live names = Set.of(@speakers.filter_map(speaker => speaker.name)).keys()
+
+pub fn speaker_of(passage: Int) -> Speaker { @speakers[inbox.thread.passages[passage].message] }
+
+const color_count = 8
+
+// The style sheet has a color for each number from 1, and gray for 0.
+pub fn color_of(name: Text?) -> Int {
+  position = @names.find(name else return 0) else return 0
+  position % color_count + 1
+}

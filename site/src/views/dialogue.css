@@ -1,0 +1,25 @@
+.exchanges { display: grid; grid-template-columns: minmax(0, 1fr); gap: 1rem }
+
+.exchange {
+  padding: 0.75rem 1.25rem;
+  background: var(--card);
+  border: 1px solid var(--border);
+  border-radius: var(--radius);
+}
+
+.turn { --indent: 0; margin-inline-start: calc(var(--indent) * 1.75rem); scroll-margin-block: 5rem }
+.turn:focus { outline: 2px solid var(--voice); outline-offset: 2px; border-radius: 6px }
+.indent-1 { --indent: 1 }
+.indent-2 { --indent: 2 }
+.indent-3 { --indent: 3 }
+.indent-4 { --indent: 4 }
+.indent-5 { --indent: 5 }
+.indent-6 { --indent: 6 }
+
+.relation, .when { color: var(--muted-foreground); font-size: 0.8125rem; font-weight: 400; text-decoration: none }
+.relation:hover { text-decoration: underline }
+
+@media (max-width: 40rem) {
+  .exchange { padding-inline: 0.75rem }
+  .turn { margin-inline-start: calc(var(--indent) * 0.5rem) }
+}

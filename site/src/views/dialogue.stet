@@ -1,0 +1,60 @@
+// The untangled conversation, with a card for each exchange.
+import ../desk/cast
+import ../desk/inbox
+import ../thread/conversation { Turn }
+import ./speech { Face, Speech }
+
+const max_indent = 6
+
+pub view Dialogue() {
+  live answered = Set.of(inbox.thread.passages.filter_map(passage => {
+    if passage.link is :answers(target) { target } else { none }
+  }))
+
+  <div class="exchanges">
+    for i, exchange in conversation.exchanges(inbox.turns) key i {
+      <section class="exchange" aria-label="Exchange {i + 1}">
+        for at, turn in exchange key turn.passage {
+          <TurnView
+            turn={turn}
+            is_answered={@answered.has(turn.passage)}
+            leads_on={exchange.get(at + 1)?.under == turn.passage}
+          />
+        }
+      </section>
+    }
+  </div>
+}
+
+// `leads_on` says that the next turn responds to this one.
+view TurnView(turn: Turn, is_answered: Bool, leads_on: Bool) {
+  passage = inbox.thread.passages.get(turn.passage) else return
+  speaker = cast.speaker_of(turn.passage)
+
+  <article
+    id="passage-{turn.passage}"
+    class="turn voice-{cast.color_of(speaker.name)} indent-{min(turn.level, max_indent)}"
+    class.leads-on={leads_on}
+    tabindex="-1"
+  >
+    <Face name={speaker.name}/>
+    <header>
+      <strong class="speaker">{speaker.label()}</strong>
+      if turn.under is some(under) {
+        <button class="link relation" on.click={show(under)}>
+          "{turn.relation(inbox.thread)} {cast.speaker_of(under).label()}"
+        </button>
+      }
+      if inbox.thread.message_of(turn.passage).stamp is some(stamp) {
+        <span class="when">{stamp.label()}</span>
+      }
+      if passage.times_quoted > 1 { <span class="badge">"quoted {passage.times_quoted}×"</span> }
+    </header>
+    <Speech words={passage.words} is_answered={is_answered}/>
+  </article>
+}
+
+fn show(passage: Int) {
+  Window.scroll_into_view("passage-{passage}")
+  Window.focus("passage-{passage}")
+}

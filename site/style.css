@@ -73,4 +73,20 @@ html, body { background: var(--desk) }
 .listing { overflow: hidden; border: 1px solid var(--border); border-radius: 6px; margin-block-start: 0.25rem; --selected: var(--highlight) }
 .listing * { tab-size: 8 }
 
-.workspace { max-width: 76rem; margin-inline: auto; padding: 0 1.25rem 6rem }
+.sidebar section > h2 {
+  margin-block-end: 0.5rem;
+  color: var(--muted-foreground);
+  font-size: 0.75rem;
+  font-weight: 600;
+  letter-spacing: 0.06em;
+  text-transform: uppercase;
+}
+
+.side-list { display: grid; grid-template-columns: minmax(0, 1fr); gap: 0.5rem; margin: 0 0 0.75rem; padding: 0; list-style: none }
+.side-list li { display: flex; align-items: center; gap: 0.625rem; margin: 0 }
+.side-list li > div { display: grid; flex: 1; min-width: 0; overflow-wrap: anywhere }
+.side-list small { color: var(--muted-foreground) }
+
+.wide-dialog { width: min(46rem, 100vw - 2rem); max-width: none }
+.page { min-height: 100dvh }
+.drop-zone.dropping { outline: 3px dashed var(--ring); outline-offset: -0.5rem }

@@ -10,6 +10,12 @@ pub live names = Set.of(@speakers.filter_map(speaker => speaker.name)).keys()
 
 pub fn speaker_of(passage: Int) -> Speaker { @speakers[inbox.thread.passages[passage].message] }
 
+// Names the person whose email this is, which the thread may know even if its header is missing.
+pub fn sender_of(email: Int) -> Text {
+  trace = inbox.thread.traces[email].first() else return "An email with no text"
+  @speakers[trace.voices[0]].label()
+}
+
 const color_count = 8
 
 // The style sheet has a color for each number from 1, and gray for 0.

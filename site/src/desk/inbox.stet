@@ -1,7 +1,7 @@
 // The emails that the reader has pasted, which are saved in the browser, and the thread they make.
 import json { Json }
 import storage
-import ../reading/email { Paste }
+import ../reading/email { Email, Paste }
 import ../thread/conversation
 import ../thread/thread as untangler
 
@@ -29,4 +29,37 @@ pub fn add(text: Str) fails Refusal {
     inbox.pastes.push(Paste { id: inbox.next_id, text })
     inbox.next_id += 1
   })
+}
+
+// Returns what was removed, unless another tab got there first.
+pub fn remove(id: Int) -> Paste? {
+  paste = copy @pastes.first_where(each => each.id == id)
+  @saved.change(inbox => inbox.pastes.retain(each => each.id != id))
+  paste
+}
+
+// A paste comes back with its old id, so the choices that were made about it apply again.
+pub fn restore(paste: Paste) {
+  @saved.change(inbox => {
+    if inbox.pastes.any(other => other.id == paste.id or other.text == paste.text) { return }
+    inbox.pastes.insert(inbox.pastes.partition_point(other => other.id < paste.id), paste)
+  })
+}
+
+// Ids are never used twice, so that a choice about an old paste can't land on a new one.
+pub fn clear() {
+  @saved.change(inbox => inbox = Inbox { next_id: inbox.next_id })
+}
+
+pub live subject = subject_of(@thread.emails)
+
+fn subject_of(emails: [Email]) -> Text {
+  first = emails.first_where(each => not each.envelope.subject.is_empty()) else return "No subject"
+  var title = first.envelope.subject[..]
+  while title.cut(':') is (prefix, some(rest))
+      and prefix.lower_ascii() is "re" | "fwd" | "fw" | "aw" {
+    title = rest.trim_start()
+  }
+
+  title
 }

@@ -11,4 +11,5 @@ textarea {
   tab-size: 8;
 }
 
+.open { margin-inline-end: auto }
 footer { display: flex; flex-wrap: wrap; justify-content: end; gap: 0.5rem; margin: 0; padding: 0; border: 0 }

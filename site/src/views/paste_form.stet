@@ -1,5 +1,8 @@
 // The form into which emails are pasted.
+import icons { Icon }
+import uploads
 import ../desk/inbox
+import ./intake
 
 // `children` are more buttons, which go beside the one that submits.
 pub view PasteForm(submit_label: Str, children: view(), on.added) {
@@ -27,6 +30,14 @@ pub view PasteForm(submit_label: Str, children: view(), on.added) {
     ></textarea>
     if @problem is some(refusal) { <p class="alert danger" role="alert">{refusal.message}</p> }
     <footer>
+      <uploads.FileButton
+        class="ghost open"
+        accept=".eml,.mbox,.mbx,.txt,.patch"
+        on.files={for file in value { intake.open_file(file) }}
+      >
+        <Icon name={icons.folder_open}/>
+        "Open .eml or mbox"
+      </uploads.FileButton>
       children()
       <button class="primary">{submit_label}</button>
     </footer>

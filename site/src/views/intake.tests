@@ -1,0 +1,82 @@
+import test_tabs { css, open_tab }
+import ./pages { add, answer, open_with, question, speeches }
+
+with test_tabs
+
+const whole: List<Text> = ["The reader takes no lock. Is that bad?", "Very.", "Shall I fix it?"]
+
+test "a related email fills in what was trimmed, and all of it outlasts a reload" {
+  tab = open_with(answer)
+  expect speeches(tab) == whole[..2] and tab.texts(css("h1")) == ["No subject"]
+  add(tab, question)
+  tab.reload()
+  expect speeches(tab) == whole and tab.texts(css("h1")) == ["Locks"]
+  expect tab.texts(css(".summary")) == ["2 messages found in 2 emails"]
+  expect tab.texts(css(".pastes div > span")) == ["Bo", "Ann"]
+  expect tab.texts(css(".pastes small")) == ["4 lines, 1 deep", "3 lines, 0 deep"]
+}
+
+test "a paste with nothing to read, or one that's already here, is refused and stays in the form" {
+  tab = open_with("  ")
+  expect tab.texts(css(".alert")) == ["Paste an email first."]
+  tab.type("Email", "From: Ann\nContent-Type: text/html\n\n<p>Hello</p>")
+  expect tab.count(css(".alert")) == 0
+  tab.click("Untangle")
+  expect tab.has_text(css(".alert"), "no plain text")
+
+  tab.type("Email", answer)
+  tab.click("Untangle")
+  add(tab, "{answer}\n")
+  expect tab.texts(css(".alert")) == ["That's already here."] and tab.value("Email") == "{answer}\n"
+  tab.click("Cancel")
+  expect tab.count(css(".pastes li")) == 1
+}
+
+test "an email can be pasted anywhere on the page" {
+  tab = open_with(answer)
+  tab.paste(css("h1"), question)
+  expect speeches(tab) == whole
+}
+
+test "a dropped mbox is read, even in Latin-1, but a picture isn't" {
+  tab = open_tab("/")
+  tab.add_file("cat.png", "image/png", [137, 80, 0, 71])
+  tab.drop_files(css(".page"), ["cat.png"])
+  expect tab.is_visible("cat.png isn't a text file.")
+
+  separator = "From x Tue Mar  3 09:14:02 2026\nDate: 3 March 2026\n"
+  tab.add_file("t.mbox", "", concat(["{separator}{question}\n\n{separator}{answer} Caf", [0xe9]]))
+  tab.drop_files(css(".page"), ["t.mbox"])
+  expect speeches(tab) == [whole[0], "Very. Café", whole[2]]
+  expect tab.texts(css(".pastes div > span")) == ["Ann and 1 more"]
+}
+
+test "a removal can be undone, even of the last email" {
+  tab = open_with(answer)
+  tab.click("Remove Bo")
+  expect tab.is_visible("Try an example")
+  tab.click("Undo")
+  expect speeches(tab) == whole[..2]
+}
+
+test "starting over asks first, and leaves nothing to undo" {
+  tab = open_with(answer)
+  add(tab, question)
+  tab.click("Remove Ann")
+  tab.click("Start over")
+  tab.click("Cancel")
+  expect speeches(tab) == whole[..2] and tab.is_visible("Undo")
+  tab.click("Start over")
+  tab.click("Erase them")
+  expect tab.is_visible("Try an example") and not tab.is_visible("Undo")
+}
+
+test "two tabs can add emails to one thread" {
+  first = open_with(answer)
+  second = open_tab("/")
+  first.click("Add a related email")
+  first.type("Email", "From: Cy\n\n> Shall I fix it?\n\nPlease.")
+  add(second, question)
+  first.click("Add")
+  expect speeches(first) == whole + ["Please."] and speeches(second) == speeches(first)
+}

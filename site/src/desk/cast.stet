@@ -1,12 +1,41 @@
-// Who wrote each message of the thread.
-import ../thread/speakers { Speaker }
+// Who wrote each message of the thread, with the reader's corrections, which are saved.
+import json { Json }
+import storage
+import unicode
+import ../thread/speakers { Ruling, Speaker }
+import ../thread/thread { Anchor }
 import ./inbox
 
-// There's one for each message.
-pub live speakers = inbox.thread.messages.map(message => speakers.decide(message.evidence, none))
+// The message with this anchor's passage is by `name`, or is unattributed if that's none.
+data Correction is Json { anchor: Anchor, name: Text? }
 
-// Everyone who has a name, in the order that they joined the thread.
-pub live names = Set.of(@speakers.filter_map(speaker => speaker.name)).keys()
+live saved = storage.slot("speakers", List<Correction>())
+
+// New emails can show that two corrected messages are one. The later correction then counts.
+live rulings = Map.of(@saved.value.filter_map(resolve), each => copy each)
+
+// There's one for each message.
+pub live speakers = List.filled_by(inbox.thread.messages.size, message => {
+  speakers.decide(inbox.thread.messages[message].evidence, copy @rulings.get(message))
+})
+
+// The first passage of each message that has any words.
+pub live openings = List
+  .filled_by(inbox.thread.passages.size, at => Int(at))
+  .filter(passage => not inbox.thread.has_previous(passage))
+
+pub live doubtful = @openings.filter(passage => speaker_of(passage).basis.is_doubtful)
+
+// The names that the emails give come first, so that a correction doesn't change anyone's color.
+pub live names = Set.of(
+  inbox.thread.messages.flat_map(message => message.evidence.names())
+    + @speakers.filter_map(speaker => speaker.name)
+).keys()
+
+fn resolve(correction: Correction) -> (Int, Ruling)? {
+  message = inbox.thread.passages[try inbox.thread.find(correction.anchor)].message
+  (message, if correction.name is some(name) { :named(name) } else { :unattributed })
+}
 
 pub fn speaker_of(passage: Int) -> Speaker { @speakers[inbox.thread.passages[passage].message] }
 
@@ -23,3 +52,34 @@ pub fn color_of(name: Text?) -> Int {
   position = @names.find(name else return 0) else return 0
   position % color_count + 1
 }
+
+// Offers the names that match what was typed, with those that the emails suggest first. A name that
+// isn't known yet comes last.
+pub fn suggestions(passage: Int, typed: Str) -> List<Text> {
+  wanted = unicode.words(typed).map(word => "{word}").join(" ")
+  key = unicode.name_key(wanted)
+  likely = inbox.thread.message_of(passage).evidence.names()
+  var found = @names
+    .filter(name => unicode.name_key(name).contains(key))
+    .sorted_by(name => (unicode.name_key(name) != key, not likely.has(name)))
+  if not key.is_empty() and not found.any(name => unicode.name_key(name) == key) {
+    found.push(wanted)
+  }
+
+  found
+}
+
+// Says who wrote the whole message that has this passage.
+pub fn correct(passage: Int, name: Text?) {
+  withdraw(passage)
+  correction = Correction { anchor: inbox.thread.passages[passage].anchor, name }
+  @saved.change(corrections => corrections.push(correction))
+}
+
+pub fn withdraw(passage: Int) {
+  message = inbox.thread.passages[passage].message
+  stale = @saved.value.filter(correction => resolve(correction)?.0 == message)
+  @saved.change(corrections => corrections.retain(correction => not stale.has(correction)))
+}
+
+pub fn clear() { @saved.set([]) }

@@ -4,6 +4,11 @@ import ../reading/person { Person }
 // `credited` has each different name that an attribution line gives.
 pub data Evidence { sender: Text? = none, credited: List<Text> = [], signed: Text? = none }
 
+pub fn Evidence.names(self) -> List<Text> {
+  if @sender is some(name) { return [name] }
+  if @credited.is_empty() and @signed is some(name) { [name] } else { @credited }
+}
+
 // What the reader says about a message.
 pub type Ruling = named(Text) | unattributed
 

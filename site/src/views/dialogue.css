@@ -16,6 +16,10 @@
 .indent-5 { --indent: 5 }
 .indent-6 { --indent: 6 }
 
+.speaker { width: auto; border-radius: 4px }
+.speaker:hover { text-decoration: underline }
+.speaker.doubtful { margin-inline: -0.25rem; padding-inline: 0.25rem; background: var(--warning-soft); text-decoration: underline dashed var(--warning-mark) }
+
 .relation, .when { color: var(--muted-foreground); font-size: 0.8125rem; font-weight: 400; text-decoration: none }
 .relation:hover { text-decoration: underline }
 

@@ -2,6 +2,7 @@
 import ../desk/cast
 import ../desk/inbox
 import ../thread/conversation { Turn }
+import ./speaker_dialog { ask_about, reason }
 import ./speech { Face, Speech }
 
 const max_indent = 6
@@ -39,7 +40,14 @@ view TurnView(turn: Turn, is_answered: Bool, leads_on: Bool) {
   >
     <Face name={speaker.name}/>
     <header>
-      <strong class="speaker">{speaker.label()}</strong>
+      <button
+        class="plain speaker"
+        class.doubtful={speaker.basis.is_doubtful}
+        data-tip="{reason(turn.passage)} Click to change it."
+        on.click={ask_about(turn.passage)}
+      >
+        {speaker.label()}
+      </button>
       if turn.under is some(under) {
         <button class="link relation" on.click={show(under)}>
           "{turn.relation(inbox.thread)} {cast.speaker_of(under).label()}"

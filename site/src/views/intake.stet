@@ -1,6 +1,7 @@
 // The ways in which emails come and go, other than by the form.
 import widgets/dialog
 import widgets/toasts
+import ../desk/cast
 import ../desk/inbox
 
 // Much more than this wouldn't fit in the browser's storage.
@@ -63,5 +64,6 @@ pub action start_over() {
   )
   if not is_sure { return }
   remove.stop()
+  cast.clear()
   inbox.clear()
 }

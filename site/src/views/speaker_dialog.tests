@@ -1,0 +1,84 @@
+import test_tabs { css, open_tab }
+import ./pages { add, open_example, open_with, speakers, speeches }
+
+with test_tabs
+
+const nameless =
+  "From: Bo Chen\n\n> The reader takes no lock at all.\n\nTrue.\n\n> Shall I fix it?\n\nPlease."
+
+test "naming a speaker names the whole message, and can be taken back" {
+  tab = open_with(nameless)
+  expect speakers(tab) == ["Unattributed", "Bo Chen", "Unattributed", "Bo Chen"]
+  expect tab.texts(css(".doubts h2")) == ["1 speaker to check"]
+
+  tab.click(css(".doubt"))
+  tab.type("Name", "  Ann   Lee ")
+  tab.press("enter")
+  tab.reload()
+  expect speakers(tab) == ["Ann Lee", "Bo Chen", "Ann Lee", "Bo Chen"]
+  expect tab.texts(css(".relation")) == ["answering Ann Lee", "answering Ann Lee"]
+  expect tab.is_visible("No speakers are in doubt.")
+
+  tab.click(css("#passage-1 .speaker"))
+  tab.click("Go by the emails")
+  expect speakers(tab) == ["Unattributed", "Bo Chen", "Unattributed", "Bo Chen"]
+}
+
+test "a name that's typed in another case is the person who's already there" {
+  tab = open_with(nameless)
+  tab.click(css(".doubt"))
+  tab.type("Name", "bo chen")
+  tab.press("enter")
+  expect tab.texts(css(".people .name")) == ["Bo Chen"]
+    and tab.texts(css(".people small")) == ["2 messages"]
+}
+
+test "a half-typed name is dropped with the dialog" {
+  tab = open_with(nameless)
+  tab.click(css(".doubt"))
+  tab.type("Name", "An")
+  tab.click("Cancel")
+  tab.click(css(".doubt"))
+  expect tab.value("Name") == "" and speakers(tab)[0] == "Unattributed"
+}
+
+test "a correction follows its message as emails come and go" {
+  tab = open_with(nameless)
+  tab.click(css(".doubt"))
+  tab.type("Name", "Ann")
+  tab.press("enter")
+  add(tab, "Hello.\n\nThe reader takes no lock at all.\n\nShall I fix it?")
+  expect speakers(tab) == ["Ann", "Bo Chen", "Ann", "Bo Chen"]
+    and speeches(tab)[0].starts_with("Hello.")
+}
+
+test "when two emails disagree, neither is believed until the reader chooses" {
+  quote = "> The reader takes no lock, so the entry may be freed while it looks at it."
+  tab = open_with("From: Cy\n\nAnn wrote:\n{quote}\n\nTrue.")
+  add(tab, "From: Di\n\nBo wrote:\n{quote}\n\nFalse.")
+  expect speakers(tab) == ["Unattributed", "Cy", "Di"]
+  expect tab.texts(css(".doubt small")) == ["The emails disagree: Ann or Bo."]
+
+  tab.click(css(".doubt"))
+  expect tab.texts(css(".choice > span:last-child")) == ["Ann", "Bo", "Cy", "Di"]
+  tab.click("Mark as unattributed")
+  expect speakers(tab)[0] == "Unattributed" and tab.is_visible("No speakers are in doubt.")
+}
+
+test "the dialog goes if another tab removes what it's asking about" {
+  tab = open_with(nameless)
+  add(tab, "From: Cy\n\nSomething else.")
+  tab.click(css(".doubt"))
+  expect tab.is_visible("Who wrote this?")
+  open_tab("/").click("Remove Bo Chen")
+  expect not tab.is_visible("Who wrote this?") and speakers(tab) == ["Cy"]
+}
+
+test "the example has five people and two doubts" {
+  tab = open_example()
+  expect tab.texts(css(".doubt strong")) == ["Wei Zhang?", "Unattributed"]
+  expect tab.texts(css(".people .name"))
+    == ["Ngozi Okafor", "Tomas Lindqvist", "Priya Raman", "Wei Zhang", "Unattributed"]
+  expect tab.texts(css(".people small"))
+    == ["4 messages", "3 messages", "2 messages", "2 messages", "1 message"]
+}

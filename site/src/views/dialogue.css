@@ -23,6 +23,15 @@
 .relation, .when { color: var(--muted-foreground); font-size: 0.8125rem; font-weight: 400; text-decoration: none }
 .relation:hover { text-decoration: underline }
 
+.pick { display: flex; align-items: center; gap: 0.375rem; margin: 0 0 0 auto; color: var(--muted-foreground); font-size: 0.8125rem; font-weight: 400 }
+.picked { background: var(--selected); border-radius: 2px; box-shadow: -0.5rem 0 var(--selected), 0.5rem 0 var(--selected) }
+footer { display: flex; justify-content: end; margin: 0 -0.5rem -0.25rem }
+footer button { color: var(--muted-foreground) }
+
+@media print {
+  .pick, footer { display: none }
+}
+
 @media (max-width: 40rem) {
   .exchange { padding-inline: 0.75rem }
   .turn { margin-inline-start: calc(var(--indent) * 0.5rem) }

@@ -1,7 +1,9 @@
 // The untangled conversation, with a card for each exchange.
 import ../desk/cast
+import ../desk/draft
 import ../desk/inbox
 import ../thread/conversation { Turn }
+import ../writing/blocks { excerpt }
 import ./speaker_dialog { ask_about, reason }
 import ./speech { Face, Speech }
 
@@ -22,9 +24,27 @@ pub view Dialogue() {
             leads_on={exchange.get(at + 1)?.under == turn.passage}
           />
         }
+        if exchange.size > 1 {
+          <PickAll passages={exchange.map(turn => turn.passage)} number={i + 1}/>
+        }
       </section>
     }
   </div>
+}
+
+view PickAll(passages: [Int], number: Int) {
+  live is_quoted = passages.all(passage => draft.answers.has(passage))
+  live label = if @is_quoted { "Leave out" } else { "Quote" }
+
+  <footer>
+    <button
+      class="ghost small"
+      aria-label="{@label} exchange {number}"
+      on.click={draft.set_quoted(passages, not @is_quoted)}
+    >
+      "{@label} this exchange"
+    </button>
+  </footer>
 }
 
 // `leads_on` says that the next turn responds to this one.
@@ -35,6 +55,7 @@ view TurnView(turn: Turn, is_answered: Bool, leads_on: Bool) {
   <article
     id="passage-{turn.passage}"
     class="turn voice-{cast.color_of(speaker.name)} indent-{min(turn.level, max_indent)}"
+    class.picked={draft.answers.has(turn.passage)}
     class.leads-on={leads_on}
     tabindex="-1"
   >
@@ -57,6 +78,15 @@ view TurnView(turn: Turn, is_answered: Bool, leads_on: Bool) {
         <span class="when">{stamp.label()}</span>
       }
       if passage.times_quoted > 1 { <span class="badge">"quoted {passage.times_quoted}×"</span> }
+      <label class="pick">
+        <input
+          type="checkbox"
+          aria-label="Quote: {excerpt(passage.words, 5)}"
+          checked={draft.answers.has(turn.passage)}
+          on.change={draft.set_quoted([turn.passage], checked)}
+        />
+        "Quote"
+      </label>
     </header>
     <Speech words={passage.words} is_answered={is_answered}/>
   </article>

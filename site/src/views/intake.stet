@@ -2,6 +2,7 @@
 import widgets/dialog
 import widgets/toasts
 import ../desk/cast
+import ../desk/draft
 import ../desk/inbox
 
 // Much more than this wouldn't fit in the browser's storage.
@@ -64,6 +65,7 @@ pub action start_over() {
   )
   if not is_sure { return }
   remove.stop()
+  draft.clear()
   cast.clear()
   inbox.clear()
 }

@@ -2,6 +2,9 @@
 h1 { font: 600 clamp(1.375rem, 3vw, 1.875rem) / 1.2 var(--font-prose); overflow-wrap: anywhere }
 hgroup { margin-block-end: 1rem }
 
+#subject { scroll-margin-block-start: 5rem }
+.tab-bar { position: sticky; top: 0; z-index: 3; margin-block-end: 1rem; background: var(--desk) }
+
 .beside { display: grid; grid-template-columns: minmax(0, 1fr) 18rem; align-items: start; gap: 2rem }
 
 .sidebar {
@@ -26,5 +29,5 @@ hgroup { margin-block-end: 1rem }
 
 @media print {
   .beside { display: block }
-  .sidebar { display: none }
+  .sidebar, .tab-bar { display: none }
 }

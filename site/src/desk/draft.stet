@@ -1,0 +1,64 @@
+// The reply that the reader is putting together, which is saved as she goes.
+import json { Json }
+import storage
+import ../thread/thread { Anchor }
+import ../writing/reply
+import ./cast
+import ./inbox
+
+// An answer is kept while its passage isn't quoted, so that a stray click can't lose it.
+data Pick is Json { anchor: Anchor, is_quoted: Bool, answer: Text = "" }
+
+live saved = storage.slot("reply", List<Pick>())
+
+live picks = by_passage(@saved.value)
+
+// Maps each passage that's quoted to the answer that goes under it.
+pub live answers = Map.of(@picks.keys().filter(passage => @picks[passage].is_quoted), passage => {
+  (passage, copy @picks[passage].answer)
+})
+
+pub live quotes = reply.plan(inbox.thread, inbox.turns, @answers)
+pub live text = reply.write(inbox.thread, cast.speakers, @quotes, @answers)
+
+// Removing an email can join two passages, and then their answers are joined too.
+fn by_passage(all: [Pick]) -> Map<Int, Pick> {
+  var found = Map<Int, Pick>()
+  for pick in all {
+    passage = inbox.thread.find(pick.anchor) else continue
+    edit merged = found.get_or_insert(passage, Pick { anchor: [], is_quoted: false })
+    merged.is_quoted = merged.is_quoted or pick.is_quoted
+    if not merged.answer.is_empty() and not pick.answer.is_empty() { merged.answer.add("\n\n") }
+    merged.answer.add(pick.answer)
+  }
+
+  found
+}
+
+pub fn set_quoted(passages: [Int], is_quoted: Bool) {
+  save(passages.map(passage => Pick {
+    anchor: inbox.thread.passages[passage].anchor,
+    is_quoted,
+    answer: @picks.get(passage)?.answer else "",
+  }))
+}
+
+pub fn set_answer(passage: Int, answer: Str) {
+  save([Pick { anchor: inbox.thread.passages[passage].anchor, is_quoted: true, answer }])
+}
+
+// Replaces whatever was saved about these picks' passages.
+fn save(changed: [Pick]) {
+  passages = Set.of(changed.map(pick => inbox.thread.find(pick.anchor)))
+  stale = Set.of(
+    @saved.value
+      .map(pick => copy pick.anchor)
+      .filter(anchor => passages.has(inbox.thread.find(anchor)))
+  )
+  @saved.change(all => {
+    all.retain(pick => not stale.has(pick.anchor))
+    all.extend(changed.filter(pick => pick.is_quoted or not pick.answer.is_empty()))
+  })
+}
+
+pub fn clear() { @saved.set([]) }

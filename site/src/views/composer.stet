@@ -1,0 +1,82 @@
+// The tab in which the reader answers the passages that she picked.
+import icons { Icon }
+import ../desk/cast
+import ../desk/draft
+import ../desk/inbox
+import ../writing/blocks { excerpt }
+import ./export { ExportButtons }
+import ./screens
+import ./speech { Face, Speech }
+
+pub view Composer() {
+  if draft.quotes.is_empty() {
+    <div class="empty">
+      <Icon name={icons.reply}/>
+      <h2>"Nothing is quoted yet"</h2>
+      <p>"Tick the passages that you want to answer. The reply quotes those, and nothing else."</p>
+      <button on.click={screens.go_to(:conversation)}>"Pick passages"</button>
+    </div>
+  } else {
+    <div class="composer">
+      <section class="quotes" aria-label="Your answers" tabindex="-1">
+        for quote in draft.quotes key quote.passage { <Answer passage={quote.passage}/> }
+      </section>
+      <section class="preview" aria-label="The reply as plain text">
+        <header>
+          <h2>"As it will be sent"</h2>
+          <ExportButtons text={draft.text} noun="reply" is_primary/>
+        </header>
+        <pre tabindex="0">
+          for i, line in draft.text.lines() key i {
+            <span class.quoted={line.starts_with(">")}>"{line}\n"</span>
+          }
+        </pre>
+      </section>
+    </div>
+  }
+}
+
+view Answer(passage: Int) {
+  words = inbox.thread.passages.get(passage)?.words else return
+  speaker = cast.speaker_of(passage)
+
+  <article class="turn voice-{cast.color_of(speaker.name)}">
+    <Face name={speaker.name}/>
+    <header>
+      <strong class="speaker">{speaker.label()}</strong>
+      <button
+        class="ghost icon small"
+        aria-label="Leave out: {excerpt(words, 5)}"
+        data-tip="Leave out"
+        on.click={draft.set_quoted([passage], false)}
+      >
+        <Icon name={icons.x}/>
+      </button>
+    </header>
+    <div>
+      <Speech words={words}/>
+      <textarea
+        aria-label="Answer: {excerpt(words, 5)}"
+        placeholder="Answer here…"
+        rows="1"
+        value={draft.answers.get(passage) else ""}
+        on.input={draft.set_answer(passage, value)}
+      ></textarea>
+    </div>
+  </article>
+}
+
+// This floats over the conversation while something is picked.
+pub view Tray() {
+  if not draft.quotes.is_empty() {
+    <div class="tray">
+      <span role="status">"{draft.quotes.size.with_noun("passage", "passages")} picked"</span>
+      <button class="ghost" on.click={draft.set_quoted(draft.answers.keys(), false)}>
+        "Clear"
+      </button>
+      <button class="primary" on.click={screens.go_to(:reply)}>
+        <Icon name={icons.reply}/>"Write the reply"
+      </button>
+    </div>
+  }
+}

@@ -1,16 +1,16 @@
 // The emails that the reader has pasted, which are saved in the browser, and the thread they make.
 import json { Json }
 import storage
-import ../reading/email { Email, Paste }
+import ../reading/email { Email, LineFix, LineId, Paste }
 import ../thread/conversation
 import ../thread/thread as untangler
 
-data Inbox is Json { pastes: List<Paste> = [], next_id: Int = 1 }
+data Inbox is Json { pastes: List<Paste> = [], fixes: List<LineFix> = [], next_id: Int = 1 }
 
 live saved = storage.slot("inbox", Inbox {})
 
 pub live pastes = @saved.value.pastes
-pub live thread = untangler.untangle(email.read_all(@pastes))
+pub live thread = untangler.untangle(email.read_all(@pastes, fixes: @saved.value.fixes))
 pub live turns = conversation.arrange(@thread)
 
 pub table Refusal | message: Str {
@@ -45,6 +45,19 @@ pub fn restore(paste: Paste) {
     inbox.pastes.insert(inbox.pastes.partition_point(other => other.id < paste.id), paste)
   })
 }
+
+pub fn fix(correction: LineFix) {
+  @saved.change(inbox => {
+    inbox.fixes.retain(other => other.at != correction.at)
+    inbox.fixes.push(correction)
+  })
+}
+
+pub fn unfix(line: LineId) {
+  @saved.change(inbox => inbox.fixes.retain(other => other.at != line))
+}
+
+pub fn is_fixed(line: LineId) -> Bool { @saved.value.fixes.any(other => other.at == line) }
 
 // Ids are never used twice, so that a choice about an old paste can't land on a new one.
 pub fn clear() {

@@ -3,7 +3,7 @@ import json { Json }
 import ./attributions
 import ./code
 import ./envelope { Envelope }
-import ./line { Line, Role }
+import ./line { Damage, Line, Role }
 import ./markers
 import ./rewrap
 import ./signatures
@@ -17,6 +17,14 @@ pub data LineId is Json { paste: Int, email: Int, line: Int }
 pub type Depth = Int where 0 <= it <= 1000
 pub type FixedRole = prose | code | removed
 FixedRole is Json
+
+pub fn FixedRole.of(role: Role) -> FixedRole {
+  match role {
+    :prose => :prose
+    :code => :code
+    else => :removed
+  }
+}
 
 // What the reader says that a line really is.
 pub data LineFix is Json { at: LineId, depth: Depth, role: FixedRole }
@@ -67,6 +75,7 @@ fn apply(fix: LineFix, edit line: Line) {
     line = Line(line.raw(), max_depth: fix.depth)
   }
 
+  if line.damage == Damage.spilled and fix.depth != line.depth { line.damage = none }
   line.depth = fix.depth
   line.credit = none
   line.role = match fix.role {

@@ -1,5 +1,5 @@
 // Untangles emails into messages and passages, and links each answer to what it answers.
-import ../reading/email { Email }
+import ../reading/email { Email, LineId }
 import ./grouping
 import ./layers { Corpus }
 import ./messages { Message, Woven }
@@ -60,11 +60,27 @@ pub fn Thread.has_previous(self, passage: Int) -> Bool {
   passage > 0 and @passages[passage - 1].message == @passages[passage].message
 }
 
+pub fn Thread.email_of(self, line: LineId) -> Int? {
+  @emails.find_where(email => email.paste == line.paste and email.number == line.email)
+}
+
+// Returns the message at each depth that a line might belong to, going by it and its neighbors.
+pub fn Thread.voices_around(self, email: Int, at: Int) -> List<Int> {
+  lines = @emails[email].lines
+  above = lines[..at].find_last_where(line => line.is_speech())
+  below = lines[at + 1..].find_where(line => line.is_speech()).map(offset => at + 1 + offset)
+  var voices = copy @traces[email][at].voices
+  for neighbor in [above, below] {
+    theirs = @traces[email][neighbor else continue].voices
+    if theirs.size > voices.size { voices.extend(theirs[voices.size..]) }
+  }
+
+  voices
+}
+
 pub fn Thread.find(self, anchor: Anchor) -> Int? {
   for spot in anchor {
-    (paste, number) = (spot.line.paste, spot.line.email)
-    email =
-      @emails.find_where(email => email.paste == paste and email.number == number) else continue
+    email = @email_of(spot.line) else continue
     trace = @traces[email].get(spot.line.line) else continue
     if trace.passages.get(spot.word) is some(passage) { return passage }
   }

@@ -23,13 +23,19 @@
 .relation, .when { color: var(--muted-foreground); font-size: 0.8125rem; font-weight: 400; text-decoration: none }
 .relation:hover { text-decoration: underline }
 
-.pick { display: flex; align-items: center; gap: 0.375rem; margin: 0 0 0 auto; color: var(--muted-foreground); font-size: 0.8125rem; font-weight: 400 }
+.to-source { margin-block: -0.25rem; margin-inline-start: auto; color: var(--muted-foreground) }
+
+@media (hover: hover) {
+  .turn:not(:hover, :focus-within) .to-source { opacity: 0 }
+}
+
+.pick { display: flex; align-items: center; gap: 0.375rem; margin: 0; color: var(--muted-foreground); font-size: 0.8125rem; font-weight: 400 }
 .picked { background: var(--selected); border-radius: 2px; box-shadow: -0.5rem 0 var(--selected), 0.5rem 0 var(--selected) }
 footer { display: flex; justify-content: end; margin: 0 -0.5rem -0.25rem }
 footer button { color: var(--muted-foreground) }
 
 @media print {
-  .pick, footer { display: none }
+  .pick, .to-source, footer { display: none }
 }
 
 @media (max-width: 40rem) {

@@ -1,9 +1,11 @@
 // The untangled conversation, with a card for each exchange.
+import icons { Icon }
 import ../desk/cast
 import ../desk/draft
 import ../desk/inbox
 import ../thread/conversation { Turn }
 import ../writing/blocks { excerpt }
+import ./inspector
 import ./speaker_dialog { ask_about, reason }
 import ./speech { Face, Speech }
 
@@ -78,6 +80,14 @@ view TurnView(turn: Turn, is_answered: Bool, leads_on: Bool) {
         <span class="when">{stamp.label()}</span>
       }
       if passage.times_quoted > 1 { <span class="badge">"quoted {passage.times_quoted}×"</span> }
+      <button
+        class="ghost icon small to-source"
+        aria-label="Find in the email: {excerpt(passage.words, 5)}"
+        data-tip="Find it in the email"
+        on.click={inspector.show_source(turn.passage)}
+      >
+        <Icon name={icons.text_search}/>
+      </button>
       <label class="pick">
         <input
           type="checkbox"

@@ -2,6 +2,7 @@
 
 pub table Screen | label: Str {
   conversation   | "Conversation"
+  stages         | "Stages"
   reply          | "Reply"
 }
 

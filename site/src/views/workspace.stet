@@ -7,6 +7,7 @@ import ../writing/transcript
 import ./composer { Composer, Tray }
 import ./dialogue { Dialogue }
 import ./export { ExportButtons }
+import ./inspector { Inspector }
 import ./paste_list { PasteList }
 import ./people { Doubts, People }
 import ./screens { Screen }
@@ -40,6 +41,7 @@ pub view Workspace() {
     <tabs.Panel id="screens">
       match screens.current {
         :conversation => <Reading/>
+        :stages => <Inspector/>
         :reply => <Composer/>
       }
     </tabs.Panel>

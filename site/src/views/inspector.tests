@@ -1,0 +1,89 @@
+import test_tabs { css }
+import ./pages { add, answer, open_example, open_with, question, speakers, speeches }
+
+with test_tabs
+
+const rewrapped = """
+  From: Bo
+
+  Ann wrote:
+  > The reader takes no lock at all, so by the time that it looks at the
+  entry
+  > it may be gone.
+
+  True.
+  -- 
+  Bo
+  """
+
+test "each stage says how much it found in the example" {
+  tab = open_example()
+  tab.click("Stages")
+  expect tab.texts(css(".tally")) == [
+    "94 lines",
+    "10 layers",
+    "8 found",
+    "6 lines repaired",
+    "8 lines left out",
+    "16 lines kept exactly",
+    "14 lines folded",
+  ]
+
+  tab.type("Email to inspect", "2. Wei Zhang")
+  expect tab.texts(css(".tally"))[1..3] == ["1 layer", "1 found"]
+}
+
+test "a stage marks its own lines, and a repaired line moves only at its stage" {
+  tab = open_with(rewrapped)
+  tab.click("Stages")
+  expect tab.count(css(".rail")) == 0 and tab.is_visible("> it may be gone.")
+  tab.click(css(".title", text: "Attributions"))
+  expect tab.texts(css(".found .text")) == ["Ann wrote:"] and tab.count(css(".rail")) == 2
+  tab.click(css(".title", text: "Rewrapping"))
+  expect tab.texts(css(".found .text")) == ["entry"] and tab.count(css(".rail")) == 3
+  tab.click(css(".title", text: "Signatures"))
+  expect tab.texts(css(".found .text")) == ["--", "Bo"]
+}
+
+test "a wrong repair can be overruled, and the correction undone" {
+  tab = open_with(rewrapped)
+  tab.click("Stages")
+  tab.click("entry")
+  tab.click("Give it to")
+  tab.click("Bo (layer 0)")
+  tab.reload()
+  expect speakers(tab) == ["Ann", "Bo", "Ann", "Bo"] and speeches(tab)[1] == "entry"
+
+  tab.click("Stages")
+  expect tab.texts(css(".tally"))[3] == "0 lines repaired"
+  tab.click("entry")
+  tab.click("Undo my correction")
+  tab.click("Conversation")
+  expect speakers(tab) == ["Ann", "Bo"]
+}
+
+test "a line can be rescued from a signature, made code, or left out" {
+  tab = open_with("From: Bo\n\nOne.\na  b\n-- \nPS: it's urgent")
+  tab.click("Stages")
+  for (line, choice) in [
+    ("PS: it's urgent", "It's prose"), ("a b", "It's code"), ("One.", "Leave it out"),
+  ] {
+    tab.click(line)
+    tab.click(choice)
+  }
+
+  tab.click("Conversation")
+  tab.click("Copy the conversation")
+  expect tab.copied() == "[Bo]\na  b\n\nPS: it's urgent\n"
+}
+
+test "a passage is found in the email that it's shown from, even if that's removed afterward" {
+  tab = open_with(answer)
+  add(tab, question)
+  tab.click("Find in the email: Shall I fix it?")
+  expect tab.is_focused("Shall I fix it?")
+  tab.click("Conversation")
+  tab.click("Remove Ann")
+  tab.click("Stages")
+  expect tab.is_visible("Very.")
+}

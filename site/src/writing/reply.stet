@@ -17,21 +17,24 @@ pub fn plan(thread: Thread, turns: [Turn], picks: Map<Int, Text>) -> List<Quote>
   claim result.map(quote => quote.passage)
     == turns.filter(turn => picks.has(turn.passage)).map(turn => turn.passage)
 
-  voices = nest(thread, Set.of(picks.keys().map(passage => thread.passages[passage].message)))
-  turns.filter(turn => picks.has(turn.passage)).map(turn => Quote {
-    passage: turn.passage,
-    voices: voices[thread.passages[turn.passage].message],
-  })
+  voices = nest(thread, turns, picks)
+  turns
+    .filter(turn => picks.has(turn.passage))
+    .map(turn => Quote { passage: turn.passage, voices: voices[turn.passage] })
 }
 
-// Each message is quoted one layer deeper than the deepest reply to it. Messages that aren't quoted
-// take up no layer.
-fn nest(thread: Thread, quoted: Set<Int>) -> List<List<Int>> {
-  var voices = List.filled(thread.messages.size, List<Int>())
-  for message in reverse 0..voices.size {
-    if quoted.has(message) { voices[message].push(message) }
-    parent = thread.messages[message].parent else continue
-    if voices[message].size >= voices[parent].size { voices[parent] = copy voices[message] }
+// Each passage is quoted one layer deeper than the deepest response to it. Those that aren't picked
+// take up no layer, and nor does an exchange about something else.
+fn nest(thread: Thread, turns: [Turn], picks: Map<Int, Text>) -> List<List<Int>> {
+  var voices = List.filled(thread.passages.size, List<Int>())
+  for turn in reverse turns {
+    passage = thread.passages[turn.passage]
+    if picks.has(turn.passage) { voices[turn.passage].push(passage.message) }
+    under = turn.under else continue
+    is_response = thread.messages[passage.message].source is :pasted | :quoted
+    if is_response and voices[turn.passage].size >= voices[under].size {
+      voices[under] = copy voices[turn.passage]
+    }
   }
 
   voices
@@ -76,8 +79,7 @@ fn gap(
 ) -> List<Text> {
   if not picks[above.passage].is_blank() { return [""] }
   shared = marker(min(min(above.voices.size, below.voices.size), introduced))
-  is_skipping = thread.passages[above.passage].message == thread.passages[below.passage].message
-    and below.passage != above.passage + 1
+  is_skipping = above.voices == below.voices and below.passage != above.passage + 1
   if is_skipping {
     [shared.trim_end(), "{shared}[...]", shared.trim_end()]
   } else {

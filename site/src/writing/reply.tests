@@ -106,3 +106,8 @@ test "untangling a reply gives just the picked words, under the same speakers" (
   expect spoken(again, List.filled_by(again.passages.size, at => Int(at)))
     == spoken(untangled, picks.keys())
 }
+
+test "an answer isn't nested under words that it didn't answer" {
+  expect reply(argument, [("a1", ""), ("b2", "")])
+    == "On 3 March 2026 09:14, Ann wrote:\n> a1\n\nBo wrote:\n> b2\n"
+}

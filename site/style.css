@@ -69,7 +69,7 @@ html, body { background: var(--desk) }
 .speech { font-family: var(--font-prose); font-size: 1.0625rem; line-height: 1.5 }
 .speech p { margin: 0; white-space: pre-line; overflow-wrap: anywhere }
 .speech > * + * { margin-block-start: 0.6rem !important }
-.speech mark { padding: 0; color: inherit; background: linear-gradient(transparent 58%, var(--highlight) 58%); border-radius: 0 }
+mark { padding: 0; color: inherit; background: linear-gradient(transparent 58%, var(--highlight) 58%); border-radius: 0 }
 .listing { overflow: hidden; border: 1px solid var(--border); border-radius: 6px; margin-block-start: 0.25rem; --selected: var(--highlight) }
 .listing * { tab-size: 8 }
 

@@ -23,7 +23,10 @@
 .relation, .when { color: var(--muted-foreground); font-size: 0.8125rem; font-weight: 400; text-decoration: none }
 .relation:hover { text-decoration: underline }
 
-.to-source { margin-block: -0.25rem; margin-inline-start: auto; color: var(--muted-foreground) }
+.turn > header { padding-inline-end: 6rem }
+.tools { position: absolute; inset: 0.5rem 0 auto auto; display: flex; align-items: center; gap: 0.25rem; height: 1.5rem }
+.tools input { margin: 0 }
+.to-source { color: var(--muted-foreground) }
 
 @media (hover: hover) {
   .turn:not(:hover, :focus-within) .to-source { opacity: 0 }
@@ -35,10 +38,11 @@ footer { display: flex; justify-content: end; margin: 0 -0.5rem -0.25rem }
 footer button { color: var(--muted-foreground) }
 
 @media print {
-  .pick, .to-source, footer { display: none }
+  .tools, footer { display: none }
 }
 
 @media (max-width: 40rem) {
   .exchange { padding-inline: 0.75rem }
+  .turn > header { padding-inline-end: 3.25rem }
   .turn { margin-inline-start: calc(var(--indent) * 0.5rem) }
 }

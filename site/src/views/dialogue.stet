@@ -77,29 +77,36 @@ view TurnView(turn: Turn, is_answered: Bool, leads_on: Bool) {
         </button>
       }
       if inbox.thread.message_of(turn.passage).stamp is some(stamp) {
-        <span class="when">{stamp.label()}</span>
+        <span class="when wide-only">{stamp.label()}</span>
       }
       if passage.times_quoted > 1 { <span class="badge">"quoted {passage.times_quoted}×"</span> }
-      <button
-        class="ghost icon small to-source"
-        aria-label="Find in the email: {excerpt(passage.words, 5)}"
-        data-tip="Find it in the email"
-        on.click={inspector.show_source(turn.passage)}
-      >
-        <Icon name={icons.text_search}/>
-      </button>
-      <label class="pick">
-        <input
-          type="checkbox"
-          aria-label="Quote: {excerpt(passage.words, 5)}"
-          checked={draft.answers.has(turn.passage)}
-          on.change={draft.set_quoted([turn.passage], checked)}
-        />
-        "Quote"
-      </label>
     </header>
+    <Tools passage={turn.passage} start={excerpt(passage.words, 5)}/>
     <Speech words={passage.words} is_answered={is_answered}/>
   </article>
+}
+
+// `start` has the passage's first words, which tell its controls from the others'.
+view Tools(passage: Int, start: Str) {
+  <div class="tools">
+    <button
+      class="ghost icon small to-source"
+      aria-label="Find in the email: {start}"
+      data-tip="Find it in the email"
+      on.click={inspector.show_source(passage)}
+    >
+      <Icon name={icons.text_search}/>
+    </button>
+    <label class="pick">
+      <input
+        type="checkbox"
+        aria-label="Quote: {start}"
+        checked={draft.answers.has(passage)}
+        on.change={draft.set_quoted([passage], checked)}
+      />
+      <span class="wide-only">"Quote"</span>
+    </label>
+  </div>
 }
 
 fn show(passage: Int) {

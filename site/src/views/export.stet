@@ -6,7 +6,7 @@ import widgets/toasts
 // `noun` says what the text is, as in "Copy the reply".
 pub view ExportButtons(text: Str, noun: Str, is_primary: Bool = false) {
   <div class="row">
-    <button class.primary={is_primary} on.click={copy_text(text)}>
+    <button class={if is_primary { "primary" } else { "ghost" }} on.click={copy_text(text)}>
       <Icon name={icons.clipboard}/>"Copy the {noun}"
     </button>
     <button

@@ -11,5 +11,6 @@ textarea {
   tab-size: 8;
 }
 
+textarea:placeholder-shown { white-space: pre-wrap }
 .open { margin-inline-end: auto }
 footer { display: flex; flex-wrap: wrap; justify-content: end; gap: 0.5rem; margin: 0; padding: 0; border: 0 }

@@ -1,4 +1,4 @@
-// The list of what has been pasted, in the sidebar.
+// The list of what has been pasted, and the button that adds to it.
 import icons { Icon }
 import widgets/dialog
 import ../desk/cast
@@ -7,31 +7,34 @@ import ./intake
 import ./paste_form { PasteForm }
 
 pub view PasteList() {
-  var is_adding = false
-
   <section aria-label="Pasted emails" tabindex="-1">
     <h2>"Pasted emails"</h2>
     <ul class="side-list pastes">
       for paste in inbox.pastes key paste.id { <PasteRow id={paste.id}/> }
     </ul>
-    <button on.click={@is_adding = true}><Icon name={icons.plus}/>"Add a related email"</button>
-    if @is_adding {
-      // A stray click outside mustn't throw away what was pasted.
-      <dialog.AlertDialog
-        class="wide-dialog"
-        aria-label="Another email"
-        on.close={@is_adding = false}
-      >
-        <h2>"Another email from this thread"</h2>
-        <p class="muted">
-          "Other replies can fill in words that were trimmed, and names that were lost."
-        </p>
-        <PasteForm submit_label="Add" on.added={@is_adding = false}>
-          <button type="button" class="ghost" on.click={@is_adding = false}>"Cancel"</button>
-        </PasteForm>
-      </dialog.AlertDialog>
-    }
   </section>
+}
+
+pub view AddButton() {
+  var is_adding = false
+
+  <button on.click={@is_adding = true}><Icon name={icons.plus}/>"Add a related email"</button>
+  if @is_adding {
+    // A stray click outside mustn't throw away what was pasted.
+    <dialog.AlertDialog
+      class="wide-dialog"
+      aria-label="Another email"
+      on.close={@is_adding = false}
+    >
+      <h2>"Another email from this thread"</h2>
+      <p class="muted">
+        "Other replies can fill in words that were trimmed, and names that were lost."
+      </p>
+      <PasteForm submit_label="Add" on.added={@is_adding = false}>
+        <button type="button" class="ghost" on.click={@is_adding = false}>"Cancel"</button>
+      </PasteForm>
+    </dialog.AlertDialog>
+  }
 }
 
 view PasteRow(id: Int) {

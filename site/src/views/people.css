@@ -1,5 +1,6 @@
 .doubt {
   display: grid;
+  grid-template-columns: minmax(0, 1fr);
   gap: 0.125rem;
   width: 100%;
   padding: 0.5rem 0.75rem;

@@ -29,4 +29,9 @@ button.text:hover { background: var(--accent) }
 .attribution .text { color: var(--muted-foreground); font-style: italic }
 .dropped .text { color: var(--muted-foreground); text-decoration: line-through }
 .repeat .text { color: var(--muted-foreground) }
+@media (max-width: 40rem) {
+  .number { width: 2.25rem; padding-inline-end: 0.5rem }
+  .rail { width: 6px }
+}
+
 .badge { align-self: center; margin-inline-start: 0.5rem }

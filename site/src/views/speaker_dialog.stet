@@ -31,6 +31,7 @@ view Question(passage: Int) {
     <blockquote class="speech">{excerpt(inbox.thread.passages[passage].words, 30)}</blockquote>
     <p class="muted reason">"{reason(passage)} Your choice covers the whole message."</p>
     <combobox.Combobox
+      class="name-field"
       aria-label="Name"
       placeholder="Choose someone, or type a name"
       autofocus

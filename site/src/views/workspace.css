@@ -1,9 +1,13 @@
 .workspace { max-width: 76rem; margin-inline: auto; padding: 0.5rem 1.25rem 6rem }
 h1 { font: 600 clamp(1.375rem, 3vw, 1.875rem) / 1.2 var(--font-prose); overflow-wrap: anywhere }
-hgroup { margin-block-end: 1rem }
+header { display: flex; flex-wrap: wrap; align-items: start; justify-content: space-between; gap: 0.5rem 2rem; margin-block-end: 0.75rem }
+hgroup { flex: 1 1 20rem }
 
 #subject { scroll-margin-block-start: 5rem }
 .tab-bar { position: sticky; top: 0; z-index: 3; margin-block-end: 1rem; background: var(--desk) }
+
+.toolbar { display: flex; flex-wrap: wrap; align-items: center; justify-content: space-between; margin-block: -0.5rem 0.5rem }
+.toolbar p { margin: 0; font-size: 0.8125rem }
 
 .beside { display: grid; grid-template-columns: minmax(0, 1fr) 18rem; align-items: start; gap: 2rem }
 
@@ -19,8 +23,9 @@ hgroup { margin-block-end: 1rem }
 }
 
 @media (max-width: 56rem) {
-  .beside { grid-template-columns: minmax(0, 1fr) }
-  .sidebar { position: static; max-height: none }
+  .beside { grid-template-columns: minmax(0, 1fr); gap: 1.25rem }
+  .sidebar { display: contents }
+  .sidebar > :global(.doubts) { order: -1 }
 }
 
 @media (max-width: 40rem) {
@@ -29,5 +34,5 @@ hgroup { margin-block-end: 1rem }
 
 @media print {
   .beside { display: block }
-  .sidebar, .tab-bar { display: none }
+  .sidebar, .tab-bar, .toolbar { display: none }
 }

@@ -8,7 +8,7 @@ import ./composer { Composer, Tray }
 import ./dialogue { Dialogue }
 import ./export { ExportButtons }
 import ./inspector { Inspector }
-import ./paste_list { PasteList }
+import ./paste_list { AddButton, PasteList }
 import ./people { Doubts, People }
 import ./screens { Screen }
 import ./speaker_dialog { SpeakerDialog }
@@ -17,13 +17,16 @@ pub view Workspace() {
   task start_at_conversation { screens.go_to(:conversation) }
 
   <main class="workspace">
-    <hgroup>
-      <h1 id="subject">{inbox.subject}</h1>
-      <p class="summary">
-        "{cast.openings.size.with_noun("message", "messages")} found in "
-        {inbox.thread.emails.size.with_noun("email", "emails")}
-      </p>
-    </hgroup>
+    <header>
+      <hgroup>
+        <h1 id="subject">{inbox.subject}</h1>
+        <p class="summary">
+          "{cast.openings.size.with_noun("message", "messages")} found in "
+          {inbox.thread.emails.size.with_noun("email", "emails")}
+        </p>
+      </hgroup>
+      <AddButton/>
+    </header>
     <div class="tab-bar">
       <tabs.Tabs
         id="screens"
@@ -51,15 +54,17 @@ pub view Workspace() {
 
 view Reading() {
   <div class="beside">
-    <div><Dialogue/><Tray/></div>
-    <aside class="sidebar">
-      <Doubts/>
-      <People/>
-      <PasteList/>
-      <ExportButtons
-        text={transcript.write(inbox.thread, cast.speakers, inbox.turns)}
-        noun="conversation"
-      />
-    </aside>
+    <div class="reading">
+      <div class="toolbar">
+        <p class="muted"><mark>"Marked words"</mark> " are what an answer was written under."</p>
+        <ExportButtons
+          text={transcript.write(inbox.thread, cast.speakers, inbox.turns)}
+          noun="conversation"
+        />
+      </div>
+      <Dialogue/>
+      <Tray/>
+    </div>
+    <aside class="sidebar"><Doubts/><People/><PasteList/></aside>
   </div>
 }

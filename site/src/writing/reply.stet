@@ -46,9 +46,7 @@ pub fn write(thread: Thread, speakers: [Speaker], quotes: [Quote], picks: Map<In
   for i, quote in quotes {
     depth = quote.voices.size
     introduced = open.common_prefix(quote.voices).size
-    if i > 0 {
-      lines.extend(gap(thread, quotes[i - 1], quote, introduced, picks))
-    }
+    if i > 0 { lines.extend(gap(quotes[i - 1], quote, introduced, picks)) }
 
     for level in introduced..depth {
       message = quote.voices[level]
@@ -70,13 +68,7 @@ pub fn write(thread: Thread, speakers: [Speaker], quotes: [Quote], picks: Map<In
 fn marker(depth: Int) -> Text { "> ".repeat(depth) }
 
 // Two passages of one message mustn't seem to follow each other if something was left out.
-fn gap(
-  thread: Thread,
-  above: Quote,
-  below: Quote,
-  introduced: Int,
-  picks: Map<Int, Text>,
-) -> List<Text> {
+fn gap(above: Quote, below: Quote, introduced: Int, picks: Map<Int, Text>) -> List<Text> {
   if not picks[above.passage].is_blank() { return [""] }
   shared = marker(min(min(above.voices.size, below.voices.size), introduced))
   is_skipping = above.voices == below.voices and below.passage != above.passage + 1

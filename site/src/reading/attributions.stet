@@ -6,6 +6,7 @@ import ./stamp { Stamp }
 
 const max_wrapped_lines = 3
 const max_header_lines = 20
+const min_wrapped_size = 60
 
 const sender_fields: List<Text> = ["From", "Von", "De"]
 const date_fields: List<Text> = ["Sent", "Date", "Gesendet", "Datum", "Envoyé", "Enviado"]
@@ -88,7 +89,17 @@ fn find_header(lines: [Line], start: Int) -> Found? {
 
   // A patch has a From line by itself, to name its author.
   if last == first { return none }
+  if is_wrapped_field(lines, last) { last += 1 }
   Found { credit: Credit { person: try Person.read(sender), stamp }, end: last + 1 }
+}
+
+// A long subject runs onto one more line before the blank that ends the header.
+fn is_wrapped_field(lines: [Line], at: Int) -> Bool {
+  lines[at].text.size >= min_wrapped_size
+    and lines[at + 1..] is [rest, after, ..]
+    and rest.role == :prose
+    and rest.depth == lines[at].depth
+    and after.role == :blank
 }
 
 pub fn is_banner(text: Str) -> Bool {

@@ -49,3 +49,7 @@ test "with no markers at all, an attribution below a reply deepens the rest" {
   expect outline("b\nOn 3 March 2026, Ann wrote:\n-- \nBo") == "0 0Ann 0 0"
   expect outline("On 3 March 2026, Ann wrote:\nI agree.") == "0Ann 0"
 }
+
+test "Outlook's header includes the end of a wrapped subject" {
+  expect outline("b\nFrom: Ann\nSubject: {"long ".repeat(12)}\nsubject\n\na") == "0 0Ann 0+ 0+ 1 1"
+}

@@ -2,6 +2,10 @@
 import unicode
 import ./credit { Credit }
 
+// No real email goes deeper, and a row of thousands of signs would keep the page busy for minutes.
+// Any further signs are kept as text.
+pub const deepest = 200
+
 pub type Role = blank | prose | code | attribution | signature | snip
 
 // How rewrapping broke a line. A `spilled` one has the end of the line above, and too few markers.
@@ -32,7 +36,7 @@ spec fn is_marker(marker: [u8]) -> Bool {
 
 // Takes up to `max_depth` quote signs off the front of `raw`. Most mail programs put a space after
 // the last sign, and `is_padded` says that this one did.
-pub fn Line.new(raw: Str, max_depth: Int = Int.max_value(), is_padded: Bool = true) -> Line {
+pub fn Line.new(raw: Str, max_depth: Int = deepest, is_padded: Bool = true) -> Line {
   claim result.marker + result.text == raw
 
   var end: Size = 0, depth: Size = 0

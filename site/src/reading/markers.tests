@@ -30,3 +30,7 @@ test "an mbox's escaped From isn't a quotation" {
 test "any text is read without losing a byte" (body: Text) {
   expect read(body).map(line => line.raw()) == body.lines().map(raw => "{raw}")
 }
+
+test "signs beyond the deepest layer are kept as text" {
+  expect depths_and_texts("{">".repeat(20_000)} a") == [(200, "{">".repeat(19_800)} a")]
+}

@@ -81,6 +81,9 @@ fn is_continuation(above: Str, spill: Str, below: Str) -> Bool {
   runs_on = not below.is_empty() and not starts_capitalized(below)
   if ends_sentence(above) { return runs_on and not ends_sentence(spill) }
 
+  // A spill that ends its paragraph ends with punctuation, which a hasty answer often doesn't.
+  if below.is_empty() and not ends_sentence(spill) and not spill.ends_with(":") { return false }
+
   // "Why?" in the middle of a sentence is someone breaking in.
   is_own_sentence = starts_capitalized(spill) and ends_sentence(spill)
   not is_own_sentence or (not runs_on and is_acronym(spill))

@@ -48,3 +48,7 @@ test "an answer that compares two things isn't a refill" {
     "> Is the limit checked\nOnly if size > limit, which is what the caller has to test."
   ) == [1, 0]
 }
+
+test "a hasty answer at the end of a quotation is left alone" {
+  expect depths("{unfinished}\n> thanks for that") == [2, 1]
+}

@@ -61,3 +61,9 @@ test "a short nameless quotation is matched if it's a whole paragraph" {
   expect groups_of(["> I don't think so\nb", "Ann wrote:\n> No, I don't think so at all\nc"])
     == [0, 1, 2, 3]
 }
+
+test "a nameless quotation that's all short remarks is matched by their sum" {
+  original = "From: Bo\n\n> a\nThat is always unsigned.\n> b\nLooks fine otherwise."
+  expect groups_of([original, "> That is always unsigned.\nc\n> Looks fine otherwise.\nd"])
+    == [0, 1, 2, 0]
+}

@@ -133,11 +133,11 @@ fn oldest_first(take messages: List<Woven>) -> List<Woven> {
 
 // Returns a message and its ancestors. Forged headers could make those a ring.
 fn lineage(messages: [Woven], start: Int) -> List<Int> {
-  var found: List<Int> = [start], at = start
+  var found = Set.of([start]), at = start
   while messages[at].message.parent is some(parent) and not found.has(parent) {
-    found.push(parent)
+    found.add(parent)
     at = parent
   }
 
-  found
+  found.keys()
 }

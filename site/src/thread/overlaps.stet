@@ -67,5 +67,14 @@ fn count_shared(
     }
   }
 
+  // A fragment that's too short for a shingle counts for the witnesses that the others have found.
+  for fragment in corpus.layers[layer].fragments {
+    size = tokens.of_fragment(corpus, fragment).size
+    if size >= shingle_size { continue }
+    for source in shared.keys() {
+      if tokens.is_within(corpus, fragment, source) { shared[source] += size }
+    }
+  }
+
   shared
 }

@@ -57,3 +57,8 @@ test "words that a quoter changed aren't given to the speaker" {
   expect shown(["From: Ann\n\n{first} {second}", changed])[1] == "Never.* b"
   expect shown(["{ann_wrote}> {first} {second}\nc", changed])[1] == "Never.* b"
 }
+
+test "lines that were cut from the middle of a sentence leave no strays" {
+  trimmed = "{ann_wrote}> The reader takes no lock\n> while it's still in use.\nb"
+  expect shown(["From: Ann\n\n{first} {second}", trimmed])[1] == "b"
+}

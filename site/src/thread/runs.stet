@@ -93,7 +93,11 @@ fn Known.fragment_at(self, token: Int) -> read Fragment {
 fn Known.is_repeat(self, fragment: Fragment, run: Run) -> Bool {
   if run.size >= sure_size { return true }
   ours = (@is_edge(fragment, run.start), @is_edge(fragment, run.start + run.size))
-  if @is_complete { return ours.0 and ours.1 }
+  if @is_complete {
+    is_long = run.size >= shingle_size
+    return (ours.0 or (is_long and @starts_line(run.start)))
+      and (ours.1 or (is_long and @starts_line(run.start + run.size)))
+  }
 
   target = @fragment_at(run.target)
   theirs = (@is_edge(target, run.target), @is_edge(target, run.target + run.size))
@@ -106,6 +110,10 @@ fn Known.is_repeat(self, fragment: Fragment, run: Run) -> Bool {
   (is_whole or (ours.0 and theirs.0) or (ours.1 and theirs.1))
     and not @matched.any(other => other.target <= run.target < other.target + other.size)
     and @has_same_context(fragment, run) != false
+}
+
+fn Known.starts_line(self, token: Int) -> Bool {
+  @corpus.words[@tokens.word_of[token]].spot.word == 0
 }
 
 // Many functions end with the same few lines.

@@ -1,4 +1,5 @@
 import test_tabs { css, open_tab }
+import ./views/pages { add, open_example, open_with, speakers, speeches }
 
 with test_tabs
 
@@ -25,4 +26,62 @@ test "every screen fits a phone" {
   }
 
   expect not tab.overflows_horizontally(css("html"))
+}
+
+test "the example's longest exchange is read back in full" {
+  tab = open_example()
+  longest = `[aria-label="Exchange 3"]`
+  expect tab.texts(css("{longest} .speaker")) == [
+    "Ngozi Okafor", "Tomas Lindqvist", "Ngozi Okafor", "Tomas Lindqvist", "Priya Raman",
+    "Ngozi Okafor", "Wei Zhang?", "Ngozi Okafor", "Unattributed", "Tomas Lindqvist", "Priya Raman",
+    "Priya Raman",
+  ]
+  expect tab.texts(css("{longest} .speech"))[1]
+    == "Nothing keeps the entry alive once you leave the read "
+      + "section. Eviction can free it before the caller has taken its reference."
+  expect tab.texts(css("{longest} .when"))[1..3] == ["3 Mar 2026, 10:26", "3 Mar 2026, 14:02"]
+  expect tab.count(css("{longest} .listing")) == 4
+  expect [0, 1, 2].map(level => tab.count(css("{longest} .indent-{level}"))) == [1, 9, 2]
+}
+
+test "what both of the example's emails quote is shown once, and says so" {
+  tab = open_example()
+  expect speeches(tab).count(speech => speech.contains("just to walk one bucket")) == 1
+  expect tab.texts(css(".turn .badge")) == ["quoted 2×", "quoted 2×", "quoted 2×"]
+  expect tab.texts(css(".summary")) == ["12 messages found in 2 emails"]
+  tab.click("Remove Wei Zhang")
+  expect tab.count(css(".turn .badge")) == 0 and tab.count(css(".exchange")) == 3
+}
+
+test "an answer that's out of place links back to its sentence" {
+  tab = open_with("From: Ann\n\nOne thing.\n\nAnother.")
+  add(tab, "From: Bo\n\nAnn wrote:\n> Another.\n\nNo.\n\n> One thing.\n\nYes.")
+  expect speeches(tab) == ["One thing.", "Another.", "No.", "Yes."]
+  tab.click("going back to Ann")
+  expect tab.is_focused(css("#passage-0"))
+}
+
+test "words that were put into someone's mouth are set apart" {
+  tab = open_with("From: Ann\n\nI will take the patch if the tests all pass.")
+  add(
+    tab,
+    "From: Bo\n\nAnn wrote:\n> I will take the patch if the tests all pass. Or not.\n\nGood.",
+  )
+  expect speakers(tab) == ["Ann", "Unattributed", "Bo"] and speeches(tab)[1] == "Or not."
+  expect tab.texts(css(".relation"))[0] == "quoted as Ann"
+}
+
+test "the page goes on working if the browser's storage is full, and says so" {
+  tab = open_tab("/")
+  tab.set_storage_full(true)
+  tab.click("Try an example")
+  tab.click("Quote exchange 1")
+  expect tab.is_visible("3 passages picked") and tab.has_text(css("body"), "couldn't be saved")
+}
+
+test "clicking about at random breaks nothing" {
+  set_time_limit(120s)
+  tab = open_example()
+  tab.click("Quote exchange 1")
+  tab.run_random_steps(80)
 }

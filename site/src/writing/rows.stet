@@ -47,11 +47,22 @@ pub fn gap_before(word: Word) -> Int {
 
 // Writes a passage as plain text, with `prefix` before every line.
 pub fn write(words: [Word], prefix: Str, width: Int) -> List<Text> {
+  // Each line of code is written out byte for byte.
+  claim every word in words { not word.is_code or has_line(result, prefix, word) }
+
+  all = wrap(words, width)
   var lines = List<Text>()
-  for i, row in wrap(words, width) {
+  for i, row in all {
+    invariant every word in joined(all[..i]) { not word.is_code or has_line(lines, prefix, word) }
+
     if i > 0 { lines.grow_by(gap_before(row[0]), prefix.trim_end()) }
     lines.push(prefix + text_of(row))
+    prove row.size != 1 or lines[lines.size - 1] == prefix + row[0].text
   }
 
   lines
+}
+
+spec fn has_line(lines: [Text], prefix: Str, word: Word) -> Bool {
+  any line in lines { line == prefix + word.text }
 }

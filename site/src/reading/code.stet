@@ -1,4 +1,5 @@
-// Recognizes patches, source, logs and diagrams, whose spacing has to be kept.
+// The fifth stage, which recognizes patches, source, logs and diagrams, whose spacing has to be
+// kept.
 import ./line { Line }
 import ./markers
 

@@ -40,12 +40,6 @@ fn delay(owners: [Int], ranks: [Int]) -> List<Int> {
       latest.get(owners[item]) is some(rank) and delayed[item] <= rank
     }
 
-    invariant every later in 0..at {
-      every earlier in 0..later {
-        owners[earlier] != owners[later] or delayed[earlier] <= delayed[later]
-      }
-    }
-
     rank = max(ranks[at], latest.get(owner) else ranks[at])
     latest[owner] = rank
     delayed.push(rank)

@@ -1,4 +1,4 @@
-// The fifth stage, which traces every repeated word back to the one copy of it that will be shown.
+// The last stage, which traces every repeated word back to the one copy of it that will be shown.
 import ./echoes
 import ./groups { Groups }
 import ./layers { Corpus, Fragment }

@@ -17,6 +17,9 @@ pub view Dialogue() {
   }))
 
   <div class="exchanges">
+    if inbox.turns.is_empty() {
+      <p class="empty">"Every line has been left out. You can bring some back under Stages."</p>
+    }
     for i, exchange in conversation.exchanges(inbox.turns) key i {
       <section class="exchange" aria-label="Exchange {i + 1}">
         for at, turn in exchange key turn.passage {

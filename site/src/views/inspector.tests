@@ -87,3 +87,12 @@ test "a passage is found in the email that it's shown from, even if that's remov
   tab.click("Stages")
   expect tab.is_visible("Very.")
 }
+
+test "the conversation says so if every line has been left out" {
+  tab = open_with("Hello there.")
+  tab.click("Stages")
+  tab.click("Hello there.")
+  tab.click("Leave it out")
+  tab.click("Conversation")
+  expect tab.has_text(css(".empty"), "Every line has been left out.")
+}

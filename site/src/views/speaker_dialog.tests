@@ -82,3 +82,9 @@ test "the example has five people and two doubts" {
   expect tab.texts(css(".people small"))
     == ["4 messages", "3 messages", "2 messages", "2 messages", "1 message"]
 }
+
+test "each person's bar shows how much they said" {
+  tab = open_with(nameless)
+  expect tab.texts(css(".people .name")) == ["Unattributed", "Bo Chen"]
+  expect tab.attribute(css(".people .voice-1 .bar"), "style") == "width: 18%;"
+}

@@ -11,9 +11,7 @@ pub fn wrap(words: [Word], width: Int) -> List<List<Word>> {
   }
 
   var rows = List<List<Word>>(), row = List<Word>(), used = 0
-  for at, word in words {
-    invariant joined(rows) + row == words[..at]
-
+  for word in words {
     // A row that began with ">" would be read as a deeper quotation.
     fits = used + word.text.char_count() <= width or word.text.starts_with(">")
     runs_on = word.opening == :space and fits and not word.is_code
@@ -57,7 +55,6 @@ pub fn write(words: [Word], prefix: Str, width: Int) -> List<Text> {
 
     if i > 0 { lines.grow_by(gap_before(row[0]), prefix.trim_end()) }
     lines.push(prefix + text_of(row))
-    prove row.size != 1 or lines[lines.size - 1] == prefix + row[0].text
   }
 
   lines

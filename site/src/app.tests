@@ -85,3 +85,10 @@ test "clicking about at random breaks nothing" {
   tab.click("Quote exchange 1")
   tab.run_random_steps(80)
 }
+
+test "code is drawn with its spacing, and the line that's answered is marked" {
+  tab = open_with("> f(abcdef);\n> \tg();\n>     h();\n>  i(a,    b);\n\nWhy?")
+  widths = tab.bounding_boxes(css(".listing pre span:not(:has(*))")).map(box => box.width)
+  expect widths.map(width => (width * 10.0 / widths[0]).round()) == [10.0, 12.0, 8.0, 12.0]
+  expect tab.texts(css(".listing [class*=mark]")) == ["i(a, b);"]
+}

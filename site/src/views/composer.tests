@@ -97,3 +97,12 @@ test "the conversation can be copied or downloaded" {
   tab.click("Download the conversation")
   expect tab.downloads().map(file => copy file.name) == ["conversation.txt"]
 }
+
+test "the preview shows the reply, with the quotations shaded" {
+  tab = open_with(answer)
+  tab.click("Quote: Very.")
+  tab.click("Write the reply")
+  tab.type("Answer: Very.", "Sadly.")
+  expect tab.texts(css(".preview pre")) == ["Bo wrote: > Very. Sadly."]
+  expect tab.texts(css(".preview .quoted")) == ["> Very."]
+}

@@ -96,3 +96,11 @@ test "the conversation says so if every line has been left out" {
   tab.click("Conversation")
   expect tab.has_text(css(".empty"), "Every line has been left out.")
 }
+
+test "each rail has the color of its layer's speaker" {
+  tab = open_with("From: Cy\n\nBo wrote:\n> Ann wrote:\n> > a\n> b\nc")
+  expect tab.texts(css(".voice-1 .speaker")) == ["Ann"]
+  tab.click("Stages")
+  tab.click(css(".title", text: "Attributions"))
+  expect [1, 2, 3].map(color => tab.count(css(".rail.voice-{color}"))) == [1, 3, 0]
+}

@@ -26,6 +26,7 @@
 
 button.text:hover { background: var(--accent) }
 .found { background: color-mix(in srgb, var(--highlight) 60%, transparent) }
+.line:focus-within { background: var(--selected) }
 .attribution .text { color: var(--muted-foreground); font-style: italic }
 .dropped .text { color: var(--muted-foreground); text-decoration: line-through }
 .repeat .text { color: var(--muted-foreground) }

@@ -11,11 +11,12 @@ const tangle = """
   Ngozi wrote:
   > Tomas wrote:
   > > Ngozi wrote:
-  > > > This drops the lock from the
-  > lookup
-  > > > path.
+  > > > This drops the lock from
+  > > > the lookup path.
   > > What keeps the entry alive?
   > It's freed under RCU.
+  > --
+  > Example Labs
   Its page isn't.
   """
 

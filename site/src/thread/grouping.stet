@@ -52,7 +52,9 @@ fn Grouping.join_by_text(edit self) {
   for overlap in found {
     (a, b) = (overlap.copy_layer, overlap.source)
     if @groups.group_of[a] == @groups.group_of[b] { continue }
-    is_likely = overlap.is_suggestive(@corpus) or @is_short_copy(overlap)
+    is_likely = overlap.is_suggestive(@corpus)
+      or @is_short_copy(overlap)
+      or overlap.dovetails(@corpus, @tokens)
     if not is_likely or not @groups.can_merge(@corpus, a, b) { continue }
     if overlap.is_decisive() or not @groups.of(a).contradicts(@groups.of(b)) { @groups.merge(a, b) }
   }

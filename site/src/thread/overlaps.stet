@@ -21,6 +21,21 @@ pub fn Overlap.is_suggestive(self, corpus: Corpus) -> Bool {
     or (@shared >= telling_size and not corpus.layers[@source].is_original())
 }
 
+// Whether one of two trimmed copies picks up just where the other leaves off.
+pub fn Overlap.dovetails(self, corpus: Corpus, tokens: Tokens) -> Bool {
+  if corpus.layers[@source].is_original() { return false }
+  for ours in corpus.layers[@copy_layer].fragments {
+    for theirs in corpus.layers[@source].fragments {
+      (a, b) = (tokens.of_fragment(corpus, ours), tokens.of_fragment(corpus, theirs))
+      for size in shingle_size..=min(min(a.size, b.size) - 1, @shared) {
+        if a.ends_with(b[..size]) or b.ends_with(a[..size]) { return true }
+      }
+    }
+  }
+
+  false
+}
+
 pub fn find(corpus: Corpus, tokens: Tokens) -> List<Overlap> {
   var witnesses = Map<Int, List<Int>>(), overlaps = List<Overlap>()
   for layer in tokens.layers_by_authority(corpus) {

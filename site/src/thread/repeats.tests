@@ -62,3 +62,10 @@ test "lines that were cut from the middle of a sentence leave no strays" {
   trimmed = "{ann_wrote}> The reader takes no lock\n> while it's still in use.\nb"
   expect shown(["From: Ann\n\n{first} {second}", trimmed])[1] == "b"
 }
+
+test "a nameless copy is joined to one that picks up where it leaves off" {
+  expect shown([
+    "> {first}\n>\n> \ta  = b ;\nx",
+    "{ann_wrote}> \ta  = b ;\n> \tc  = d ;\n> \te  = f ;\ny",
+  ]) == ["{first} \ta  = b ; x", "\tc  = d ; \te  = f ; y"]
+}

@@ -55,6 +55,7 @@ fn Grouping.join_by_text(edit self) {
     is_likely = overlap.is_suggestive(@corpus)
       or @is_short_copy(overlap)
       or overlap.dovetails(@corpus, @tokens)
+      or overlap.has_whole_paragraph(@corpus, @tokens)
     if not is_likely or not @groups.can_merge(@corpus, a, b) { continue }
     if overlap.is_decisive() or not @groups.of(a).contradicts(@groups.of(b)) { @groups.merge(a, b) }
   }

@@ -67,3 +67,15 @@ test "a nameless quotation that's all short remarks is matched by their sum" {
   expect groups_of([original, "> That is always unsigned.\nc\n> Looks fine otherwise.\nd"])
     == [0, 1, 2, 0]
 }
+
+test "a nameless copy is matched by one whole paragraph, unless anyone might have written it" {
+  for (paragraph, group) in [
+    ("\ta = b(c, d);", 1),
+    ("\treturn a + b;", 3),
+    ("Looks good to me, thanks.", 3),
+  ] {
+    nameless = "> One two three four five six seven.\n>\n> {paragraph}\nb"
+    named = "{ann_wrote}> Un deux trois quatre cinq sept huit.\n>\n> {paragraph}\nc"
+    expect groups_of([nameless, named]) == [0, 1, 2, group]
+  }
+}

@@ -36,6 +36,19 @@ pub data Corpus {
 
 pub fn Corpus.layer_of_word(self, word: Int) -> Int { @fragments[@fragment_of_word[word]].layer }
 
+// Returns the first word of each paragraph in a layer, and the word after its last.
+pub fn Corpus.paragraphs(self, layer: Int) -> List<(Int, Int)> {
+  var found = List<(Int, Int)>()
+  for fragment in @layers[layer].fragments {
+    for word in @fragments[fragment].start..@fragments[fragment].end {
+      if @words[word].opening is :unknown | :paragraph(_) { found.push((word, word)) }
+      found[found.size - 1].1 = word + 1
+    }
+  }
+
+  found
+}
+
 const citing_endings: List<Text> = ["says:", "said:", "wrote:", "reads:", "states:", "put it:"]
 
 // A line that's shorter than this, and opens its paragraph, was ended on purpose.

@@ -12,6 +12,9 @@ const max_witnesses = 4
 // It's unlikely that two people write this many words alike.
 const telling_size = 12
 
+// As in "Looks good to me, thanks again."
+const stock_phrase_size = 6
+
 // An overlap like this outweighs an attribution that says otherwise.
 pub fn Overlap.is_decisive(self) -> Bool { @shared >= telling_size and @shared * 5 >= @size * 4 }
 
@@ -34,6 +37,20 @@ pub fn Overlap.dovetails(self, corpus: Corpus, tokens: Tokens) -> Bool {
   }
 
   false
+}
+
+// Whether two trimmed copies have a whole paragraph in common that's more than a stock phrase.
+pub fn Overlap.has_whole_paragraph(self, corpus: Corpus, tokens: Tokens) -> Bool {
+  if corpus.layers[@source].is_original() { return false }
+  theirs = tokens.paragraphs(corpus, @source)
+  corpus.paragraphs(@copy_layer).any(((start, end)) => {
+    ids = tokens.of_words(start, end)
+    has_own_code = corpus.words[start..end].any(word => word.is_code and not word.is_stock_code())
+    is_prose = not corpus.words[start].is_code
+    is_telling =
+      (has_own_code and ids.size >= shingle_size) or (is_prose and ids.size > stock_phrase_size)
+    is_telling and theirs.any(paragraph => paragraph == ids)
+  })
 }
 
 pub fn find(corpus: Corpus, tokens: Tokens) -> List<Overlap> {

@@ -6,8 +6,6 @@ import ./tokens { Tokens, shingle_size }
 // A run of this many tokens is a repeat wherever it starts and ends.
 const sure_size = 12
 
-const stock_code: List<Text> = ["return", "goto", "break;", "}", "unlock", "free", "#endif"]
-
 // `size` tokens from `start` are the same as those from `target`, which is in an earlier copy.
 data Run { start: Int, target: Int, size: Int }
 
@@ -116,10 +114,9 @@ fn Known.starts_line(self, token: Int) -> Bool {
   @corpus.words[@tokens.word_of[token]].spot.word == 0
 }
 
-// Many functions end with the same few lines.
 fn Known.is_stock_code(self, run: Run) -> Bool {
   words = @corpus.words[@tokens.word_of[run.start]..=@tokens.word_of[run.start + run.size - 1]]
-  words.all(word => word.is_code and stock_code.any(part => word.text.contains(part)))
+  words.all(word => word.is_stock_code())
 }
 
 // Whether a copy could have been trimmed just before this token of the fragment.

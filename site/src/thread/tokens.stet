@@ -51,15 +51,7 @@ pub fn Tokens.layer_size(self, corpus: Corpus, layer: Int) -> Int {
 }
 
 pub fn Tokens.paragraphs(self, corpus: Corpus, layer: Int) -> List<List<Int>> {
-  var paragraphs = List<List<Int>>()
-  for fragment in corpus.layers[layer].fragments {
-    for word in corpus.fragments[fragment].start..corpus.fragments[fragment].end {
-      if corpus.words[word].opening is :unknown | :paragraph(_) { paragraphs.push([]) }
-      paragraphs[paragraphs.size - 1].extend(@of_words(word, word + 1))
-    }
-  }
-
-  paragraphs
+  corpus.paragraphs(layer).map(((start, end)) => @of_words(start, end).list())
 }
 
 // Whether all of a fragment is somewhere in a layer, word for word.

@@ -14,6 +14,13 @@ pub data Spot is Json { line: LineId, word: Int }
 // A whole line of code counts as one word, so that no later stage can respace it.
 pub data Word { text: Text, is_code: Bool, opening: Opening, spot: Spot }
 
+const stock_code: List<Text> = ["return", "goto", "break;", "}", "unlock", "free", "#endif"]
+
+// Many functions end with the same few lines, so those say little about where they're from.
+pub fn Word.is_stock_code(self) -> Bool {
+  @is_code and stock_code.any(part => @text.contains(part))
+}
+
 pub fn words_of(line: Line, id: LineId, opening: Opening) -> List<Word> {
   claim every word in result { word.is_code == (line.role == :code) }
   claim if line.role == :code { result.size == 1 and result[0].text == line.text }

@@ -68,9 +68,9 @@ would. All the test emails are invented.
 - If a new email cuts a ticked passage in two, the tick and your answer stay with the first part.
 - Dates are shown as they were written, so they may be in different time zones.
 
-It reads `>` quoting up to 200 layers deep, Outlook's quoted headers, and attributions in about ten
-languages. It doesn't read HTML-only email, or quoting by `|` or initials. A megabyte of email takes
-two or three seconds.
+It reads `>` quoting up to 200 layers deep, Outlook's quoted headers, and attributions in English and a
+few other languages. It doesn't read HTML-only email, or quoting by `|` or initials. A megabyte of
+email takes two to five seconds.
 
 ## The code
 

@@ -1,6 +1,24 @@
 import ../reading/email { Email, Paste }
+import ../writing/rows
+import ./conversation
+import ./speakers
+import ./thread
 
 // Reads each text as a paste of its own.
 pub fn read_emails(texts: [Text]) -> List<Email> {
   email.read_all(List.filled_by(texts.size, i => Paste { id: i, text: texts[i] }))
+}
+
+// Gives each turn of the conversation, as in "Bo, answering Ann: Yes.", with its line breaks.
+pub fn turns_of(texts: List<Text>) -> List<Text> {
+  untangled = thread.untangle(read_emails(texts))
+  names = untangled.passages.map(passage => {
+    speakers.decide(untangled.messages[passage.message].evidence, none).label()
+  })
+
+  conversation.arrange(untangled).map(turn => {
+    relation = turn.under.map(under => ", {turn.relation(untangled)} {names[under]}") else ""
+    lines = rows.write(untangled.passages[turn.passage].words, "", Int.max_value())
+    "{names[turn.passage]}{relation}: {lines.join("\n")}"
+  })
 }

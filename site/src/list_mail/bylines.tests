@@ -1,5 +1,5 @@
 // A byline is a From line and a Date line that introduce a quotation.
-import ../thread/helpers { read_emails, turns_of }
+import ../thread/helpers { quote, read_emails, turns_of }
 
 const applied = """
   From: Bo Chen <bo@example.com>
@@ -39,4 +39,55 @@ test "a header with a Subject starts an email, even above a quotation" {
   expect read_emails([paste]).size == 2
   expect turns_of([paste])
     == ["Bo Chen: Does the probe path leak the clock?", "Ann Lee, answering Bo Chen: It does."]
+}
+
+type Attribution = sentence | from_and_date | date_and_from | folded_from | missing
+data Reply { attribution: Attribution, greets: Bool, leaves_gap: Bool }
+type Replies = List<Reply> where it.size <= 4
+
+// What may come before an email in a paste, and what then tells that it's a new one.
+type Start = first | after_separator | with_subject
+
+const writers: List<Text> = ["Ann Lee", "Bo Chen", "Cy Roy", "Di Fox", "Ed Kim"]
+
+fn attribute(number: Int, attribution: Attribution) -> Text {
+  (name, date) = (writers[number], "Mon, 2 Mar 2026 10:0{number}:00 +0000")
+  match attribution {
+    :sentence => "On {date}, {name} wrote:\n"
+    :from_and_date => "From: {name}\nDate: {date}\n"
+    :date_and_from => "Date: {date}\nFrom: {name}\n"
+    :folded_from => "From: {name}\n <w{number}@example.org>\nDate: {date}\n"
+    :missing => ""
+  }
+}
+
+test "however each reply introduces its quotation, every sentence is its writer's" (
+  replies: Replies,
+  start: Start,
+) {
+  var body = "Point 0.\n", expected: List<(Text, Text)> = []
+  for quoted, reply in replies {
+    name = if reply.attribution == :missing { "Unattributed" } else { writers[quoted] }
+    expected.push((name, "Point {quoted}."))
+    greeting = if reply.greets { "Hello {quoted + 1}.\n\n" } else { "" }
+    gap = if reply.leaves_gap { "\n" } else { "" }
+    body =
+      "{greeting}{attribute(quoted, reply.attribution)}{gap}{quote(body)}\nPoint {quoted + 1}.\n"
+  }
+
+  expected.push((writers[replies.size], "Point {replies.size}."))
+  header = attribute(replies.size, :from_and_date)
+  paste = match start {
+    :first => "{header}\n{body}"
+    :after_separator => "From: Zed\n\nHi.\n\nFrom w Mon Mar  2 10:00:00 2026\n{header}\n{body}"
+    :with_subject => "From: Zed\n\nHi.\n\n{header}Subject: foo\n\n{body}"
+  }
+
+  expect read_emails([paste]).size == if start == :first { 1 } else { 2 }
+  said = turns_of([paste]).filter(turn => turn.contains("Point")).map(turn => {
+    (heading, words) = turn.cut_text(": ")
+    ("{heading.cut(',').0}", "{words else ""}")
+  })
+
+  expect said == expected
 }

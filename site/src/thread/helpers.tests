@@ -22,3 +22,5 @@ pub fn turns_of(texts: List<Text>) -> List<Text> {
     "{names[turn.passage]}{relation}: {lines.join("\n")}"
   })
 }
+
+pub fn quote(text: Str) -> Text { text.lines().map(line => "> {line}\n").join("") }

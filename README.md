@@ -68,6 +68,15 @@ would. All the test emails are invented.
 - If a new email cuts a ticked passage in two, the tick and your answer stay with the first part.
 - Dates are shown as they were written, so they may be in different time zones.
 
+## Kernel list mail
+
+- **A From line and a Date line** with no other field, above a quotation, are its attribution. If they
+  open the paste or follow an mbox's separator they're a header, so paste such a reply with its own
+  header. A second email in a paste that has only those two fields, and begins with a quotation, is
+  taken for part of the first.
+
+## What it reads
+
 It reads `>` quoting up to 200 layers deep, Outlook's quoted headers, and attributions in English and a
 few other languages. It doesn't read HTML-only email, or quoting by `|` or initials. A megabyte of
 email takes two to five seconds.

@@ -1,5 +1,6 @@
 // The second stage, which finds the lines that say who is being quoted.
 import ./credit { Credit, has_opener }
+import ./fields { field_name, is_folded }
 import ./line { Line }
 import ./person { Person }
 import ./stamp { Stamp }
@@ -21,7 +22,10 @@ data Found { credit: Credit, end: Int }
 pub fn mark(edit lines: [Line]) {
   var at = 0
   while at < lines.size {
-    if find_header(lines, at) is some(found) {
+    if find_byline(lines, at) is some(found) {
+      set_attribution(edit lines[at..found.end], lines[at].depth, found.credit)
+      at = found.end
+    } else if find_header(lines, at) is some(found) {
       mark_header(edit lines, at, found)
       at = found.end
     } else if find_sentence(lines, at) is some(found) {
@@ -68,6 +72,41 @@ fn mark_sentence(edit lines: [Line], start: Int, found: Found) {
     deepen(edit lines[found.end..], lines[start].depth)
   }
 }
+
+// Some maintainers introduce a quotation with a byline: a From and a Date, and no other field.
+fn find_byline(lines: [Line], start: Int) -> Found? {
+  if field_name(lines[start].text) is not some("from" | "date") { return none }
+  depth = lines[start].depth
+  if lines[..start].last() is some(above)
+      and above.depth == depth
+      and read_field(above.text) is not none {
+    return none
+  }
+
+  var fields = List<Text>(), end = start
+  while lines.get(end) is some(line) and line.depth == depth and line.role != :blank {
+    if is_folded(line.text) {
+      fields[fields.size - 1].add(line.text)
+    } else {
+      fields.push(line.text)
+    }
+
+    if fields.size > 2 { return none }
+    end += 1
+  }
+
+  (sender, date) = (try value_of(fields, "from"), try value_of(fields, "date"))
+  if not is_quote_next(lines, end, depth) { return none }
+  Found { credit: Credit { person: try Person.read(sender), stamp: Stamp.read(date) }, end }
+}
+
+fn value_of(fields: [Text], name: Str) -> Text? {
+  field = try fields.first_where(each => field_name(each) == name)
+  (try field.cut(':').1).trim()
+}
+
+// Whether these lines begin with a byline and the quotation that it introduces.
+pub fn is_byline(lines: [Line]) -> Bool { find_byline(lines, 0) is not none }
 
 // Outlook introduces a quotation with a copy of its header.
 fn find_header(lines: [Line], start: Int) -> Found? {

@@ -29,24 +29,26 @@ pub fn FixedRole.of(role: Role) -> FixedRole {
 // What the reader says that a line really is.
 pub data LineFix is Json { at: LineId, depth: Depth, role: FixedRole }
 
-pub data Email { paste: Int, number: Int, envelope: Envelope, lines: List<Line> }
+pub data Email { paste: Int, envelope: Envelope, lines: List<Line> }
 
-pub fn Email.line_id(self, line: Int) -> LineId { LineId { paste: @paste, email: @number, line } }
+pub fn Email.line_id(self, line: Int) -> LineId {
+  LineId { paste: @paste, email: @envelope.number, line }
+}
 
 pub fn read_all(pastes: [Paste], fixes: [LineFix] = []) -> List<Email> {
   var emails = List<Email>()
   for paste in pastes {
-    for number, envelope in envelope.split(paste.text) {
+    for envelope in envelope.split(paste.text) {
       var lines = read_lines(envelope)
       for fix in fixes {
         if fix.at.paste == paste.id
-            and fix.at.email == number
+            and fix.at.email == envelope.number
             and edit lines.get(fix.at.line) is some(line) {
           apply(fix, edit line)
         }
       }
 
-      emails.push(Email { paste: paste.id, number, envelope, lines })
+      emails.push(Email { paste: paste.id, envelope, lines })
     }
   }
 

@@ -1,11 +1,16 @@
 // Splits a paste into emails, and reads their headers.
 import extra/mime
-import ./attributions { is_banner }
+import ./attributions { is_banner, is_byline }
+import ./fields { field_name, is_folded }
+import ./line { Line }
 import ./person { Person }
 import ./stamp { Stamp }
 
 // What's missing from a paste is none or empty, since people often copy only the body.
 pub data Envelope {
+  // The reader's choices are saved under this. It counts every header above, even one that's part
+  // of a message, so that how one of those is read can't move a choice onto another email.
+  number: Int,
   sender: Person? = none,
   stamp: Stamp? = none,
   subject: Text = "",
@@ -15,18 +20,20 @@ pub data Envelope {
 }
 
 // A header that starts at some line. Its body starts at `end`.
-data Header { start: Int, end: Int }
+data Header { start: Int, end: Int, number: Int }
 
 pub fn split(paste: Str) -> List<Envelope> {
   text = paste.trim_prefix("\u{feff}").replace("\r\n", "\n").replace("\r", "\n")
   lines = text.lines()
-  headers = find_headers(lines)
+  headers = find_headers(lines).filter(header => not is_inside_message(lines, header))
   var envelopes = List<Envelope>()
   opening = without_blank_ends(join(lines[..(headers.first()?.start else lines.size)]))
-  if not opening.is_blank() { envelopes.push(Envelope { body: opening }) }
+  if not opening.is_blank() { envelopes.push(Envelope { number: 0, body: opening }) }
   for i, header in headers {
     end = headers.get(i + 1)?.start else lines.size
-    envelopes.push(read(join(lines[header.start..header.end]), join(lines[header.end..end])))
+    envelopes.push(
+      read(header.number, join(lines[header.start..header.end]), join(lines[header.end..end]))
+    )
   }
 
   envelopes
@@ -40,7 +47,8 @@ fn find_headers(lines: [Str]) -> List<Header> {
     end = fields_end(lines, at)
     is_quoted = previous is some(above) and is_banner(above)
     if not is_quoted and is_email_header(lines[at..end], is_first: previous is none) {
-      headers.push(Header { start: at, end })
+      number = if previous is none { 0 } else { (headers.last()?.number else 0) + 1 }
+      headers.push(Header { start: at, end, number })
     }
 
     next = max(end, at + 1)
@@ -56,8 +64,7 @@ fn fields_end(lines: [Str], start: Int) -> Int {
   var end = start
   if is_mbox_separator(lines[start]) { end += 1 }
   while lines.get(end) is some(line) {
-    is_folded = end > start and line.get(0) is some(' ' | '\t') and not line.is_blank()
-    if field_name(line) is none and not is_folded { break }
+    if field_name(line) is none and not (end > start and is_folded(line)) { break }
     end += 1
   }
 
@@ -65,12 +72,6 @@ fn fields_end(lines: [Str], start: Int) -> Int {
 }
 
 fn is_mbox_separator(line: Str) -> Bool { line.starts_with("From ") and line.count(":") >= 2 }
-
-fn field_name(line: Str) -> Text? {
-  (name, some(_)) = line.cut(':') else return none
-  is_plain = name.bytes.all(byte => byte is 'a'..='z' | 'A'..='Z' | '0'..='9' | '-' | '_')
-  if is_plain and not name.is_empty() { name.lower_ascii() } else { none }
-}
 
 // Further down a paste, a From line by itself names a patch's author, and one with Sent is
 // Outlook's way of quoting.
@@ -80,11 +81,19 @@ fn is_email_header(lines: [Str], is_first: Bool) -> Bool {
   is_first or (not names.has("sent") and (names.has("date") or names.has("subject")))
 }
 
-fn read(header: Str, body: Str) -> Envelope {
+fn is_inside_message(lines: [Str], header: Header) -> Bool {
+  opens_paste = header.number == 0
+  if opens_paste { return false }
+  gap = lines[header.end..].find_where(raw => Line(raw).role != :blank) else return false
+  is_byline(lines[header.start..=header.end + gap].map(raw => Line(raw)))
+}
+
+fn read(number: Int, header: Str, body: Str) -> Envelope {
   fields = if is_mbox_separator(header.cut('\n').0) { header.cut('\n').1 else "" } else { header }
   headers = mime.Headers.parse("{fields}\n".bytes)
   date = headers.get_text("date") else headers.get_text("sent") else ""
   Envelope {
+    number,
     sender: Person.read(headers.get_text("from") else ""),
     // An archive's page has a link after the date.
     stamp: Stamp.read(date.cut('[').0.trim()),

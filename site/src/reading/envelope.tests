@@ -27,6 +27,21 @@ test "a quoted header, or a patch's From line, doesn't start an email" {
   expect split("b\n\n---------- Forwarded message ---------\n{from_ann}\na").size == 1
 }
 
+test "a From and a Date start an email unless they're alone and above a quotation" {
+  expect split("b\n\n{from_ann}\n> a").size == 1
+  expect split("b\n\n{from_ann}>\n> a").size == 1
+  expect split("b\n\n{from_ann}To: Bo\n\n> a").size == 2
+  expect split("b\n\n{from_ann}\nBo wrote:\n> a").size == 2
+  expect split("b\n\n{from_ann}\n>From here on").size == 2
+  expect split("\n{from_ann}\n> a")[0].sender?.name == "Ann Lee"
+}
+
+test "a header inside a message takes up a number, so saved choices stay with the later emails" {
+  paste = "{from_ann}\nb\n\n{from_ann}\n> a\n\n{from_ann}\nc"
+  expect split(paste).map(envelope => envelope.number) == [0, 2]
+  expect split("d\n\n{paste}").map(envelope => envelope.number) == [0, 1, 3]
+}
+
 test "an encoded body is decoded, and only its plain text is kept" {
   printable =
     "Content-Type: text/plain; charset=utf-8\nContent-Transfer-Encoding: quoted-printable\n"

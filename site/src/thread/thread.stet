@@ -61,7 +61,7 @@ pub fn Thread.has_previous(self, passage: Int) -> Bool {
 }
 
 pub fn Thread.email_of(self, line: LineId) -> Int? {
-  @emails.find_where(email => email.paste == line.paste and email.number == line.email)
+  @emails.find_where(email => email.paste == line.paste and email.envelope.number == line.email)
 }
 
 // Returns the message at each depth that a line might belong to, going by it and its neighbors.

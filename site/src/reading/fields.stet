@@ -1,0 +1,11 @@
+// The lines of a header, wherever it stands.
+
+// Returns the name, in lower case, of the field that this line starts.
+pub fn field_name(line: Str) -> Text? {
+  (name, some(_)) = line.cut(':') else return none
+  is_plain = name.bytes.all(byte => byte is 'a'..='z' | 'A'..='Z' | '0'..='9' | '-' | '_')
+  if is_plain and not name.is_empty() { name.lower_ascii() } else { none }
+}
+
+// Whether this line could carry on the field above it.
+pub fn is_folded(line: Str) -> Bool { line.get(0) is some(' ' | '\t') and not line.is_blank() }

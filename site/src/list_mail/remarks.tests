@@ -1,5 +1,6 @@
 // Reviewers write the same remark under several lines.
-import ../thread/helpers { turns_of }
+import random
+import ../thread/helpers { quote, turns_of }
 
 const remark = "Please check the return value here, it can fail."
 
@@ -49,4 +50,82 @@ test "a remark that's quoted once by itself and once in its place is shown once"
   turns = turns_of([paste])
   expect turns.count(turn => turn.contains(remark)) == 1
   expect turns.has("Ann Lee, answering Bo Chen: Will do.")
+}
+
+table Wording | words: Str {
+  short       | "Same here."
+  middling    | "This needs a check too."
+  usual       | "Please check the return value here, it can fail."
+  extended    | "Please check the return value here, it can fail. The old boards do that at every probe."
+}
+
+// Bo remarks on a call in Ann's patch, and she answers. The same lines may follow several calls.
+data Point { remark: Wording, is_stock_answer: Bool, has_stock_ending: Bool, is_quoted_by_di: Bool }
+type Points = List<Point> where 1 <= it.size <= 5
+
+// Which emails are pasted besides Cy's, which quotes all of Ann's.
+data Extras { has_bo: Bool, has_ann: Bool, has_di: Bool }
+
+fn Point.code(self, number: Int) -> Text {
+  call = "+\tret = call{number}(dev, NULL);"
+  if @has_stock_ending { "{call}\n+\tif (ret)\n+\t\tgoto out;" } else { call }
+}
+
+fn Point.answer(self, number: Int) -> Text {
+  if @is_stock_answer {
+    "You are right, I will mend that in the next version."
+  } else {
+    "Ann{number}."
+  }
+}
+
+// Each text is quoted, and followed by the words that are paired with it.
+fn review(writer: Str, quoted: Str, hour: Int, opening: Str, parts: [(Text, Text)]) -> Text {
+  body = parts.map(((above, words)) => "{quote(above)}\n{words}\n\n").join("")
+  "From: {writer}\n\n{wrote(quoted, hour)}\n{quote(opening)}{body}"
+}
+
+fn wrote(name: Str, hour: Int) -> Text { "On 2 March 2026 {hour}:{hour}, {name} wrote:" }
+
+test "whatever words reviewers repeat, each line has just what was said about it" (
+  points: Points,
+  extras: Extras,
+  seed: u32,
+) {
+  var by_bo = List<(Text, Text)>(), by_ann = List<(Text, Text)>()
+  var by_cy = List<(Text, Text)>(), by_di = List<(Text, Text)>(), expected = List<Text>()
+  for number, point in points {
+    (code, words, answer) = (point.code(number), point.remark.words, point.answer(number))
+    reviewed = "{quote(code)}\n{words}"
+    by_bo.push((code, words))
+    by_ann.push((reviewed, answer))
+    by_cy.push(("{quote(reviewed)}\n{answer}", "Cy{number}."))
+    expected.extend([
+      "Ann: {code}",
+      "Bo, answering Ann: {words}",
+      "Ann, answering Bo: {answer}",
+      "Cy, answering Ann: Cy{number}.",
+    ])
+
+    if extras.has_di and point.is_quoted_by_di {
+      by_di.push((reviewed, "Di{number}."))
+      expected.push("Di, answering Bo: Di{number}.")
+    }
+  }
+
+  var pastes: List<Text> = [
+    review("Cy", "Ann", 12, "{wrote("Bo", 11)}\n> {wrote("Ann", 10)}", by_cy),
+  ]
+  if extras.has_bo { pastes.push(review("Bo", "Ann", 10, "", by_bo)) }
+  if extras.has_ann {
+    pastes.push(review("Ann", "Bo", 11, wrote("Ann", 10), by_ann))
+  }
+
+  if not by_di.is_empty() {
+    pastes.push("Date: 2 Mar 2026 13:00 +0000\n" + review("Di", "Bo", 11, wrote("Ann", 10), by_di))
+  }
+
+  var rng = random.new(seed)
+  rng.shuffle(edit pastes)
+  expect turns_of(pastes) == expected
 }

@@ -74,6 +74,9 @@ would. All the test emails are invented.
   open the paste or follow an mbox's separator they're a header, so paste such a reply with its own
   header. A second email in a paste that has only those two fields, and begins with a quotation, is
   taken for part of the first.
+- **The same remark under several passages** is shown under each, if one email quotes it each time
+  directly under a different passage that it quotes just once. Otherwise it's folded as a repeat: say,
+  if it's under two identical lines, or is also quoted by itself, or its writer's own email has it once.
 
 ## What it reads
 

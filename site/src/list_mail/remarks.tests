@@ -129,3 +129,35 @@ test "whatever words reviewers repeat, each line has just what was said about it
   rng.shuffle(edit pastes)
   expect turns_of(pastes) == expected
 }
+
+fn times_shown(texts: List<Text>) -> Int { turns_of(texts).sum(turn => turn.count(remark)) }
+
+fn under(code: Str) -> Text { "> > {code}\n> {remark}\n\nNoted.\n\n" }
+
+test "a remark is folded unless it's always under a passage of its own" {
+  (a, b) = (under("+\tret = a();"), under("+\tret = b();"))
+  expect times_shown(["{a}{b}"]) == 2
+  expect times_shown(["{a}{a}"]) == 1
+  expect times_shown(["{a}{under("+\tret = b();\n> > +\tret = a();")}"]) == 1
+  expect times_shown(["{a}{b}> {remark}"]) == 1
+  expect times_shown(["{a}> > +\tret = b();\n> Also: {remark}"]) == 1
+  expect times_shown(["> The manual says:\n> > {remark}\n\nNo.\n\n> It reads:\n> > {remark}"]) == 1
+}
+
+test "a remark that its own email has only once is shown once" {
+  original = "From: Bo Chen\n\nAnn Lee wrote:\n> +    ret = a();\n> +    ret = b();\n\n{remark}"
+  expect times_shown([two_remarks, original]) == 1
+}
+
+test "a fuller copy that doesn't show what a remark was under has only one of the two" {
+  fuller = "From: Cy\n\nBo Chen wrote:\n> {"And so on. ".repeat(9)}\n>\n> {remark}\n\nAgreed."
+  expect times_shown([two_remarks, fuller]) == 2
+}
+
+test "remarks are separate even if each has an attribution of its own" {
+  long = "{remark} It did on my board."
+  turns =
+    turns_of(["Bo wrote:\n> > \ta();\n> {long}\n\nOne.\n\nBo wrote:\n> > \tb();\n> {long}\n\nTwo."])
+  expect turns.map(turn => "{turn.cut_text(": ").1 else ""}")
+    == ["\ta();", long, "One.", "\tb();", long, "Two."]
+}

@@ -2,6 +2,7 @@
 // a later message's layer.
 import ./groups { Groups }
 import ./layers { Corpus }
+import ./remarks { Remarks }
 import ./tokens { Tokens, shingle, shingle_size }
 
 // Anything shorter could be a coincidence.
@@ -9,7 +10,7 @@ const min_echo_size = 8
 
 // Maps each fragment that's an echo to the token where its source starts. Following the sources
 // from one echo to the next always comes to an end.
-pub fn find(corpus: Corpus, tokens: Tokens, groups: Groups) -> Map<Int, Int> {
+pub fn find(corpus: Corpus, tokens: Tokens, groups: Groups, remarks: Remarks) -> Map<Int, Int> {
   places = index_openings(corpus, tokens)
   var echoes = Map<Int, Int>()
   for at, fragment in corpus.fragments {
@@ -22,7 +23,9 @@ pub fn find(corpus: Corpus, tokens: Tokens, groups: Groups) -> Map<Int, Int> {
 
     for place in places.get(shingle(ids, 0)) else [] {
       source = corpus.fragment_of_word[tokens.word_of[place]]
+      opens_source = place == tokens.starts[corpus.fragments[source].start]
       is_echo = source != at
+        and not (opens_source and remarks.are_separate(at, source))
         and tokens.ids[place..tokens.starts[corpus.fragments[source].end]].starts_with(ids)
         and could_be_source(corpus, tokens, groups, at, source)
         and not leads_to(corpus, tokens, echoes, source, at)

@@ -36,6 +36,11 @@ pub data Corpus {
 
 pub fn Corpus.layer_of_word(self, word: Int) -> Int { @fragments[@fragment_of_word[word]].layer }
 
+// Whether the word `above` cites the words from `first`, rather than being answered by them.
+pub fn Corpus.is_citation(self, first: Int, above: Int) -> Bool {
+  @layers[@layer_of_word(above)].depth < @layers[@layer_of_word(first)].depth
+}
+
 // Returns the first word of each paragraph in a layer, and the word after its last.
 pub fn Corpus.paragraphs(self, layer: Int) -> List<(Int, Int)> {
   var found = List<(Int, Int)>()

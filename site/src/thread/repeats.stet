@@ -2,6 +2,7 @@
 import ./echoes
 import ./groups { Groups }
 import ./layers { Corpus, Fragment }
+import ./remarks { Remarks }
 import ./runs { Known }
 import ./tokens { Tokens }
 
@@ -27,9 +28,10 @@ pub fn Repeats.shown_words(self, corpus: Corpus, layer: Int) -> List<Int> {
 
 pub fn find(corpus: Corpus, tokens: Tokens, groups: Groups) -> Repeats {
   var repeats = Repeats { origins: List.filled_by(corpus.words.size, at => Int(at)), strays: Set() }
-  echoes = echoes.find(corpus, tokens, groups)
+  remarks = remarks.find(corpus, tokens)
+  echoes = echoes.find(corpus, tokens, groups, remarks)
   for _, layers in tokens.layers_by_authority(corpus).group_by(layer => groups.group_of[layer]) {
-    repeats.trace_copies(corpus, tokens, layers, echoes)
+    repeats.trace_copies(corpus, tokens, remarks, layers, echoes)
   }
 
   for fragment, place in echoes {
@@ -45,11 +47,12 @@ fn Repeats.trace_copies(
   edit self,
   corpus: Corpus,
   tokens: Tokens,
+  remarks: Remarks,
   layers: [Int],
   echoes: Map<Int, Int>,
 ) {
   is_complete = corpus.layers[layers[0]].is_original()
-  var known = Known(corpus, tokens, is_complete)
+  var known = Known(corpus, tokens, remarks, is_complete)
   for layer in layers {
     fragments = corpus.layers[layer].fragments
       .filter(at => not echoes.has(at))

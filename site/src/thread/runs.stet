@@ -1,6 +1,7 @@
 // Matches the words of a quotation with those of the earlier copies of its message.
 import ../reading/prose { ends_sentence }
 import ./layers { Corpus, Fragment }
+import ./remarks { Remarks }
 import ./tokens { Tokens, shingle_size }
 
 // A run of this many tokens is a repeat wherever it starts and ends.
@@ -13,6 +14,7 @@ data Run { start: Int, target: Int, size: Int }
 pub type Known {
   corpus: read Corpus,
   tokens: read Tokens,
+  remarks: read Remarks,
   is_complete: Bool,
   // Where each token occurs.
   places: Map<Int, List<Int>> = Map(),
@@ -20,8 +22,8 @@ pub type Known {
   matched: List<Run> = [],
 }
 
-pub fn Known.new(corpus: Corpus, tokens: Tokens, is_complete: Bool) -> Known {
-  Known { corpus, tokens, is_complete }
+pub fn Known.new(corpus: Corpus, tokens: Tokens, remarks: Remarks, is_complete: Bool) -> Known {
+  Known { corpus, tokens, remarks, is_complete }
 }
 
 // Makes a copy's fragments known, once that copy has been read.
@@ -56,17 +58,18 @@ pub fn Known.find_repeats(edit self, fragment: Fragment) -> List<Int?> {
   repeats
 }
 
-// Quoters mostly keep to the order of what they quote, so that settles a tie.
+// What the runs are under settles a tie. Failing that, quoters mostly keep to the order of what they
+// quote.
 fn Known.best_run(self, fragment: Fragment, word: Int) -> Run? {
   cursor = @matched.last().map(run => run.target + run.size) else 0
   start = @tokens.starts[word]
   if start == @tokens.starts[word + 1] { return none }
-  var best: Run? = none, best_score = (0, false, false)
+  var best: Run? = none, best_score = (0, 0, false)
   for target in try @places.get(@tokens.ids[start]) {
     run = @extend(fragment, start, target)
     if run.size == 0 or run.size < best_score.0 or not @is_repeat(fragment, run) { continue }
 
-    score = (run.size, @has_same_context(fragment, run) == true, target >= cursor)
+    score = (run.size, @shared_context(fragment, run), target >= cursor)
     if score > best_score { (best, best_score) = (run, score) }
   }
 
@@ -89,6 +92,7 @@ fn Known.fragment_at(self, token: Int) -> read Fragment {
 // People use the same phrase twice, and patches the same line. So a short run is a repeat only if
 // each of its ends is at a place where one of the two copies could have been trimmed.
 fn Known.is_repeat(self, fragment: Fragment, run: Run) -> Bool {
+  if not @is_complete and @is_another_remark(fragment, run) { return false }
   if run.size >= sure_size { return true }
   ours = (@is_edge(fragment, run.start), @is_edge(fragment, run.start + run.size))
   if @is_complete {
@@ -106,9 +110,30 @@ fn Known.is_repeat(self, fragment: Fragment, run: Run) -> Bool {
 
   // Someone can say "Yes." twice in one email.
   (is_whole or (ours.0 and theirs.0) or (ours.1 and theirs.1))
-    and not @matched.any(other => other.target <= run.target < other.target + other.size)
+    and not @is_matched(run.target)
     and @has_same_context(fragment, run) != false
 }
+
+fn Known.is_matched(self, token: Int) -> Bool {
+  @matched.any(run => run.target <= token < run.target + run.size)
+}
+
+// A remark that recurs repeats only the one under the same passage. Where a copy doesn't show what
+// that was under, the first to match it has it.
+fn Known.is_another_remark(self, fragment: Fragment, run: Run) -> Bool {
+  target = @fragment_at(run.target)
+  (ours, theirs) = (@number_of(fragment), @number_of(target))
+  if not @remarks.is_recurring(ours) { return false }
+  is_aligned =
+    run.start - @tokens.starts[fragment.start] == run.target - @tokens.starts[target.start]
+  if is_aligned and @remarks.is_recurring(theirs) {
+    @remarks.are_separate(ours, theirs)
+  } else {
+    @is_matched(run.target)
+  }
+}
+
+fn Known.number_of(self, fragment: Fragment) -> Int { @corpus.fragment_of_word[fragment.start] }
 
 fn Known.starts_line(self, token: Int) -> Bool {
   @corpus.words[@tokens.word_of[token]].spot.word == 0
@@ -145,6 +170,12 @@ fn Known.has_same_context(self, fragment: Fragment, run: Run) -> Bool? {
   }
 
   @context(try fragment.follows) == @context(try target.follows)
+}
+
+// Many lines of code end alike, so this says how far up the two contexts agree.
+fn Known.shared_context(self, fragment: Fragment, run: Run) -> Int {
+  if @has_same_context(fragment, run) != true { return 0 }
+  max(@remarks.shared_context(@number_of(fragment), @number_of(@fragment_at(run.target))), 1)
 }
 
 fn Known.context(self, word: Int) -> [Int] {

@@ -116,7 +116,7 @@ fn find_links(
     for at in witnesses.flat_map(layer => copy corpus.layers[layer].fragments) {
       fragment = corpus.fragments[at]
       above = fragment.follows else continue
-      if is_citation(corpus, fragment.start, above) and each.message.source != :cited { continue }
+      if corpus.is_citation(fragment.start, above) and each.message.source != :cited { continue }
       (first, target) = (repeats.origins[fragment.start], repeats.origins[above])
       is_own = places[first].message == message and places[target].message != message
       if is_own and corpus.words[first].opening == :unknown and not links.has(first) {
@@ -126,11 +126,6 @@ fn find_links(
   }
 
   links
-}
-
-fn is_citation(corpus: Corpus, first: Int, above: Int) -> Bool {
-  corpus.layers[corpus.layer_of_word(above)].depth
-    < corpus.layers[corpus.layer_of_word(first)].depth
 }
 
 fn cut_messages(woven: [Woven], places: Map<Int, Place>, links: Map<Int, Int>) -> List<Passage> {
@@ -173,7 +168,7 @@ fn number_words(corpus: Corpus, repeats: Repeats, woven: [Woven], all: [Passage]
 fn link_passages(edit all: [Passage], corpus: Corpus, links: Map<Int, Int>, passage_of: [Int]) {
   for first, target in links {
     fragment = corpus.fragments[corpus.fragment_of_word[first]]
-    is_cited = fragment.follows is some(above) and is_citation(corpus, first, above)
+    is_cited = fragment.follows is some(above) and corpus.is_citation(first, above)
     all[passage_of[first]].link = if is_cited {
       :cited_by(passage_of[target])
     } else {

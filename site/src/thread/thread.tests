@@ -49,3 +49,14 @@ test "a passage knows how often it was quoted, and is found from any copy" {
   for spot in passage.anchor { expect thread.find([spot]) == 0 }
   expect thread.traces.map(lines => lines[0].is_repeat) == [true, false, true]
 }
+
+test "an answer stays with its sentence, even if it's matched through a copy that has it as code" {
+  (first, second) = ("The reader takes no lock.", "So the entry may be freed under it.")
+  ann_wrote = "On 3 March 2026 09:14, Ann wrote:\n"
+  found = outline([
+    "{ann_wrote}> {first} {second}\n>\n> That is all that I know so far.",
+    "{ann_wrote}> Here is why.\n>\n>     {first} {second}",
+    "{ann_wrote}> Here is why.\n>\n> {first}\n\nIt does.",
+  ])
+  expect found[0].0 == "Here is why. {first}" and found.last() == ("It does.", :answers(0))
+}

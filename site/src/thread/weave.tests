@@ -37,3 +37,8 @@ test "a copy that quotes out of order doesn't reorder a fuller one" {
     "> a b c d\n>\n> e f g h i\n>\n> j",
   ]) == "¶a b c d¶e f g h i¶j"
 }
+
+test "a copy that has a sentence as one line of code doesn't put other words inside it" {
+  expect woven(["> c d e f g h\n>\n> i j k", "> a b\n>\n>     c d e f g h"])
+    == "¶a b¶c d e f g h¶i j k"
+}

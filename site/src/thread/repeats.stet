@@ -9,6 +9,11 @@ import ./tokens { Tokens }
 pub data Repeats {
   // For each word, this is the copy of it that's shown, which may be the word itself.
   origins: List<Int>,
+  // A line of code may be shown as several words of prose. `origins` then has the last of those,
+  // and this has the first.
+  first_origins: List<Int>,
+  // For each word that's a repeat, this is the token that its last token was matched with.
+  matches: List<Int>,
   // Words that are quoted as part of a message, though a better copy shows that they weren't in it.
   strays: Set<Int>,
 }
@@ -27,7 +32,14 @@ pub fn Repeats.shown_words(self, corpus: Corpus, layer: Int) -> List<Int> {
 }
 
 pub fn find(corpus: Corpus, tokens: Tokens, groups: Groups) -> Repeats {
-  var repeats = Repeats { origins: List.filled_by(corpus.words.size, at => Int(at)), strays: Set() }
+  words = List.filled_by(corpus.words.size, at => Int(at))
+  var repeats = Repeats {
+    origins: words,
+    first_origins: words,
+    matches: List.filled(words.size, 0),
+    strays: Set(),
+  }
+
   remarks = remarks.find(corpus, tokens)
   echoes = echoes.find(corpus, tokens, groups, remarks)
   for _, layers in tokens.layers_by_authority(corpus).group_by(layer => groups.group_of[layer]) {
@@ -38,7 +50,7 @@ pub fn find(corpus: Corpus, tokens: Tokens, groups: Groups) -> Repeats {
     repeats.trace_echo(tokens, corpus.fragments[fragment], place)
   }
 
-  repeats.skip_to_origins()
+  repeats.skip_to_origins(tokens)
   repeats
 }
 
@@ -80,14 +92,23 @@ fn Repeats.has_shown_words(self, fragment: Fragment) -> Bool {
 fn Repeats.trace_fragment(edit self, tokens: Tokens, fragment: Fragment, matches: [Int?]) {
   for i in reverse 0..matches.size {
     word = fragment.start + i
-    if matches[i] is some(origin) {
-      @origins[word] = origin
+    if matches[i] is some(token) {
+      @set_match(tokens, word, token)
     } else if tokens.of_words(word, word + 1).is_empty()
         and word + 1 < fragment.end
         and not @is_shown(word + 1) {
-      @origins[word] = @origins[word + 1]
+      @set_match(tokens, word, @first_match(tokens, word + 1))
     }
   }
+}
+
+fn Repeats.set_match(edit self, tokens: Tokens, word: Int, token: Int) {
+  @matches[word] = token
+  @origins[word] = tokens.word_of[token]
+}
+
+fn Repeats.first_match(self, tokens: Tokens, word: Int) -> Int {
+  @matches[word] - max(tokens.of_words(word, word + 1).size - 1, 0)
 }
 
 fn Repeats.find_strays(edit self, corpus: Corpus, fragment: Fragment, is_complete: Bool) {
@@ -117,13 +138,24 @@ fn runs_on(corpus: Corpus, word: Int) -> Bool { corpus.words.get(word)?.opening 
 fn Repeats.trace_echo(edit self, tokens: Tokens, fragment: Fragment, place: Int) {
   for word in fragment.start..fragment.end {
     offset = max(tokens.starts[word + 1] - 1 - tokens.starts[fragment.start], 0)
-    @origins[word] = tokens.word_of[place + offset]
+    @set_match(tokens, word, place + offset)
   }
 }
 
 // A word may have been matched with one that's itself a repeat.
-fn Repeats.skip_to_origins(edit self) {
+fn Repeats.skip_to_origins(edit self, tokens: Tokens) {
   for word in 0..@origins.size {
-    while not @is_shown(@origins[word]) { @origins[word] = @origins[@origins[word]] }
+    if @is_shown(word) { continue }
+    @origins[word] = @shown_word(tokens, @matches[word])
+    @first_origins[word] = @shown_word(tokens, @first_match(tokens, word))
+  }
+}
+
+fn Repeats.shown_word(self, tokens: Tokens, start: Int) -> Int {
+  var token = start
+  loop {
+    word = tokens.word_of[token]
+    if @is_shown(word) { return word }
+    token += @first_match(tokens, word) - tokens.starts[word]
   }
 }

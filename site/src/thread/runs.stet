@@ -36,7 +36,7 @@ pub fn Known.add_copy(edit self, fragments: [Fragment]) {
   }
 }
 
-// Returns, for each word of the fragment, the known word that it repeats.
+// Returns, for each word of the fragment, the known token that its last token repeats.
 pub fn Known.find_repeats(edit self, fragment: Fragment) -> List<Int?> {
   var repeats = List<Int?>(), word = fragment.start
   while word < fragment.end {
@@ -48,7 +48,7 @@ pub fn Known.find_repeats(edit self, fragment: Fragment) -> List<Int?> {
 
     while word < fragment.end and @tokens.starts[word + 1] <= run.start + run.size {
       last_token = @tokens.starts[word + 1] - 1
-      repeats.push(@tokens.word_of[run.target + last_token - run.start])
+      repeats.push(run.target + last_token - run.start)
       word += 1
     }
 

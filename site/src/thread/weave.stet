@@ -42,13 +42,13 @@ fn find_steps(corpus: Corpus, repeats: Repeats, layers: [Int], shown: [Int]) -> 
     var previous: Int? = none
     for fragment in corpus.layers[layer].fragments {
       for at in corpus.fragments[fragment].start..corpus.fragments[fragment].end {
-        to = positions.get(repeats.origins[at]) else continue
+        to = positions.get(repeats.first_origins[at]) else continue
         step = Step { to, opening: corpus.words[at].opening }
         if previous is some(from) and from != to and not steps[from].has(step) {
           steps[from].push(step)
         }
 
-        previous = to
+        previous = positions.get(repeats.origins[at]) else to
       }
     }
   }

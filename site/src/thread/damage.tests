@@ -86,7 +86,7 @@ test "however an email is mangled, no word is lost or made up" (
   }
 
   shown =
-    untangled.passages.map(passage => letters(passage.words.map(word => copy word.text).join("")))
+    untangled.passages.map(passage => letters(passage.words.map(word => copy word.text).join(" ")))
   for number, email in untangled.emails {
     for at, line in email.lines {
       if line.role != :prose or line.damage is not none { continue }

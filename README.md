@@ -77,6 +77,10 @@ would. All the test emails are invented.
 - **The same remark under several passages** is shown under each, if one email quotes it each time
   directly under a different passage that it quotes just once. Otherwise it's folded as a repeat: say,
   if it's under two identical lines, or is also quoted by itself, or its writer's own email has it once.
+- **A wrapped line that lost its markers** goes back to its quotation, however long it is, if another
+  pasted copy has all of its words straight after the quoted ones. So does an answer that happens to be
+  those very words. With no other copy it's a guess, which is made only for up to three lines of at most
+  30 characters each, whose first word would have taken the quoted line past column 68.
 
 ## What it reads
 

@@ -3,7 +3,7 @@ import random
 import ../thread/helpers { quote, turns_of }
 
 const start = "The probe path leaks the clock if the reset line is missing, and the old"
-const rest = "boards have no reset line at all, so they leak it at every probe."
+pub const rest = "boards have no reset line at all, so they leak it at every probe."
 
 pub const from_ann = "From: Ann Lee\n\n{start} {rest}"
 pub const from_bo = "From: Bo Chen\n\nAnn Lee wrote:\n> {start}\n{rest}\n\nFine by me."
@@ -62,4 +62,42 @@ test "wherever a line is wrapped, its words are shown once and as their writer's
   var rng = random.new(seed)
   rng.shuffle(edit pastes)
   expect turns_of(pastes) == expected
+}
+
+fn last_turn(texts: List<Text>) -> Text { copy turns_of(texts).last() else "" }
+
+test "an answer stays an answer unless all of its line carries straight on" {
+  quoted = "From: Bo\n\nAnn Lee wrote:\n> {start}\n"
+  for answer in ["boards have no reset line? Mine does.", "so they leak it at every probe."] {
+    expect last_turn([from_ann, "{quoted}{answer}"]) == "Bo, answering Ann Lee: {answer}"
+  }
+
+  expect last_turn([from_ann, "{quoted}\n{rest}"]) == "Bo, answering Ann Lee: {rest}"
+  expect turns_of(["From: Ann Lee\n\n{start}\n\nWhy?", "{quoted}Why?"])
+    == ["Ann Lee: {start}", "Bo, answering Ann Lee: Why?", "Ann Lee: Why?"]
+}
+
+test "someone else's words, or a copy with the same break, show nothing" {
+  expect turns_of([from_bo, "From: Cy\n\nOdd. {rest}"]).any(turn => turn.contains("Lee: {rest}"))
+  again = "From: Cy\n\nBo Chen wrote:\n{quote(from_bo.cut_text("\n\n").1 else "")}"
+  expect turns_of([from_bo, again]) == turns_of([from_bo])
+}
+
+test "what a reviewer proposed stays the reviewer's, though the patch's next version has it" {
+  patch = "{start} {rest}\n\nSigned-off-by: Ann\nAcked-by: Bo\n---\n+\tput(a, b);\n+\tcheck(p);"
+  v2 = "From: Ann\nDate: 3 Mar 2026 09:00 +0000\n\n{patch}"
+  review = "From: Bo\n\nOn 2 March 2026 10:10, Ann wrote:\n> {start} {rest}\n>\n"
+    + "> Signed-off-by: Ann\nAcked-by: Bo\n\n> +\tput(a, b);\n+\tcheck(p);"
+  expect turns_of([v2, review]).filter(turn => turn.starts_with("Bo"))
+    == ["Bo, answering Ann: Acked-by: Bo", "Bo, answering Ann: +\tcheck(p);"]
+}
+
+test "two copies that were wrapped in different places mend each other" {
+  ann_wrote = "On 2 March 2026 10:10, Ann wrote:\n"
+  more = "That has been so ever since the driver was merged, and nobody has"
+  end = "noticed because those boards are hardly ever probed twice."
+  expect turns_of([
+    "From: Bo\n\n{ann_wrote}> {start}\n{rest}\n> {more} {end}",
+    "From: Cy\n\n{ann_wrote}> {start} {rest}\n> {more}\n{end}",
+  ]) == ["Ann: {start} {rest} {more} {end}"]
 }

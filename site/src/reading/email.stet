@@ -80,6 +80,7 @@ fn apply(fix: LineFix, edit line: Line) {
   if line.damage == Damage.spilled and fix.depth != line.depth { line.damage = none }
   line.depth = fix.depth
   line.credit = none
+  line.is_corrected = true
   line.role = match fix.role {
     :prose => Role.prose
     :code => Role.code

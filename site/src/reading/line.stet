@@ -24,6 +24,8 @@ pub type Line {
   // On the first line of an attribution, this says who wrote the quotation one layer deeper.
   pub credit: Credit? = none,
   pub damage: Damage? = none,
+  // The reader has said what this line is, and no stage may overrule her.
+  pub is_corrected: Bool = false,
 }
   claim is_marker(@marker)
 

@@ -1,6 +1,6 @@
 // The third stage, which puts back the depths that a mail program broke by rewrapping a quotation.
 // A wrong repair would put words in someone's mouth, so a line that could be an answer is left
-// alone.
+// alone, unless another copy settles it (thread/spills.stet).
 import ./code
 import ./line { Line }
 import ./prose { ends_sentence, is_quote_signs, starts_capitalized }

@@ -14,6 +14,7 @@ pub data Layer {
   quoter: Int? = none,
   credit: Credit? = none,
   is_cited: Bool = false,
+  is_rewrapped: Bool = false,
   signed_name: Text? = none,
   fragments: List<Int> = [],
 }
@@ -130,6 +131,7 @@ fn Walk.read_speech(edit self, edit corpus: Corpus, email: Email, at: Int) {
     corpus.start_fragment(@open[line.depth], if is_linked { corpus.words.size - 1 } else { none })
   }
 
+  if line.damage is not none { corpus.layers[@open[line.depth]].is_rewrapped = true }
   corpus.add_words(words)
   @last_speech = at
   @is_interrupted = false
@@ -189,7 +191,7 @@ fn opening_after(lines: [Line], above: Int, at: Int) -> Opening {
 }
 
 // As in "Reviewed-by: Ngozi Okafor".
-fn is_trailer(text: Str) -> Bool {
+pub fn is_trailer(text: Str) -> Bool {
   (name, some(_)) = text.cut_text(": ") else return false
   not name.has(' ') and (name.ends_with("-by") or name is "Fixes" | "Link" | "Closes" | "Cc")
 }

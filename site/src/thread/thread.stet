@@ -1,10 +1,12 @@
 // Untangles emails into messages and passages, and links each answer to what it answers.
 import ../reading/email { Email, LineId }
 import ./grouping
+import ./groups { Groups }
 import ./layers { Corpus }
 import ./messages { Message, Woven }
 import ./passages
 import ./repeats { Repeats }
+import ./spills
 import ./tokens { Tokens }
 import ./word { Spot, Word }
 
@@ -34,9 +36,7 @@ pub data Thread {
 data Place { message: Int, word: Int }
 
 pub fn untangle(take emails: List<Email>) -> Thread {
-  corpus = layers.peel(emails)
-  tokens = Tokens(corpus)
-  groups = grouping.group(emails, corpus, tokens)
+  (corpus, tokens, groups) = match_copies(edit emails)
   repeats = repeats.find(corpus, tokens, groups)
   woven = messages.gather(emails, corpus, tokens.layers_by_authority(corpus), groups, repeats)
 
@@ -49,6 +49,19 @@ pub fn untangle(take emails: List<Email>) -> Thread {
 
   traces = trace_lines(corpus, repeats, woven, passage_of)
   Thread { emails, messages: woven.map(each => copy each.message), passages, traces }
+}
+
+// Putting back a spill changes the layers, so they're matched again. That comes to an end, since
+// each repair makes a line deeper, and none deeper than the line above it.
+fn match_copies(edit emails: [Email]) -> (Corpus, Tokens, Groups) {
+  loop {
+    corpus = layers.peel(emails)
+    tokens = Tokens(corpus)
+    groups = grouping.group(emails, corpus, tokens)
+    found = spills.find(emails, corpus, tokens, groups)
+    if found.is_empty() { return (corpus, tokens, groups) }
+    for spill in found { spill.repair(edit emails) }
+  }
 }
 
 pub fn Thread.message_of(self, passage: Int) -> read Message {

@@ -1,4 +1,5 @@
 import test_tabs { css }
+import ../list_mail/spills
 import ./pages { add, answer, open_example, open_with, question, speakers, speeches }
 
 with test_tabs
@@ -60,6 +61,20 @@ test "a wrong repair can be overruled, and the correction undone" {
   tab.click("Undo my correction")
   tab.click("Conversation")
   expect speakers(tab) == ["Ann", "Bo"]
+}
+
+test "a repair that another copy shows is listed under Rewrapping, and can be overruled too" {
+  tab = open_with(spills.from_bo)
+  add(tab, spills.from_ann)
+  expect speakers(tab) == ["Ann Lee", "Bo Chen"] and speeches(tab)[1] == "Fine by me."
+  tab.click("Stages")
+  tab.click(css(".title", text: "Rewrapping"))
+  expect tab.texts(css(".found .text")) == [spills.rest]
+  tab.click(spills.rest)
+  tab.click("Give it to")
+  tab.click("Bo Chen (layer 0)")
+  tab.click("Conversation")
+  expect speeches(tab)[1].starts_with(spills.rest)
 }
 
 test "a line can be rescued from a signature, made code, or left out" {

@@ -1,5 +1,6 @@
 // Patches stand next to signatures, and have lines that look like them.
-import ../thread/helpers { turns_of }
+import ../thread/helpers { quote, read_emails, turns_of }
+import ../thread/thread
 
 pub const below_signature = "From: Bo Chen\n\nTry this.\n\n-- \nBo\n\n"
   + "@@ -1,1 +1,2 @@\n     int a;\n+    check(p);\n-- \n2.43.0\n"
@@ -26,4 +27,73 @@ test "a hunk that removes a dash is kept whole" {
     "Ann Lee: @@ -1,3 +1,2 @@\n Title\n--\n-old text\n+new text",
     "Bo Chen, answering Ann Lee: Why?",
   ]
+}
+
+// A file may hold anything that a signature, a sign-off, a footer or an attribution does.
+const contents: List<Text> = [
+  "-", "- ", "--", "", "Bo", "Thanks,", "...", "[snip]", "Sent from my phone", "From: Ann",
+  "Date: today", "Ann wrote:", "2.43.0", "old  text ", "\tint a;",
+]
+
+table Change | sign: Str {
+  kept       | " "
+  removed    | "-"
+  added      | "+"
+}
+
+table Preamble | text: Str {
+  bare         | ""
+  plain        | "--- a/f\n+++ b/f\n"
+  git          | "diff --git a/f b/f\nold mode 100644\nnew mode 100755\n--- a/f\n+++ b/f\n"
+  quilt        | "Index: f\n==========\n--- a/f\n+++ b/f\n"
+}
+
+table Signature | text: Str {
+  unsigned      | ""
+  dashes        | "-- \nBo Chen\nExample Corp\n\n"
+  touching      | "-- \nBo Chen\n"
+  bare_dashes   | "--\nBo Chen\n\n"
+  version       | "-- \n2.43.0\n\n"
+}
+
+type Hunk = List<(Change, u8)> where 1 <= it.size <= 12
+type Hunks = List<Hunk> where 1 <= it.size <= 3
+type Layers = Int where 0 <= it <= 2
+
+fn write_hunk(hunk: Hunk) -> Text {
+  before = hunk.count(((change, _)) => change != :added)
+  after = hunk.count(((change, _)) => change != :removed)
+  lines = hunk.map(((change, choice)) => "{change.sign}{contents[choice % contents.size]}\n")
+  "@@ -1,{before} +1,{after} @@\n{lines.join("")}"
+}
+
+test "every line of a patch is shown exactly, as its sender's code, and no signature is" (
+  above: Signature,
+  preamble: Preamble,
+  hunks: Hunks,
+  below: Signature,
+  layers: Layers,
+  interrupted_at: u8,
+) {
+  patch = preamble.text + hunks.map(write_hunk).join("")
+  var body = "Try this.\n\n{above.text}{patch}{below.text}"
+  for layer in 0..layers {
+    var lines = quote(body).lines().map(line => "{line}\n")
+
+    // The first to reply breaks in somewhere among the hunks.
+    if layer == 0 {
+      first = 2 + "{above.text}{preamble.text}".lines().size
+      lines.insert(first + 1 + interrupted_at % hunks[0].size, "\nWhy?\n\n")
+    }
+
+    body = "{if layer == 0 { "Bo" } else { "Cy" }} wrote:\n{lines.join("")}"
+  }
+
+  untangled =
+    thread.untangle(read_emails(["From: {if layers == 0 { "Bo" } else { "Di" }}\n\n{body}"]))
+  shown = untangled.passages
+    .filter(passage => untangled.messages[passage.message].evidence.names() == ["Bo"])
+    .flat_map(passage => passage.words.map(word => (copy word.text, word.is_code)))
+  written = patch.lines().filter(line => not line.is_blank()).map(line => ("{line}", true))
+  expect shown[..2] == [("Try", false), ("this.", false)] and shown[2..] == written
 }

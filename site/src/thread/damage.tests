@@ -40,6 +40,9 @@ const stock: List<Text> = [
   "Wei",
 ]
 
+// Repeating a line and joining the two doubles it, which would soon make gigabytes.
+const max_joined_size = 2000
+
 fn mangle(text: Str, mishaps: [Mishap]) -> Text {
   var lines = text.lines().map(line => "{line}")
   for mishap in mishaps {
@@ -51,8 +54,10 @@ fn mangle(text: Str, mishaps: [Mishap]) -> Text {
       :deepen(line) => lines[line % size] = "> {lines[line % size]}"
       :flatten(line) => lines[line % size] = lines[line % size].trim_prefix("> ")
       :join(line) => {
-        next = lines.remove(line % (size - 1) + 1)
-        lines[line % (size - 1)].add(" {next}")
+        at = line % (size - 1)
+        if lines[at].size + lines[at + 1].size > max_joined_size { continue }
+        next = lines.remove(at + 1)
+        lines[at].add(" {next}")
       }
       :insert(line, extra) => lines.insert(line % size, copy extra)
       :insert_stock(line, choice) => lines.insert(line % size, copy stock[choice % stock.size])

@@ -46,6 +46,10 @@ are about single steps, and that the steps fit together is tested.
   out, each such unit is there byte for byte.
 - Only tested: recognizing code, and drawing it.
 
+**A line of a patch is never dropped as a signature.**
+- Proved: the signature stage leaves alone every line that has been recognized as a patch's.
+- Only tested: recognizing those lines.
+
 **A reply quotes only what you picked.**
 - Proved: the reply's plan has just the picked passages, in the conversation's order.
 - Only tested: the text that's written from that plan, with its attributions and depths.
@@ -81,6 +85,10 @@ would. All the test emails are invented.
   pasted copy has all of its words straight after the quoted ones. So does an answer that happens to be
   those very words. With no other copy it's a guess, which is made only for up to three lines of at most
   30 characters each, whose first word would have taken the quoted line past column 68.
+- **A patch** is code from the start of its diff or hunk, and never part of a signature. Words between a
+  signature and a short patch go with the signature. Once a quoter has trimmed a hunk, two dashes are
+  judged by the lines next to them: they can be lost if the hunk's `@@` line was cut too, and an indented
+  signature can be kept as code.
 
 ## What it reads
 

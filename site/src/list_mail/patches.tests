@@ -60,11 +60,11 @@ type Hunk = List<(Change, u8)> where 1 <= it.size <= 12
 type Hunks = List<Hunk> where 1 <= it.size <= 3
 type Layers = Int where 0 <= it <= 2
 
-fn write_hunk(hunk: Hunk) -> Text {
+fn write_hunk(line: Int, hunk: Hunk) -> Text {
   before = hunk.count(((change, _)) => change != :added)
   after = hunk.count(((change, _)) => change != :removed)
   lines = hunk.map(((change, choice)) => "{change.sign}{contents[choice % contents.size]}\n")
-  "@@ -1,{before} +1,{after} @@\n{lines.join("")}"
+  "@@ -{line},{before} +{line},{after} @@\n{lines.join("")}"
 }
 
 test "every line of a patch is shown exactly, as its sender's code, and no signature is" (
@@ -75,13 +75,13 @@ test "every line of a patch is shown exactly, as its sender's code, and no signa
   layers: Layers,
   interrupted_at: u8,
 ) {
-  patch = preamble.text + hunks.map(write_hunk).join("")
+  patch = preamble.text + List.filled_by(hunks.size, i => write_hunk(1 + 20 * i, hunks[i])).join("")
   var body = "Try this.\n\n{above.text}{patch}{below.text}"
   for layer in 0..layers {
     var lines = quote(body).lines().map(line => "{line}\n")
 
-    // The first to reply breaks in somewhere among the hunks.
-    if layer == 0 {
+    // The first to reply breaks into a hunk. Another follows, so neither half repeats the other.
+    if layer == 0 and hunks.size > 1 {
       first = 2 + "{above.text}{preamble.text}".lines().size
       lines.insert(first + 1 + interrupted_at % hunks[0].size, "\nWhy?\n\n")
     }

@@ -116,7 +116,7 @@ fn find_header(lines: [Line], start: Int) -> Found? {
   }
 
   (name, sender) = try read_field(lines[first].text)
-  if not sender_fields.has(name) { return none }
+  if not sender_fields.has(name) or lines[first].role == :code { return none }
 
   var stamp: Stamp? = none, last = first
   for at in first + 1..min(first + max_header_lines, lines.size) {

@@ -2,12 +2,9 @@
 // kept.
 import ./line { Line }
 import ./markers
+import ./patches { is_hunk_line, patch_headers }
 
 const patch_openers: List<Text> = ["diff -", "--- ", "+++ ", "@@ -"]
-
-const patch_headers: List<Text> = [
-  "index ", "new file ", "deleted file ", "rename ", "similarity ", "\\ No ",
-]
 
 const code_openers: List<Text> = [
   "#include", "#define", "#if", "#else", "#endif", "/*", "*/", "//", "$ ", "^^", "struct ",
@@ -44,13 +41,14 @@ fn mark_fences(edit lines: [Line]) {
   }
 }
 
-// A reviewer's remarks interrupt a patch, so each depth remembers whether it's in one.
+// With the signatures gone, a patch is taken to go on for as long as its lines look like one,
+// whatever its hunks' counts say. Remarks interrupt it, so each depth remembers whether it's in
+// one.
 fn mark_patches(edit lines: [Line]) {
   var patch_depths = Set<Int>()
   for edit line in lines {
     if not line.is_speech() { continue }
-    continues =
-      line.text.get(0) is some('+' | '-' | ' ' | '\t') or starts_with_any(line.text, patch_headers)
+    continues = is_hunk_line(line.text) or starts_with_any(line.text, patch_headers)
     if starts_with_any(line.text, patch_openers) or (continues and patch_depths.has(line.depth)) {
       patch_depths.add(line.depth)
       make_code(edit line)

@@ -5,6 +5,7 @@ import ./code
 import ./envelope { Envelope }
 import ./line { Damage, Line, Role }
 import ./markers
+import ./patches
 import ./rewrap
 import ./signatures
 
@@ -57,6 +58,7 @@ pub fn read_all(pastes: [Paste], fixes: [LineFix] = []) -> List<Email> {
 
 fn read_lines(envelope: Envelope) -> List<Line> {
   var lines = markers.read(envelope.body)
+  patches.mark(edit lines)
   attributions.mark(edit lines)
   rewrap.repair(edit lines)
   names = first_names(envelope, lines)

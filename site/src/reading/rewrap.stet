@@ -18,7 +18,10 @@ const interjections: List<Text> = [
 
 pub fn repair(edit lines: [Line]) {
   for at in 0..lines.size {
-    if lines[at].role != :prose or lines[at].depth == 0 or lines[at].damage is not none { continue }
+    if not lines[at].is_speech() or lines[at].depth == 0 or lines[at].damage is not none {
+      continue
+    }
+
     if refilled_end(lines, at) is some(end) {
       lines[at].damage = :refilled
       for inside in at + 1..end {
@@ -52,9 +55,7 @@ fn spilled_end(lines: [Line], full: Int) -> Int? {
   would_fit = width(lines[full].raw()) + 1 + text.cut(' ').0.char_count() <= min_wrap_width
   if would_fit or is_interjection(text) { return none }
 
-  next = if lines.get(end) is some(line)
-      and line.role == :prose
-      and line.depth == lines[full].depth {
+  next = if lines.get(end) is some(line) and line.is_speech() and line.depth == lines[full].depth {
     line.text[..]
   } else {
     ""

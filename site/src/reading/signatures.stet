@@ -2,7 +2,9 @@
 // "[snip]".
 import ./code { paragraph_end }
 import ./line { Line, Role }
+import ./patches { is_dashes, is_version }
 import ./person { looks_like_name }
+import ./prose { ends_sentence }
 
 // More than this after "-- " is likelier to be something that its writer wanted read.
 const max_signature_lines = 12
@@ -23,6 +25,9 @@ const footer_openers: List<Text> = [
 
 // `first_names` are those of the people in this email, who may sign with nothing else.
 pub fn mark(edit lines: [Line], first_names: [Text]) {
+  // No line that's known to be a patch's is set aside.
+  claim every at, line in old lines { line.role != :code or identical(lines[at], line) }
+
   for at in 0..lines.size {
     if lines[at].role != :prose { continue }
     if is_snip(lines, at) {
@@ -59,13 +64,35 @@ fn signature_end(lines: [Line], start: Int) -> Int? {
     and lines.get(start + 1) is some(next)
     and next.text.contains("mailing list")
   if is_list_footer { return paragraph_end(lines, start) }
-  if text.trim_end() != "--" and text != "--\u{a0}" { return none }
+  if not is_dashes(text) { return none }
 
   rest = lines[start + 1..]
   size = rest.find_where(line => line.depth != lines[start].depth or line.role == :attribution)
     else rest.size
-  limit = if text == "--" { max_doubtful_lines } else { max_signature_lines }
-  if rest[..size].count(line => line.role == :prose) <= limit { start + 1 + size } else { none }
+  start + 1 + (try signature_size(rest[..size], is_doubtful: text == "--"))
+}
+
+// `below` is all that the speaker has under two dashes. A signature ends where a patch starts.
+fn signature_size(below: [Line], is_doubtful: Bool = false) -> Int? {
+  limit = if is_doubtful { max_doubtful_lines } else { max_signature_lines }
+  patch = below.find_where(line => line.role == :code)
+  if below.count(line => line.is_speech()) <= limit { return patch else below.size }
+  if is_version(below[0].text) { return 1 }
+
+  // A long patch may have a description above it, which isn't part of the signature.
+  above = below[..try patch]
+  certain = if is_doubtful {
+    0
+  } else {
+    above.find_where(line => line.role == :blank) else above.size
+  }
+
+  size = if above[certain..].any(describes_patch) { certain } else { above.size }
+  if above[..size].count(line => line.is_speech()) <= limit { size } else { none }
+}
+
+fn describes_patch(line: Line) -> Bool {
+  ends_sentence(line.text) or line.text.trim_end().ends_with(":") or line.text == "---"
 }
 
 // A sign-off is a farewell and a name, or just the first name of someone in the email.

@@ -4,6 +4,7 @@ import ./markers
 // Returns the lines that are still someone's speech.
 fn kept(body: Str) -> Text {
   var lines = markers.read(body)
+  patches.mark(edit lines)
   attributions.mark(edit lines)
   mark(edit lines, ["Ann"])
   lines.filter(line => line.is_speech()).map(line => copy line.text).join("|")
@@ -36,4 +37,28 @@ test "words that only resemble a sign-off stay" {
 test "a mark that something was cut isn't speech" {
   expect kept("> a\n[...]\n> b\n<snip>\n> c\n...\n> d") == "a|b|c|d"
   expect kept("a\n...\nb") == "a|...|b"
+}
+
+test "a hunk that was trimmed still loses the signature under it, and keeps its dashes" {
+  hunk = "> @@ -1,9 +1,9 @@\n> +a\n"
+  expect kept("{hunk}> -- \n> 2.43.0") == "@@ -1,9 +1,9 @@|+a"
+  expect kept("{hunk}> --\n> Ann Lee") == "@@ -1,9 +1,9 @@|+a"
+  expect kept("{hunk}> [...]\n> --\n\nWhy?") == "@@ -1,9 +1,9 @@|+a|--|Why?"
+  expect kept("> @@ -1,2 +1 @@\n>  a\n> --\n> 2.43.0") == "@@ -1,2 +1 @@| a"
+  expect kept("{hunk}> --\n> \\ No newline") == "@@ -1,9 +1,9 @@|+a|--|\\ No newline"
+  expect kept(">  Title\n> --\n> -old\n> +new") == " Title|--|-old|+new"
+}
+
+test "a sign-off under a whole hunk goes" {
+  expect kept("@@ -1,2 +1,3 @@\n\n a\n+b\n\n-Ann") == "@@ -1,2 +1,3 @@| a|+b"
+  expect kept("@@ -1 +1 @@\n-a\n+b\n-- \n-Bo") == "@@ -1 +1 @@|-a|+b"
+}
+
+test "a signature above a long patch goes, but the patch's description stays" {
+  patch = "@@ -0,0 +1,20 @@{"\n+a".repeat(20)}"
+  shown = patch.replace("\n", "|")
+  expect kept("-- \nBo\n\nExample Corp\n\n{patch}") == shown
+  expect kept("-- \nBo\n\nfoo: check\n\nIt can fail.\n{patch}") == "foo: check|It can fail.|{shown}"
+  expect kept("--\nHere it is:\n{patch}") == "Here it is:|{shown}"
+  expect kept("--- Bo ---\n-- \n--- Bo ---") == "--- Bo ---"
 }

@@ -22,3 +22,55 @@ test "git's header stays where it stands in a message, quoted or not" {
   expect read_emails(pastes).size == pastes.size
   expect turns_of(pastes) == ["Bo Chen: {question}", "Cy Roy, answering Bo Chen: Yes it does."]
 }
+
+table Fields | text: Str {
+  usual      | "From: Ann Lee <ann@example.org>\nDate: Mon, 2 Mar 2026 11:55:00 +0000\nSubject: [PATCH] foo"
+  folded     | "From: Ann Lee\nDate: 2 Mar 2026 11:55 +0000\nSubject: [PATCH] foo: check\n for NULL"
+  threaded   | "Message-Id: <1@x>\nFrom: Ann Lee\nSubject: [PATCH] foo\nTo: Bo Chen\nMIME-Version: 1.0"
+  untitled   | "From: Ann Lee\nDate: 2 Mar 2026 11:55 +0000"
+}
+
+// What's directly above a patch.
+type Lead = nothing | words | words_and_gap | signature
+
+// An mbox file puts a ">" before a line that begins with "From ".
+data Patch { lead: Lead, fields: Fields, is_escaped: Bool }
+type Patches = List<Patch> where 1 <= it.size <= 3
+type Layers = Int where 0 <= it <= 2
+
+fn Patch.text(self, number: Int) -> Text {
+  "{git_line}\n{@fields.text}\n\nMend bug {number}.\n\n@@ -{number} +{number} @@\n-a\n+b\n"
+}
+
+test "whatever patches a message holds, all its lines are its writer's and in order" (
+  patches: Patches,
+  layers: Layers,
+) {
+  var body = "", written = ""
+  for number, patch in patches {
+    words = if patch.lead == :nothing { "" } else { "Here is number {number}.\n" }
+    gap = match patch.lead {
+      :nothing | :words => ""
+      :words_and_gap => "\n"
+      :signature => "\n-- \nBo\n\n"
+    }
+
+    body.add("{words}{gap}{if patch.is_escaped { ">" } else { "" }}{patch.text(number)}\n")
+    written.add("{words}{patch.text(number)}")
+  }
+
+  for layer in 0..layers {
+    body = "{if layer == 0 { "Bo" } else { "Cy" }} wrote:\n{quote(body)}"
+  }
+
+  paste = "From: {if layers == 0 { "Bo" } else { "Di" }}\n\n{body}"
+  expect read_emails([paste]).size == 1
+  expect turns_of([paste]).map(turn => turn.replace("\n\n", "\n"))
+    == ["Bo: {written.replace("\n\n", "\n").trim_end()}"]
+}
+
+test "a paste that begins with git's line has an email for each patch" (patches: Patches) {
+  series = List.filled_by(patches.size, at => "{patches[at].text(at)}-- \n2.43.0\n\n").join("")
+  expect read_emails([series]).map(email => email.envelope.sender?.name else "")
+    == patches.map(_ => "Ann Lee")
+}

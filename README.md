@@ -89,6 +89,10 @@ would. All the test emails are invented.
   signature and a short patch go with the signature. Once a quoter has trimmed a hunk, two dashes are
   judged by the lines next to them: they can be lost if the hunk's `@@` line was cut too, and an indented
   signature can be kept as code.
+- **Git's header** in the middle of a message, from its line `From HASH Mon Sep 17 00:00:00 2001`, is shown
+  there as code. An attached patch that has one is read too. Only a paste that begins with that line is
+  split at it, so paste a series by itself. Where a quoter cut that line out, the rest of the header is
+  taken for an attribution.
 
 ## What it reads
 

@@ -74,3 +74,31 @@ test "a paste that begins with git's line has an email for each patch" (patches:
   expect read_emails([series]).map(email => email.envelope.sender?.name else "")
     == patches.map(_ => "Ann Lee")
 }
+
+test "git's header is read where the quoting is bare, or a reviewer breaks into it" {
+  expect turns_of(["Bo wrote:\n>Try:\n>{git_line}\n>From: Ann\n>Subject: foo"])
+    == ["Bo: Try:\n{git_line}\nFrom: Ann\nSubject: foo"]
+  expect turns_of([
+    "From: Cy\n\nBo wrote:\n> {git_line}\n\nWhich tree?\n\n> From: Ann\n> Date: today\n>\n> Mend\n> it.",
+  ])
+    == [
+      "Bo: {git_line}",
+      "Cy, answering Bo: Which tree?",
+      "Bo: From: Ann\nDate: today\n\nMend\nit.",
+    ]
+}
+
+test "an mbox is still split at its own separators" {
+  separator = "From mboxrd@z Thu Jan  1 00:00:00 1970\n"
+  emails = read_emails(["{separator}{from_bo}\n\n{separator}Date: today\n{from_cy}"])
+  expect emails.map(email => email.envelope.sender?.name else "") == ["Bo Chen", "Cy Roy"]
+}
+
+test "an attached patch is part of its message" {
+  patch = question.trim_prefix("Does this help?\n\n")
+  (kind, disposition) = (each("text/x-diff", "text/plain"), each("attachment", "inline"))
+  attached = "Content-Type: {kind}\nContent-Disposition: {disposition}; filename=a.patch"
+  paste = "From: Bo Chen\nContent-Type: multipart/mixed; boundary=b\n\n"
+    + "--b\nContent-Type: text/plain\n\nDoes this help?\n\n--b\n{attached}\n\n{each("", ">")}{patch}\n--b--\n"
+  expect turns_of([paste]) == ["Bo Chen: {question}"]
+}

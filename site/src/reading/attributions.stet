@@ -75,7 +75,10 @@ fn mark_sentence(edit lines: [Line], start: Int, found: Found) {
 
 // Some maintainers introduce a quotation with a byline: a From and a Date, and no other field.
 fn find_byline(lines: [Line], start: Int) -> Found? {
-  if field_name(lines[start].text) is not some("from" | "date") { return none }
+  if lines[start].role == :code or field_name(lines[start].text) is not some("from" | "date") {
+    return none
+  }
+
   depth = lines[start].depth
   if lines[..start].last() is some(above)
       and above.depth == depth

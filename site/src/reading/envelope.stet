@@ -3,6 +3,7 @@ import extra/mime
 import ./attributions { is_banner, is_byline }
 import ./fields { field_name, is_folded }
 import ./line { Line }
+import ./patches { is_git_line }
 import ./person { Person }
 import ./stamp { Stamp }
 
@@ -25,7 +26,8 @@ data Header { start: Int, end: Int, number: Int }
 pub fn split(paste: Str) -> List<Envelope> {
   text = paste.trim_prefix("\u{feff}").replace("\r\n", "\n").replace("\r", "\n")
   lines = text.lines()
-  headers = find_headers(lines).filter(header => not is_inside_message(lines, header))
+  is_series = lines.first_where(line => not line.is_blank()) is some(first) and starts_patch(first)
+  headers = find_headers(lines).filter(header => not is_inside_message(lines, header, is_series))
   var envelopes = List<Envelope>()
   opening = without_blank_ends(join(lines[..(headers.first()?.start else lines.size)]))
   if not opening.is_blank() { envelopes.push(Envelope { number: 0, body: opening }) }
@@ -81,9 +83,14 @@ fn is_email_header(lines: [Str], is_first: Bool) -> Bool {
   is_first or (not names.has("sent") and (names.has("date") or names.has("subject")))
 }
 
-fn is_inside_message(lines: [Str], header: Header) -> Bool {
+// An mbox may have escaped git's line with a ">".
+fn starts_patch(line: Str) -> Bool { is_git_line(line.trim_prefix(">")) }
+
+// Git's line separates emails only in a series of patches.
+fn is_inside_message(lines: [Str], header: Header, is_series: Bool) -> Bool {
   opens_paste = header.number == 0
   if opens_paste { return false }
+  if lines[header.start - 1..=header.start].any(starts_patch) { return not is_series }
   gap = lines[header.end..].find_where(raw => Line(raw).role != :blank) else return false
   is_byline(lines[header.start..=header.end + gap].map(raw => Line(raw)))
 }
@@ -114,7 +121,7 @@ fn is_encoded(headers: mime.Headers) -> Bool {
     or headers.transfer_encoding() is :base64 | :quoted_printable
 }
 
-// An email that has only HTML gives no text.
+// An email that has only HTML gives no text. A patch that git wrote is read even if it's attached.
 fn decode(fields: Str, body: Str) -> Text {
   source = "{fields}{body}"
   (message, _) = mime.parse(source.bytes, mime.Limits {})
@@ -123,8 +130,12 @@ fn decode(fields: Str, body: Str) -> Text {
 
   // Someone copied the header of a multipart email, but only the text of its body.
   if message.is_multipart and message.parts.is_empty() { return body }
-  parts.map(part => part.text_lossy().replace("\r\n", "\n")).join("\n")
+  texts = parts.map(text_of)
+  patches = message.attachments().map(text_of).filter(text => starts_patch(text.cut('\n').0))
+  (texts + patches.filter(patch => not texts.has(patch))).join("\n")
 }
+
+fn text_of(part: mime.Part) -> Text { part.text_lossy().replace("\r\n", "\n") }
 
 fn without_blank_ends(body: Str) -> Text {
   lines = body.lines()

@@ -1,5 +1,6 @@
 // Marks the lines that are surely a patch's as code. It runs before the stages that set lines
 // aside, since a patch can hold anything that they look for. The fifth stage finds the other code.
+import ./fields { field_name, is_folded }
 import ./line { Line }
 
 pub const patch_headers: List<Text> = [
@@ -12,8 +13,38 @@ const rarer_headers: List<Text> = ["old mode ", "new mode ", "copy ", "Binary fi
 // How many more lines of the file a hunk has, from before the change and from after it.
 data Hunk { before: Int, after: Int }
 
-// A reviewer's remarks interrupt a hunk, so each depth remembers its own.
 pub fn mark(edit lines: [Line]) {
+  mark_diffs(edit lines)
+  mark_git_headers(edit lines)
+}
+
+// As in "From 0123abcd Mon Sep 17 00:00:00 2001". The year may have been wrapped onto the next line.
+pub fn is_git_line(text: Str) -> Bool {
+  (hash, some(date)) = (text.strip_prefix("From ") else return false).cut(' ') else return false
+  hash.bytes.all(byte => byte is '0'..='9' | 'a'..='f')
+    and date.trim_end() is "Mon Sep 17 00:00:00 2001" | "Mon Sep 17 00:00:00"
+}
+
+// A header runs from git's line to the next blank one at its depth.
+fn mark_git_headers(edit lines: [Line]) {
+  var header_depths = Set<Int>()
+  for at in 0..lines.size {
+    if is_git_line(lines[at].text) {
+      // Quoted with a bare ">", this line looks as if an mbox had escaped it.
+      if lines.get(at + 1)?.marker == lines[at].marker { lines[at].depth = lines[at + 1].depth }
+      header_depths.add(lines[at].depth)
+      lines[at].role = :code
+    } else if lines[at].role == :blank {
+      header_depths.swap_remove(lines[at].depth)
+    } else if header_depths.has(lines[at].depth)
+        and (field_name(lines[at].text) is not none or is_folded(lines[at].text)) {
+      lines[at].role = :code
+    }
+  }
+}
+
+// A reviewer's remarks interrupt a hunk, so each depth remembers its own.
+fn mark_diffs(edit lines: [Line]) {
   var hunks = Map<Int, Hunk>()
   for at in 0..lines.size {
     (text, depth) = (lines[at].text, lines[at].depth)

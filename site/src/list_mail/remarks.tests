@@ -2,7 +2,7 @@
 import random
 import ../thread/helpers { quote, turns_of }
 
-const remark = "Please check the return value here, it can fail."
+pub const remark = "Please check the return value here, it can fail."
 
 pub const two_remarks = """
   From: Ann Lee

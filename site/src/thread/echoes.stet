@@ -25,9 +25,9 @@ pub fn find(corpus: Corpus, tokens: Tokens, groups: Groups, remarks: Remarks) ->
       source = corpus.fragment_of_word[tokens.word_of[place]]
       opens_source = place == tokens.starts[corpus.fragments[source].start]
       is_echo = source != at
-        and not (opens_source and remarks.are_separate(at, source))
         and tokens.ids[place..tokens.starts[corpus.fragments[source].end]].starts_with(ids)
         and could_be_source(corpus, tokens, groups, at, source)
+        and not (opens_source and remarks.are_separate(at, source))
         and not leads_to(corpus, tokens, echoes, source, at)
       if is_echo {
         echoes[at] = place

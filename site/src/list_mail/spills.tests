@@ -19,7 +19,7 @@ test "with no other copy, a long spill is left alone" {
 }
 
 type WordCount = Int where 10 <= it <= 60
-type RowSize = Int where 8 <= it <= 20
+type RowSize = Int where 1 <= it <= 20
 
 // One long line of Ann's, which Bo's program wraps after every `row_size` words, and he answers.
 data Point { size: WordCount, row_size: RowSize, is_code: Bool, leaves_gap: Bool }

@@ -74,6 +74,8 @@ would. All the test emails are invented.
 
 ## Kernel list mail
 
+These rules are only tested, and each has inputs that it can't settle.
+
 - **A From line and a Date line** with no other field, above a quotation, are its attribution. If they
   open the paste or follow an mbox's separator they're a header, so paste such a reply with its own
   header. A second email in a paste that has only those two fields, and begins with a quotation, is
@@ -83,8 +85,9 @@ would. All the test emails are invented.
   if it's under two identical lines, or is also quoted by itself, or its writer's own email has it once.
 - **A wrapped line that lost its markers** goes back to its quotation, however long it is, if another
   pasted copy has all of its words straight after the quoted ones. So does an answer that happens to be
-  those very words. With no other copy it's a guess, which is made only for up to three lines of at most
-  30 characters each, whose first word would have taken the quoted line past column 68.
+  those very words, unless it's a trailer such as Acked-by. With no other copy it's a guess, which is
+  made only for up to three lines of at most 30 characters each, whose first word would have taken the
+  quoted line past column 68.
 - **A patch** is code from the start of its diff or hunk, and never part of a signature. Words between a
   signature and a short patch go with the signature. Once a quoter has trimmed a hunk, two dashes are
   judged by the lines next to them: they can be lost if the hunk's `@@` line was cut too, and an indented
@@ -98,7 +101,7 @@ would. All the test emails are invented.
 
 It reads `>` quoting up to 200 layers deep, Outlook's quoted headers, and attributions in English and a
 few other languages. It doesn't read HTML-only email, or quoting by `|` or initials. A megabyte of
-email takes two to five seconds.
+email takes two to five seconds, and up to twice that if another copy has to repair its wrapped lines.
 
 ## The code
 
@@ -109,6 +112,7 @@ email takes two to five seconds.
 | writing/ | The reply, the transcript, and the paragraphs that the page draws |
 | desk/ | The page's saved state |
 | views/ | The page |
+| list_mail/ | Tests of each rule for kernel list mail, on examples and on drawn emails |
 
 The first three have no vars or views, and hold all the claims.
 

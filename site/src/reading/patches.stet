@@ -18,7 +18,8 @@ pub fn mark(edit lines: [Line]) {
   mark_git_headers(edit lines)
 }
 
-// As in "From 0123abcd Mon Sep 17 00:00:00 2001". The year may have been wrapped onto the next line.
+// As in "From 0123abcd Mon Sep 17 00:00:00 2001". The year may have been wrapped onto the next
+// line.
 pub fn is_git_line(text: Str) -> Bool {
   (hash, some(date)) = (text.strip_prefix("From ") else return false).cut(' ') else return false
   hash.bytes.all(byte => byte is '0'..='9' | 'a'..='f')
@@ -122,7 +123,9 @@ pub fn is_hunk_line(text: Str) -> Bool { text.get(0) is some('+' | '-' | ' ' | '
 
 pub fn is_dashes(text: Str) -> Bool { text.trim_end() == "--" or text == "--\u{a0}" }
 
-fn is_elision(text: Str) -> Bool { ["[", "<", "(", "..", "…"].any(start => text.starts_with(start)) }
+fn is_elision(text: Str) -> Bool {
+  ["[", "<", "(", "..", "…"].any(start => text.starts_with(start))
+}
 
 // As in "2.43.0" or "2.39.5 (Apple Git-154)", which git puts below a patch.
 pub fn is_version(text: Str) -> Bool {

@@ -58,8 +58,8 @@ pub fn Known.find_repeats(edit self, fragment: Fragment) -> List<Int?> {
   repeats
 }
 
-// What the runs are under settles a tie. Failing that, quoters mostly keep to the order of what they
-// quote.
+// What the runs are under settles a tie. Failing that, quoters mostly keep to the order of what
+// they quote.
 fn Known.best_run(self, fragment: Fragment, word: Int) -> Run? {
   cursor = @matched.last().map(run => run.target + run.size) else 0
   start = @tokens.starts[word]

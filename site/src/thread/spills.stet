@@ -61,7 +61,8 @@ fn Copies.spills(self, first: Int, place: Int) -> List<Spill> {
   start = @tokens.starts[first]
   witness = @corpus.fragments[@corpus.fragment_of_word[@tokens.word_of[place]]]
   landmark = @landmark(first)
-  if landmark.is_empty() or not @tokens.ids[@tokens.starts[witness.start]..place].ends_with(landmark) {
+  if landmark.is_empty()
+      or not @tokens.ids[@tokens.starts[witness.start]..place].ends_with(landmark) {
     return []
   }
 

@@ -21,7 +21,22 @@ pub fn Word.is_stock_code(self) -> Bool {
   @is_code and stock_code.any(part => @text.contains(part))
 }
 
+// What a line says. Code is taken whole, and prose is split at its spaces. Where rewrapping strewed
+// markers through prose, those go and nothing else does.
+pub spec fn texts_on(line: Line) -> [[u8]] {
+  if line.role == :code { return [line.text.bytes] }
+  all = line.text.word_list()
+  if line.damage == Damage.refilled { all.filter(text => not is_strewn_marker(text)) } else { all }
+}
+
+spec fn is_strewn_marker(text: [u8]) -> Bool { text.size > 0 and text.all(byte => byte == '>') }
+
 pub fn words_of(line: Line, id: LineId, opening: Opening) -> List<Word> {
+  claim result.size == texts_on(line).size
+  claim every i, word in result {
+    word.text == texts_on(line)[i] and word.spot == (Spot { line: id, word: i })
+  }
+
   claim every word in result { word.is_code == (line.role == :code) }
   claim if line.role == :code { result.size == 1 and result[0].text == line.text }
   claim if line.role != :code and line.damage != Damage.refilled {
@@ -32,6 +47,7 @@ pub fn words_of(line: Line, id: LineId, opening: Opening) -> List<Word> {
   is_code = line.role == :code
   var texts: List<Str> = if is_code { [line.text] } else { line.text.words().list() }
   if not is_code and line.damage == Damage.refilled {
+    proof drops_markers_alone(texts, line.text.word_list())
     texts.retain(text => not is_quote_signs(text))
   }
 
@@ -41,4 +57,14 @@ pub fn words_of(line: Line, id: LineId, opening: Opening) -> List<Word> {
     opening: if i == 0 { opening } else { :space },
     spot: Spot { line: id, word: i },
   })
+}
+
+proof fn drops_markers_alone(texts: [Str], same: [[u8]]) {
+  require texts == same
+  claim texts.filter(text => not is_quote_signs(text))
+    == same.filter(text => not is_strewn_marker(text))
+
+  if texts.size > 0 {
+    drops_markers_alone(texts[..texts.size - 1], same[..same.size - 1])
+  }
 }

@@ -97,3 +97,24 @@ test "every line of a patch is shown exactly, as its sender's code, and no signa
   written = patch.lines().filter(line => not line.is_blank()).map(line => ("{line}", true))
   expect shown[..2] == [("Try", false), ("this.", false)] and shown[2..] == written
 }
+
+fn code_of(texts: List<Text>) -> List<Text> {
+  thread.untangle(read_emails(texts)).emails.flat_map(email => {
+    email.lines.filter(line => line.role == :code).map(line => copy line.text)
+  })
+}
+
+test "a patch isn't taken for the rest of a header above it" {
+  patch = "@@ -1,2 +1,2 @@\n-Cc: Bo\n+Cc: Cy\n To: Di"
+  expect code_of(["Try this.\n\nFrom: Ann Lee\n{patch}"]).join("\n") == patch
+}
+
+test "a patch's last line isn't taken for the banner of a header below it" {
+  patch = "@@ -1,2 +1 @@\n Title\n{each("------Original Message-----", " ____________________")}"
+  expect code_of(["{patch}\n\nFrom: Ann Lee\nSent: today\n\nHello."]).join("\n") == patch
+}
+
+test "a line of a patch stays code when another copy shows that it was wrapped" {
+  (start, rest) = ("The hunk that goes wrong on the old boards is the one at", "@@ -1,2  +1,2 @@")
+  expect code_of(["From: Ann\n\n{start} {rest}", "From: Bo\n\n> {start}\n{rest}"]) == [rest]
+}

@@ -1,7 +1,7 @@
 // The second stage, which finds the lines that say who is being quoted.
 import ./credit { Credit, has_opener }
 import ./fields { field_name, is_folded }
-import ./line { Line }
+import ./line { Line, are_intact }
 import ./person { Person }
 import ./stamp { Stamp }
 
@@ -20,6 +20,8 @@ const other_fields: List<Text> = [
 data Found { credit: Credit, end: Int }
 
 pub fn mark(edit lines: [Line]) {
+  claim are_intact(old lines, lines)
+
   var at = 0
   while at < lines.size {
     if find_byline(lines, at) is some(found) {
@@ -37,8 +39,16 @@ pub fn mark(edit lines: [Line]) {
   }
 }
 
+spec fn has_no_code(lines: [Line], start: Int, end: Int) -> Bool {
+  every at, line in lines {
+    if start <= at < end { line.role != :code }
+  }
+}
+
 // A long attribution gets wrapped, and its last words may have lost their markers too.
 fn find_sentence(lines: [Line], start: Int) -> Found? {
+  claim if result is some(found) { has_no_code(lines, start, found.end) }
+
   for at in start..min(start + max_wrapped_lines, lines.size) {
     if lines[at].role != :prose or lines[at].depth > lines[start].depth { break }
     sentence = lines[start..=at].map(line => "{line.text.trim()}").join(" ")
@@ -65,6 +75,9 @@ fn is_quote_next(lines: [Line], from: Int, depth: Int) -> Bool {
 // Text that's copied from a webmail's screen has its attributions but no markers. There, all that
 // follows an attribution is the quotation.
 fn mark_sentence(edit lines: [Line], start: Int, found: Found) {
+  proved require has_no_code(lines, start, found.end)
+  claim are_intact(old lines, lines)
+
   follows_words = lines[..start].any(line => line.is_speech())
   set_attribution(edit lines[start..found.end], lines[start].depth, found.credit)
   is_hanging = lines[found.end..].first_where(line => line.role != :blank)?.text.trim() == "--"
@@ -75,6 +88,8 @@ fn mark_sentence(edit lines: [Line], start: Int, found: Found) {
 
 // Some maintainers introduce a quotation with a byline: a From and a Date, and no other field.
 fn find_byline(lines: [Line], start: Int) -> Found? {
+  claim if result is some(found) { has_no_code(lines, start, found.end) }
+
   if lines[start].role == :code or field_name(lines[start].text) is not some("from" | "date") {
     return none
   }
@@ -88,6 +103,7 @@ fn find_byline(lines: [Line], start: Int) -> Found? {
 
   var fields = List<Text>(), end = start
   while lines.get(end) is some(line) and line.depth == depth and line.role != :blank {
+    if line.role == :code { return none }
     if is_folded(line.text) {
       fields[fields.size - 1].add(line.text)
     } else {
@@ -113,7 +129,10 @@ pub fn is_byline(lines: [Line]) -> Bool { find_byline(lines, 0) is not none }
 
 // Outlook introduces a quotation with a copy of its header.
 fn find_header(lines: [Line], start: Int) -> Found? {
+  claim if result is some(found) { has_no_code(lines, start, found.end) }
+
   var first = start
+  if lines[start].role == :code { return none }
   if is_banner(lines[start].text) {
     first = start + 1 + (try lines[start + 1..].find_where(line => line.role != :blank))
   }
@@ -123,7 +142,7 @@ fn find_header(lines: [Line], start: Int) -> Found? {
 
   var stamp: Stamp? = none, last = first
   for at in first + 1..min(first + max_header_lines, lines.size) {
-    if lines[at].role == :blank or lines[at].depth != lines[first].depth { break }
+    if lines[at].role is :blank | :code or lines[at].depth != lines[first].depth { break }
     (field, value) = read_field(lines[at].text) else continue
     if date_fields.has(field) { stamp = Stamp.read(value) }
     last = at
@@ -160,6 +179,9 @@ fn read_field(text: Str) -> (Str, Str)? {
 // The header is inside the quotation if Outlook was set to add markers. Otherwise the quotation
 // has none, and is all that follows.
 fn mark_header(edit lines: [Line], start: Int, found: Found) {
+  proved require has_no_code(lines, start, found.end)
+  claim are_intact(old lines, lines)
+
   depth = lines[found.end - 1].depth
   if depth > 0 and opens_quotation(lines, start, depth) {
     set_attribution(edit lines[start..found.end], depth - 1, found.credit)
@@ -175,6 +197,9 @@ fn opens_quotation(lines: [Line], start: Int, depth: Int) -> Bool {
 }
 
 fn set_attribution(edit lines: [Line], depth: Size, credit: Credit) {
+  proved require every line in lines { line.role != :code }
+  claim are_intact(old lines, lines)
+
   for edit line in lines {
     line.role = :attribution
     line.depth = depth
@@ -184,6 +209,8 @@ fn set_attribution(edit lines: [Line], depth: Size, credit: Credit) {
 }
 
 fn deepen(edit lines: [Line], from_depth: Int) {
+  claim are_intact(old lines, lines)
+
   for edit line in lines {
     if line.depth >= from_depth { line.depth += 1 }
   }

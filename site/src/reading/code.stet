@@ -1,6 +1,6 @@
 // The fifth stage, which recognizes patches, source, logs and diagrams, whose spacing has to be
 // kept.
-import ./line { Line }
+import ./line { Line, are_intact }
 import ./markers
 import ./patches { is_hunk_line, patch_headers }
 
@@ -12,6 +12,8 @@ const code_openers: List<Text> = [
 ]
 
 pub fn mark(edit lines: [Line]) {
+  claim are_intact(old lines, lines)
+
   mark_fences(edit lines)
   mark_patches(edit lines)
 

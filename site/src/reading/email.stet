@@ -3,7 +3,7 @@ import json { Json }
 import ./attributions
 import ./code
 import ./envelope { Envelope }
-import ./line { Damage, Line, Role }
+import ./line { Damage, Line, Role, are_intact }
 import ./markers
 import ./patches
 import ./rewrap
@@ -37,33 +37,65 @@ pub fn Email.line_id(self, line: Int) -> LineId {
 }
 
 pub fn read_all(pastes: [Paste], fixes: [LineFix] = []) -> List<Email> {
+  claim every email in result { is_faithful(email, fixes) }
+
   var emails = List<Email>()
   for paste in pastes {
-    for envelope in envelope.split(paste.text) {
-      var lines = read_lines(envelope)
-      for fix in fixes {
-        if fix.at.paste == paste.id
-            and fix.at.email == envelope.number
-            and edit lines.get(fix.at.line) is some(line) {
-          apply(fix, edit line)
-        }
-      }
-
-      emails.push(Email { paste: paste.id, envelope, lines })
-    }
+    for envelope in envelope.split(paste.text) { emails.push(read(paste.id, envelope, fixes)) }
   }
 
   emails
 }
 
+fn read(paste: Int, take envelope: Envelope, fixes: [LineFix]) -> Email {
+  claim is_faithful(result, fixes)
+
+  var lines = read_lines(envelope)
+  for fix in fixes {
+    invariant is_faithful(Email { paste, envelope, lines }, fixes)
+
+    if fix.at.paste == paste
+        and fix.at.email == envelope.number
+        and edit lines.get(fix.at.line) is some(line) {
+      apply(fix, edit line)
+    }
+  }
+
+  Email { paste, envelope, lines }
+}
+
+// The lines are the body's, byte for byte. Each line of a patch is code, unless the reader has
+// corrected that very line.
+spec fn is_faithful(email: Email, fixes: [LineFix]) -> Bool {
+  raw = email.envelope.body.lines()
+  email.lines.size == raw.size and every at, line in email.lines {
+    line.marker + line.text == raw[at]
+      and if line.is_patch and line.role != :code {
+        any fix in fixes { fix.at == email.line_id(at) }
+      }
+  }
+}
+
 fn read_lines(envelope: Envelope) -> List<Line> {
-  var lines = markers.read(envelope.body)
-  patches.mark(edit lines)
+  claim are_intact(recognize_patches(envelope.body), result)
+
+  var lines = recognize_patches(envelope.body)
   attributions.mark(edit lines)
   rewrap.repair(edit lines)
   names = first_names(envelope, lines)
   signatures.mark(edit lines, names)
   code.mark(edit lines)
+  lines
+}
+
+fn recognize_patches(body: Str) -> List<Line> {
+  claim result.size == body.lines().size
+  claim every at, line in result {
+    line.marker + line.text == body.lines()[at] and if line.is_patch { line.role == :code }
+  }
+
+  var lines = markers.read(body)
+  patches.mark(edit lines)
   lines
 }
 
@@ -74,6 +106,8 @@ fn first_names(envelope: Envelope, lines: [Line]) -> List<Text> {
 }
 
 fn apply(fix: LineFix, edit line: Line) {
+  claim line.marker + line.text == old line.marker + old line.text
+
   // Code that's shallower than its marker, such as ">>> 1 + 1", gets those signs back.
   if fix.role == :code and fix.depth < line.marked_depth and line.damage is none {
     line = Line(line.raw(), max_depth: fix.depth)

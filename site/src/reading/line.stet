@@ -19,6 +19,8 @@ pub type Line {
   pub readonly text: Text,
   // The depth that the marker shows, before any stage has corrected it.
   pub readonly marked_depth: Size,
+  // No stage may set a line of a patch aside, or make it prose.
+  pub readonly is_patch: Bool = false,
   pub depth: Size,
   pub role: Role,
   // On the first line of an attribution, this says who wrote the quotation one layer deeper.
@@ -40,6 +42,7 @@ spec fn is_marker(marker: [u8]) -> Bool {
 // the last sign, and `is_padded` says that this one did.
 pub fn Line.new(raw: Str, max_depth: Int = deepest, is_padded: Bool = true) -> Line {
   claim result.marker + result.text == raw
+  claim not result.is_patch
 
   var end: Size = 0, depth: Size = 0
   while depth < max_depth and next_sign(raw, end) is some(at) {
@@ -62,6 +65,23 @@ fn next_sign(raw: Str, from: Size) -> Size? {
   if raw.get(at) == ' ' { at += 1 }
   if from > 0 and raw.get(at) == ' ' { at += 1 }
   if raw.get(at) == '>' and not raw[at..].starts_with(">= ") { at } else { none }
+}
+
+pub fn Line.mark_as_patch(edit self) {
+  @is_patch = true
+  @role = :code
+}
+
+// What every stage has to leave as it was, once the patches have been recognized.
+pub spec fn is_intact(before: Line, after: Line) -> Bool {
+  after.marker == before.marker
+    and after.text == before.text
+    and after.is_patch == before.is_patch
+    and if before.is_patch and before.role == :code { after.role == :code }
+}
+
+pub spec fn are_intact(before: [Line], after: [Line]) -> Bool {
+  after.size == before.size and every at, line in before { is_intact(line, after[at]) }
 }
 
 pub fn Line.raw(self) -> Text { @marker + @text }

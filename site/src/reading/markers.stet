@@ -4,6 +4,7 @@ import ./line { Line }
 pub fn read(body: Str) -> List<Line> {
   claim result.size == body.lines().size
   claim every i, line in result { line.marker + line.text == body.lines()[i] }
+  claim every line in result { not line.is_patch }
 
   raw_lines = body.lines()
   guesses = raw_lines.map(raw => Line(raw))

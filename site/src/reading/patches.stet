@@ -14,8 +14,19 @@ const rarer_headers: List<Text> = ["old mode ", "new mode ", "copy ", "Binary fi
 data Hunk { before: Int, after: Int }
 
 pub fn mark(edit lines: [Line]) {
+  claim are_marked(old lines, lines)
+
   mark_diffs(edit lines)
   mark_git_headers(edit lines)
+}
+
+// Each line has the text that it had, and is either code of a patch or what it was before.
+spec fn are_marked(before: [Line], after: [Line]) -> Bool {
+  after.size == before.size and every at, line in after {
+    (line.marker, line.text) == (before[at].marker, before[at].text)
+      and ((line.is_patch and line.role == :code)
+        or (line.is_patch, line.role) == (before[at].is_patch, before[at].role))
+  }
 }
 
 // As in "From 0123abcd Mon Sep 17 00:00:00 2001". The year may have been wrapped onto the next
@@ -28,24 +39,28 @@ pub fn is_git_line(text: Str) -> Bool {
 
 // A header runs from git's line to the next blank one at its depth.
 fn mark_git_headers(edit lines: [Line]) {
+  claim are_marked(old lines, lines)
+
   var header_depths = Set<Int>()
   for at in 0..lines.size {
     if is_git_line(lines[at].text) {
       // Quoted with a bare ">", this line looks as if an mbox had escaped it.
       if lines.get(at + 1)?.marker == lines[at].marker { lines[at].depth = lines[at + 1].depth }
       header_depths.add(lines[at].depth)
-      lines[at].role = :code
+      lines[at].mark_as_patch()
     } else if lines[at].role == :blank {
       header_depths.swap_remove(lines[at].depth)
     } else if header_depths.has(lines[at].depth)
         and (field_name(lines[at].text) is not none or is_folded(lines[at].text)) {
-      lines[at].role = :code
+      lines[at].mark_as_patch()
     }
   }
 }
 
 // A reviewer's remarks interrupt a hunk, so each depth remembers its own.
 fn mark_diffs(edit lines: [Line]) {
+  claim are_marked(old lines, lines)
+
   var hunks = Map<Int, Hunk>()
   for at in 0..lines.size {
     (text, depth) = (lines[at].text, lines[at].depth)
@@ -56,7 +71,7 @@ fn mark_diffs(edit lines: [Line]) {
       if is_context { hunks[depth] = hunk.past(" ") }
     } else if opens_patch(lines, at) or continues_patch(lines, at, hunk) {
       hunks[depth] = read_hunk(text) else hunk.past(text)
-      lines[at].role = :code
+      lines[at].mark_as_patch()
     } else if not is_elision(text) {
       hunks.swap_remove(depth)
     }

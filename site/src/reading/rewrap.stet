@@ -2,7 +2,7 @@
 // A wrong repair would put words in someone's mouth, so a line that could be an answer is left
 // alone, unless another copy settles it (thread/spills.stet).
 import ./code
-import ./line { Line }
+import ./line { Line, are_intact }
 import ./prose { ends_sentence, is_quote_signs, starts_capitalized }
 
 // No mail program wraps at fewer columns than this.
@@ -17,6 +17,8 @@ const interjections: List<Text> = [
 ]
 
 pub fn repair(edit lines: [Line]) {
+  claim are_intact(old lines, lines)
+
   for at in 0..lines.size {
     if not lines[at].is_speech() or lines[at].depth == 0 or lines[at].damage is not none {
       continue

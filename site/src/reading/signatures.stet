@@ -1,7 +1,7 @@
 // The fourth stage, which sets aside signatures, sign-offs, lists' footers and marks such as
 // "[snip]".
 import ./code { paragraph_end }
-import ./line { Line, Role }
+import ./line { Line, Role, are_intact }
 import ./patches { is_dashes, is_version }
 import ./person { looks_like_name }
 import ./prose { ends_sentence }
@@ -27,6 +27,7 @@ const footer_openers: List<Text> = [
 pub fn mark(edit lines: [Line], first_names: [Text]) {
   // No line that's known to be a patch's is set aside.
   claim every at, line in old lines { line.role != :code or identical(lines[at], line) }
+  claim are_intact(old lines, lines)
 
   for at in 0..lines.size {
     if lines[at].role != :prose { continue }

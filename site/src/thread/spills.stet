@@ -24,7 +24,7 @@ pub data Spill { email: Int, line: Int, depth: Size, role: Role }
 pub fn Spill.repair(self, edit emails: [Email]) {
   edit line = emails[@email].lines[@line]
   line.depth = @depth
-  line.role = @role
+  if not line.is_patch { line.role = @role }
   line.damage = :spilled
 }
 

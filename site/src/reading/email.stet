@@ -32,6 +32,14 @@ pub data LineFix is Json { at: LineId, depth: Depth, role: FixedRole }
 
 pub data Email { paste: Int, envelope: Envelope, lines: List<Line> }
 
+// The same emails, whose lines may have other depths and roles but are otherwise as they were.
+pub spec fn are_same_emails(before: [Email], after: [Email]) -> Bool {
+  after.size == before.size and every at, email in before {
+    identical((after[at].paste, after[at].envelope), (email.paste, email.envelope))
+      and are_intact(email.lines, after[at].lines)
+  }
+}
+
 pub fn Email.line_id(self, line: Int) -> LineId {
   LineId { paste: @paste, email: @envelope.number, line }
 }

@@ -22,7 +22,12 @@ pub fn group(emails: [Email], corpus: Corpus, tokens: Tokens) -> Groups {
   grouping.join_double_pastes()
   grouping.join_by_text()
   grouping.join_by_credit()
-  while grouping.join_by_place() {}
+  loop {
+    decreases grouping.groups.count()
+
+    if not grouping.join_by_place() { break }
+  }
+
   grouping.groups
 }
 
@@ -113,6 +118,8 @@ fn Grouping.has_same_text(self, a: Int, b: Int) -> Bool {
 // What two copies of a message quote is one message too, and so is what an In-Reply-To names.
 // Returns whether anything was joined, since that can tell more about the next layer in.
 fn Grouping.join_by_place(edit self) -> Bool {
+  claim @groups.count() + Int(result) <= (old @groups).count()
+
   quoted = quoted_layers(@corpus)
   var has_joined = false
   for leader in Set.of(@groups.group_of) {
@@ -144,6 +151,8 @@ pub fn quoted_layers(corpus: Corpus) -> List<List<Int>> {
 
 // Evidence that isn't the text itself counts only if nothing speaks against it.
 fn Grouping.join_if_consistent(edit self, a: Int, b: Int) -> Bool {
+  claim @groups.count() + Int(result) <= (old @groups).count()
+
   is_consistent = @groups.can_merge(@corpus, a, b)
     and not @groups.of(a).contradicts(@groups.of(b))
     and @fits_original(a, b)

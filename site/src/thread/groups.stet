@@ -7,6 +7,10 @@ pub data Group { layers: List<Int>, original: Int?, credits: List<Credit> }
 
 // A group is known by one of its layers. Those that were merged into others are left empty.
 pub type Groups { pub readonly group_of: List<Int>, pub readonly all: List<Group> }
+  claim every layer, group in @group_of { 0 <= group < @all.size and @all[group].layers.has(layer) }
+
+// How many groups there are. Each merge leaves one fewer, so merging comes to an end.
+pub spec fn Groups.count(self) -> Int { @all.count(group => not group.layers.is_empty()) }
 
 pub fn Groups.new(corpus: Corpus) -> Groups {
   all = List.filled_by(corpus.layers.size, at => Group {
@@ -22,15 +26,30 @@ pub fn Groups.of(self, layer: Int) -> read Group { @all[@group_of[layer]] }
 
 // Joins the groups of two layers, whatever speaks against it.
 pub fn Groups.merge(edit self, a: Int, b: Int) {
+  claim @count() == (old self).count() - Int(old @group_of[a] != old @group_of[b])
+
   (kept, emptied) = (min(@group_of[a], @group_of[b]), max(@group_of[a], @group_of[b]))
   if kept == emptied { return }
   moved = replace(edit @all[emptied], Group { layers: [], original: none, credits: [] })
-  for layer in moved.layers { @group_of[layer] = kept }
-  edit group = @all[kept]
-  group.layers.extend(moved.layers)
-  if group.original is none { group.original = moved.original }
-  for credit in moved.credits {
-    if not group.credits.has(credit) { group.credits.push(credit) }
+  for at, layer in moved.layers {
+    invariant @group_of.size == old @group_of.size
+    invariant every each, group in @group_of {
+      if moved.layers[..at].has(each) { group == kept } else { group == old @group_of[each] }
+    }
+
+    @group_of[layer] = kept
+  }
+
+  @all[kept].absorb(moved)
+}
+
+fn Group.absorb(edit self, other: Group) {
+  claim @layers == old @layers + other.layers
+
+  @layers.extend(other.layers)
+  if @original is none { @original = other.original }
+  for credit in other.credits {
+    if not @credits.has(credit) { @credits.push(credit) }
   }
 }
 
@@ -44,10 +63,11 @@ pub fn Groups.can_merge(self, corpus: Corpus, a: Int, b: Int) -> Bool {
 
 pub fn Groups.is_quoted_by(self, corpus: Corpus, inner: Int, outer: Int) -> Bool {
   for layer in @of(inner).layers {
-    var quoter = corpus.layers[layer].quoter
-    while quoter is some(above) {
+    // A layer has a quoter at each shallower depth.
+    var above = layer
+    for _ in 0..corpus.layers[layer].depth {
+      above = corpus.layers[above].quoter else break
       if @group_of[above] == @group_of[outer] { return true }
-      quoter = corpus.layers[above].quoter
     }
   }
 

@@ -1,6 +1,6 @@
 // Finishes the rewrapping stage. A line with too few markers goes back to the quotation above it,
 // however long it is, if another copy shows that its words carry straight on from there.
-import ../reading/email { Email }
+import ../reading/email { Email, are_same_emails }
 import ../reading/line { Line, Role }
 import ./groups { Groups }
 import ./layers { Corpus, is_trailer }
@@ -21,14 +21,53 @@ type Copies {
 // What a line that spilled should have been.
 pub data Spill { email: Int, line: Int, depth: Size, role: Role }
 
-pub fn Spill.repair(self, edit emails: [Email]) {
-  edit line = emails[@email].lines[@line]
-  line.depth = @depth
-  if not line.is_patch { line.role = @role }
-  line.damage = :spilled
+// How much deeper the lines could get. Each round of repairs uses some of it up, so they end.
+pub spec fn headroom(emails: [Email]) -> Int {
+  claim result >= 0
+
+  emails.sum(email => headroom_of(email.lines))
+}
+
+spec fn headroom_of(lines: [Line]) -> Int {
+  claim result >= 0
+
+  lines.sum(line => Size.largest() - line.depth)
+}
+
+// A spill makes its line deeper, but no deeper than some other line.
+pub spec fn Spill.deepens(self, emails: [Email]) -> Bool {
+  0 <= @email < emails.size
+    and 0 <= @line < emails[@email].lines.size
+    and emails[@email].lines[@line].depth < @depth
+    and any email in emails {
+      any line in email.lines { line.depth == @depth }
+    }
+}
+
+pub fn repair(edit emails: [Email], found: [Spill]) {
+  proved require every spill in found { spill.deepens(emails) }
+  claim are_same_emails(old emails, emails)
+  claim found.is_empty() or headroom(emails) < headroom(old emails) by {
+    if found.last() is some(last) { deeper_emails(old emails, emails, last.email, last.line) }
+  }
+
+  for at, spill in found {
+    invariant are_same_emails(old emails, emails)
+    invariant every i, email in old emails { none_shallower(email.lines, emails[i].lines) }
+    invariant if found[..at].last() is some(last) {
+      emails[last.email].lines[last.line].depth == last.depth
+    }
+
+    edit line = emails[spill.email].lines[spill.line]
+    line.depth = spill.depth
+    if not line.is_patch { line.role = spill.role }
+    line.damage = :spilled
+  }
 }
 
 pub fn find(emails: [Email], corpus: Corpus, tokens: Tokens, groups: Groups) -> List<Spill> {
+  claim every spill in result { spill.deepens(emails) }
+
   copies = Copies { emails, corpus, tokens, groups, ungrouped: Groups(corpus) }
   suspects = corpus.fragments
     .map(fragment => fragment.start)
@@ -58,6 +97,8 @@ fn Copies.could_spill(self, word: Int, depth: Int) -> Bool {
 
 // Returns the whole lines, from the word `first`, that the copy at `place` shows to have spilled.
 fn Copies.spills(self, first: Int, place: Int) -> List<Spill> {
+  claim every spill in result { spill.deepens(@emails) }
+
   start = @tokens.starts[first]
   witness = @corpus.fragments[@corpus.fragment_of_word[@tokens.word_of[place]]]
   landmark = @landmark(first)
@@ -142,4 +183,37 @@ fn Copies.email_of(self, word: Int) -> Int { @corpus.layers[@corpus.layer_of_wor
 
 fn Copies.line_of(self, word: Int) -> read Line {
   @emails[@email_of(word)].lines[@corpus.words[word].spot.line.line]
+}
+
+spec fn none_shallower(before: [Line], after: [Line]) -> Bool {
+  after.size == before.size and every at, line in before { after[at].depth >= line.depth }
+}
+
+proof fn deeper_lines(before: [Line], after: [Line], at: Int) {
+  require none_shallower(before, after)
+  claim headroom_of(after) <= headroom_of(before)
+  claim if 0 <= at < before.size and after[at].depth > before[at].depth {
+    headroom_of(after) < headroom_of(before)
+  }
+
+  if before.size > 0 {
+    deeper_lines(before[..before.size - 1], after[..after.size - 1], at)
+  }
+}
+
+proof fn deeper_emails(before: [Email], after: [Email], email: Int, line: Int) {
+  require after.size == before.size
+  require every at, each in before { none_shallower(each.lines, after[at].lines) }
+  claim headroom(after) <= headroom(before)
+  claim if 0 <= email < before.size
+      and 0 <= line < before[email].lines.size
+      and after[email].lines[line].depth > before[email].lines[line].depth {
+    headroom(after) < headroom(before)
+  }
+
+  if before.size > 0 {
+    last = before.size - 1
+    deeper_lines(before[last].lines, after[last].lines, line)
+    deeper_emails(before[..last], after[..last], email, line)
+  }
 }

@@ -1,5 +1,5 @@
 // Untangles emails into messages and passages, and links each answer to what it answers.
-import ../reading/email { Email, LineId }
+import ../reading/email { Email, LineId, are_same_emails }
 import ./grouping
 import ./groups { Groups }
 import ./layers { Corpus }
@@ -51,16 +51,21 @@ pub fn untangle(take emails: List<Email>) -> Thread {
   Thread { emails, messages: woven.map(each => copy each.message), passages, traces }
 }
 
-// Putting back a spill changes the layers, so they're matched again. That comes to an end, since
-// each repair makes a line deeper, and none deeper than the line above it.
+// Putting back a spill changes the layers, so they're matched again.
 fn match_copies(edit emails: [Email]) -> (Corpus, Tokens, Groups) {
+  claim terminates
+  claim are_same_emails(old emails, emails)
+
   loop {
+    invariant are_same_emails(old emails, emails)
+    decreases spills.headroom(emails)
+
     corpus = layers.peel(emails)
     tokens = Tokens(corpus)
     groups = grouping.group(emails, corpus, tokens)
     found = spills.find(emails, corpus, tokens, groups)
     if found.is_empty() { return (corpus, tokens, groups) }
-    for spill in found { spill.repair(edit emails) }
+    spills.repair(edit emails, found)
   }
 }
 

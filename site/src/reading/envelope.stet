@@ -98,17 +98,22 @@ fn is_inside_message(lines: [Str], header: Header, is_series: Bool) -> Bool {
 fn read(number: Int, header: Str, body: Str) -> Envelope {
   fields = if is_mbox_separator(header.cut('\n').0) { header.cut('\n').1 else "" } else { header }
   headers = mime.Headers.parse("{fields}\n".bytes)
-  date = headers.get_text("date") else headers.get_text("sent") else ""
+  date = text_in(headers, "date") else text_in(headers, "sent") else ""
   Envelope {
     number,
-    sender: Person.read(headers.get_text("from") else ""),
+    sender: Person.read(text_in(headers, "from") else ""),
     // An archive's page has a link after the date.
     stamp: Stamp.read(date.cut('[').0.trim()),
-    subject: (headers.get_text("subject") else "").trim(),
+    subject: (text_in(headers, "subject") else "").trim(),
     id: first_id(headers, "message-id"),
     reply_to: first_id(headers, "in-reply-to"),
     body: without_blank_ends(if is_encoded(headers) { decode(fields, body) } else { body }),
   }
+}
+
+// An encoded field can hide a line break, which would start a line of its own in a reply.
+fn text_in(headers: mime.Headers, field: Str) -> Text? {
+  (try headers.get_text(field)).replace("\r", " ").replace("\n", " ")
 }
 
 fn first_id(headers: mime.Headers, field: Str) -> Text? {

@@ -18,7 +18,7 @@ pub fn turns_of(texts: List<Text>) -> List<Text> {
 
   conversation.arrange(untangled).map(turn => {
     relation = turn.under.map(under => ", {turn.relation(untangled)} {names[under]}") else ""
-    lines = rows.write(untangled.passages[turn.passage].words, "", Int.max_value())
+    lines = rows.write(untangled.passages[turn.passage].words, Int.max_value())
     "{names[turn.passage]}{relation}: {lines.join("\n")}"
   })
 }

@@ -29,7 +29,7 @@ pub fn blocks(words: [Word]) -> List<Block> {
   })
 }
 
-fn unwrapped(words: [Word]) -> List<Text> { rows.write(words, "", Int.max_value()) }
+fn unwrapped(words: [Word]) -> List<Text> { rows.write(words, Int.max_value()) }
 
 // The start of a passage, to remind the reader which one is meant.
 pub fn excerpt(words: [Word], max_words: Int) -> Text {

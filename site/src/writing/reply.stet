@@ -1,8 +1,10 @@
 // Writes a reply that quotes only the passages that were picked.
 import ../reading/credit
 import ../thread/conversation { Turn }
+import ../thread/passages { joined }
 import ../thread/speakers { Speaker }
 import ../thread/thread { Thread }
+import ../thread/word { Word }
 import ./rows
 
 const page_width = 76
@@ -17,67 +19,152 @@ pub fn plan(thread: Thread, turns: [Turn], picks: Map<Int, Text>) -> List<Quote>
   claim result.map(quote => quote.passage)
     == turns.filter(turn => picks.has(turn.passage)).map(turn => turn.passage)
 
-  voices = nest(thread, turns, picks)
-  turns
-    .filter(turn => picks.has(turn.passage))
-    .map(turn => Quote { passage: turn.passage, voices: voices[turn.passage] })
-}
-
-// Each passage is quoted one layer deeper than the deepest response to it. Those that aren't picked
-// take up no layer, and nor does an exchange about something else.
-fn nest(thread: Thread, turns: [Turn], picks: Map<Int, Text>) -> List<List<Int>> {
-  var voices = List.filled(thread.passages.size, List<Int>())
-  for turn in reverse turns {
-    passage = thread.passages[turn.passage]
-    if picks.has(turn.passage) { voices[turn.passage].push(passage.message) }
-    under = turn.under else continue
-    is_response = thread.messages[passage.message].source is :pasted | :quoted
-    if is_response and voices[turn.passage].size >= voices[under].size {
-      voices[under] = copy voices[turn.passage]
-    }
+  // The name that's directly above a passage is that of its own message.
+  claim every quote in result {
+    quote.voices.last() == thread.passages[quote.passage].message
   }
 
-  voices
+  outer = nest(thread, turns, picks)
+  turns.filter(turn => picks.has(turn.passage)).map(turn => Quote {
+    passage: turn.passage,
+    voices: outer[turn.passage] + [thread.passages[turn.passage].message],
+  })
 }
+
+// Returns the messages that each passage is quoted inside. It goes one layer deeper than the
+// deepest response to it. Those that aren't picked take up no layer, and nor does an exchange about
+// something else.
+fn nest(thread: Thread, turns: [Turn], picks: Map<Int, Text>) -> List<List<Int>> {
+  var outer = List.filled(thread.passages.size, List<Int>())
+  for turn in reverse turns {
+    under = turn.under else continue
+    message = thread.passages[turn.passage].message
+    var voices = copy outer[turn.passage]
+    if picks.has(turn.passage) { voices.push(message) }
+    is_response = thread.messages[message].source is :pasted | :quoted
+    if is_response and voices.size >= outer[under].size { outer[under] = voices }
+  }
+
+  outer
+}
+
+// One line of the reply, apart from an answer, which may have several.
+type Row =
+  | quoted(depth: Size, words: List<Word>)
+  | attribution(depth: Size, message: Int)
+  | blank(depth: Size)
+  | cut(depth: Size)
+  | answer(Text)
 
 // `speakers` has one for each message.
 pub fn write(thread: Thread, speakers: [Speaker], quotes: [Quote], picks: Map<Int, Text>) -> Text {
-  var lines = List<Text>(), open = List<Int>()
+  // The text has these rows and nothing else.
+  claim result
+    == lay_out(thread, quotes, picks).flat_map(row => spelled(row, thread, speakers) + "\n")
+
+  var text = ""
+  for row in lay_out(thread, quotes, picks) { text.add(row.text(thread, speakers) + "\n") }
+  text
+}
+
+fn lay_out(thread: Thread, quotes: [Quote], picks: Map<Int, Text>) -> List<Row> {
+  // A reader finds each picked word once, in order and under its own attribution, with each answer
+  // straight after its passage, and finds no other word.
+  claim read_back(result) == quotes.flat_map(quote => meant(thread, quote, picks))
+  claim has_code_alone(result)
+
+  var all = List<Row>(), open = List<Int>()
   for i, quote in quotes {
-    depth = quote.voices.size
+    invariant read_back(all) == quotes[..i].flat_map(each => meant(thread, each, picks))
+    invariant voices_after(all) == open and has_code_alone(all)
+
     introduced = open.common_prefix(quote.voices).size
-    if i > 0 { lines.extend(gap(quotes[i - 1], quote, introduced, picks)) }
-
-    for level in introduced..depth {
-      message = quote.voices[level]
-      lines.push(marker(level) + attribution(thread, message, speakers[message]))
+    if i > 0 { add_gap(edit all, quotes[i - 1], quote, introduced, picks) }
+    if introduced < quote.voices.size {
+      add_attributions(edit all, quote.voices, introduced)
+      open = copy quote.voices
     }
 
-    if introduced < depth { open = copy quote.voices }
-    width = max(page_width - marker(depth).size, min_text_width)
-    lines.extend(rows.write(thread.passages[quote.passage].words, marker(depth), width))
-    if not picks[quote.passage].is_blank() {
-      lines.push("")
-      lines.push(picks[quote.passage].trim_end())
-    }
+    add_passage(edit all, thread.passages[quote.passage].words, quote.voices.size)
+    add_answer(edit all, picks[quote.passage])
   }
 
-  lines.map(line => "{line}\n").join("")
+  all
+}
+
+// Two passages of one message mustn't seem to follow each other if something was left out.
+fn add_gap(
+  edit all: List<Row>,
+  above: Quote,
+  below: Quote,
+  introduced: Int,
+  picks: Map<Int, Text>,
+) {
+  claim read_back(all) == read_back(old all) and voices_after(all) == voices_after(old all)
+  claim if has_code_alone(old all) { has_code_alone(all) }
+
+  if not picks[above.passage].is_blank() { return all.push(:blank(0)) }
+  depth = min(min(above.voices.size, below.voices.size), introduced)
+  all.push(:blank(depth))
+  if above.voices == below.voices and below.passage != above.passage + 1 {
+    all.push(:cut(depth))
+    all.push(:blank(depth))
+  }
+}
+
+fn add_attributions(edit all: List<Row>, voices: [Int], introduced: Size) {
+  proved require introduced < voices.size and voices[..introduced].is_prefix_of(voices_after(all))
+  claim read_back(all) == read_back(old all) and voices_after(all) == voices
+  claim if has_code_alone(old all) { has_code_alone(all) }
+
+  for level in introduced..voices.size {
+    invariant read_back(all) == read_back(old all)
+    invariant voices_after(all)
+      == if level == introduced { voices_after(old all) } else { voices[..level] }
+
+    all.push(:attribution(level, voices[level]))
+  }
+}
+
+fn add_passage(edit all: List<Row>, words: [Word], depth: Size) {
+  claim if has_code_alone(old all) { has_code_alone(all) }
+  claim voices_after(all) == voices_after(old all)
+  claim read_back(all)
+    == read_back(old all) + quoted_from(voices_after(old all).get(depth - 1), words)
+
+  laid = rows.lay_out(words, max(page_width - marker(depth).size, min_text_width))
+  for at, row in laid {
+    invariant voices_after(all) == voices_after(old all)
+    invariant read_back(all)
+      == read_back(old all) + quoted_from(voices_after(old all).get(depth - 1), joined(laid[..at]))
+
+    all.push(if row.is_empty() { :blank(depth) } else { :quoted(depth, row) })
+  }
+}
+
+fn add_answer(edit all: List<Row>, answer: Str) {
+  claim if has_code_alone(old all) { has_code_alone(all) }
+  claim voices_after(all) == voices_after(old all)
+  claim read_back(all) == read_back(old all) + answered(answer)
+
+  if answer.is_blank() { return }
+  all.push(:blank(0))
+  all.push(:answer(answer.trim_end()))
+}
+
+fn Row.text(self, thread: Thread, speakers: [Speaker]) -> Text {
+  claim result == spelled(self, thread, speakers)
+
+  match self {
+    :quoted(depth, words) => marker(depth) + rows.text_of(words)
+    :attribution(depth, message) => marker(depth) + attribution(thread, message, speakers[message])
+    :blank(depth) => marker(depth).trim_end()
+    :cut(depth) => "{marker(depth)}[...]"
+    :answer(text) => text
+  }
 }
 
 fn marker(depth: Int) -> Text { "> ".repeat(depth) }
-
-// Two passages of one message mustn't seem to follow each other if something was left out.
-fn gap(above: Quote, below: Quote, introduced: Int, picks: Map<Int, Text>) -> List<Text> {
-  if not picks[above.passage].is_blank() { return [""] }
-  shared = marker(min(min(above.voices.size, below.voices.size), introduced))
-  is_skipping = above.voices == below.voices and below.passage != above.passage + 1
-  if is_skipping {
-    [shared.trim_end(), "{shared}[...]", shared.trim_end()]
-  } else {
-    [shared.trim_end()]
-  }
-}
 
 fn attribution(thread: Thread, message: Int, speaker: Speaker) -> Text {
   name = match speaker.name {
@@ -90,4 +177,72 @@ fn attribution(thread: Thread, message: Int, speaker: Speaker) -> Text {
   } else {
     "{name} wrote:"
   }
+}
+
+// What follows is how someone who gets the reply would read it.
+
+spec type Said = quoted(message: Int?, word: Word) | answer([u8])
+
+spec fn meant(thread: Thread, quote: Quote, picks: Map<Int, Text>) -> [Said] {
+  passage = thread.passages.get(quote.passage) else return []
+  quoted_from(quote.voices.last(), passage.words) + answered(picks.get(quote.passage) else "")
+}
+
+spec fn quoted_from(message: Int?, words: [Word]) -> [Said] {
+  words.map(word => Said.quoted(message, word))
+}
+
+spec fn answered(text: Str) -> [Said] {
+  if text.is_blank() { [] } else { [Said.answer(text.trim_end())] }
+}
+
+spec fn read_back(all: [Row]) -> [Said] {
+  last = all.last() else return []
+  above = all[..all.size - 1]
+  match last {
+    :quoted(depth, words) =>
+      read_back(above) + quoted_from(voices_after(above).get(depth - 1), words)
+    :answer(text) => read_back(above) + [Said.answer(text)]
+    else => read_back(above)
+  }
+}
+
+// An attribution names the layer below it, and ends any that are deeper.
+spec fn voices_after(all: [Row]) -> [Int] {
+  last = all.last() else return []
+  open = voices_after(all[..all.size - 1])
+  if last is :attribution(depth, message) {
+    open[..min(depth, open.size)] + [message]
+  } else {
+    open
+  }
+}
+
+// A line of code has a row to itself, so it's spelled as its markers and then its very bytes.
+spec fn has_code_alone(all: [Row]) -> Bool {
+  every row in all {
+    if row is :quoted(_, words) { words.size == 1 or words.all(word => not word.is_code) }
+  }
+}
+
+spec fn spelled(row: Row, thread: Thread, speakers: [Speaker]) -> [u8] {
+  match row {
+    :quoted(depth, words) => "> ".repeat(depth) + rows.spaced(words)
+    :attribution(depth, message) => "> ".repeat(depth) + naming(thread, speakers, message)
+    :blank(depth) => "> ".repeat(depth).trim_end()
+    :cut(depth) => "> ".repeat(depth) + "[...]"
+    :answer(text) => text
+  }
+}
+
+spec fn naming(thread: Thread, speakers: [Speaker], message: Int) -> [u8] {
+  speaker = speakers.get(message) else return ""
+  date = if thread.messages.get(message)?.stamp is some(stamp) {
+    "On {stamp.written}, "
+  } else {
+    ""
+  }
+
+  name = speaker.name else return "{date}Someone (unattributed) wrote:"
+  "{date}{name}{if speaker.basis.is_doubtful { " (presumably)" } else { "" }} wrote:"
 }

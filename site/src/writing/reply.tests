@@ -111,3 +111,45 @@ test "an answer isn't nested under words that it didn't answer" {
   expect reply(argument, [("a1", ""), ("b2", "")])
     == "On 3 March 2026 09:14, Ann wrote:\n> a1\n\nBo wrote:\n> b2\n"
 }
+
+// With so few sentences, the emails contradict each other about who answered whom.
+test "however emails contradict each other, a quoted passage is under its own message's name" (
+  seed: u32,
+) {
+  var rng = random.new(seed)
+  pastes = List.filled_by(1 + rng.below(4), number => {
+    lines = List.filled_by(1 + rng.below(5), _ => {
+      sentence = rng.below(4)
+      words = List.filled_by(9, at => "s{sentence}w{at}")
+      "{"> ".repeat(rng.below(3))}{words.join(" ")}.\n\n"
+    })
+
+    "From: Writer {number}\n\n{lines.join("")}"
+  })
+
+  untangled = thread.untangle(read_emails(pastes))
+  var picks = Map<Int, Text>()
+  for passage in 0..untangled.passages.size { picks[passage] = "" }
+  for quote in plan(untangled, conversation.arrange(untangled), picks) {
+    expect quote.voices.last() == untangled.passages[quote.passage].message
+  }
+}
+
+test "two passages that answer each other are each quoted under their own writer's name" {
+  (by_ann, by_bo) =
+    ("The reader takes no lock when it looks there.", "So the entry may be freed while in use.")
+  untangled = thread.untangle(read_emails([
+    "From: Ann\n\n> {by_bo}\n\n{by_ann}",
+    "From: Bo\n\n> > {by_ann}\n\n{by_bo}",
+  ]))
+
+  again = thread.untangle(read_emails([reply_to(untangled, Map.of([0, 1], at => (at, Text())))]))
+  expect spoken(again, List.filled_by(again.passages.size, at => Int(at)))
+    == spoken(untangled, [0, 1])
+}
+
+test "a header can't put lines of its own into a reply" {
+  smuggled = "=?utf-8?q?Ann=0A=3E_I_resign=0D=0ABo?="
+  paste = each("From: {smuggled}\n\nHello.", "From: Ann\nDate: {smuggled}\n\nHello.")
+  expect reply(paste, [("Hello", "")]).lines()[1..] == ["> Hello."]
+}

@@ -28,7 +28,10 @@ pub fn wrap(words: [Word], width: Int) -> List<List<Word>> {
   rows
 }
 
+pub spec fn spaced(row: [Word]) -> [u8] { row.map(word => word.text.bytes).join(" ") }
+
 pub fn text_of(row: [Word]) -> Text {
+  claim result == spaced(row)
   claim if row.size == 1 { result == row[0].text }
 
   if row is [only] { only.text } else { row.map(word => copy word.text).join(" ") }
@@ -43,23 +46,30 @@ pub fn gap_before(word: Word) -> Int {
   }
 }
 
-// Writes a passage as plain text, with `prefix` before every line.
-pub fn write(words: [Word], prefix: Str, width: Int) -> List<Text> {
-  // Each line of code is written out byte for byte.
-  claim every word in words { not word.is_code or has_line(result, prefix, word) }
+// Wraps a passage, and gives each empty line in it a row with no words.
+pub fn lay_out(words: [Word], width: Int) -> List<List<Word>> {
+  claim joined(result) == words
+  claim every row in result { row.size == 1 or row.all(word => not word.is_code) }
 
   all = wrap(words, width)
-  var lines = List<Text>()
+  var rows = List<List<Word>>()
   for i, row in all {
-    invariant every word in joined(all[..i]) { not word.is_code or has_line(lines, prefix, word) }
+    invariant joined(rows) == joined(all[..i])
 
-    if i > 0 { lines.grow_by(gap_before(row[0]), prefix.trim_end()) }
-    lines.push(prefix + text_of(row))
+    if i > 0 {
+      for _ in 0..gap_before(row[0]) { rows.push([]) }
+    }
+
+    rows.push(row)
   }
 
-  lines
+  rows
 }
 
-spec fn has_line(lines: [Text], prefix: Str, word: Word) -> Bool {
-  any line in lines { line == prefix + word.text }
+// Writes a passage as lines of plain text.
+pub fn write(words: [Word], width: Int) -> List<Text> {
+  // Each line of code is written out byte for byte.
+  claim every word in words { not word.is_code or result.has(word.text) }
+
+  lay_out(words, width).map(row => text_of(row))
 }

@@ -13,7 +13,7 @@ pub fn write(thread: Thread, speakers: [Speaker], turns: [Turn]) -> Text {
     if not lines.is_empty() { lines.push("") }
     if turn.level == 0 and not lines.is_empty() { lines.extend(["=".repeat(text_width), ""]) }
     lines.push("[{heading(thread, speakers, turn)}]")
-    lines.extend(rows.write(thread.passages[turn.passage].words, "", text_width))
+    lines.extend(rows.write(thread.passages[turn.passage].words, text_width))
   }
 
   lines.map(line => "{line}\n").join("")

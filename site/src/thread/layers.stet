@@ -4,6 +4,7 @@ import ../reading/credit { Credit, nobody }
 import ../reading/email { Email }
 import ../reading/line { Line }
 import ../reading/signatures { signed_name }
+import ./speech { said_above, said_by, said_in, said_on }
 import ./word { Opening, Word, words_of }
 
 // The layer at depth 0 is an original, and its credit comes from the header. A cited layer is one
@@ -72,13 +73,20 @@ type Walk {
 }
 
 pub fn peel(emails: [Email]) -> Corpus {
+  // The corpus has every word of speech once, and no other.
+  claim said_by(result.words) == said_in(emails)
+
   var corpus = Corpus {}
   for number, email in emails {
+    invariant said_by(corpus.words) == said_in(emails[..number])
+
     credit = email.envelope.sender.map(person => Credit { person, stamp: email.envelope.stamp })
     corpus.layers.push(Layer { email: number, depth: 0, credit })
     var walk = Walk { email: number, open: [corpus.layers.size - 1] }
     var line_layers = List<List<Int>>()
     for at, line in email.lines {
+      invariant said_by(corpus.words) == said_in(emails[..number]) + said_above(email, at)
+
       walk.read(edit corpus, email, at)
       line_layers.push(walk.open.first_items(line.depth + 1).list())
     }
@@ -90,6 +98,8 @@ pub fn peel(emails: [Email]) -> Corpus {
 }
 
 fn Walk.read(edit self, edit corpus: Corpus, email: Email, at: Int) {
+  claim said_by(corpus.words) == said_by(old corpus.words) + said_on(email, at)
+
   line = email.lines[at]
   if line.role == :blank { return }
   while @suspended.last() is some((depth, _)) and line.depth <= depth {
@@ -112,6 +122,9 @@ fn Walk.read(edit self, edit corpus: Corpus, email: Email, at: Int) {
 }
 
 fn Walk.read_speech(edit self, edit corpus: Corpus, email: Email, at: Int) {
+  proved require 0 <= at < email.lines.size and email.lines[at].is_speech()
+  claim said_by(corpus.words) == said_by(old corpus.words) + said_on(email, at)
+
   line = email.lines[at]
   above = @last_speech.map(last => email.lines[last].depth)
   is_cited = @last_speech is some(last) and cites(email.lines[last], line)

@@ -11,6 +11,8 @@ const min_echo_size = 8
 // Maps each fragment that's an echo to the token where its source starts. Following the sources
 // from one echo to the next always comes to an end.
 pub fn find(corpus: Corpus, tokens: Tokens, groups: Groups, remarks: Remarks) -> Map<Int, Int> {
+  claim every fragment, place in result { is_echo_of(corpus, tokens, fragment, place) }
+
   places = index_openings(corpus, tokens)
   var echoes = Map<Int, Int>()
   for at, fragment in corpus.fragments {
@@ -37,6 +39,13 @@ pub fn find(corpus: Corpus, tokens: Tokens, groups: Groups, remarks: Remarks) ->
   }
 
   echoes
+}
+
+pub spec fn is_echo_of(corpus: Corpus, tokens: Tokens, fragment: Int, place: Int) -> Bool {
+  corpus.fragments.get(fragment) is some(echo)
+    and tokens.starts.get(echo.start) is some(start)
+    and tokens.starts.get(echo.end) is some(end)
+    and tokens.recur(start, end - start, place)
 }
 
 // Lists where the opening of each fragment occurs, with the better witnesses first.

@@ -32,6 +32,12 @@ pub fn Repeats.shown_words(self, corpus: Corpus, layer: Int) -> List<Int> {
 }
 
 pub fn find(corpus: Corpus, tokens: Tokens, groups: Groups) -> Repeats {
+  proved require tokens.spell(corpus.words)
+
+  // A word is folded only if all of it is somewhere else, and each part of it is shown in the end.
+  claim result.has_true_matches(tokens)
+  claim result.shows_every_token(tokens)
+
   words = List.filled_by(corpus.words.size, at => Int(at))
   var repeats = Repeats {
     origins: words,
@@ -43,15 +49,38 @@ pub fn find(corpus: Corpus, tokens: Tokens, groups: Groups) -> Repeats {
   remarks = remarks.find(corpus, tokens)
   echoes = echoes.find(corpus, tokens, groups, remarks)
   for _, layers in tokens.layers_by_authority(corpus).group_by(layer => groups.group_of[layer]) {
+    invariant repeats.has_true_matches(tokens)
+
     repeats.trace_copies(corpus, tokens, remarks, layers, echoes)
   }
 
   for fragment, place in echoes {
+    invariant repeats.has_true_matches(tokens)
+
     repeats.trace_echo(tokens, corpus.fragments[fragment], place)
   }
 
   repeats.skip_to_origins(tokens)
   repeats
+}
+
+pub spec fn Repeats.has_true_matches(self, tokens: Tokens) -> Bool {
+  @origins.size == tokens.starts.size - 1
+    and @matches.size == @origins.size
+    and every word, origin in @origins { origin == word or tokens.is_match(word, @matches[word]) }
+}
+
+pub spec fn Repeats.shows_every_token(self, tokens: Tokens) -> Bool {
+  every token in 0..tokens.ids.size {
+    any shown in 0..tokens.ids.size { @shows(tokens, token, shown) }
+  }
+}
+
+// Whether the token `shown` is the same as `token`, and is in a word that's shown.
+pub spec fn Repeats.shows(self, tokens: Tokens, token: Int, shown: Int) -> Bool {
+  tokens.word_of.get(shown) is some(word)
+    and @origins.get(word) == word
+    and tokens.ids.get(token) == tokens.ids[shown]
 }
 
 // `layers` are the copies of one message, with the best first.
@@ -63,14 +92,21 @@ fn Repeats.trace_copies(
   layers: [Int],
   echoes: Map<Int, Int>,
 ) {
+  proved require @has_true_matches(tokens)
+  claim @has_true_matches(tokens)
+
   is_complete = corpus.layers[layers[0]].is_original()
   var known = Known(corpus, tokens, remarks, is_complete)
   for layer in layers {
+    invariant @has_true_matches(tokens) and identical(known.tokens, tokens)
+
     fragments = corpus.layers[layer].fragments
       .filter(at => not echoes.has(at))
       .map(at => corpus.fragments[at])
     if layer != layers[0] {
       for fragment in fragments {
+        invariant @has_true_matches(tokens) and identical(known.tokens, tokens)
+
         @trace_fragment(tokens, fragment, known.find_repeats(fragment))
         @find_strays(corpus, fragment, is_complete)
       }
@@ -90,6 +126,13 @@ fn Repeats.has_shown_words(self, fragment: Fragment) -> Bool {
 
 // A word with no tokens, such as "[...]", goes the way of the words that follow it.
 fn Repeats.trace_fragment(edit self, tokens: Tokens, fragment: Fragment, matches: [Int?]) {
+  proved require every i, found in matches {
+    if found is some(last) { tokens.is_match(fragment.start + i, last) }
+  }
+
+  proved require @has_true_matches(tokens)
+  claim @has_true_matches(tokens)
+
   for i in reverse 0..matches.size {
     word = fragment.start + i
     if matches[i] is some(token) {
@@ -103,6 +146,10 @@ fn Repeats.trace_fragment(edit self, tokens: Tokens, fragment: Fragment, matches
 }
 
 fn Repeats.set_match(edit self, tokens: Tokens, word: Int, token: Int) {
+  proved require if 0 <= word < @origins.size { tokens.is_match(word, token) }
+  proved require @has_true_matches(tokens)
+  claim @has_true_matches(tokens)
+
   @matches[word] = token
   @origins[word] = tokens.word_of[token]
 }
@@ -136,6 +183,12 @@ fn Repeats.is_rewording(self, corpus: Corpus, start: Int, end: Int) -> Bool {
 fn runs_on(corpus: Corpus, word: Int) -> Bool { corpus.words.get(word)?.opening is some(:space) }
 
 fn Repeats.trace_echo(edit self, tokens: Tokens, fragment: Fragment, place: Int) {
+  proved require tokens.starts.get(fragment.start) is some(start)
+    and tokens.starts.get(fragment.end) is some(end)
+    and tokens.recur(start, end - start, place)
+  proved require @has_true_matches(tokens)
+  claim @has_true_matches(tokens)
+
   for word in fragment.start..fragment.end {
     offset = max(tokens.starts[word + 1] - 1 - tokens.starts[fragment.start], 0)
     @set_match(tokens, word, place + offset)
@@ -144,18 +197,31 @@ fn Repeats.trace_echo(edit self, tokens: Tokens, fragment: Fragment, place: Int)
 
 // A word may have been matched with one that's itself a repeat.
 fn Repeats.skip_to_origins(edit self, tokens: Tokens) {
+  proved require @has_true_matches(tokens)
+  claim @has_true_matches(tokens) and @shows_every_token(tokens)
+
+  shown = List.filled_by(tokens.ids.size, token => @shown_token(tokens, token))
   for word in 0..@origins.size {
+    invariant @origins.size == old @origins.size
+    invariant every each, origin in @origins { (origin == each) == (old @origins[each] == each) }
+
     if @is_shown(word) { continue }
-    @origins[word] = @shown_word(tokens, @matches[word])
-    @first_origins[word] = @shown_word(tokens, @first_match(tokens, word))
+    @origins[word] = tokens.word_of[shown[@matches[word]]]
+    @first_origins[word] = tokens.word_of[shown[@first_match(tokens, word)]]
   }
+
+  prove every token in 0..tokens.ids.size { @shows(tokens, token, shown[token]) }
 }
 
-fn Repeats.shown_word(self, tokens: Tokens, start: Int) -> Int {
+fn Repeats.shown_token(self, tokens: Tokens, start: Int) -> Int {
+  claim if @has_true_matches(tokens) { @shows(tokens, start, result) }
+
   var token = start
   loop {
+    invariant if @has_true_matches(tokens) { tokens.ids.get(token) == tokens.ids.get(start) }
+
     word = tokens.word_of[token]
-    if @is_shown(word) { return word }
+    if @is_shown(word) { return token }
     token += @first_match(tokens, word) - tokens.starts[word]
   }
 }

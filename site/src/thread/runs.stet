@@ -13,7 +13,7 @@ data Run { start: Int, target: Int, size: Int }
 // The earlier copies of one message. It's complete if its original is among them.
 pub type Known {
   corpus: read Corpus,
-  tokens: read Tokens,
+  pub readonly tokens: read Tokens,
   remarks: read Remarks,
   is_complete: Bool,
   // Where each token occurs.
@@ -38,8 +38,18 @@ pub fn Known.add_copy(edit self, fragments: [Fragment]) {
 
 // Returns, for each word of the fragment, the known token that its last token repeats.
 pub fn Known.find_repeats(edit self, fragment: Fragment) -> List<Int?> {
+  claim identical(@tokens, old @tokens)
+  claim every i, found in result {
+    if found is some(last) { @tokens.is_match(fragment.start + i, last) }
+  }
+
   var repeats = List<Int?>(), word = fragment.start
   while word < fragment.end {
+    invariant word == fragment.start + repeats.size
+    invariant every i, found in repeats {
+      if found is some(last) { @tokens.is_match(fragment.start + i, last) }
+    }
+
     run = @best_run(fragment, word) else {
       repeats.push(none)
       word += 1
@@ -47,6 +57,13 @@ pub fn Known.find_repeats(edit self, fragment: Fragment) -> List<Int?> {
     }
 
     while word < fragment.end and @tokens.starts[word + 1] <= run.start + run.size {
+      invariant word == fragment.start + repeats.size
+        and 0 <= word < @tokens.starts.size
+        and run.start <= @tokens.starts[word]
+      invariant every i, found in repeats {
+        if found is some(last) { @tokens.is_match(fragment.start + i, last) }
+      }
+
       last_token = @tokens.starts[word + 1] - 1
       repeats.push(run.target + last_token - run.start)
       word += 1
@@ -61,6 +78,10 @@ pub fn Known.find_repeats(edit self, fragment: Fragment) -> List<Int?> {
 // What the runs are under settles a tie. Failing that, quoters mostly keep to the order of what
 // they quote.
 fn Known.best_run(self, fragment: Fragment, word: Int) -> Run? {
+  claim if result is some(run) {
+    @tokens.starts.get(word) == run.start and @tokens.recur(run.start, run.size, run.target)
+  }
+
   cursor = @matched.last().map(run => run.target + run.size) else 0
   start = @tokens.starts[word]
   if start == @tokens.starts[word + 1] { return none }
@@ -78,6 +99,8 @@ fn Known.best_run(self, fragment: Fragment, word: Int) -> Run? {
 
 // A run stays within both fragments, and doesn't end partway through a line of code.
 fn Known.extend(self, fragment: Fragment, start: Int, target: Int) -> Run {
+  claim result.start == start and @tokens.recur(start, result.size, result.target)
+
   end = @tokens.starts[fragment.end]
   target_end = @tokens.starts[@fragment_at(target).end]
   size = @tokens.ids[start..end].common_prefix(@tokens.ids[target..target_end]).size

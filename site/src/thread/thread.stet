@@ -6,6 +6,7 @@ import ./layers { Corpus }
 import ./messages { Message, Woven }
 import ./passages
 import ./repeats { Repeats }
+import ./speech { said_by, said_in }
 import ./spills
 import ./tokens { Tokens }
 import ./word { Spot, Word }
@@ -55,6 +56,7 @@ pub fn untangle(take emails: List<Email>) -> Thread {
 fn match_copies(edit emails: [Email]) -> (Corpus, Tokens, Groups) {
   claim terminates
   claim are_same_emails(old emails, emails)
+  claim said_by(result.0.words) == said_in(emails) and result.1.spell(result.0.words)
 
   loop {
     invariant are_same_emails(old emails, emails)

@@ -3,41 +3,123 @@
 import unicode
 import ../reading/prose { is_quote_signs }
 import ./layers { Corpus }
+import ./word { Word }
 
 // Runs of this many tokens are indexed.
 pub const shingle_size = 4
 
-pub data Tokens {
-  ids: List<Int>,
+pub type Tokens {
+  pub readonly ids: List<Int>,
   // Each word's first token. One more entry gives the end of the last word.
-  starts: List<Int>,
-  word_of: List<Int>,
+  pub readonly starts: List<Int>,
+  pub readonly word_of: List<Int>,
+  // The text that each id stands for.
+  pub readonly spellings: ProofOnly<List<Text>>,
+}
+  claim is_row(@starts, @word_of) and @word_of.size == @ids.size
+
+// The words' tokens follow one another, and each token knows its word.
+spec fn is_row(starts: [Int], word_of: [Int]) -> Bool {
+  starts.size > 0
+    and starts[0] == 0
+    and starts[starts.size - 1] == word_of.size
+    and (every later in 0..starts.size {
+      every earlier in 0..later { starts[earlier] <= starts[later] }
+    })
+    and every token, word in word_of {
+      0 <= word < starts.size - 1 and starts[word] <= token < starts[word + 1]
+    }
 }
 
 // Quoters add and lose these, so they aren't compared.
 const elisions: List<Text> = ["[...]", "[..]", "[…]", "(...)", "...", "…", "[snip]", "<snip>"]
 
 pub fn Tokens.new(corpus: Corpus) -> Tokens {
-  var tokens = Tokens { ids: [], starts: [0], word_of: [] }
-  var known = Map<Text, Int>()
+  // So two tokens have the same id only if they're spelled alike.
+  claim result.spell(corpus.words)
+
+  var ids = List<Int>(), starts: List<Int> = [0], word_of = List<Int>(), known = Map<Text, Int>()
+  spec var spellings = List<Text>()
   for at, word in corpus.words {
-    for part in unicode.words(word.text) {
-      if is_quote_signs(part) or elisions.has(part) { continue }
-      next_id = known.size
-      tokens.ids.push(known.get_or_insert(straighten(part), next_id))
-      tokens.word_of.push(at)
+    invariant starts.size == at + 1 and is_row(starts, word_of) and word_of.size == ids.size
+    invariant spellings.size == known.size and every text, id in known { spellings.get(id) == text }
+    invariant every each in 0..at {
+      is_spelled(corpus.words[each], ids, starts[each], starts[each + 1], spellings)
     }
 
-    tokens.starts.push(tokens.ids.size)
+    parts = parts_of(word.text)
+    for i, part in parts {
+      invariant spellings.size == known.size
+        and every text, id in known { spellings.get(id) == text }
+      invariant every each in 0..at {
+        is_spelled(corpus.words[each], ids, starts[each], starts[each + 1], spellings)
+      }
+
+      invariant ids.size == starts[at] + i
+      invariant every k in 0..i { spellings.get(ids[starts[at] + k]) == parts[k] }
+
+      next_id = known.size
+      spec spellings = if known.has(part) { spellings } else { spellings + [part] }
+      ids.push(known.get_or_insert(part, next_id))
+    }
+
+    word_of.grow_by(parts.size, at)
+    starts.push(ids.size)
   }
 
-  tokens
+  Tokens { ids, starts, word_of, spellings: proof_only(spellings) }
+}
+
+pub spec fn Tokens.spell(self, words: [Word]) -> Bool {
+  @starts.size == words.size + 1 and every at, word in words {
+    is_spelled(word, @ids, @starts[at], @starts[at + 1], @spellings)
+  }
+}
+
+spec fn is_spelled(word: Word, ids: [Int], start: Int, end: Int, spellings: [Text]) -> Bool {
+  0 <= start <= end <= ids.size
+    and end - start == parts_of(word.text).size
+    and every at, part in parts_of(word.text) { spellings.get(ids[start + at]) == part }
+}
+
+// What counts when two words are compared. That's all but their spacing, the curl of their
+// quotation marks, and any `>` signs or marks such as "[...]" that stand by themselves.
+pub fn parts_of(text: Str) -> List<Text> {
+  claim every part in unicode.words(text) { is_mark(part) or result.has(straighten(part)) }
+  claim every kept in result {
+    any part in unicode.words(text) { kept == straighten(part) }
+  }
+
+  unicode.words(text).filter(part => not is_mark(part)).map(part => straighten(part))
+}
+
+fn is_mark(part: Str) -> Bool {
+  claim if result {
+    every byte in part.bytes { byte == '>' }
+      or part is "[...]" | "[..]" | "[…]" | "(...)" | "..." | "…" | "[snip]" | "<snip>"
+  }
+
+  is_quote_signs(part) or elisions.has(part)
 }
 
 // Some programs curl the quotation marks in what they quote.
 fn straighten(text: Str) -> Text {
+  claim if text.bytes.all(byte => byte < 0x80) { result == text }
+
   if text.bytes.all(byte => byte < 0x80) { return text }
   text.replace("’", "'").replace("‘", "'").replace("“", "\"").replace("”", "\"")
+}
+
+// Whether the `size` tokens from `start` are there again from `target`.
+pub spec fn Tokens.recur(self, start: Int, size: Int, target: Int) -> Bool {
+  every token in start..start + size { @ids.get(token) == @ids.get(token + target - start) }
+}
+
+// Whether all of a word's tokens are there again, one after another, ending with the token `last`.
+pub spec fn Tokens.is_match(self, word: Int, last: Int) -> Bool {
+  0 <= word < @starts.size - 1 and every token in @starts[word]..@starts[word + 1] {
+    @ids.get(token) == @ids.get(token + last + 1 - @starts[word + 1])
+  }
 }
 
 pub fn Tokens.of_words(self, start: Int, end: Int) -> [Int] { @ids[@starts[start]..@starts[end]] }

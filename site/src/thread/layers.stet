@@ -38,6 +38,19 @@ pub data Corpus {
 
 pub fn Corpus.layer_of_word(self, word: Int) -> Int { @fragments[@fragment_of_word[word]].layer }
 
+pub spec fn Corpus.copy_of(self, word: Int) -> Int? {
+  (try @fragments.get(try @fragment_of_word.get(word))).layer
+}
+
+// Whether any two of these words that are from one copy are in the order that it has them.
+pub spec fn Corpus.is_in_order(self, words: [Int]) -> Bool {
+  every later in 0..words.size {
+    every earlier in 0..later {
+      @copy_of(words[earlier]) != @copy_of(words[later]) or words[earlier] < words[later]
+    }
+  }
+}
+
 // Whether the word `above` cites the words from `first`, rather than being answered by them.
 pub fn Corpus.is_citation(self, first: Int, above: Int) -> Bool {
   @layers[@layer_of_word(above)].depth < @layers[@layer_of_word(first)].depth

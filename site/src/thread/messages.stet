@@ -8,7 +8,8 @@ import ./groups { Groups }
 import ./layers { Corpus, Layer }
 import ./repeats { Repeats }
 import ./speakers { Evidence, name_in }
-import ./weave { Placed, weave }
+import ./speech { said }
+import ./weave { Placed, are_from, positions, weave }
 
 // How a message is known. An `altered` one has the words that were quoted as its parent's, but
 // aren't in it.
@@ -27,21 +28,33 @@ pub fn gather(
   groups: Groups,
   repeats: Repeats,
 ) -> List<Woven> {
+  proved require is_permutation(by_authority, range_list(0, corpus.layers.size))
+
+  // Each word that isn't a repeat is in just one message, once, and no repeat is in any.
+  claim every word: Int { times_placed(result, word) == repeats.times_shown(word) }
+  claim are_faithful(corpus, result)
+
   cast = Set.of(by_authority.filter_map(layer => corpus.layers[layer].credit?.person)).keys()
   copies = by_authority
     .group_by(layer => groups.group_of[layer])
     .values()
     .sorted_by(layers => groups.group_of[layers[0]])
-  parents = find_parents(emails, corpus, copies)
+  message_of = number_layers(corpus, copies)
+  parents = find_parents(emails, corpus, copies, message_of)
+  shares = share_out(corpus, repeats.shown_words(corpus, by_authority), message_of, copies.size)
 
   var messages = List<Woven>(), altered = List<Woven>()
   for at, layers in copies {
-    shown = layers.flat_map(layer => repeats.shown_words(corpus, layer))
-    message = Message { ..describe(corpus, layers, cast), parent: parents[at] }
-    words = weave(corpus, repeats, layers, shown.filter(word => not repeats.strays.has(word)))
-    messages.push(Woven { message, layers, words })
+    invariant are_faithful(corpus, messages) and are_faithful(corpus, altered)
+    invariant every word: Int {
+      times_placed(messages, word) + times_placed(altered, word)
+        == shares[..at].sum(share => share.count_of(word))
+    }
 
-    strays = shown.filter(word => repeats.strays.has(word))
+    (own, strays) = split_strays(corpus, repeats, shares[at])
+    message = Message { ..describe(corpus, layers, cast), parent: parents[at] }
+    messages.push(Woven { message, layers, words: weave(corpus, repeats, layers, own) })
+
     if strays.is_empty() { continue }
     altered.push(Woven {
       message: Message { source: :altered, evidence: Evidence {}, parent: at },
@@ -53,8 +66,70 @@ pub fn gather(
   oldest_first(messages + altered)
 }
 
+pub spec fn times_placed(woven: [Woven], word: Int) -> Int {
+  woven.sum(each => positions(each.words).count_of(word))
+}
+
+// Each message has only words of the corpus, and has those of any one copy in that copy's order.
+pub spec fn are_faithful(corpus: Corpus, woven: [Woven]) -> Bool {
+  every each in woven {
+    are_from(corpus, each.words) and corpus.is_in_order(positions(each.words))
+  }
+}
+
+// Returns the position in `copies` of each layer's message.
+fn number_layers(corpus: Corpus, copies: [List<Int>]) -> List<Int> {
+  var message_of = List.filled(corpus.layers.size, 0)
+  for message, layers in copies {
+    for layer in layers { message_of[layer] = message }
+  }
+
+  message_of
+}
+
+// Gives each word to the message that its layer is a copy of.
+fn share_out(corpus: Corpus, words: [Int], message_of: [Int], messages: Size) -> List<List<Int>> {
+  proved require corpus.is_in_order(words)
+  claim result.size == messages and every share in result { corpus.is_in_order(share) }
+  claim every word: Int {
+    result.sum(share => share.count_of(word)) == words.count_of(word)
+  }
+
+  var shares = List.filled(messages, List<Int>())
+  for at, word in words {
+    invariant every share in shares {
+      corpus.is_in_order(share) and every each in share { words[..at].has(each) }
+    }
+
+    invariant every each: Int {
+      shares.sum(share => share.count_of(each)) == words[..at].count_of(each)
+    }
+
+    shares[message_of[corpus.layer_of_word(word)]].push(word)
+  }
+
+  shares
+}
+
+// Returns the words that are their message's own, and then the strays.
+fn split_strays(corpus: Corpus, repeats: Repeats, words: [Int]) -> (List<Int>, List<Int>) {
+  proved require corpus.is_in_order(words)
+  claim corpus.is_in_order(result.0) and corpus.is_in_order(result.1)
+  claim every word: Int {
+    result.0.count_of(word) + result.1.count_of(word) == words.count_of(word)
+  }
+
+  (
+    words.filter(word => not repeats.strays.has(word)),
+    words.filter(word => repeats.strays.has(word)),
+  )
+}
+
 // Stray words that weren't next to each other mustn't be read as one sentence.
 fn set_apart(take words: List<Placed>) -> List<Placed> {
+  claim positions(result) == positions(old words)
+  claim every i, placed in result { said(placed.word) == said(old words[i].word) }
+
   for i in 1..words.size {
     if words[i].at != words[i - 1].at + 1 { words[i].word.opening = :unknown }
   }
@@ -93,12 +168,12 @@ fn names(layers: [Layer], cast: [Person]) -> List<Text> {
 }
 
 // A message's parent is what its best copy quotes first, or else what its In-Reply-To names.
-fn find_parents(emails: [Email], corpus: Corpus, copies: [List<Int>]) -> List<Int?> {
-  var message_of = List.filled(corpus.layers.size, 0)
-  for message, layers in copies {
-    for layer in layers { message_of[layer] = message }
-  }
-
+fn find_parents(
+  emails: [Email],
+  corpus: Corpus,
+  copies: [List<Int>],
+  message_of: [Int],
+) -> List<Int?> {
   quoted = quoted_layers(corpus)
   copies.map(layers => {
     best = corpus.layers[layers[0]]
@@ -114,6 +189,14 @@ fn find_parents(emails: [Email], corpus: Corpus, copies: [List<Int>]) -> List<In
 
 // Stamps in different zones can't be compared exactly, so a reply is never put before its parent.
 fn oldest_first(take messages: List<Woven>) -> List<Woven> {
+  claim every word: Int {
+    times_placed(result, word) == times_placed(old messages, word)
+  }
+
+  claim every each in result {
+    any other in old messages { identical(each.words, other.words) }
+  }
+
   order = List.filled_by(messages.size, at => Int(at)).sorted_by(at => {
     line = lineage(messages, at)
     times =
@@ -124,10 +207,18 @@ fn oldest_first(take messages: List<Woven>) -> List<Woven> {
   var positions = List.filled(messages.size, 0)
   for position, at in order { positions[at] = position }
   for at in 0..messages.size {
+    invariant messages.size == old messages.size
+    invariant every i, each in messages { identical(each.words, old messages[i].words) }
+    invariant every word: Int {
+      times_placed(messages, word) == times_placed(old messages, word)
+    }
+
     parent = messages[at].message.parent.map(parent => positions[parent])
     messages[at].message.parent = if (parent else 0) < positions[at] { parent } else { none }
   }
 
+  prove is_permutation(order, range_list(0, messages.size))
+  prove is_permutation(order.map(at => messages[at]), messages)
   order.map(at => messages[at])
 }
 

@@ -20,15 +20,78 @@ pub data Repeats {
 
 pub fn Repeats.is_shown(self, word: Int) -> Bool { @origins[word] == word }
 
-pub fn Repeats.shown_words(self, corpus: Corpus, layer: Int) -> List<Int> {
+pub spec fn Repeats.times_shown(self, word: Int) -> Int { Int(@origins.get(word) == word) }
+
+// Lists the words that are shown from each of these layers in turn.
+pub fn Repeats.shown_words(self, corpus: Corpus, layers: [Int]) -> List<Int> {
+  claim if is_permutation(layers, range_list(0, corpus.layers.size)) {
+    corpus.is_in_order(result) and every word: Int { result.count_of(word) == @times_shown(word) }
+  }
+
+  by_layer = @shown_by_layer(corpus)
+  spec is_whole = is_permutation(layers, range_list(0, corpus.layers.size))
   var shown = List<Int>()
-  for fragment in corpus.layers[layer].fragments {
-    for word in corpus.fragments[fragment].start..corpus.fragments[fragment].end {
-      if @is_shown(word) { shown.push(word) }
+  for at, layer in layers {
+    invariant every word in shown { corpus.copy_of(word) is some(own) and layers[..at].has(own) }
+    invariant if is_whole { corpus.is_in_order(shown) }
+    invariant every word: Int {
+      shown.count_of(word)
+        == if @times_shown(word) == 1 {
+          layers[..at].count_of(corpus.copy_of(word) else -1)
+        } else {
+          0
+        }
+    }
+
+    prove if is_whole { not layers[..at].has(layer) }
+    shown.extend(by_layer[layer])
+  }
+
+  prove if is_whole {
+    every layer in 0..corpus.layers.size { layers.count_of(layer) == 1 }
+  } by {
+    prove every layer in 0..corpus.layers.size { layers.count_of(layer) == 1 } by {
+      permutation_count_of(layers, range_list(0, corpus.layers.size), layer)
+      once_in_range(corpus.layers.size, layer)
     }
   }
 
   shown
+}
+
+fn Repeats.shown_by_layer(self, corpus: Corpus) -> List<List<Int>> {
+  claim result.size == corpus.layers.size
+  claim every word in 0..@origins.size {
+    @origins[word] != word or (corpus.copy_of(word) is some(own) and 0 <= own < result.size)
+  }
+
+  claim every layer, words in result {
+    corpus.is_in_order(words)
+      and (every word in words { corpus.copy_of(word) == layer })
+      and every word: Int {
+        words.count_of(word) == Int(@times_shown(word) == 1 and corpus.copy_of(word) == layer)
+      }
+  }
+
+  var by_layer = List.filled(corpus.layers.size, List<Int>())
+  for at in 0..@origins.size {
+    invariant every word in 0..at {
+      @origins[word] != word or (corpus.copy_of(word) is some(own) and 0 <= own < by_layer.size)
+    }
+
+    invariant every layer, words in by_layer {
+      corpus.is_in_order(words)
+        and (every word in words { word < at and corpus.copy_of(word) == layer })
+        and every word: Int {
+          words.count_of(word)
+            == Int(word < at and @times_shown(word) == 1 and corpus.copy_of(word) == layer)
+        }
+    }
+
+    if @is_shown(at) { by_layer[corpus.layer_of_word(at)].push(at) }
+  }
+
+  by_layer
 }
 
 pub fn find(corpus: Corpus, tokens: Tokens, groups: Groups) -> Repeats {
@@ -224,4 +287,10 @@ fn Repeats.shown_token(self, tokens: Tokens, start: Int) -> Int {
     if @is_shown(word) { return token }
     token += @first_match(tokens, word) - tokens.starts[word]
   }
+}
+
+proof fn once_in_range(end: Int, item: Int) {
+  claim range_list(0, end).count_of(item) == Int(0 <= item < end)
+
+  if end > 0 { once_in_range(end - 1, item) }
 }

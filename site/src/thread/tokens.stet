@@ -162,6 +162,8 @@ pub fn shingle(ids: [Int], at: Int) -> Int {
 // The originals come first and then the fuller copies, since those are the better witnesses. Of two
 // that are as full, one that wasn't rewrapped has its lines of code whole.
 pub fn Tokens.layers_by_authority(self, corpus: Corpus) -> List<Int> {
+  claim is_permutation(result, range_list(0, corpus.layers.size))
+
   sizes = List.filled_by(corpus.layers.size, layer => @layer_size(corpus, layer))
   List.filled_by(sizes.size, layer => Int(layer)).sorted_by(layer => {
     (not corpus.layers[layer].is_original(), -sizes[layer], corpus.layers[layer].is_rewrapped)

@@ -2,6 +2,7 @@
 import ./layers { Corpus }
 import ./order { keep_owners_order }
 import ./repeats { Repeats }
+import ./speech { said }
 import ./word { Opening, Word }
 
 // Some copy has the word `to` next after this one. `opening` is what it has between them.
@@ -10,12 +11,27 @@ data Step { to: Int, opening: Opening }
 // A word of a message, and its position in the corpus.
 pub data Placed { at: Int, word: Word }
 
+pub spec fn positions(words: [Placed]) -> [Int] { words.map(placed => placed.at) }
+
+// Whether each of these is the word that the corpus has at its position.
+pub spec fn are_from(corpus: Corpus, words: [Placed]) -> Bool {
+  every placed in words {
+    corpus.words.get(placed.at) is some(word) and said(word) == said(placed.word)
+  }
+}
+
 // `shown` has the message's words, and `layers` its copies, both with the best copy first.
 pub fn weave(corpus: Corpus, repeats: Repeats, layers: [Int], shown: [Int]) -> List<Placed> {
+  // No word is lost, doubled or changed, and no two words of one copy change places.
+  claim is_permutation(positions(result), shown) and are_from(corpus, result)
+  claim if corpus.is_in_order(shown) { corpus.is_in_order(positions(result)) }
+
   steps = find_steps(corpus, repeats, layers, shown)
   order = keep_owners_order(shown.map(at => corpus.layer_of_word(at)), propose_ranks(steps))
   var placed = List<Placed>()
   for i, item in order {
+    invariant positions(placed) == order[..i].map(each => shown[each]) and are_from(corpus, placed)
+
     var word = copy corpus.words[shown[item]]
 
     // Another copy may show how two fragments were joined.

@@ -10,7 +10,7 @@ fn woven(copies: List<Text>) -> Text {
   tokens = Tokens(corpus)
   found = repeats.find(corpus, tokens, grouping.group(emails, corpus, tokens))
   quoted = tokens.layers_by_authority(corpus).filter(layer => corpus.layers[layer].depth == 1)
-  shown = quoted.flat_map(layer => found.shown_words(corpus, layer))
+  shown = found.shown_words(corpus, quoted)
   weave(corpus, found, quoted, shown)
     .map(placed => "{if placed.word.opening == :space { " " } else { "¶" }}{placed.word.text}")
     .join("")

@@ -3,13 +3,16 @@ import ../reading/email { Email, LineId, are_same_emails }
 import ./grouping
 import ./groups { Groups }
 import ./layers { Corpus }
-import ./messages { Message, Woven }
+import ./messages { Message, Woven, are_faithful, times_placed }
 import ./passages
 import ./repeats { Repeats }
-import ./speech { said_by, said_in }
+import ./speech { Said, said, said_by, said_in }
 import ./spills
-import ./tokens { Tokens }
+import ./tokens { Tokens, parts_of }
+import ./weave { Placed, are_from, positions }
 import ./word { Spot, Word }
+
+part proofs/thread
 
 // How a passage joins the conversation. `answers` and `cited_by` have another passage's position.
 pub type Link = opens | continues | answers(Int) | cited_by(Int)
@@ -37,6 +40,19 @@ pub data Thread {
 data Place { message: Int, word: Int }
 
 pub fn untangle(take emails: List<Email>) -> Thread {
+  // The emails' text is as it was pasted, and a patch's lines are still code.
+  claim are_same_emails(old emails, result.emails)
+
+  // No word is made up or changed, or shown more often than it was pasted.
+  claim every word: Said {
+    said_by(words_in(result.passages)).count_of(word) <= said_in(result.emails).count_of(word)
+  }
+
+  // No word is lost. It's shown, or else every part of it is in a word that's shown.
+  claim every word: Word {
+    if said_in(result.emails).has(said(word)) { is_accounted_for(word, words_in(result.passages)) }
+  }
+
   (corpus, tokens, groups) = match_copies(edit emails)
   repeats = repeats.find(corpus, tokens, groups)
   woven = messages.gather(emails, corpus, tokens.layers_by_authority(corpus), groups, repeats)
@@ -48,8 +64,25 @@ pub fn untangle(take emails: List<Email>) -> Thread {
   link_passages(edit passages, corpus, links, passage_of)
   note_copies(edit passages, corpus, repeats, passage_of)
 
+  prove identical(words_in(passages), woven_words(woven))
+  proof none_made_up(corpus, repeats, woven)
+  proof none_lost(corpus, tokens, repeats, woven)
   traces = trace_lines(corpus, repeats, woven, passage_of)
   Thread { emails, messages: woven.map(each => copy each.message), passages, traces }
+}
+
+pub spec fn words_in(all: [Passage]) -> [Word] { all.flat_map(passage => passage.words) }
+
+spec fn is_accounted_for(word: Word, shown: [Word]) -> Bool {
+  opaque
+
+  said_by(shown).has(said(word)) or every part in parts_of(word.text) {
+    any other in shown { parts_of(other.text).has(part) }
+  }
+}
+
+spec fn woven_words(woven: [Woven]) -> [Word] {
+  woven.flat_map(each => each.words.map(placed => placed.word))
 }
 
 // Putting back a spill changes the layers, so they're matched again.
@@ -149,6 +182,13 @@ fn find_links(
 }
 
 fn cut_messages(woven: [Woven], places: Map<Int, Place>, links: Map<Int, Int>) -> List<Passage> {
+  // Each message's passages have just its words, in its order.
+  claim words_in(result) == woven_words(woven)
+  claim every message, each in woven {
+    words_in(result.filter(passage => passage.message == message))
+      == each.words.map(placed => placed.word)
+  }
+
   texts = woven.map(each => each.words.map(placed => copy placed.word))
   var starts = List.filled(woven.size, Set<Int>())
   for first, target in links {
@@ -159,18 +199,43 @@ fn cut_messages(woven: [Woven], places: Map<Int, Place>, links: Map<Int, Int>) -
 
   var all = List<Passage>()
   for message, text in texts {
-    for i, words in passages.cut(text, starts[message]) {
-      all.push(Passage {
-        message,
-        words,
-        link: if i == 0 { :opens } else { :continues },
-        anchor: [],
-        times_quoted: 0,
-      })
+    invariant words_in(all) == woven_words(woven[..message])
+    invariant every passage in all { passage.message < message }
+    invariant every earlier in 0..message {
+      words_in(all.filter(passage => passage.message == earlier)) == texts[earlier]
     }
+
+    own = cut_message(message, text, starts[message])
+    prove every earlier in 0..message {
+      own.filter(passage => passage.message == earlier).size == 0
+    }
+
+    prove all.filter(passage => passage.message == message).size == 0
+    prove own.filter(passage => passage.message == message) == own
+    all.append(own)
   }
 
   all
+}
+
+fn cut_message(message: Int, text: [Word], starts: Set<Int>) -> List<Passage> {
+  claim words_in(result) == text and every passage in result { passage.message == message }
+
+  var own = List<Passage>()
+  pieces = passages.cut(text, starts)
+  for i, words in take pieces {
+    link: Link = if i == 0 { :opens } else { :continues }
+    own.push(Passage { message, words, link, anchor: [], times_quoted: 0 })
+  }
+
+  own
+}
+
+// Whether the passages have the same words as before, in the same messages.
+spec fn say_the_same(before: [Passage], after: [Passage]) -> Bool {
+  after.size == before.size and every at, passage in before {
+    after[at].message == passage.message and identical(after[at].words, passage.words)
+  }
 }
 
 // Returns the passage in which each word of the corpus is shown.
@@ -186,6 +251,8 @@ fn number_words(corpus: Corpus, repeats: Repeats, woven: [Woven], all: [Passage]
 }
 
 fn link_passages(edit all: [Passage], corpus: Corpus, links: Map<Int, Int>, passage_of: [Int]) {
+  claim say_the_same(old all, all)
+
   for first, target in links {
     fragment = corpus.fragments[corpus.fragment_of_word[first]]
     is_cited = fragment.follows is some(above) and corpus.is_citation(first, above)
@@ -198,6 +265,8 @@ fn link_passages(edit all: [Passage], corpus: Corpus, links: Map<Int, Int>, pass
 }
 
 fn note_copies(edit all: [Passage], corpus: Corpus, repeats: Repeats, passage_of: [Int]) {
+  claim say_the_same(old all, all)
+
   var quotings = List.filled(corpus.words.size, 0)
   for at, origin in repeats.origins {
     edit passage = all[passage_of[at]]

@@ -34,6 +34,9 @@ pub fn gather(
   claim every word: Int { times_placed(result, word) == repeats.times_shown(word) }
   claim are_faithful(corpus, result)
 
+  // No word is put in another message's mouth.
+  claim every each in result { is_own(corpus, each) }
+
   cast = Set.of(by_authority.filter_map(layer => corpus.layers[layer].credit?.person)).keys()
   copies = by_authority
     .group_by(layer => groups.group_of[layer])
@@ -46,12 +49,15 @@ pub fn gather(
   var messages = List<Woven>(), altered = List<Woven>()
   for at, layers in copies {
     invariant are_faithful(corpus, messages) and are_faithful(corpus, altered)
+    invariant every each in messages { is_own(corpus, each) }
+    invariant every each in altered { is_own(corpus, each) }
     invariant every word: Int {
       times_placed(messages, word) + times_placed(altered, word)
         == shares[..at].sum(share => share.count_of(word))
     }
 
     (own, strays) = split_strays(corpus, repeats, shares[at])
+    prove every word in own { corpus.copy_of(word) is some(layer) and layers.has(layer) }
     message = Message { ..describe(corpus, layers, cast), parent: parents[at] }
     messages.push(Woven { message, layers, words: weave(corpus, repeats, layers, own) })
 
@@ -77,14 +83,43 @@ pub spec fn are_faithful(corpus: Corpus, woven: [Woven]) -> Bool {
   }
 }
 
+// A message has only words that were found in its own copies, unless nobody is named for it.
+spec fn is_own(corpus: Corpus, woven: Woven) -> Bool {
+  woven.message.evidence == (Evidence {}) or every placed in woven.words {
+    corpus.copy_of(placed.at) is some(layer) and woven.layers.has(layer)
+  }
+}
+
 // Returns the position in `copies` of each layer's message.
 fn number_layers(corpus: Corpus, copies: [List<Int>]) -> List<Int> {
+  proved require every layer in 0..corpus.layers.size {
+    any layers in copies { layers.has(layer) }
+  }
+
+  claim every layer, message in result { copies.get(message) is some(own) and own.has(layer) }
+
   var message_of = List.filled(corpus.layers.size, 0)
   for message, layers in copies {
-    for layer in layers { message_of[layer] = message }
+    invariant are_numbered(copies, message_of, message)
+
+    for at, layer in layers {
+      invariant are_numbered(copies, message_of, message)
+      invariant every each in layers[..at] { message_of.get(each) == message }
+
+      message_of[layer] = message
+    }
   }
 
   message_of
+}
+
+// Whether each layer of the first `done` messages has the number of a message that it's a copy of.
+spec fn are_numbered(copies: [List<Int>], message_of: [Int], done: Int) -> Bool {
+  every message, layers in copies {
+    message >= done or every layer in layers {
+      message_of.get(layer) is some(found) and copies.get(found) is some(own) and own.has(layer)
+    }
+  }
 }
 
 // Gives each word to the message that its layer is a copy of.
@@ -93,6 +128,12 @@ fn share_out(corpus: Corpus, words: [Int], message_of: [Int], messages: Size) ->
   claim result.size == messages and every share in result { corpus.is_in_order(share) }
   claim every word: Int {
     result.sum(share => share.count_of(word)) == words.count_of(word)
+  }
+
+  claim every message, share in result {
+    every word in share {
+      corpus.copy_of(word) is some(layer) and message_of.get(layer) == message
+    }
   }
 
   var shares = List.filled(messages, List<Int>())
@@ -114,6 +155,7 @@ fn share_out(corpus: Corpus, words: [Int], message_of: [Int], messages: Size) ->
 // Returns the words that are their message's own, and then the strays.
 fn split_strays(corpus: Corpus, repeats: Repeats, words: [Int]) -> (List<Int>, List<Int>) {
   proved require corpus.is_in_order(words)
+  claim every word in result.0 { words.has(word) }
   claim corpus.is_in_order(result.0) and corpus.is_in_order(result.1)
   claim every word: Int {
     result.0.count_of(word) + result.1.count_of(word) == words.count_of(word)
@@ -194,7 +236,7 @@ fn oldest_first(take messages: List<Woven>) -> List<Woven> {
   }
 
   claim every each in result {
-    any other in old messages { identical(each.words, other.words) }
+    any other in old messages { is_same_message(each, other) }
   }
 
   order = List.filled_by(messages.size, at => Int(at)).sorted_by(at => {
@@ -208,7 +250,7 @@ fn oldest_first(take messages: List<Woven>) -> List<Woven> {
   for position, at in order { positions[at] = position }
   for at in 0..messages.size {
     invariant messages.size == old messages.size
-    invariant every i, each in messages { identical(each.words, old messages[i].words) }
+    invariant every i, each in messages { is_same_message(each, old messages[i]) }
     invariant every word: Int {
       times_placed(messages, word) == times_placed(old messages, word)
     }
@@ -220,6 +262,12 @@ fn oldest_first(take messages: List<Woven>) -> List<Woven> {
   prove is_permutation(order, range_list(0, messages.size))
   prove is_permutation(order.map(at => messages[at]), messages)
   order.map(at => messages[at])
+}
+
+spec fn is_same_message(a: Woven, b: Woven) -> Bool {
+  identical(a.words, b.words)
+    and identical(a.layers, b.layers)
+    and identical(a.message.evidence, b.message.evidence)
 }
 
 // Returns a message and its ancestors. Forged headers could make those a ring.

@@ -1,4 +1,5 @@
 // The last stage, which traces every repeated word back to the one copy of it that will be shown.
+import ../reading/prose { is_quote_signs }
 import ./echoes
 import ./groups { Groups }
 import ./layers { Corpus, Fragment }
@@ -170,7 +171,7 @@ fn Repeats.trace_copies(
       for fragment in fragments {
         invariant @has_true_matches(tokens) and identical(known.tokens, tokens)
 
-        @trace_fragment(tokens, fragment, known.find_repeats(fragment))
+        @trace_fragment(corpus, tokens, fragment, known.find_repeats(fragment))
         @find_strays(corpus, fragment, is_complete)
       }
     }
@@ -188,7 +189,13 @@ fn Repeats.has_shown_words(self, fragment: Fragment) -> Bool {
 }
 
 // A word with no tokens, such as "[...]", goes the way of the words that follow it.
-fn Repeats.trace_fragment(edit self, tokens: Tokens, fragment: Fragment, matches: [Int?]) {
+fn Repeats.trace_fragment(
+  edit self,
+  corpus: Corpus,
+  tokens: Tokens,
+  fragment: Fragment,
+  matches: [Int?],
+) {
   proved require every i, found in matches {
     if found is some(last) { tokens.is_match(fragment.start + i, last) }
   }
@@ -199,13 +206,26 @@ fn Repeats.trace_fragment(edit self, tokens: Tokens, fragment: Fragment, matches
   for i in reverse 0..matches.size {
     word = fragment.start + i
     if matches[i] is some(token) {
-      @set_match(tokens, word, token)
+      ends_repeat = word + 1 < fragment.end and @is_shown(word + 1)
+      if not (ends_repeat and is_new_sign(corpus, word, tokens.word_of[token] + 1)) {
+        @set_match(tokens, word, token)
+      }
     } else if tokens.of_words(word, word + 1).is_empty()
         and word + 1 < fragment.end
         and not @is_shown(word + 1) {
-      @set_match(tokens, word, @first_match(tokens, word + 1))
+      token = @first_match(tokens, word + 1)
+      if not (i > 0 and is_new_sign(corpus, word, tokens.word_of[token] - 1)) {
+        @set_match(tokens, word, token)
+      }
     }
   }
+}
+
+// A `>` between new words and a repeat is its writer's, as in "size > limit". It's a repeat only if
+// the other copy has it too, as the word `theirs`.
+fn is_new_sign(corpus: Corpus, word: Int, theirs: Int) -> Bool {
+  text = corpus.words[word].text
+  is_quote_signs(text) and corpus.words.get(theirs)?.text != text
 }
 
 fn Repeats.set_match(edit self, tokens: Tokens, word: Int, token: Int) {

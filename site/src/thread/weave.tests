@@ -42,3 +42,16 @@ test "a copy that has a sentence as one line of code doesn't put other words ins
   expect woven(["> c d e f g h\n>\n> i j k", "> a b\n>\n>     c d e f g h"])
     == "¶a b¶c d e f g h¶i j k"
 }
+
+test "a sign is kept once where one copy was trimmed next to it" {
+  (start, end) =
+    ("the lookup that I added can only fail if size", "limit and the table is full too")
+  expect woven(
+    each(
+      ["> {end}\n>\n> a b c d", "> {start} >\n> limit and the table"],
+      ["> {start} > {end}\n>\n> a b c d", "> {start} >\n> limit and the table"],
+    )
+  ) == "¶{start} > {end}¶a b c d"
+  expect woven(["> a b c d e f\n>\n> {start}{each("", " >")}", "> only fail if size > {end}"])
+    == "¶a b c d e f¶{start} > {end}"
+}

@@ -91,3 +91,20 @@ test "however each reply introduces its quotation, every sentence is its writer'
 
   expect said == expected
 }
+
+test "a quoted byline whose quotation was cut doesn't take the words below it" {
+  paste =
+    "From: Cy Roy\n\nBo Chen wrote:\n{quote(attribute(0, :from_and_date))}>\n> Applied.\n\nGood."
+  expect turns_of([paste]) == ["Bo Chen: Applied.", "Cy Roy, answering Bo Chen: Good."]
+}
+
+test "a From line and a Date line that open a quotation are its header" {
+  paste = "From: Cy Roy\n\nSee this.\n\n{quote(attribute(0, :from_and_date))}>\n> It leaks."
+  expect turns_of([paste]).has("Ann Lee: It leaks.")
+}
+
+// A writer who cut her whole quotation could have sent either of these too. README.md says so.
+test "words straight after an attribution are taken for the named person's, where no marker tells" {
+  paste = "From: Bo Chen\n\nHello.\n\n{attribute(0, each(:sentence, :from_and_date))}\nIt leaks."
+  expect turns_of([paste]).has("Ann Lee: It leaks.")
+}

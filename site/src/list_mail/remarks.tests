@@ -161,3 +161,27 @@ test "remarks are separate even if each has an attribution of its own" {
   expect turns.map(turn => "{turn.cut_text(": ").1 else ""}")
     == ["\ta();", long, "One.", "\tb();", long, "Two."]
 }
+
+const long_remark = "{remark} The old boards do that at every probe."
+
+test "someone who answers a remark in the same words is shown too" {
+  paste = "From: Di\n\nCy wrote:\n> Bo wrote:\n> > > \ta();\n> > {remark}\n> {remark}\n\nFine."
+  expect turns_of([paste])[1..3]
+    == ["Bo, answering Unattributed: {remark}", "Cy, answering Bo: {remark}"]
+}
+
+test "two people who make a long remark about different passages each keep it" {
+  from_bo = "From: Bo\n\n> \tret = a();\n\n{long_remark}"
+  from_di = "From: Di\n\nCy wrote:\n> > \tret = b();\n>\n> {long_remark}\n\nFine."
+  expect turns_of([from_bo, from_di])
+      .filter(turn => turn.contains(remark))
+      .map(turn => turn[..2])
+      .sorted()
+    == ["Bo", "Cy"]
+}
+
+test "a long remark about the same passage is taken for a copy, whatever its attribution says" {
+  from_bo = "From: Bo\n\n> \tret = a();\n\n{long_remark}"
+  from_di = "From: Di\n\nCy wrote:\n> > \tret = a();\n>\n> {long_remark}\n\nFine."
+  expect times_shown([from_bo, from_di]) == 1
+}

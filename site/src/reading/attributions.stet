@@ -115,8 +115,15 @@ fn find_byline(lines: [Line], start: Int) -> Found? {
   }
 
   (sender, date) = (try value_of(fields, "from"), try value_of(fields, "date"))
-  if not is_quote_next(lines, end, depth) { return none }
+  if not is_quote_next(lines, end, depth) and not is_inside_quotation(lines, start) { return none }
   Found { credit: Credit { person: try Person.read(sender), stamp: Stamp.read(date) }, end }
+}
+
+// There, a byline with no quotation is one that a quoter left behind. It isn't a header, which
+// would make all that follows its writer's.
+fn is_inside_quotation(lines: [Line], at: Int) -> Bool {
+  depth = lines[at].depth
+  depth > 0 and lines[..at].any(line => line.depth + Int(line.role == :attribution) >= depth)
 }
 
 fn value_of(fields: [Text], name: Str) -> Text? {

@@ -30,6 +30,7 @@ pub fn find(corpus: Corpus, tokens: Tokens, groups: Groups, remarks: Remarks) ->
         and tokens.ids[place..tokens.starts[corpus.fragments[source].end]].starts_with(ids)
         and could_be_source(corpus, tokens, groups, at, source)
         and not (opens_source and remarks.are_separate(at, source))
+        and not (opens_source and is_own_remark(corpus, tokens, groups, at, source))
         and not leads_to(corpus, tokens, echoes, source, at)
       if is_echo {
         echoes[at] = place
@@ -85,6 +86,13 @@ fn could_be_source(corpus: Corpus, tokens: Tokens, groups: Groups, echo: Int, so
     and (is_fuller
       or not groups.of(source_layer).credits.is_empty()
       or corpus.layers[source_layer].is_original())
+}
+
+// Two people can answer two passages in the same words, and the attributions then show it.
+fn is_own_remark(corpus: Corpus, tokens: Tokens, groups: Groups, echo: Int, source: Int) -> Bool {
+  (layer, source_layer) = (corpus.fragments[echo].layer, corpus.fragments[source].layer)
+  groups.of(layer).contradicts(groups.of(source_layer))
+    and tokens.answer_different_passages(corpus, echo, source)
 }
 
 fn leads_to(corpus: Corpus, tokens: Tokens, echoes: Map<Int, Int>, from: Int, goal: Int) -> Bool {

@@ -62,7 +62,12 @@ fn Grouping.join_by_text(edit self) {
       or overlap.dovetails(@corpus, @tokens)
       or overlap.has_whole_paragraph(@corpus, @tokens)
     if not is_likely or not @groups.can_merge(@corpus, a, b) { continue }
-    if overlap.is_decisive() or not @groups.of(a).contradicts(@groups.of(b)) { @groups.merge(a, b) }
+    if not @groups.of(a).contradicts(@groups.of(b)) {
+      @groups.merge(a, b)
+    } else if @groups.of(a).original is none and overlap.is_decisive(@corpus, @tokens) {
+      // A copy that has been found in a pasted email shows nothing more by being elsewhere too.
+      @groups.merge(a, b)
+    }
   }
 }
 
@@ -165,5 +170,6 @@ fn Grouping.join_if_consistent(edit self, a: Int, b: Int) -> Bool {
 fn Grouping.fits_original(self, layer: Int, other: Int) -> Bool {
   original = @groups.of(other).original else return true
   fragments = @groups.of(layer).layers.flat_map(member => copy @corpus.layers[member].fragments)
-  fragments.is_empty() or fragments.any(fragment => @tokens.is_within(@corpus, fragment, original))
+  fragments.is_empty()
+    or fragments.any(fragment => @tokens.has_paragraphs_of(@corpus, original, fragment))
 }

@@ -79,3 +79,15 @@ test "a nameless copy is matched by one whole paragraph, unless anyone might hav
     expect groups_of([nameless, named]) == [0, 1, 2, group]
   }
 }
+
+test "a quotation of a pasted email doesn't join it to another version that has the same words" {
+  earlier =
+    "On Mon, Mar 2, 2026 at 8:20 AM Ann wrote:\n> {claim_text}\n>\n> {"And so on. ".repeat(5)}\nc"
+  expect groups_of(["{from_ann}{claim_text}", "{ann_wrote}> {claim_text}\nb", earlier])
+    == [0, 1, 0, 3, 4]
+}
+
+test "short paragraphs that a quoter ran together are matched with their original" {
+  original = "{from_ann}> One.\n\nSame here.\n\n> Two.\n\nAnd here."
+  expect groups_of([original, "{ann_wrote}> Same here.\n>\n> And here.\nb"]) == [0, 1, 2, 0]
+}

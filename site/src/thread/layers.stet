@@ -56,14 +56,23 @@ pub fn Corpus.is_citation(self, first: Int, above: Int) -> Bool {
   @layers[@layer_of_word(above)].depth < @layers[@layer_of_word(first)].depth
 }
 
+// Returns the fragment that this one was written under, unless that only cites it.
+pub fn Corpus.answered_by(self, fragment: Int) -> Int? {
+  word = try @fragments[fragment].follows
+  if @is_citation(@fragments[fragment].start, word) { return none }
+  @fragment_of_word[word]
+}
+
 // Returns the first word of each paragraph in a layer, and the word after its last.
 pub fn Corpus.paragraphs(self, layer: Int) -> List<(Int, Int)> {
+  @layers[layer].fragments.flat_map(fragment => @paragraphs_of(fragment))
+}
+
+pub fn Corpus.paragraphs_of(self, fragment: Int) -> List<(Int, Int)> {
   var found = List<(Int, Int)>()
-  for fragment in @layers[layer].fragments {
-    for word in @fragments[fragment].start..@fragments[fragment].end {
-      if @words[word].opening is :unknown | :paragraph(_) { found.push((word, word)) }
-      found[found.size - 1].1 = word + 1
-    }
+  for word in @fragments[fragment].start..@fragments[fragment].end {
+    if @words[word].opening is :unknown | :paragraph(_) { found.push((word, word)) }
+    found[found.size - 1].1 = word + 1
   }
 
   found

@@ -16,7 +16,25 @@ const telling_size = 12
 const stock_phrase_size = 6
 
 // An overlap like this outweighs an attribution that says otherwise.
-pub fn Overlap.is_decisive(self) -> Bool { @shared >= telling_size and @shared * 5 >= @size * 4 }
+pub fn Overlap.is_decisive(self, corpus: Corpus, tokens: Tokens) -> Bool {
+  @shared >= telling_size
+    and @shared * 5 >= @size * 4
+    and @shared - @stock_size(corpus, tokens) >= telling_size
+}
+
+// Counts the tokens of the remarks that the source makes too, but only about other passages.
+fn Overlap.stock_size(self, corpus: Corpus, tokens: Tokens) -> Int {
+  corpus.layers[@copy_layer].fragments.sum(ours => {
+    ids = tokens.of_fragment(corpus, ours)
+    alike = corpus.layers[@source].fragments.filter(theirs => {
+      ids.common_prefix(tokens.of_fragment(corpus, theirs)).size >= shingle_size
+    })
+
+    is_stock = not alike.is_empty()
+      and alike.all(theirs => tokens.answer_different_passages(corpus, ours, theirs))
+    if is_stock { ids.size } else { 0 }
+  })
+}
 
 // Two trimmed copies may share only a little, but most of a quotation has to be in its original.
 pub fn Overlap.is_suggestive(self, corpus: Corpus) -> Bool {

@@ -109,12 +109,7 @@ fn Remarks.has_words_at(self, fragment: Int, place: Int) -> Bool {
   @tokens.ids[place..end].starts_with(@ids(fragment))
 }
 
-// Returns the fragment that this one was written under, unless that only cites it.
-fn Remarks.above(self, fragment: Int) -> Int? {
-  word = try @corpus.fragments[fragment].follows
-  if @corpus.is_citation(@corpus.fragments[fragment].start, word) { return none }
-  @corpus.fragment_of_word[word]
-}
+fn Remarks.above(self, fragment: Int) -> Int? { @corpus.answered_by(fragment) }
 
 fn Remarks.fragment_at(self, token: Int) -> Int { @corpus.fragment_of_word[@tokens.word_of[token]] }
 

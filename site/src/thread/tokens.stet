@@ -138,10 +138,26 @@ pub fn Tokens.paragraphs(self, corpus: Corpus, layer: Int) -> List<List<Int>> {
 
 // Whether all of a fragment is somewhere in a layer, word for word.
 pub fn Tokens.is_within(self, corpus: Corpus, fragment: Int, layer: Int) -> Bool {
-  part = @of_fragment(corpus, fragment)
+  @has_run(corpus, layer, @of_fragment(corpus, fragment))
+}
+
+// Whether each paragraph of a fragment is somewhere in a layer. A quoter may have cut between them.
+pub fn Tokens.has_paragraphs_of(self, corpus: Corpus, layer: Int, fragment: Int) -> Bool {
+  corpus.paragraphs_of(fragment)
+    .all(((start, end)) => @has_run(corpus, layer, @of_words(start, end)))
+}
+
+fn Tokens.has_run(self, corpus: Corpus, layer: Int, part: [Int]) -> Bool {
   corpus.layers[layer].fragments.any(
     other => find_run(@of_fragment(corpus, other), part) is not none
   )
+}
+
+// Whether two fragments are each directly under a passage, and those don't end alike.
+pub fn Tokens.answer_different_passages(self, corpus: Corpus, a: Int, b: Int) -> Bool {
+  x = @of_fragment(corpus, corpus.answered_by(a) else return false)
+  y = @of_fragment(corpus, corpus.answered_by(b) else return false)
+  x.common_suffix(y).size < min(shingle_size, min(x.size, y.size))
 }
 
 pub fn find_run(whole: [Int], part: [Int]) -> Int? {

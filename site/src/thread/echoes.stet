@@ -92,7 +92,9 @@ fn could_be_source(corpus: Corpus, tokens: Tokens, groups: Groups, echo: Int, so
 fn is_own_remark(corpus: Corpus, tokens: Tokens, groups: Groups, echo: Int, source: Int) -> Bool {
   (layer, source_layer) = (corpus.fragments[echo].layer, corpus.fragments[source].layer)
   groups.of(layer).contradicts(groups.of(source_layer))
-    and tokens.answer_different_passages(corpus, echo, source)
+    and tokens.ending_above(corpus, echo) is some(ours)
+    and tokens.ending_above(corpus, source) is some(theirs)
+    and ours != theirs
 }
 
 fn leads_to(corpus: Corpus, tokens: Tokens, echoes: Map<Int, Int>, from: Int, goal: Int) -> Bool {

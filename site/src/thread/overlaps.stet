@@ -24,14 +24,22 @@ pub fn Overlap.is_decisive(self, corpus: Corpus, tokens: Tokens) -> Bool {
 
 // Counts the tokens of the remarks that the source makes too, but only about other passages.
 fn Overlap.stock_size(self, corpus: Corpus, tokens: Tokens) -> Int {
-  corpus.layers[@copy_layer].fragments.sum(ours => {
-    ids = tokens.of_fragment(corpus, ours)
-    alike = corpus.layers[@source].fragments.filter(theirs => {
-      ids.common_prefix(tokens.of_fragment(corpus, theirs)).size >= shingle_size
-    })
+  // For each way in which the source's fragments open, these are the endings that they're under.
+  var endings = Map<Int, Set<List<Int>?>>()
+  for fragment in corpus.layers[@source].fragments {
+    ids = tokens.of_fragment(corpus, fragment)
+    if ids.size < shingle_size { continue }
+    endings.get_or_insert(shingle(ids, 0), Set()).add(tokens.ending_above(corpus, fragment))
+  }
 
-    is_stock = not alike.is_empty()
-      and alike.all(theirs => tokens.answer_different_passages(corpus, ours, theirs))
+  corpus.layers[@copy_layer].fragments.sum(fragment => {
+    ids = tokens.of_fragment(corpus, fragment)
+    ours = tokens.ending_above(corpus, fragment)
+    is_stock = ids.size >= shingle_size
+      and ours is not none
+      and endings.get(shingle(ids, 0)) is some(theirs)
+      and not theirs.has(none)
+      and not theirs.has(ours)
     if is_stock { ids.size } else { 0 }
   })
 }

@@ -153,11 +153,9 @@ fn Tokens.has_run(self, corpus: Corpus, layer: Int, part: [Int]) -> Bool {
   )
 }
 
-// Whether two fragments are each directly under a passage, and those don't end alike.
-pub fn Tokens.answer_different_passages(self, corpus: Corpus, a: Int, b: Int) -> Bool {
-  x = @of_fragment(corpus, corpus.answered_by(a) else return false)
-  y = @of_fragment(corpus, corpus.answered_by(b) else return false)
-  x.common_suffix(y).size < min(shingle_size, min(x.size, y.size))
+// Returns the last few tokens of the passage that a fragment is directly under, if there is one.
+pub fn Tokens.ending_above(self, corpus: Corpus, fragment: Int) -> List<Int>? {
+  @of_fragment(corpus, try corpus.answered_by(fragment)).last_items(shingle_size).list()
 }
 
 pub fn find_run(whole: [Int], part: [Int]) -> Int? {

@@ -47,16 +47,22 @@ pub fn Email.line_id(self, line: Int) -> LineId {
 pub fn read_all(pastes: [Paste], fixes: [LineFix] = []) -> List<Email> {
   claim every email in result { is_faithful(email, fixes) }
 
+  // No email is left out.
+  claim result.map(email => email.envelope) == pastes.flat_map(paste => envelope.split(paste.text))
+
   var emails = List<Email>()
-  for paste in pastes {
-    for envelope in envelope.split(paste.text) { emails.push(read(paste.id, envelope, fixes)) }
+  for at, paste in pastes {
+    invariant emails.map(email => email.envelope)
+      == pastes[..at].flat_map(each => envelope.split(each.text))
+
+    emails.append(envelope.split(paste.text).map(envelope => read(paste.id, envelope, fixes)))
   }
 
   emails
 }
 
 fn read(paste: Int, take envelope: Envelope, fixes: [LineFix]) -> Email {
-  claim is_faithful(result, fixes)
+  claim is_faithful(result, fixes) and identical(result.envelope, old envelope)
 
   var lines = read_lines(envelope)
   for fix in fixes {

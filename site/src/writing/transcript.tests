@@ -1,3 +1,4 @@
+import ../thread/arguments { Habits, invent, words_in }
 import ../thread/conversation
 import ../thread/helpers { read_emails }
 import ../thread/speakers
@@ -25,4 +26,12 @@ test "a transcript names each speaker, and rules off each exchange" {
     "[Bo, answering Unattributed]",
     "b2",
   ]
+}
+
+test "a transcript has the conversation's words, once and in order" (seed: u32, habits: Habits) {
+  texts = invent(seed, 2 + seed % 7, habits).map(email => copy email.text)
+  untangled = thread.untangle(read_emails(texts))
+  expect words_in(transcript(texts)) == conversation.arrange(untangled).flat_map(turn => {
+    untangled.passages[turn.passage].words.flat_map(word => words_in(word.text))
+  })
 }

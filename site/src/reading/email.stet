@@ -51,10 +51,7 @@ pub fn read_all(pastes: [Paste], fixes: [LineFix] = []) -> List<Email> {
   claim result.map(email => email.envelope) == pastes.flat_map(paste => envelope.split(paste.text))
 
   var emails = List<Email>()
-  for at, paste in pastes {
-    invariant emails.map(email => email.envelope)
-      == pastes[..at].flat_map(each => envelope.split(each.text))
-
+  for paste in pastes {
     emails.append(envelope.split(paste.text).map(envelope => read(paste.id, envelope, fixes)))
   }
 
@@ -66,8 +63,6 @@ fn read(paste: Int, take envelope: Envelope, fixes: [LineFix]) -> Email {
 
   var lines = read_lines(envelope)
   for fix in fixes {
-    invariant is_faithful(Email { paste, envelope, lines }, fixes)
-
     if fix.at.paste == paste
         and fix.at.email == envelope.number
         and edit lines.get(fix.at.line) is some(line) {

@@ -32,7 +32,6 @@ pub fn Groups.merge(edit self, a: Int, b: Int) {
   if kept == emptied { return }
   moved = replace(edit @all[emptied], Group { layers: [], original: none, credits: [] })
   for at, layer in moved.layers {
-    invariant @group_of.size == old @group_of.size
     invariant every each, group in @group_of {
       if moved.layers[..at].has(each) { group == kept } else { group == old @group_of[each] }
     }

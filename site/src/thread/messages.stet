@@ -50,7 +50,6 @@ pub fn gather(
   for at, layers in copies {
     invariant are_faithful(corpus, messages) and are_faithful(corpus, altered)
     invariant every each in messages { is_own(corpus, each) }
-    invariant every each in altered { is_own(corpus, each) }
     invariant every word: Int {
       times_placed(messages, word) + times_placed(altered, word)
         == shares[..at].sum(share => share.count_of(word))
@@ -102,12 +101,7 @@ fn number_layers(corpus: Corpus, copies: [List<Int>]) -> List<Int> {
   for message, layers in copies {
     invariant are_numbered(copies, message_of, message)
 
-    for at, layer in layers {
-      invariant are_numbered(copies, message_of, message)
-      invariant every each in layers[..at] { message_of.get(each) == message }
-
-      message_of[layer] = message
-    }
+    for layer in layers { message_of[layer] = message }
   }
 
   message_of
@@ -249,18 +243,10 @@ fn oldest_first(take messages: List<Woven>) -> List<Woven> {
   var positions = List.filled(messages.size, 0)
   for position, at in order { positions[at] = position }
   for at in 0..messages.size {
-    invariant messages.size == old messages.size
-    invariant every i, each in messages { is_same_message(each, old messages[i]) }
-    invariant every word: Int {
-      times_placed(messages, word) == times_placed(old messages, word)
-    }
-
     parent = messages[at].message.parent.map(parent => positions[parent])
     messages[at].message.parent = if (parent else 0) < positions[at] { parent } else { none }
   }
 
-  prove is_permutation(order, range_list(0, messages.size))
-  prove is_permutation(order.map(at => messages[at]), messages)
   order.map(at => messages[at])
 }
 

@@ -33,8 +33,6 @@ pub fn Repeats.shown_words(self, corpus: Corpus, layers: [Int]) -> List<Int> {
   spec is_whole = is_permutation(layers, range_list(0, corpus.layers.size))
   var shown = List<Int>()
   for at, layer in layers {
-    invariant every word in shown { corpus.copy_of(word) is some(own) and layers[..at].has(own) }
-    invariant if is_whole { corpus.is_in_order(shown) }
     invariant every word: Int {
       shown.count_of(word)
         == if @times_shown(word) == 1 {
@@ -52,7 +50,6 @@ pub fn Repeats.shown_words(self, corpus: Corpus, layers: [Int]) -> List<Int> {
     every layer in 0..corpus.layers.size { layers.count_of(layer) == 1 }
   } by {
     prove every layer in 0..corpus.layers.size { layers.count_of(layer) == 1 } by {
-      permutation_count_of(layers, range_list(0, corpus.layers.size), layer)
       once_in_range(corpus.layers.size, layer)
     }
   }
@@ -76,10 +73,6 @@ fn Repeats.shown_by_layer(self, corpus: Corpus) -> List<List<Int>> {
 
   var by_layer = List.filled(corpus.layers.size, List<Int>())
   for at in 0..@origins.size {
-    invariant every word in 0..at {
-      @origins[word] != word or (corpus.copy_of(word) is some(own) and 0 <= own < by_layer.size)
-    }
-
     invariant every layer, words in by_layer {
       corpus.is_in_order(words)
         and (every word in words { word < at and corpus.copy_of(word) == layer })
@@ -113,14 +106,10 @@ pub fn find(corpus: Corpus, tokens: Tokens, groups: Groups) -> Repeats {
   remarks = remarks.find(corpus, tokens)
   echoes = echoes.find(corpus, tokens, groups, remarks)
   for _, layers in tokens.layers_by_authority(corpus).group_by(layer => groups.group_of[layer]) {
-    invariant repeats.has_true_matches(tokens)
-
     repeats.trace_copies(corpus, tokens, remarks, layers, echoes)
   }
 
   for fragment, place in echoes {
-    invariant repeats.has_true_matches(tokens)
-
     repeats.trace_echo(tokens, corpus.fragments[fragment], place)
   }
 
@@ -162,15 +151,11 @@ fn Repeats.trace_copies(
   is_complete = corpus.layers[layers[0]].is_original()
   var known = Known(corpus, tokens, remarks, is_complete)
   for layer in layers {
-    invariant @has_true_matches(tokens) and identical(known.tokens, tokens)
-
     fragments = corpus.layers[layer].fragments
       .filter(at => not echoes.has(at))
       .map(at => corpus.fragments[at])
     if layer != layers[0] {
       for fragment in fragments {
-        invariant @has_true_matches(tokens) and identical(known.tokens, tokens)
-
         @trace_fragment(corpus, tokens, fragment, known.find_repeats(fragment))
         @find_strays(corpus, fragment, is_complete)
       }
@@ -285,15 +270,10 @@ fn Repeats.skip_to_origins(edit self, tokens: Tokens) {
 
   shown = List.filled_by(tokens.ids.size, token => @shown_token(tokens, token))
   for word in 0..@origins.size {
-    invariant @origins.size == old @origins.size
-    invariant every each, origin in @origins { (origin == each) == (old @origins[each] == each) }
-
     if @is_shown(word) { continue }
     @origins[word] = tokens.word_of[shown[@matches[word]]]
     @first_origins[word] = tokens.word_of[shown[@first_match(tokens, word)]]
   }
-
-  prove every token in 0..tokens.ids.size { @shows(tokens, token, shown[token]) }
 }
 
 fn Repeats.shown_token(self, tokens: Tokens, start: Int) -> Int {

@@ -46,9 +46,6 @@ pub fn Known.find_repeats(edit self, fragment: Fragment) -> List<Int?> {
   var repeats = List<Int?>(), word = fragment.start
   while word < fragment.end {
     invariant word == fragment.start + repeats.size
-    invariant every i, found in repeats {
-      if found is some(last) { @tokens.is_match(fragment.start + i, last) }
-    }
 
     run = @best_run(fragment, word) else {
       repeats.push(none)
@@ -57,13 +54,6 @@ pub fn Known.find_repeats(edit self, fragment: Fragment) -> List<Int?> {
     }
 
     while word < fragment.end and @tokens.starts[word + 1] <= run.start + run.size {
-      invariant word == fragment.start + repeats.size
-        and 0 <= word < @tokens.starts.size
-        and run.start <= @tokens.starts[word]
-      invariant every i, found in repeats {
-        if found is some(last) { @tokens.is_match(fragment.start + i, last) }
-      }
-
       last_token = @tokens.starts[word + 1] - 1
       repeats.push(run.target + last_token - run.start)
       word += 1

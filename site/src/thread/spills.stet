@@ -52,8 +52,6 @@ pub fn repair(edit emails: [Email], found: [Spill]) {
   }
 
   for at, spill in found {
-    invariant are_same_emails(old emails, emails)
-    invariant every i, email in old emails { none_shallower(email.lines, emails[i].lines) }
     invariant if found[..at].last() is some(last) {
       emails[last.email].lines[last.line].depth == last.depth
     }

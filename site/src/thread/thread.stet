@@ -64,7 +64,6 @@ pub fn untangle(take emails: List<Email>) -> Thread {
   link_passages(edit passages, corpus, links, passage_of)
   note_copies(edit passages, corpus, repeats, passage_of)
 
-  prove identical(words_in(passages), woven_words(woven))
   proof none_made_up(corpus, repeats, woven)
   proof none_lost(corpus, tokens, repeats, woven)
   traces = trace_lines(corpus, repeats, woven, passage_of)
@@ -92,7 +91,6 @@ fn match_copies(edit emails: [Email]) -> (Corpus, Tokens, Groups) {
   claim said_by(result.0.words) == said_in(emails) and result.1.spell(result.0.words)
 
   loop {
-    invariant are_same_emails(old emails, emails)
     decreases spills.headroom(emails)
 
     corpus = layers.peel(emails)
@@ -199,19 +197,13 @@ fn cut_messages(woven: [Woven], places: Map<Int, Place>, links: Map<Int, Int>) -
 
   var all = List<Passage>()
   for message, text in texts {
-    invariant words_in(all) == woven_words(woven[..message])
     invariant every passage in all { passage.message < message }
     invariant every earlier in 0..message {
       words_in(all.filter(passage => passage.message == earlier)) == texts[earlier]
     }
 
     own = cut_message(message, text, starts[message])
-    prove every earlier in 0..message {
-      own.filter(passage => passage.message == earlier).size == 0
-    }
 
-    prove all.filter(passage => passage.message == message).size == 0
-    prove own.filter(passage => passage.message == message) == own
     all.append(own)
   }
 

@@ -117,13 +117,7 @@ fn add_attributions(edit all: List<Row>, voices: [Int], introduced: Size) {
   claim read_back(all) == read_back(old all) and voices_after(all) == voices
   claim if has_code_alone(old all) { has_code_alone(all) }
 
-  for level in introduced..voices.size {
-    invariant read_back(all) == read_back(old all)
-    invariant voices_after(all)
-      == if level == introduced { voices_after(old all) } else { voices[..level] }
-
-    all.push(:attribution(level, voices[level]))
-  }
+  for level in introduced..voices.size { all.push(:attribution(level, voices[level])) }
 }
 
 fn add_passage(edit all: List<Row>, words: [Word], depth: Size) {

@@ -68,11 +68,6 @@ proof fn is_placed(corpus: Corpus, repeats: Repeats, woven: [Woven], at: Int) {
   claim any other in woven_words(woven) { said(other) == said(corpus.words[at]) }
 
   flattened(corpus, woven)
-  prove positions(all_placed(woven)).count_of(at) == 1
-  prove positions(all_placed(woven)).has(at)
-  if positions(all_placed(woven)).find_where(each => each == at) is some(i) {
-    prove said(woven_words(woven)[i]) == said(corpus.words[at])
-  }
 }
 
 proof fn part_is_shown(

@@ -3,7 +3,7 @@ import json { Json }
 import ./attributions
 import ./code
 import ./envelope { Envelope }
-import ./line { Damage, Line, Role, are_intact }
+import ./line { Damage, Line, Role, are_intact, is_intact }
 import ./markers
 import ./patches
 import ./rewrap
@@ -60,6 +60,9 @@ pub fn read_all(pastes: [Paste], fixes: [LineFix] = []) -> List<Email> {
 
 fn read(paste: Int, take envelope: Envelope, fixes: [LineFix]) -> Email {
   claim is_faithful(result, fixes) and identical(result.envelope, old envelope)
+  claim every at, line in recognize_patches(old envelope.body) {
+    is_intact(line, result.lines[at]) or any fix in fixes { fix.at == result.line_id(at) }
+  }
 
   var lines = read_lines(envelope)
   for fix in fixes {

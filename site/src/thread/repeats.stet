@@ -91,7 +91,7 @@ fn Repeats.shown_by_layer(self, corpus: Corpus) -> List<List<Int>> {
 pub fn find(corpus: Corpus, tokens: Tokens, groups: Groups) -> Repeats {
   proved require tokens.spell(corpus.words)
 
-  // A word is folded only if all of it is somewhere else, and each part of it is shown in the end.
+  // A folded word is matched with a run of equal tokens, and each of them is shown in the end.
   claim result.has_true_matches(tokens)
   claim result.shows_every_token(tokens)
 

@@ -11,6 +11,18 @@ It's written in Stet, whose pages are experimental. This one has been tried only
     stet prove
     stet release        # writes the site to site/dist
 
+## Open questions
+
+Each of these is just what some other email would look like, so the page has to choose. It doesn't mark
+the name as doubtful. Should it?
+
+- **A writer cuts her whole quotation, keeps its attribution, and writes under it.** Her words go to the
+  person who is named if the attribution is a From line and a Date line. They also do if she wrote above
+  it too, and no line of her email has a marker. A second email, or text copied from a webmail's screen,
+  looks the same.
+- **Two people make the same remark of eight words or more,** about the same passage or where a copy
+  doesn't show which. It can be taken for one remark that was quoted twice, and shown under one of them.
+
 ## Using it
 
 Paste an email, drop a .eml or mbox file, or press **Try an example**. Add any related replies, since
@@ -26,38 +38,65 @@ they can fill in words that were trimmed and names that were lost.
 
 Reading email takes guesses: what's a marker, an attribution, a spilled word, a signature, code or a
 repeat. **Those guesses are only tested, and can be wrong,** which is why Stages shows them. The proofs
-are about single steps, and that the steps fit together is tested.
+say what holds whatever was guessed. They start from an email's body, so splitting a paste into emails
+and decoding them is only tested, and so is all that the page draws or saves. They're about calls that
+return: that untangling never panics or hangs is only tested, apart from the one loop named below. An
+index that isn't proved safe is checked at run time.
+
+**No word is lost or made up.** Speech is every line that ends up as prose or code.
+- Proved, of untangling as a whole: every word that's shown is a word of speech, with its exact text,
+  and isn't shown more often than it was pasted. Every word of speech is shown, or else each part of it
+  is in a word that's shown.
+- Proved, of finding repeats: the place that a word is matched with has all its parts, in order.
+- Two words count as equal whatever their spacing and the curl of their quotation marks. A `>`, or a
+  mark such as `[...]`, that stands by itself doesn't count, so it can be lost or gained when two copies
+  are folded. Splitting at spaces and straightening the marks are only tested.
+- Only tested: that a word is folded into a copy of the same passage, and not just into an equal word.
 
 **A repeated quotation appears once, under its original speaker, or is marked unattributed.**
-- Proved: the conversation has every passage exactly once. Given what was found about a message, your
-  correction wins, then its header, then its attribution. If attributions disagree, or nothing names
-  the speaker, it's unattributed and doubtful. A name from a signature alone is doubtful.
-- Only tested: recognizing the repeats, and finding the evidence for each name.
+- Proved, step by step: a word that isn't folded is put in one message, once. That message has only
+  words from the copies that were matched with it, unless it names nobody. Its passages have just its
+  words, and the conversation has every passage exactly once.
+- Proved: given what was found about a message, your correction wins, then its header, then its
+  attribution. If attributions disagree, or nothing names the speaker, it's unattributed and doubtful.
+  A name from a signature alone is doubtful.
+- Only tested: that repeats are folded at all, matching copies with messages, finding the evidence for
+  each name, and that those steps fit together.
 
 **No speaker's words are reordered or reworded.**
-- Proved: a line of prose is split into exactly its words, unless rewrapping strewed `>` signs through
-  it. Cutting a message into passages, and wrapping those into rows, keeps every word in order. The
+- Proved: a line of prose is split into exactly its words. If rewrapping strewed markers through it,
+  just the words that are all `>` signs go, which takes the writer's own in "size > limit" too.
+- Proved, step by step: weaving a message together never swaps two words that are shown from the same
+  copy. Cutting it into passages, and wrapping those into rows, keeps every word in order. The
   conversation never swaps two passages of one message.
-- Only tested: putting a message together from several partial copies, and placing each answer.
+- Proved: repairing wrapped lines comes to an end, and leaves each line's text as it was.
+- Only tested: the order of words that come from different copies, placing each answer, and the
+  transcript.
 
 **Lines recognized as code keep their spacing exactly.**
-- Proved: a line's marker and text together are the line, and a marker takes at most one space after
-  its last `>`. A line of code becomes one unit with exactly that text, and when a passage is written
-  out, each such unit is there byte for byte.
+- Proved: after every stage and correction, a line's marker and text together are the line that was in
+  the body. A marker takes at most one space after its last `>`. A line of code is shown as one unit
+  with exactly that text, and when a passage is written out or quoted, each such unit is there byte for
+  byte on a line of its own. A line that's folded is shown as the better copy has it.
 - Only tested: recognizing code, and drawing it.
 
-**A line of a patch is never dropped as a signature.**
-- Proved: the signature stage leaves alone every line that has been recognized as a patch's.
+**A line of a patch stays code.**
+- Proved: once a line has been recognized as a patch's, no stage sets it aside or makes it prose, and
+  nor does the repair of wrapped lines. Only your correction of that line can. It can still be folded
+  into another copy, like any repeat.
 - Only tested: recognizing those lines.
 
 **A reply quotes only what you picked.**
-- Proved: the reply's plan has just the picked passages, in the conversation's order.
-- Only tested: the text that's written from that plan, with its attributions and depths.
+- Proved: the reply's plan has just the picked passages, in the conversation's order. Its text has each
+  of their words once and in order, under an attribution of that passage's own message, with each
+  answer straight after its passage. It has nothing else but markers, blank lines and `[...]`.
+- Only tested: how deep each passage is quoted, where `[...]` goes, that a name or a date has no line
+  break in it, and keeping your ticks and answers with their passages.
 
-The widest tests invent arguments in which every word says who wrote it, then trim and rewrap them
-and check the first three rules on the result (thread/rules.tests). Others untangle the page's own
-replies (writing/reply.tests), mangle the example (thread/damage.tests), and use the page as a person
-would. All the test emails are invented.
+The widest tests invent threads whose truth is known, and check the result against it. Some trim and
+rewrap arguments (thread/rules.tests), and some mix the habits of list mail (list_mail/mixed.tests).
+Others untangle the page's own replies (writing/reply.tests), mangle the example (thread/damage.tests),
+and use the page as a person would. All the test emails are invented.
 
 ## Where the brief was silent
 
@@ -74,15 +113,18 @@ would. All the test emails are invented.
 
 ## Kernel list mail
 
-These rules are only tested, and each has inputs that it can't settle.
+Recognizing these habits is only tested, and each rule has inputs that it can't settle.
 
 - **A From line and a Date line** with no other field, above a quotation, are its attribution. If they
   open the paste or follow an mbox's separator they're a header, so paste such a reply with its own
   header. A second email in a paste that has only those two fields, and begins with a quotation, is
-  taken for part of the first.
+  taken for part of the first. Inside a quotation they're an attribution even if what they introduced
+  has been cut.
 - **The same remark under several passages** is shown under each, if one email quotes it each time
   directly under a different passage that it quotes just once. Otherwise it's folded as a repeat: say,
   if it's under two identical lines, or is also quoted by itself, or its writer's own email has it once.
+  If the attributions name two people or two times, it's enough that each is directly under a different
+  passage.
 - **A wrapped line that lost its markers** goes back to its quotation, however long it is, if another
   pasted copy has all of its words straight after the quoted ones. So does an answer that happens to be
   those very words, unless it's a trailer such as Acked-by. With no other copy it's a guess, which is
@@ -112,9 +154,10 @@ email takes two to five seconds, and up to twice that if another copy has to rep
 | writing/ | The reply, the transcript, and the paragraphs that the page draws |
 | desk/ | The page's saved state |
 | views/ | The page |
-| list_mail/ | Tests of each rule for kernel list mail, on examples and on drawn emails |
+| list_mail/ | Tests of each rule for kernel list mail, on examples and on drawn emails, alone and mixed |
 
-The first three have no vars or views, and hold all the claims.
+The first three have no vars or views, and hold all the claims. Those about untangling as a whole are on
+`untangle` in thread/thread.stet. The top folder proofs/ has proofs that took Stet a long search.
 
 The page uses Stet's look, dialogs, toasts, tabs, menus, tooltips, combobox, uploads, avatars, icons and
 code_view. These parts might have fitted, and were left:

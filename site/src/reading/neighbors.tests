@@ -1,5 +1,5 @@
 // An attribution is set aside, so it mustn't take anyone's words with it.
-import ../thread/helpers { turns_of }
+import ../thread/helpers { quote, turns_of }
 
 const ann_wrote = "On Tue, 3 Mar 2026 10:00:00 +0000, Ann Lee wrote:"
 
@@ -13,4 +13,45 @@ test "a sentence that mentions an address isn't an attribution" {
   sentence = "Ann <ann@example.org> is wrong about this, since the driver writes:"
   expect turns_of(["From: Bo\n\nHi.\n\n{sentence}\n\n\tfoo(1);"])
     == ["Bo: Hi.\n\n{sentence}\n\n\tfoo(1);"]
+}
+
+// Each of these begins or ends as part of an attribution does.
+const lookalikes: List<Text> = [
+  "Acked-by: Bo Chen <bo@example.org>",
+  "Bo Chen <bo@example.org>",
+  "#include <linux/clk.h>",
+  "See <https://example.org/1>",
+  "On 6.12.30 it still crashes for me",
+  "On 4096 CPUs too!",
+  "At 10:30 on 3 March it hung, but why?",
+  "I asked cy@example.org and she wrote:",
+  "Cy <cy@example.org> saw 6.12 fail, and so the driver now writes:",
+]
+
+const attributions: List<Text> = [
+  ann_wrote,
+  "On Tue, Mar 3, 2026 at 9:14 AM Ann Lee <ann@example.org> wrote:",
+  "On 3/3/26 09:14, Ann Lee wrote:",
+  "Le mar. 3 mars 2026 à 09:14, Ann Lee <ann@example.org> a écrit :",
+  "Ann Lee <ann@example.org> writes:",
+  "Ann Lee <ann@example.org> on Tue, 2026/03/03 09:14 wrote:",
+  "Ann Lee <ann@example.org> 于2026年3月3日周二 09:14写道：",
+  "Ann Lee wrote:",
+]
+
+test "whatever line is above an attribution, it stays its writer's, and so does the quotation" {
+  (above, attribution) =
+    (lookalikes[each(0..lookalikes.size)], attributions[each(0..attributions.size)])
+  body = "Hi.\n\n{above}\n{attribution}\n> It leaks."
+  paste = each("From: Bo\n\n{body}", "From: Cy\n\nBo wrote:\n{quote(body)}")
+  expect turns_of([paste]) == ["Ann Lee: It leaks.", "Bo, replying to Ann Lee: Hi.\n\n{above}"]
+}
+
+test "an attribution that's wrapped anywhere after its date is still read whole" {
+  words = attributions[each(0..5)].words().list().map(word => "{word}")
+  date_end = (words.find_last_where(word => word.bytes.any(byte => byte.is_digit())) else 2) + 1
+  for at in date_end..words.size {
+    wrapped = "{words[..at].join(" ")}\n{words[at..].join(" ")}"
+    expect turns_of(["From: Bo\n\n{wrapped}\n> It leaks."]) == ["Ann Lee: It leaks."]
+  }
 }

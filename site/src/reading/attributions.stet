@@ -1,5 +1,5 @@
 // The second stage, which finds the lines that say who is being quoted.
-import ./credit { Credit, has_opener }
+import ./credit { Credit, could_be_wrapped }
 import ./fields { field_name, is_folded }
 import ./line { Line, are_intact }
 import ./person { Person }
@@ -57,15 +57,10 @@ fn find_sentence(lines: [Line], start: Int) -> Found? {
       return if is_convincing { Found { credit, end: at + 1 } } else { none }
     }
 
-    if not could_be_wrapped(sentence) { break }
+    if not could_be_wrapped(sentence, lines.get(at + 1)?.text.trim() else "") { break }
   }
 
   none
-}
-
-fn could_be_wrapped(start: Str) -> Bool {
-  if start.ends_with(".") { return false }
-  (has_opener(start) and start.bytes.count(byte => byte.is_digit()) >= 4) or start.ends_with(">")
 }
 
 fn is_quote_next(lines: [Line], from: Int, depth: Int) -> Bool {

@@ -1,5 +1,6 @@
 // Reads an attribution, such as "On 3 March 2026, Ngozi Okafor wrote:".
 import ./person { Person, cut_address, looks_like_name }
+import ./prose { ends_sentence }
 import ./stamp { Stamp }
 
 pub data Credit { person: Person, stamp: Stamp? = none }
@@ -19,6 +20,9 @@ const middle_verbs: List<Text> = [" schrieb ", " schreef ", " skrev "]
 const date_endings: List<Text> = [
   "AM", "PM", "am", "pm", "Uhr", "UTC", "GMT", "CET", "CEST", "PST", "PDT", "EST", "EDT", "BST",
 ]
+
+// The only words in lower case that a program puts among its dates and names.
+const linking_words: List<Text> = ["on", "at", "am", "pm", "via", "behalf", "of"]
 
 const separators = ascii_set(" ,[]")
 
@@ -46,7 +50,32 @@ pub fn Credit.read(sentence: Str) -> Credit? {
 // "Bob wrote:" could be an ordinary sentence, but one with a date or an address is a program's.
 pub fn Credit.is_formal(self) -> Bool { @stamp is not none or not @person.address.is_empty() }
 
-pub fn has_opener(text: Str) -> Bool { strip_opener(text) is not none }
+// Whether `start` could be the first part of an attribution that carries on in the line `next`.
+pub fn could_be_wrapped(start: Str, next: Str) -> Bool {
+  // Tags and signatures end with an address too, so only the verb can follow one.
+  if start.ends_with(">") {
+    return next.starts_with("于") or closing_verbs.any(verb => next.starts_with(verb))
+  }
+
+  opens_with_date(start)
+    and not opens_with_date(next)
+    and not ends_sentence(start)
+    and (start.has(':') or not is_wordy(start) or Credit.read(next) is none)
+}
+
+fn opens_with_date(text: Str) -> Bool {
+  strip_opener(text) is not none and text.bytes.count(byte => byte.is_digit()) >= 4
+}
+
+// Whether this is part of someone's sentence, and not just a date or a name.
+fn is_wordy(text: Str) -> Bool {
+  words = text.words().list().map(word => word.trim_chars(separators))
+  words.count(word => is_lower_case(word) and not linking_words.any(link => link == word)) >= 2
+}
+
+fn is_lower_case(word: Str) -> Bool {
+  not word.is_empty() and word.bytes.all(byte => byte is 'a'..='z')
+}
 
 fn strip_opener(text: Str) -> Str? {
   opener = try openers.first_where(opener => text.starts_with(opener))
@@ -65,7 +94,8 @@ fn read_quoting(rest: Str) -> Credit? {
 
 fn read_date_and_name(text: Str) -> Credit? {
   dated = strip_opener(text) else return Credit { person: try read_named(text.trim_prefix("* ")) }
-  (before, address, _) = cut_address(dated)
+  (before, address, after) = cut_address(dated)
+  if is_wordy(after) { return none }
   words = before.words().list()
   var date_size = 1 + (try words.find_last_where(starts_with_number))
   while words.get(date_size) is some(word) and date_endings.has(word.trim_suffix(",")) {
@@ -87,7 +117,7 @@ fn read_named(text: Str) -> Person? {
   if person.address.is_empty() {
     is_sentence = ["I", "You", "As", "So", "And", "But", "The"].has(person.name.cut(' ').0)
     if is_sentence or not looks_like_name(person.name) { return none }
-  } else if person.name.count(" ") > 4 {
+  } else if person.name.count(" ") > 4 or is_wordy(cut_address(text).2) {
     return none
   }
 

@@ -25,6 +25,7 @@ const lookalikes: List<Text> = [
   "On 4096 CPUs too!",
   "At 10:30 on 3 March it hung, but why?",
   "I asked cy@example.org and she wrote:",
+  "I asked cy@example.org what she wrote on Monday:",
   "Cy <cy@example.org> saw 6.12 fail, and so the driver now writes:",
 ]
 

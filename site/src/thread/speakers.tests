@@ -13,3 +13,31 @@ test "a first name isn't taken for someone who has another address" {
     "From: Alex <alex@example.net>\n\nIt does not.",
   ]) == ["Alex Roy: It leaks.", "Alex: It does not."]
 }
+
+// These are all different people.
+table Member | name: Str | address: Str {
+  ann        | "Ann Lee" | "tracker@example.org"
+  bo         | "Bo Chen" | "tracker@example.org"
+  cy         | "cy"      | "tracker@example.org"
+  other_ann  | "Ann"     | "ann@example.net"
+  other_bo   | "Bo Diaz" | "diaz@example.org"
+  third_bo   | "Bo"      | "bo@example.com"
+}
+
+// A member's email is pasted, or else it's known only from a quotation.
+data Post { member: Member, is_quoted: Bool }
+type Posts = List<Post> where it.size <= 6
+
+test "whoever else is in the thread, each message is under the name that it came with" (
+  posts: Posts,
+) {
+  var pastes = List<Text>(), expected = List<Text>()
+  for number, post in posts {
+    sender = "{post.member.name} <{post.member.address}>"
+    opening = if post.is_quoted { "{sender} wrote:\n> " } else { "From: {sender}\n\n" }
+    pastes.push("{opening}Point{number}.")
+    expected.push("{post.member.name}: Point{number}.")
+  }
+
+  expect turns_of(pastes).sorted() == expected.sorted()
+}

@@ -56,11 +56,23 @@ pub fn Person.label(self) -> Str {
   if @name.is_empty() { @address } else { @name }
 }
 
-// People write from several addresses, and sign with several names, so one match is enough.
+// People write from several addresses, and sign with several names, so one match is enough. But a
+// bug tracker sends everyone's words from one address, and then only their names tell them apart.
 pub fn Person.is_same(self, other: Person) -> Bool {
-  if not @address.is_empty() and @address == other.address { return true }
+  if not @address.is_empty() and @address == other.address {
+    return not are_unrelated(@name, other.name)
+  }
   not @name.is_empty() and unicode.name_key(@name) == unicode.name_key(other.name)
 }
+
+// Names can be compared only if they're in the same script.
+fn are_unrelated(a: Str, b: Str) -> Bool {
+  if a.is_empty() or b.is_empty() or has_latin(a) != has_latin(b) { return false }
+  (ours, theirs) = (unicode.name_key(a), unicode.name_key(b))
+  not unicode.words(ours).any(x => unicode.words(theirs).any(y => x.starts_with(y) or y.starts_with(x)))
+}
+
+fn has_latin(name: Str) -> Bool { name.bytes.any(byte => byte is 'a'..='z' | 'A'..='Z') }
 
 // Some programs credit a quotation with a first name only.
 pub fn Person.could_be(self, other: Person) -> Bool {

@@ -67,14 +67,22 @@ pub fn decide(evidence: Evidence, ruling: Ruling?) -> Speaker {
 // Returns the one name by which someone goes throughout. `cast` has everyone as they were named
 // anywhere, with the headers first.
 pub fn name_in(cast: [Person], person: Person) -> Text {
-  known = cast.first_where(other => not other.name.is_empty() and other.is_same(person)) else person
+  aliases = cast.filter(other => not other.name.is_empty() and other.is_same(person))
+  known =
+    (if person.name.is_empty() { only_person(aliases) } else { copy aliases.first() }) else person
   if known.name.has(' ') { return known.name }
   namesakes = cast.filter(other => other.name.has(' ') and other.could_be(known))
-  if namesakes.first() is some(first) and namesakes.all(other => other.is_same(first)) {
-    return first.name
-  }
-
+  addresses = namesakes.map(other => copy other.address).filter(address => not address.is_empty())
+  is_someone_else =
+    not known.address.is_empty() and not addresses.is_empty() and not addresses.has(known.address)
+  if not is_someone_else and only_person(namesakes) is some(full) { return full.name }
   known.label()
+}
+
+// Returns the first of these, if they're all one person.
+fn only_person(people: [Person]) -> Person? {
+  first = try people.first()
+  if people.all(other => other.is_same(first)) { first } else { none }
 }
 
 test "a first name or an address stands for a full name, unless two people share it" {

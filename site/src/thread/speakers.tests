@@ -41,3 +41,14 @@ test "whoever else is in the thread, each message is under the name that it came
 
   expect turns_of(pastes).sorted() == expected.sorted()
 }
+
+test "an address that several people share stands for none of them" {
+  cast = [Person("Ann Lee", address: "t@example.org"), Person("Bo Chen", address: "t@example.org")]
+  expect name_in(cast, Person("", address: "t@example.org")) == "t@example.org"
+}
+
+test "one person's names at one address are still one name" {
+  cast = [Person("Wei Li-Wong", address: "wei@example.org")]
+  name = each("Wei LW", "Li-Wong Wei", "weilw", "Wei", "李伟")
+  expect name_in(cast, Person(name, address: "wei@example.org")) == "Wei Li-Wong"
+}

@@ -3,7 +3,7 @@ import json { Json }
 import ./attributions
 import ./code
 import ./envelope { Envelope }
-import ./line { Damage, Line, Role, are_intact, is_intact }
+import ./line { Line, Role, are_intact, is_intact }
 import ./markers
 import ./patches
 import ./rewrap
@@ -125,7 +125,7 @@ fn apply(fix: LineFix, edit line: Line) {
     line = Line(line.raw(), max_depth: fix.depth)
   }
 
-  if line.damage == Damage.spilled and fix.depth != line.depth { line.damage = none }
+  if fix.depth != line.depth { line.damage = none }
   line.depth = fix.depth
   line.credit = none
   line.is_corrected = true

@@ -16,3 +16,9 @@ test "any paste can be read" (lines: List<(u8, Text)>) {
   text = lines.map(((depth, words)) => "{"> ".repeat(depth % 4)}{words}").join("\n")
   _ = read_all([Paste { id: 1, text }])
 }
+
+test "a line that's taken out of a refill gets its signs back" {
+  paste = "> {"a".repeat(68)} >\n{"b".repeat(60)} > c"
+  expect fixed(paste, 1, 1, :prose).damage == :refilled([1])
+  expect fixed(paste, 1, 0, :prose).damage is none
+}

@@ -9,8 +9,9 @@ pub const deepest = 200
 pub type Role = blank | prose | code | attribution | signature | snip
 
 // How rewrapping broke a line. A `spilled` one has the end of the line above, and too few markers.
-// A `refilled` one was wrapped with its markers as if they were words.
-pub type Damage = spilled | refilled
+// A `refilled` one was wrapped with its markers as if they were words, and `markers` has their
+// positions among its words.
+pub type Damage = spilled | refilled(markers: List<Int>)
 
 // The stages can change a line's depth and role, but not its marker or its text. That's how code
 // keeps its spacing.

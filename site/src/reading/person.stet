@@ -62,6 +62,7 @@ pub fn Person.is_same(self, other: Person) -> Bool {
   if not @address.is_empty() and @address == other.address {
     return not are_unrelated(@name, other.name)
   }
+
   not @name.is_empty() and unicode.name_key(@name) == unicode.name_key(other.name)
 }
 
@@ -69,7 +70,8 @@ pub fn Person.is_same(self, other: Person) -> Bool {
 fn are_unrelated(a: Str, b: Str) -> Bool {
   if a.is_empty() or b.is_empty() or has_latin(a) != has_latin(b) { return false }
   (ours, theirs) = (unicode.name_key(a), unicode.name_key(b))
-  not unicode.words(ours).any(x => unicode.words(theirs).any(y => x.starts_with(y) or y.starts_with(x)))
+  not unicode.words(ours)
+    .any(x => unicode.words(theirs).any(y => x.starts_with(y) or y.starts_with(x)))
 }
 
 fn has_latin(name: Str) -> Bool { name.bytes.any(byte => byte is 'a'..='z' | 'A'..='Z') }

@@ -10,6 +10,10 @@ const min_wrap_width = 68
 const max_spill_size = 30
 const max_spilled_lines = 3
 
+// The widths of a paragraph's lines, before it was refilled.
+const min_old_line = 40
+const max_old_line = 81
+
 // Reviewers put these under a quoted line without a blank line or a capital.
 const interjections: List<Text> = [
   "ok", "okay", "yes", "yep", "no", "nope", "ack", "nak", "nack", "ditto", "agreed", "nit", "typo",
@@ -24,11 +28,10 @@ pub fn repair(edit lines: [Line]) {
       continue
     }
 
-    if refilled_end(lines, at) is some(end) {
-      lines[at].damage = :refilled
-      for inside in at + 1..end {
-        lines[inside].depth = lines[at].depth
-        lines[inside].damage = :refilled
+    if find_refill(lines, at) is some(refill) {
+      for offset, markers in refill {
+        lines[at + offset].depth = lines[at].depth
+        lines[at + offset].damage = :refilled(markers)
       }
     } else if spilled_end(lines, at) is some(end) {
       for inside in at + 1..end {
@@ -54,8 +57,7 @@ fn spilled_end(lines: [Line], full: Int) -> Int? {
   if spill.any(line => line.text.trim().char_count() > max_spill_size) { return none }
 
   text = spill.map(line => "{line.text.trim()}").join(" ")
-  would_fit = width(lines[full].raw()) + 1 + text.cut(' ').0.char_count() <= min_wrap_width
-  if would_fit or is_interjection(text) { return none }
+  if has_room(lines[full], text) or is_interjection(text) { return none }
 
   next = if lines.get(end) is some(line) and line.is_speech() and line.depth == lines[full].depth {
     line.text[..]
@@ -64,6 +66,11 @@ fn spilled_end(lines: [Line], full: Int) -> Int? {
   }
 
   if is_continuation(lines[full].text, text, next) { end } else { none }
+}
+
+// Whether the first word of `text` would have fitted on the line.
+fn has_room(line: Line, text: Str) -> Bool {
+  width(line.raw()) + 1 + text.trim_start().cut(' ').0.char_count() <= min_wrap_width
 }
 
 fn width(raw: Str) -> Int { raw.trim_end().char_count() + 7 * raw.count("\t") }
@@ -96,25 +103,63 @@ fn is_acronym(text: Str) -> Bool {
   not text.has(' ') and text.ends_with(".") and text == text.upper_ascii()
 }
 
+// Signs among a paragraph's words that could be the markers of one of its old lines. `words` has
+// their positions in the line, and `column` counts the characters of text above them.
+data Signs { line: Int, words: List<Int>, column: Int }
+
 // A refilled paragraph keeps its depth only on its first line. The markers that its other lines
-// lost are strewn through the text, always as many at a time.
-fn refilled_end(lines: [Line], first: Int) -> Int? {
-  end = shallower_end(lines, first)
-  if end == first + 1 { return none }
-  lost = lines[first].depth - lines[first + 1].depth
-  paragraph = lines[first..end]
+// lost are strewn through the text, always as many at a time and a line's width apart. This returns
+// the markers on each of its lines.
+fn find_refill(lines: [Line], first: Int) -> List<List<Int>>? {
+  paragraph = lines[first..shallower_end(lines, first)]
+  [top, second, ..] = paragraph else return none
   is_plain = paragraph.all(line => not code.looks_like_code(line.text))
-    and paragraph[1..].all(line => line.depth == paragraph[1].depth)
-  runs = paragraph.flat_map(line => sign_runs(line.text))
-  is_strewn = runs.size >= max(2, paragraph.size - 2) and runs.all(run => run <= lost)
-  if is_plain and is_strewn and not ends_sentence(paragraph[0].text) { end } else { none }
+    and paragraph[1..].all(line => line.depth == second.depth)
+  if not is_plain or ends_sentence(top.text) or has_room(top, second.text) { return none }
+
+  (found, end) = find_signs(paragraph, top.depth - second.depth)
+  columns = [0] + found.map(signs => signs.column) + [end]
+  gaps = List.filled_by(columns.size - 1, at => columns[at + 1] - columns[at])
+  if gaps.any(gap => gap > max_old_line) or count_old_lines(found) < 2 { return none }
+
+  // Where signs are closer than two markers could be, either may be the writer's, so both stay.
+  var markers = List.filled(paragraph.size, List<Int>())
+  for at, signs in found {
+    is_last = at == found.size - 1
+    if gaps[at] >= min_old_line and (is_last or gaps[at + 1] >= min_old_line) {
+      markers[signs.line].extend(signs.words)
+    }
+  }
+
+  markers
 }
 
-// Counts the signs in each run of them that stands among the words.
-fn sign_runs(text: Str) -> List<Int> {
-  text.words()
-    .list()
-    .split_where(word => not is_quote_signs(word))
-    .filter(run => not run.is_empty())
-    .map(run => run.sum(word => word.size))
+// Finds each run of at least `lost` signs, and the column at which the paragraph ends.
+fn find_signs(paragraph: [Line], lost: Int) -> (List<Signs>, Int) {
+  var found = List<Signs>(), column = 0
+  for number, line in paragraph {
+    var run = List<Int>(), size = 0
+    for at, word in line.text.words().list() {
+      if is_quote_signs(word) {
+        run.push(at)
+        size += word.size
+        if size == lost { found.push(Signs { line: number, words: copy run, column }) }
+      } else {
+        (run, size) = ([], 0)
+        column += word.char_count() + 1
+      }
+    }
+  }
+
+  (found, column)
+}
+
+// How many whole lines these signs could have ended.
+fn count_old_lines(found: [Signs]) -> Int {
+  var count = 0, column = 0
+  for signs in found {
+    if signs.column - column >= min_old_line { (count, column) = (count + 1, signs.column) }
+  }
+
+  count
 }

@@ -39,7 +39,8 @@ test "the end of a long line of code is repaired, but not a remark on it" {
 }
 
 test "a paragraph that was refilled with its markers in it is repaired" {
-  body = "> > > The reader takes no lock > > at all, so by\n> the time that > > it looks, the\n> entry is > > gone."
+  body = "> > > The reader takes no lock at all when it walks the bucket, > > so by\n"
+    + "> the time that it looks at the entry that it found there, > > that\n> may be gone."
   expect depths(body) == [3, 3, 3]
 }
 

@@ -31,6 +31,7 @@ test "what a sentence cites isn't given to the person being answered" {
 }
 
 test "a line of code is one word, and a refill's stray markers are none" {
-  corpus = peel(read_emails(["> \tif (a)  \n\n> > one > two\n> three > four"]))
-  expect corpus.words.map(word => copy word.text) == ["\tif (a)  ", "one", "two", "three", "four"]
+  (a, b) = ("a".repeat(66), "b".repeat(66))
+  corpus = peel(read_emails(["> \tif (a)  \n\n> > {a} > two\n> {b} > four"]))
+  expect corpus.words.map(word => copy word.text) == ["\tif (a)  ", a, "two", b, "four"]
 }

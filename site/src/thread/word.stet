@@ -1,7 +1,7 @@
 // The unit in which speech is compared, ordered and shown.
 import json { Json }
 import ../reading/email { LineId }
-import ../reading/line { Damage, Line }
+import ../reading/line { Line }
 import ../reading/prose { is_quote_signs }
 
 // What comes between a word and the one before it. That's `unknown` where a quotation starts or
@@ -26,10 +26,15 @@ pub fn Word.is_stock_code(self) -> Bool {
 pub spec fn texts_on(line: Line) -> [[u8]] {
   if line.role == :code { return [line.text.bytes] }
   all = line.text.word_list()
-  if line.damage == Damage.refilled { all.filter(text => not is_strewn_marker(text)) } else { all }
+  if line.damage is some(:refilled(markers)) { unmarked(all, markers, all.size) } else { all }
 }
 
-spec fn is_strewn_marker(text: [u8]) -> Bool { text.size > 0 and text.all(byte => byte == '>') }
+// The first `end` words, less those that were found to be markers and are all signs.
+spec fn unmarked(all: [[u8]], markers: [Int], end: Int) -> [[u8]] {
+  text = all.get(end - 1) else return []
+  is_marker = markers.has(end - 1) and text.size > 0 and text.all(byte => byte == '>')
+  if is_marker { unmarked(all, markers, end - 1) } else { unmarked(all, markers, end - 1) + [text] }
+}
 
 pub fn words_of(line: Line, id: LineId, opening: Opening) -> List<Word> {
   claim result.size == texts_on(line).size
@@ -39,16 +44,15 @@ pub fn words_of(line: Line, id: LineId, opening: Opening) -> List<Word> {
 
   claim every word in result { word.is_code == (line.role == :code) }
   claim if line.role == :code { result.size == 1 and result[0].text == line.text }
-  claim if line.role != :code and line.damage != Damage.refilled {
+  claim if line.role != :code and line.damage is not some(:refilled(_)) {
     result.size == line.text.word_list().size
       and every i, word in result { word.text == line.text.word_list()[i] }
   }
 
   is_code = line.role == :code
   var texts: List<Str> = if is_code { [line.text] } else { line.text.words().list() }
-  if not is_code and line.damage == Damage.refilled {
-    proof drops_markers_alone(texts, line.text.word_list())
-    texts.retain(text => not is_quote_signs(text))
+  if not is_code and line.damage is some(:refilled(markers)) {
+    texts = without_markers(line.text, markers)
   }
 
   List.filled_by(texts.size, i => Word {
@@ -59,12 +63,17 @@ pub fn words_of(line: Line, id: LineId, opening: Opening) -> List<Word> {
   })
 }
 
-proof fn drops_markers_alone(texts: [Str], same: [[u8]]) {
-  require texts == same
-  claim texts.filter(text => not is_quote_signs(text))
-    == same.filter(text => not is_strewn_marker(text))
+fn without_markers(text: Str, markers: [Int]) -> List<Str> {
+  from text
 
-  if texts.size > 0 {
-    drops_markers_alone(texts[..texts.size - 1], same[..same.size - 1])
+  claim result == unmarked(text.word_list(), markers, text.word_list().size)
+
+  var kept = List<Str>()
+  for at, word in text.words().list() {
+    invariant kept == unmarked(text.word_list(), markers, at)
+
+    if not (markers.has(at) and is_quote_signs(word)) { kept.push(word) }
   }
+
+  kept
 }

@@ -1,10 +1,11 @@
 import ./helpers { turns_of }
 
 test "a paragraph that was refilled loses the markers in it, and keeps the signs in its words" {
-  paste = "> > > The reader takes no lock > > at all, so by\n"
-    + "> the time that > > e->refs is >= 1, the\n> entry is > > <gone>."
+  paste = "> > > The reader takes no lock at all when it walks the bucket, > > so by\n"
+    + "> the time that it has seen that e->refs is >= 1, the entry is > >\n> <gone>."
   expect turns_of([paste]) == [
-    "Unattributed: The reader takes no lock at all, so by the time that e->refs is >= 1, the entry is <gone>.",
+    "Unattributed: The reader takes no lock at all when it walks the bucket, so by the time that it "
+      + "has seen that e->refs is >= 1, the entry is <gone>.",
   ]
 }
 

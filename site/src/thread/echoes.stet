@@ -1,9 +1,9 @@
 // Finds passages that were quoted again out of their place: further down the same quotation, or in
 // a later message's layer.
 import ./groups { Groups }
-import ./layers { Corpus }
+import ./layers { Corpus, Fragment }
 import ./remarks { Remarks }
-import ./tokens { Tokens, shingle, shingle_size }
+import ./tokens { Tokens, find_run, shingle, shingle_size }
 
 // Anything shorter could be a coincidence.
 const min_echo_size = 8
@@ -18,6 +18,7 @@ pub fn find(corpus: Corpus, tokens: Tokens, groups: Groups, remarks: Remarks) ->
   for at, fragment in corpus.fragments {
     ids = tokens.of_fragment(corpus, at)
     if ids.size < min_echo_size or corpus.layers[fragment.layer].is_original() { continue }
+    if is_said_back(corpus, tokens, at) { continue }
     if groups.of(fragment.layer).original is some(original)
         and tokens.is_within(corpus, at, original) {
       continue
@@ -28,6 +29,7 @@ pub fn find(corpus: Corpus, tokens: Tokens, groups: Groups, remarks: Remarks) ->
       opens_source = place == tokens.starts[corpus.fragments[source].start]
       is_echo = source != at
         and tokens.ids[place..tokens.starts[corpus.fragments[source].end]].starts_with(ids)
+        and not changes_code(corpus, tokens, fragment, place)
         and could_be_source(corpus, tokens, groups, at, source)
         and not (opens_source and remarks.are_separate(at, source))
         and not (opens_source and is_own_remark(corpus, tokens, groups, at, source))
@@ -67,6 +69,27 @@ fn index_openings(corpus: Corpus, tokens: Tokens) -> Map<Int, List<Int>> {
   }
 
   places
+}
+
+// Nobody quotes a passage again directly under itself, so such words are an answer.
+fn is_said_back(corpus: Corpus, tokens: Tokens, fragment: Int) -> Bool {
+  above = corpus.answered_by(fragment) else return false
+  find_run(tokens.of_fragment(corpus, above), tokens.of_fragment(corpus, fragment)) is not none
+}
+
+// Tokens leave out spacing and signs, which may be just what a reviewer typed a line again to mend.
+fn changes_code(corpus: Corpus, tokens: Tokens, echo: Fragment, place: Int) -> Bool {
+  for word in echo.start..echo.end {
+    ids = tokens.of_words(word, word + 1)
+    if not corpus.words[word].is_code or ids.is_empty() { continue }
+    theirs = tokens.word_of[place + tokens.starts[word] - tokens.starts[echo.start]]
+    is_same_line = corpus.words[theirs].is_code and tokens.of_words(theirs, theirs + 1) == ids
+    if is_same_line and corpus.words[theirs].text.trim_end() != corpus.words[word].text.trim_end() {
+      return true
+    }
+  }
+
+  false
 }
 
 fn could_be_source(corpus: Corpus, tokens: Tokens, groups: Groups, echo: Int, source: Int) -> Bool {

@@ -48,10 +48,12 @@ fn Grouping.join_double_pastes(edit self) {
   }
 }
 
-// Two versions of a patch match a quotation equally, so a matching credit goes first.
+// Two versions of a patch match a quotation equally, and so do a line and its correction. So a
+// matching credit goes first, and one that speaks against the match goes last.
 fn Grouping.join_by_text(edit self) {
   found = overlaps.find(@corpus, @tokens).sorted_by(overlap => {
-    (not @is_vouched_for(overlap.copy_layer, overlap.source), -overlap.shared)
+    (a, b) = (overlap.copy_layer, overlap.source)
+    (not @is_vouched_for(a, b), @groups.of(a).contradicts(@groups.of(b)), -overlap.shared)
   })
 
   for overlap in found {

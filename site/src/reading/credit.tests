@@ -43,7 +43,9 @@ fn agree(a: Str, b: Str) -> Bool? { (try Stamp.read(a)).agrees_with(try Stamp.re
 
 test "one email's stamps agree across time zones" {
   expect agree("Tue, 3 Mar 2026 09:14:02 +0100", "Tue, Mar 3, 2026 at 1:44 PM") == true
-  expect agree("Tue, 3 Mar 2026 09:14:02 +0100", "Tue, Mar 3, 2026 at 9:15 AM") == false
+  expect agree("Tue, 3 Mar 2026 09:14:02 +0100", "Tue, Mar 3, 2026 at 9:15 AM") is none
+  expect agree("Tue, 3 Mar 2026 09:14:02 +0100", "Tue, Mar 3, 2026 at 9:13 AM") == false
+  expect agree("Tue, 3 Mar 2026 09:14:02 +0100", "Tue, Mar 3, 2026 at 9:18 AM") == false
   expect agree("Tue, 3 Mar 2026 09:14:02 +0100", "Thu, Mar 5, 2026 at 9:14 AM") == false
   expect agree("Tue, 3 Mar 2026 09:14:02 +0100", "3 March 2026") is none
 }

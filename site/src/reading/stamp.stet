@@ -3,9 +3,15 @@ import zone
 
 // `clock` is the time on the writer's wall, read as if it were UTC, since attribution lines seldom
 // give a zone. `moment` is the true time where there's a zone, and the same as `clock` elsewhere.
-pub data Stamp { written: Text, clock: Moment? = none, moment: Moment? = none }
+pub data Stamp {
+  written: Text,
+  clock: Moment? = none,
+  moment: Moment? = none,
+  zone_minutes: Int? = none,
+}
 
 const max_zone_gap_minutes = 26 * 60
+const max_delay_minutes = 3
 
 pub fn Stamp.read(written: Str) -> Stamp? {
   if written.is_blank() { return none }
@@ -14,7 +20,12 @@ pub fn Stamp.read(written: Str) -> Stamp? {
   local = parsed.local_time()
   clock = local.date.start_of_day()
     + Duration.from_ms((local.time.hour * 60 + local.time.minute) * 60_000)
-  Stamp { written, clock, moment: parsed.moment() else clock }
+  Stamp {
+    written,
+    clock,
+    moment: parsed.moment() else clock,
+    zone_minutes: parsed.offset.map(seconds => seconds / 60),
+  }
 }
 
 // As in "Tue, 2026-03-03 09:14 +0100" or "2026/03/03 09:14".
@@ -27,8 +38,18 @@ fn parse_year_first(text: Str) -> zone.ParsedTime? {
 // hours apart. Their minutes still agree. This is none if there's no telling.
 pub fn Stamp.agrees_with(self, other: Stamp) -> Bool? {
   if @written == other.written { return true }
-  gap = ((try @minutes()) - (try other.minutes())).abs()
-  gap <= max_zone_gap_minutes and gap % 30 == 0
+  gap = (try @minutes()) - (try other.minutes())
+  if @zone_minutes is some(ours) and other.zone_minutes is some(theirs) {
+    return gap == ours - theirs
+  }
+
+  if gap.abs() > max_zone_gap_minutes { return false }
+  if gap % 30 == 0 { return true }
+  if @zone_minutes is none and other.zone_minutes is none { return false }
+
+  // Webmail gives the time that an email arrived, with no zone. A few zones are off by a quarter.
+  delay = (if @zone_minutes is none { gap } else { -gap }).floor_mod(15)
+  if delay <= max_delay_minutes { none } else { false }
 }
 
 // A date with no time of day can't tell two emails apart.

@@ -33,7 +33,7 @@ pub live names = Set.of(
 ).keys()
 
 fn resolve(correction: Correction) -> (Int, Ruling)? {
-  message = inbox.thread.passages[try inbox.thread.find(correction.anchor)].message
+  message = inbox.thread.passages[try inbox.thread.find_unmoved(correction.anchor)].message
   (message, if correction.name is some(name) { :named(name) } else { :unattributed })
 }
 
@@ -80,6 +80,15 @@ pub fn withdraw(passage: Int) {
   message = inbox.thread.passages[passage].message
   stale = @saved.value.filter(correction => resolve(correction)?.0 == message)
   @saved.change(corrections => corrections.retain(correction => not stale.has(correction)))
+}
+
+// Ties each correction to all that its message has now, some of which may be about to go.
+pub fn secure() {
+  anchors =
+    Map.of(@saved.value, each => (copy each.anchor, inbox.thread.secure_message(each.anchor)))
+  @saved.change(all => {
+    for edit each in all { each.anchor = copy anchors.get(each.anchor) else continue }
+  })
 }
 
 pub fn clear() { @saved.set([]) }

@@ -61,4 +61,13 @@ fn save(changed: [Pick]) {
   })
 }
 
+// Ties each pick to all that its passage has now, some of which may be about to go.
+pub fn secure() {
+  anchors =
+    Map.of(@saved.value, each => (copy each.anchor, inbox.thread.secure_passage(each.anchor)))
+  @saved.change(all => {
+    for edit each in all { each.anchor = copy anchors.get(each.anchor) else continue }
+  })
+}
+
 pub fn clear() { @saved.set([]) }

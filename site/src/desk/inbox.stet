@@ -4,6 +4,8 @@ import storage
 import ../reading/email { Email, LineFix, LineId, Paste }
 import ../thread/conversation
 import ../thread/thread as untangler
+import ./cast
+import ./draft
 
 data Inbox is Json { pastes: List<Paste> = [], fixes: List<LineFix> = [], next_id: Int = 1 }
 
@@ -31,8 +33,15 @@ pub fn add(text: Str) fails Refusal {
   })
 }
 
+// This comes before any change that can take words away from a passage.
+fn secure_choices() {
+  cast.secure()
+  draft.secure()
+}
+
 // Returns what was removed, unless another tab got there first.
 pub fn remove(id: Int) -> Paste? {
+  secure_choices()
   paste = copy @pastes.first_where(each => each.id == id)
   @saved.change(inbox => inbox.pastes.retain(each => each.id != id))
   paste
@@ -47,6 +56,7 @@ pub fn restore(paste: Paste) {
 }
 
 pub fn fix(correction: LineFix) {
+  secure_choices()
   @saved.change(inbox => {
     inbox.fixes.retain(other => other.at != correction.at)
     inbox.fixes.push(correction)
@@ -54,6 +64,7 @@ pub fn fix(correction: LineFix) {
 }
 
 pub fn unfix(line: LineId) {
+  secure_choices()
   @saved.change(inbox => inbox.fixes.retain(other => other.at != line))
 }
 

@@ -1,4 +1,5 @@
 // Untangles emails into messages and passages, and links each answer to what it answers.
+import json { Json }
 import ../reading/email { Email, LineId, are_same_emails }
 import ./grouping
 import ./groups { Groups }
@@ -10,16 +11,19 @@ import ./speech { Said, said, said_by, said_in }
 import ./spills
 import ./tokens { Tokens, parts_of }
 import ./weave { Placed, are_from, positions }
-import ./word { Spot, Word }
+import ./word { Word }
 
 part proofs/thread
 
 // How a passage joins the conversation. `answers` and `cited_by` have another passage's position.
 pub type Link = opens | continues | answers(Int) | cited_by(Int)
 
-// Every place where a passage's first word was found. The reader's choices are saved under this,
-// so they last for as long as one of those emails is there.
-pub type Anchor = List<Spot>
+// A word, and the depth that its line had. Older versions of the page saved no depth.
+pub data Mark is Json { line: LineId, word: Int, depth: Int? = none }
+
+// The reader's choices are saved under this. It marks a passage's first word in each copy, and then
+// the first and last lines that each copy has of it. So it outlasts losing any one email or line.
+pub type Anchor = List<Mark>
 
 pub data Passage { message: Int, words: List<Word>, link: Link, anchor: Anchor, times_quoted: Int }
 
@@ -63,6 +67,7 @@ pub fn untangle(take emails: List<Email>) -> Thread {
   passage_of = number_words(corpus, repeats, woven, passages)
   link_passages(edit passages, corpus, links, passage_of)
   note_copies(edit passages, corpus, repeats, passage_of)
+  mark_ends(edit passages, corpus, passage_of)
 
   proof none_made_up(corpus, repeats, woven)
   proof none_lost(corpus, tokens, repeats, woven)
@@ -129,14 +134,42 @@ pub fn Thread.voices_around(self, email: Int, at: Int) -> List<Int> {
   voices
 }
 
+// Follows the words to another speaker only if they have all gone there.
 pub fn Thread.find(self, anchor: Anchor) -> Int? {
-  for spot in anchor {
-    email = @email_of(spot.line) else continue
-    trace = @traces[email].get(spot.line.line) else continue
-    if trace.passages.get(spot.word) is some(passage) { return passage }
+  @find_unmoved(anchor) else @find_unmoved(anchor.map(mark => Mark { ..mark, depth: none }))
+}
+
+// Goes by the first mark whose line is still speech, and still the same speaker's.
+pub fn Thread.find_unmoved(self, anchor: Anchor) -> Int? {
+  for mark in anchor {
+    email = @email_of(mark.line) else continue
+    line = @emails[email].lines.get(mark.line.line) else continue
+    if mark.depth is some(depth) and depth != line.depth { continue }
+
+    // A line that has been made code is one word.
+    passages = @traces[email][mark.line.line].passages
+    if (passages.get(mark.word) else passages.last()) is some(passage) { return passage }
   }
 
   none
+}
+
+// Adds the marks that an anchor's passages have now. The old ones stay first, so that undoing a
+// change puts a choice back where it was.
+pub fn Thread.secure_passage(self, anchor: Anchor) -> Anchor {
+  found = anchor.filter_map(mark => @find_unmoved([mark]))
+  @extend(anchor, if found.is_empty() and @find(anchor) is some(moved) { [moved] } else { found })
+}
+
+// Adds the marks of every passage in an anchor's message.
+pub fn Thread.secure_message(self, anchor: Anchor) -> Anchor {
+  message = @passages[@find_unmoved(anchor) else return anchor].message
+  everything = List.filled_by(@passages.size, at => Int(at))
+  @extend(anchor, everything.filter(at => @passages[at].message == message))
+}
+
+fn Thread.extend(self, anchor: Anchor, passages: List<Int>) -> Anchor {
+  Set.of(anchor + Set.of(passages).keys().flat_map(at => copy @passages[at].anchor)).keys()
 }
 
 fn find_places(woven: [Woven]) -> Map<Int, Place> {
@@ -263,7 +296,7 @@ fn note_copies(edit all: [Passage], corpus: Corpus, repeats: Repeats, passage_of
   for at, origin in repeats.origins {
     edit passage = all[passage_of[at]]
     if corpus.words[origin].spot == passage.words[0].spot {
-      passage.anchor.push(corpus.words[at].spot)
+      passage.anchor.push(mark_of(corpus, at))
     }
 
     is_same_word = at > 0 and repeats.origins[at - 1] == origin
@@ -273,6 +306,28 @@ fn note_copies(edit all: [Passage], corpus: Corpus, repeats: Repeats, passage_of
 
     passage.times_quoted = max(passage.times_quoted, quotings[origin])
   }
+}
+
+fn mark_ends(edit all: [Passage], corpus: Corpus, passage_of: [Int]) {
+  claim say_the_same(old all, all)
+
+  var ends = Map<(Int, Int), (Int, Int)>()
+  for at, passage in passage_of {
+    if corpus.words[at].spot.word > 0 and passage_of[at - 1] == passage { continue }
+    ends.get_or_insert((passage, corpus.layer_of_word(at)), (at, at)).1 = at
+  }
+
+  for place, words in ends {
+    edit anchor = all[place.0].anchor
+    for mark in [mark_of(corpus, words.0), mark_of(corpus, words.1)] {
+      if not anchor.has(mark) { anchor.push(mark) }
+    }
+  }
+}
+
+fn mark_of(corpus: Corpus, word: Int) -> Mark {
+  spot = corpus.words[word].spot
+  Mark { line: spot.line, word: spot.word, depth: corpus.layers[corpus.layer_of_word(word)].depth }
 }
 
 fn trace_lines(

@@ -1,5 +1,4 @@
 // The unit in which speech is compared, ordered and shown.
-import json { Json }
 import ../reading/email { LineId }
 import ../reading/line { Line }
 import ../reading/prose { is_quote_signs }
@@ -9,7 +8,7 @@ import ../reading/prose { is_quote_signs }
 pub type Opening = space | line | paragraph(blank_lines: Size) | unknown
 
 // Where a word was found. `word` counts within the line.
-pub data Spot is Json { line: LineId, word: Int }
+pub data Spot { line: LineId, word: Int }
 
 // A whole line of code counts as one word, so that no later stage can respace it.
 pub data Word { text: Text, is_code: Bool, opening: Opening, spot: Spot }

@@ -1,7 +1,7 @@
 // The reader's answers and corrections have to outlast whatever else she changes.
 import test_tabs { BrowserTab, css }
-import ../thread/helpers { quote }
-import ./pages { add, answer, open_with, question, speakers, speeches }
+import ../list_mail/spills
+import ./pages { add, answer, open_with, question, speakers }
 
 with test_tabs
 
@@ -41,10 +41,18 @@ test "an answer outlasts its email being replaced by a better copy" {
   expect reply(tab).ends_with("\nIt is.\n")
 }
 
-test "an answer outlasts the first line of its passage" {
-  tab = open_with("From: Bo\n\nAnn wrote:\n> Hi Bo,\n>\n> It leaks.\n\nYes.")
-  write_answer(tab, "Hi Bo, It leaks.")
-  correct_line(tab, 1, ["Leave it out"])
+test "a name outlasts its email being replaced by a better copy" {
+  tab = open_with("From: Bo\n\n> The reader takes no lock at all.\n\nTrue.")
+  name_first_doubt(tab, "Ann")
+  add(tab, "Hello.\n\nThe reader takes no lock at all.")
+  tab.click("Remove Bo")
+  expect speakers(tab) == ["Ann"]
+}
+
+test "an answer outlasts the first and last lines of its passage" {
+  tab = open_with("From: Bo\n\nAnn wrote:\n> Hi Bo,\n>\n> It leaks.\n>\n> Bye\n\nYes.")
+  write_answer(tab, "Hi Bo, It leaks. Bye")
+  for line in [1, 5] { correct_line(tab, line, ["Leave it out"]) }
   expect reply(tab) == "Ann wrote:\n> It leaks.\n\nIt is.\n"
 }
 
@@ -55,50 +63,18 @@ test "a corrected name doesn't go with a line that's given to someone else" {
   expect speakers(tab).sorted() == ["Ann", "Bo", "Bo"]
 }
 
-// Ann's five lines are in Bo's email, which doesn't name her. Cy's has her last four, and more.
-type Line = Int where 0 <= it <= 3
-type Change = leave_out(Line) | make_code(Line) | give_to_bo(Line)
-type Changes = List<Change> where it.size <= 4
-type Swap = no_swap | before_choosing | after_choosing
+test "a name isn't passed on with a wrapped line that another email shows to be someone else's" {
+  tab = open_with(spills.from_bo.trim_prefix("From: Bo Chen\n"))
+  name_first_doubt(tab, "Bo")
+  add(tab, spills.from_ann)
+  expect speakers(tab) == ["Ann Lee", "Bo"]
+}
 
-const by_ann: List<Text> = [
-  "The probe path leaks the clock.",
-  "The reset line is missing there.",
-  "Old boards do that at every probe.",
-  "Nobody has noticed it so far.",
-  "It needs a fix in this cycle.",
-]
-
-test "an answer and a name stay with their passage for as long as any of it is shown" (
-  changes: Changes,
-  swap: Swap,
-) {
-  set_time_limit(120s)
-  from_cy = "From: Cy\n\n{quote(by_ann[1..].join("\n"))}\nAgreed."
-  tab = open_with("From: Bo\n\n{quote(by_ann.join("\n"))}\nYes.")
-  if swap == :before_choosing { add(tab, from_cy) }
-  write_answer(tab, "The probe path leaks the …")
-  name_first_doubt(tab, "Ann")
-
-  var changed = Set<Int>()
-  for change in changes {
-    (line, steps): (Line, List<Text>) = match change {
-      :leave_out(at) => (at, ["Leave it out"])
-      :make_code(at) => (at, ["It's code"])
-      :give_to_bo(at) => (at, ["Give it to", "Bo (layer 0)"])
-    }
-
-    if changed.add(line) { correct_line(tab, line, steps) }
-  }
-
-  if swap == :after_choosing { add(tab, from_cy) }
-  if swap != :no_swap { tab.click("Remove Bo") }
-
-  for at, speech in speeches(tab) {
-    if speech.contains(by_ann[4]) { expect speakers(tab)[at] == "Ann" }
-    if speech.contains("Yes.") { expect speakers(tab)[at] == "Bo" }
-  }
-
-  text = reply(tab)
-  expect text.starts_with("Ann wrote:\n> ") and text.ends_with("\n\nIt is.\n")
+test "choices that were saved without a depth still apply" {
+  tab = open_with("From: Bo\n\n> It leaks.\n\nYes.")
+  anchor = `"anchor":[{"line":{"paste":1,"email":0,"line":0},"word":0}]`
+  tab.store(:local, "speakers", "[\{{anchor},\"name\":\"Ann\"}]")
+  tab.store(:local, "reply", "[\{{anchor},\"is_quoted\":true,\"answer\":\"It is.\"}]")
+  tab.reload()
+  expect reply(tab) == "Ann wrote:\n> It leaks.\n\nIt is.\n"
 }

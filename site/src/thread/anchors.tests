@@ -1,0 +1,64 @@
+// The reader's choices are saved under anchors, which have to outlast her other changes.
+import ../reading/email { LineFix, LineId, Paste }
+import ./helpers { quote }
+import ./thread { Thread }
+
+// Ann's five lines are in Bo's email, which doesn't name her. Cy's has her last four, and more.
+type Line = Int where 0 <= it <= 3
+type Change = leave_out(Line) | make_code(Line) | give_to_bo(Line)
+type Changes = List<Change> where it.size <= 4
+type Swap = no_swap | before_choosing | after_choosing
+
+const by_ann: List<Text> = [
+  "The probe path leaks the clock.",
+  "The reset line is missing there.",
+  "Old boards do that at every probe.",
+  "Nobody has noticed it so far.",
+  "It needs a fix in this cycle.",
+]
+
+fn Change.fix(self) -> LineFix {
+  (line, depth, role): (Line, email.Depth, email.FixedRole) = match self {
+    :leave_out(at) => (at, 1, :removed)
+    :make_code(at) => (at, 1, :code)
+    :give_to_bo(at) => (at, 0, :prose)
+  }
+
+  LineFix { at: LineId { paste: 1, email: 0, line }, depth, role }
+}
+
+fn untangle(pastes: [Paste], fixes: [LineFix]) -> Thread {
+  thread.untangle(email.read_all(pastes, fixes: fixes))
+}
+
+test "an answer and a name stay with their passage for as long as any of it is shown" (
+  changes: Changes,
+  swap: Swap,
+) {
+  from_cy = Paste { id: 2, text: "From: Cy\n\n{quote(by_ann[1..].join("\n"))}\nAgreed." }
+  var pastes: List<Paste> = [Paste { id: 1, text: "From: Bo\n\n{quote(by_ann.join("\n"))}\nYes." }]
+  if swap == :before_choosing { pastes.push(from_cy) }
+  var fixes = List<LineFix>(), shown = untangle(pastes, fixes)
+  var answer = copy shown.passages[0].anchor, name = copy answer
+
+  for change in changes {
+    (answer, name) = (shown.secure_passage(answer), shown.secure_message(name))
+    fixes.retain(fix => fix.at != change.fix().at)
+    fixes.push(change.fix())
+    shown = untangle(pastes, fixes)
+  }
+
+  if swap == :after_choosing { shown = untangle(pastes + [from_cy], fixes) }
+  if swap != :no_swap {
+    // Once half of the lines are said to be Bo's, Cy's quotation passes for a copy of his email.
+    if fixes.count(fix => fix.depth == 0 and fix.at.line > 0) >= 2 { return }
+    (answer, name) = (shown.secure_passage(answer), shown.secure_message(name))
+    shown = untangle([from_cy], fixes)
+  }
+
+  ending = shown.passages.first_where(passage => passage.words.any(word => word.text == "cycle."))
+  for found in [shown.find(answer), shown.find_unmoved(name)] {
+    expect found.map(passage => shown.passages[passage].message) == ending?.message
+    expect found is not none
+  }
+}

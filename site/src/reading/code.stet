@@ -31,7 +31,11 @@ pub fn paragraph_end(lines: [Line], start: Int) -> Int {
   start + max(size else lines.size - start, 1)
 }
 
-fn mark_fences(edit lines: [Line]) {
+// This also runs before the stages that set lines aside, since a fence can hold anything that they
+// look for. Repairing wrapped lines can then close more fences.
+pub fn mark_fences(edit lines: [Line]) {
+  claim are_intact(old lines, lines)
+
   var start = 0
   while start < lines.size {
     if markers.fence_end(lines, start) is some(end) {

@@ -92,6 +92,7 @@ fn read_lines(envelope: Envelope) -> List<Line> {
   claim are_intact(recognize_patches(envelope.body), result)
 
   var lines = recognize_patches(envelope.body)
+  code.mark_fences(edit lines)
   attributions.mark(edit lines)
   rewrap.repair(edit lines)
   names = first_names(envelope, lines)

@@ -56,3 +56,11 @@ test "an attribution that's wrapped anywhere after its date is still read whole"
     expect turns_of(["From: Bo\n\n{wrapped}\n> It leaks."]) == ["Ann Lee: It leaks."]
   }
 }
+
+const outlook_header = "-----Original Message-----\nFrom: Ann\nSent: 3 March 2026 09:14\n"
+
+test "an Outlook header in one quotation doesn't take the name off the next" {
+  from_bo = "Hi.\n{outlook_header}\nIt leaks."
+  turns = turns_of(["From: Cy\n\nBo wrote:\n{quote(from_bo)}\nHm.\n\nDi wrote:\n> It does not."])
+  expect turns.has("Di: It does not.")
+}

@@ -64,3 +64,32 @@ test "an Outlook header in one quotation doesn't take the name off the next" {
   turns = turns_of(["From: Cy\n\nBo wrote:\n{quote(from_bo)}\nHm.\n\nDi wrote:\n> It does not."])
   expect turns.has("Di: It does not.")
 }
+
+type Style = sentence | byline | outlook
+type Styles = List<Style> where it.size <= 4
+
+test "however each of an email's quotations is introduced, it's read as it would be alone" (
+  styles: Styles,
+) {
+  names: List<Text> = ["Ann", "Bo", "Cy", "Di"]
+  var body = "", expected = List<Text>()
+  for at, style in styles {
+    (name, date) = (names[at], "3 March 2026 09:1{at}")
+    inner = match style {
+      :sentence => "On {date}, {name} wrote:\n> One{at}.\n"
+      :byline => "From: {name}\nDate: {date}\n> One{at}.\n"
+      :outlook => "From: {name}\nSent: {date}\n\nOne{at}.\n"
+    }
+
+    rest = if style == :outlook { "Two{at}." } else { "> Two{at}." }
+    body.add("Ed wrote:\n{quote("Hi{at}.\n\n{inner}")}\nHm{at}.\n\n{quote(rest)}\n")
+    expected.extend(["Ed Hi{at}.", "{name} One{at}.", "Flo Hm{at}.", "{name} Two{at}."])
+  }
+
+  said = turns_of(["From: Flo\n\n{body}"]).flat_map(turn => {
+    (heading, words) = turn.cut_text(": ")
+    (words else "").words().list().map(word => "{heading.cut(',').0} {word}")
+  })
+
+  expect said.sorted() == expected.sorted()
+}

@@ -179,7 +179,7 @@ fn read_field(text: Str) -> (Str, Str)? {
 }
 
 // The header is inside the quotation if Outlook was set to add markers. Otherwise the quotation
-// has none, and is all that follows.
+// has none, and is all that follows in its layer.
 fn mark_header(edit lines: [Line], start: Int, found: Found) {
   proved require has_no_code(lines, start, found.end)
   claim are_intact(old lines, lines)
@@ -189,8 +189,20 @@ fn mark_header(edit lines: [Line], start: Int, found: Found) {
     set_attribution(edit lines[start..found.end], depth - 1, found.credit)
   } else {
     set_attribution(edit lines[start..found.end], depth, found.credit)
-    if not is_quote_next(lines, found.end, depth) { deepen(edit lines[found.end..], depth) }
+    end = layer_end(lines, found.end, depth)
+    if not is_quote_next(lines, found.end, depth) { deepen(edit lines[found.end..end], depth) }
   }
+}
+
+// Answers only interrupt the layer at `depth`. It ends where a shallower line introduces another.
+fn layer_end(lines: [Line], from: Int, depth: Int) -> Int {
+  for at in from..lines.size {
+    if lines[at].depth >= depth { continue }
+    found = find_byline(lines, at) else find_header(lines, at) else find_sentence(lines, at)
+    if found is not none { return at }
+  }
+
+  lines.size
 }
 
 fn opens_quotation(lines: [Line], start: Int, depth: Int) -> Bool {

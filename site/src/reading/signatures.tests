@@ -62,3 +62,7 @@ test "a signature above a long patch goes, but the patch's description stays" {
   expect kept("--\nHere it is:\n{patch}") == "Here it is:|{shown}"
   expect kept("--- Bo ---\n-- \n--- Bo ---") == "--- Bo ---"
 }
+
+test "a verdict under a thank-you isn't a name" {
+  expect kept("Thanks!\n\nApplied") == "Thanks!|Applied"
+}

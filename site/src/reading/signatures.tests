@@ -66,3 +66,21 @@ test "a signature above a long patch goes, but the patch's description stays" {
 test "a verdict under a thank-you isn't a name" {
   expect kept("Thanks!\n\nApplied") == "Thanks!|Applied"
 }
+
+test "no review's verdict is taken for a name, under any farewell" {
+  verdict = each(
+    "Applied",
+    "Queued",
+    "Merged",
+    "LGTM",
+    "NAK",
+    "Ack",
+    "Agreed",
+    "Will do",
+    "Looks Good",
+    "Done",
+    "No",
+  )
+  farewell = farewells[each(0..farewells.size)]
+  expect kept("a\n\n{farewell},\n{each("", "\n")}{verdict}") == "a|{farewell},|{verdict}"
+}

@@ -17,6 +17,12 @@ const farewells: List<Text> = [
   "kind regards", "warm regards", "br", "sincerely", "yours",
 ]
 
+// These are capitalized and stand alone as a name does, but they're the answer itself.
+const verdicts: List<Text> = [
+  "ack", "acked", "agreed", "applied", "done", "dropped", "fixed", "lgtm", "looks", "merged",
+  "nack", "nak", "no", "noted", "ok", "okay", "pulled", "pushed", "queued", "reverted", "yes",
+]
+
 const footer_openers: List<Text> = [
   "Sent from my ",
   "Get Outlook for ",
@@ -126,7 +132,11 @@ fn bare_name(text: Str) -> Str { text.trim_chars(ascii_set(" \t-~/")) }
 // Returns the name on a line of a signature, if it's just a name.
 pub fn signed_name(text: Str) -> Str? {
   name = bare_name(text.cut('<').0)
-  if looks_like_name(name) and not is_farewell(name) and not name.ends_with(".") {
+  is_verdict = verdicts.has(name.cut(' ').0.lower_ascii())
+  if looks_like_name(name)
+      and not is_farewell(name)
+      and not is_verdict
+      and not name.ends_with(".") {
     name
   } else {
     none

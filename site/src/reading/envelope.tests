@@ -55,3 +55,13 @@ test "an encoded body is decoded, and only its plain text is kept" {
   expect bodies("{multipart}just the text") == ["just the text\n"]
   expect bodies("{from_ann}Content-Type: text/html\n\n<p>rich</p>") == [""]
 }
+
+test "text that was decoded on its way here isn't decoded again" {
+  part = "--b\nContent-Type: text/plain; charset=iso-8859-1\n\nCafé\n--b--\n"
+  expect bodies("{from_ann}Content-Type: multipart/mixed; boundary=b\n\n{part}") == ["Café\n"]
+}
+
+test "flowed text loses the space that was put before an indent" {
+  flowed = "Content-Type: text/plain; format=flowed\n"
+  expect bodies("{from_ann}{flowed}\n-old\n  same\n+new") == ["-old\n same\n+new\n"]
+}

@@ -80,3 +80,11 @@ test "two tabs can add emails to one thread" {
   first.click("Add")
   expect speeches(first) == whole + ["Please."] and speeches(second) == speeches(first)
 }
+
+test "a dropped email is read in the charset that it names" {
+  tab = open_tab("/")
+  header = "From: Ann\nContent-Type: text/plain; charset=iso-8859-2\n\n"
+  tab.add_file("a.eml", "", concat([header, "Ask Micha", [0xb3]]))
+  tab.drop_files(css(".page"), ["a.eml"])
+  expect speeches(tab) == ["Ask Michał"]
+}

@@ -1,4 +1,6 @@
+import codec
 import test_tabs { css, open_tab }
+import ../reading/envelope
 import ./pages { add, answer, open_with, question, speeches }
 
 with test_tabs
@@ -87,4 +89,38 @@ test "a dropped email is read in the charset that it names" {
   tab.add_file("a.eml", "", concat([header, "Ask Micha", [0xb3]]))
   tab.drop_files(css(".page"), ["a.eml"])
   expect speeches(tab) == ["Ask Michał"]
+}
+
+table Charset | label: Str       | text: Str | hex: Str {
+  utf_8       | "UTF-8"          | "é"       | "c3a9"
+  latin_1     | "iso-8859-1"     | "é"       | "e9"
+  latin_2     | "\"iso-8859-2\"" | "ł"       | "b3"
+  russian     | "koi8-r"         | "да"      | "c4c1"
+  chinese     | "gb2312"         | "李"      | "c0ee"
+}
+
+type Transfer = eight_bit | base64
+
+test "however a file carries an email, its body is what was written" (
+  charset: Charset,
+  transfer: Transfer,
+  is_flowed: Bool,
+  has_parts: Bool,
+) {
+  stuffing = if is_flowed { " " } else { "" }
+  sent = concat(["a", codec.from_hex(charset.hex) else [], "\n{stuffing}  b;\n\tc;\n"])
+  part = concat([
+    "Content-Type: text/plain;\n charset={charset.label}{if is_flowed { "; format=flowed" } else { "" }}\n",
+    "Content-Transfer-Encoding: {if transfer == :base64 { "base64" } else { "8bit" }}\n\n",
+    if transfer == :base64 { concat([codec.base64(sent)]) } else { sent },
+  ])
+
+  file = if has_parts {
+    concat(["From: Ann\nContent-Type: multipart/mixed; boundary=b\n\n--b\n", part, "\n--b--\n"])
+  } else {
+    concat(["From: Ann\n", part])
+  }
+
+  expect envelope.split(decode(file)).map(email => copy email.body)
+    == ["a{charset.text}\n  b;\n\tc;\n"]
 }

@@ -107,7 +107,9 @@ fn read(number: Int, header: Str, body: Str) -> Envelope {
     subject: (text_in(headers, "subject") else "").trim(),
     id: first_id(headers, "message-id"),
     reply_to: first_id(headers, "in-reply-to"),
-    body: without_blank_ends(if is_encoded(headers) { decode(fields, body) } else { body }),
+    body: without_blank_ends(
+      if is_encoded(headers) { decode(fields, body) } else { unstuff(headers, body) }
+    ),
   }
 }
 
@@ -140,7 +142,19 @@ fn decode(fields: Str, body: Str) -> Text {
   (texts + patches.filter(patch => not texts.has(patch))).join("\n")
 }
 
-fn text_of(part: mime.Part) -> Text { part.text_lossy().replace("\r\n", "\n") }
+// A paste is text already, so only a part that's all ASCII can still be in its own charset.
+fn text_of(part: mime.Part) -> Text {
+  is_decoded = part.headers.transfer_encoding() == :identity and part.body.any(byte => byte >= 0x80)
+  text = if is_decoded { part.body.utf8_lossy() } else { part.text_lossy() }
+  unstuff(part.headers, text.replace("\r\n", "\n"))
+}
+
+// Flowed text has one more space before each line that begins with one (RFC 3676).
+fn unstuff(headers: mime.Headers, text: Str) -> Text {
+  format = headers.param_lossy("content-type", "format") else return text
+  if not format.equals_no_case_ascii("flowed") { return text }
+  join(text.lines().map(line => line.trim_prefix(" ")))
+}
 
 fn without_blank_ends(body: Str) -> Text {
   lines = body.lines()

@@ -1,4 +1,5 @@
 // The ways in which emails come and go, other than by the form.
+import extra/mime
 import widgets/dialog
 import widgets/toasts
 import ../desk/cast
@@ -30,15 +31,22 @@ pub action open_file(file: File) {
   add_or_explain(decode(bytes))
 }
 
-// The emails in one mbox can have different charsets. A line that isn't UTF-8 is most often
-// Latin-1.
+// The emails in one mbox can have different charsets. A line that isn't UTF-8 is in the one that
+// was last named, or else most often Latin-1.
 fn decode(bytes: [u8]) -> Text {
-  var text = ""
+  var text = "", content_type = "text/plain"
   for line in bytes.split('\n') {
     if line.utf8() is some(valid) {
       text.add(valid)
+      if valid.lower_ascii().cut_text("charset=").1 is some(charset) {
+        content_type = if charset.contains("utf-") {
+          "text/plain"
+        } else {
+          "text/plain; charset={charset}"
+        }
+      }
     } else {
-      for byte in line { text.push_char(Char(byte)) }
+      text.add(mime.decode_web_page_lossy(line, content_type))
     }
 
     text.add("\n")

@@ -88,3 +88,9 @@ test "each person's bar shows how much they said" {
   expect tab.texts(css(".people .name")) == ["Unattributed", "Bo Chen"]
   expect tab.attribute(css(".people .voice-1 .bar"), "style") == "width: 18%;"
 }
+
+test "words that only follow an attribution, with no marker, are listed to be checked" {
+  tab = open_with("From: Bo\n\nHello.\n\nOn 3 March 2026, Ann wrote:\n\nI disagree.")
+  expect tab.texts(css(".doubt strong")) == ["Ann?"]
+  expect tab.texts(css(".doubt small")) == ["No quote marker shows that these words were quoted."]
+}

@@ -103,8 +103,26 @@ test "a From line and a Date line that open a quotation are its header" {
   expect turns_of([paste]).has("Ann Lee: It leaks.")
 }
 
-// A writer who cut her whole quotation could have sent either of these too. README.md says so.
-test "words straight after an attribution are taken for the named person's, where no marker tells" {
-  paste = "From: Bo Chen\n\nHello.\n\n{attribute(0, each(:sentence, :from_and_date))}\nIt leaks."
-  expect turns_of([paste]).has("Ann Lee: It leaks.")
+// What else shows that the words under an attribution are the named person's.
+type Sign = nothing | markers | subject | own_email | another_quotation
+
+// A writer who cut her whole quotation could have sent the same, so something has to show it.
+test "words straight after an attribution are the named person's, but in doubt unless that's shown" (
+  is_byline: Bool,
+  shown_by: Sign,
+) {
+  words = "The probe path leaks the clock."
+  attribution =
+    attribute(0, if is_byline or shown_by == :subject { :from_and_date } else { :sentence })
+  below = match shown_by {
+    :markers => "\n> {words}"
+    :subject => "Subject: foo\n\n{words}"
+    else => "\n{words}"
+  }
+
+  var pastes: List<Text> = ["From: Bo Chen\n\nHello.\n\n{attribution}{below}"]
+  if shown_by == :own_email { pastes.push("{attribute(0, :from_and_date)}\n{words}") }
+  if shown_by == :another_quotation { pastes.push("{attribute(0, :sentence)}> {words}") }
+  expect turns_of(pastes).filter(turn => turn.contains(words))
+    == ["Ann Lee{if shown_by == :nothing { "?" } else { "" }}: {words}"]
 }

@@ -74,11 +74,14 @@ fn mark_sentence(edit lines: [Line], start: Int, found: Found) {
   claim are_intact(old lines, lines)
 
   follows_words = lines[..start].any(line => line.is_speech())
-  set_attribution(edit lines[start..found.end], lines[start].depth, found.credit)
   is_hanging = lines[found.end..].first_where(line => line.role != :blank)?.text.trim() == "--"
-  if follows_words and not is_hanging and lines.all(line => line.marked_depth == 0) {
-    deepen(edit lines[found.end..], lines[start].depth)
-  }
+  is_guess = follows_words and not is_hanging and lines.all(line => line.marked_depth == 0)
+  set_attribution(edit lines[start..found.end], lines[start].depth, Credit {
+    ..found.credit,
+    is_guess,
+  })
+
+  if is_guess { deepen(edit lines[found.end..], lines[start].depth) }
 }
 
 // Some maintainers introduce a quotation with a byline: a From and a Date, and no other field.

@@ -3,7 +3,8 @@ import ./person { Person, cut_address, looks_like_name }
 import ./prose { ends_sentence }
 import ./stamp { Stamp }
 
-pub data Credit { person: Person, stamp: Stamp? = none }
+// It's a guess if no marker shows that the words below were quoted, and aren't the sender's own.
+pub data Credit { person: Person, stamp: Stamp? = none, is_guess: Bool = false }
 
 // The name that a reply from this page gives to an unattributed speaker.
 pub const nobody = "Someone"

@@ -18,6 +18,8 @@ pub data Envelope {
   id: Text? = none,
   reply_to: Text? = none,
   body: Text,
+  // Its header could also be a byline whose quotation was cut.
+  is_guess: Bool = false,
 }
 
 // A header that starts at some line. Its body starts at `end`.
@@ -99,8 +101,10 @@ fn read(number: Int, header: Str, body: Str) -> Envelope {
   fields = if is_mbox_separator(header.cut('\n').0) { header.cut('\n').1 else "" } else { header }
   headers = mime.Headers.parse("{fields}\n".bytes)
   date = text_in(headers, "date") else text_in(headers, "sent") else ""
+  names = header.lines().filter_map(field_name)
   Envelope {
     number,
+    is_guess: number > 0 and fields == header and names.all(name => name is "from" | "date"),
     sender: Person.read(text_in(headers, "from") else ""),
     // An archive's page has a link after the date.
     stamp: Stamp.read(date.cut('[').0.trim()),

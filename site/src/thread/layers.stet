@@ -102,7 +102,12 @@ pub fn peel(emails: [Email]) -> Corpus {
   for number, email in emails {
     invariant said_by(corpus.words) == said_in(emails[..number])
 
-    credit = email.envelope.sender.map(person => Credit { person, stamp: email.envelope.stamp })
+    credit = email.envelope.sender.map(person => Credit {
+      person,
+      stamp: email.envelope.stamp,
+      is_guess: email.envelope.is_guess,
+    })
+
     corpus.layers.push(Layer { email: number, depth: 0, credit })
     var walk = Walk { email: number, open: [corpus.layers.size - 1] }
     var line_layers = List<List<Int>>()

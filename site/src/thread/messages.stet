@@ -176,10 +176,12 @@ fn set_apart(take words: List<Placed>) -> List<Placed> {
 fn describe(corpus: Corpus, layers: [Int], cast: [Person]) -> Message {
   copies = layers.map(layer => corpus.layers[layer])
   signed = copy copies.filter_map(layer => layer.signed_name).first()
+  credits = copies.filter_map(layer => layer.credit)
   evidence = Evidence {
     sender: copy names(copies.filter(layer => layer.is_original()), cast).first(),
     credited: names(copies.filter(layer => not layer.is_original()), cast),
     signed: signed.map(name => name_in(cast, Person(name))),
+    is_guess: not credits.is_empty() and credits.all(credit => credit.is_guess),
   }
 
   source: Source = if copies[0].is_original() {
@@ -190,7 +192,7 @@ fn describe(corpus: Corpus, layers: [Int], cast: [Person]) -> Message {
     :quoted
   }
 
-  stamps = copies.filter_map(layer => layer.credit?.stamp)
+  stamps = credits.filter_map(credit => credit.stamp)
   Message {
     source,
     evidence,

@@ -1,8 +1,14 @@
 // Decides who wrote a message, and how sure that is.
 import ../reading/person { Person }
 
-// `credited` has each different name that an attribution line gives.
-pub data Evidence { sender: Text? = none, credited: List<Text> = [], signed: Text? = none }
+// `credited` has each different name that an attribution line gives. It's a guess if no copy that
+// names someone shows that the words aren't just written under that name.
+pub data Evidence {
+  sender: Text? = none,
+  credited: List<Text> = [],
+  signed: Text? = none,
+  is_guess: Bool = false,
+}
 
 pub fn Evidence.names(self) -> List<Text> {
   if @sender is some(name) { return [name] }
@@ -16,6 +22,7 @@ pub table Basis | is_doubtful: Bool {
   ruled         | false
   header        | false
   attribution   | false
+  unmarked      | true
   signature     | true
   disputed      | true
   unknown       | true
@@ -45,7 +52,9 @@ pub fn decide(evidence: Evidence, ruling: Ruling?) -> Speaker {
         or (evidence.signed == name and result.basis.is_doubtful))
   }
 
-  claim if ruling is none and result.name is none { result.basis.is_doubtful }
+  claim if ruling is none and (result.name is none or evidence.is_guess) {
+    result.basis.is_doubtful
+  }
 
   match ruling {
     some(:named(name)) => return Speaker { name, basis: :ruled }
@@ -53,13 +62,16 @@ pub fn decide(evidence: Evidence, ruling: Ruling?) -> Speaker {
     none => {}
   }
 
-  if evidence.sender is some(name) { return Speaker { name, basis: :header } }
+  if evidence.sender is some(name) {
+    return Speaker { name, basis: if evidence.is_guess { :unmarked } else { :header } }
+  }
+
   match evidence.credited {
     [] => Speaker {
       name: evidence.signed,
       basis: if evidence.signed is none { :unknown } else { :signature },
     }
-    [name] => Speaker { name, basis: :attribution }
+    [name] => Speaker { name, basis: if evidence.is_guess { :unmarked } else { :attribution } }
     else => Speaker { name: none, basis: :disputed }
   }
 }

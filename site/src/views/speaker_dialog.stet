@@ -72,6 +72,7 @@ pub fn reason(passage: Int) -> Text {
     :ruled => "You decided this."
     :header => "The name is from the email's own header."
     :attribution => "The name is from an attribution line."
+    :unmarked => "No quote marker shows that these words were quoted."
     :signature => "Only a signature suggests this name."
     :disputed => "The emails disagree: {message.evidence.credited.join(" or ")}."
     :unknown => match message.source {

@@ -1,0 +1,63 @@
+// A paste that panicked would be saved, and would blank the page until she started over.
+import random
+import ../reading/email { FixedRole, LineFix, LineId, Paste }
+import ../writing/reply
+import ../writing/transcript
+import ./conversation
+import ./speakers
+import ./thread
+
+// There are few of these, so that they repeat and contradict each other.
+const scraps: List<Text> = [
+  "",
+  "",
+  "...",
+  "[...]",
+  "a > b",
+  "-- ",
+  "```",
+  "He said:",
+  "Ann wrote:",
+  "From: Ann",
+  "Date: today",
+  "On 3 March 2026 09:14, Bo wrote:",
+  "Sent: today",
+  "-----Original Message-----",
+  "@@ -1 +1 @@",
+  "\tif (a > b) return c(d, e, f, g, h);",
+  "\t>",
+  "\t...",
+  "Yes.",
+  "one two three four",
+  "... one two three four five six seven eight nine ten eleven twelve thirteen and",
+  "five six seven eight nine ten eleven twelve > thirteen and so on, and so forth >",
+  "nine ten eleven twelve thirteen and so on.",
+]
+
+test "any pile of scraps, with any corrections, can be untangled and written out" (seed: u32) {
+  var rng = random.new(seed)
+  pastes = List.filled_by(1 + rng.below(4), id => {
+    var depth = 0
+    lines = List.filled_by(1 + rng.below(14), _ => {
+      if rng.below(2) == 0 { depth = rng.below(4) }
+      "{"> ".repeat(depth)}{scraps[rng.below(scraps.size)]}"
+    })
+
+    Paste { id, text: lines.join("\n") }
+  })
+
+  fixes = List.filled_by(rng.below(4), _ => LineFix {
+    at: LineId { paste: rng.below(4), email: 0, line: rng.below(10) },
+    depth: rng.below(4),
+    role: FixedRole.all[rng.below(3)],
+  })
+
+  untangled = thread.untangle(email.read_all(pastes, fixes: fixes))
+  turns = conversation.arrange(untangled)
+  names = untangled.messages.map(message => speakers.decide(message.evidence, none))
+  picks = Map.of(turns, turn => (turn.passage, Text()))
+  quotes = reply.plan(untangled, turns, picks)
+  expect reply.write(untangled, names, quotes, picks).is_empty() == turns.is_empty()
+  expect transcript.write(untangled, names, turns).is_empty() == turns.is_empty()
+  for at, passage in untangled.passages { expect untangled.find_unmoved(passage.anchor) == at }
+}

@@ -15,6 +15,9 @@ const closing_verbs: List<Text> = [
   "wrote", "writes", "a écrit", "escribió", "ha scritto", "escreveu", "napisał", "пишет", "写道",
 ]
 
+// What can come between an address and the verb.
+const after_address: List<Text> = ["on ", "于", "<mailto:"]
+
 const middle_verbs: List<Text> = [" schrieb ", " schreef ", " skrev "]
 
 // These can follow the last number of a date, and aren't the start of a name.
@@ -53,9 +56,9 @@ pub fn Credit.is_formal(self) -> Bool { @stamp is not none or not @person.addres
 
 // Whether `start` could be the first part of an attribution that carries on in the line `next`.
 pub fn could_be_wrapped(start: Str, next: Str) -> Bool {
-  // Tags and signatures end with an address too, so only the verb can follow one.
+  // Tags and signatures end with an address too, so what follows has to be an attribution's end.
   if start.ends_with(">") {
-    return next.starts_with("于") or closing_verbs.any(verb => next.starts_with(verb))
+    return (closing_verbs + after_address).any(end => next.starts_with(end))
   }
 
   opens_with_date(start)

@@ -57,6 +57,16 @@ test "an attribution that's wrapped anywhere after its date is still read whole"
   }
 }
 
+test "an attribution that's wrapped after its address is still read whole" {
+  rest = each(
+    "<mailto:ann@example.org> wrote:",
+    "on Tue, 2026/03/03 09:14 wrote:",
+    "于2026年3月3日 09:14写道：",
+  )
+  expect turns_of(["From: Bo\n\nAnn Lee <ann@example.org>\n{rest}\n> It leaks."])
+    == ["Ann Lee: It leaks."]
+}
+
 const outlook_header = "-----Original Message-----\nFrom: Ann\nSent: 3 March 2026 09:14\n"
 
 test "an Outlook header in one quotation doesn't take the name off the next" {

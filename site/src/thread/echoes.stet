@@ -29,10 +29,10 @@ pub fn find(corpus: Corpus, tokens: Tokens, groups: Groups, remarks: Remarks) ->
       opens_source = place == tokens.starts[corpus.fragments[source].start]
       is_echo = source != at
         and tokens.ids[place..tokens.starts[corpus.fragments[source].end]].starts_with(ids)
-        and not changes_code(corpus, tokens, fragment, place)
         and could_be_source(corpus, tokens, groups, at, source)
         and not (opens_source and remarks.are_separate(at, source))
         and not (opens_source and is_own_remark(corpus, tokens, groups, at, source))
+        and not changes_code(corpus, tokens, fragment, place)
         and not leads_to(corpus, tokens, echoes, source, at)
       if is_echo {
         echoes[at] = place

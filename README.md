@@ -13,15 +13,23 @@ It's written in Stet, whose pages are experimental. This one has been tried only
 
 ## Open questions
 
-Each of these is just what some other email would look like, so the page has to choose. It doesn't mark
-the name as doubtful. Should it?
+Each of these can mislead, and the page doesn't warn of it. The brief doesn't settle them.
 
-- **A writer cuts her whole quotation, keeps its attribution, and writes under it.** Her words go to the
-  person who is named if the attribution is a From line and a Date line. They also do if she wrote above
-  it too, and no line of her email has a marker. A second email, or text copied from a webmail's screen,
-  looks the same.
 - **Two people make the same remark of eight words or more,** about the same passage or where a copy
-  doesn't show which. It can be taken for one remark that was quoted twice, and shown under one of them.
+  doesn't show which. It can be shown once, under one of them, since a wrong attribution looks the same.
+  Should the names be believed, at the cost of showing a misattributed quotation twice?
+- **Two versions of a patch differ only in spacing, or in a `>` that stands alone,** as `a > b` and
+  `a >> b` do. They can be taken for copies of one message, and then only the better copy's line is shown.
+  Mail programs change both. Should both lines be shown, at the cost of repeats?
+- **A writer cites something with `>`, under words such as "From the manual:".** It goes to the person
+  whom she's answering, unless her line ends in "says:", "reads:" or the like. Should any quotation that
+  follows a colon be in doubt?
+- **An email with no markers opens with an attribution.** The words below are taken for the sender's,
+  though in text from a webmail's screen they're the named person's. Should they be in doubt?
+- **A new email cuts a ticked passage in two.** The tick and your answer stay with the first part, so the
+  reply quotes less than it did. Should both parts be ticked, with the answer under the second?
+- **You pick Ann's passage and Cy's, but not Bo's between them.** The reply has Cy's directly under Ann's,
+  as if it answered her. Should `[...]` go between them?
 
 ## Using it
 
@@ -43,7 +51,8 @@ and decoding them is only tested, and so is all that the page draws or saves. Th
 return: that untangling never panics or hangs is only tested, apart from the one loop named below. An
 index that isn't proved safe is checked at run time.
 
-**No word is lost or made up.** Speech is every line that ends up as prose or code.
+**No word is lost or made up.** Speech is every line that ends up as prose or code. So these proofs don't
+cover a line that's wrongly taken for an attribution or a signature.
 - Proved, of untangling as a whole: every word that's shown is a word of speech, with its exact text,
   and isn't shown more often than it was pasted. Every word of speech is shown, or else each part of it
   is in a word that's shown.
@@ -59,13 +68,15 @@ index that isn't proved safe is checked at run time.
   words, and the conversation has every passage exactly once.
 - Proved: given what was found about a message, your correction wins, then its header, then its
   attribution. If attributions disagree, or nothing names the speaker, it's unattributed and doubtful.
-  A name from a signature alone is doubtful.
+  A name from a signature alone is doubtful, and so is one that was found to have no marker behind it.
 - Only tested: that repeats are folded at all, matching copies with messages, finding the evidence for
-  each name, and that those steps fit together.
+  each name, and that those steps fit together. That includes telling which names are one person's, which
+  can replace a header's name with another form of it.
 
 **No speaker's words are reordered or reworded.**
 - Proved: a line of prose is split into exactly its words. If rewrapping strewed markers through it,
-  just the words that are all `>` signs go, which takes the writer's own in "size > limit" too.
+  just the words that were found to be markers go, and those are all `>` signs. Finding them is only
+  tested. It can take a writer's own sign late in a paragraph's last line, and leaves the markers near one.
 - Proved, step by step: weaving a message together never swaps two words that are shown from the same
   copy. Cutting it into passages, and wrapping those into rows, keeps every word in order. The
   conversation never swaps two passages of one message.
@@ -78,7 +89,8 @@ index that isn't proved safe is checked at run time.
   the body. A marker takes at most one space after its last `>`. A line of code is shown as one unit
   with exactly that text, and when a passage is written out or quoted, each such unit is there byte for
   byte on a line of its own. A line that's folded is shown as the better copy has it.
-- Only tested: recognizing code, and drawing it.
+- Only tested: recognizing code, drawing it, keeping all that's inside a fence of backticks, and keeping a
+  line that a reviewer typed again with other spacing or signs.
 
 **A line of a patch stays code.**
 - Proved: once a line has been recognized as a patch's, no stage sets it aside or makes it prose, and
@@ -108,7 +120,14 @@ and use the page as a person would. All the test emails are invented.
 - Words that a quoter changed or added are set apart as unattributed, if a better copy shows it.
 - A few words such as "Yes." can honestly occur twice, so they're folded only where their place or
   their writer agrees too.
-- If a new email cuts a ticked passage in two, the tick and your answer stay with the first part.
+- Words directly under a passage that has the same words are an answer, and not a repeat.
+- Where no marker shows that the words under an attribution were quoted, they go to the person named, in
+  doubt. So do those under just a From and a Date, further down a paste. Another copy can settle it.
+- One address is one person, unless the names have nothing in common. So "Wei Wang" and "Wei Zhang" are
+  taken for one if a bug tracker sends both. A first name stands for a full one unless their
+  addresses differ.
+- An attribution's time with no zone may be up to three minutes after the header's.
+- An answer follows its words if you give them all to someone else, but a corrected name doesn't.
 - Dates are shown as they were written, so they may be in different time zones.
 
 ## Kernel list mail
@@ -142,8 +161,10 @@ Recognizing these habits is only tested, and each rule has inputs that it can't 
 ## What it reads
 
 It reads `>` quoting up to 200 layers deep, Outlook's quoted headers, and attributions in English and a
-few other languages. It doesn't read HTML-only email, or quoting by `|` or initials. A megabyte of
-email takes two to five seconds, and up to twice that if another copy has to repair its wrapped lines.
+few other languages. It doesn't read HTML-only email, or quoting by `|` or initials, and doesn't rejoin
+a word that flowed text split. A body is decoded as its header says, so don't paste a full header above
+text that has been decoded already. A megabyte of email takes two to five seconds, and up to twice that
+if another copy has to repair its wrapped lines.
 
 ## The code
 

@@ -11,25 +11,25 @@ It's written in Stet, whose pages are experimental. This one has been tried only
     stet prove
     stet release        # writes the site to site/dist
 
-## Open questions
+## Guesses, and their limits
 
-Each of these can mislead, and the page doesn't warn of it. The brief doesn't settle them.
+The owner has settled these rules. They're kept simple, so each has inputs that it gets wrong.
 
-- **Two people make the same remark of eight words or more,** about the same passage or where a copy
-  doesn't show which. It can be shown once, under one of them, since a wrong attribution looks the same.
-  Should the names be believed, at the cost of showing a misattributed quotation twice?
-- **Two versions of a patch differ only in spacing, or in a `>` that stands alone,** as `a > b` and
-  `a >> b` do. They can be taken for copies of one message, and then only the better copy's line is shown.
-  Mail programs change both. Should both lines be shown, at the cost of repeats?
-- **A writer cites something with `>`, under words such as "From the manual:".** It goes to the person
-  whom she's answering, unless her line ends in "says:", "reads:" or the like. Should any quotation that
-  follows a colon be in doubt?
-- **An email with no markers opens with an attribution.** The words below are taken for the sender's,
-  though in text from a webmail's screen they're the named person's. Should they be in doubt?
-- **A new email cuts a ticked passage in two.** The tick and your answer stay with the first part, so the
-  reply quotes less than it did. Should both parts be ticked, with the answer under the second?
-- **You pick Ann's passage and Cy's, but not Bo's between them.** The reply has Cy's directly under Ann's,
-  as if it answered her. Should `[...]` go between them?
+- **Two versions of a patch** are two messages, each with its own answers, if their times disagree and a
+  line of their code differs, even just in spacing or a sign. A line that was only trimmed doesn't differ.
+  Where the times agree or one is missing, the copies are folded, and only the better one's spacing is
+  shown. In code, a lone `>` or `>>` counts like any other word.
+- **A quotation directly under a writer's line that ends in a colon** keeps its name, but in doubt, until
+  that writer's next words. There's no doubt if another copy shows whose it is. Correcting it renames no
+  other passage. Under "says:", "reads:" and the like, it's a citation that names nobody.
+- **An email with no markers that opens with an attribution** keeps its words, but in doubt. There's no
+  doubt if a cut mark such as `[...]` comes first, or another copy settles it.
+- **When a new email cuts a ticked passage,** every part that has words of it stays ticked, and your answer
+  goes under the last of them.
+- **A reply has `[...]` above a quoted answer,** at its depth, if it would stand directly under another
+  quoted passage and the one that it answers isn't quoted.
+- **Two people's same remark of eight words or more** can be shown once, under one of them, if it's about
+  the same passage or a copy doesn't show which. A wrong attribution looks the same, and is far commoner.
 
 ## Using it
 

@@ -57,6 +57,12 @@ test "an attribution that's wrapped anywhere after its date is still read whole"
   }
 }
 
+test "an attribution that's wrapped after an initial is read whole" {
+  wrapped = "On Mon, Mar 2, 2026 at 10:00 AM Ann B.\nLee <ann@example.org> wrote:"
+  expect turns_of(["From: Bo\n\n{wrapped}\n> The call can't sleep.\n\nIt can."])
+    == ["Ann B. Lee: The call can't sleep.", "Bo, answering Ann B. Lee: It can."]
+}
+
 test "an attribution that's wrapped after its address is still read whole" {
   rest = each(
     "<mailto:ann@example.org> wrote:",

@@ -24,6 +24,9 @@ const lookalikes: List<Text> = [
   "On 6.12.30 it still crashes for me",
   "On 4096 CPUs too!",
   "At 10:30 on 3 March it hung, but why?",
+  "At 10:30 on 3 March we chose plan B.",
+  "At 10:30 A.M.",
+  "At 10:30 UTC.",
   "I asked cy@example.org and she wrote:",
   "I asked cy@example.org what she wrote on Monday:",
   "Cy <cy@example.org> saw 6.12 fail, and so the driver now writes:",
@@ -61,6 +64,33 @@ test "an attribution that's wrapped after an initial is read whole" {
   wrapped = "On Mon, Mar 2, 2026 at 10:00 AM Ann B.\nLee <ann@example.org> wrote:"
   expect turns_of(["From: Bo\n\n{wrapped}\n> The call can't sleep.\n\nIt can."])
     == ["Ann B. Lee: The call can't sleep.", "Bo, answering Ann B. Lee: It can."]
+}
+
+const initialed: List<Text> = [
+  "Ann B. Lee", "A. Lee", "Ann B.", "A. B. C. Lee", "A.B. Lee", "J.-P. Roy", "Ann É. Lee",
+]
+
+// What a mail program puts before a name, and after it.
+const forms: List<(Text, Text)> = [
+  ("On Tue, 3 Mar 2026 10:00:00 +0000,", "wrote:"),
+  ("On Tue, Mar 3, 2026 at 9:14 AM", "<ann@example.org> wrote:"),
+  ("On 3/3/26 9:14 am,", "wrote:"),
+  ("El mar, 3 mar 2026 a las 9:14,", "(<ann@example.org>) escribió:"),
+  ("Am 03.03.26 um 09:14 Uhr schrieb", "<ann@example.org>:"),
+]
+
+test "whatever initials a name has, wrapping its attribution after any of its words changes nothing" {
+  name = initialed[each(0..initialed.size)]
+  (before, after) = forms[each(0..forms.size)]
+  words = name.words().list().map(word => "{word}")
+  at = each(1..=words.size)
+  start = "{before} {words[..at].join(" ")}"
+  rest = (words[at..].list() + [after]).join(" ")
+  whole = turns_of(["From: Cy\n\nBo wrote:\n> {start} {rest}\n> > It leaks.\n>\n> Yes."])
+  expect whole.size == 2 and whole[0].starts_with(name)
+  expect turns_of([
+    "From: Cy\n\nBo wrote:\n> {start}\n{each("> ", "")}{rest}\n> > It leaks.\n>\n> Yes.",
+  ]) == whole
 }
 
 test "an attribution that's wrapped after its address is still read whole" {

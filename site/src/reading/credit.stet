@@ -1,4 +1,5 @@
 // Reads an attribution, such as "On 3 March 2026, Ngozi Okafor wrote:".
+import unicode
 import ./person { Person, cut_address, looks_like_name }
 import ./prose { ends_sentence }
 import ./stamp { Stamp }
@@ -63,12 +64,29 @@ pub fn could_be_wrapped(start: Str, next: Str) -> Bool {
 
   opens_with_date(start)
     and not opens_with_date(next)
-    and not ends_sentence(start)
+    and (not ends_sentence(start) or ends_in_initial(start))
     and (start.has(':') or not is_wordy(start) or Credit.read(next) is none)
 }
 
 fn opens_with_date(text: Str) -> Bool {
   strip_opener(text) is not none and text.bytes.count(byte => byte.is_digit()) >= 4
+}
+
+// Whether all that follows the date is a name, as far as an initial. "We chose plan B." isn't.
+fn ends_in_initial(text: Str) -> Bool {
+  words = text.words().list()
+  name = words[1 + (words.find_last_where(starts_with_number) else return false)..]
+  name.last() is some(last) and is_initials(last) and name.all(word => {
+    not is_lower_case(word) or linking_words.has(word) or middle_verbs.has(" {word} ")
+  })
+}
+
+// As in "B.", "A.B." or "J.-P.".
+fn is_initials(word: Str) -> Bool {
+  letters = word.strip_suffix(".") else return false
+  word is not "A.M." | "P.M." and letters.split('.').list().all(letter => {
+    letter.trim_chars(ascii_set("-\"")).char_list() is [only] and unicode.is_upper(only)
+  })
 }
 
 // Whether this is part of someone's sentence, and not just a date or a name.

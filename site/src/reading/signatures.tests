@@ -84,3 +84,8 @@ test "no review's verdict is taken for a name, under any farewell" {
   farewell = farewells[each(0..farewells.size)]
   expect kept("a\n\n{farewell},\n{each("", "\n")}{verdict}") == "a|{farewell},|{verdict}"
 }
+
+test "a changelog under two dashes isn't a signature" {
+  expect kept("Signed-off-by: Bo\n--\nv2: take the lock earlier")
+    == "Signed-off-by: Bo|v2: take the lock earlier"
+}

@@ -89,3 +89,41 @@ test "a changelog under two dashes isn't a signature" {
   expect kept("Signed-off-by: Bo\n--\nv2: take the lock earlier")
     == "Signed-off-by: Bo|v2: take the lock earlier"
 }
+
+table Opening | text: Str              | is_changelog: Bool {
+  version     | "v2: lock earlier"     | true
+  capital     | "V10"                  | true
+  range       | "v1->v2:"              | true
+  bracketed   | "[v3] lock earlier"    | true
+  indented    | "  v2.1 locks earlier" | true
+  changes     | "Changes since v1:"    | true
+  changelog   | "Changelog:"           | true
+  mixed_case  | "ChangeLog"            | true
+  lower_case  | "changes in v2"        | true
+  git_version | "2.43.0"               | false
+  name        | "Vera Chang"           | false
+  subsystem   | "v4l2 maintainer"      | false
+  company     | "Changesets Ltd"       | false
+}
+
+type Entries = Int where 0 <= it <= 3
+
+test "what's under two dashes is kept whole if it opens as a changelog, and else is a signature" (
+  opening: Opening,
+  entries: Entries,
+  is_quoted: Bool,
+  has_gap: Bool,
+  has_patch: Bool,
+) {
+  text: List<Text> = [opening.text] + List.filled_by(entries, at => "- entry {at} of v2")
+  patch: List<Text> = if has_patch { ["@@ -1 +1 @@", "-a", "+b"] } else { [] }
+  dashes: List<Text> = ["a", each("--", "-- ")] + (if has_gap { [""] } else { [] })
+  marker = if is_quoted { "> " } else { "" }
+  body = (dashes + text + patch).map(line => "{marker}{line}\n").join("")
+  said = kept(body).split('|').list().map(line => "{line}").filter(line => not is_dashes(line))
+  expect said == ["a"] + (if opening.is_changelog { text } else { [] }) + patch
+}
+
+test "a signature below a changelog still goes" {
+  expect kept("a\n--\nv2: lock earlier\n-- \nBo Chen") == "a|v2: lock earlier"
+}

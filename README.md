@@ -153,6 +153,9 @@ Recognizing these habits is only tested, and each rule has inputs that it can't 
   signature and a short patch go with the signature. Once a quoter has trimmed a hunk, two dashes are
   judged by the lines next to them: they can be lost if the hunk's `@@` line was cut too, and an indented
   signature can be kept as code.
+- **A changelog** under two dashes is kept if it opens with a version such as "v2", or with "Changes" or
+  "Changelog". A short one that opens any other way goes as a signature. A signature that follows one with
+  no dashes of its own is kept with it.
 - **Git's header** in the middle of a message, from its line `From HASH Mon Sep 17 00:00:00 2001`, is shown
   there as code. An attached patch that has one is read too. Only a paste that begins with that line is
   split at it, so paste a series by itself. Where a quoter cut that line out, the rest of the header is

@@ -29,6 +29,8 @@ const footer_openers: List<Text> = [
   "To unsubscribe from this ",
 ]
 
+const word_bytes = ascii_set_where(byte => byte is 'a'..='z' | '0'..='9')
+
 // `first_names` are those of the people in this email, who may sign with nothing else.
 pub fn mark(edit lines: [Line], first_names: [Text]) {
   // No line that's known to be a patch's is set aside.
@@ -76,7 +78,18 @@ fn signature_end(lines: [Line], start: Int) -> Int? {
   rest = lines[start + 1..]
   size = rest.find_where(line => line.depth != lines[start].depth or line.role == :attribution)
     else rest.size
-  start + 1 + (try signature_size(rest[..size], is_doubtful: text == "--"))
+  signed = try signature_size(rest[..size], is_doubtful: text == "--")
+  start + 1 + (if opens_changelog(rest[..size]) { 0 } else { signed })
+}
+
+// As in "v2: take the lock earlier" or "Changes since v1". Git's own "2.43.0" has no "v".
+fn opens_changelog(below: [Line]) -> Bool {
+  first = below.first_where(line => line.role != :blank) else return false
+  text = first.text.trim_start_chars(ascii_set(" \t[(")).lower_ascii()
+  word = text.bytes[..text.bytes.skip(0, word_bytes)]
+  word == "changes"
+    or word == "changelog"
+    or (word.strip_prefix("v") is some(number) and number.parse_digits(10) is not none)
 }
 
 // `below` is all that the speaker has under two dashes. A signature ends where a patch starts.

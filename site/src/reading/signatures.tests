@@ -115,7 +115,9 @@ test "what's under two dashes is kept whole if it opens as a changelog, and else
   has_gap: Bool,
   has_patch: Bool,
 ) {
-  text: List<Text> = [opening.text] + List.filled_by(entries, at => "- entry {at} of v2")
+  // Git signs with one line, and what follows that isn't always part of it.
+  more = if opening == :git_version { 0 } else { entries }
+  text: List<Text> = [opening.text] + List.filled_by(more, at => "- entry {at} of v2")
   patch: List<Text> = if has_patch { ["@@ -1 +1 @@", "-a", "+b"] } else { [] }
   dashes: List<Text> = ["a", each("--", "-- ")] + (if has_gap { [""] } else { [] })
   marker = if is_quoted { "> " } else { "" }

@@ -65,3 +65,9 @@ test "flowed text loses the space that was put before an indent" {
   flowed = "Content-Type: text/plain; format=flowed\n"
   expect bodies("{from_ann}{flowed}\n-old\n  same\n+new") == ["-old\n same\n+new\n"]
 }
+
+test "a full header above text that's been decoded leaves the text as it was pasted" {
+  body = "Boot with maxcpus=16 and mem=4G to see it.\n"
+  encoding = each("quoted-printable", "base64")
+  expect bodies("{from_ann}Content-Transfer-Encoding: {encoding}\n\n{body}") == [body]
+}

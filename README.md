@@ -165,9 +165,14 @@ Recognizing these habits is only tested, and each rule has inputs that it can't 
 
 It reads `>` quoting up to 200 layers deep, Outlook's quoted headers, and attributions in English and a
 few other languages. It doesn't read HTML-only email, or quoting by `|` or initials, and doesn't rejoin
-a word that flowed text split. A body is decoded as its header says, so don't paste a full header above
-text that has been decoded already. A megabyte of email takes two to five seconds, and up to twice that
-if another copy has to repair its wrapped lines.
+a word that flowed text split. A megabyte of email takes two to five seconds, and up to twice that if
+another copy has to repair its wrapped lines.
+
+A file is decoded as its header says. So is a pasted body, unless it isn't valid in that encoding, or in
+UTF-8 where that's named. Then all of it, or of that part of a multipart email, is left as pasted. Decoded
+text that happens to be valid is still decoded again: with no other `=` in it, "maxcpus=16" becomes
+"maxcpus" and a control character. An email that was saved before this rule is taken for a file if it ends
+with a line break.
 
 ## The code
 

@@ -21,14 +21,14 @@ pub table Refusal | message: Str {
   already_here    | "That's already here."
 }
 
-pub fn add(text: Str) fails Refusal {
+pub fn add(text: Str, is_file: Bool = false) fails Refusal {
   if text.is_blank() { fail Refusal.empty }
   if @pastes.any(paste => paste.text.trim() == text.trim()) { fail Refusal.already_here }
-  emails = email.read_all([Paste { id: 0, text }])
+  emails = email.read_all([Paste { id: 0, text, is_file }])
   if not emails.any(each => each.lines.any(line => line.is_speech())) { fail Refusal.no_text }
 
   @saved.change(inbox => {
-    inbox.pastes.push(Paste { id: inbox.next_id, text })
+    inbox.pastes.push(Paste { id: inbox.next_id, text, is_file })
     inbox.next_id += 1
   })
 }

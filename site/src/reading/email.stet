@@ -9,7 +9,13 @@ import ./patches
 import ./rewrap
 import ./signatures
 
-pub data Paste is Json { id: Int, text: Text }
+// Older versions of the page didn't save whether the text came from a file.
+pub data Paste is Json { id: Int, text: Text, is_file: Bool? = none }
+
+// Those versions ended every file with a line break, so such a text is still read as they read it.
+fn Paste.envelopes(self) -> List<Envelope> {
+  envelope.split(@text, is_file: @is_file else @text.ends_with("\n"))
+}
 
 // Names a line in a way that lasts while other pastes come and go. `email` counts within the paste.
 pub data LineId is Json { paste: Int, email: Int, line: Int }
@@ -48,11 +54,11 @@ pub fn read_all(pastes: [Paste], fixes: [LineFix] = []) -> List<Email> {
   claim every email in result { is_faithful(email, fixes) }
 
   // No email is left out.
-  claim result.map(email => email.envelope) == pastes.flat_map(paste => envelope.split(paste.text))
+  claim result.map(email => email.envelope) == pastes.flat_map(paste => paste.envelopes())
 
   var emails = List<Email>()
   for paste in pastes {
-    emails.append(envelope.split(paste.text).map(envelope => read(paste.id, envelope, fixes)))
+    emails.append(paste.envelopes().map(envelope => read(paste.id, envelope, fixes)))
   }
 
   emails

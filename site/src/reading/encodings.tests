@@ -1,5 +1,6 @@
 // A mail reader may show an email's full header above its source, or above its decoded text.
 import codec
+import ../thread/helpers { turns_of }
 import ./envelope
 
 const lines: List<Text> = [
@@ -72,4 +73,28 @@ test "flowed text that's been decoded keeps its indents" {
 test "each email in a paste is judged by itself" {
   opening = "From: Ann\nSubject: boot\n{header(:printable)}"
   expect bodies("{opening}mem=4G\n\n{opening}mem=3D8G") == ["mem=4G\n", "mem=8G\n"]
+}
+
+test "an attribution, a body and a changelog are all read, whether or not they're still encoded" {
+  paste = """
+    From: Bo Chen <bo@example.org>
+    Date: Mon, 2 Mar 2026 11:00:00 +0000
+    Subject: Re: locking
+    Content-Transfer-Encoding: quoted-printable
+
+    On Mon, Mar 2, 2026 at 10:00 AM Ann B.
+    Lee <ann@example.org> wrote:
+    > The call can't sleep.
+
+    It can. Boot with maxcpus=16 and mem=4G to see it.
+
+    Signed-off-by: Bo Chen <bo@example.org>
+    --
+    v2: take the lock earlier
+    """
+  expect turns_of([paste.replace("=", each("=", "=3D"))]) == [
+    "Ann B. Lee: The call can't sleep.",
+    "Bo Chen, answering Ann B. Lee: It can. Boot with maxcpus=16 and mem=4G to see it.\n\n"
+      + "Signed-off-by: Bo Chen <bo@example.org>\n\nv2: take the lock earlier",
+  ]
 }

@@ -25,7 +25,8 @@ pub data Envelope {
 // A header that starts at some line. Its body starts at `end`.
 data Header { start: Int, end: Int, number: Int }
 
-pub fn split(paste: Str) -> List<Envelope> {
+// A file is an email's source. Anything else may have been decoded before it was copied.
+pub fn split(paste: Str, is_file: Bool = false) -> List<Envelope> {
   text = paste.trim_prefix("\u{feff}").replace("\r\n", "\n").replace("\r", "\n")
   lines = text.lines()
   is_series = lines.first_where(line => not line.is_blank()) is some(first) and starts_patch(first)
@@ -35,9 +36,8 @@ pub fn split(paste: Str) -> List<Envelope> {
   if not opening.is_blank() { envelopes.push(Envelope { number: 0, body: opening }) }
   for i, header in headers {
     end = headers.get(i + 1)?.start else lines.size
-    envelopes.push(
-      read(header.number, join(lines[header.start..header.end]), join(lines[header.end..end]))
-    )
+    (fields, body) = (join(lines[header.start..header.end]), join(lines[header.end..end]))
+    envelopes.push(read(header.number, fields, body, is_file))
   }
 
   envelopes
@@ -97,7 +97,7 @@ fn is_inside_message(lines: [Str], header: Header, is_series: Bool) -> Bool {
   is_byline(lines[header.start..=header.end + gap].map(raw => Line(raw)))
 }
 
-fn read(number: Int, header: Str, body: Str) -> Envelope {
+fn read(number: Int, header: Str, body: Str, is_file: Bool) -> Envelope {
   fields = if is_mbox_separator(header.cut('\n').0) { header.cut('\n').1 else "" } else { header }
   headers = mime.Headers.parse("{fields}\n".bytes)
   date = text_in(headers, "date") else text_in(headers, "sent") else ""
@@ -112,7 +112,7 @@ fn read(number: Int, header: Str, body: Str) -> Envelope {
     id: first_id(headers, "message-id"),
     reply_to: first_id(headers, "in-reply-to"),
     body: without_blank_ends(
-      if is_encoded(headers) { decode(fields, body) } else { unstuff(headers, body) }
+      if is_encoded(headers) { decode(fields, body, is_file) } else { unstuff(headers, body) }
     ),
   }
 }
@@ -133,24 +133,45 @@ fn is_encoded(headers: mime.Headers) -> Bool {
 }
 
 // An email that has only HTML gives no text. A patch that git wrote is read even if it's attached.
-fn decode(fields: Str, body: Str) -> Text {
+fn decode(fields: Str, body: Str, is_file: Bool) -> Text {
   source = "{fields}{body}"
   (message, _) = mime.parse(source.bytes, mime.Limits {})
+  if not is_file and not message.is_multipart and not fits_encoding(message) { return body }
   parts =
     message.body_parts("text/plain").filter(part => part.headers.content_type() == "text/plain")
 
   // Someone copied the header of a multipart email, but only the text of its body.
   if message.is_multipart and message.parts.is_empty() { return body }
-  texts = parts.map(text_of)
-  patches = message.attachments().map(text_of).filter(text => starts_patch(text.cut('\n').0))
+  texts = parts.map(part => text_of(part, is_file))
+  patches = message.attachments()
+    .map(part => text_of(part, is_file))
+    .filter(text => starts_patch(text.cut('\n').0))
   (texts + patches.filter(patch => not texts.has(patch))).join("\n")
 }
 
 // A paste is text already, so only a part that's all ASCII can still be in its own charset.
-fn text_of(part: mime.Part) -> Text {
+fn text_of(part: mime.Part, is_file: Bool) -> Text {
+  if not is_file and not fits_encoding(part) { return part.body.utf8_lossy() }
   is_decoded = part.headers.transfer_encoding() == :identity and part.body.any(byte => byte >= 0x80)
   text = if is_decoded { part.body.utf8_lossy() } else { part.text_lossy() }
   unstuff(part.headers, text.replace("\r\n", "\n"))
+}
+
+// Whether a body is valid in the encoding that its header names. The library lets through more than
+// RFC 2045 does, such as "addr=ffff" or spaces in base64, which are just what decoded text has.
+fn fits_encoding(part: mime.Part) -> Bool {
+  is_spelled_right = match part.headers.transfer_encoding() {
+    :base64 => part.body.split('\n').list().all(line => line.words().list().size <= 1)
+    :quoted_printable => part.body.all(byte => byte < 0x80)
+      and part.body.split('=').list()[1..].all(rest => {
+        rest.cut('\n').0.first_items(2).all(byte => byte is not 'a'..='f')
+      })
+    else => return true
+  }
+
+  bytes = part.decoded_body_strict() catch _ { return false }
+  charset = part.headers.param_lossy("content-type", "charset") else ""
+  is_spelled_right and (not charset.equals_no_case_ascii("utf-8") or bytes.utf8() is not none)
 }
 
 // Flowed text has one more space before each line that begins with one (RFC 3676).

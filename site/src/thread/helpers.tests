@@ -6,7 +6,7 @@ import ./thread
 
 // Reads each text as a paste of its own.
 pub fn read_emails(texts: [Text]) -> List<Email> {
-  email.read_all(List.filled_by(texts.size, i => Paste { id: i, text: texts[i] }))
+  email.read_all(List.filled_by(texts.size, i => Paste { id: i, text: texts[i], is_file: false }))
 }
 
 // Gives each turn of the conversation, as in "Bo, answering Ann: Yes.", with its line breaks.

@@ -9,8 +9,11 @@ import ../desk/inbox
 // Much more than this wouldn't fit in the browser's storage.
 const max_file_size = 3_000_000
 
-pub fn add_or_explain(text: Str) {
-  inbox.add(text) catch refusal { return toasts.show(refusal.message, kind: :warning) }
+pub fn add_or_explain(text: Str, is_file: Bool = false) {
+  inbox.add(text, is_file: is_file) catch refusal {
+    return toasts.show(refusal.message, kind: :warning)
+  }
+
   toasts.show("Added to the thread.", kind: :success)
 }
 
@@ -28,7 +31,7 @@ pub action open_file(file: File) {
     return toasts.show("{name} isn't a text file.", kind: :warning)
   }
 
-  add_or_explain(decode(bytes))
+  add_or_explain(decode(bytes), is_file: true)
 }
 
 // The emails in one mbox can have different charsets. A line that isn't UTF-8 is in the one that

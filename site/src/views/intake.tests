@@ -1,4 +1,5 @@
 import codec
+import json
 import test_tabs { css, open_tab }
 import ../reading/envelope
 import ./pages { add, answer, open_with, question, speeches }
@@ -121,6 +122,28 @@ test "however a file carries an email, its body is what was written" (
     concat(["From: Ann\n", part])
   }
 
-  expect envelope.split(decode(file)).map(email => copy email.body)
+  expect envelope.split(decode(file), is_file: true).map(email => copy email.body)
     == ["a{charset.text}\n  b;\n\tc;\n"]
+}
+
+const half_encoded = "From: Ann\nContent-Transfer-Encoding: quoted-printable\n\ncpus=3D2 mem=4G\n"
+
+test "a body with a flaw in its encoding is decoded if it's a file's, and left if it was pasted" {
+  pasted = open_with(half_encoded)
+  pasted.reload()
+  expect speeches(pasted) == ["cpus=3D2 mem=4G"]
+
+  dropped = open_tab("/", browser: "other")
+  dropped.add_file("a.eml", "", concat([half_encoded]))
+  dropped.drop_files(css(".page"), ["a.eml"])
+  dropped.reload()
+  expect speeches(dropped) == ["cpus=2 mem=4G"]
+}
+
+test "a file that an older version of the page saved is read as it was then" {
+  tab = open_tab("/")
+  text = json.encode(decode(half_encoded))
+  tab.store(:local, "inbox", "\{\"pastes\":[\{\"id\":1,\"text\":{text}}],\"next_id\":2}")
+  tab.reload()
+  expect speeches(tab) == ["cpus=2 mem=4G"]
 }

@@ -1,3 +1,5 @@
+import ../thread/helpers { turns_of }
+
 const from_ann = "From: Ann Lee <ann@example.org>\nDate: Tue, 3 Mar 2026 09:14:02 +0100\n"
 
 fn bodies(paste: Str) -> List<Text> { split(paste).map(envelope => copy envelope.body) }
@@ -70,4 +72,10 @@ test "a full header above text that's been decoded leaves the text as it was pas
   body = "Boot with maxcpus=16 and mem=4G to see it.\n"
   encoding = each("quoted-printable", "base64")
   expect bodies("{from_ann}Content-Transfer-Encoding: {encoding}\n\n{body}") == [body]
+}
+
+test "a sentence that opens a paste with From isn't a header" {
+  paste = "From: what I can tell, the lock is never taken.\n\nSo this is safe."
+  expect turns_of([paste]) == ["Unattributed: {paste}"]
+  expect turns_of(["From: Bo Chen\n\nSo this is safe."]) == ["Bo Chen: So this is safe."]
 }

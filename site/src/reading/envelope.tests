@@ -79,3 +79,32 @@ test "a sentence that opens a paste with From isn't a header" {
   expect turns_of([paste]) == ["Unattributed: {paste}"]
   expect turns_of(["From: Bo Chen\n\nSo this is safe."]) == ["Bo Chen: So this is safe."]
 }
+
+type WordCount = Int where 1 <= it <= 12
+
+// What else shows that a From line is a header's.
+type Sign = nothing | address | bare_address | folded_address | field_above | field_below
+
+test "a From line is kept as speech just if it's long, and nothing shows that it's a header" (
+  size: WordCount,
+  sign: Sign,
+  has_gap: Bool,
+  has_more: Bool,
+) {
+  from = "From: {List.filled_by(size, at => "w{at}").join(" ")}"
+  opening = match sign {
+    :nothing => from
+    :address => "{from} <ann@example.org>"
+    :bare_address => "{from} ann@example.org"
+    :folded_address => "{from}\n <ann@example.org>"
+    :field_above => "Subject: x\n{from}"
+    :field_below => "{from}\nTo: Bo"
+  }
+
+  first = "{opening}\n{if has_gap { "\n" } else { "" }}It is safe.\n"
+  emails = split(if has_more { "{first}\n{from_ann}\nIt isn't." } else { first })
+  is_speech = sign == :nothing and size > 5
+  expect emails[0].body == if is_speech { first } else { "It is safe.\n" }
+  expect (emails[0].sender is none) == is_speech
+  expect emails.map(email => email.number) == if has_more { [0, 1] } else { [0] }
+}

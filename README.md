@@ -168,6 +168,10 @@ few other languages. It doesn't read HTML-only email, or quoting by `|` or initi
 a word that flowed text split. A megabyte of email takes two to five seconds, and up to twice that if
 another copy has to repair its wrapped lines.
 
+A From line with no address, no other field and more than five words after the colon is speech. So a
+shorter sentence that opens a paste with "From:" is still taken for a name, and so is one with an address
+in it, or with a line such as "Note: …" directly below.
+
 A file is decoded as its header says. So is a pasted body, unless it isn't valid in that encoding, or in
 UTF-8 where that's named. Then all of it, or of that part of a multipart email, is left as pasted. Decoded
 text that happens to be valid is still decoded again: with no other `=` in it, "maxcpus=16" becomes

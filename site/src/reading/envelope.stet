@@ -4,8 +4,10 @@ import ./attributions { is_banner, is_byline }
 import ./fields { field_name, is_folded }
 import ./line { Line }
 import ./patches { is_git_line }
-import ./person { Person }
+import ./person { Person, cut_address }
 import ./stamp { Stamp }
+
+const max_name_words = 5
 
 // What's missing from a paste is none or empty, since people often copy only the body.
 pub data Envelope {
@@ -81,8 +83,15 @@ fn is_mbox_separator(line: Str) -> Bool { line.starts_with("From ") and line.cou
 // Outlook's way of quoting.
 fn is_email_header(lines: [Str], is_first: Bool) -> Bool {
   names = lines.filter_map(field_name)
-  if not names.has("from") { return false }
+  if not names.has("from") or (names.size == 1 and is_sentence(lines)) { return false }
   is_first or (not names.has("sent") and (names.has("date") or names.has("subject")))
+}
+
+// As in "From: what I can tell, the lock is never taken."
+fn is_sentence(field: [Str]) -> Bool {
+  field_name(field[0]) == "from"
+    and field[0]["from:".size..].words().list().size > max_name_words
+    and cut_address(join(field)).1.is_empty()
 }
 
 // An mbox may have escaped git's line with a ">".

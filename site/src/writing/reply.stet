@@ -10,8 +10,9 @@ import ./rows
 const page_width = 76
 const min_text_width = 40
 
-// `voices` has the message that's quoted at each depth, ending with the passage's own.
-pub data Quote { passage: Int, voices: List<Int> }
+// `voices` has the message that's quoted at each depth, ending with the passage's own. An orphan is
+// an answer to a passage that isn't quoted.
+pub data Quote { passage: Int, voices: List<Int>, is_orphan: Bool }
 
 // `picks` maps each passage that's to be quoted to the answer that goes under it.
 pub fn plan(thread: Thread, turns: [Turn], picks: Map<Int, Text>) -> List<Quote> {
@@ -28,7 +29,19 @@ pub fn plan(thread: Thread, turns: [Turn], picks: Map<Int, Text>) -> List<Quote>
   turns.filter(turn => picks.has(turn.passage)).map(turn => Quote {
     passage: turn.passage,
     voices: outer[turn.passage] + [thread.passages[turn.passage].message],
+    is_orphan: is_orphan(thread, turn, picks),
   })
+}
+
+// Words that carry on from a passage that's quoted aren't a new answer, and nor is a citation.
+fn is_orphan(thread: Thread, turn: Turn, picks: Map<Int, Text>) -> Bool {
+  is_answer = match thread.passages[turn.passage].link {
+    :opens | :answers(_) => true
+    :continues => not picks.has(turn.passage - 1)
+    :cited_by(_) => false
+  }
+
+  is_answer and turn.under is some(under) and not picks.has(under)
 }
 
 // Returns the messages that each passage is quoted inside. It goes one layer deeper than the
@@ -92,7 +105,7 @@ fn lay_out(thread: Thread, quotes: [Quote], picks: Map<Int, Text>) -> List<Row> 
   all
 }
 
-// Two passages of one message mustn't seem to follow each other if something was left out.
+// If something was left out, a passage mustn't seem to follow on from the one above, or answer it.
 fn add_gap(
   edit all: List<Row>,
   above: Quote,
@@ -104,9 +117,11 @@ fn add_gap(
   claim if has_code_alone(old all) { has_code_alone(all) }
 
   if not picks[above.passage].is_blank() { return all.push(:blank(0)) }
-  depth = min(min(above.voices.size, below.voices.size), introduced)
-  all.push(:blank(depth))
-  if above.voices == below.voices and below.passage != above.passage + 1 {
+  depth = below.voices.size
+  all.push(:blank(min(min(above.voices.size, depth), introduced)))
+  skips_own_words = above.voices == below.voices and below.passage != above.passage + 1
+  has_attribution = introduced < depth
+  if skips_own_words or (below.is_orphan and not has_attribution) {
     all.push(:cut(depth))
     all.push(:blank(depth))
   }

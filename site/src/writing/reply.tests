@@ -1,5 +1,6 @@
 import random
-import ../thread/arguments { Habits, invent }
+import ../reading/line { Line }
+import ../thread/arguments { Habits, invent, words_in }
 import ../thread/conversation
 import ../thread/helpers { read_emails }
 import ../thread/speakers
@@ -62,12 +63,81 @@ test "an exchange is quoted with its attributions, and its code as it was" {
 
 test "a message that isn't quoted takes up no layer" {
   expect reply(argument, [("a1", ""), ("c1", "")])
-    == "Cy wrote:\n> On 3 March 2026 09:14, Ann wrote:\n> > a1\n>\n> c1\n"
+    == "Cy wrote:\n> On 3 March 2026 09:14, Ann wrote:\n> > a1\n>\n> [...]\n>\n> c1\n"
 }
 
 test "a cut between two passages of one message is marked" {
   expect reply(argument, [("a1", ""), ("a3", "")])
     == "On 3 March 2026 09:14, Ann wrote:\n> a1\n>\n> [...]\n>\n> a3\n"
+}
+
+const three_speakers = """
+  From: Cy Roy <cy@example.org>
+  Date: Mon, 2 Mar 2026 12:00:00 +0000
+  Subject: Re: locking
+
+  Bo Chen wrote:
+  > Ann Lee wrote:
+  > > Drop the lock.
+  >
+  > No, keep it.
+
+  I agree.
+  """
+
+test "a reply that skips the middle speaker marks the cut" {
+  expect reply(three_speakers, [("Drop", ""), ("I", "")]).lines() == [
+    "On Mon, 2 Mar 2026 12:00:00 +0000, Cy Roy wrote:",
+    "> Ann Lee wrote:",
+    "> > Drop the lock.",
+    ">",
+    "> [...]",
+    ">",
+    "> I agree.",
+  ]
+  expect not reply(three_speakers, [("Drop", ""), ("No,", ""), ("I", "")]).contains("[...]")
+}
+
+test "a reply at the top of an email is cut off from a passage that it didn't answer, too" {
+  paste = "From: Cy\n\nc\n\nBo wrote:\n> b\n>\n> Ann wrote:\n> > a"
+  expect reply(paste, [("a", ""), ("c", "")])
+    == "Cy wrote:\n> Ann wrote:\n> > a\n>\n> [...]\n>\n> c\n"
+}
+
+test "no cut is marked at the top of a reply, or under an answer of mine" {
+  expect not reply(three_speakers, [("I", "")]).contains("[...]")
+  expect not reply(three_speakers, [("Drop", "Why?"), ("I", "")]).contains("[...]")
+}
+
+test "a second answer is cut off from the first, but an answer's second half isn't" {
+  expect reply(argument, [("b1", ""), ("b2", "")]) == "Bo wrote:\n> b1\n>\n> [...]\n>\n> b2\n"
+  expect reply("Bo wrote:\n> > a\n> b1.\nc\n> b2.", [("b1", ""), ("b2", "")])
+    == "Bo wrote:\n> b1.\n>\n> b2.\n"
+}
+
+// The invented words are all different, so each line of the reply tells which passage it's from.
+test "a quoted answer never stands straight under other words unless what it answers is quoted" (
+  seed: u32,
+  habits: Habits,
+) {
+  untangled =
+    thread.untangle(read_emails(invent(seed, 2 + seed % 7, habits).map(email => copy email.text)))
+  var rng = random.new(seed), picks = Map<Int, Text>()
+  for passage in 0..untangled.passages.size {
+    if rng.below(2) == 0 { picks[passage] = "" }
+  }
+
+  lines =
+    reply_to(untangled, picks).lines().map(line => Line(line)).filter(line => line.is_speech())
+  for at in 1..lines.size {
+    (above, line) = (lines[at - 1], lines[at])
+    if above.text == "[...]" { expect above.depth == line.depth and line.text != "[...]" }
+    first = words_in(line.text).first() else continue
+    passage = untangled.passages.first_where(each => words_in(each.words[0].text).first() == first)
+    if passage?.link is some(:answers(target)) and not picks.has(target) {
+      expect above.text == "[...]" or above.text.ends_with(" wrote:")
+    }
+  }
 }
 
 test "an unattributed or doubtful speaker is marked as such" {

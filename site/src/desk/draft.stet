@@ -2,6 +2,7 @@
 import json { Json }
 import storage
 import ../thread/thread { Anchor }
+import ../thread/word { Word }
 import ../writing/reply
 import ./cast
 import ./inbox
@@ -55,10 +56,59 @@ fn save(changed: [Pick]) {
       .map(pick => copy pick.anchor)
       .filter(anchor => passages.has(inbox.thread.find(anchor)))
   )
+  swap(stale, changed)
+}
+
+fn swap(stale: Set<Anchor>, changed: [Pick]) {
   @saved.change(all => {
     all.retain(pick => not stale.has(pick.anchor))
     all.extend(changed.filter(pick => pick.is_quoted or not pick.answer.is_empty()))
   })
+}
+
+// What's picked of one passage, with its words and the anchors of the saved picks that are on it.
+pub type Held { pick: Pick, words: List<Word>, anchors: List<Anchor> }
+
+// Notes the picks before an email comes, so that `spread` can follow their words afterward.
+pub fn hold() -> List<Held> {
+  var held = List<Held>()
+  for found, all in @saved.value.group_by(pick => inbox.thread.find(pick.anchor)) {
+    passage = inbox.thread.passages[found else continue]
+    held.push(Held {
+      pick: Pick { ..@picks[found else continue], anchor: passage.anchor },
+      words: passage.words,
+      anchors: all.map(pick => copy pick.anchor),
+    })
+  }
+
+  held
+}
+
+// Whether the passage was picked as it stands, and not as one of several that have since been joined.
+pub fn Held.is_whole(self) -> Bool { @anchors == [@pick.anchor] }
+
+// Where a passage has been cut, each of its parts gets the tick, and the last gets the answer.
+pub fn spread(held: [Held]) {
+  var stale = Set<Anchor>(), fresh = List<Pick>()
+  for each in held {
+    found = inbox.thread.passages_with(each.words)
+    if found.size == 1 and each.anchors.all(anchor => inbox.thread.find(anchor) == found.keys()[0]) {
+      continue
+    }
+
+    parts = inbox.turns.filter(turn => found.has(turn.passage))
+    for at, part in parts {
+      fresh.push(Pick {
+        anchor: inbox.thread.passages[part.passage].anchor,
+        is_quoted: each.pick.is_quoted,
+        answer: if at == parts.size - 1 { each.pick.answer } else { "" },
+      })
+
+      for anchor in each.anchors { stale.add(anchor) }
+    }
+  }
+
+  if not stale.is_empty() { swap(stale, fresh) }
 }
 
 // Ties each pick to all that its passage has now, some of which may be about to go.

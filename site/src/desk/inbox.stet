@@ -27,10 +27,13 @@ pub fn add(text: Str, is_file: Bool = false) fails Refusal {
   emails = email.read_all([Paste { id: 0, text, is_file }])
   if not emails.any(each => each.lines.any(line => line.is_speech())) { fail Refusal.no_text }
 
+  held = draft.hold()
   @saved.change(inbox => {
     inbox.pastes.push(Paste { id: inbox.next_id, text, is_file })
     inbox.next_id += 1
   })
+
+  draft.spread(held)
 }
 
 // This comes before any change that can take words away from a passage.
@@ -47,12 +50,16 @@ pub fn remove(id: Int) -> Paste? {
   paste
 }
 
-// A paste comes back with its old id, so the choices that were made about it apply again.
+// A paste comes back with its old id, so the choices that were made about it apply again. Only
+// the picks that were made in the meantime are spread.
 pub fn restore(paste: Paste) {
+  held = draft.hold().filter(each => each.is_whole())
   @saved.change(inbox => {
     if inbox.pastes.any(other => other.id == paste.id or other.text == paste.text) { return }
     inbox.pastes.insert(inbox.pastes.partition_point(other => other.id < paste.id), paste)
   })
+
+  draft.spread(held)
 }
 
 pub fn fix(correction: LineFix) {

@@ -1,6 +1,8 @@
 // The reader's choices are saved under anchors, which have to outlast her other changes.
+import random
 import ../reading/email { LineFix, LineId, Paste }
-import ./helpers { quote }
+import ./arguments { Habits, invent, words_in }
+import ./helpers { quote, read_emails }
 import ./thread { Thread }
 
 // Ann's five lines are in Bo's email, which doesn't name her. Cy's has her last four, and more.
@@ -60,5 +62,25 @@ test "an answer and a name stay with their passage for as long as any of it is s
   for found in [shown.find(answer), shown.find_unmoved(name)] {
     expect found.map(passage => shown.passages[passage].message) == ending?.message
     expect found is not none
+  }
+}
+
+// The invented words are all different, so their text alone says where they have gone.
+test "whatever email comes next, a passage's parts are just those that have its words" (
+  seed: u32,
+  habits: Habits,
+) {
+  var rng = random.new(seed), texts = invent(seed, 2 + seed % 5, habits).map(each => copy each.text)
+  rng.shuffle(edit texts)
+  before = thread.untangle(read_emails(texts[..texts.size - 1]))
+  after = thread.untangle(read_emails(texts))
+  var passage_of = Map<Text, Int>()
+  for at, passage in after.passages {
+    for word in passage.words.flat_map(word => words_in(word.text)) { passage_of[word] = at }
+  }
+
+  for passage in before.passages {
+    expected = passage.words.flat_map(word => words_in(word.text)).map(word => passage_of[word])
+    expect after.passages_with(passage.words).keys().sorted() == Set.of(expected).keys().sorted()
   }
 }

@@ -154,6 +154,23 @@ pub fn Thread.find_unmoved(self, anchor: Anchor) -> Int? {
   none
 }
 
+// Returns the passages in which these words, from an earlier untangling, are shown now.
+pub fn Thread.passages_with(self, words: [Word]) -> Set<Int> {
+  var found = Set<Int>()
+  for word in words {
+    passages = @traces[@email_of(word.spot.line) else continue][word.spot.line.line].passages
+
+    // Repairing a line can turn it from code into prose, or the other way.
+    if word.is_code {
+      for passage in passages { found.add(passage) }
+    } else if (passages.get(word.spot.word) else passages.last()) is some(passage) {
+      found.add(passage)
+    }
+  }
+
+  found
+}
+
 // Adds the marks that an anchor's passages have now. The old ones stay first, so that undoing a
 // change puts a choice back where it was.
 pub fn Thread.secure_passage(self, anchor: Anchor) -> Anchor {

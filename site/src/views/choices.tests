@@ -1,36 +1,15 @@
 // The reader's answers and corrections have to outlast whatever else she changes.
 import test_tabs { BrowserTab, css }
 import ../list_mail/spills
-import ./pages { add, answer, open_with, question, speakers }
+import ./pages { add, answer, name_first_doubt, open_with, question, reply, speakers, write_answer }
 
 with test_tabs
-
-fn write_answer(tab: BrowserTab, start: Str) {
-  tab.click("Quote: {start}")
-  tab.click("Write the reply")
-  tab.type("Answer: {start}", "It is.")
-  tab.click("Conversation")
-}
-
-fn name_first_doubt(tab: BrowserTab, name: Str) {
-  tab.click(css(".doubts li:first-child .doubt"))
-  tab.type("Name", name)
-  tab.press("enter")
-}
 
 fn correct_line(tab: BrowserTab, line: Int, steps: [Text]) {
   tab.click("Stages")
   tab.click(css("#line-{line}"))
   for step in steps { tab.click(step) }
   tab.click("Conversation")
-}
-
-fn reply(tab: BrowserTab) -> Text {
-  if not tab.is_visible("Write the reply") { return "" }
-  tab.click("Write the reply")
-  tab.click("Copy the reply")
-  tab.click("Conversation")
-  tab.copied() else ""
 }
 
 test "an answer outlasts its email being replaced by a better copy" {

@@ -27,3 +27,24 @@ pub fn add(tab: BrowserTab, email: Str) {
 
 pub fn speakers(tab: BrowserTab) -> List<Text> { tab.texts(css(".exchange .speaker")) }
 pub fn speeches(tab: BrowserTab) -> List<Text> { tab.texts(css(".exchange .speech")) }
+
+pub fn write_answer(tab: BrowserTab, start: Str) {
+  tab.click("Quote: {start}")
+  tab.click("Write the reply")
+  tab.type("Answer: {start}", "It is.")
+  tab.click("Conversation")
+}
+
+pub fn name_first_doubt(tab: BrowserTab, name: Str) {
+  tab.click(css(".doubts li:first-child .doubt"))
+  tab.type("Name", name)
+  tab.press("enter")
+}
+
+pub fn reply(tab: BrowserTab) -> Text {
+  if not tab.is_visible("Write the reply") { return "" }
+  tab.click("Write the reply")
+  tab.click("Copy the reply")
+  tab.click("Conversation")
+  tab.copied() else ""
+}

@@ -1,6 +1,10 @@
 // Decides who wrote a message, and how sure that is.
 import ../reading/person { Person }
 
+// Words may be someone else's if they're under the attribution that's the `opening` of an email
+// with no markers.
+pub type Doubt = opening
+
 // `credited` has each different name that an attribution line gives. It's a guess if no copy that
 // names someone shows that the words aren't just written under that name.
 pub data Evidence {
@@ -8,6 +12,7 @@ pub data Evidence {
   credited: List<Text> = [],
   signed: Text? = none,
   is_guess: Bool = false,
+  doubt: Doubt? = none,
 }
 
 pub fn Evidence.names(self) -> List<Text> {
@@ -23,6 +28,7 @@ pub table Basis | is_doubtful: Bool {
   header        | false
   attribution   | false
   unmarked      | true
+  opening       | true
   signature     | true
   disputed      | true
   unknown       | true
@@ -56,12 +62,23 @@ pub fn decide(evidence: Evidence, ruling: Ruling?) -> Speaker {
     result.basis.is_doubtful
   }
 
+  claim if ruling is none and evidence.doubt is not none { result.basis.is_doubtful }
+
   match ruling {
     some(:named(name)) => return Speaker { name, basis: :ruled }
     some(:unattributed) => return Speaker { name: none, basis: :ruled }
     none => {}
   }
 
+  speaker = weigh(evidence)
+  if speaker.name is none { return speaker }
+  match evidence.doubt {
+    some(:opening) => Speaker { ..speaker, basis: :opening }
+    none => speaker
+  }
+}
+
+fn weigh(evidence: Evidence) -> Speaker {
   if evidence.sender is some(name) {
     return Speaker { name, basis: if evidence.is_guess { :unmarked } else { :header } }
   }

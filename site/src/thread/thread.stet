@@ -1,6 +1,7 @@
 // Untangles emails into messages and passages, and links each answer to what it answers.
 import json { Json }
 import ../reading/email { Email, LineId, are_same_emails }
+import ./doubts
 import ./grouping
 import ./groups { Groups }
 import ./layers { Corpus }
@@ -72,7 +73,12 @@ pub fn untangle(take emails: List<Email>) -> Thread {
   proof none_made_up(corpus, repeats, woven)
   proof none_lost(corpus, tokens, repeats, woven)
   traces = trace_lines(corpus, repeats, woven, passage_of)
-  Thread { emails, messages: woven.map(each => copy each.message), passages, traces }
+  Thread {
+    emails,
+    messages: doubts.mark_openings(emails, corpus, repeats, woven),
+    passages,
+    traces,
+  }
 }
 
 pub spec fn words_in(all: [Passage]) -> [Word] { all.flat_map(passage => passage.words) }

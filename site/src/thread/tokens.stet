@@ -99,8 +99,10 @@ fn is_mark(part: Str) -> Bool {
       or part is "[...]" | "[..]" | "[…]" | "(...)" | "..." | "…" | "[snip]" | "<snip>"
   }
 
-  is_quote_signs(part) or elisions.has(part)
+  is_quote_signs(part) or is_elision(part)
 }
+
+pub fn is_elision(text: Str) -> Bool { elisions.has(text) }
 
 // Some programs curl the quotation marks in what they quote.
 fn straighten(text: Str) -> Text {

@@ -73,6 +73,8 @@ pub fn reason(passage: Int) -> Text {
     :header => "The name is from the email's own header."
     :attribution => "The name is from an attribution line."
     :unmarked => "No quote marker shows that these words were quoted."
+    :opening =>
+      "The email opens with an attribution and has no markers, so this may be a quotation."
     :signature => "Only a signature suggests this name."
     :disputed => "The emails disagree: {message.evidence.credited.join(" or ")}."
     :unknown => match message.source {

@@ -1,5 +1,6 @@
 import test_tabs { css, open_tab }
-import ./pages { add, open_example, open_with, speakers, speeches }
+import ../thread/openings
+import ./pages { add, name_first_doubt, open_example, open_with, speakers, speeches }
 
 with test_tabs
 
@@ -93,4 +94,13 @@ test "words that only follow an attribution, with no marker, are listed to be ch
   tab = open_with("From: Bo\n\nHello.\n\nOn 3 March 2026, Ann wrote:\n\nI disagree.")
   expect tab.texts(css(".doubt strong")) == ["Ann?"]
   expect tab.texts(css(".doubt small")) == ["No quote marker shows that these words were quoted."]
+}
+
+test "the words of an email that opens with an attribution, with no marker, are listed to be checked" {
+  tab = open_with(openings.from_bo)
+  expect speakers(tab) == ["Bo Chen?"] and tab.texts(css(".doubt strong")) == ["Bo Chen?"]
+  expect tab.texts(css(".doubt small"))
+    == ["The email opens with an attribution and has no markers, so this may be a quotation."]
+  name_first_doubt(tab, "Bo Chen")
+  expect speakers(tab) == ["Bo Chen"] and tab.is_visible("No speakers are in doubt.")
 }

@@ -6,8 +6,9 @@ import ../thread/speakers { Ruling, Speaker }
 import ../thread/thread { Anchor }
 import ./inbox
 
-// The message with this anchor's passage is by `name`, or is unattributed if that's none.
-data Correction is Json { anchor: Anchor, name: Text? }
+// The message with this anchor's passage is by `name`, or is unattributed if that's none. A
+// correction of a quotation under a colon covers nothing else.
+data Correction is Json { anchor: Anchor, name: Text?, is_quotation: Bool = false }
 
 live saved = storage.slot("speakers", List<Correction>())
 
@@ -15,14 +16,19 @@ live saved = storage.slot("speakers", List<Correction>())
 live rulings = Map.of(@saved.value.filter_map(resolve), each => copy each)
 
 // There's one for each message.
-pub live speakers = List.filled_by(inbox.thread.messages.size, message => {
-  speakers.decide(inbox.thread.messages[message].evidence, copy @rulings.get(message))
+pub live speakers = List.filled_by(inbox.thread.messages.size, at => {
+  message = inbox.thread.messages[at]
+
+  // A quotation under a colon has its host's name, even if that's a correction, but in doubt.
+  if not @rulings.has(at) and message.host is some(host) and @rulings.get(host) is some(ruling) {
+    return Speaker { ..speakers.decide(message.evidence, ruling), basis: :colon }
+  }
+
+  speakers.decide(message.evidence, copy @rulings.get(at))
 })
 
 // The first passage of each message that has any words.
-pub live openings = List
-  .filled_by(inbox.thread.passages.size, at => Int(at))
-  .filter(passage => not inbox.thread.has_previous(passage))
+pub live openings = inbox.thread.openings()
 
 pub live doubtful = @openings.filter(passage => speaker_of(passage).basis.is_doubtful)
 
@@ -33,7 +39,7 @@ pub live names = Set.of(
 ).keys()
 
 fn resolve(correction: Correction) -> (Int, Ruling)? {
-  message = inbox.thread.passages[try inbox.thread.find_unmoved(correction.anchor)].message
+  message = try inbox.thread.find_message(correction.anchor, is_quotation: correction.is_quotation)
   (message, if correction.name is some(name) { :named(name) } else { :unattributed })
 }
 
@@ -72,7 +78,12 @@ pub fn suggestions(passage: Int, typed: Str) -> List<Text> {
 // Says who wrote the whole message that has this passage.
 pub fn correct(passage: Int, name: Text?) {
   withdraw(passage)
-  correction = Correction { anchor: inbox.thread.passages[passage].anchor, name }
+  correction = Correction {
+    anchor: inbox.thread.passages[passage].anchor,
+    name,
+    is_quotation: inbox.thread.message_of(passage).host is not none,
+  }
+
   @saved.change(corrections => corrections.push(correction))
 }
 
@@ -84,10 +95,12 @@ pub fn withdraw(passage: Int) {
 
 // Ties each correction to all that its message has now, some of which may be about to go.
 pub fn secure() {
-  anchors =
-    Map.of(@saved.value, each => (copy each.anchor, inbox.thread.secure_message(each.anchor)))
+  anchors = Map.of(@saved.value, each => {
+    (copy each, inbox.thread.secure_message(each.anchor, is_quotation: each.is_quotation))
+  })
+
   @saved.change(all => {
-    for edit each in all { each.anchor = copy anchors.get(each.anchor) else continue }
+    for edit each in all { each.anchor = copy anchors.get(each) else continue }
   })
 }
 

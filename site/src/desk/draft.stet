@@ -84,7 +84,8 @@ pub fn hold() -> List<Held> {
   held
 }
 
-// Whether the passage was picked as it stands, and not as one of several that have since been joined.
+// Whether the passage was picked as it stands, and not as one of several that have since been
+// joined.
 pub fn Held.is_whole(self) -> Bool { @anchors == [@pick.anchor] }
 
 // Where a passage has been cut, each of its parts gets the tick, and the last gets the answer.
@@ -92,7 +93,8 @@ pub fn spread(held: [Held]) {
   var stale = Set<Anchor>(), fresh = List<Pick>()
   for each in held {
     found = inbox.thread.passages_with(each.words)
-    if found.size == 1 and each.anchors.all(anchor => inbox.thread.find(anchor) == found.keys()[0]) {
+    if found.size == 1
+        and each.anchors.all(anchor => inbox.thread.find(anchor) == found.keys()[0]) {
       continue
     }
 

@@ -31,8 +31,17 @@ pub fn arrange(thread: Thread) -> List<Turn> {
     }
   }
 
+  // A quotation under a colon keeps its place in the message that it may be part of.
+  claim every later in 0..result.size {
+    every earlier in 0..later {
+      (a, b) = (result[earlier].passage, result[later].passage)
+      thread.host_of(a) != thread.host_of(b) or a <= b
+    }
+  }
+
   walk = walk_replies(thread)
-  order = keep_owners_order(thread.passages.map(passage => passage.message), walk.ranks)
+  hosts = List.filled_by(thread.passages.size, passage => thread.host_of(passage))
+  order = keep_owners_order(hosts, walk.ranks)
   order.map(passage => Turn { ..walk.turns[passage], passage })
 }
 
@@ -51,9 +60,9 @@ pub fn exchanges(turns: [Turn]) -> List<List<Turn>> {
 fn find_parents(thread: Thread) -> List<Int?> {
   var last_passages = Map<Int, Int>(), first_answers = Map<Int, Int>()
   for at, passage in thread.passages {
-    last_passages[passage.message] = at
+    last_passages[thread.host_of(at)] = at
     if passage.link is :answers(target) and thread.message_of(target).source != :cited {
-      _ = first_answers.get_or_insert(passage.message, target)
+      _ = first_answers.get_or_insert(thread.host_of(at), target)
     }
   }
 
@@ -64,8 +73,8 @@ fn find_parents(thread: Thread) -> List<Int?> {
       :continues => parents[at - 1]
       // Words that come before any quotation go with the first answer, or reply to the whole
       // message.
-      :opens => copy first_answers.get(passage.message)
-        else end_of_parent(thread, passage.message, last_passages)
+      :opens => copy first_answers.get(thread.host_of(at))
+        else end_of_parent(thread, thread.host_of(at), last_passages)
     })
   }
 

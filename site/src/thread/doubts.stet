@@ -1,10 +1,73 @@
 // Finds the words whose name is in doubt because of where they stand, unless another copy settles
 // it.
 import ../reading/email { Email }
+import ./groups { Groups }
 import ./layers { Corpus }
 import ./messages { Message, Woven }
 import ./repeats { Repeats }
 import ./tokens { is_elision }
+import ./weave { Placed }
+
+// Maps each shown word that's in doubt to the colon that it's under, as that is shown.
+pub fn find_under_colons(corpus: Corpus, groups: Groups, repeats: Repeats) -> Map<Int, Int> {
+  var quotations = Map<Int, Int>()
+  for at, fragment in corpus.fragments {
+    if fragment.colon is none { continue }
+    for word in shown_for(corpus, repeats, at) {
+      is_same_message =
+        groups.group_of[corpus.layer_of_word(word)] == groups.group_of[fragment.layer]
+      if is_same_message { _ = quotations.get_or_insert(word, at) }
+    }
+  }
+
+  if quotations.size == 0 { return Map() }
+  var settled = Set<Int>()
+  for at in 0..corpus.fragments.size {
+    for word in shown_for(corpus, repeats, at) {
+      if quotations.get(word) is some(quotation) and settles(corpus, groups, at, quotation) {
+        settled.add(word)
+      }
+    }
+  }
+
+  var colons = Map<Int, Int>()
+  for word, quotation in quotations {
+    if not settled.has(word) and corpus.fragments[quotation].colon is some(colon) {
+      colons[word] = repeats.origins[colon]
+    }
+  }
+
+  colons
+}
+
+// Returns the positions among a message's words at which a doubtful quotation starts or ends.
+pub fn edges(words: [Placed], colons: Map<Int, Int>) -> Set<Int> {
+  var found = Set<Int>()
+  for i in 1..words.size {
+    if colons.get(words[i].at) != colons.get(words[i - 1].at) { found.add(i) }
+  }
+
+  found
+}
+
+// Whether the fragment `witness` shows whose the words are that it shares with one under a colon.
+fn settles(corpus: Corpus, groups: Groups, witness: Int, quotation: Int) -> Bool {
+  (ours, theirs) = (corpus.fragments[quotation], corpus.fragments[witness])
+  layer = corpus.layers[theirs.layer]
+  if theirs.colon is not none or groups.group_of[theirs.layer] != groups.group_of[ours.layer] {
+    return false
+  }
+
+  // A writer may go through her log again, a line at a time.
+  if theirs.layer == ours.layer { return witness < quotation }
+  if layer.is_original() { return true }
+
+  // Someone who quotes her email and cuts the line with the colon knows no more than we do.
+  writer = corpus.layer_of_word(ours.colon else return false)
+  is_relayed =
+    layer.email != corpus.layers[writer].email and groups.is_inside(corpus, theirs.layer, writer)
+  layer.credit is some(credit) and not credit.is_guess and not is_relayed
+}
 
 pub fn mark_openings(
   emails: [Email],

@@ -61,13 +61,16 @@ pub fn Groups.can_merge(self, corpus: Corpus, a: Int, b: Int) -> Bool {
 }
 
 pub fn Groups.is_quoted_by(self, corpus: Corpus, inner: Int, outer: Int) -> Bool {
-  for layer in @of(inner).layers {
-    // A layer has a quoter at each shallower depth.
-    var above = layer
-    for _ in 0..corpus.layers[layer].depth {
-      above = corpus.layers[above].quoter else break
-      if @group_of[above] == @group_of[outer] { return true }
-    }
+  @of(inner).layers.any(layer => @is_inside(corpus, layer, outer))
+}
+
+// Whether this very layer is quoted by a copy of `outer`.
+pub fn Groups.is_inside(self, corpus: Corpus, layer: Int, outer: Int) -> Bool {
+  // A layer has a quoter at each shallower depth.
+  var above = layer
+  for _ in 0..corpus.layers[layer].depth {
+    above = corpus.layers[above].quoter else break
+    if @group_of[above] == @group_of[outer] { return true }
   }
 
   false

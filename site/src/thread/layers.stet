@@ -1,4 +1,5 @@
 // Peels emails into layers, each of which is one email's copy of one message.
+import unicode
 import ../reading/code { is_list_item }
 import ../reading/credit { Credit, nobody }
 import ../reading/email { Email }
@@ -23,8 +24,9 @@ pub data Layer {
 pub fn Layer.is_original(self) -> Bool { @depth == 0 }
 
 // A run of a layer's words that nothing interrupts. `follows` is the word just above it, if that's
-// one that it answers, or one that cites it.
-pub data Fragment { layer: Int, start: Int, end: Int, follows: Int? }
+// one that it answers, or one that cites it. If it's in a quotation that stands under a word such
+// as "boot:", then `colon` is that word, and the layer's credit may not be meant for it.
+pub data Fragment { layer: Int, start: Int, end: Int, follows: Int?, colon: Int? }
 
 // Words, fragments and layers refer to each other by their positions in these lists.
 pub data Corpus {
@@ -83,6 +85,10 @@ const citing_endings: List<Text> = ["says:", "said:", "wrote:", "reads:", "state
 // A line that's shorter than this, and opens its paragraph, was ended on purpose.
 const short_line = 30
 
+// A word that ends a line at `depth` with a colon. It covers what's quoted under it, as far down as
+// `deepest`. Anything deeper has had an attribution since.
+data Colon { word: Int, depth: Int, deepest: Int = Int.max_value() }
+
 // The state of a walk down one email.
 type Walk {
   email: Int,
@@ -90,6 +96,8 @@ type Walk {
   open: List<Int>,
   // What `open` was before each citation that's under way, and the depth of the line that cited it.
   suspended: List<(Int, List<Int>)> = [],
+  // The colons whose writers haven't spoken again.
+  colons: List<Colon> = [],
   last_speech: Int? = none,
   is_interrupted: Bool = true,
 }
@@ -133,6 +141,7 @@ fn Walk.read(edit self, edit corpus: Corpus, email: Email, at: Int) {
     @open = (@suspended.pop() else break).1
   }
 
+  @follow_colons(email.lines, at, corpus.words.size - 1)
   if line.is_speech() { return @read_speech(edit corpus, email, at) }
   @reach(edit corpus, line.depth)
   @is_interrupted = true
@@ -168,7 +177,9 @@ fn Walk.read_speech(edit self, edit corpus: Corpus, email: Email, at: Int) {
   if words.is_empty() { return }
   if opening == :unknown {
     is_linked = is_cited or (above else 0) > line.depth
-    corpus.start_fragment(@open[line.depth], if is_linked { corpus.words.size - 1 } else { none })
+    follows: Int? = if is_linked { corpus.words.size - 1 } else { none }
+    colon = if corpus.layers[@open[line.depth]].is_cited { none } else { @colon_over(line.depth) }
+    corpus.start_fragment(@open[line.depth], follows, colon)
   }
 
   if line.damage is not none { corpus.layers[@open[line.depth]].is_rewrapped = true }
@@ -178,9 +189,34 @@ fn Walk.read_speech(edit self, edit corpus: Corpus, email: Email, at: Int) {
 }
 
 fn cites(above: Line, line: Line) -> Bool {
-  above.role == :prose
-    and line.depth == above.depth + 1
-    and citing_endings.any(ending => above.text.trim_end().ends_with(ending))
+  above.role == :prose and line.depth == above.depth + 1 and has_citing_ending(above)
+}
+
+fn has_citing_ending(line: Line) -> Bool {
+  citing_endings.any(ending => line.text.trim_end().ends_with(ending))
+}
+
+// Brings `colons` up to date for a line that isn't blank.
+fn Walk.follow_colons(edit self, lines: [Line], at: Int, last_word: Int) {
+  line = lines[at]
+  if not @is_interrupted
+      and @last_speech is some(last)
+      and line.depth > lines[last].depth
+      and [":", "："].any(colon => unicode.trim(lines[last].text).ends_with(colon))
+      and not has_citing_ending(lines[last]) {
+    @colons.push(Colon { word: last_word, depth: lines[last].depth })
+  }
+
+  if line.is_speech() {
+    @colons.retain(colon => colon.depth != line.depth)
+  } else if line.credit is not none {
+    @colons.retain(colon => colon.depth < line.depth)
+    for edit colon in @colons { colon.deepest = min(colon.deepest, line.depth) }
+  }
+}
+
+fn Walk.colon_over(self, depth: Int) -> Int? {
+  @colons.filter(colon => colon.depth < depth <= colon.deepest).max_by(colon => colon.depth)?.word
 }
 
 fn Walk.open_citation(edit self, edit corpus: Corpus, depth: Int) {
@@ -206,9 +242,9 @@ fn Walk.open_layer(edit self, edit corpus: Corpus, credit: Credit?, is_cited: Bo
   @open.push(corpus.layers.size - 1)
 }
 
-fn Corpus.start_fragment(edit self, layer: Int, follows: Int?) {
+fn Corpus.start_fragment(edit self, layer: Int, follows: Int?, colon: Int?) {
   @layers[layer].fragments.push(@fragments.size)
-  @fragments.push(Fragment { layer, start: @words.size, end: @words.size, follows })
+  @fragments.push(Fragment { layer, start: @words.size, end: @words.size, follows, colon })
 }
 
 fn Corpus.add_words(edit self, take words: List<Word>) {

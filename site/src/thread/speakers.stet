@@ -2,8 +2,8 @@
 import ../reading/person { Person }
 
 // Words may be someone else's if they're under the attribution that's the `opening` of an email
-// with no markers.
-pub type Doubt = opening
+// with no markers, or are quoted under a `colon`.
+pub type Doubt = opening | colon
 
 // `credited` has each different name that an attribution line gives. It's a guess if no copy that
 // names someone shows that the words aren't just written under that name.
@@ -29,6 +29,7 @@ pub table Basis | is_doubtful: Bool {
   attribution   | false
   unmarked      | true
   opening       | true
+  colon         | true
   signature     | true
   disputed      | true
   unknown       | true
@@ -74,6 +75,7 @@ pub fn decide(evidence: Evidence, ruling: Ruling?) -> Speaker {
   if speaker.name is none { return speaker }
   match evidence.doubt {
     some(:opening) => Speaker { ..speaker, basis: :opening }
+    some(:colon) => Speaker { ..speaker, basis: :colon }
     none => speaker
   }
 }

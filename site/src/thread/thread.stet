@@ -8,6 +8,7 @@ import ./layers { Corpus }
 import ./messages { Message, Woven, are_faithful, times_placed }
 import ./passages
 import ./repeats { Repeats }
+import ./speakers { Evidence }
 import ./speech { Said, said, said_by, said_in }
 import ./spills
 import ./tokens { Tokens, parts_of }
@@ -32,7 +33,7 @@ pub data Passage { message: Int, words: List<Word>, link: Link, anchor: Anchor, 
 // `passages` the passage that each of its words is shown in.
 pub data Trace { voices: List<Int>, passages: List<Int> = [], is_repeat: Bool = false }
 
-// The passages are listed message by message, in the order that they were written.
+// The passages are listed host by host, in the order that they were written.
 pub data Thread {
   emails: List<Email>,
   messages: List<Message>,
@@ -64,21 +65,19 @@ pub fn untangle(take emails: List<Email>) -> Thread {
 
   places = find_places(woven)
   links = find_links(corpus, repeats, woven, places)
-  var passages = cut_messages(woven, places, links)
+  colons = doubts.find_under_colons(corpus, groups, repeats)
+  var passages = cut_messages(woven, places, links, colons)
   passage_of = number_words(corpus, repeats, woven, passages)
   link_passages(edit passages, corpus, links, passage_of)
   note_copies(edit passages, corpus, repeats, passage_of)
   mark_ends(edit passages, corpus, passage_of)
+  var all = doubts.mark_openings(emails, corpus, repeats, woven)
+  split_off_quotations(edit all, edit passages, colons, passage_of)
 
   proof none_made_up(corpus, repeats, woven)
   proof none_lost(corpus, tokens, repeats, woven)
   traces = trace_lines(corpus, repeats, woven, passage_of)
-  Thread {
-    emails,
-    messages: doubts.mark_openings(emails, corpus, repeats, woven),
-    passages,
-    traces,
-  }
+  Thread { emails, messages: all, passages, traces }
 }
 
 pub spec fn words_in(all: [Passage]) -> [Word] { all.flat_map(passage => passage.words) }
@@ -117,9 +116,21 @@ pub fn Thread.message_of(self, passage: Int) -> read Message {
   @messages[@passages[passage].message]
 }
 
-// Whether another passage comes before this one in its message.
+// Returns the message in whose order a passage stands. That's its own, unless it's under a colon.
+pub fn Thread.host_of(self, passage: Int) -> Int {
+  @message_of(passage).host else @passages[passage].message
+}
+
+// Whether another passage comes before this one in its host.
 pub fn Thread.has_previous(self, passage: Int) -> Bool {
-  passage > 0 and @passages[passage - 1].message == @passages[passage].message
+  passage > 0 and @host_of(passage - 1) == @host_of(passage)
+}
+
+// Returns the first passage of each message that has any words.
+pub fn Thread.openings(self) -> List<Int> {
+  var firsts = Map<Int, Int>()
+  for at, passage in @passages { _ = firsts.get_or_insert(passage.message, at) }
+  firsts.values()
 }
 
 pub fn Thread.email_of(self, line: LineId) -> Int? {
@@ -184,11 +195,22 @@ pub fn Thread.secure_passage(self, anchor: Anchor) -> Anchor {
   @extend(anchor, if found.is_empty() and @find(anchor) is some(moved) { [moved] } else { found })
 }
 
+// Returns the message that a name was given to. One that was given to a quotation under a colon
+// never passes to its host, even if another copy shows that the two are one.
+pub fn Thread.find_message(self, anchor: Anchor, is_quotation: Bool = false) -> Int? {
+  if not is_quotation { return @host_of(try @find_unmoved(anchor)) }
+  found = anchor.filter_map(mark => @find_unmoved([mark]))
+  @passages[try found.first_where(at => @message_of(at).host is not none)].message
+}
+
 // Adds the marks of every passage in an anchor's message.
-pub fn Thread.secure_message(self, anchor: Anchor) -> Anchor {
-  message = @passages[@find_unmoved(anchor) else return anchor].message
+pub fn Thread.secure_message(self, anchor: Anchor, is_quotation: Bool = false) -> Anchor {
+  message = @find_message(anchor, is_quotation: is_quotation) else return anchor
   everything = List.filled_by(@passages.size, at => Int(at))
-  @extend(anchor, everything.filter(at => @passages[at].message == message))
+  @extend(
+    anchor,
+    everything.filter(at => @passages[at].message == message or @host_of(at) == message),
+  )
 }
 
 fn Thread.extend(self, anchor: Anchor, passages: List<Int>) -> Anchor {
@@ -235,7 +257,12 @@ fn find_links(
   links
 }
 
-fn cut_messages(woven: [Woven], places: Map<Int, Place>, links: Map<Int, Int>) -> List<Passage> {
+fn cut_messages(
+  woven: [Woven],
+  places: Map<Int, Place>,
+  links: Map<Int, Int>,
+  colons: Map<Int, Int>,
+) -> List<Passage> {
   // Each message's passages have just its words, in its order.
   claim words_in(result) == woven_words(woven)
   claim every message, each in woven {
@@ -244,7 +271,7 @@ fn cut_messages(woven: [Woven], places: Map<Int, Place>, links: Map<Int, Int>) -
   }
 
   texts = woven.map(each => each.words.map(placed => copy placed.word))
-  var starts = List.filled(woven.size, Set<Int>())
+  var starts = woven.map(each => doubts.edges(each.words, colons))
   for first, target in links {
     (answer, answered) = (places[first], places[target])
     starts[answer.message].add(answer.word)
@@ -345,6 +372,33 @@ fn mark_ends(edit all: [Passage], corpus: Corpus, passage_of: [Int]) {
     for mark in [mark_of(corpus, words.0), mark_of(corpus, words.1)] {
       if not anchor.has(mark) { anchor.push(mark) }
     }
+  }
+}
+
+// Makes a message of each quotation that's in doubt under a colon. Its passages stay where they
+// are.
+fn split_off_quotations(
+  edit all: List<Message>,
+  edit passages: [Passage],
+  colons: Map<Int, Int>,
+  passage_of: [Int],
+) {
+  claim words_in(passages) == words_in(old passages)
+
+  var colon_of = Map<Int, Int>(), quotations = Map<(Int, Int), Int>()
+  for word, colon in colons { colon_of[passage_of[word]] = colon }
+  for passage, colon in colon_of {
+    host = passages[passage].message
+    if not quotations.has((host, colon)) {
+      quotations[(host, colon)] = all.size
+      all.push(Message {
+        ..all[host],
+        evidence: Evidence { ..all[host].evidence, doubt: :colon },
+        host,
+      })
+    }
+
+    passages[passage].message = quotations[(host, colon)]
   }
 }
 

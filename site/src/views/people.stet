@@ -55,11 +55,12 @@ pub view People() {
 // The people who said the most come first.
 fn count_shares() -> List<Share> {
   var shares = Map<Text?, Share>()
+  openings = Set.of(cast.openings)
   for at, passage in inbox.thread.passages {
     name = cast.speaker_of(at).name
     edit share = shares.get_or_insert(name, Share { name, messages: 0, words: 0 })
     share.words += passage.words.size
-    if not inbox.thread.has_previous(at) { share.messages += 1 }
+    if openings.has(at) { share.messages += 1 }
   }
 
   shares.values().sorted_by(share => -share.words)

@@ -20,6 +20,11 @@ pub view SpeakerDialog() {
 
 view Question(passage: Int) {
   var typed = ""
+  live scope = if inbox.thread.message_of(passage).host is none {
+    "the whole message"
+  } else {
+    "just this quotation"
+  }
 
   fn answer(name: Text?) {
     cast.correct(passage, name)
@@ -29,7 +34,7 @@ view Question(passage: Int) {
   <dialog.Dialog aria-label="Who wrote this?" on.close={@asking = none}>
     <h2>"Who wrote this?"</h2>
     <blockquote class="speech">{excerpt(inbox.thread.passages[passage].words, 30)}</blockquote>
-    <p class="muted reason">"{reason(passage)} Your choice covers the whole message."</p>
+    <p class="muted reason">"{reason(passage)} Your choice covers {@scope}."</p>
     <combobox.Combobox
       class="name-field"
       aria-label="Name"
@@ -75,6 +80,7 @@ pub fn reason(passage: Int) -> Text {
     :unmarked => "No quote marker shows that these words were quoted."
     :opening =>
       "The email opens with an attribution and has no markers, so this may be a quotation."
+    :colon => "It's quoted under a line that ends in a colon, so it may be from somewhere else."
     :signature => "Only a signature suggests this name."
     :disputed => "The emails disagree: {message.evidence.credited.join(" or ")}."
     :unknown => match message.source {

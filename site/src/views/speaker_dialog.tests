@@ -1,6 +1,7 @@
 import test_tabs { css, open_tab }
+import ../thread/colons
 import ../thread/openings
-import ./pages { add, name_first_doubt, open_example, open_with, speakers, speeches }
+import ./pages { add, name_first_doubt, open_example, open_with, reply, speakers, speeches }
 
 with test_tabs
 
@@ -103,4 +104,40 @@ test "the words of an email that opens with an attribution, with no marker, are 
     == ["The email opens with an attribution and has no markers, so this may be a quotation."]
   name_first_doubt(tab, "Bo Chen")
   expect speakers(tab) == ["Bo Chen"] and tab.is_visible("No speakers are in doubt.")
+}
+
+test "a quotation under a colon is listed to be checked, and naming it renames nothing else" {
+  tab = open_with("{colons.from_bo}\n\nAnd this:\n\n> Oops.\n\nSee?\n\n> Shall I fix it?")
+  expect tab.texts(css(".doubt q")) == ["BUG: sleeping function called from invalid …", "Oops."]
+  expect tab.texts(css(".doubt small"))[0]
+    == "It's quoted under a line that ends in a colon, so it may be from somewhere else."
+  name_first_doubt(tab, "The kernel")
+  tab.reload()
+  expect speakers(tab)
+    == ["Ann Lee", "Bo Chen", "The kernel", "Bo Chen", "Ann Lee?", "Bo Chen", "Ann Lee"]
+  expect tab.texts(css(".people .name")) == ["Bo Chen", "Ann Lee", "The kernel"]
+
+  tab.click("Quote exchange 2")
+  expect reply(tab).contains("The kernel wrote:\n> > {colons.log}\n")
+}
+
+test "a quotation's name doesn't spread when another copy shows that it's part of the message" {
+  tab = open_with(colons.from_bo)
+  name_first_doubt(tab, "The kernel")
+  add(tab, "From: Cy\n\n{colons.ann_wrote}> {colons.log}")
+  expect speakers(tab) == ["Ann Lee", "Bo Chen", "Ann Lee", "Bo Chen"]
+  tab.click("Remove Cy")
+  expect speakers(tab) == ["Ann Lee", "Bo Chen", "The kernel", "Bo Chen"]
+}
+
+test "a name that's given to the whole message goes to a quotation under a colon, in doubt" {
+  tab = open_with(colons.from_bo)
+
+  // An older version saved this when the log was clicked.
+  anchor = `"anchor":[{"line":{"paste":1,"email":0,"line":5},"word":0,"depth":1}]`
+  tab.store(:local, "speakers", "[\{{anchor},\"name\":\"Di\"}]")
+  tab.reload()
+  expect speakers(tab) == ["Di", "Bo Chen", "Di?", "Bo Chen"]
+  name_first_doubt(tab, "The kernel")
+  expect speakers(tab) == ["Di", "Bo Chen", "The kernel", "Bo Chen"]
 }

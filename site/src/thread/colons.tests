@@ -55,6 +55,13 @@ test "there's no doubt if another copy shows that the words are the named person
     == ["Ann Lee"]
 }
 
+test "there's no doubt if another copy shows that the words are someone else's" {
+  other = each("From: Di\n\nIt fails.\n\n{log}", "From: Cy\n\nDi wrote:\n> It fails.\n>\n> {log}")
+  pastes: List<Text> = each([from_bo, other], [other, from_bo])
+  expect names_over(log, pastes) == ["Di"] and names_over("can't sleep", pastes) == ["Ann Lee"]
+  expect turns_of(pastes).any(turn => turn.starts_with("Bo") and turn.ends_with("Di: So it can."))
+}
+
 test "a copy settles just the words that it has" {
   pastes: List<Text> = [
     from_bo.replace(log, "{log}\n>\n> I have tested it on four boards."),

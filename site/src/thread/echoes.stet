@@ -2,11 +2,15 @@
 // a later message's layer.
 import ./groups { Groups }
 import ./layers { Corpus, Fragment }
+import ./overlaps { stock_phrase_size }
 import ./remarks { Remarks }
 import ./tokens { Tokens, find_run, shingle, shingle_size }
 
-// Anything shorter could be a coincidence.
-const min_echo_size = 8
+// Anything shorter could be a coincidence. What's under a colon is likely to be from elsewhere, so
+// it only has to be more than a stock phrase.
+fn min_echo_size(fragment: Fragment) -> Int {
+  if fragment.colon is none { 8 } else { stock_phrase_size + 1 }
+}
 
 // Maps each fragment that's an echo to the token where its source starts. Following the sources
 // from one echo to the next always comes to an end.
@@ -17,7 +21,10 @@ pub fn find(corpus: Corpus, tokens: Tokens, groups: Groups, remarks: Remarks) ->
   var echoes = Map<Int, Int>()
   for at, fragment in corpus.fragments {
     ids = tokens.of_fragment(corpus, at)
-    if ids.size < min_echo_size or corpus.layers[fragment.layer].is_original() { continue }
+    if ids.size < min_echo_size(fragment) or corpus.layers[fragment.layer].is_original() {
+      continue
+    }
+
     if is_said_back(corpus, tokens, at) { continue }
     if groups.of(fragment.layer).original is some(original)
         and tokens.is_within(corpus, at, original) {
@@ -56,7 +63,7 @@ fn index_openings(corpus: Corpus, tokens: Tokens) -> Map<Int, List<Int>> {
   var places = Map<Int, List<Int>>()
   for at in 0..corpus.fragments.size {
     ids = tokens.of_fragment(corpus, at)
-    if ids.size >= min_echo_size { places[shingle(ids, 0)] = [] }
+    if ids.size >= min_echo_size(corpus.fragments[at]) { places[shingle(ids, 0)] = [] }
   }
 
   for layer in tokens.layers_by_authority(corpus) {
@@ -102,6 +109,15 @@ fn could_be_source(corpus: Corpus, tokens: Tokens, groups: Groups, echo: Int, so
   // Words can only be quoted from an earlier message.
   if groups.is_quoted_by(corpus, layer, source_layer) { return false }
   if groups.is_quoted_by(corpus, source_layer, layer) { return true }
+
+  // A name that's in doubt gives way to someone else's that isn't.
+  if corpus.fragments[echo].colon is not none
+      and corpus.fragments[source].colon is none
+      and not groups.of(layer).shares_person(groups.of(source_layer))
+      and corpus.layers[source_layer].credit is some(credit)
+      and not credit.is_guess {
+    return true
+  }
 
   // Between unrelated messages, a name that's attached to the words is believed.
   is_unclaimed = groups.of(layer).original is not none or groups.of(layer).credits.is_empty()

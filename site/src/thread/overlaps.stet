@@ -13,7 +13,7 @@ const max_witnesses = 4
 const telling_size = 12
 
 // As in "Looks good to me, thanks again."
-const stock_phrase_size = 6
+pub const stock_phrase_size = 6
 
 // An overlap like this outweighs an attribution that says otherwise.
 pub fn Overlap.is_decisive(self, corpus: Corpus, tokens: Tokens) -> Bool {

@@ -192,7 +192,8 @@ fn Repeats.trace_fragment(
     word = fragment.start + i
     if matches[i] is some(token) {
       ends_repeat = word + 1 < fragment.end and @is_shown(word + 1)
-      if not (ends_repeat and is_new_sign(corpus, word, tokens.word_of[token] + 1)) {
+      is_compared = not tokens.of_words(word, word + 1).is_empty()
+      if is_compared or not (ends_repeat and is_new_sign(corpus, word, tokens.word_of[token] + 1)) {
         @set_match(tokens, word, token)
       }
     } else if tokens.of_words(word, word + 1).is_empty()

@@ -85,8 +85,8 @@ pub spec fn words_in(all: [Passage]) -> [Word] { all.flat_map(passage => passage
 spec fn is_accounted_for(word: Word, shown: [Word]) -> Bool {
   opaque
 
-  said_by(shown).has(said(word)) or every part in parts_of(word.text) {
-    any other in shown { parts_of(other.text).has(part) }
+  said_by(shown).has(said(word)) or every part in parts_of(word.text, word.is_code) {
+    any other in shown { parts_of(other.text, true).has(part) }
   }
 }
 

@@ -40,6 +40,7 @@ pub fn Tokens.new(corpus: Corpus) -> Tokens {
 
   var ids = List<Int>(), starts: List<Int> = [0], word_of = List<Int>(), known = Map<Text, Int>()
   spec var spellings = List<Text>()
+  operators = find_operators(corpus.words)
   for at, word in corpus.words {
     invariant starts.size == at + 1 and is_row(starts, word_of) and word_of.size == ids.size
     invariant spellings.size == known.size and every text, id in known { spellings.get(id) == text }
@@ -47,7 +48,7 @@ pub fn Tokens.new(corpus: Corpus) -> Tokens {
       is_spelled(corpus.words[each], ids, starts[each], starts[each + 1], spellings)
     }
 
-    parts = parts_of(word.text)
+    parts = parts_of(word.text, word.is_code or operators.has(at))
     for i, part in parts {
       invariant spellings.size == known.size
         and every text, id in known { spellings.get(id) == text }
@@ -76,30 +77,58 @@ pub spec fn Tokens.spell(self, words: [Word]) -> Bool {
   }
 }
 
+// A word of prose may be spelled as if it were code.
 spec fn is_spelled(word: Word, ids: [Int], start: Int, end: Int, spellings: [Text]) -> Bool {
+  are_spelled(parts_of(word.text, word.is_code), ids, start, end, spellings)
+    or are_spelled(parts_of(word.text, true), ids, start, end, spellings)
+}
+
+spec fn are_spelled(parts: [Text], ids: [Int], start: Int, end: Int, spellings: [Text]) -> Bool {
   0 <= start <= end <= ids.size
-    and end - start == parts_of(word.text).size
-    and every at, part in parts_of(word.text) { spellings.get(ids[start + at]) == part }
+    and end - start == parts.size
+    and every at, part in parts { spellings.get(ids[start + at]) == part }
+}
+
+// A line can be code in one copy and prose in another, as when its fence was cut. This finds the
+// signs in prose that some line of code has between the same two words, so that they count in both.
+fn find_operators(words: [Word]) -> Set<Int> {
+  var in_code = Set<Text>(), found = Set<Int>()
+  for word in words {
+    if not word.is_code or not word.text.has('>') { continue }
+    parts = unicode.words(word.text)
+    for at in 1..parts.size - 1 {
+      if is_quote_signs(parts[at]) { in_code.add("{parts[at - 1]} {parts[at]} {parts[at + 1]}") }
+    }
+  }
+
+  for at in 1..words.size - 1 {
+    if is_quote_signs(words[at].text)
+        and in_code.has("{words[at - 1].text} {words[at].text} {words[at + 1].text}") {
+      found.add(at)
+    }
+  }
+
+  found
 }
 
 // What counts when two words are compared. That's all but their spacing, the curl of their
-// quotation marks, and any `>` signs or marks such as "[...]" that stand by themselves.
-pub fn parts_of(text: Str) -> List<Text> {
-  claim every part in unicode.words(text) { is_mark(part) or result.has(straighten(part)) }
+// quotation marks, and marks such as "[...]" that stand by themselves, as a `>` in prose does.
+pub fn parts_of(text: Str, is_code: Bool) -> List<Text> {
+  claim every part in unicode.words(text) { is_mark(part, is_code) or result.has(straighten(part)) }
   claim every kept in result {
     any part in unicode.words(text) { kept == straighten(part) }
   }
 
-  unicode.words(text).filter(part => not is_mark(part)).map(part => straighten(part))
+  unicode.words(text).filter(part => not is_mark(part, is_code)).map(part => straighten(part))
 }
 
-fn is_mark(part: Str) -> Bool {
+fn is_mark(part: Str, is_code: Bool) -> Bool {
   claim if result {
-    every byte in part.bytes { byte == '>' }
+    (not is_code and every byte in part.bytes { byte == '>' })
       or part is "[...]" | "[..]" | "[…]" | "(...)" | "..." | "…" | "[snip]" | "<snip>"
   }
 
-  is_quote_signs(part) or is_elision(part)
+  (not is_code and is_quote_signs(part)) or is_elision(part)
 }
 
 pub fn is_elision(text: Str) -> Bool { elisions.has(text) }

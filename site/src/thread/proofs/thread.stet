@@ -83,21 +83,21 @@ proof fn part_is_shown(
   require every word: Int { times_placed(woven, word) == repeats.times_shown(word) }
   require 0 <= token < tokens.ids.size
   claim any other in woven_words(woven) {
-    any part in parts_of(other.text) { tokens.spellings.get(tokens.ids[token]) == part }
+    any part in parts_of(other.text, true) { tokens.spellings.get(tokens.ids[token]) == part }
   }
 
   prove any shown in 0..tokens.ids.size { repeats.shows(tokens, token, shown) }
   prove every shown in 0..tokens.ids.size {
     if repeats.shows(tokens, token, shown) {
       any other in woven_words(woven) {
-        any part in parts_of(other.text) { tokens.spellings.get(tokens.ids[token]) == part }
+        any part in parts_of(other.text, true) { tokens.spellings.get(tokens.ids[token]) == part }
       }
     }
   } by {
     at = tokens.word_of[shown]
     is_placed(corpus, repeats, woven, at)
     prove tokens.spellings.get(tokens.ids[shown])
-      == parts_of(corpus.words[at].text)[shown - tokens.starts[at]]
+      == parts_of(corpus.words[at].text, true)[shown - tokens.starts[at]]
   }
 }
 
@@ -111,8 +111,8 @@ proof fn none_lost(corpus: Corpus, tokens: Tokens, repeats: Repeats, woven: [Wov
   }
 
   prove every at, word in corpus.words {
-    every i, part in parts_of(word.text) {
-      any other in woven_words(woven) { parts_of(other.text).has(part) }
+    every i, part in parts_of(word.text, word.is_code) {
+      any other in woven_words(woven) { parts_of(other.text, true).has(part) }
     }
   } by {
     part_is_shown(corpus, tokens, repeats, woven, tokens.starts[at] + i)

@@ -4,6 +4,7 @@ import ./groups { Groups }
 import ./layers { Corpus }
 import ./overlaps { Overlap }
 import ./tokens { Tokens }
+import ./versions
 
 type Grouping {
   emails: [Email],
@@ -43,7 +44,7 @@ fn Grouping.join_double_pastes(edit self) {
         bodies[earlier] == bodies[later] and not @groups.of(a).contradicts(@groups.of(b))
       }
 
-      if is_same { @groups.merge(a, b) }
+      if is_same { @join_unless_versions(a, b) }
     }
   }
 }
@@ -68,8 +69,17 @@ fn Grouping.join_by_text(edit self) {
       @groups.merge(a, b)
     } else if @groups.of(a).original is none and overlap.is_decisive(@corpus, @tokens) {
       // A copy that has been found in a pasted email shows nothing more by being elsewhere too.
-      @groups.merge(a, b)
+      @join_unless_versions(a, b)
     }
+  }
+}
+
+fn Grouping.join_unless_versions(edit self, a: Int, b: Int) {
+  if @groups.has_version(a, b) { return }
+  if versions.are_two(@corpus, @tokens, @groups.of(a), @groups.of(b)) {
+    @groups.add_version(a, b)
+  } else {
+    @groups.merge(a, b)
   }
 }
 

@@ -2,8 +2,14 @@
 import ../reading/credit { Credit }
 import ./layers { Corpus }
 
-// `credits` has each different thing that's said about who wrote the message, and when.
-pub data Group { layers: List<Int>, original: Int?, credits: List<Credit> }
+// `credits` has each different thing that's said about who wrote the message, and when. `versions`
+// has the layers that would pass for copies of it, but for their time and their code.
+pub data Group {
+  layers: List<Int>,
+  original: Int?,
+  credits: List<Credit>,
+  versions: List<Int> = [],
+}
 
 // A group is known by one of its layers. Those that were merged into others are left empty.
 pub type Groups { pub readonly group_of: List<Int>, pub readonly all: List<Group> }
@@ -46,10 +52,19 @@ fn Group.absorb(edit self, other: Group) {
   claim @layers == old @layers + other.layers
 
   @layers.extend(other.layers)
+  @versions.extend(other.versions)
   if @original is none { @original = other.original }
   for credit in other.credits {
     if not @credits.has(credit) { @credits.push(credit) }
   }
+}
+
+pub fn Groups.add_version(edit self, layer: Int, version: Int) {
+  @all[@group_of[layer]].versions.push(version)
+}
+
+pub fn Groups.has_version(self, layer: Int, version: Int) -> Bool {
+  @of(layer).versions.any(each => @group_of[each] == @group_of[version])
 }
 
 // Two pasted emails are two messages, and no message quotes itself.
@@ -80,6 +95,10 @@ pub fn Group.contradicts(self, other: Group) -> Bool {
   @credits.any(ours => other.credits.any(theirs => {
     stamps_agree(ours, theirs) == false or ours.person.differs_from(theirs.person)
   }))
+}
+
+pub fn Group.has_other_time(self, other: Group) -> Bool {
+  @credits.any(ours => other.credits.any(theirs => stamps_agree(ours, theirs) == false))
 }
 
 pub fn Group.shares_person(self, other: Group) -> Bool {

@@ -146,11 +146,12 @@ fn Copies.is_witness(self, first: Int, theirs: Int, shared: Int) -> Bool {
   (quoted, witness) = (@corpus.layer_of_word(first - 1), @corpus.layer_of_word(theirs))
   is_grouped = @groups.group_of[quoted] == @groups.group_of[witness]
   is_disputed = @ungrouped.of(quoted).contradicts(@ungrouped.of(witness))
-  if @groups.of(quoted).original is not none {
-    // The next version of a patch passes for a copy, and has the lines that a reviewer proposed.
-    is_proposal = is_disputed and @corpus.words[theirs].opening == :line
-    return is_grouped and @corpus.layers[witness].is_original() and not is_proposal
-  }
+
+  // The next version of a patch will do for a copy, but has the lines that a reviewer proposed.
+  is_proposal = is_disputed and @corpus.words[theirs].opening == :line
+  is_whole = @corpus.layers[witness].is_original() and not is_proposal
+  if @groups.of(quoted).original is not none { return is_grouped and is_whole }
+  if is_whole and @groups.has_version(quoted, witness) { return true }
 
   // Spills can leave too little of a quotation for it to have been grouped.
   is_elsewhere = @email_of(theirs) != @email_of(first)

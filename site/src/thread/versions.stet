@@ -5,9 +5,6 @@ import ./layers { Corpus }
 import ./tokens { Tokens, find_run, is_elision }
 import ./word { Word }
 
-// Words that are lines of code, each directly under the one before.
-type Listing = List<Int>
-
 // Where a line of code stands: on one side of a line with this text.
 type Side = under(Text) | over(Text)
 
@@ -21,25 +18,22 @@ pub fn are_two(corpus: Corpus, tokens: Tokens, a: Group, b: Group) -> Bool {
       or has_changed_line(corpus, tokens, a, b))
 }
 
-// A pasted email is whole. So if it doesn't have a quoted listing's lines in their order, trimming
-// can't be why.
+// A pasted email is whole. So if it doesn't have a quoted paragraph's lines of code, in their
+// order, trimming can't be why.
 fn has_new_line(corpus: Corpus, tokens: Tokens, quoted: Group, pasted: Group) -> Bool {
   original = pasted.original else return false
-  places = listings(corpus, pasted).flatten().group_by(word => text_of(corpus, word))
-  for listing in listings(corpus, quoted) {
-    var above = -1
-    for word in listing {
-      // Mail programs strip spaces from the end of a line, but don't add them.
-      text = corpus.words[word].text
-      place = (places.get(text_of(corpus, word)) else []).first_where(
-        theirs => theirs > above and corpus.words[theirs].text.starts_with(text)
-      )
-      if place is some(found) {
-        above = found
-      } else if not is_prose_in(corpus, tokens, word, original) {
-        return true
-      }
-    }
+  places = code_of(corpus, pasted).group_by(word => text_of(corpus, word))
+  var above = -1
+  for word in code_of(corpus, quoted) {
+    if corpus.words[word].opening != :line { above = -1 }
+
+    // Mail programs strip spaces from the end of a line, but don't add them.
+    text = corpus.words[word].text
+    place = (places.get(text_of(corpus, word)) else []).first_where(
+      theirs => theirs > above and corpus.words[theirs].text.starts_with(text)
+    )
+    if place is none and not is_prose_in(corpus, tokens, word, original) { return true }
+    above = place else above
   }
 
   false
@@ -47,42 +41,38 @@ fn has_new_line(corpus: Corpus, tokens: Tokens, quoted: Group, pasted: Group) ->
 
 fn is_prose_in(corpus: Corpus, tokens: Tokens, word: Int, layer: Int) -> Bool {
   corpus.layers[layer].fragments.any(fragment => {
+    start = tokens.starts[corpus.fragments[fragment].start]
     find_run(tokens.of_fragment(corpus, fragment), tokens.of_words(word, word + 1)) is some(at)
-      and not corpus.words[
-        tokens.word_of[tokens.starts[corpus.fragments[fragment].start] + at]
-      ].is_code
+      and not corpus.words[tokens.word_of[start + at]].is_code
   })
 }
 
 // Either copy may have been trimmed, so a line differs only if the other has one in its stead.
 pub fn has_changed_line(corpus: Corpus, tokens: Tokens, a: Group, b: Group) -> Bool {
-  (ours, theirs) = (listings(corpus, a), listings(corpus, b))
+  (ours, theirs) = (code_of(corpus, a), code_of(corpus, b))
   found = unmatched(corpus, tokens, ours, theirs)
   unmatched(corpus, tokens, theirs, ours).keys().any(likeness => found.has(likeness))
 }
 
 // Describes the lines of `ours` that `theirs` doesn't have, or doesn't have in the same place.
-fn unmatched(corpus: Corpus, tokens: Tokens, ours: [Listing], theirs: [Listing]) -> Set<Likeness> {
+fn unmatched(corpus: Corpus, tokens: Tokens, ours: [Int], theirs: [Int]) -> Set<Likeness> {
   var texts = Set<Text>(), places = Set<(Side, Text)>(), found = Set<Likeness>()
-  for listing in theirs {
-    for at, word in listing {
-      texts.add(text_of(corpus, word))
-      for side in sides(corpus, listing, at) { places.add((side, text_of(corpus, word))) }
-    }
+  for at, word in theirs {
+    texts.add(text_of(corpus, word))
+    for side in sides(corpus, theirs, at) { places.add((side, text_of(corpus, word))) }
   }
 
-  for listing in ours {
-    for at, word in listing {
-      text = text_of(corpus, word)
-      letters = text.bytes.filter(is_alphanumeric)
-      if not texts.has(text) and not letters.is_empty() { found.add(:letters(letters)) }
-      for side in sides(corpus, listing, at) {
-        if not texts.has(text) { found.add(:sign(side, text[0])) }
+  for at, word in ours {
+    text = text_of(corpus, word)
+    is_missing = not texts.has(text)
+    letters = text.bytes.filter(is_alphanumeric)
+    if is_missing and not letters.is_empty() { found.add(:letters(letters)) }
+    for side in sides(corpus, ours, at) {
+      if is_missing { found.add(:sign(side, text[0])) }
 
-        // A line such as "}" may be elsewhere in the other copy, with the indent that it has here.
-        if not places.has((side, text)) {
-          found.add(:parts(side, tokens.of_words(word, word + 1).list()))
-        }
+      // A line such as "}" may be elsewhere in the other copy, with the indent that it has here.
+      if not places.has((side, text)) {
+        found.add(:parts(side, tokens.of_words(word, word + 1).list()))
       }
     }
   }
@@ -90,28 +80,35 @@ fn unmatched(corpus: Corpus, tokens: Tokens, ours: [Listing], theirs: [Listing])
   found
 }
 
-fn sides(corpus: Corpus, listing: Listing, at: Int) -> List<Side> {
+fn sides(corpus: Corpus, lines: [Int], at: Int) -> List<Side> {
   var found = List<Side>()
-  if listing.get(at - 1) is some(above) { found.push(:under(text_of(corpus, above))) }
-  if listing.get(at + 1) is some(below) { found.push(:over(text_of(corpus, below))) }
+  if lines.get(at - 1) is some(above) and are_neighbors(corpus, above, lines[at]) {
+    found.push(:under(text_of(corpus, above)))
+  }
+
+  if lines.get(at + 1) is some(below) and are_neighbors(corpus, lines[at], below) {
+    found.push(:over(text_of(corpus, below)))
+  }
+
   found
 }
 
-// A pasted email speaks for its whole group.
-fn listings(corpus: Corpus, group: Group) -> List<Listing> {
-  layers: List<Int> = if group.original is some(original) { [original] } else { group.layers }
-  var found = List<Listing>()
-  for (start, end) in layers.flat_map(layer => corpus.paragraphs(layer)) {
-    var listing = List<Int>()
-    for at in start..end {
-      if is_whole_line(corpus.words[at]) {
-        listing.push(at)
-      } else if not listing.is_empty() {
-        found.push(replace(edit listing, []))
-      }
-    }
+// An answer may come between two lines that were next to each other, but a cut may not.
+fn are_neighbors(corpus: Corpus, above: Int, below: Int) -> Bool {
+  if below == above + 1 { return corpus.words[below].opening == :line }
+  corpus.layer_of_word(above) == corpus.layer_of_word(below)
+    and corpus.layer_of_word(above + 1) != corpus.layer_of_word(above)
+    and corpus.words[below].opening == :unknown
+}
 
-    if not listing.is_empty() { found.push(listing) }
+// Returns the words that are lines of code. A pasted email speaks for its whole group.
+fn code_of(corpus: Corpus, group: Group) -> List<Int> {
+  layers: List<Int> = if group.original is some(original) { [original] } else { group.layers }
+  var found = List<Int>()
+  for (start, end) in layers.flat_map(layer => corpus.paragraphs(layer)) {
+    for at in start..end {
+      if is_whole_line(corpus.words[at]) { found.push(at) }
+    }
   }
 
   found

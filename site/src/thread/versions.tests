@@ -88,6 +88,13 @@ test "the next version still puts back a wrapped line of the first" {
     == ["Ann Lee: {first}", "Bo Chen, answering Ann Lee: {complaint}", "Ann Lee: {second}"]
 }
 
+test "two quotations differ in a line though one's reviewer broke in just above it" {
+  later = ann_wrote.replace("Mon, 2", "Thu, 5")
+  from_cy = "From: Cy\n\n{later}\n{quote(patch("+\tspin_lock();").trim_suffix(" \treturn n;"))}"
+  review = from_bo(patch("+\tmutex_lock();")).replace("int n;\n", "int n;\n\nUse size_t.\n\n")
+  expect turns_of([review, from_cy]).count(turn => turn.contains(sentence)) == 2
+}
+
 // Ann changes one line of her patch.
 table Change | before: Str        | after: Str {
   sign       | "+\tn = a > b;"    | "+\tn = a >> b;"

@@ -5,6 +5,7 @@ import ./layers { Corpus, Fragment }
 import ./overlaps { stock_phrase_size }
 import ./remarks { Remarks }
 import ./tokens { Tokens, find_run, shingle, shingle_size }
+import ./versions
 
 // Anything shorter could be a coincidence. What's under a colon is likely to be from elsewhere, so
 // it only has to be more than a stock phrase.
@@ -18,7 +19,7 @@ pub fn find(corpus: Corpus, tokens: Tokens, groups: Groups, remarks: Remarks) ->
   claim every fragment, place in result { is_echo_of(corpus, tokens, fragment, place) }
 
   places = index_openings(corpus, tokens)
-  var echoes = Map<Int, Int>()
+  var echoes = Map<Int, Int>(), compared = Map<(Int, Int), Bool>()
   for at, fragment in corpus.fragments {
     ids = tokens.of_fragment(corpus, at)
     if ids.size < min_echo_size(fragment) or corpus.layers[fragment.layer].is_original() {
@@ -40,6 +41,7 @@ pub fn find(corpus: Corpus, tokens: Tokens, groups: Groups, remarks: Remarks) ->
         and not (opens_source and remarks.are_separate(at, source))
         and not (opens_source and is_own_remark(corpus, tokens, groups, at, source))
         and not changes_code(corpus, tokens, fragment, place)
+        and not is_other_version(corpus, tokens, groups, at, source, edit compared)
         and not leads_to(corpus, tokens, echoes, source, at)
       if is_echo {
         echoes[at] = place
@@ -97,6 +99,27 @@ fn changes_code(corpus: Corpus, tokens: Tokens, echo: Fragment, place: Int) -> B
   }
 
   false
+}
+
+// Someone's next version of a patch may quote the first, and has most of the same lines.
+// `compared` remembers the answer for each pair of groups.
+fn is_other_version(
+  corpus: Corpus,
+  tokens: Tokens,
+  groups: Groups,
+  echo: Int,
+  source: Int,
+  edit compared: Map<(Int, Int), Bool>,
+) -> Bool {
+  pair =
+    (groups.group_of[corpus.fragments[echo].layer], groups.group_of[corpus.fragments[source].layer])
+  if compared.get(pair) is some(known) { return known }
+  (ours, theirs) = (groups.all[pair.0], groups.all[pair.1])
+  is_other = ours.shares_person(theirs)
+    and ours.has_other_time(theirs)
+    and versions.has_changed_line(corpus, tokens, ours, theirs)
+  compared[pair] = is_other
+  is_other
 }
 
 fn could_be_source(corpus: Corpus, tokens: Tokens, groups: Groups, echo: Int, source: Int) -> Bool {

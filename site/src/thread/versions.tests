@@ -95,6 +95,20 @@ test "two quotations differ in a line though one's reviewer broke in just above 
   expect turns_of([review, from_cy]).count(turn => turn.contains(sentence)) == 2
 }
 
+test "a version that was sent as a reply to the first keeps the lines that both have" {
+  (start, end) = ("{sentence}\n\n@@ -1,2 +1,3 @@\n \tint n;", "{mended}\n \treturn n;")
+  by_bo = "Bo Chen wrote:\n{quote("{ann_wrote}\n{quote(patch(faulty))}\n{complaint}")}"
+  paste = "From: Cy\n\nOn Thu, 5 Mar 2026 14:00:00 +0000, Ann Lee wrote:\n"
+    + "{quote("{by_bo}\n{start}")}\nUse size_t.\n\n{quote(end)}"
+  expect turns_of([paste]) == [
+    "Ann Lee: {patch(faulty)}",
+    "Bo Chen, answering Ann Lee: {complaint}",
+    "Ann Lee, answering Bo Chen: {start}",
+    "Cy, answering Ann Lee: Use size_t.",
+    "Ann Lee, still to Bo Chen: {end}",
+  ]
+}
+
 // Ann changes one line of her patch.
 table Change | before: Str        | after: Str {
   sign       | "+\tn = a > b;"    | "+\tn = a >> b;"

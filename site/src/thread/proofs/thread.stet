@@ -70,6 +70,40 @@ proof fn is_placed(corpus: Corpus, repeats: Repeats, woven: [Woven], at: Int) {
   flattened(corpus, woven)
 }
 
+// Reading a word as code only adds to its parts.
+proof fn part_of_code(text: Str, is_code: Bool) {
+  claim every part in parts_of(text, is_code) { parts_of(text, true).has(part) }
+}
+
+proof fn token_is_part(words: [Word], tokens: Tokens, token: Int) {
+  require tokens.spell(words) and 0 <= token < tokens.ids.size
+  claim any part in parts_of(words[tokens.word_of[token]].text, true) {
+    tokens.spellings.get(tokens.ids[token]) == part
+  }
+
+  at = tokens.word_of[token]
+  (word, offset) = (words[at], token - tokens.starts[at])
+  part_of_code(word.text, word.is_code)
+  prove parts_of(word.text, true).get(offset) == tokens.spellings.get(tokens.ids[token])
+    or parts_of(word.text, word.is_code).get(offset) == tokens.spellings.get(tokens.ids[token])
+}
+
+proof fn part_is_token(words: [Word], tokens: Tokens, at: Int, part: Text) {
+  require tokens.spell(words) and 0 <= at < words.size
+  require parts_of(words[at].text, words[at].is_code).has(part)
+  claim any token in 0..tokens.ids.size { tokens.spellings.get(tokens.ids[token]) == part }
+
+  word = words[at]
+  part_of_code(word.text, word.is_code)
+  (i, k) = (
+    parts_of(word.text, word.is_code).find(part) else 0,
+    parts_of(word.text, true).find(part) else 0,
+  )
+  prove (tokens.ids.get(tokens.starts[at] + i) is some(id) and tokens.spellings.get(id) == part)
+    or (tokens.ids.get(tokens.starts[at] + k) is some(other)
+      and tokens.spellings.get(other) == part)
+}
+
 proof fn part_is_shown(
   corpus: Corpus,
   tokens: Tokens,
@@ -96,8 +130,7 @@ proof fn part_is_shown(
   } by {
     at = tokens.word_of[shown]
     is_placed(corpus, repeats, woven, at)
-    prove tokens.spellings.get(tokens.ids[shown])
-      == parts_of(corpus.words[at].text, true)[shown - tokens.starts[at]]
+    token_is_part(corpus.words, tokens, shown)
   }
 }
 
@@ -111,10 +144,17 @@ proof fn none_lost(corpus: Corpus, tokens: Tokens, repeats: Repeats, woven: [Wov
   }
 
   prove every at, word in corpus.words {
-    every i, part in parts_of(word.text, word.is_code) {
+    every part in parts_of(word.text, word.is_code) {
       any other in woven_words(woven) { parts_of(other.text, true).has(part) }
     }
   } by {
-    part_is_shown(corpus, tokens, repeats, woven, tokens.starts[at] + i)
+    part_is_token(corpus.words, tokens, at, part)
+    prove every token in 0..tokens.ids.size {
+      any other in woven_words(woven) {
+        any each in parts_of(other.text, true) { tokens.spellings.get(tokens.ids[token]) == each }
+      }
+    } by {
+      part_is_shown(corpus, tokens, repeats, woven, token)
+    }
   }
 }

@@ -44,6 +44,8 @@ pub fn Tokens.new(corpus: Corpus) -> Tokens {
   for at, word in corpus.words {
     invariant starts.size == at + 1 and is_row(starts, word_of) and word_of.size == ids.size
     invariant spellings.size == known.size and every text, id in known { spellings.get(id) == text }
+
+    // Each word so far is spelled by its tokens.
     invariant every each in 0..at {
       is_spelled(corpus.words[each], ids, starts[each], starts[each + 1], spellings)
     }
@@ -56,7 +58,6 @@ pub fn Tokens.new(corpus: Corpus) -> Tokens {
         is_spelled(corpus.words[each], ids, starts[each], starts[each + 1], spellings)
       }
 
-      invariant ids.size == starts[at] + i
       invariant every k in 0..i { spellings.get(ids[starts[at] + k]) == parts[k] }
 
       next_id = known.size

@@ -69,6 +69,7 @@ fn without_markers(text: Str, markers: [Int]) -> List<Str> {
 
   var kept = List<Str>()
   for at, word in text.words().list() {
+    // The words so far are there, less their markers.
     invariant kept == unmarked(text.word_list(), markers, at)
 
     if not (markers.has(at) and is_quote_signs(word)) { kept.push(word) }

@@ -17,14 +17,17 @@ const scraps: List<Text> = [
   "-- ",
   "```",
   "He said:",
+  "See:",
   "Ann wrote:",
   "From: Ann",
   "Date: today",
   "On 3 March 2026 09:14, Bo wrote:",
+  "On 5 March 2026 14:07, Bo wrote:",
   "Sent: today",
   "-----Original Message-----",
   "@@ -1 +1 @@",
   "\tif (a > b) return c(d, e, f, g, h);",
+  "\tif (a >> b) return c(d, e, f, g, h);",
   "\t>",
   "\t...",
   "Yes.",

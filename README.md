@@ -13,23 +13,54 @@ It's written in Stet, whose pages are experimental. This one has been tried only
 
 ## Guesses, and their limits
 
-The owner has settled these rules. They're kept simple, so each has inputs that it gets wrong.
+The owner has settled these rules. They're kept simple, so each has inputs that it gets wrong. All of them
+are only tested.
 
-- **Two versions of a patch** are two messages, each with its own answers, if their times disagree and a
-  line of their code differs, even just in spacing or a sign. A line that was only trimmed doesn't differ.
-  Where the times agree or one is missing, the copies are folded, and only the better one's spacing is
-  shown. In code, a lone `>` or `>>` counts like any other word.
-- **A quotation directly under a writer's line that ends in a colon** keeps its name, but in doubt, until
-  that writer's next words. There's no doubt if another copy shows whose it is. Correcting it renames no
-  other passage. Under "says:", "reads:" and the like, it's a citation that names nobody.
-- **An email with no markers that opens with an attribution** keeps its words, but in doubt. There's no
-  doubt if a cut mark such as `[...]` comes first, or another copy settles it.
-- **When a new email cuts a ticked passage,** every part that has words of it stays ticked, and your answer
-  goes under the last of them.
-- **A reply has `[...]` above a quoted answer,** at its depth, if it would stand directly under another
-  quoted passage and the one that it answers isn't quoted.
-- **Two people's same remark of eight words or more** can be shown once, under one of them, if it's about
-  the same passage or a copy doesn't show which. A wrong attribution looks the same, and is far commoner.
+**Two versions of a patch** are two messages, each with its own answers, if their times disagree and a line
+of their code differs, even just in spacing or a sign. Where the times agree or one is missing, the copies
+are folded, and only the better one's spacing is shown. In code, a lone `>` or `>>` counts like any other
+word.
+- A line that was only trimmed doesn't differ. That's one that was cut out, cut short with a mark such as
+  `[...]`, or stripped of the spaces at its end. So if the next version only adds lines, or has the faulty
+  line further down, a review of the first can pass for a trimmed copy of it.
+- If neither version was pasted, a line differs only where the other quotation has one in its stead: with
+  the same letters and digits, or beside the same line and with the same first character. Silent trimming
+  can look like that, and two lines that changed places aren't noticed.
+- A review that quotes only what both versions have may go under either.
+- A date with no time of day counts as missing. A time with no zone agrees with any that's a whole number
+  of half hours away, up to 26 hours.
+- If a quoter's clock is wrong and her program respaced or wrapped the code, one email is shown as two.
+
+**A quotation directly under a writer's line that ends in a colon** keeps its name, but in doubt, until that
+writer's next words. There's no doubt if another copy shows whose it is. Correcting it renames no other
+passage. Under "says:", "reads:" and the like, it's a citation that names nobody.
+- An ordinary quotation under "Two comments:" is doubted too, and a log under "I get this." isn't. What has
+  its own attribution is believed.
+- A copy settles just the words that it has, and not if it only quotes the email with the colon. It moves
+  them to someone else only if it has the whole quotation, and that's seven words or more.
+- It counts as a message of its own, and keeps the date of the one that it was quoted with. If you correct
+  that one, it takes the new name, still in doubt. A name that you gave the quotation itself is set aside
+  for as long as another copy settles it.
+
+**An email with no markers that opens with an attribution** keeps its words, but in doubt. There's no doubt
+if a cut mark such as `[...]` comes first, or another copy settles it.
+- A copy settles it by naming the sender and having the first words as hers. One that has them as someone
+  else's leaves the doubt, and they're then usually shown twice.
+
+**When a new email cuts a ticked passage,** every part that has words of it stays ticked, and your answer
+goes under the last of them.
+- A passage is quoted whole. So if the new email joins ticked words to others, as when it puts a wrapped
+  line back with its speaker, those are quoted too.
+- Undoing a removal puts your earlier ticks back as they were. Where your own correction of a line cuts a
+  passage, the tick stays with the first part.
+
+**A reply has `[...]` above a quoted answer,** at its depth, if it would stand directly under another quoted
+passage and the one that it answers isn't quoted.
+- There's none where an attribution or your own answer comes between them, or where the passage that it
+  answers is quoted further up.
+
+**Two people's same remark of eight words or more** can be shown once, under one of them, if it's about the
+same passage or a copy doesn't show which. A wrong attribution looks the same, and is far commoner.
 
 ## Using it
 
@@ -57,9 +88,9 @@ cover a line that's wrongly taken for an attribution or a signature.
   and isn't shown more often than it was pasted. Every word of speech is shown, or else each part of it
   is in a word that's shown.
 - Proved, of finding repeats: the place that a word is matched with has all its parts, in order.
-- Two words count as equal whatever their spacing and the curl of their quotation marks. A `>`, or a
-  mark such as `[...]`, that stands by itself doesn't count, so it can be lost or gained when two copies
-  are folded. Splitting at spaces and straightening the marks are only tested.
+- Two words count as equal whatever their spacing and the curl of their quotation marks. A mark such as
+  `[...]` that stands by itself doesn't count, and nor does a lone `>` in prose, so those can be lost or
+  gained when two copies are folded. Splitting at spaces and straightening the marks are only tested.
 - Only tested: that a word is folded into a copy of the same passage, and not just into an equal word.
 
 **A repeated quotation appears once, under its original speaker, or is marked unattributed.**
@@ -68,10 +99,12 @@ cover a line that's wrongly taken for an attribution or a signature.
   words, and the conversation has every passage exactly once.
 - Proved: given what was found about a message, your correction wins, then its header, then its
   attribution. If attributions disagree, or nothing names the speaker, it's unattributed and doubtful.
-  A name from a signature alone is doubtful, and so is one that was found to have no marker behind it.
+  A name from a signature alone is doubtful, and so is one that was found to have no marker behind it, to
+  be under a colon, or to be under an attribution that opens an email with no markers.
 - Only tested: that repeats are folded at all, matching copies with messages, finding the evidence for
   each name, and that those steps fit together. That includes telling which names are one person's, which
-  can replace a header's name with another form of it.
+  can replace a header's name with another form of it. It also includes making a message of a quotation
+  under a colon, and which passages a correction covers.
 
 **No speaker's words are reordered or reworded.**
 - Proved: a line of prose is split into exactly its words. If rewrapping strewed markers through it,
@@ -79,7 +112,7 @@ cover a line that's wrongly taken for an attribution or a signature.
   tested. It can take a writer's own sign late in a paragraph's last line, and leaves the markers near one.
 - Proved, step by step: weaving a message together never swaps two words that are shown from the same
   copy. Cutting it into passages, and wrapping those into rows, keeps every word in order. The
-  conversation never swaps two passages of one message.
+  conversation never swaps two passages of one message, even if one is set apart under a colon.
 - Proved: repairing wrapped lines comes to an end, and leaves each line's text as it was.
 - Only tested: the order of words that come from different copies, placing each answer, and the
   transcript.
@@ -126,6 +159,8 @@ and use the page as a person would. All the test emails are invented.
 - One address is one person, unless the names have nothing in common. So "Wei Wang" and "Wei Zhang" are
   taken for one if a bug tracker sends both. A first name stands for a full one unless their
   addresses differ.
+- An attribution that opens with its date may be wrapped after an initial. One that opens with the name
+  isn't joined there, since "Plan B." above "Lee writes:" looks the same.
 - An attribution's time with no zone may be up to three minutes after the header's.
 - An answer follows its words if you give them all to someone else, but a corrected name doesn't.
 - Dates are shown as they were written, so they may be in different time zones.
@@ -166,7 +201,7 @@ Recognizing these habits is only tested, and each rule has inputs that it can't 
 It reads `>` quoting up to 200 layers deep, Outlook's quoted headers, and attributions in English and a
 few other languages. It doesn't read HTML-only email, or quoting by `|` or initials, and doesn't rejoin
 a word that flowed text split. A megabyte of email takes two to five seconds, and up to twice that if
-another copy has to repair its wrapped lines.
+another copy has to repair its wrapped lines, or it has dozens of versions of one patch.
 
 A From line with no address, no other field and more than five words after the colon is speech. So a
 shorter sentence that opens a paste with "From:" is still taken for a name, and so is one with an address
@@ -183,7 +218,7 @@ with a line break.
 | In site/src | |
 |-|-|
 | reading/ | The stages that read one email |
-| thread/ | Matching copies, ordering words, linking answers and naming speakers |
+| thread/ | Matching copies, telling versions apart, ordering words, linking answers and naming speakers |
 | writing/ | The reply, the transcript, and the paragraphs that the page draws |
 | desk/ | The page's saved state |
 | views/ | The page |

@@ -47,12 +47,21 @@ if a cut mark such as `[...]` comes first, or another copy settles it.
 - A copy settles it by naming the sender and having the first words as hers. One that has them as someone
   else's leaves the doubt, and they're then usually shown twice.
 
-**When a new email cuts a ticked passage,** every part that has words of it stays ticked, and your answer
-goes under the last of them.
-- A passage is quoted whole. So if the new email joins ticked words to others, as when it puts a wrapped
-  line back with its speaker, those are quoted too.
-- Undoing a removal puts your earlier ticks back as they were. Where your own correction of a line cuts a
-  passage, the tick stays with the first part.
+**A piece** is a line of code or a sentence. A sentence ends at a word that ends in `.`, `?` or `!`, even
+inside a closing quotation mark or parenthesis, and at a line break that looks meant, as before a list item.
+- "e.g.", "i.e.", "vs.", "cf.", "Mr." and "Dr." end none, but "etc.", an initial and a list's "1." do. A stop
+  with no space after it, as in Chinese, ends none, and nor does one before a `>` on the same line.
+- If a new email or a correction puts a cut or an answer inside a sentence, that sentence is two pieces.
+
+**Whatever cuts a ticked passage,** every part with a kept piece stays ticked, and the passage's own answer
+goes under the last of them. Cuts and answers stay with their words, and wait for any that are gone.
+- Words that join a trimmed passage start left out, unless you had kept them. A passage that you haven't
+  trimmed is quoted whole, with any words that join it. So is one that a new email moves its words to.
+- If a correction or a removal moves some kept words into an unticked passage, only those are quoted.
+- A line of code can't be split. So if you make code of a line that's partly left out, all of it is left out
+  until you bring it back or undo that. An answer from inside such a line goes under the line.
+- A part with no kept piece is unticked, and ticking it brings all of it back.
+- Undoing a removal puts your earlier ticks back as they were.
 
 **A reply has `[...]` above a quoted answer,** at its depth, if it would stand directly under another quoted
 passage and the one that it answers isn't quoted.
@@ -71,7 +80,35 @@ they can fill in words that were trimmed and names that were lost.
   listed, each with the reason.
 - **Stages** shows what each step did: quote markers, attributions, rewrapping, signatures, code and
   repeats. Click a line to give it to someone else, call it prose or code, or leave it out.
-- **Reply** quotes just the passages that you ticked, with room to answer each, as plain text to copy.
+- **Reply** quotes just the passages that you ticked. Trim and answer them, and then copy the text or
+  download it as an email.
+
+### Trimming and answering
+
+Untick a piece to leave it out, or give a range by its numbers. One piece always stays. Each run that's left
+out becomes one `[...]`, unless it comes directly after your answer, and marks of one depth with only blank
+lines between them become one. You can answer under any kept piece, and that answer is hidden while its
+piece is left out. The passage's own answer goes under its last kept piece. Opening and closing words go
+first and last, as typed, less any empty lines around them.
+
+### Addressing
+
+- **From** is your name and address, which Start over keeps.
+- You reply to the email that you chose, or else the latest by true time. An undated one counts as earliest,
+  a time with no zone as UTC, and a tie goes to the first pasted.
+- **To** is its Reply-To, or else its From, or its To if you sent it. **Cc** is its To, its Cc, and then the
+  senders of the other pasted emails whose own words you quote. Bcc is never read.
+- An address appears once, as first written, and yours never does. That goes for those that you type, too.
+- **Subject** has one "Re: " in front. Other prefixes, such as "AW:" and "Fwd:", stay.
+- **In-Reply-To** is its Message-ID. **References** is its References, or else its In-Reply-To, and then that
+  ID. An ID counts only if it's printable ASCII in angle brackets, and fits on a line of an email.
+- Editing To, Cc or Subject chooses that email. The field then stays as you left it, whatever you tick, until
+  you choose or edit a reply to another.
+- An entry that isn't an address stops the download, even if it was pasted, as a sender's bare name is. Rare
+  forms with quotation marks, `%` or `!` before the `@` don't count as addresses. A missing From, To or
+  Message-ID only brings a warning.
+- The .eml also has a Date and the fields that declare plain UTF-8. Its lines end in CR LF, as an email's
+  must. A body with a line of over 998 bytes is declared `binary`, which some mail servers refuse.
 
 ## Its rules
 

@@ -3,7 +3,7 @@ import json { Json }
 import storage
 import ../thread/thread { Anchor }
 import ../thread/word { Word }
-import ../writing/reply
+import ../writing/reply { Choice }
 import ./cast
 import ./inbox
 
@@ -14,13 +14,13 @@ live saved = storage.slot("reply", List<Pick>())
 
 live picks = by_passage(@saved.value)
 
-// Maps each passage that's quoted to the answer that goes under it.
-pub live answers = Map.of(@picks.keys().filter(passage => @picks[passage].is_quoted), passage => {
-  (passage, copy @picks[passage].answer)
+// Maps each passage that's quoted to what the reader has made of it.
+pub live choices = Map.of(@picks.keys().filter(passage => @picks[passage].is_quoted), passage => {
+  (passage, Choice { answer: @picks[passage].answer })
 })
 
-pub live quotes = reply.plan(inbox.thread, inbox.turns, @answers)
-pub live text = reply.write(inbox.thread, cast.speakers, @quotes, @answers)
+pub live quotes = reply.plan(inbox.thread, inbox.turns, @choices)
+pub live text = reply.write(inbox.thread, cast.speakers, @quotes, @choices)
 
 // Removing an email can join two passages, and then their answers are joined too.
 fn by_passage(all: [Pick]) -> Map<Int, Pick> {

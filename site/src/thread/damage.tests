@@ -102,8 +102,8 @@ test "however an email is mangled, no word is lost or made up" (
   }
 
   // Whatever came of it can be drawn and quoted.
-  var picks = Map<Int, Text>()
-  for passage in 0..untangled.passages.size { picks[passage] = "" }
+  var picks = Map<Int, reply.Choice>()
+  for passage in 0..untangled.passages.size { picks[passage] = reply.Choice {} }
   names = untangled.messages.map(message => speakers.decide(message.evidence, none))
   quotes = reply.plan(untangled, conversation.arrange(untangled), picks)
   expect reply.write(untangled, names, quotes, picks).is_empty() == picks.is_empty()

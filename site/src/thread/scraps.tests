@@ -58,7 +58,7 @@ test "any pile of scraps, with any corrections, can be untangled and written out
   untangled = thread.untangle(email.read_all(pastes, fixes: fixes))
   turns = conversation.arrange(untangled)
   names = untangled.messages.map(message => speakers.decide(message.evidence, none))
-  picks = Map.of(turns, turn => (turn.passage, Text()))
+  picks = Map.of(turns, turn => (turn.passage, reply.Choice {}))
   quotes = reply.plan(untangled, turns, picks)
   expect reply.write(untangled, names, quotes, picks).is_empty() == turns.is_empty()
   expect transcript.write(untangled, names, turns).is_empty() == turns.is_empty()

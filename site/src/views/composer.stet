@@ -59,7 +59,7 @@ view Answer(passage: Int) {
         aria-label="Answer: {excerpt(words, 5)}"
         placeholder="Answer here…"
         rows="1"
-        value={draft.answers.get(passage) else ""}
+        value={draft.choices.get(passage)?.answer else ""}
         on.input={draft.set_answer(passage, value)}
       ></textarea>
     </div>
@@ -71,7 +71,7 @@ pub view Tray() {
   if not draft.quotes.is_empty() {
     <div class="tray">
       <span role="status">"{draft.quotes.size.with_noun("passage", "passages")} picked"</span>
-      <button class="ghost" on.click={draft.set_quoted(draft.answers.keys(), false)}>
+      <button class="ghost" on.click={draft.set_quoted(draft.choices.keys(), false)}>
         "Clear"
       </button>
       <button class="primary" on.click={screens.go_to(:reply)}>

@@ -14,8 +14,12 @@ const min_text_width = 40
 // an answer to a passage that isn't quoted.
 pub data Quote { passage: Int, voices: List<Int>, is_orphan: Bool }
 
-// `picks` maps each passage that's to be quoted to the answer that goes under it.
-pub fn plan(thread: Thread, turns: [Turn], picks: Map<Int, Text>) -> List<Quote> {
+// What the reader has made of one passage. `left_out` and `notes` go by the positions of its words.
+// A note is an answer under one word, and `answer` goes under all that's kept.
+pub data Choice { answer: Text = "", left_out: Set<Int> = Set(), notes: Map<Int, Text> = Map() }
+
+// `picks` has each passage that's to be quoted.
+pub fn plan(thread: Thread, turns: [Turn], picks: Map<Int, Choice>) -> List<Quote> {
   // Just the picked passages are quoted, in the order of the conversation.
   claim result.map(quote => quote.passage)
     == turns.filter(turn => picks.has(turn.passage)).map(turn => turn.passage)
@@ -34,7 +38,7 @@ pub fn plan(thread: Thread, turns: [Turn], picks: Map<Int, Text>) -> List<Quote>
 }
 
 // Words that carry on from a passage that's quoted aren't a new answer, and nor is a citation.
-fn is_orphan(thread: Thread, turn: Turn, picks: Map<Int, Text>) -> Bool {
+fn is_orphan(thread: Thread, turn: Turn, picks: Map<Int, Choice>) -> Bool {
   is_answer = match thread.passages[turn.passage].link {
     :opens | :answers(_) => true
     :continues => not picks.has(turn.passage - 1)
@@ -47,7 +51,7 @@ fn is_orphan(thread: Thread, turn: Turn, picks: Map<Int, Text>) -> Bool {
 // Returns the messages that each passage is quoted inside. It goes one layer deeper than the
 // deepest response to it. Those that aren't picked take up no layer, and nor does an exchange about
 // something else.
-fn nest(thread: Thread, turns: [Turn], picks: Map<Int, Text>) -> List<List<Int>> {
+fn nest(thread: Thread, turns: [Turn], picks: Map<Int, Choice>) -> List<List<Int>> {
   var outer = List.filled(thread.passages.size, List<Int>())
   for turn in reverse turns {
     under = turn.under else continue
@@ -70,7 +74,12 @@ type Row =
   | answer(Text)
 
 // `speakers` has one for each message.
-pub fn write(thread: Thread, speakers: [Speaker], quotes: [Quote], picks: Map<Int, Text>) -> Text {
+pub fn write(
+  thread: Thread,
+  speakers: [Speaker],
+  quotes: [Quote],
+  picks: Map<Int, Choice>,
+) -> Text {
   // The text has these rows and nothing else.
   claim result
     == lay_out(thread, quotes, picks).flat_map(row => spelled(row, thread, speakers) + "\n")
@@ -80,9 +89,9 @@ pub fn write(thread: Thread, speakers: [Speaker], quotes: [Quote], picks: Map<In
   text
 }
 
-fn lay_out(thread: Thread, quotes: [Quote], picks: Map<Int, Text>) -> List<Row> {
-  // A reader finds each picked word once, in order and under its own attribution, with each answer
-  // straight after its passage, and finds no other word.
+fn lay_out(thread: Thread, quotes: [Quote], picks: Map<Int, Choice>) -> List<Row> {
+  // A reader finds each kept word once, in order and under its own attribution, with each answer
+  // straight after its word or its passage, and finds no other word.
   claim read_back(result) == quotes.flat_map(quote => meant(thread, quote, picks))
   claim has_code_alone(result)
 
@@ -92,38 +101,44 @@ fn lay_out(thread: Thread, quotes: [Quote], picks: Map<Int, Text>) -> List<Row> 
     invariant voices_after(all) == open and has_code_alone(all)
 
     introduced = open.common_prefix(quote.voices).size
-    if i > 0 { add_gap(edit all, quotes[i - 1], quote, introduced, picks) }
+    if i > 0 { add_gap(edit all, quotes[i - 1], quote, introduced) }
     if introduced < quote.voices.size {
       add_attributions(edit all, quote.voices, introduced)
       open = copy quote.voices
     }
 
-    add_passage(edit all, thread.passages[quote.passage].words, quote.voices.size)
-    add_answer(edit all, picks[quote.passage])
+    words = thread.passages[quote.passage].words
+    add_passage(edit all, words, picks[quote.passage], quote.voices.size)
   }
 
   all
 }
 
 // If something was left out, a passage mustn't seem to follow on from the one above, or answer it.
-fn add_gap(
-  edit all: List<Row>,
-  above: Quote,
-  below: Quote,
-  introduced: Int,
-  picks: Map<Int, Text>,
-) {
+fn add_gap(edit all: List<Row>, above: Quote, below: Quote, introduced: Int) {
   claim read_back(all) == read_back(old all) and voices_after(all) == voices_after(old all)
   claim if has_code_alone(old all) { has_code_alone(all) }
 
-  if not picks[above.passage].is_blank() { return all.push(:blank(0)) }
+  if all.last() is some(:answer(_)) { return all.push(:blank(0)) }
   depth = below.voices.size
   all.push(:blank(min(min(above.voices.size, depth), introduced)))
   skips_own_words = above.voices == below.voices and below.passage != above.passage + 1
   has_attribution = introduced < depth
   if skips_own_words or (below.is_orphan and not has_attribution) {
-    all.push(:cut(depth))
+    add_cut(edit all, depth)
     all.push(:blank(depth))
+  }
+}
+
+// An answer already shows that the quotation breaks off, and so does a mark just above.
+fn add_cut(edit all: List<Row>, depth: Size) {
+  claim read_back(all) == read_back(old all) and voices_after(all) == voices_after(old all)
+  claim if has_code_alone(old all) { has_code_alone(all) }
+
+  match all {
+    [.., :answer(_)] | [.., :answer(_), :blank(_)] => {}
+    [.., :cut(above), :blank(_)] if above == depth => all.truncate(all.size - 1)
+    else => all.push(:cut(depth))
   }
 }
 
@@ -135,12 +150,40 @@ fn add_attributions(edit all: List<Row>, voices: [Int], introduced: Size) {
   for level in introduced..voices.size { all.push(:attribution(level, voices[level])) }
 }
 
-fn add_passage(edit all: List<Row>, words: [Word], depth: Size) {
+fn add_passage(edit all: List<Row>, words: [Word], choice: Choice, depth: Size) {
+  spec voice = voices_after(old all).get(depth - 1)
+  claim if has_code_alone(old all) { has_code_alone(all) }
+  claim voices_after(all) == voices_after(old all)
+  claim read_back(all)
+    == read_back(old all) + kept(voice, words, choice, words.size) + answered(choice.answer)
+
+  // The kept words from `start` are waiting to be wrapped together.
+  var start = 0
+  for at in 0..words.size {
+    if choice.left_out.has(at) {
+      start = at + 1
+      continue
+    }
+
+    note = choice.notes.get(at) else ""
+    if note.is_blank() and at + 1 < words.size and not choice.left_out.has(at + 1) { continue }
+    if choice.left_out.has(start - 1) { add_cut(edit all, depth) }
+    add_words(edit all, words[start..=at], depth)
+    add_answer(edit all, note)
+    start = at + 1
+  }
+
+  add_answer(edit all, choice.answer)
+  if choice.left_out.has(words.size - 1) { add_cut(edit all, depth) }
+}
+
+fn add_words(edit all: List<Row>, words: [Word], depth: Size) {
   claim if has_code_alone(old all) { has_code_alone(all) }
   claim voices_after(all) == voices_after(old all)
   claim read_back(all)
     == read_back(old all) + quoted_from(voices_after(old all).get(depth - 1), words)
 
+  if all.last() is some(:answer(_)) { all.push(:blank(0)) }
   laid = rows.lay_out(words, max(page_width - marker(depth).size, min_text_width))
   for at, row in laid {
     invariant voices_after(all) == voices_after(old all)
@@ -192,9 +235,18 @@ fn attribution(thread: Thread, message: Int, speaker: Speaker) -> Text {
 
 spec type Said = quoted(message: Int?, word: Word) | answer([u8])
 
-spec fn meant(thread: Thread, quote: Quote, picks: Map<Int, Text>) -> [Said] {
+spec fn meant(thread: Thread, quote: Quote, picks: Map<Int, Choice>) -> [Said] {
   passage = thread.passages.get(quote.passage) else return []
-  quoted_from(quote.voices.last(), passage.words) + answered(picks.get(quote.passage) else "")
+  choice = picks.get(quote.passage) else return []
+  kept(quote.voices.last(), passage.words, choice, passage.words.size) + answered(choice.answer)
+}
+
+// Those of the first `end` words that aren't left out, each followed by its note.
+spec fn kept(message: Int?, words: [Word], choice: Choice, end: Int) -> [Said] {
+  word = words.get(end - 1) else return []
+  above = kept(message, words, choice, end - 1)
+  if choice.left_out.has(end - 1) { return above }
+  above + [Said.quoted(message, word)] + answered(choice.notes.get(end - 1) else "")
 }
 
 spec fn quoted_from(message: Int?, words: [Word]) -> [Said] {

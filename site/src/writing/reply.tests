@@ -27,7 +27,7 @@ fn speakers_of(untangled: Thread) -> List<Speaker> {
   untangled.messages.map(message => speakers.decide(message.evidence, none))
 }
 
-fn reply_to(untangled: Thread, picks: Map<Int, Text>) -> Text {
+fn reply_to(untangled: Thread, picks: Map<Int, Choice>) -> Text {
   write(
     untangled,
     speakers_of(untangled),
@@ -42,7 +42,7 @@ fn reply(text: Text, chosen: List<(Text, Text)>) -> Text {
   reply_to(untangled, Map.of(chosen, ((start, answer)) => {
     passage =
       untangled.passages.find_where(passage => passage.words[0].text.trim().starts_with(start))
-    (passage else panic("no passage starts with that"), copy answer)
+    (passage else panic("no passage starts with that"), Choice { answer })
   }))
 }
 
@@ -122,9 +122,9 @@ test "a quoted answer never stands straight under other words unless what it ans
 ) {
   untangled =
     thread.untangle(read_emails(invent(seed, 2 + seed % 7, habits).map(email => copy email.text)))
-  var rng = random.new(seed), picks = Map<Int, Text>()
+  var rng = random.new(seed), picks = Map<Int, Choice>()
   for passage in 0..untangled.passages.size {
-    if rng.below(2) == 0 { picks[passage] = "" }
+    if rng.below(2) == 0 { picks[passage] = Choice {} }
   }
 
   lines =
@@ -167,9 +167,9 @@ test "untangling a reply gives just the picked words, under the same speakers" (
 ) {
   untangled =
     thread.untangle(read_emails(invent(seed, 2 + seed % 7, habits).map(email => copy email.text)))
-  var rng = random.new(seed), picks = Map<Int, Text>()
+  var rng = random.new(seed), picks = Map<Int, Choice>()
   for passage in 0..untangled.passages.size {
-    if rng.below(3) == 0 { picks[passage] = "" }
+    if rng.below(3) == 0 { picks[passage] = Choice {} }
   }
 
   again = thread.untangle(read_emails([reply_to(untangled, picks)]))
@@ -198,8 +198,8 @@ test "however emails contradict each other, a quoted passage is under its own me
   })
 
   untangled = thread.untangle(read_emails(pastes))
-  var picks = Map<Int, Text>()
-  for passage in 0..untangled.passages.size { picks[passage] = "" }
+  var picks = Map<Int, Choice>()
+  for passage in 0..untangled.passages.size { picks[passage] = Choice {} }
   for quote in plan(untangled, conversation.arrange(untangled), picks) {
     expect quote.voices.last() == untangled.passages[quote.passage].message
   }
@@ -213,7 +213,7 @@ test "two passages that answer each other are each quoted under their own writer
     "From: Bo\n\n> > {by_ann}\n\n{by_bo}",
   ]))
 
-  again = thread.untangle(read_emails([reply_to(untangled, Map.of([0, 1], at => (at, Text())))]))
+  again = thread.untangle(read_emails([reply_to(untangled, Map.of([0, 1], at => (at, Choice {})))]))
   expect spoken(again, List.filled_by(again.passages.size, at => Int(at)))
     == spoken(untangled, [0, 1])
 }
@@ -222,4 +222,44 @@ test "a header can't put lines of its own into a reply" {
   smuggled = "=?utf-8?q?Ann=0A=3E_I_resign=0D=0ABo?="
   paste = each("From: {smuggled}\n\nHello.", "From: Ann\nDate: {smuggled}\n\nHello.")
   expect reply(paste, [("Hello", "")]).lines()[1..] == ["> Hello."]
+}
+
+// Each of Ann's sentences is one word. Bo's answers cut them into the passages 0, 1 and 2.
+fn trimmed(choices: List<(Int, Choice)>) -> Text {
+  paste = "From: Bo\n\nAnn wrote:\n> A. B. C.\n\nX. Y.\n\n> D. E.\n\nZ.\n\n> F. G."
+  text = reply_to(thread.untangle(read_emails([paste])), Map.of(choices, each => copy each))
+  text.trim_prefix("Ann wrote:\n").lines().join("|")
+}
+
+fn without(words: List<Int>, answer: Text = "", note_at: Int? = none) -> Choice {
+  var choice = Choice { answer, left_out: Set.of(words) }
+  if note_at is some(at) { choice.notes[at] = "Note." }
+  choice
+}
+
+test "each run that's left out is one mark" {
+  expect trimmed([(0, without([0, 1]))]) == "> [...]|> C."
+  expect trimmed([(0, without([1]))]) == "> A.|> [...]|> C."
+  expect trimmed([(0, without([0, 2]))]) == "> [...]|> B.|> [...]"
+}
+
+test "marks with only blank lines between them are one, if they have one depth" {
+  expect trimmed([(0, without([2])), (1, without([0]))]) == "> A. B.|> [...]|> E."
+  expect trimmed([(0, without([2])), (2, without([0]))]) == "> A. B.|> [...]|> G."
+  expect trimmed([(0, without([2])), (2, without([]))]) == "> A. B.|> [...]|>|> F. G."
+  expect trimmed([(0, without([2])), (3, without([0]))])
+    == "Bo wrote:|> Ann wrote:|> > A. B.|> > [...]|>|> [...]|> Y."
+}
+
+test "no mark comes directly after an answer" {
+  expect trimmed([(0, without([1], note_at: 0))]) == "> A.||Note.||> C."
+  expect trimmed([(0, without([2], answer: "Own.")), (1, without([0]))]) == "> A. B.||Own.||> E."
+  expect trimmed([(0, without([2], note_at: 1)), (2, without([0]))]) == "> A. B.||Note.||> G."
+  expect trimmed([(3, without([], answer: "Own.")), (1, without([0]))])
+    == "Bo wrote:|> X. Y.||Own.||Ann wrote:|> [...]|> E."
+}
+
+test "a note is hidden with its word, and the passage's own answer comes last" {
+  expect trimmed([(0, without([1], note_at: 1))]) == "> A.|> [...]|> C."
+  expect trimmed([(0, without([2], answer: "Own.", note_at: 1))]) == "> A. B.||Note.||Own."
 }

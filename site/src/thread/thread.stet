@@ -29,9 +29,18 @@ pub type Anchor = List<Mark>
 
 pub data Passage { message: Int, words: List<Word>, link: Link, anchor: Anchor, times_quoted: Int }
 
+// A run of the words that are shown, counted through all the passages in turn.
+pub data Span { start: Int = 0, end: Int = 0 }
+
 // What became of a line. `voices` has the message at each depth down to the line's own, and
-// `passages` the passage that each of its words is shown in.
-pub data Trace { voices: List<Int>, passages: List<Int> = [], is_repeat: Bool = false }
+// `passages` the passage that each of its words is shown in. `spans` has what each is shown as,
+// with an empty one for each strewn marker, since a correction can make words of those.
+pub data Trace {
+  voices: List<Int>,
+  passages: List<Int> = [],
+  spans: List<Span> = [],
+  is_repeat: Bool = false,
+}
 
 // The passages are listed host by host, in the order that they were written.
 pub data Thread {
@@ -76,7 +85,7 @@ pub fn untangle(take emails: List<Email>) -> Thread {
 
   proof none_made_up(corpus, repeats, woven)
   proof none_lost(corpus, tokens, repeats, woven)
-  traces = trace_lines(corpus, repeats, woven, passage_of)
+  traces = trace_lines(emails, corpus, repeats, woven, passage_of)
   Thread { emails, messages: all, passages, traces }
 }
 
@@ -131,6 +140,17 @@ pub fn Thread.openings(self) -> List<Int> {
   var firsts = Map<Int, Int>()
   for at, passage in @passages { _ = firsts.get_or_insert(passage.message, at) }
   firsts.values()
+}
+
+// There's one for each passage.
+pub fn Thread.spans(self) -> List<Span> {
+  var spans = List<Span>()
+  for passage in @passages {
+    start = spans.last()?.end else 0
+    spans.push(Span { start, end: start + passage.words.size })
+  }
+
+  spans
 }
 
 pub fn Thread.email_of(self, line: LineId) -> Int? {
@@ -408,6 +428,7 @@ fn mark_of(corpus: Corpus, word: Int) -> Mark {
 }
 
 fn trace_lines(
+  emails: [Email],
   corpus: Corpus,
   repeats: Repeats,
   woven: [Woven],
@@ -422,11 +443,39 @@ fn trace_lines(
     lines.map(open => Trace { voices: open.map(layer => message_of[layer]) })
   })
 
+  spans = find_spans(corpus, repeats, woven)
   for at, word in corpus.words {
-    edit trace = traces[corpus.layers[corpus.layer_of_word(at)].email][word.spot.line.line]
+    email = corpus.layers[corpus.layer_of_word(at)].email
+    edit trace = traces[email][word.spot.line.line]
     trace.is_repeat = (trace.is_repeat or trace.passages.is_empty()) and not repeats.is_shown(at)
     trace.passages.push(passage_of[at])
+    if not word.is_code and emails[email].lines[word.spot.line.line].damage is some(:refilled(markers)) {
+      while markers.has(trace.spans.size) { trace.spans.push(Span {}) }
+    }
+
+    trace.spans.push(spans[at])
   }
 
   traces
+}
+
+// Returns what each word of the corpus is shown as.
+fn find_spans(corpus: Corpus, repeats: Repeats, woven: [Woven]) -> List<Span> {
+  var shown_at = List.filled(corpus.words.size, 0)
+  for position, at in woven.flat_map(each => each.words.map(placed => placed.at)) {
+    shown_at[at] = position
+  }
+
+  List.filled_by(corpus.words.size, at => {
+    word = corpus.words[at]
+    (first, last) = (repeats.first_origins[at], repeats.origins[at])
+
+    // A quoter's "[...]" is folded into a neighbor, but isn't a copy of it.
+    if word.text != corpus.words[last].text and parts_of(word.text, word.is_code).is_empty() {
+      return Span {}
+    }
+
+    is_one_run = first < last and shown_at[last] - shown_at[first] == last - first
+    Span { start: shown_at[if is_one_run { first } else { last }], end: shown_at[last] + 1 }
+  })
 }

@@ -3,9 +3,11 @@ import json { Json }
 import storage
 import ../thread/thread { Anchor }
 import ../thread/word { Word }
+import ../writing/pieces { Trim }
 import ../writing/reply { Choice }
 import ./cast
 import ./inbox
+import ./trims
 
 // An answer is kept while its passage isn't quoted, so that a stray click can't lose it.
 data Pick is Json { anchor: Anchor, is_quoted: Bool, answer: Text = "" }
@@ -14,9 +16,13 @@ live saved = storage.slot("reply", List<Pick>())
 
 live picks = by_passage(@saved.value)
 
+pub live ticked = Set.of(
+  @picks.keys().filter(passage => @picks[passage].is_quoted and not trims.keeps_nothing(passage))
+)
+
 // Maps each passage that's quoted to what the reader has made of it.
-pub live choices = Map.of(@picks.keys().filter(passage => @picks[passage].is_quoted), passage => {
-  (passage, Choice { answer: @picks[passage].answer })
+pub live choices = Map.of(@ticked.keys(), passage => {
+  (passage, Choice { answer: @picks[passage].answer, left_out: trims.left_out(passage) })
 })
 
 pub live quotes = reply.plan(inbox.thread, inbox.turns, @choices)
@@ -37,6 +43,10 @@ fn by_passage(all: [Pick]) -> Map<Int, Pick> {
 }
 
 pub fn set_quoted(passages: [Int], is_quoted: Bool) {
+  if is_quoted {
+    trims.set_left_out(passages.filter(passage => trims.keeps_nothing(passage)), Set())
+  }
+
   save(passages.map(passage => Pick {
     anchor: inbox.thread.passages[passage].anchor,
     is_quoted,
@@ -46,6 +56,15 @@ pub fn set_quoted(passages: [Int], is_quoted: Bool) {
 
 pub fn set_answer(passage: Int, answer: Str) {
   save([Pick { anchor: inbox.thread.passages[passage].anchor, is_quoted: true, answer }])
+}
+
+// Returns false, and changes nothing, if no word would be kept.
+pub fn trim(passage: Int, how: Trim, start: Int, end: Int) -> Bool {
+  size = inbox.thread.passages[passage].words.size
+  left_out = how.apply(trims.left_out(passage), size, start, end) else return false
+  trims.set_left_out([passage], left_out)
+  set_quoted([passage], true)
+  true
 }
 
 // Replaces whatever was saved about these picks' passages.
@@ -66,7 +85,8 @@ fn swap(stale: Set<Anchor>, changed: [Pick]) {
   })
 }
 
-// What's picked of one passage, with its words and the anchors of the saved picks that are on it.
+// What's picked of one passage, with its kept words and the anchors of the saved picks that are on
+// it.
 pub type Held { pick: Pick, words: List<Word>, anchors: List<Anchor> }
 
 // Notes the picks before an email comes, so that `spread` can follow their words afterward.
@@ -76,7 +96,7 @@ pub fn hold() -> List<Held> {
     passage = inbox.thread.passages[found else continue]
     held.push(Held {
       pick: Pick { ..@picks[found else continue], anchor: passage.anchor },
-      words: passage.words,
+      words: kept_words(found else continue),
       anchors: all.map(pick => copy pick.anchor),
     })
   }
@@ -84,11 +104,22 @@ pub fn hold() -> List<Held> {
   held
 }
 
+fn kept_words(passage: Int) -> List<Word> {
+  left_out = trims.left_out(passage)
+  var kept = List<Word>()
+  for at, word in inbox.thread.passages[passage].words {
+    if not left_out.has(at) { kept.push(word) }
+  }
+
+  kept
+}
+
 // Whether the passage was picked as it stands, and not as one of several that have since been
 // joined.
 pub fn Held.is_whole(self) -> Bool { @anchors == [@pick.anchor] }
 
-// Where a passage has been cut, each of its parts gets the tick, and the last gets the answer.
+// Where a passage has been cut, each part with a kept word gets the tick, and the last gets the
+// answer.
 pub fn spread(held: [Held]) {
   var stale = Set<Anchor>(), fresh = List<Pick>()
   for each in held {
@@ -122,4 +153,7 @@ pub fn secure() {
   })
 }
 
-pub fn clear() { @saved.set([]) }
+pub fn clear() {
+  @saved.set([])
+  trims.clear()
+}

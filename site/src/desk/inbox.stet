@@ -6,6 +6,7 @@ import ../thread/conversation
 import ../thread/thread as untangler
 import ./cast
 import ./draft
+import ./trims
 
 data Inbox is Json { pastes: List<Paste> = [], fixes: List<LineFix> = [], next_id: Int = 1 }
 
@@ -27,6 +28,7 @@ pub fn add(text: Str, is_file: Bool = false) fails Refusal {
   emails = email.read_all([Paste { id: 0, text, is_file }])
   if not emails.any(each => each.lines.any(line => line.is_speech())) { fail Refusal.no_text }
 
+  trims.secure()
   held = draft.hold()
   @saved.change(inbox => {
     inbox.pastes.push(Paste { id: inbox.next_id, text, is_file })
@@ -40,6 +42,7 @@ pub fn add(text: Str, is_file: Bool = false) fails Refusal {
 fn secure_choices() {
   cast.secure()
   draft.secure()
+  trims.secure()
 }
 
 // Returns what was removed, unless another tab got there first.
@@ -53,6 +56,7 @@ pub fn remove(id: Int) -> Paste? {
 // A paste comes back with its old id, so the choices that were made about it apply again. Only
 // the picks that were made in the meantime are spread.
 pub fn restore(paste: Paste) {
+  trims.secure()
   held = draft.hold().filter(each => each.is_whole())
   @saved.change(inbox => {
     if inbox.pastes.any(other => other.id == paste.id or other.text == paste.text) { return }

@@ -36,6 +36,6 @@ pub fn last_sentence_start(words: [Word]) -> Int {
   start
 }
 
-fn starts_sentence(words: [Word], at: Int) -> Bool {
+pub fn starts_sentence(words: [Word], at: Int) -> Bool {
   words[at].opening != :space or ends_sentence(words[at - 1].text)
 }

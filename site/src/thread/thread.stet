@@ -449,7 +449,8 @@ fn trace_lines(
     edit trace = traces[email][word.spot.line.line]
     trace.is_repeat = (trace.is_repeat or trace.passages.is_empty()) and not repeats.is_shown(at)
     trace.passages.push(passage_of[at])
-    if not word.is_code and emails[email].lines[word.spot.line.line].damage is some(:refilled(markers)) {
+    if not word.is_code
+        and emails[email].lines[word.spot.line.line].damage is some(:refilled(markers)) {
       while markers.has(trace.spans.size) { trace.spans.push(Span {}) }
     }
 

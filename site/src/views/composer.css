@@ -2,6 +2,7 @@
 
 .quotes, .preview { background: var(--card); border: 1px solid var(--border); border-radius: var(--radius) }
 .quotes { padding: 0.75rem 1.25rem }
+.hint { margin: 0.5rem 0; color: var(--muted-foreground); font-size: 0.8125rem }
 .turn > header > button { margin-inline-start: auto }
 textarea { width: 100%; min-height: 2.25rem; margin-block-start: 0.5rem }
 

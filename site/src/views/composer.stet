@@ -6,7 +6,8 @@ import ../desk/inbox
 import ../writing/blocks { excerpt }
 import ./export { ExportButtons }
 import ./screens
-import ./speech { Face, Speech }
+import ./speech { Face }
+import ./trimmer { Trimmer }
 
 pub view Composer() {
   if draft.quotes.is_empty() {
@@ -19,6 +20,10 @@ pub view Composer() {
   } else {
     <div class="composer">
       <section class="quotes" aria-label="Your answers" tabindex="-1">
+        <p class="hint">
+          "Untick a sentence or a line to leave it out."
+          <span class="wide-only">" Escape skips to the answer below."</span>
+        </p>
         for quote in draft.quotes key quote.passage { <Answer passage={quote.passage}/> }
       </section>
       <section class="preview" aria-label="The reply as plain text">
@@ -54,8 +59,9 @@ view Answer(passage: Int) {
       </button>
     </header>
     <div>
-      <Speech words={words}/>
+      <Trimmer passage={passage} words={words}/>
       <textarea
+        id="answer-{passage}"
         aria-label="Answer: {excerpt(words, 5)}"
         placeholder="Answer here…"
         rows="1"
@@ -71,9 +77,7 @@ pub view Tray() {
   if not draft.quotes.is_empty() {
     <div class="tray">
       <span role="status">"{draft.quotes.size.with_noun("passage", "passages")} picked"</span>
-      <button class="ghost" on.click={draft.set_quoted(draft.choices.keys(), false)}>
-        "Clear"
-      </button>
+      <button class="ghost" on.click={draft.set_quoted(draft.ticked.keys(), false)}>"Clear"</button>
       <button class="primary" on.click={screens.go_to(:reply)}>
         <Icon name={icons.reply}/>"Write the reply"
       </button>

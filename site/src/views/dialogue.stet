@@ -38,7 +38,7 @@ pub view Dialogue() {
 }
 
 view PickAll(passages: [Int], number: Int) {
-  live is_quoted = passages.all(passage => draft.choices.has(passage))
+  live is_quoted = passages.all(passage => draft.ticked.has(passage))
   live label = if @is_quoted { "Leave out" } else { "Quote" }
 
   <footer>
@@ -60,7 +60,7 @@ view TurnView(turn: Turn, is_answered: Bool, leads_on: Bool) {
   <article
     id="passage-{turn.passage}"
     class="turn voice-{cast.color_of(speaker.name)} indent-{min(turn.level, max_indent)}"
-    class.picked={draft.choices.has(turn.passage)}
+    class.picked={draft.ticked.has(turn.passage)}
     class.leads-on={leads_on}
     tabindex="-1"
   >
@@ -104,7 +104,7 @@ view Tools(passage: Int, start: Str) {
       <input
         type="checkbox"
         aria-label="Quote: {start}"
-        checked={draft.choices.has(passage)}
+        checked={draft.ticked.has(passage)}
         on.change={draft.set_quoted([passage], checked)}
       />
       <span class="wide-only">"Quote"</span>

@@ -22,7 +22,14 @@ pub live ticked = Set.of(
 
 // Maps each passage that's quoted to what the reader has made of it.
 pub live choices = Map.of(@ticked.keys(), passage => {
-  (passage, Choice { answer: @picks[passage].answer, left_out: trims.left_out(passage) })
+  (
+    passage,
+    Choice {
+      answer: @picks[passage].answer,
+      left_out: trims.left_out(passage),
+      notes: trims.notes_in(passage),
+    },
+  )
 })
 
 pub live quotes = reply.plan(inbox.thread, inbox.turns, @choices)
@@ -56,6 +63,11 @@ pub fn set_quoted(passages: [Int], is_quoted: Bool) {
 
 pub fn set_answer(passage: Int, answer: Str) {
   save([Pick { anchor: inbox.thread.passages[passage].anchor, is_quoted: true, answer }])
+}
+
+pub fn set_note(passage: Int, word: Int, text: Str) {
+  trims.set_note(passage, word, text)
+  set_quoted([passage], true)
 }
 
 // Returns false, and changes nothing, if no word would be kept.

@@ -1,5 +1,6 @@
 // A patch and a review of it, with the steps that the tests of trimming and addressing share.
 import test_tabs { BrowserTab }
+import ./pages { add, open_with }
 
 pub const by_ann = """
   From: Ann Lee <ann@example.org>
@@ -60,3 +61,36 @@ pub fn body(tab: BrowserTab) -> Text {
   tab.click("Copy the reply")
   tab.copied() else ""
 }
+
+// `piece` is as in "2: Its first five words".
+pub fn answer_piece(tab: BrowserTab, piece: Str, text: Str) {
+  tab.click("Answer piece {piece}")
+  tab.type("Under piece {piece}", text)
+}
+
+pub fn answer_both() -> BrowserTab {
+  tab = open_with(by_ann)
+  add(tab, by_bo)
+  toggle(tab, [ann, bo])
+  tab.click("Keep piece 3: It was tested on arm64.")
+  tab.click("Keep piece 2: I have none here.")
+  answer_piece(tab, "1: Large requests overflow.", "How large?")
+  tab.type("Answer: {bo}", "Any will do.")
+  tab
+}
+
+pub const both_answered = """
+  On Mon, 2 Mar 2026 06:00:00 -0500, Bo Chen wrote:
+  > On Mon, 2 Mar 2026 10:00:00 +0000, Ann Lee wrote:
+  > > Large requests overflow.
+
+  How large?
+
+  > > Scale the size first.
+  > > [...]
+  >
+  > Which board?
+
+  Any will do.
+
+  """

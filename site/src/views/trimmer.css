@@ -7,6 +7,8 @@
 .piece:hover { background: var(--muted) }
 .piece > label { display: flex; align-items: baseline; gap: 0.375rem; min-height: 1.75rem; font-weight: 400; cursor: pointer }
 .piece input { flex: none; align-self: start; margin-block-start: 0.3rem }
+.piece > button { color: var(--muted-foreground) }
+.piece > textarea { grid-column: 1 / -1; width: 100%; min-height: 2.25rem; margin-block: 0.25rem 0.5rem }
 
 .ordinal { flex: none; min-width: 1.25rem; color: var(--muted-foreground); font-size: 0.75rem; font-variant-numeric: tabular-nums; text-align: end }
 .prose, .code { min-width: 0; overflow-wrap: anywhere }

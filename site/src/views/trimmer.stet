@@ -1,4 +1,5 @@
-// A ticked passage, piece by piece, with the controls that trim it.
+// A ticked passage, piece by piece, with the controls that trim and answer it.
+import icons { Icon }
 import widgets/toasts
 import ../desk/draft
 import ../desk/inbox
@@ -12,7 +13,8 @@ import ../writing/rows
 const max_drawn = 30
 
 pub view Trimmer(passage: Int, words: [Word]) {
-  live all = pieces.split(words, trims.left_out(passage))
+  live answered = Set.of(trims.notes_in(passage).keys())
+  live all = pieces.split(words, trims.left_out(passage), @answered)
 
   if @all.size > 2 {
     <RangeBar passage={passage} all={@all} start={excerpt(words, 5)}/>
@@ -37,6 +39,15 @@ fn trim(passage: Int, how: Trim, first: Piece, last: Piece) {
 }
 
 view PieceRow(passage: Int, piece: Piece, number: Int) {
+  // The field stays while it's being emptied.
+  var is_answering = false
+  live note = copy trims.notes_in(passage).get(piece.end - 1) else ""
+
+  fn start_answering() {
+    @is_answering = true
+    Window.focus("note-{passage}-{number}")
+  }
+
   whole = inbox.thread.passages.get(passage) else return
   words = whole.words[piece.start..piece.end]
   name = "piece {number}: {excerpt(words, 5)}"
@@ -55,6 +66,27 @@ view PieceRow(passage: Int, piece: Piece, number: Int) {
         {rows.text_of(words)}
       </span>
     </label>
+    if piece.is_kept {
+      <button
+        class="ghost icon small"
+        aria-label="Answer {name}"
+        data-tip="Answer under this"
+        on.click={start_answering()}
+      >
+        <Icon name={icons.reply}/>
+      </button>
+      if @is_answering or not @note.is_empty() {
+        <textarea
+          id="note-{passage}-{number}"
+          aria-label="Under {name}"
+          placeholder="Answer here…"
+          rows="1"
+          value={@note}
+          on.focus={@is_answering = true}
+          on.input={draft.set_note(passage, piece.end - 1, value)}
+        ></textarea>
+      }
+    }
   </div>
 }
 

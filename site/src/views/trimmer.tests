@@ -1,6 +1,9 @@
-import test_tabs { BrowserTab, css }
+import test_tabs { BrowserTab, css, open_blank_tab, open_tab }
 import ./pages { add, open_with, reply, speeches }
-import ./patch_thread { ann, ann_wrote, body, by_ann, by_bo, headless, toggle, trim_range }
+import ./patch_thread {
+  ann, ann_wrote, answer_both, answer_piece, body, both_answered, by_ann, by_bo, headless, toggle,
+  trim_range,
+}
 
 with test_tabs
 
@@ -76,4 +79,105 @@ test "a part with no kept piece is unticked, and ticking it brings all of it bac
 
   tab.click(css(".turn:has(.listing) .pick input"))
   expect reply(tab).trim_prefix(expected).lines().size == 6
+}
+
+const review = """
+  On Mon, 2 Mar 2026 10:00:00 +0000, Ann Lee wrote:
+  > [...]
+  > Scale the size first.
+  > [...]
+  > +\tn = size > shift;
+
+  You want a shift.
+
+  > +\tn += 1;
+
+  Why add one?
+
+  """
+
+const shift = "6: + n = size > shift;"
+
+fn write_review() -> BrowserTab {
+  tab = open_with(by_ann)
+  toggle(tab, [ann])
+  trim_range(tab, ann, "Keep only", 6, 7)
+  tab.click("Keep piece 2: Scale the size first.")
+  answer_piece(tab, shift, "You want a shift.")
+  tab.type("Answer: {ann}", "Why add one?")
+  tab
+}
+
+test "leaving a piece out hides its answer until it's back" {
+  tab = write_review()
+  expect body(tab) == review
+  tab.click("Keep piece {shift}")
+  expect body(tab) == review.replace("> +\tn = size > shift;\n\nYou want a shift.\n\n", "")
+  expect not tab.is_visible("Under piece {shift}")
+  tab.click("Keep piece {shift}")
+  expect body(tab) == review and tab.value("Under piece {shift}") == "You want a shift."
+}
+
+test "cuts and answers outlast a reload, being unticked, and an email that comes and goes" {
+  tab = write_review()
+  tab.reload()
+  expect reply(tab) == review
+  for _ in 0..2 { tab.click("Quote: {ann}") }
+  expect reply(tab) == review
+  add(tab, by_bo)
+  expect reply(tab) == review and tab.count(css(".picked")) == 2
+  tab.click("Remove Bo Chen")
+  expect reply(tab) == review
+}
+
+test "a nested quotation resumes at its depth after an answer" {
+  expect body(answer_both()) == both_answered
+}
+
+test "three lines are kept of 2,000 that are all alike" {
+  line = "+\tcount++;"
+  tab = open_tab("/")
+  tab.paste(css(".page"), "From: Ann\n\n@@ -0,0 +1,2000 @@\n{"{line}\n".repeat(2000)}")
+  start = "@@ -0,0 +1,2000 @@ {"+ count++; ".repeat(4)}…"
+  toggle(tab, [start])
+  trim_range(tab, start, "Keep only", 1001, 1003)
+  answer_piece(tab, "1002: + count++;", "Why?")
+  expected = "Ann wrote:\n> [...]\n> {line}\n> {line}\n\nWhy?\n\n> {line}\n> [...]\n"
+  expect body(tab) == expected
+  tab.reload()
+  expect reply(tab) == expected
+
+  // If other lines were kept now, this would add to them.
+  tab.click("Write the reply")
+  trim_range(tab, start, "Bring back", 1001, 1003)
+  expect body(tab) == expected
+}
+
+test "a passage is trimmed and answered on a phone" {
+  tab = open_blank_tab()
+  tab.add_touch_screen()
+  tab.resize(360, 740)
+  tab.visit("/")
+  tab.type("Email", by_ann)
+  for target in ["Untangle", "Quote: {ann}", "Write the reply"] { tab.tap(target) }
+  tab.type("From piece: {ann}", "3")
+  tab.tap("Leave out that range: {ann}")
+  tab.tap("Keep piece 1: Large requests overflow.")
+  tab.tap("Answer piece 2: Scale the size first.")
+  tab.type("Under piece 2: Scale the size first.", "How?")
+  expect not tab.overflows_horizontally(css("html"))
+  expect body(tab) == "{ann_wrote}\n> [...]\n> Scale the size first.\n\nHow?\n"
+}
+
+test "two tabs can each trim and answer one passage" {
+  first = open_letters()
+  second = open_tab("/")
+  second.click("Write the reply")
+  first.click("Keep piece 1: A.")
+  answer_piece(second, "2: B.", "Two.")
+  second.click("Keep piece 5: E.")
+  answer_piece(first, "3: C.", "Three.")
+  for tab in [first, second] {
+    expect body(tab) == "Ann wrote:\n> [...]\n> B.\n\nTwo.\n\n> C.\n\nThree.\n\n> D.\n> [...]\n"
+  }
 }

@@ -5,11 +5,13 @@ import ../thread/word { Word }
 // `start` and `end` are positions among the passage's words.
 pub data Piece { start: Int, end: Int, is_kept: Bool }
 
-// A sentence is split where only a part of it is kept, as when a new email has completed it.
-pub fn split(words: [Word], left_out: Set<Int>) -> List<Piece> {
+// A sentence is split where only a part of it is kept or answered, as when a new email has
+// completed it.
+pub fn split(words: [Word], left_out: Set<Int>, answered: Set<Int>) -> List<Piece> {
   var pieces = List<Piece>(), start = 0
   for end in 1..=words.size {
-    if end == words.size or starts_piece(words, end) or left_out.has(end) != left_out.has(start) {
+    is_split = left_out.has(end) != left_out.has(start) or answered.has(end - 1)
+    if end == words.size or is_split or starts_piece(words, end) {
       pieces.push(Piece { start, end, is_kept: not left_out.has(start) })
       start = end
     }

@@ -2,9 +2,10 @@ import ../thread/helpers { read_emails }
 import ../thread/thread
 import ./rows
 
-fn texts(body: Text, left_out: List<Int> = []) -> List<Text> {
+fn texts(body: Text, left_out: List<Int> = [], answered: List<Int> = []) -> List<Text> {
   words = copy thread.untangle(read_emails([body])).passages[0].words
-  split(words, Set.of(left_out)).map(piece => rows.text_of(words[piece.start..piece.end]))
+  split(words, Set.of(left_out), Set.of(answered))
+    .map(piece => rows.text_of(words[piece.start..piece.end]))
 }
 
 test "a piece is a sentence, however it was wrapped, or a line of code" {
@@ -24,6 +25,7 @@ test "no piece starts at a sign in the middle of a line" {
   expect texts("How many? >100 of them.") == ["How many? >100 of them."]
 }
 
-test "a sentence that's partly left out is split there" {
+test "a sentence that's partly left out or answered is split there" {
+  expect texts("The reader takes no lock.", answered: [1]) == ["The reader", "takes no lock."]
   expect texts("The reader takes no lock.", left_out: [0, 1]) == ["The reader", "takes no lock."]
 }

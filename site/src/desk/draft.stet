@@ -101,29 +101,34 @@ fn swap(stale: Set<Anchor>, changed: [Pick]) {
 // it.
 pub type Held { pick: Pick, words: List<Word>, anchors: List<Anchor> }
 
-// Notes the picks before an email comes, so that `spread` can follow their words afterward.
-pub fn hold() -> List<Held> {
+// Notes the picks before the thread changes, so that `spread` can follow their words afterward.
+// `leaving` is a paste that's about to be removed.
+pub fn hold(leaving: Int? = none) -> List<Held> {
   var held = List<Held>()
+  if @saved.value.is_empty() { return held }
+  spans = inbox.thread.spans()
+  copies = leaving.map(paste => inbox.thread.copies_outside(paste)) else Map()
   for found, all in @saved.value.group_by(pick => inbox.thread.find(pick.anchor)) {
-    passage = inbox.thread.passages[found else continue]
+    passage = found else continue
+    left_out = trims.left_out(passage)
+    var words = List<Word>()
+    for at, word in inbox.thread.passages[passage].words {
+      if left_out.has(at) { continue }
+      if word.spot.line.paste != leaving {
+        words.push(word)
+      } else if copies.get(spans[passage].start + at) is some(spots) {
+        for spot in spots { words.push(Word { ..word, spot }) }
+      }
+    }
+
     held.push(Held {
-      pick: Pick { ..@picks[found else continue], anchor: passage.anchor },
-      words: kept_words(found else continue),
+      pick: Pick { ..@picks[passage], anchor: inbox.thread.passages[passage].anchor },
+      words,
       anchors: all.map(pick => copy pick.anchor),
     })
   }
 
   held
-}
-
-fn kept_words(passage: Int) -> List<Word> {
-  left_out = trims.left_out(passage)
-  var kept = List<Word>()
-  for at, word in inbox.thread.passages[passage].words {
-    if not left_out.has(at) { kept.push(word) }
-  }
-
-  kept
 }
 
 // Whether the passage was picked as it stands, and not as one of several that have since been
@@ -132,7 +137,8 @@ pub fn Held.is_whole(self) -> Bool { @anchors == [@pick.anchor] }
 
 // Where a passage has been cut, each part with a kept word gets the tick, and the last gets the
 // answer.
-pub fn spread(held: [Held]) {
+// That's the last in the conversation, or with `by_words` the one with the last word.
+pub fn spread(held: [Held], by_words: Bool = false) {
   var stale = Set<Anchor>(), fresh = List<Pick>()
   for each in held {
     found = inbox.thread.passages_with(each.words)
@@ -141,10 +147,15 @@ pub fn spread(held: [Held]) {
       continue
     }
 
-    parts = inbox.turns.filter(turn => found.has(turn.passage))
+    parts = if by_words {
+      found.keys()
+    } else {
+      inbox.turns.map(turn => turn.passage).filter(passage => found.has(passage))
+    }
+
     for at, part in parts {
       fresh.push(Pick {
-        anchor: inbox.thread.passages[part.passage].anchor,
+        anchor: inbox.thread.passages[part].anchor,
         is_quoted: each.pick.is_quoted,
         answer: if at == parts.size - 1 { each.pick.answer } else { "" },
       })
@@ -154,6 +165,18 @@ pub fn spread(held: [Held]) {
   }
 
   if not stale.is_empty() { swap(stale, fresh) }
+}
+
+// Makes a correction or a removal, which can move quoted words into a passage that isn't ticked.
+// They stay quoted, but don't bring the rest of it along, so undoing the change leaves no tick
+// there.
+pub fn keep_through(change: fn(), leaving: Int? = none) {
+  held = hold(leaving: leaving).filter(each => each.pick.is_quoted)
+  quoted = trims.note_quoted()
+  change()
+  still_ticked = copy @ticked
+  spread(held, by_words: true)
+  trims.keep_only(@ticked.keys().filter(passage => not still_ticked.has(passage)), quoted)
 }
 
 // Ties each pick to all that its passage has now, some of which may be about to go.

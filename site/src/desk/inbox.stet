@@ -49,7 +49,10 @@ fn secure_choices() {
 pub fn remove(id: Int) -> Paste? {
   secure_choices()
   paste = copy @pastes.first_where(each => each.id == id)
-  @saved.change(inbox => inbox.pastes.retain(each => each.id != id))
+  draft.keep_through(
+    () => @saved.change(inbox => inbox.pastes.retain(each => each.id != id)),
+    leaving: id,
+  )
   paste
 }
 
@@ -68,15 +71,15 @@ pub fn restore(paste: Paste) {
 
 pub fn fix(correction: LineFix) {
   secure_choices()
-  @saved.change(inbox => {
+  draft.keep_through(() => @saved.change(inbox => {
     inbox.fixes.retain(other => other.at != correction.at)
     inbox.fixes.push(correction)
-  })
+  }))
 }
 
 pub fn unfix(line: LineId) {
   secure_choices()
-  @saved.change(inbox => inbox.fixes.retain(other => other.at != line))
+  draft.keep_through(() => @saved.change(inbox => inbox.fixes.retain(other => other.at != line)))
 }
 
 pub fn is_fixed(line: LineId) -> Bool { @saved.value.fixes.any(other => other.at == line) }

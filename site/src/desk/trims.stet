@@ -32,6 +32,23 @@ pub fn set_left_out(passages: [Int], words: Set<Int>) {
   @sheets.set(cutter.record(inbox.thread, @sheets.value, changed, draft.ticked, edited: passages))
 }
 
+// Notes which words are quoted now, for `keep_only`.
+pub fn note_quoted() -> List<Sheet> {
+  quoted = Map.of(draft.ticked.keys(), passage => (passage, left_out(passage)))
+  cutter.record(inbox.thread, [], quoted, draft.ticked)
+}
+
+// Trims these passages to the words that were quoted, unless they have cuts of their own.
+pub fn keep_only(passages: [Int], quoted: [Sheet]) {
+  if passages.is_empty() { return }
+  found = cutter.find(inbox.thread, quoted)
+  for passage in passages {
+    if not @cuts.has(passage) and found.get(passage) is some(others) and not others.is_empty() {
+      set_left_out([passage], others)
+    }
+  }
+}
+
 pub fn set_note(passage: Int, word: Int, text: Str) {
   @saved_notes.read_again()
   @saved_notes.set(noter.write(inbox.thread, @saved_notes.value, passage, word, text))

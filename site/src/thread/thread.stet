@@ -13,7 +13,7 @@ import ./speech { Said, said, said_by, said_in }
 import ./spills
 import ./tokens { Tokens, parts_of }
 import ./weave { Placed, are_from, positions }
-import ./word { Word }
+import ./word { Spot, Word }
 
 part proofs/thread
 
@@ -202,6 +202,27 @@ pub fn Thread.passages_with(self, words: [Word]) -> Set<Int> {
       for passage in passages { found.add(passage) }
     } else if (passages.get(word.spot.word) else passages.last()) is some(passage) {
       found.add(passage)
+    }
+  }
+
+  found
+}
+
+// Maps the position of each shown word to where the first email outside this paste has a copy of
+// it.
+pub fn Thread.copies_outside(self, paste: Int) -> Map<Int, List<Spot>> {
+  var found = Map<Int, List<Spot>>()
+  for number, email in @emails {
+    if email.paste == paste { continue }
+    for at, trace in @traces[number] {
+      markers = if email.lines[at].damage is some(:refilled(all)) { all[..] } else { [] }
+      for word, span in trace.spans {
+        spot = Spot { line: email.line_id(at), word: word - markers.count(marker => marker < word) }
+        for position in span.start..span.end {
+          edit spots = found.get_or_insert(position, [])
+          if spots.all(other => other.line == email.line_id(other.line.line)) { spots.push(spot) }
+        }
+      }
     }
   }
 

@@ -2,6 +2,7 @@
 import test_tabs { BrowserTab, css }
 import ../list_mail/spills
 import ./pages { add, answer, name_first_doubt, open_with, question, reply, speakers, write_answer }
+import ./patch_thread { answer_piece, toggle }
 
 with test_tabs
 
@@ -56,4 +57,66 @@ test "choices that were saved without a depth still apply" {
   tab.store(:local, "reply", "[\{{anchor},\"is_quoted\":true,\"answer\":\"It is.\"}]")
   tab.reload()
   expect reply(tab) == "Ann wrote:\n> It leaks.\n\nIt is.\n"
+}
+
+const three_points = "From: Bo\n\nAnn wrote:\n> One.\n>\n> Two.\n>\n> Three.\n\nYes."
+
+test "when a correction cuts a ticked passage, every part stays ticked" {
+  tab = open_with(three_points)
+  write_answer(tab, "One. Two. Three.")
+  before = reply(tab)
+  correct_line(tab, 3, ["Give it to", "Bo (layer 0)"])
+  expect tab.texts(css(".picked .speech")) == ["One.", "Two.", "Three."]
+  expect reply(tab).ends_with("Ann wrote:\n> Three.\n\nIt is.\n")
+  correct_line(tab, 3, ["Undo my correction"])
+  expect reply(tab) == before
+}
+
+test "a quoted line that's given to someone else doesn't bring his other words into the reply" {
+  tab = open_with(three_points)
+  write_answer(tab, "One. Two. Three.")
+  before = reply(tab)
+  correct_line(tab, 5, ["Give it to", "Bo (layer 0)"])
+  expect reply(tab) == "Bo wrote:\n> Ann wrote:\n> > One.\n> >\n> > Two.\n>\n> Three.\n\nIt is.\n"
+  correct_line(tab, 5, ["Undo my correction"])
+  expect reply(tab) == before
+}
+
+test "cuts and answers stay with their words through a correction, and its undoing" {
+  tab = open_with(three_points)
+  toggle(tab, ["One. Two. Three."])
+  tab.click("Keep piece 1: One.")
+  answer_piece(tab, "2: Two.", "Why?")
+  tab.click("Conversation")
+  before = reply(tab)
+  correct_line(tab, 3, ["Give it to", "Bo (layer 0)"])
+  expect reply(tab) == "Bo wrote:\n> Two.\n\nWhy?\n\nAnn wrote:\n> Three.\n"
+  correct_line(tab, 3, ["Leave it out"])
+  expect reply(tab) == "Ann wrote:\n> [...]\n> Three.\n"
+  correct_line(tab, 3, ["Undo my correction"])
+  expect reply(tab) == before
+}
+
+test "when a removal cuts a ticked passage, its words stay quoted from the copy that's left" {
+  tab = open_with(spills.from_ann)
+  add(tab, spills.from_bo)
+  write_answer(tab, "The probe path leaks the …")
+  before = reply(tab)
+  tab.click("Remove Ann Lee")
+  expect reply(tab).contains("> > The probe path")
+    and reply(tab).ends_with("> {spills.rest}\n\nIt is.\n")
+  tab.click("Undo")
+  expect reply(tab) == before
+}
+
+test "cuts and answers outlast the email that they were made in" {
+  tab = open_with("From: Ann\n\nOne.\n\nTwo.\n\nThree.")
+  toggle(tab, ["One. Two. Three."])
+  tab.click("Keep piece 1: One.")
+  answer_piece(tab, "2: Two.", "Why?")
+  tab.click("Conversation")
+  add(tab, three_points)
+  tab.click("Remove Ann")
+  tab.reload()
+  expect reply(tab) == "Ann wrote:\n> [...]\n> Two.\n\nWhy?\n\n> Three.\n"
 }

@@ -3,6 +3,7 @@ import json { Json }
 import storage
 import ../thread/thread { Anchor }
 import ../thread/word { Word }
+import ../writing/frame as framing { Frame }
 import ../writing/pieces { Trim }
 import ../writing/reply { Choice }
 import ./cast
@@ -13,6 +14,7 @@ import ./trims
 data Pick is Json { anchor: Anchor, is_quoted: Bool, answer: Text = "" }
 
 live saved = storage.slot("reply", List<Pick>())
+live saved_frame = storage.slot("frame", Frame {})
 
 live picks = by_passage(@saved.value)
 
@@ -33,7 +35,9 @@ pub live choices = Map.of(@ticked.keys(), passage => {
 })
 
 pub live quotes = reply.plan(inbox.thread, inbox.turns, @choices)
-pub live text = reply.write(inbox.thread, cast.speakers, @quotes, @choices)
+live exchanges = reply.write(inbox.thread, cast.speakers, @quotes, @choices)
+pub live frame = @saved_frame.value
+pub live text = @frame.around(@exchanges)
 
 // Removing an email can join two passages, and then their answers are joined too.
 fn by_passage(all: [Pick]) -> Map<Int, Pick> {
@@ -64,6 +68,9 @@ pub fn set_quoted(passages: [Int], is_quoted: Bool) {
 pub fn set_answer(passage: Int, answer: Str) {
   save([Pick { anchor: inbox.thread.passages[passage].anchor, is_quoted: true, answer }])
 }
+
+pub fn set_opening(words: Str) { @saved_frame.change(it => it.opening = words) }
+pub fn set_closing(words: Str) { @saved_frame.change(it => it.closing = words) }
 
 pub fn set_note(passage: Int, word: Int, text: Str) {
   trims.set_note(passage, word, text)
@@ -190,5 +197,6 @@ pub fn secure() {
 
 pub fn clear() {
   @saved.set([])
+  @saved_frame.set(Frame {})
   trims.clear()
 }

@@ -20,11 +20,25 @@ pub view Composer() {
   } else {
     <div class="composer">
       <section class="quotes" aria-label="Your answers" tabindex="-1">
+        <textarea
+          aria-label="Opening words"
+          placeholder="Opening words…"
+          rows="1"
+          value={draft.frame.opening}
+          on.input={draft.set_opening(value)}
+        ></textarea>
         <p class="hint">
           "Untick a sentence or a line to leave it out."
           <span class="wide-only">" Escape skips to the answer below."</span>
         </p>
         for quote in draft.quotes key quote.passage { <Answer passage={quote.passage}/> }
+        <textarea
+          aria-label="Closing words"
+          placeholder="Closing words…"
+          rows="1"
+          value={draft.frame.closing}
+          on.input={draft.set_closing(value)}
+        ></textarea>
       </section>
       <section class="preview" aria-label="The reply as plain text">
         <header>

@@ -82,6 +82,8 @@ test "a part with no kept piece is unticked, and ticking it brings all of it bac
 }
 
 const review = """
+  Hi Ann,
+
   On Mon, 2 Mar 2026 10:00:00 +0000, Ann Lee wrote:
   > [...]
   > Scale the size first.
@@ -94,6 +96,9 @@ const review = """
 
   Why add one?
 
+  Thanks,
+  Maren
+
   """
 
 const shift = "6: + n = size > shift;"
@@ -105,6 +110,8 @@ fn write_review() -> BrowserTab {
   tab.click("Keep piece 2: Scale the size first.")
   answer_piece(tab, shift, "You want a shift.")
   tab.type("Answer: {ann}", "Why add one?")
+  tab.type("Opening words", "Hi Ann,")
+  tab.type("Closing words", "Thanks,\nMaren")
   tab
 }
 

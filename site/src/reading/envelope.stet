@@ -3,11 +3,22 @@ import extra/mime
 import ./attributions { is_banner, is_byline }
 import ./fields { field_name, is_folded }
 import ./line { Line }
+import ./mailbox { Mailbox }
 import ./patches { is_git_line }
 import ./person { Person, cut_address }
 import ./stamp { Stamp }
 
 const max_name_words = 5
+
+// What a reply needs from a header. Bcc isn't read, so it can't be copied. `references` has the
+// In-Reply-To if there's no References.
+pub data Routing {
+  from: List<Mailbox> = [],
+  reply_to: List<Mailbox> = [],
+  to: List<Mailbox> = [],
+  cc: List<Mailbox> = [],
+  references: List<Text> = [],
+}
 
 // What's missing from a paste is none or empty, since people often copy only the body.
 pub data Envelope {
@@ -19,6 +30,7 @@ pub data Envelope {
   subject: Text = "",
   id: Text? = none,
   reply_to: Text? = none,
+  routing: Routing = Routing {},
   body: Text,
   // Its header could also be a byline whose quotation was cut.
   is_guess: Bool = false,
@@ -120,10 +132,30 @@ fn read(number: Int, header: Str, body: Str, is_file: Bool) -> Envelope {
     subject: (text_in(headers, "subject") else "").trim(),
     id: first_id(headers, "message-id"),
     reply_to: first_id(headers, "in-reply-to"),
+    routing: read_routing(headers),
     body: without_blank_ends(
       if is_encoded(headers) { decode(fields, body, is_file) } else { unstuff(headers, body) }
     ),
   }
+}
+
+fn read_routing(headers: mime.Headers) -> Routing {
+  references = ids_in(headers, "references")
+  Routing {
+    from: mailbox.read_field(headers.get("from") else []),
+    reply_to: mailboxes_in(headers, "reply-to"),
+    to: mailboxes_in(headers, "to"),
+    cc: mailboxes_in(headers, "cc"),
+    references: if references.is_empty() { ids_in(headers, "in-reply-to") } else { references },
+  }
+}
+
+fn mailboxes_in(headers: mime.Headers, field: Str) -> List<Mailbox> {
+  headers.get_all(field).flat_map(value => mailbox.read_field(value))
+}
+
+fn ids_in(headers: mime.Headers, field: Str) -> List<Text> {
+  mime.parse_message_ids(headers.get(field) else [])
 }
 
 // An encoded field can hide a line break, which would start a line of its own in a reply.
@@ -131,9 +163,7 @@ fn text_in(headers: mime.Headers, field: Str) -> Text? {
   (try headers.get_text(field)).replace("\r", " ").replace("\n", " ")
 }
 
-fn first_id(headers: mime.Headers, field: Str) -> Text? {
-  copy mime.parse_message_ids(try headers.get(field)).first()
-}
+fn first_id(headers: mime.Headers, field: Str) -> Text? { copy ids_in(headers, field).first() }
 
 // Any other body was decoded on its way to the clipboard, whatever charset its header names.
 fn is_encoded(headers: mime.Headers) -> Bool {

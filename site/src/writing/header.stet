@@ -1,0 +1,113 @@
+// Works out whom a reply goes to, and how it joins its thread.
+import json { Json }
+import ../reading/email { Email }
+import ../reading/envelope { Envelope }
+import ../reading/mailbox { Mailbox, one_line }
+import ../thread/thread { Thread }
+
+// What the reader has put in place of each field, if anything.
+pub data Edits is Json { to: List<Text>? = none, cc: List<Text>? = none, subject: Text? = none }
+
+// The IDs have no angle brackets.
+pub data Header {
+  from: Mailbox?,
+  to: List<Mailbox>,
+  cc: List<Mailbox>,
+  subject: Text,
+  in_reply_to: Text?,
+  references: List<Text>,
+}
+
+// An ID can't be folded or encoded, and "In-Reply-To: <ID>" has to fit in a line of 998 bytes.
+const max_id_size = 983
+
+// An undated email counts as earliest, and a tie goes to the first.
+pub fn latest(emails: [Email]) -> Int? {
+  times = emails.map(email => email.envelope.stamp?.moment)
+  times.find(copy times.filter_map(time => time).max())
+}
+
+// Lists the senders of the pasted emails whose own words are in these passages, apart from the one
+// that's replied to.
+pub fn quoted_senders(thread: Thread, passages: [Int], replied_to: Int) -> List<Mailbox> {
+  own_messages = thread.traces.map(lines => copy lines.first()?.voices.first())
+  var senders = List<Mailbox>()
+  for message in Set.of(passages.map(passage => thread.passages[passage].message)) {
+    if own_messages[replied_to] == message { continue }
+    for email, own in own_messages {
+      if own == message { senders.extend(thread.emails[email].envelope.routing.from) }
+    }
+  }
+
+  senders
+}
+
+// `others` are the senders of the other emails that the reply quotes.
+pub fn Header.new(me: Mailbox, original: Envelope, others: List<Mailbox>, edits: Edits) -> Header {
+  routing = original.routing
+  is_mine = routing.from.any(sender => sender.key() == me.key())
+  usual_to = if is_mine {
+    routing.to
+  } else if routing.reply_to.is_empty() {
+    routing.from
+  } else {
+    routing.reply_to
+  }
+
+  var seen = Set.of([me.key()])
+  to = unseen(read_entries(edits.to) else usual_to, edit seen)
+  cc = unseen(read_entries(edits.cc) else (routing.to + routing.cc + others), edit seen)
+  id: Text? = if original.id is some(found) and is_id(found) { found } else { none }
+  Header {
+    from: if me.address.is_empty() { none } else { me },
+    to,
+    cc,
+    subject: if edits.subject is some(typed) {
+      one_line(typed)
+    } else {
+      reply_subject(original.subject)
+    },
+    in_reply_to: id,
+    references: if id is some(own) {
+      routing.references.filter(each => is_id(each)) + [own]
+    } else {
+      []
+    },
+  }
+}
+
+fn read_entries(typed: List<Text>?) -> List<Mailbox>? {
+  (try typed).map(entry => Mailbox.read(entry))
+}
+
+fn unseen(entries: [Mailbox], edit seen: Set<Text>) -> List<Mailbox> {
+  var found = List<Mailbox>()
+  for entry in entries {
+    if seen.has(entry.key()) { continue }
+    seen.add(entry.key())
+    found.push(entry)
+  }
+
+  found
+}
+
+fn is_id(id: Str) -> Bool {
+  id.size <= max_id_size and id.bytes.all(byte => byte is '!'..='~')
+}
+
+fn reply_subject(subject: Str) -> Text {
+  line = one_line(subject)
+  var title = line[..]
+  while title.cut(':') is (prefix, some(rest)) and prefix.trim().equals_no_case_ascii("re") {
+    title = rest.trim_start()
+  }
+
+  if line.is_empty() { "" } else { "Re: {title}".trim_end() }
+}
+
+// The entries that aren't addresses.
+pub fn Header.mistakes(self) -> List<Mailbox> {
+  var all = @to + @cc
+  if @from is some(me) { all.push(me) }
+  all.filter(entry => entry.checked() is none)
+}

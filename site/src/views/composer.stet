@@ -5,6 +5,7 @@ import ../desk/draft
 import ../desk/inbox
 import ../writing/blocks { excerpt }
 import ./export { ExportButtons }
+import ./header_form { HeaderForm }
 import ./screens
 import ./speech { Face }
 import ./trimmer { Trimmer }
@@ -19,6 +20,7 @@ pub view Composer() {
     </div>
   } else {
     <div class="composer">
+      <HeaderForm/>
       <section class="quotes" aria-label="Your answers" tabindex="-1">
         <textarea
           aria-label="Opening words"

@@ -2,6 +2,7 @@
 import extra/mime
 import widgets/dialog
 import widgets/toasts
+import ../desk/addressing
 import ../desk/cast
 import ../desk/draft
 import ../desk/inbox
@@ -70,13 +71,15 @@ pub action start_over() {
 
   is_sure = await dialog.confirm(
     "Start over?",
-    detail: "This erases the emails, your corrections and your reply from this browser.",
+    detail: "This erases the emails, your corrections and your reply from this browser. "
+      + "Your name and address are kept.",
     accept: "Erase them",
     is_destructive: true,
   )
   if not is_sure { return }
   remove.stop()
   draft.clear()
+  addressing.clear()
   cast.clear()
   inbox.clear()
 }

@@ -94,3 +94,13 @@ pub const both_answered = """
   Any will do.
 
   """
+
+pub fn be_maren(tab: BrowserTab) {
+  tab.type("Your name", "Maren Holt")
+  tab.type("Your address", "maren@example.org")
+}
+
+pub fn add_entry(tab: BrowserTab, field: Str, entry: Str) {
+  tab.type(field, entry)
+  tab.press("enter")
+}

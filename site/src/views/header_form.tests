@@ -1,0 +1,90 @@
+import test_tabs { BrowserTab, css }
+import ./pages { add, open_with }
+import ./patch_thread {
+  add_entry, ann, answer_both, be_maren, bo, body, by_ann, by_bo, headless, toggle,
+}
+
+with test_tabs
+
+const ann_lee = "Ann Lee <ann@example.org>"
+const bo_chen = `"Chen, Bo" <bo@example.org>`
+const zoe_roy = "Zoë Roy <zoe@example.org>"
+
+fn entries(tab: BrowserTab, field: Str) -> List<Text> { tab.texts(css(".{field}-field .entry")) }
+fn ids(tab: BrowserTab) -> List<Text> { tab.texts(css(".ids dd")) }
+fn problems(tab: BrowserTab) -> List<Text> { tab.texts(css(".problems p")) }
+
+test "the reply is to the latest email, until another is chosen" {
+  tab = answer_both()
+  expect problems(tab) == ["There's no From until you give your address."]
+  be_maren(tab)
+  expect entries(tab, "to") == [bo_chen]
+    and entries(tab, "cc") == [ann_lee, "mm@example.org", zoe_roy]
+  expect tab.value("Subject") == "Re: [PATCH] mm: scale the size" and problems(tab).is_empty()
+  expect ids(tab) == ["<2@example.org>", "<1@example.org> <2@example.org>"]
+
+  tab.type("Replying to", "0")
+  expect entries(tab, "to") == [ann_lee] and entries(tab, "cc") == ["mm@example.org", bo_chen]
+  expect ids(tab) == ["<1@example.org>", "<1@example.org>"]
+  toggle(tab, [bo])
+  expect entries(tab, "cc") == ["mm@example.org"]
+}
+
+test "a reply to my own email goes to those whom that went to" {
+  tab = answer_both()
+  tab.type("Your address", "bo@example.org")
+  expect entries(tab, "to") == [ann_lee]
+  expect entries(tab, "cc") == ["MAREN@example.org", "mm@example.org", zoe_roy]
+}
+
+test "an edit chooses its email, and lasts until another is chosen" {
+  tab = open_with(by_ann)
+  toggle(tab, [ann])
+  be_maren(tab)
+  add_entry(tab, "Cc", "stable@example.org")
+  add(tab, by_bo)
+  tab.reload()
+  tab.click("Write the reply")
+  expect entries(tab, "to") == [ann_lee]
+    and entries(tab, "cc") == ["mm@example.org", "stable@example.org"]
+  add_entry(tab, "Cc", "Greg")
+  expect problems(tab) == ["“Greg” isn't an address, so the email can't be downloaded."]
+  expect tab.texts(css(".mistake")) == ["Greg"] and body(tab).contains("> Large requests")
+  tab.type("Subject", "Was: the size")
+  tab.type("Replying to", "1")
+  expect entries(tab, "cc") == [ann_lee, "mm@example.org", zoe_roy] and problems(tab).is_empty()
+  tab.type("Replying to", "0")
+  expect entries(tab, "cc") == ["mm@example.org"] and tab.value("Subject").starts_with("Re: ")
+}
+
+test "if the chosen email is removed, the reply is to the latest, without the edits" {
+  tab = answer_both()
+  add_entry(tab, "To", `"Roy, Cy" <cy@example.org>`)
+  expect entries(tab, "to") == [bo_chen, `"Roy, Cy" <cy@example.org>`]
+  for step in ["Conversation", "Remove Bo Chen", "Write the reply"] { tab.click(step) }
+  expect entries(tab, "to") == [ann_lee]
+}
+
+test "after starting over, only my name and address remain" {
+  tab = answer_both()
+  be_maren(tab)
+  add_entry(tab, "Cc", "stable@example.org")
+  tab.type("Opening words", "Hello,")
+  for step in ["Start over", "Erase them"] { tab.click(step) }
+  saved = tab.stored_keys(:local).filter_map(key => tab.stored(:local, key)).join("")
+  expect not ["stable", "Hello", "How large", `"paste"`].any(word => saved.contains(word))
+  tab.paste(css(".page"), by_ann)
+  toggle(tab, [ann])
+  expect tab.value("Your name") == "Maren Holt" and entries(tab, "cc") == ["mm@example.org"]
+}
+
+test "a paste with no header gives only From, and two warnings" {
+  tab = open_with(headless)
+  toggle(tab, ["The reader takes no lock. …"])
+  be_maren(tab)
+  expect tab.count(css(".entry")) == 0 and ids(tab).is_empty() and tab.value("Subject") == ""
+  expect problems(tab) == [
+    "There's nobody in To.",
+    "That email has no Message-ID, so the reply won't join the thread.",
+  ]
+}

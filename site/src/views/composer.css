@@ -18,7 +18,7 @@ textarea { width: 100%; min-height: 2.25rem; margin-block-start: 0.5rem }
   border-block-end: 1px solid var(--border);
 }
 
-.preview h2 { margin: 0; font-size: 0.9375rem }
+.preview h2 { margin: 0; margin-inline-end: auto; font-size: 0.9375rem }
 
 pre {
   max-height: calc(100dvh - 10rem);

@@ -4,7 +4,7 @@ import ../desk/cast
 import ../desk/draft
 import ../desk/inbox
 import ../writing/blocks { excerpt }
-import ./export { ExportButtons }
+import ./export { EmailButton, ExportButtons }
 import ./header_form { HeaderForm }
 import ./screens
 import ./speech { Face }
@@ -45,6 +45,7 @@ pub view Composer() {
       <section class="preview" aria-label="The reply as plain text">
         <header>
           <h2>"As it will be sent"</h2>
+          <EmailButton/>
           <ExportButtons text={draft.text} noun="reply" is_primary/>
         </header>
         <pre tabindex="0">

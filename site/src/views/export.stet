@@ -2,6 +2,9 @@
 import browser
 import icons { Icon }
 import widgets/toasts
+import ../desk/addressing
+import ../desk/draft
+import ../writing/eml
 
 // `noun` says what the text is, as in "Copy the reply".
 pub view ExportButtons(text: Str, noun: Str, is_primary: Bool = false) {
@@ -18,6 +21,19 @@ pub view ExportButtons(text: Str, noun: Str, is_primary: Bool = false) {
       <Icon name={icons.download}/>
     </button>
   </div>
+}
+
+pub view EmailButton() {
+  live is_ready = addressing.header is some(header) and header.mistakes().is_empty()
+
+  <button disabled={not @is_ready} on.click={download_email()}>
+    <Icon name={icons.mail}/>"Download as email"
+  </button>
+}
+
+fn download_email() {
+  text = eml.write(addressing.header else return, draft.text, Clock.now()) else return
+  Files.download(File([text], "reply.eml", type: "message/rfc822"))
 }
 
 action copy_text(text: Text) {

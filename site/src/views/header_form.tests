@@ -1,7 +1,8 @@
 import test_tabs { BrowserTab, css }
+import extra/mime
 import ./pages { add, open_with }
 import ./patch_thread {
-  add_entry, ann, answer_both, be_maren, bo, body, by_ann, by_bo, headless, toggle,
+  add_entry, ann, answer_both, be_maren, bo, body, both_answered, by_ann, by_bo, headless, toggle,
 }
 
 with test_tabs
@@ -50,6 +51,7 @@ test "an edit chooses its email, and lasts until another is chosen" {
   add_entry(tab, "Cc", "Greg")
   expect problems(tab) == ["“Greg” isn't an address, so the email can't be downloaded."]
   expect tab.texts(css(".mistake")) == ["Greg"] and body(tab).contains("> Large requests")
+  expect tab.is_disabled("Download as email")
   tab.type("Subject", "Was: the size")
   tab.type("Replying to", "1")
   expect entries(tab, "cc") == [ann_lee, "mm@example.org", zoe_roy] and problems(tab).is_empty()
@@ -86,5 +88,56 @@ test "a paste with no header gives only From, and two warnings" {
   expect problems(tab) == [
     "There's nobody in To.",
     "That email has no Message-ID, so the reply won't join the thread.",
+  ]
+}
+
+fn download(tab: BrowserTab) -> Text {
+  tab.click("Download as email")
+  [file] = tab.downloads() else panic("there should be one file")
+  expect file.name == "reply.eml"
+  file.text()
+}
+
+test "the download has the page's header, and the body that's copied" {
+  tab = answer_both()
+  be_maren(tab)
+  text = download(tab)
+  (message, flaws) = mime.parse(text.bytes, mime.Limits {})
+  expect flaws.is_empty() and message.body == both_answered.replace("\n", "\r\n")
+  fields = message.headers.fields().filter(field => field.name != "Date")
+  expect fields.map(field => "{field.name}: {mime.decode_header_text(field.unfolded_value())}") == [
+    "From: Maren Holt <maren@example.org>",
+    "To: {bo_chen}",
+    "Cc: {ann_lee}, mm@example.org, {zoe_roy}",
+    "Subject: Re: [PATCH] mm: scale the size",
+    "In-Reply-To: <2@example.org>",
+    "References: <1@example.org> <2@example.org>",
+    "MIME-Version: 1.0",
+    "Content-Type: text/plain; charset=utf-8",
+    "Content-Transfer-Encoding: 8bit",
+  ]
+}
+
+test "a Bcc isn't copied, and can't be smuggled in by a subject" {
+  tab = open_with("""
+    From: Ann Lee <ann@example.org>
+    Reply-To: ann@example.net
+    To: maren@example.org
+    Bcc: boss@example.org
+    Subject: =?UTF-8?Q?locking=0ABcc:_eve@example.com?=
+    Message-ID: <3@example.org>
+
+    The call can't sleep.
+    """)
+  toggle(tab, ["The call can't sleep."])
+  be_maren(tab)
+  expect entries(tab, "to") == ["ann@example.net"] and entries(tab, "cc").is_empty()
+  expect tab.value("Subject") == "Re: locking Bcc: eve@example.com"
+  text = download(tab)
+  expect not text.contains("boss") and text.count("Bcc") == 1
+  expect text.lines()[1..4] == [
+    "To: ann@example.net",
+    "Subject: Re: locking Bcc: eve@example.com",
+    "In-Reply-To: <3@example.org>",
   ]
 }

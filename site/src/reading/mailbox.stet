@@ -4,7 +4,8 @@ import unicode
 import extra/mime
 
 // An entry that isn't an address is kept whole in `address`, so that it can be pointed out.
-pub data Mailbox { name: Text = "", address: Text }
+// Two entries with the same `lowered` are one address.
+pub type Mailbox { pub readonly name: Text, pub readonly address: Text, pub readonly lowered: Text }
 
 const specials = ascii_set("()<>[]:;@\\,\"")
 
@@ -12,7 +13,8 @@ const specials = ascii_set("()<>[]:;@\\,\"")
 const address_signs = ascii_set("<>@\"")
 
 pub fn Mailbox.new(name: Str, address: Str) -> Mailbox {
-  Mailbox { name: one_line(name), address: one_line(address) }
+  plain = one_line(address)
+  Mailbox { name: one_line(name), address: plain, lowered: unicode.lower(plain) }
 }
 
 // Makes a space of each control character, and of all else that some program takes for a line
@@ -65,6 +67,3 @@ pub fn Mailbox.text(self) -> Text {
 
 // It's none if the entry isn't an address.
 pub fn Mailbox.checked(self) -> smtp.Address? { smtp.Address.parse_international(@address) }
-
-// Two entries with the same key are one address.
-pub fn Mailbox.key(self) -> Text { unicode.lower(@address) }

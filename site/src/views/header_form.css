@@ -17,7 +17,7 @@ select, input { width: 100%; min-width: 0; text-overflow: ellipsis }
 dd { margin: 0; font: 0.78rem / 1.55 var(--font-mail); overflow-wrap: anywhere }
 
 /* An address is never cut short, since the email goes to it. */
-.header-form :global(.chip), .header-form :global(.chip) :global(*) { height: auto; white-space: normal; overflow-wrap: anywhere; text-align: start }
+.header-form :global(.chip), .header-form :global(.chip > :not(.chip-remove)) { height: auto; white-space: normal; overflow-wrap: anywhere; text-align: start }
 .mistake { color: var(--destructive); text-decoration: underline wavy }
 
 .problems { grid-column: 1 / -1; font-size: 0.8125rem; overflow-wrap: anywhere }

@@ -28,7 +28,8 @@ table Name     | label: Str {
 }
 
 // A field can be folded between any two of its words, and is omitted if it has none.
-data Field { name: Name, words: List<Text> }
+type Field { name: Name, words: List<Text> }
+  claim are_one_line(@words)
 
 // Returns none if an entry of the header isn't an address.
 pub fn write(header: Header, body: Str, now: Moment) -> Text? {
@@ -41,13 +42,13 @@ pub fn write(header: Header, body: Str, now: Moment) -> Text? {
     },
     Field { name: :to, words: try address_words(header.to) },
     Field { name: :cc, words: try address_words(header.cc) },
-    Field { name: :subject, words: subject_words(header.subject) },
+    Field { name: :subject, words: text_words(header.subject) },
     Field {
       name: :in_reply_to,
       words: if header.in_reply_to is some(id) { ["<{id}>"] } else { [] },
     },
     Field { name: :references, words: header.references.map(id => "<{id}>") },
-    Field { name: :date, words: [zone.format("%a, %-d %b %Y %T +0000", now)] },
+    Field { name: :date, words: text_words(zone.format("%a, %-d %b %Y %T +0000", now)) },
     Field { name: :version, words: ["1.0"] },
     Field { name: :content_type, words: ["text/plain; charset=utf-8"] },
     Field { name: :encoding, words: [if is_binary { "binary" } else { "8bit" }] },
@@ -56,7 +57,22 @@ pub fn write(header: Header, body: Str, now: Moment) -> Text? {
   "{header_lines(fields).join("\r\n")}\r\n\r\n{body.replace("\n", "\r\n")}"
 }
 
+spec fn is_one_line(text: [u8]) -> Bool {
+  every byte in text { byte != '\r' and byte != '\n' }
+}
+
+spec fn are_one_line(texts: [Text]) -> Bool {
+  every text in texts { is_one_line(text) }
+}
+
+spec fn opens_properly(line: [u8]) -> Bool {
+  line.starts_with(" ") or any name: Name { line.starts_with(name.label) }
+}
+
 fn header_lines(fields: [Field]) -> List<Text> {
+  // Nothing can add a field, since each line opens one of ours or carries on the line above.
+  claim every line in result { is_one_line(line) and opens_properly(line) }
+
   var lines = List<Text>()
   for field in fields {
     var line: Text = field.name.label
@@ -75,6 +91,8 @@ fn header_lines(fields: [Field]) -> List<Text> {
 }
 
 fn address_words(entries: [Mailbox]) -> List<Text>? {
+  claim if result is some(all) { are_one_line(all) }
+
   var words = List<Text>()
   for at, entry in entries {
     address = (try entry.checked()).smtp_text()
@@ -91,16 +109,20 @@ fn address_words(entries: [Mailbox]) -> List<Text>? {
 }
 
 fn name_words(name: Str) -> List<Text> {
+  claim are_one_line(result)
+
   if not is_plain(name) { return encoded_words(name) }
   is_bare =
     name.bytes.all(byte => byte is 'a'..='z' | 'A'..='Z' | ' ' | '-') and not name.contains("  ")
   if is_bare { [name] } else { [mailbox.quote(name)] }
 }
 
-fn subject_words(subject: Str) -> List<Text> {
-  if subject.is_empty() { return [] }
-  words = subject.split(' ').list().map(word => "{word}")
-  if words.all(word => is_plain(word)) { words } else { encoded_words(subject) }
+fn text_words(text: Str) -> List<Text> {
+  claim are_one_line(result)
+
+  if text.is_empty() { return [] }
+  words = text.split(' ').list().map(word => "{word}")
+  if words.all(word => is_plain(word)) { words } else { encoded_words(text) }
 }
 
 // A mail program would decode what follows "=?", and could find a line break there.
@@ -112,6 +134,8 @@ fn is_plain(text: Str) -> Bool {
 
 // RFC 2047. No character is split between two words.
 fn encoded_words(text: Str) -> List<Text> {
+  claim are_one_line(result)
+
   var words = List<Text>(), rest = text
   while not rest.is_empty() {
     start = rest.first_bytes(max_encoded_size)

@@ -12,9 +12,10 @@ fn written(header: Header, body: Str) -> Text {
   write(header, body, Clock.now()) else panic("an entry isn't an address")
 }
 
-fn entries_in(message: mime.Part, field: Str) -> List<Mailbox> {
-  mime.parse_mailboxes_strict(message.headers.get(field) else [])
-    .map(each => Mailbox { name: each.name, address: each.address })
+fn has_entries(message: mime.Part, field: Str, entries: [Mailbox]) -> Bool {
+  found = mime.parse_mailboxes_strict(message.headers.get(field) else [])
+  found.map(each => (copy each.name, copy each.address))
+    == entries.map(each => (copy each.name, copy each.address))
 }
 
 test "a body is never encoded, and is declared binary if a line is too long for 8bit" {
@@ -71,8 +72,8 @@ test "whatever is pasted or typed, a mail program reads just the header that the
   expect text.lines().all(line => line.size <= 998)
   names = message.headers.fields().map(field => "{field.name}:")
   expect names == Name.all.map(name => "{name.label}").filter(label => names.has(label))
-  expect entries_in(message, "from").first() == header.from
-  expect entries_in(message, "to") == header.to and entries_in(message, "cc") == header.cc
+  expect header.from is some(sender) and has_entries(message, "from", [sender])
+  expect has_entries(message, "to", header.to) and has_entries(message, "cc", header.cc)
   expect (message.headers.get_text("subject") else "") == header.subject
 }
 

@@ -1,25 +1,27 @@
 // Works out whom a reply goes to, and how it joins its thread.
 import json { Json }
 import ../reading/email { Email }
-import ../reading/envelope { Envelope }
+import ../reading/envelope { Envelope, Routing }
 import ../reading/mailbox { Mailbox, one_line }
 import ../thread/thread { Thread }
 
 // What the reader has put in place of each field, if anything.
 pub data Edits is Json { to: List<Text>? = none, cc: List<Text>? = none, subject: Text? = none }
 
-// The IDs have no angle brackets.
 pub data Header {
   from: Mailbox?,
   to: List<Mailbox>,
   cc: List<Mailbox>,
   subject: Text,
-  in_reply_to: Text?,
-  references: List<Text>,
+  in_reply_to: Id?,
+  references: List<Id>,
 }
 
 // An ID can't be folded or encoded, and "In-Reply-To: <ID>" has to fit in a line of 998 bytes.
 const max_id_size = 983
+
+// It has no angle brackets.
+pub type Id = Text where it.size <= max_id_size and it.bytes.all(byte => byte is '!'..='~')
 
 // An undated email counts as earliest, and a tie goes to the first.
 pub fn latest(emails: [Email]) -> Int? {
@@ -44,8 +46,21 @@ pub fn quoted_senders(thread: Thread, passages: [Int], replied_to: Int) -> List<
 
 // `others` are the senders of the other emails that the reply quotes.
 pub fn Header.new(me: Mailbox, original: Envelope, others: List<Mailbox>, edits: Edits) -> Header {
+  // No address is there twice, and the reader's own isn't there at all.
+  claim are_distinct(result.to) and are_distinct(result.cc)
+  claim every a in result.to {
+    every b in result.cc { a.lowered != b.lowered }
+  }
+
+  claim every entry in result.to + result.cc { entry.lowered != me.lowered }
+
+  // Unless she edits them, the reply goes to nobody whom the emails don't name in the open.
+  claim if edits.to is none and edits.cc is none {
+    every entry in result.to + result.cc { is_named(entry, original.routing) or others.has(entry) }
+  }
+
   routing = original.routing
-  is_mine = routing.from.any(sender => sender.key() == me.key())
+  is_mine = routing.from.any(sender => sender.lowered == me.lowered)
   usual_to = if is_mine {
     routing.to
   } else if routing.reply_to.is_empty() {
@@ -54,10 +69,10 @@ pub fn Header.new(me: Mailbox, original: Envelope, others: List<Mailbox>, edits:
     routing.reply_to
   }
 
-  var seen = Set.of([me.key()])
+  var seen = Set.of([me.lowered])
   to = unseen(read_entries(edits.to) else usual_to, edit seen)
   cc = unseen(read_entries(edits.cc) else (routing.to + routing.cc + others), edit seen)
-  id: Text? = if original.id is some(found) and is_id(found) { found } else { none }
+  id: Id? = if original.id is some(found) { Id.of(found) } else { none }
   Header {
     from: if me.address.is_empty() { none } else { me },
     to,
@@ -69,11 +84,24 @@ pub fn Header.new(me: Mailbox, original: Envelope, others: List<Mailbox>, edits:
     },
     in_reply_to: id,
     references: if id is some(own) {
-      routing.references.filter(each => is_id(each)) + [own]
+      routing.references.filter_map(each => Id.of(each)) + [own]
     } else {
       []
     },
   }
+}
+
+spec fn are_distinct(entries: [Mailbox]) -> Bool {
+  every later in 0..entries.size {
+    every earlier in 0..later { entries[earlier].lowered != entries[later].lowered }
+  }
+}
+
+spec fn is_named(entry: Mailbox, routing: Routing) -> Bool {
+  routing.from.has(entry)
+    or routing.reply_to.has(entry)
+    or routing.to.has(entry)
+    or routing.cc.has(entry)
 }
 
 fn read_entries(typed: List<Text>?) -> List<Mailbox>? {
@@ -81,18 +109,19 @@ fn read_entries(typed: List<Text>?) -> List<Mailbox>? {
 }
 
 fn unseen(entries: [Mailbox], edit seen: Set<Text>) -> List<Mailbox> {
+  claim are_distinct(result) and every key in old seen { seen.has(key) }
+  claim every entry in result {
+    entries.has(entry) and seen.has(entry.lowered) and not (old seen).has(entry.lowered)
+  }
+
   var found = List<Mailbox>()
   for entry in entries {
-    if seen.has(entry.key()) { continue }
-    seen.add(entry.key())
+    if seen.has(entry.lowered) { continue }
+    seen.add(entry.lowered)
     found.push(entry)
   }
 
   found
-}
-
-fn is_id(id: Str) -> Bool {
-  id.size <= max_id_size and id.bytes.all(byte => byte is '!'..='~')
 }
 
 fn reply_subject(subject: Str) -> Text {

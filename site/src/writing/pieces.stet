@@ -37,6 +37,23 @@ pub table Trim | label: Str {
 // Applies a trim to the words from `start` to `end`, in a passage of `size`. Returns those that are
 // then left out, or none if that would be all of them.
 pub fn Trim.apply(self, left_out: Set<Int>, size: Int, start: Int, end: Int) -> Set<Int>? {
+  // A word that's outside the range stays as it was, unless only the range is to be kept.
+  claim if result is some(changed) {
+    every at in 0..size {
+      changed.has(at)
+        == if start <= at < end {
+          self == :leave_out
+        } else {
+          self == :keep_only or left_out.has(at)
+        }
+    }
+  }
+
+  // Some word is always kept.
+  claim if result is some(changed) {
+    any at in 0..size { not changed.has(at) }
+  }
+
   var after = Set<Int>(), keeps_any = false
   for at in 0..size {
     if is_left_out(self, start <= at < end, left_out.has(at)) {

@@ -160,6 +160,12 @@ fn add_passage(edit all: List<Row>, words: [Word], choice: Choice, depth: Size) 
   // The kept words from `start` are waiting to be wrapped together.
   var start = 0
   for at in 0..words.size {
+    invariant 0 <= start <= at
+      and (start == at or (at < words.size and not choice.left_out.has(at)))
+    invariant voices_after(all) == voices_after(old all)
+    invariant read_back(all) + quoted_from(voice, words[start..at])
+      == read_back(old all) + kept(voice, words, choice, at)
+
     if choice.left_out.has(at) {
       start = at + 1
       continue

@@ -2,7 +2,7 @@
 
 A web page that unpicks a deeply quoted email into who said what, with each inline answer under the
 sentence it responds to. It has no server. What you paste stays in your browser's storage until you
-press **Start over**.
+press **Start over**, which keeps only your name and address.
 
 It's written in Stet, whose pages are experimental. This one has been tried only in Chromium.
 
@@ -103,7 +103,7 @@ first and last, as typed, less any empty lines around them.
 - **In-Reply-To** is its Message-ID. **References** is its References, or else its In-Reply-To, and then that
   ID. An ID counts only if it's printable ASCII in angle brackets, and fits on a line of an email.
 - Editing To, Cc or Subject chooses that email. The field then stays as you left it, whatever you tick, until
-  you choose or edit a reply to another.
+  you choose another email or edit a reply to one. It's set aside while its email is removed.
 - An entry that isn't an address stops the download, even if it was pasted, as a sender's bare name is. Rare
   forms with quotation marks, `%` or `!` before the `@` don't count as addresses. A missing From, To or
   Message-ID only brings a warning.
@@ -168,17 +168,32 @@ cover a line that's wrongly taken for an attribution or a signature.
   into another copy, like any repeat.
 - Only tested: recognizing those lines.
 
-**A reply quotes only what you picked.**
-- Proved: the reply's plan has just the picked passages, in the conversation's order. Its text has each
-  of their words once and in order, under an attribution of that passage's own message, with each
-  answer straight after its passage. It has nothing else but markers, blank lines and `[...]`.
+**A reply quotes every word that you kept, and none that you left out or didn't pick.**
+- Proved, given which words are left out and which are answered: the reply's plan has just the picked
+  passages, in the conversation's order. Their text has each kept word once and in order, under an
+  attribution of that passage's own message. An answer under a piece comes straight after the word that
+  it's tied to, and only if that's kept, and a passage's own answer comes last. There's nothing else but
+  markers, blank lines and `[...]`.
+- Proved: a trim that's accepted does just what its button says to the words of its range, and leaves some
+  word kept. With no opening or closing words, nothing is added around the text.
 - Only tested: how deep each passage is quoted, where `[...]` goes, that a name or a date has no line
-  break in it, and keeping your ticks and answers with their passages.
+  break in it, splitting a passage into pieces, placing the opening and closing words, and keeping your
+  ticks, cuts and answers with their words as the thread changes.
+
+**The email goes only to the addresses that the page shows, and nothing can add a field to its header.**
+- Proved: no address is in To and Cc twice, and yours isn't there. Unless you edit those fields, each entry
+  is from the From, Reply-To, To or Cc that was read, or is a sender who was found to be quoted.
+- Proved: no line of the download's header has a line break in it, and each opens one of the page's ten
+  fields or carries on the line above.
+- Only tested: reading addresses and putting them in lower case, finding the quoted senders, that nobody is
+  missed, the subject and the IDs, joining the lines to the body, and that a mail program reads back just
+  the fields and addresses that the page shows.
 
 The widest tests invent threads whose truth is known, and check the result against it. Some trim and
 rewrap arguments (thread/rules.tests), and some mix the habits of list mail (list_mail/mixed.tests).
 Others untangle the page's own replies (writing/reply.tests), mangle the example (thread/damage.tests),
-and use the page as a person would. All the test emails are invented.
+add and remove emails around a trimmed reply (views/shuffles.tests), and use the page as a person would.
+All the test emails are invented.
 
 ## Where the brief was silent
 
@@ -255,8 +270,8 @@ with a line break.
 | In site/src | |
 |-|-|
 | reading/ | The stages that read one email |
-| thread/ | Matching copies, telling versions apart, ordering words, linking answers and naming speakers |
-| writing/ | The reply, the transcript, and the paragraphs that the page draws |
+| thread/ | Matching copies, telling versions apart, ordering words, linking answers, naming speakers, and keeping cuts with their words |
+| writing/ | The reply, its header and its .eml, the transcript, and the paragraphs that the page draws |
 | desk/ | The page's saved state |
 | views/ | The page |
 | list_mail/ | Tests of each rule for kernel list mail, on examples and on drawn emails, alone and mixed |
@@ -268,7 +283,8 @@ The page uses Stet's look, dialogs, toasts, tabs, menus, tooltips, combobox, upl
 code_view. These parts might have fitted, and were left:
 
 - **code_view's CodeField:** the paste box is for pasting, and Tab should leave it.
-- **code_view, for Stages and the reply's preview:** lines there need their own rails, menus or shading.
+- **code_view, for Stages and Reply:** lines there need their own rails, menus, checkboxes or shading.
+- **range_slider:** a thumb can't be put on one line among thousands, so a range is typed.
 - **diff_view:** a quoted patch is scraps of hunks, with answers in between.
 - **tree_view:** its rows are labels to select, and a turn is paragraphs to read.
 - **data_table:** the sidebar's lists are short, and have nothing to sort or filter.

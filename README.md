@@ -2,7 +2,7 @@
 
 A web page that unpicks a deeply quoted email into who said what, with each inline answer under the
 sentence it responds to. It has no server. What you paste stays in your browser's storage until you
-press **Start over**, which keeps only your name and address.
+press **Start over**, which keeps only your name, your address and the width of your replies.
 
 It's written in Stet, whose pages are experimental. This one has been tried only in Chromium.
 
@@ -89,7 +89,28 @@ Untick a piece to leave it out, or give a range by its numbers. One piece always
 out becomes one `[...]`, unless it comes directly after your answer, and marks of one depth with only blank
 lines between them become one. You can answer under any kept piece, and that answer is hidden while its
 piece is left out. The passage's own answer goes under its last kept piece. Opening and closing words go
-first and last, as typed, less any empty lines around them.
+first and last, less any empty lines around them.
+
+### Wrapping
+
+**Wrap at** starts at 76, and takes a whole number from 50 to 120. Anything else is pointed out, and counts
+as 76. If it's empty or only spaces, quotations get 76 columns, what you type isn't wrapped, and no long
+lines are reported. It's saved as you typed it, and Start over keeps it.
+
+- The whole body is wrapped, and the preview, the copy and both downloads have the same lines. The preview
+  scrolls sideways if it has to. The fields that you type in keep your text as it was.
+- Width is counted in characters, markers included. A tab counts as one, and so does a wide character or an
+  accent that's typed separately. A line can break at a space or a tab, but not at a no-break space.
+- A line breaks at the last space that fits, but never before a word that starts with `>`, since the next
+  line would pass for a quotation, or a deeper one. The word before that one goes down with it.
+- Quotations are refilled, and a deep one gets 40 columns after its markers, whatever the width.
+- Each line that you type is wrapped by itself, even if it's code or starts with `>`. The spaces at a new
+  break go, and all others stay. So an indent stays with its first word, and isn't repeated below. Spaces at
+  the end of a line that don't fit go as at a break, and leave no empty line.
+- A word, an attribution and a quoted line of code are never split. Nor is a tag that you type, which is a
+  line that opens with `Fixes:`, `Link:`, `Closes:`, `Cc:` or a word ending in `-by:`, in just those
+  capitals and with no indent. A quoted tag is refilled like other prose.
+- The page says how many lines are over the width, whatever the reason. That stops no copy or download.
 
 ### Addressing
 

@@ -1,0 +1,54 @@
+// Wraps what the reader types into her reply, at the width that she chose.
+
+pub type Width = Int where 50 <= it <= 120
+
+const tag_names: List<Text> = ["Fixes:", "Link:", "Closes:", "Cc:"]
+
+// Wraps each line by itself. With no width, the text stays as it is.
+pub fn wrap(text: Str, width: Width?) -> Text {
+  columns = width else return text
+  text.split('\n').list().flat_map(line => wrap_line(line, columns)).join("\n")
+}
+
+fn wrap_line(line: Str, width: Width) -> List<Text> {
+  if is_tag(line) { return [line] }
+  var rows = List<Text>(), rest = line
+  while find_break(rest, width) is some(at) {
+    rows.push(rest[..at])
+    rest = rest[at..].trim_start()
+    if rest.is_empty() { return rows }
+  }
+
+  rows.push(rest)
+  rows
+}
+
+// Tools read a tag from one line.
+fn is_tag(line: Str) -> Bool {
+  first_word = line.bytes[..line.bytes.find_where(byte => byte.is_space()) else line.size]
+  first_word.ends_with("-by:") or tag_names.any(name => line.starts_with(name))
+}
+
+// Finds the last break that fits, or else the first that there is. A line that fits needs none.
+fn find_break(line: Str, width: Width) -> Int? {
+  limit = line.first_chars(width).size
+  if limit == line.size { return none }
+  for at in reverse 0..=limit {
+    if can_break(line, at) { return at }
+  }
+
+  for at in limit + 1..line.size {
+    if can_break(line, at) { return at }
+  }
+
+  none
+}
+
+// A break is where a run of spaces starts, unless that's an indent.
+fn can_break(line: Str, at: Int) -> Bool {
+  if not line[at].is_space() or (at > 0 and line[at - 1].is_space()) { return false }
+  below = line[at..].trim_start()
+
+  // A row that began with ">" would be read as a quotation.
+  below.is_empty() or (at > 0 and not below.starts_with(">"))
+}

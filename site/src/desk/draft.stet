@@ -6,6 +6,7 @@ import ../thread/word { Word }
 import ../writing/frame as framing { Frame }
 import ../writing/pieces { Trim }
 import ../writing/reply { Choice }
+import ../writing/wrapping { default_width }
 import ./cast
 import ./inbox
 import ./trims
@@ -35,9 +36,9 @@ pub live choices = Map.of(@ticked.keys(), passage => {
 })
 
 pub live quotes = reply.plan(inbox.thread, inbox.turns, @choices)
-live exchanges = reply.write(inbox.thread, cast.speakers, @quotes, @choices)
+live exchanges = reply.write(inbox.thread, cast.speakers, @quotes, @choices, default_width)
 pub live frame = @saved_frame.value
-pub live text = @frame.around(@exchanges)
+pub live text = @frame.around(@exchanges, default_width)
 
 // Removing an email can join two passages, and then their answers are joined too.
 fn by_passage(all: [Pick]) -> Map<Int, Pick> {

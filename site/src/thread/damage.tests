@@ -106,6 +106,6 @@ test "however an email is mangled, no word is lost or made up" (
   for passage in 0..untangled.passages.size { picks[passage] = reply.Choice {} }
   names = untangled.messages.map(message => speakers.decide(message.evidence, none))
   quotes = reply.plan(untangled, conversation.arrange(untangled), picks)
-  expect reply.write(untangled, names, quotes, picks).is_empty() == picks.is_empty()
+  expect reply.write(untangled, names, quotes, picks, 76).is_empty() == picks.is_empty()
   for passage in untangled.passages { expect not blocks.blocks(passage.words).is_empty() }
 }

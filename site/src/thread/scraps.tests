@@ -60,7 +60,7 @@ test "any pile of scraps, with any corrections, can be untangled and written out
   names = untangled.messages.map(message => speakers.decide(message.evidence, none))
   picks = Map.of(turns, turn => (turn.passage, reply.Choice {}))
   quotes = reply.plan(untangled, turns, picks)
-  expect reply.write(untangled, names, quotes, picks).is_empty() == turns.is_empty()
+  expect reply.write(untangled, names, quotes, picks, 76).is_empty() == turns.is_empty()
   expect transcript.write(untangled, names, turns).is_empty() == turns.is_empty()
   for at, passage in untangled.passages { expect untangled.find_unmoved(passage.anchor) == at }
 }

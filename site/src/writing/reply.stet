@@ -6,8 +6,8 @@ import ../thread/speakers { Speaker }
 import ../thread/thread { Thread }
 import ../thread/word { Word }
 import ./rows
+import ./wrapping { Width, default_width }
 
-const page_width = 76
 const min_text_width = 40
 
 // `voices` has the message that's quoted at each depth, ending with the passage's own. An orphan is
@@ -73,23 +73,27 @@ type Row =
   | cut(depth: Size)
   | answer(Text)
 
-// `speakers` has one for each message.
+// `speakers` has one for each message. With no width, only the quotations are wrapped.
 pub fn write(
   thread: Thread,
   speakers: [Speaker],
   quotes: [Quote],
   picks: Map<Int, Choice>,
+  width: Width?,
 ) -> Text {
   // The text has these rows and nothing else.
-  claim result
-    == lay_out(thread, quotes, picks).flat_map(row => spelled(row, thread, speakers) + "\n")
+  claim result == lay_out(thread, quotes, picks, width)
+    .flat_map(row => spelled(row, thread, speakers, width) + "\n")
 
   var text = ""
-  for row in lay_out(thread, quotes, picks) { text.add(row.text(thread, speakers) + "\n") }
+  for row in lay_out(thread, quotes, picks, width) {
+    text.add(row.text(thread, speakers, width) + "\n")
+  }
+
   text
 }
 
-fn lay_out(thread: Thread, quotes: [Quote], picks: Map<Int, Choice>) -> List<Row> {
+fn lay_out(thread: Thread, quotes: [Quote], picks: Map<Int, Choice>, width: Width?) -> List<Row> {
   // A reader finds each kept word once, in order and under its own attribution, with each answer
   // straight after its word or its passage, and finds no other word.
   claim read_back(result) == quotes.flat_map(quote => meant(thread, quote, picks))
@@ -108,7 +112,7 @@ fn lay_out(thread: Thread, quotes: [Quote], picks: Map<Int, Choice>) -> List<Row
     }
 
     words = thread.passages[quote.passage].words
-    add_passage(edit all, words, picks[quote.passage], quote.voices.size)
+    add_passage(edit all, words, picks[quote.passage], quote.voices.size, width)
   }
 
   all
@@ -150,7 +154,7 @@ fn add_attributions(edit all: List<Row>, voices: [Int], introduced: Size) {
   for level in introduced..voices.size { all.push(:attribution(level, voices[level])) }
 }
 
-fn add_passage(edit all: List<Row>, words: [Word], choice: Choice, depth: Size) {
+fn add_passage(edit all: List<Row>, words: [Word], choice: Choice, depth: Size, width: Width?) {
   spec voice = voices_after(old all).get(depth - 1)
   claim if has_code_alone(old all) { has_code_alone(all) }
   claim voices_after(all) == voices_after(old all)
@@ -174,7 +178,7 @@ fn add_passage(edit all: List<Row>, words: [Word], choice: Choice, depth: Size) 
     note = choice.notes.get(at) else ""
     if note.is_blank() and at + 1 < words.size and not choice.left_out.has(at + 1) { continue }
     if choice.left_out.has(start - 1) { add_cut(edit all, depth) }
-    add_words(edit all, words[start..=at], depth)
+    add_words(edit all, words[start..=at], depth, width)
     add_answer(edit all, note)
     start = at + 1
   }
@@ -183,14 +187,15 @@ fn add_passage(edit all: List<Row>, words: [Word], choice: Choice, depth: Size) 
   if choice.left_out.has(words.size - 1) { add_cut(edit all, depth) }
 }
 
-fn add_words(edit all: List<Row>, words: [Word], depth: Size) {
+fn add_words(edit all: List<Row>, words: [Word], depth: Size, width: Width?) {
   claim if has_code_alone(old all) { has_code_alone(all) }
   claim voices_after(all) == voices_after(old all)
   claim read_back(all)
     == read_back(old all) + quoted_from(voices_after(old all).get(depth - 1), words)
 
   if all.last() is some(:answer(_)) { all.push(:blank(0)) }
-  laid = rows.lay_out(words, max(page_width - marker(depth).size, min_text_width))
+  columns = max((width else default_width) - marker(depth).size, min_text_width)
+  laid = rows.lay_out(words, columns, is_strict: width is not none)
   for at, row in laid {
     invariant voices_after(all) == voices_after(old all)
     invariant read_back(all)
@@ -210,15 +215,15 @@ fn add_answer(edit all: List<Row>, answer: Str) {
   all.push(:answer(answer.trim_end()))
 }
 
-fn Row.text(self, thread: Thread, speakers: [Speaker]) -> Text {
-  claim result == spelled(self, thread, speakers)
+fn Row.text(self, thread: Thread, speakers: [Speaker], width: Width?) -> Text {
+  claim result == spelled(self, thread, speakers, width)
 
   match self {
     :quoted(depth, words) => marker(depth) + rows.text_of(words)
     :attribution(depth, message) => marker(depth) + attribution(thread, message, speakers[message])
     :blank(depth) => marker(depth).trim_end()
     :cut(depth) => "{marker(depth)}[...]"
-    :answer(text) => text
+    :answer(text) => wrapping.wrap(text, width)
   }
 }
 
@@ -292,13 +297,13 @@ spec fn has_code_alone(all: [Row]) -> Bool {
   }
 }
 
-spec fn spelled(row: Row, thread: Thread, speakers: [Speaker]) -> [u8] {
+spec fn spelled(row: Row, thread: Thread, speakers: [Speaker], width: Width?) -> [u8] {
   match row {
     :quoted(depth, words) => "> ".repeat(depth) + rows.spaced(words)
     :attribution(depth, message) => "> ".repeat(depth) + naming(thread, speakers, message)
     :blank(depth) => "> ".repeat(depth).trim_end()
     :cut(depth) => "> ".repeat(depth) + "[...]"
-    :answer(text) => text
+    :answer(text) => wrapping.wrap(text, width)
   }
 }
 

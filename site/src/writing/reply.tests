@@ -27,23 +27,26 @@ fn speakers_of(untangled: Thread) -> List<Speaker> {
   untangled.messages.map(message => speakers.decide(message.evidence, none))
 }
 
-fn reply_to(untangled: Thread, picks: Map<Int, Choice>) -> Text {
+fn reply_to(untangled: Thread, picks: Map<Int, Choice>, width: Width? = 76) -> Text {
   write(
     untangled,
     speakers_of(untangled),
     plan(untangled, conversation.arrange(untangled), picks),
     picks,
+    width,
   )
 }
 
 // Picks passages by their first words.
-fn reply(text: Text, chosen: List<(Text, Text)>) -> Text {
+fn reply(text: Text, chosen: List<(Text, Text)>, width: Width? = 76) -> Text {
   untangled = thread.untangle(read_emails([text]))
-  reply_to(untangled, Map.of(chosen, ((start, answer)) => {
+  picks = Map.of(chosen, ((start, answer)) => {
     passage =
       untangled.passages.find_where(passage => passage.words[0].text.trim().starts_with(start))
     (passage else panic("no passage starts with that"), Choice { answer })
-  }))
+  })
+
+  reply_to(untangled, picks, width: width)
 }
 
 test "an exchange is quoted with its attributions, and its code as it was" {
@@ -150,6 +153,40 @@ test "prose is wrapped to fit with its markers" {
   expect lines.map(line => line.size) == [10, 76, 76, 51]
 }
 
+fn widths(text: Str) -> List<Int> { text.lines().map(line => line.char_count()) }
+
+test "a quotation and its answer get the width, and with none only the quotation is wrapped" {
+  paste = "Ann wrote:\n> {"wörd ".repeat(20)}"
+  chosen: List<(Text, Text)> = [("wörd", "mine ".repeat(20))]
+  expect widths(reply(paste, chosen, width: 50)) == [10, 46, 46, 11, 0, 49, 49]
+  expect widths(reply(paste, chosen, width: 101)) == [10, 101, 0, 99]
+  expect widths(reply(paste, chosen, width: none)) == [10, 76, 26, 0, 99]
+}
+
+test "a quoted sign that doesn't fit takes its word down, or with no width sticks out as before" {
+  start = "word ".repeat(14)
+  paste = "From: Ann\n\n{start}size > limit"
+  expect reply(paste, [("word", "")]).lines()[1..] == ["> {start.trim_end()}", "> size > limit"]
+  expect reply(paste, [("word", "")], width: none).lines()[1..] == ["> {start}size >", "> limit"]
+}
+
+test "an attribution and a line of code stay on one line" {
+  name = "Annabella Wilhelmina Featherstonehaugh-Cholmondeley"
+  code = "\tif (size > limit && scale > limit) return -EOVERFLOW;"
+  expect reply("From: {name}\n\n{code}", [("if", "")], width: 50) == "{name} wrote:\n> {code}\n"
+}
+
+test "a deep quotation gets 40 columns after its markers" {
+  var paste = "{"word ".repeat(15)}words a", chosen: List<(Text, Text)> = [("word", "")]
+  for name in ["Ann", "Bo", "Cy", "Di", "Ed", "Flo", "Gus"] {
+    paste = "{name} wrote:\n{helpers.quote(paste)}\nNot{name} at all."
+    chosen.push(("Not{name}", ""))
+  }
+
+  lines = reply(paste, chosen, width: 50).lines()[8..11].map(line => "{line}")
+  expect lines.map(line => line.trim_prefix("> ".repeat(8)).size) == [39, 40, 1]
+}
+
 // Lists each word with its speaker.
 fn spoken(untangled: Thread, passages: [Int]) -> List<(Text, Text)> {
   names = speakers_of(untangled).map(speaker => copy speaker.name else "")
@@ -164,6 +201,7 @@ fn spoken(untangled: Thread, passages: [Int]) -> List<(Text, Text)> {
 test "untangling a reply gives just the picked words, under the same speakers" (
   seed: u32,
   habits: Habits,
+  width: Width?,
 ) {
   untangled =
     thread.untangle(read_emails(invent(seed, 2 + seed % 7, habits).map(email => copy email.text)))
@@ -172,7 +210,7 @@ test "untangling a reply gives just the picked words, under the same speakers" (
     if rng.below(3) == 0 { picks[passage] = Choice {} }
   }
 
-  again = thread.untangle(read_emails([reply_to(untangled, picks)]))
+  again = thread.untangle(read_emails([reply_to(untangled, picks, width: width)]))
   expect spoken(again, List.filled_by(again.passages.size, at => Int(at)))
     == spoken(untangled, picks.keys())
 }

@@ -2,8 +2,10 @@
 import ../thread/passages { joined }
 import ../thread/word { Word }
 
-// Breaks where the speaker did, and wherever a row of prose would be wider than `width`.
-pub fn wrap(words: [Word], width: Int) -> List<List<Word>> {
+// Breaks where the speaker did, and wherever a row of prose would be wider than `width`. No row
+// starts with a word that's glued to the one before. It sticks out, or if `is_strict` takes that
+// one down with it.
+pub fn wrap(words: [Word], width: Int, is_strict: Bool) -> List<List<Word>> {
   // The rows have the same words in the same order, and a line of code has a row to itself.
   claim joined(result) == words
   claim every row in result {
@@ -11,9 +13,10 @@ pub fn wrap(words: [Word], width: Int) -> List<List<Word>> {
   }
 
   var rows = List<List<Word>>(), row = List<Word>(), used = 0
-  for word in words {
-    // A row that began with ">" would be read as a deeper quotation.
-    fits = used + word.text.char_count() <= width or word.text.starts_with(">")
+  for at, word in words {
+    fits = is_glued(word)
+      or used + word.text.char_count() + (if is_strict { glued_width(words, at + 1) } else { 0 })
+        <= width
     runs_on = word.opening == :space and fits and not word.is_code
     if row.first() is some(first) and (first.is_code or not runs_on) {
       rows.push(replace(edit row, []))
@@ -26,6 +29,22 @@ pub fn wrap(words: [Word], width: Int) -> List<List<Word>> {
 
   if not row.is_empty() { rows.push(row) }
   rows
+}
+
+// A row that began with ">" would be read as a deeper quotation.
+fn is_glued(word: Word) -> Bool {
+  word.opening == :space and not word.is_code and word.text.starts_with(">")
+}
+
+// The columns that the glued words from `start` take, with the space before each.
+fn glued_width(words: [Word], start: Int) -> Int {
+  var columns = 0, at = start
+  while at < words.size and is_glued(words[at]) {
+    columns += 1 + words[at].text.char_count()
+    at += 1
+  }
+
+  columns
 }
 
 pub spec fn spaced(row: [Word]) -> [u8] { row.map(word => word.text.bytes).join(" ") }
@@ -47,11 +66,11 @@ pub fn gap_before(word: Word) -> Int {
 }
 
 // Wraps a passage, and gives each empty line in it a row with no words.
-pub fn lay_out(words: [Word], width: Int) -> List<List<Word>> {
+pub fn lay_out(words: [Word], width: Int, is_strict: Bool = false) -> List<List<Word>> {
   claim joined(result) == words
   claim every row in result { row.size == 1 or row.all(word => not word.is_code) }
 
-  all = wrap(words, width)
+  all = wrap(words, width, is_strict)
   var rows = List<List<Word>>()
   for i, row in all {
     invariant joined(rows) == joined(all[..i])

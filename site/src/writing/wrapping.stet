@@ -2,6 +2,8 @@
 
 pub type Width = Int where 50 <= it <= 120
 
+pub const default_width: Width = 76
+
 const tag_names: List<Text> = ["Fixes:", "Link:", "Closes:", "Cc:"]
 
 // Wraps each line by itself. With no width, the text stays as it is.

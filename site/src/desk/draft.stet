@@ -6,7 +6,7 @@ import ../thread/word { Word }
 import ../writing/frame as framing { Frame }
 import ../writing/pieces { Trim }
 import ../writing/reply { Choice }
-import ../writing/wrapping { default_width }
+import ../writing/wrapping { Setting, default_width }
 import ./cast
 import ./inbox
 import ./trims
@@ -16,6 +16,10 @@ data Pick is Json { anchor: Anchor, is_quoted: Bool, answer: Text = "" }
 
 live saved = storage.slot("reply", List<Pick>())
 live saved_frame = storage.slot("frame", Frame {})
+live saved_width = storage.slot("width", "{default_width}")
+
+pub live typed_width = @saved_width.value
+pub live wrap_at = Setting.read(@typed_width)
 
 live picks = by_passage(@saved.value)
 
@@ -36,9 +40,9 @@ pub live choices = Map.of(@ticked.keys(), passage => {
 })
 
 pub live quotes = reply.plan(inbox.thread, inbox.turns, @choices)
-live exchanges = reply.write(inbox.thread, cast.speakers, @quotes, @choices, default_width)
+live exchanges = reply.write(inbox.thread, cast.speakers, @quotes, @choices, @wrap_at.width)
 pub live frame = @saved_frame.value
-pub live text = @frame.around(@exchanges, default_width)
+pub live text = @frame.around(@exchanges, @wrap_at.width)
 
 // Removing an email can join two passages, and then their answers are joined too.
 fn by_passage(all: [Pick]) -> Map<Int, Pick> {
@@ -72,6 +76,7 @@ pub fn set_answer(passage: Int, answer: Str) {
 
 pub fn set_opening(words: Str) { @saved_frame.change(it => it.opening = words) }
 pub fn set_closing(words: Str) { @saved_frame.change(it => it.closing = words) }
+pub fn set_width(typed: Str) { @saved_width.set(typed) }
 
 pub fn set_note(passage: Int, word: Int, text: Str) {
   trims.set_note(passage, word, text)
@@ -196,6 +201,7 @@ pub fn secure() {
   })
 }
 
+// The width stays.
 pub fn clear() {
   @saved.set([])
   @saved_frame.set(Frame {})

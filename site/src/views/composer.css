@@ -20,8 +20,13 @@ textarea { width: 100%; min-height: 2.25rem; margin-block-start: 0.5rem }
 
 .preview h2 { margin: 0; margin-inline-end: auto; font-size: 0.9375rem }
 
+.width { display: flex; align-items: center; gap: 0.625rem; padding: 0.5rem 1rem; border-block-end: 1px solid var(--border); font-size: 0.8125rem }
+.width label { flex: none; margin: 0; color: var(--muted-foreground); font-size: inherit; font-weight: 500 }
+.width input { flex: none; width: 4rem }
+.width p { margin: 0 }
+
 pre {
-  max-height: calc(100dvh - 10rem);
+  max-height: calc(100dvh - 13.5rem);
   margin: 0;
   padding: 1rem;
   overflow: auto;

@@ -4,6 +4,7 @@ import ../desk/cast
 import ../desk/draft
 import ../desk/inbox
 import ../writing/blocks { excerpt }
+import ../writing/wrapping { default_width }
 import ./export { EmailButton, ExportButtons }
 import ./header_form { HeaderForm }
 import ./screens
@@ -48,6 +49,7 @@ pub view Composer() {
           <EmailButton/>
           <ExportButtons text={draft.text} noun="reply" is_primary/>
         </header>
+        <WidthField/>
         <pre tabindex="0">
           for i, line in draft.text.lines() key i {
             <span class.quoted={line.starts_with(">")}>"{line}\n"</span>
@@ -56,6 +58,26 @@ pub view Composer() {
       </section>
     </div>
   }
+}
+
+view WidthField() {
+  <div class="width">
+    <label for="wrap-at">"Wrap at"</label>
+    <input
+      id="wrap-at"
+      inputmode="numeric"
+      autocomplete="off"
+      aria-invalid={draft.wrap_at.is_mistake}
+      aria-describedby="wrap-notes"
+      value={draft.typed_width}
+      on.input={draft.set_width(value)}
+    />
+    <div id="wrap-notes" role="status">
+      if draft.wrap_at.is_mistake {
+        <p class="danger">"Give a whole number from 50 to 120. Until then it's {default_width}."</p>
+      }
+    </div>
+  </div>
 }
 
 view Answer(passage: Int) {

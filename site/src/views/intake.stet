@@ -72,7 +72,7 @@ pub action start_over() {
   is_sure = await dialog.confirm(
     "Start over?",
     detail: "This erases the emails, your corrections and your reply from this browser. "
-      + "Your name and address are kept.",
+      + "Your name and address are kept. So is the width of your replies.",
     accept: "Erase them",
     is_destructive: true,
   )

@@ -6,6 +6,18 @@ pub const default_width: Width = 76
 
 const tag_names: List<Text> = ["Fixes:", "Link:", "Closes:", "Cc:"]
 
+// What "Wrap at" holds. An empty field gives no width.
+pub data Setting { width: Width?, is_mistake: Bool = false }
+
+pub fn Setting.read(typed: Str) -> Setting {
+  if typed.is_blank() { return Setting { width: none } }
+  if typed.trim().to_int() is some(number) and Width.of(number) is some(width) {
+    return Setting { width }
+  }
+
+  Setting { width: default_width, is_mistake: true }
+}
+
 // Wraps each line by itself. With no width, the text stays as it is.
 pub fn wrap(text: Str, width: Width?) -> Text {
   columns = width else return text

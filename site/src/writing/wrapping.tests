@@ -4,6 +4,14 @@ const short = "bbbbb"
 
 fn at_50(text: Str) -> List<Text> { wrap(text, 50).split('\n').list().map(line => "{line}") }
 
+test "the width is a whole number from 50 to 120, and anything else counts as 76" {
+  expect ["50", " 72 ", "120"].map(typed => Setting.read(typed))
+    == [Setting { width: 50 }, Setting { width: 72 }, Setting { width: 120 }]
+  expect Setting.read(each("", " ")) == Setting { width: none }
+  expect Setting.read(each("49", "121", "-72", "72.0", "7 2", "1e2", "9".repeat(30)))
+    == Setting { width: 76, is_mistake: true }
+}
+
 test "a line breaks at the last space that fits, counting characters and not bytes" {
   expect at_50("{long} {short} c") == ["{long} {short}", "c"]
   expect at_50("{long} {short}b c") == [long, "{short}b c"]

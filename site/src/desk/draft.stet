@@ -43,6 +43,7 @@ pub live quotes = reply.plan(inbox.thread, inbox.turns, @choices)
 live exchanges = reply.write(inbox.thread, cast.speakers, @quotes, @choices, @wrap_at.width)
 pub live frame = @saved_frame.value
 pub live text = @frame.around(@exchanges, @wrap_at.width)
+pub live long_lines = wrapping.count_long_lines(@text, @wrap_at.width)
 
 // Removing an email can join two passages, and then their answers are joined too.
 fn by_passage(all: [Pick]) -> Map<Int, Pick> {

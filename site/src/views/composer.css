@@ -34,9 +34,9 @@ pre {
   background: none;
   border: 0;
   tab-size: 8;
+  white-space: pre;
 }
 
-pre > :not(.quoted) { white-space: pre-wrap }
 .quoted { color: var(--muted-foreground) }
 
 .tray {

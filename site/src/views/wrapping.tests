@@ -1,5 +1,6 @@
 // The reply is wrapped at the width in "Wrap at".
 import test_tabs { BrowserTab, css }
+import extra/mime
 import ./pages { open_with }
 import ./patch_thread { answer_piece, body, toggle }
 
@@ -147,6 +148,63 @@ test "a nested quotation, an answer inside it, and the opening and closing words
     Maren
 
     """
+}
+
+// Checks that the copy and both downloads have this text, and returns the .eml's encoding.
+fn expect_sent(tab: BrowserTab, text: Str) -> Text? {
+  expect body(tab) == text
+  for step in ["Download the reply", "Download as email"] { tab.click(step) }
+  [plain, email] = tab.downloads() else panic("there should be two files")
+  (message, flaws) = mime.parse(email.text().bytes, mime.Limits {})
+  expect plain.text() == text and flaws.is_empty() and message.body == text.replace("\n", "\r\n")
+  message.headers.fields()
+    .first_where(field => field.name == "Content-Transfer-Encoding")
+    .map(field => "{mime.decode_header_text(field.unfolded_value())}")
+}
+
+test "a long word and two tags stay over the width, and are counted, but stop nothing" {
+  link = "https://bugs.example.org/show_bug.cgi?id=1234567890&comment=42"
+  tags = """
+    Fixes: 0123456789ab ("mm: check the size before it is scaled")
+    Reviewed-by: Maren Holt <maren.holt@kernel.example.org>
+    """
+  tab = answer_ann("The report is at {link} if you want it.\n\n{tags}")
+  tab.type("Wrap at", "50")
+  expect notes(tab) == ["3 lines are over the width."]
+  _ = expect_sent(tab, "{quoted_at_50}\nThe report is at\n{link}\nif you want it.\n\n{tags}\n")
+  tab.type("Wrap at", "55")
+  expect notes(tab) == ["2 lines are over the width."]
+  tab.type("Wrap at", "")
+  expect notes(tab).is_empty()
+}
+
+test "a long attribution, line of code or closing word is counted too" {
+  name = "Annabella Wilhelmina Featherstonehaugh-Cholmondeley"
+  tab = open_with("From: {name}\n\n\treturn {"x".repeat(50)};")
+  toggle(tab, ["return {"x".repeat(50)};"])
+  tab.type("Closing words", "{"ë".repeat(76)}\n{"ë".repeat(77)}")
+  expect notes(tab) == ["1 line is over the width."]
+  tab.type("Wrap at", "50")
+  expect notes(tab) == ["4 lines are over the width."]
+  tab.type("Wrap at", "5")
+  expect notes(tab)[1..] == ["1 line is over the width."]
+}
+
+test "a paragraph of 300 words has the same 20 lines everywhere, and needs no binary email" {
+  tab = answer_ann("word ".repeat(300).trim_end())
+  text = "{quoted_at_76}\n{"{"word ".repeat(14)}word\n".repeat(20)}"
+  expect expect_sent(tab, text) == "8bit"
+  expect tab.texts(css(".preview pre span")).filter(line => not line.is_empty())
+    == text.lines().filter(line => not line.is_empty()).map(line => "{line}")
+}
+
+test "the preview breaks no line of its own, even on a phone" {
+  tab = answer_ann(answer)
+  tab.resize(360, 740)
+  tab.type("Wrap at", each("120", ""))
+  heights = tab.bounding_boxes(css(".preview pre span")).map(box => box.height)
+  expect heights.max() == heights.first() and tab.overflows_horizontally(css(".preview pre"))
+  expect not tab.overflows_horizontally(css("html"))
 }
 
 test "the conversation doesn't follow the width" {

@@ -24,6 +24,12 @@ pub fn wrap(text: Str, width: Width?) -> Text {
   text.split('\n').list().flat_map(line => wrap_line(line, columns)).join("\n")
 }
 
+// With no width, no line is too long.
+pub fn count_long_lines(text: Str, width: Width?) -> Int {
+  columns = width else return 0
+  text.lines().count(line => line.char_count() > columns)
+}
+
 fn wrap_line(line: Str, width: Width) -> List<Text> {
   if is_tag(line) { return [line] }
   var rows = List<Text>(), rest = line

@@ -201,6 +201,10 @@ cover a line that's wrongly taken for an attribution or a signature.
   break in it, splitting a passage into pieces, placing the opening and closing words, and keeping your
   ticks, cuts and answers with their words as the thread changes.
 
+**Wrapping loses, adds and reorders no word.**
+- Proved: each text that you type has the same words in the same order once it's wrapped, and with no
+  width wrapping leaves it as it is. The proofs about quoted words, above, hold at every width.
+
 **The email goes only to the addresses that the page shows, and nothing can add a field to its header.**
 - Proved: no address is in To and Cc twice, and yours isn't there. Unless you edit those fields, each entry
   is from the From, Reply-To, To or Cc that was read, or is a sender who was found to be quoted.

@@ -1,5 +1,7 @@
 // Wraps what the reader types into her reply, at the width that she chose.
 
+part proofs/wrapping
+
 pub type Width = Int where 50 <= it <= 120
 
 pub const default_width: Width = 76
@@ -20,8 +22,23 @@ pub fn Setting.read(typed: Str) -> Setting {
 
 // Wraps each line by itself. With no width, the text stays as it is.
 pub fn wrap(text: Str, width: Width?) -> Text {
+  // No word is lost, added, split or moved.
+  claim result.bytes.word_list() == text.bytes.word_list()
+  claim if width is none { result == text }
+
   columns = width else return text
-  text.split('\n').list().flat_map(line => wrap_line(line, columns)).join("\n")
+  lines = text.split('\n').list()
+  var rows = List<Text>()
+  for at, line in lines {
+    invariant words_in(rows) == words_in(lines[..at])
+
+    rows.extend(wrap_line(line, columns))
+  }
+
+  proof parts_rejoin(text, lines, "\n")
+  proof words_of_lines(lines)
+  proof words_of_lines(rows)
+  rows.join("\n")
 }
 
 // With no width, no line is too long.
@@ -31,9 +48,14 @@ pub fn count_long_lines(text: Str, width: Width?) -> Int {
 }
 
 fn wrap_line(line: Str, width: Width) -> List<Text> {
+  claim words_in(result) == line.bytes.word_list()
+
   if is_tag(line) { return [line] }
   var rows = List<Text>(), rest = line
   while find_break(rest, width) is some(at) {
+    invariant words_in(rows) + rest.bytes.word_list() == line.bytes.word_list()
+
+    proof words_at_break(rest, at)
     rows.push(rest[..at])
     rest = rest[at..].trim_start()
     if rest.is_empty() { return rows }
@@ -51,6 +73,8 @@ fn is_tag(line: Str) -> Bool {
 
 // Finds the last break that fits, or else the first that there is. A line that fits needs none.
 fn find_break(line: Str, width: Width) -> Int? {
+  claim if result is some(at) { 0 <= at < line.size and line[at].is_space() }
+
   limit = line.first_chars(width).size
   if limit == line.size { return none }
   for at in reverse 0..=limit {

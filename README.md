@@ -205,6 +205,10 @@ cover a line that's wrongly taken for an attribution or a signature.
 - Proved: each text that you type has the same words in the same order once it's wrapped, and with no
   width wrapping leaves it as it is. The proofs about quoted words, above, hold at every width.
 
+**No line that can be wrapped is over the width.**
+- Proved: once a text that you typed is wrapped, each of its lines fits, or is a tag just as you typed it,
+  or has no word after its first but those that start with `>`. A tag, or a line that fits, isn't broken.
+
 **The email goes only to the addresses that the page shows, and nothing can add a field to its header.**
 - Proved: no address is in To and Cc twice, and yours isn't there. Unless you edit those fields, each entry
   is from the From, Reply-To, To or Cc that was read, or is a sender who was found to be quoted.

@@ -26,11 +26,28 @@ pub fn wrap(text: Str, width: Width?) -> Text {
   claim result.bytes.word_list() == text.bytes.word_list()
   claim if width is none { result == text }
 
+  // Only a tag as it was typed, or a line that can't be wrapped, is over the width.
+  claim if width is some(columns) {
+    every row in result.bytes.parts('\n') {
+      is_settled(row, columns) or (opens_with_tag(row) and text.bytes.parts('\n').has(row))
+    }
+  }
+
+  // A tag, or a line that fits, comes through whole.
+  claim every line in text.bytes.parts('\n') {
+    if width is some(columns) and stays_whole(line, columns) { result.bytes.parts('\n').has(line) }
+  }
+
   columns = width else return text
   lines = text.split('\n').list()
   var rows = List<Text>()
   for at, line in lines {
     invariant words_in(rows) == words_in(lines[..at])
+    invariant rows.size >= at and every row in rows {
+      not row.has('\n') and (is_settled(row, columns) or (opens_with_tag(row) and lines.has(row)))
+    }
+
+    invariant every above in lines[..at] { not stays_whole(above, columns) or rows.has(above) }
 
     rows.extend(wrap_line(line, columns))
   }
@@ -38,6 +55,7 @@ pub fn wrap(text: Str, width: Width?) -> Text {
   proof parts_rejoin(text, lines, "\n")
   proof words_of_lines(lines)
   proof words_of_lines(rows)
+  proof lines_split_again(rows)
   rows.join("\n")
 }
 
@@ -48,12 +66,19 @@ pub fn count_long_lines(text: Str, width: Width?) -> Int {
 }
 
 fn wrap_line(line: Str, width: Width) -> List<Text> {
-  claim words_in(result) == line.bytes.word_list()
+  claim words_in(result) == line.bytes.word_list() and result.size > 0
+  claim if not line.has('\n') { result.all(row => not row.has('\n')) }
+  claim if stays_whole(line, width) {
+    result == [line]
+  } else {
+    result.all(row => is_settled(row, width))
+  }
 
   if is_tag(line) { return [line] }
   var rows = List<Text>(), rest = line
   while find_break(rest, width) is some(at) {
     invariant words_in(rows) + rest.bytes.word_list() == line.bytes.word_list()
+    invariant rows.all(row => is_settled(row, width))
 
     proof words_at_break(rest, at)
     rows.push(rest[..at])
@@ -67,6 +92,8 @@ fn wrap_line(line: Str, width: Width) -> List<Text> {
 
 // Tools read a tag from one line.
 fn is_tag(line: Str) -> Bool {
+  claim result == opens_with_tag(line)
+
   first_word = line.bytes[..line.bytes.find_where(byte => byte.is_space()) else line.size]
   first_word.ends_with("-by:") or tag_names.any(name => line.starts_with(name))
 }
@@ -74,25 +101,52 @@ fn is_tag(line: Str) -> Bool {
 // Finds the last break that fits, or else the first that there is. A line that fits needs none.
 fn find_break(line: Str, width: Width) -> Int? {
   claim if result is some(at) { 0 <= at < line.size and line[at].is_space() }
+  claim is_settled(line.bytes[..result else line.size], width)
+  claim if line.char_count() <= width { result is none }
 
   limit = line.first_chars(width).size
   if limit == line.size { return none }
   for at in reverse 0..=limit {
+    proof fewer_characters(line.bytes[..limit], at)
     if can_break(line, at) { return at }
   }
 
   for at in limit + 1..line.size {
+    proof settled_without_break(line, at, width)
     if can_break(line, at) { return at }
   }
 
+  proof settled_without_break(line, line.size, width)
   none
 }
 
 // A break is where a run of spaces starts, unless that's an indent.
 fn can_break(line: Str, at: Int) -> Bool {
+  proved require 0 <= at < line.size
+  claim result == is_break(line, at)
+
   if not line[at].is_space() or (at > 0 and line[at - 1].is_space()) { return false }
   below = line[at..].trim_start()
 
   // A row that began with ">" would be read as a quotation.
   below.is_empty() or (at > 0 and not below.starts_with(">"))
+}
+
+// A line fits, or else each of its words after the first starts with ">".
+spec fn is_settled(line: [u8], width: Int) -> Bool {
+  line.char_count() <= width or every at in line.word_start(0) + 1..line.size {
+    line[at].is_space() or not line[at - 1].is_space() or line[at] == '>'
+  }
+}
+
+spec fn stays_whole(line: [u8], width: Int) -> Bool {
+  line.char_count() <= width or opens_with_tag(line)
+}
+
+spec fn opens_with_tag(line: [u8]) -> Bool {
+  line[..line.word_end(0)].ends_with("-by:")
+    or line.starts_with("Fixes:")
+    or line.starts_with("Link:")
+    or line.starts_with("Closes:")
+    or line.starts_with("Cc:")
 }

@@ -41,3 +41,48 @@ proof fn words_of_lines(lines: [[u8]]) {
     words_after_spaces("\n" + lines[lines.size - 1], 1)
   }
 }
+
+proof fn lines_split_again(lines: [[u8]]) {
+  require lines.size > 0 and lines.all(line => not line.has('\n'))
+  claim lines.join("\n").parts('\n') == lines
+
+  (above, last) = (lines[..lines.size - 1], lines[lines.size - 1])
+  parts_join(above.join("\n"), '\n', last)
+  if above.size > 0 { lines_split_again(above) }
+}
+
+proof fn fewer_characters(text: [u8], end: Int) {
+  require 0 <= end <= text.size
+  claim text[..end].char_count() <= text.char_count()
+
+  if end < text.size { fewer_characters(text[..text.size - 1], end) }
+}
+
+spec fn is_break(line: [u8], at: Int) -> Bool {
+  require 0 <= at < line.size
+
+  next = line.word_start(at)
+  line[at].is_space()
+    and (at == 0 or not line[at - 1].is_space())
+    and (next == line.size or (at > 0 and line[next] != '>'))
+}
+
+// A space between two words is in a run of them, which would have a break at its start.
+proof fn sign_follows(line: [u8], at: Int) {
+  require line.word_start(0) <= at < line.size and line[at].is_space()
+  require every before in 0..=at { not is_break(line, before) }
+  claim line.get(line.word_start(at)) == '>'
+
+  if line[at - 1].is_space() { sign_follows(line, at - 1) }
+}
+
+proof fn settled_without_break(line: [u8], end: Int, width: Int) {
+  require 0 <= end <= line.size and every at in 0..end { not is_break(line, at) }
+  claim is_settled(line[..end], width)
+
+  prove every at in line.word_start(0) + 1..end {
+    line[at].is_space() or not line[at - 1].is_space() or line[at] == '>'
+  } by {
+    if line[at - 1].is_space() { sign_follows(line, at - 1) }
+  }
+}

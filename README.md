@@ -193,8 +193,8 @@ cover a line that's wrongly taken for an attribution or a signature.
 - Proved, given which words are left out and which are answered: the reply's plan has just the picked
   passages, in the conversation's order. Their text has each kept word once and in order, under an
   attribution of that passage's own message. An answer under a piece comes straight after the word that
-  it's tied to, and only if that's kept, and a passage's own answer comes last. There's nothing else but
-  markers, blank lines and `[...]`.
+  it's tied to, and only if that's kept, and a passage's own answer comes last. Answers are wrapped, as
+  below. There's nothing else but markers, blank lines and `[...]`.
 - Proved: a trim that's accepted does just what its button says to the words of its range, and leaves some
   word kept. With no opening or closing words, nothing is added around the text.
 - Only tested: how deep each passage is quoted, where `[...]` goes, that a name or a date has no line
@@ -208,6 +208,12 @@ cover a line that's wrongly taken for an attribution or a signature.
 **No line that can be wrapped is over the width.**
 - Proved: once a text that you typed is wrapped, each of its lines fits, or is a tag just as you typed it,
   or has no word after its first but those that start with `>`. A tag, or a line that fits, isn't broken.
+- Proved: unless the field is empty, each line of quoted words fits with its markers, or has at most 40
+  characters after them, or has no word after its first but those that start with `>`. A line of code
+  counts as one word.
+- Only tested: reading the field, handing its width to the reply and to the opening and closing words, that
+  a break is at the last space that fits, which spaces stay, that no new line starts with `>`, and counting
+  the long lines.
 
 **The email goes only to the addresses that the page shows, and nothing can add a field to its header.**
 - Proved: no address is in To and Cc twice, and yours isn't there. Unless you edit those fields, each entry
@@ -300,7 +306,7 @@ with a line break.
 |-|-|
 | reading/ | The stages that read one email |
 | thread/ | Matching copies, telling versions apart, ordering words, linking answers, naming speakers, and keeping cuts with their words |
-| writing/ | The reply, its header and its .eml, the transcript, and the paragraphs that the page draws |
+| writing/ | The reply, its wrapping, its header and its .eml, the transcript, and the paragraphs that the page draws |
 | desk/ | The page's saved state |
 | views/ | The page |
 | list_mail/ | Tests of each rule for kernel list mail, on examples and on drawn emails, alone and mixed |

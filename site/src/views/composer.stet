@@ -77,7 +77,9 @@ view WidthField() {
         <p class="danger">"Give a whole number from 50 to 120. Until then it's {default_width}."</p>
       }
       if draft.long_lines > 0 {
-        <p class="warning">"{draft.long_lines.with_noun("line is", "lines are")} over the width."</p>
+        <p class="warning">
+          "{draft.long_lines.with_noun("line is", "lines are")} over the width."
+        </p>
       }
     </div>
   </div>

@@ -97,12 +97,12 @@ fn lay_out(thread: Thread, quotes: [Quote], picks: Map<Int, Choice>, width: Widt
   // A reader finds each kept word once, in order and under its own attribution, with each answer
   // straight after its word or its passage, and finds no other word.
   claim read_back(result) == quotes.flat_map(quote => meant(thread, quote, picks))
-  claim has_code_alone(result)
+  claim has_code_alone(result) and are_settled(result, width)
 
   var all = List<Row>(), open = List<Int>()
   for i, quote in quotes {
     invariant read_back(all) == quotes[..i].flat_map(each => meant(thread, each, picks))
-    invariant voices_after(all) == open and has_code_alone(all)
+    invariant voices_after(all) == open and has_code_alone(all) and are_settled(all, width)
 
     introduced = open.common_prefix(quote.voices).size
     if i > 0 { add_gap(edit all, quotes[i - 1], quote, introduced) }
@@ -121,7 +121,7 @@ fn lay_out(thread: Thread, quotes: [Quote], picks: Map<Int, Choice>, width: Widt
 // If something was left out, a passage mustn't seem to follow on from the one above, or answer it.
 fn add_gap(edit all: List<Row>, above: Quote, below: Quote, introduced: Int) {
   claim read_back(all) == read_back(old all) and voices_after(all) == voices_after(old all)
-  claim if has_code_alone(old all) { has_code_alone(all) }
+  claim quotes_no_more(all, old all)
 
   if all.last() is some(:answer(_)) { return all.push(:blank(0)) }
   depth = below.voices.size
@@ -137,7 +137,7 @@ fn add_gap(edit all: List<Row>, above: Quote, below: Quote, introduced: Int) {
 // An answer already shows that the quotation breaks off, and so does a mark just above.
 fn add_cut(edit all: List<Row>, depth: Size) {
   claim read_back(all) == read_back(old all) and voices_after(all) == voices_after(old all)
-  claim if has_code_alone(old all) { has_code_alone(all) }
+  claim quotes_no_more(all, old all)
 
   match all {
     [.., :answer(_)] | [.., :answer(_), :blank(_)] => {}
@@ -149,7 +149,7 @@ fn add_cut(edit all: List<Row>, depth: Size) {
 fn add_attributions(edit all: List<Row>, voices: [Int], introduced: Size) {
   proved require introduced < voices.size and voices[..introduced].is_prefix_of(voices_after(all))
   claim read_back(all) == read_back(old all) and voices_after(all) == voices
-  claim if has_code_alone(old all) { has_code_alone(all) }
+  claim quotes_no_more(all, old all)
 
   for level in introduced..voices.size { all.push(:attribution(level, voices[level])) }
 }
@@ -157,6 +157,7 @@ fn add_attributions(edit all: List<Row>, voices: [Int], introduced: Size) {
 fn add_passage(edit all: List<Row>, words: [Word], choice: Choice, depth: Size, width: Width?) {
   spec voice = voices_after(old all).get(depth - 1)
   claim if has_code_alone(old all) { has_code_alone(all) }
+  claim if are_settled(old all, width) { are_settled(all, width) }
   claim voices_after(all) == voices_after(old all)
   claim read_back(all)
     == read_back(old all) + kept(voice, words, choice, words.size) + answered(choice.answer)
@@ -189,6 +190,7 @@ fn add_passage(edit all: List<Row>, words: [Word], choice: Choice, depth: Size, 
 
 fn add_words(edit all: List<Row>, words: [Word], depth: Size, width: Width?) {
   claim if has_code_alone(old all) { has_code_alone(all) }
+  claim if are_settled(old all, width) { are_settled(all, width) }
   claim voices_after(all) == voices_after(old all)
   claim read_back(all)
     == read_back(old all) + quoted_from(voices_after(old all).get(depth - 1), words)
@@ -206,7 +208,7 @@ fn add_words(edit all: List<Row>, words: [Word], depth: Size, width: Width?) {
 }
 
 fn add_answer(edit all: List<Row>, answer: Str) {
-  claim if has_code_alone(old all) { has_code_alone(all) }
+  claim quotes_no_more(all, old all)
   claim voices_after(all) == voices_after(old all)
   claim read_back(all) == read_back(old all) + answered(answer)
 
@@ -295,6 +297,19 @@ spec fn has_code_alone(all: [Row]) -> Bool {
   every row in all {
     if row is :quoted(_, words) { words.size == 1 or words.all(word => not word.is_code) }
   }
+}
+
+// Each quoted row that can be wrapped fits with its markers, or has at most 40 columns after them.
+spec fn are_settled(all: [Row], width: Width?) -> Bool {
+  every row in all {
+    if width is some(columns) and row is :quoted(depth, words) {
+      rows.is_settled(words, max(columns - 2 * depth, 40))
+    }
+  }
+}
+
+spec fn quotes_no_more(all: [Row], before: [Row]) -> Bool {
+  every row in all { row is not :quoted(_, _) or before.has(row) }
 }
 
 spec fn spelled(row: Row, thread: Thread, speakers: [Speaker], width: Width?) -> [u8] {

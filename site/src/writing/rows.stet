@@ -2,18 +2,27 @@
 import ../thread/passages { joined }
 import ../thread/word { Word }
 
+part proofs/rows
+
 // Breaks where the speaker did, and wherever a row of prose would be wider than `width`. No row
 // starts with a word that's glued to the one before. It sticks out, or if `is_strict` takes that
 // one down with it.
 pub fn wrap(words: [Word], width: Int, is_strict: Bool) -> List<List<Word>> {
   // The rows have the same words in the same order, and a line of code has a row to itself.
   claim joined(result) == words
-  claim every row in result {
-    row.size == 1 or (row.size > 1 and row.all(word => not word.is_code))
-  }
+  claim every row in result { row.size > 0 and has_code_alone(row) }
+  claim if is_strict { result.all(row => is_settled(row, width)) }
 
   var rows = List<List<Word>>(), row = List<Word>(), used = 0
   for at, word in words {
+    invariant rows.all(above => above.size > 0 and has_code_alone(above)) and has_code_alone(row)
+    invariant used == columns_of(row)
+    invariant if is_strict {
+      rows.all(above => is_settled(above, width))
+        and (is_one_piece(row) or used + glued_columns(words, at) <= width + 1)
+    }
+
+    proof spaced_columns(row)
     fits = is_glued(word)
       or used + word.text.char_count() + (if is_strict { glued_width(words, at + 1) } else { 0 })
         <= width
@@ -27,6 +36,7 @@ pub fn wrap(words: [Word], width: Int, is_strict: Bool) -> List<List<Word>> {
     used += word.text.char_count() + 1
   }
 
+  proof spaced_columns(row)
   if not row.is_empty() { rows.push(row) }
   rows
 }
@@ -37,9 +47,13 @@ fn is_glued(word: Word) -> Bool {
 }
 
 // The columns that the glued words from `start` take, with the space before each.
-fn glued_width(words: [Word], start: Int) -> Int {
+fn glued_width(words: [Word], start: Size) -> Int {
+  claim result == glued_columns(words, start)
+
   var columns = 0, at = start
   while at < words.size and is_glued(words[at]) {
+    invariant columns + glued_columns(words, at) == glued_columns(words, start)
+
     columns += 1 + words[at].text.char_count()
     at += 1
   }
@@ -48,6 +62,17 @@ fn glued_width(words: [Word], start: Int) -> Int {
 }
 
 pub spec fn spaced(row: [Word]) -> [u8] { row.map(word => word.text.bytes).join(" ") }
+
+spec fn has_code_alone(row: [Word]) -> Bool { row.size == 1 or row.all(word => not word.is_code) }
+
+// A row fits, or else there's nowhere to break it.
+pub spec fn is_settled(row: [Word], width: Int) -> Bool {
+  spaced(row).char_count() <= width or is_one_piece(row)
+}
+
+spec fn is_one_piece(row: [Word]) -> Bool {
+  every at in 1..row.size { row[at].text.starts_with(">") }
+}
 
 pub fn text_of(row: [Word]) -> Text {
   claim result == spaced(row)
@@ -68,7 +93,8 @@ pub fn gap_before(word: Word) -> Int {
 // Wraps a passage, and gives each empty line in it a row with no words.
 pub fn lay_out(words: [Word], width: Int, is_strict: Bool = false) -> List<List<Word>> {
   claim joined(result) == words
-  claim every row in result { row.size == 1 or row.all(word => not word.is_code) }
+  claim every row in result { has_code_alone(row) }
+  claim if is_strict { result.all(row => is_settled(row, width)) }
 
   all = wrap(words, width, is_strict)
   var rows = List<List<Word>>()

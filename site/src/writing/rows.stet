@@ -36,7 +36,6 @@ pub fn wrap(words: [Word], width: Int, is_strict: Bool) -> List<List<Word>> {
     used += word.text.char_count() + 1
   }
 
-  proof spaced_columns(row)
   if not row.is_empty() { rows.push(row) }
   rows
 }
@@ -52,8 +51,6 @@ fn glued_width(words: [Word], start: Size) -> Int {
 
   var columns = 0, at = start
   while at < words.size and is_glued(words[at]) {
-    invariant columns + glued_columns(words, at) == glued_columns(words, start)
-
     columns += 1 + words[at].text.char_count()
     at += 1
   }

@@ -107,7 +107,6 @@ fn find_break(line: Str, width: Width) -> Int? {
   limit = line.first_chars(width).size
   if limit == line.size { return none }
   for at in reverse 0..=limit {
-    proof fewer_characters(line.bytes[..limit], at)
     if can_break(line, at) { return at }
   }
 

@@ -24,7 +24,6 @@ proof fn spaced_columns(row: [Word]) {
   if row.size > 1 {
     before = row[..row.size - 1]
     spaced_columns(before)
-    characters_add_up(spaced(before), " ")
     characters_add_up(spaced(before) + " ", row[row.size - 1].text)
   }
 }

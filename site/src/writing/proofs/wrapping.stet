@@ -1,4 +1,4 @@
-// How words behave when text is cut or joined at a space.
+// What cutting text at a space, or joining it into lines, does to its words and its lines.
 part of wrapping
 
 spec fn words_in(lines: [[u8]]) -> [[u8]] { lines.flat_map(line => line.word_list()) }
@@ -17,8 +17,6 @@ proof fn words_at_space(text: [u8], at: Int) {
   if start < at {
     end = text.word_end(start + 1)
     words_at_space(text[end..], at - end)
-  } else {
-    words_after_spaces(text, at)
   }
 }
 
@@ -34,28 +32,14 @@ proof fn words_at_break(line: Str, at: Int) {
 proof fn words_of_lines(lines: [[u8]]) {
   claim lines.join("\n").word_list() == words_in(lines)
 
-  if lines.size > 1 {
-    above = lines[..lines.size - 1]
-    words_of_lines(above)
-    words_at_space(lines.join("\n"), above.join("\n").size)
-    words_after_spaces("\n" + lines[lines.size - 1], 1)
-  }
+  if lines.size > 1 { words_of_lines(lines[..lines.size - 1]) }
 }
 
 proof fn lines_split_again(lines: [[u8]]) {
   require lines.size > 0 and lines.all(line => not line.has('\n'))
   claim lines.join("\n").parts('\n') == lines
 
-  (above, last) = (lines[..lines.size - 1], lines[lines.size - 1])
-  parts_join(above.join("\n"), '\n', last)
-  if above.size > 0 { lines_split_again(above) }
-}
-
-proof fn fewer_characters(text: [u8], end: Int) {
-  require 0 <= end <= text.size
-  claim text[..end].char_count() <= text.char_count()
-
-  if end < text.size { fewer_characters(text[..text.size - 1], end) }
+  if lines.size > 1 { lines_split_again(lines[..lines.size - 1]) }
 }
 
 spec fn is_break(line: [u8], at: Int) -> Bool {

@@ -133,96 +133,99 @@ lines are reported. It's saved as you typed it, and Start over keeps it.
 
 ## Its rules
 
-Reading email takes guesses: what's a marker, an attribution, a spilled word, a signature, code or a
-repeat. **Those guesses are only tested, and can be wrong,** which is why Stages shows them. The proofs
-say what holds whatever was guessed. They start from an email's body, so splitting a paste into emails
-and decoding them is only tested, and so is all that the page draws or saves. They're about calls that
-return: that untangling never panics or hangs is only tested, apart from the one loop named below. An
-index that isn't proved safe is checked at run time.
+Each rule in bold is what the page aims for, and only part of it is proved. REVIEWS.md has inputs that break
+some of them. These gaps are common to all:
 
-**No word is lost or made up.** Speech is every line that ends up as prose or code. So these proofs don't
-cover a line that's wrongly taken for an attribution or a signature.
-- Proved, of untangling as a whole: every word that's shown is a word of speech, with its exact text,
-  and isn't shown more often than it was pasted. Every word of speech is shown, or else each part of it
-  is in a word that's shown.
-- Proved, of finding repeats: the place that a word is matched with has all its parts, in order.
-- Two words count as equal whatever their spacing and the curl of their quotation marks. A mark such as
-  `[...]` that stands by itself doesn't count, and nor does a lone `>` in prose, so those can be lost or
-  gained when two copies are folded. Splitting at spaces and straightening the marks are only tested.
-- Only tested: that a word is folded into a copy of the same passage, and not just into an equal word.
+- **Reading email takes guesses, which are only tested and can be wrong.** They decide what's a marker, an
+  attribution, a wrapped line, a signature, code or a repeat, and Stages shows them. The proofs say what
+  holds whatever was guessed.
+- The proofs start from an email's body. Finding the headers, splitting a paste into emails and decoding
+  them are only tested, and so is all that the page draws, saves or copies.
+- Where a rule is proved "step by step", it's only tested that the steps fit together.
+- That the page never crashes or hangs is only tested, except that repairing wrapped lines is proved to end.
+
+**No word is lost or made up.** This covers speech, which is the text that's taken for prose or code. It
+doesn't cover what's wrongly taken for a header, a marker, an attribution or a signature.
+- Proved: every word that's shown was pasted with that exact text, and isn't shown more often than it was
+  pasted.
+- Proved: a word is dropped as a repeat only if an equal word is shown somewhere in the conversation. A line
+  of code is dropped only if it was matched with the same words in the same order, and each of them is shown.
+- Only tested: that the equal word is in a copy of the same passage. So the proofs alone wouldn't stop a
+  sentence from losing its "not" while another sentence has one.
+- Words count as equal whatever their spacing and the curl of their quotation marks, and that comparison is
+  only tested. A mark such as `[...]` that stands by itself isn't compared, and nor is a lone `>` in prose,
+  so those can be lost or gained when two copies are folded into one.
 
 **A repeated quotation appears once, under its original speaker, or is marked unattributed.**
-- Proved, step by step: a word that isn't folded is put in one message, once. That message has only
-  words from the copies that were matched with it, unless it names nobody. Its passages have just its
-  words, and the conversation has every passage exactly once.
-- Proved: given what was found about a message, your correction wins, then its header, then its
-  attribution. If attributions disagree, or nothing names the speaker, it's unattributed and doubtful.
-  A name from a signature alone is doubtful, and so is one that was found to have no marker behind it, to
-  be under a colon, or to be under an attribution that opens an email with no markers.
-- Only tested: that repeats are folded at all, matching copies with messages, finding the evidence for
-  each name, and that those steps fit together. That includes telling which names are one person's, which
-  can replace a header's name with another form of it. It also includes making a message of a quotation
-  under a colon, and which passages a correction covers.
+- Proved, step by step: each word that isn't dropped as a repeat is in just one message, and is shown once.
+  A message that names a speaker has only words from the copies that were matched with it.
+- Proved, given the names that were found for a message: your correction wins, then its header, then its
+  attribution. If there's no correction or header, and attributions disagree or nothing names the speaker,
+  it's unattributed and doubtful.
+- Proved: until you correct it, a name from a signature alone is doubtful. So is one whose words were found
+  to have no marker, to be under a colon, or to be under an attribution that opens an email with no markers.
+- Only tested: that the speaker is the right one, and that repeats are folded at all. That covers matching
+  copies with messages, finding the names and the doubts, which passages a correction covers, and telling
+  which names are one person's, which can replace a header's name with another form of it.
 
 **No speaker's words are reordered or reworded.**
-- Proved: a line of prose is split into exactly its words. If rewrapping strewed markers through it,
-  just the words that were found to be markers go, and those are all `>` signs. Finding them is only
-  tested. It can take a writer's own sign late in a paragraph's last line, and leaves the markers near one.
-- Proved, step by step: weaving a message together never swaps two words that are shown from the same
-  copy. Cutting it into passages, and wrapping those into rows, keeps every word in order. The
-  conversation never swaps two passages of one message, even if one is set apart under a colon.
-- Proved: repairing wrapped lines comes to an end, and leaves each line's text as it was.
-- Only tested: the order of words that come from different copies, placing each answer, and the
-  transcript.
+- Proved: a line of prose is split into exactly its words. Repairing a wrapped line leaves its text as it
+  was, and the only words that go are `>` signs that were taken for stray markers.
+- Proved, step by step: within one message, words that are shown from the same copy stay in order, and so do
+  the passages.
+- Only tested: the order of words from different copies, the order of messages, placing each answer, and
+  the conversation's copy and download. So an email that's wrongly taken for two can be shown out of order.
+- Only tested: finding the stray markers. That can take a writer's own `>` late in a paragraph's last line,
+  and leaves the markers near one.
 
 **Lines recognized as code keep their spacing exactly.**
-- Proved: after every stage and correction, a line's marker and text together are the line that was in
-  the body. A marker takes at most one space after its last `>`. A line of code is shown as one unit
-  with exactly that text, and when a passage is written out or quoted, each such unit is there byte for
-  byte on a line of its own. A line that's folded is shown as the better copy has it.
-- Only tested: recognizing code, drawing it, keeping all that's inside a fence of backticks, and keeping a
-  line that a reviewer typed again with other spacing or signs.
+- Proved: no stage or correction changes a line's characters, and a marker takes at most one space after its
+  last `>`. A line of code is written out or quoted byte for byte, on a line of its own.
+- That leaves out blank lines, which lose any spaces, even in a patch. And where two copies of a line are
+  folded, only the better one's spacing is shown.
+- Only tested: keeping all that's inside a fence of backticks, and keeping a line that a reviewer typed again
+  with other spacing or signs.
 
 **A line of a patch stays code.**
-- Proved: once a line has been recognized as a patch's, no stage sets it aside or makes it prose, and
-  nor does the repair of wrapped lines. Only your correction of that line can. It can still be folded
-  into another copy, like any repeat.
-- Only tested: recognizing those lines.
+- Proved: once a line has been recognized as a patch's, only your correction of that line can set it aside
+  or make it prose. It can still be folded into another copy, like any repeat.
 
 **A reply quotes every word that you kept, and none that you left out or didn't pick.**
-- Proved, given which words are left out and which are answered: the reply's plan has just the picked
-  passages, in the conversation's order. Their text has each kept word once and in order, under an
-  attribution of that passage's own message. An answer under a piece comes straight after the word that
-  it's tied to, and only if that's kept, and a passage's own answer comes last. Answers are wrapped, as
-  below. There's nothing else but markers, blank lines and `[...]`.
-- Proved: a trim that's accepted does just what its button says to the words of its range, and leaves some
-  word kept. With no opening or closing words, nothing is added around the text.
-- Only tested: how deep each passage is quoted, where `[...]` goes, that a name or a date has no line
-  break in it, splitting a passage into pieces, placing the opening and closing words, and keeping your
-  ticks, cuts and answers with their words as the thread changes.
+- Proved, given which passages are ticked and which words are left out or answered: the reply has just those
+  passages, in the conversation's order. Each kept word is there once, in order, and under the name that the
+  page has for its message.
+- Proved: an answer under a piece comes straight after the word that it's tied to, and only if that's kept.
+  A passage's own answer comes last. There's nothing else but attributions, markers, blank lines and `[...]`.
+- Proved: a trim that's accepted does just what its button says, and leaves some word kept.
+- Only tested: keeping your ticks, cuts and answers with their words when you add or remove an email, or
+  make or undo a correction. That can change what's quoted, so read the reply again afterward.
+- Only tested: adding opening or closing words, and that the rest of the reply stays whole when you do.
+- Only tested: splitting a passage into pieces, how deep it's quoted and inside whose emails, where `[...]`
+  goes, and that a name or a date has no line break in it.
 
 **Wrapping loses, adds and reorders no word.**
-- Proved: each text that you type has the same words in the same order once it's wrapped, and with no
-  width wrapping leaves it as it is. The proofs about quoted words, above, hold at every width.
+- Proved: an answer has the same words in the same order once it's wrapped, and so does a quotation, at
+  every width. With no width, an answer isn't wrapped.
+- Opening and closing words go through the same proved wrapping, but handing them to it is only tested.
 
-**No line that can be wrapped is over the width.**
-- Proved: once a text that you typed is wrapped, each of its lines fits, or is a tag just as you typed it,
-  or has no word after its first but those that start with `>`. A tag, or a line that fits, isn't broken.
-- Proved: unless the field is empty, each line of quoted words fits with its markers, or has at most 40
-  characters after them, or has no word after its first but those that start with `>`. A line of code
-  counts as one word.
-- Only tested: reading the field, handing its width to the reply and to the opening and closing words, that
-  a break is at the last space that fits, which spaces stay, that no new line starts with `>`, and counting
-  the long lines.
+**No line that can be wrapped is over the width.** A line can't be wrapped if it's one word, or all its words
+after the first start with `>`. A quoted line of code counts as one word.
+- Proved: each line of a wrapped answer fits, or can't be wrapped, or is a tag just as you typed it. A tag,
+  or a line that fits, isn't broken.
+- Proved: unless the field is empty, each line of quoted words fits with its markers, or can't be wrapped, or
+  has at most 40 characters after its markers.
+- Only tested: that the width is the one in the field, that a break is at the last space that fits, which
+  of your spaces and line breaks stay, that no new line starts with `>`, and counting the long lines.
 
 **The email goes only to the addresses that the page shows, and nothing can add a field to its header.**
-- Proved: no address is in To and Cc twice, and yours isn't there. Unless you edit those fields, each entry
-  is from the From, Reply-To, To or Cc that was read, or is a sender who was found to be quoted.
+- Proved, of the To and Cc that the page works out: no address is there twice, and yours isn't there. Until
+  you edit either field, each entry is from the From, Reply-To, To or Cc that was read, or is a sender who
+  was found to be quoted.
 - Proved: no line of the download's header has a line break in it, and each opens one of the page's ten
   fields or carries on the line above.
-- Only tested: reading addresses and putting them in lower case, finding the quoted senders, that nobody is
-  missed, the subject and the IDs, joining the lines to the body, and that a mail program reads back just
-  the fields and addresses that the page shows.
+- Only tested: that the download has just the addresses that the page shows, and each field once. So are
+  reading addresses and ignoring their case, finding the quoted senders, that nobody is missed, the subject
+  and the IDs, and joining the header to the body.
 
 The widest tests invent threads whose truth is known, and check the result against it. Some trim and
 rewrap arguments (thread/rules.tests), and some mix the habits of list mail (list_mail/mixed.tests).

@@ -172,3 +172,195 @@ Each of these falls in a gap that README.md names. I saw them all, and they coul
 - **Wrapping can make a tag.** At width 50, "I cannot give you my tag yet, so do not add any Reviewed-by:
   Maren Holt <maren@example.org>" puts the tag on a line of its own, where a tool would take it as given.
 - **A line of only spaces inside code loses them,** as a patch's empty line of context does.
+
+## 9 January 2027, a second look, of commit 36aa5c5
+
+The code is the same as above, and I left that review's cases alone. In the built page in Chromium, I tried
+44 forms of attribution, forwards, other mail programs' quoting, Chinese, editing the recipients, and adding
+an email after a correction or an answer.
+
+These held. In 238 random sessions of jumbled emails, corrections, trims and removals, nothing panicked, a
+reload kept the conversation and the reply, and undoing a removal brought the conversation back. Quoted
+logs and tables of 4,000 like lines took about half a second. A typed address was kept without pressing
+Enter.
+
+### Bugs, worst first
+
+They're numbered on from those above. `BO` is as it was, and `ANN` stands for:
+
+    From: Ann Lee <ann@example.org>
+    Date: Mon, 2 Mar 2026 09:00:00 +0000
+
+**9. Quoting a second person gives that person the rest of the first one's words.** Paste these two emails,
+one at a time:
+
+    ANN
+
+    The reader takes no lock.
+
+    The error path leaks.
+
+and
+
+    BO
+
+    Ann Lee wrote:
+    > The reader takes no lock.
+
+    That was settled.
+
+    Cy Diaz wrote:
+    > Readers need none.
+
+    So no.
+
+    > The error path leaks.
+
+    Yes.
+
+- Right: "The error path leaks." once, as Ann's, with "Yes." under it. Her own email has it, and SPEC.md has
+  a repeated quotation appear once, under its original speaker.
+- Seen: it's shown as Cy Diaz's, and again as Ann's, and "No speakers are in doubt." A reply quotes it under
+  "Cy Diaz wrote:", and has all three of Bo's answers under Ann's first sentence.
+
+**10. A recipient who's removed from To still gets the email.** Paste this, and tick it:
+
+    From: Ann Lee <ann@example.org>
+    Reply-To: list@example.org
+    To: list@example.org
+
+    Hi.
+
+To answer Ann in private, remove the list from To, and type her address there.
+
+- Right: the email goes only to Ann. README.md says where Cc starts from, but no owner would want removing an
+  address to add it to another field.
+- Seen: the list appears in Cc, which was empty, and the download has `Cc: list@example.org`. Nothing points
+  that out. The same happens to anyone whom you remove from To in a reply to your own email.
+
+**11. A quoted header with a Date is taken for a pasted email, and can decide who gets the reply.** Outlook
+for Mac quotes like this. Open it as a .eml file, and tick both passages:
+
+    From: Bo Chen <bo@example.org>
+    Date: Mon, 2 Mar 2026 11:00:00 +0800
+    To: Ann Lee <ann@example.org>
+    Message-ID: <2@example.org>
+
+    No.
+
+    From: Ann Lee <ann@example.org>
+    Date: Monday, March 2, 2026 at 10:00 AM
+    To: Bo Chen <bo@example.org>, list@example.org
+    Subject: Locks
+
+    Merge it?
+
+- Right: one email, with "No." as a reply to "Merge it?". The reply is to Bo, and in his thread. README.md
+  says that it reads "Outlook's quoted headers".
+- Seen: two emails with no link, and the answer above its question. The reply is to Ann, has no In-Reply-To,
+  and has the list that Bo dropped in Cc. So his private "No." would go to the list.
+- This is akin to bug 1, but here the words below the header really are a quotation.
+
+**12. Words after the end of a forwarded message go to its writer.** Mutt forwards like this:
+
+    BO
+
+    ----- Forwarded message from Ann Lee <ann@example.org> -----
+
+    ANN
+    Subject: Locks
+
+    Merge it.
+
+    ----- End forwarded message -----
+
+    NAK from me.
+
+- Right: the NAK is Bo's, since the text says where Ann's words end.
+- Seen: Ann says "Merge it.", the end line and "NAK from me.", with no doubt. Bo says only the first line.
+
+**13. Quoting with a bare `>` can damage a patch, or change a speaker.** Paste this:
+
+    BO
+
+    Ann Lee wrote:
+    >@@ -1,5 +1,5 @@
+    > int a;
+    > int b;
+    >-int c;
+    >+long c;
+    > int d;
+    > int e;
+
+    Why?
+
+- Right: the hunk's seven lines, with their spacing. SPEC.md has code keep it, and README.md has a patch be
+  code from the start of its hunk.
+- Seen: the context loses its indent and is run together, as `int a; int b;`, in the reply too.
+- With the two lines `>It is safe.` and `>From what I can tell, nobody calls it.` in place of the hunk, the
+  second is shown as Bo's answer to the first, with no doubt.
+
+**14. The end of an attribution's date becomes part of the name, which makes up a speaker.** Paste `ANN`
+with the body "Please merge this before the release.", and then:
+
+    BO
+
+    On 2026-03-02 10:00:00 [+0100], Ann Lee wrote:
+    > Please merge this before the release.
+
+    No.
+
+- Right: the sentence once, as Ann Lee's, with "No." under it.
+- Seen: it's there twice, and Bo answers "Ann Lee [+0100]", with no doubt. The reply uses that name.
+- Dates that end in "6:00 PM JST,", "9:00 a.m." and "10:00:00 Central European Standard Time" do the same.
+  They give "Ann Lee JST", "a.m. Ann Lee" and "Central European Standard Time Ann Lee".
+
+**15. A quotation in Chinese isn't folded if it was trimmed or rewrapped.** Paste `ANN` with the body
+"这个补丁修复了竞争条件。我们已经测试过了。", and then:
+
+    BO
+
+    Ann Lee wrote:
+    > 这个补丁修复了竞争条件。
+
+    Ok.
+
+- Right: one message of Ann's, with each sentence once, as SPEC.md says of a repeat.
+- Seen: two messages of Ann's, both with the first sentence. A whole quotation is shown twice too, if a line
+  of it breaks at another character.
+
+**16. A line of code is dropped as a cut mark.** Paste this:
+
+    BO
+
+    Make it variadic.
+
+        int log(const char *fmt,
+                ...)
+
+    > Is that all?
+
+    Yes.
+
+- Right: both lines of Bo's code. `...)` isn't a mark that stands by itself.
+- Seen: the second is missing from the conversation and the reply, with no `[...]` in its place.
+
+### For the owner to decide
+
+I saw each of these. README.md allows them or names the gap, but they could hurt.
+
+- **An answer can move under another question.** Bo quotes only Ann's "Can I drop the lock?", and you answer
+  it with "Yes, do that." Then you add Ann's email, which goes on "Can I also delete the tests?". The reply
+  now quotes both, with your answer under the second, and nothing points that out.
+- **A guess at a name overrules a header that's pasted later.** You name an unattributed quotation "Cy Diaz",
+  and then paste the email that it's from, which is Ann's. All of that email is now Cy's, even words that you
+  hadn't seen, and "No speakers are in doubt."
+- **Removing an email takes your answers to it,** and the message doesn't say so. Only its Undo button brings
+  them back. Pasting the email again doesn't, though README.md says that answers wait for words that are gone.
+- **Parts of a file vanish with no notice.** That took an HTML-only "NAK" in an mbox, and an attached diff
+  that had no git header. The page also drops a short paragraph that opens "Sent from my laptop, the packet
+  arrives.", as a signature.
+- **A short answer inside a quotation goes to the quoted writer.** Bo's "why not", between two quoted lines of
+  which the first is full, became part of Ann's paragraph with no doubt.
+- **Two people with one name are one person,** even with different addresses. One Wei Wang's NAK of the other
+  reads as his answer to himself. If both send an undated "Looks good.", only one is shown.

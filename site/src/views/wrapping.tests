@@ -218,3 +218,48 @@ test "the conversation doesn't follow the width" {
 
     """
 }
+
+fn answer_review(field: Str, text: Str) -> BrowserTab {
+  tab = open_with(
+    "From: Ann Lee <ann@example.org>\nDate: Mon, 2 Mar 2026 09:00:00 +0000\n\nPlease review."
+  )
+  toggle(tab, ["Please review."])
+  tab.type(field, text)
+  tab
+}
+
+const review = "On Mon, 2 Mar 2026 09:00:00 +0000, Ann Lee wrote:\n> Please review.\n"
+
+const patch = """
+  --- a/mm/pf.c
+  +++ b/mm/pf.c
+  @@ -10,2 +10,2 @@ static int pf_check_request(struct pf_device *pf, unsigned long size)
+  -\tif (size > pf->max_request_size)
+  +\tif (check_mul_overflow(size, pf->scale, &size) || size > pf->max_request_size)
+   \t\treturn -EINVAL;
+  """
+
+test "a patch that I type goes out byte for byte, and its long lines are counted" {
+  start = "That fixes the overflow, but every caller that passes a large size will now"
+  end = "get an error. Try this instead:\n\n{patch}"
+  tab = answer_review(each("Answer: Please review.", "Closing words"), "{start} {end}")
+  text = "{review}\n{start}\n{end}\n"
+  _ = expect_sent(tab, text)
+  expect notes(tab) == ["2 lines are over the width."]
+  expect tab.texts(css(".preview pre span")).size == text.lines().size
+}
+
+test "a quotation and a fence that I type aren't wrapped, but my prose between them is" {
+  start = "> I never said that it was safe to call this without the lock.\n\n"
+    + "But that is just what the changelog of your first"
+  end = "patch says.\n\n```\nmake ARCH=arm64 CROSS_COMPILE=aarch64-linux-gnu- defconfig Image\n```"
+  tab = answer_review("Answer: Please review.", "{start} {end}")
+  tab.type("Wrap at", "50")
+  expect body(tab) == "{review}\n{start}\n{end}\n" and notes(tab) == ["2 lines are over the width."]
+}
+
+test "a patch keeps the spaces that end it, even its last line of context" {
+  end = each("@@ -1 +1 @@\n-a\n+a \t", "@@ -1,2 +1,2 @@\n-a\n+b\n ")
+  tab = answer_review(each("Answer: Please review.", "Closing words"), "{end}\n\n")
+  expect body(tab) == "{review}\n{end}\n"
+}

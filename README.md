@@ -16,6 +16,15 @@ It's written in Stet, whose pages are experimental. This one has been tried only
 The owner has settled these rules. They're kept simple, so each has inputs that it gets wrong. All of them
 are only tested.
 
+**A line that you type goes out exactly** if it opens with `>`, even after an indent, or if it would be code
+in a pasted email, as in a patch or a fence. It keeps the spaces at its end, and a patch keeps its last lines
+of context even if they're empty. If it's over the width, it's counted.
+- Each field is read by itself, so a patch or a fence that you split between two answers may be wrapped.
+- Prose can pass for code, and then isn't wrapped: say, if it has a tab or four spaces in a row, or opens
+  with "struct". Code that looks like prose, such as a bare command, is wrapped unless you fence it or indent
+  it by four. So is an indented line in your signature.
+- A quotation that you type isn't refilled, and a line of it that has no `>` is your prose.
+
 **Two versions of a patch** are two messages, each with its own answers, if their times disagree and a line
 of their code differs, even just in spacing or a sign. Where the times agree or one is missing, the copies
 are folded, and only the better one's spacing is shown. In code, a lone `>` or `>>` counts like any other
@@ -104,12 +113,12 @@ lines are reported. It's saved as you typed it, and Start over keeps it.
 - A line breaks at the last space that fits, but never before a word that starts with `>`, since the next
   line would pass for a quotation, or a deeper one. The word before that one goes down with it.
 - Quotations are refilled, and a deep one gets 40 columns after its markers, whatever the width.
-- Each line that you type is wrapped by itself, even if it's code or starts with `>`. The spaces at a new
-  break go, and all others stay. So an indent stays with its first word, and isn't repeated below. Spaces at
-  the end of a line that don't fit go as at a break, and leave no empty line.
-- A word, an attribution and a quoted line of code are never split. Nor is a tag that you type, which is a
-  line that opens with `Fixes:`, `Link:`, `Closes:`, `Cc:` or a word ending in `-by:`, in just those
-  capitals and with no indent. A quoted tag is refilled like other prose.
+- Each line of prose that you type is wrapped by itself. The spaces at a new break go, and all others stay.
+  So an indent stays with its first word, and isn't repeated below. Spaces at the end of a line that don't
+  fit go as at a break, and leave no empty line.
+- A word, an attribution, a line of code and a quotation that you type are never split. Nor is a tag that you
+  type, which is a line that opens with `Fixes:`, `Link:`, `Closes:`, `Cc:` or a word ending in `-by:`, in
+  just those capitals and with no indent. A quoted tag is refilled like other prose.
 - The page says how many lines are over the width, whatever the reason. That stops no copy or download.
 
 ### Addressing
@@ -183,6 +192,8 @@ doesn't cover what's wrongly taken for a header, a marker, an attribution or a s
   last `>`. A line of code is written out or quoted byte for byte, on a line of its own.
 - That leaves out blank lines, which lose any spaces, even in a patch. And where two copies of a line are
   folded, only the better one's spacing is shown.
+- Proved: if a line that you type is recognized as code, or starts with `>`, wrapping leaves it as a line of
+  its own, byte for byte. That the spaces at the very end of a field stay is only tested.
 - Only tested: keeping all that's inside a fence of backticks, and keeping a line that a reviewer typed again
   with other spacing or signs.
 
@@ -210,8 +221,9 @@ doesn't cover what's wrongly taken for a header, a marker, an attribution or a s
 
 **No line that can be wrapped is over the width.** A line can't be wrapped if it's one word, or all its words
 after the first start with `>`. A quoted line of code counts as one word.
-- Proved: each line of a wrapped answer fits, or can't be wrapped, or is a tag just as you typed it. A tag,
-  or a line that fits, isn't broken.
+- Proved: each line of a wrapped answer fits, or can't be wrapped, or is just as you typed it and is a tag or
+  was found to be code or a quotation. Such a line, or one that fits, isn't broken. That your prose isn't
+  taken for one of those is only tested.
 - Proved: unless the field is empty, each line of quoted words fits with its markers, or can't be wrapped, or
   has at most 40 characters after its markers.
 - Only tested: that the width is the one in the field, that a break is at the last space that fits, which

@@ -94,6 +94,9 @@ spec fn is_faithful(email: Email, fixes: [LineFix]) -> Bool {
   }
 }
 
+// Reads a text as if it were the body of a pasted email.
+pub fn read_body(body: Str) -> List<Line> { read_lines(Envelope { number: 0, body }) }
+
 fn read_lines(envelope: Envelope) -> List<Line> {
   claim are_intact(recognize_patches(envelope.body), result)
 

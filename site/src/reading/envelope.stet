@@ -220,7 +220,7 @@ fn unstuff(headers: mime.Headers, text: Str) -> Text {
   join(text.lines().map(line => line.trim_prefix(" ")))
 }
 
-pub fn without_blank_ends(body: Str) -> Text {
+fn without_blank_ends(body: Str) -> Text {
   lines = body.lines()
   first = lines.find_where(line => not line.is_blank()) else return ""
   last = lines.find_last_where(line => not line.is_blank()) else first

@@ -1,6 +1,6 @@
 // The words that open and close a reply.
 import json { Json }
-import ../reading/envelope { without_blank_ends }
+import ./typed { without_empty_ends }
 import ./wrapping { Width, wrap }
 
 pub data Frame is Json { opening: Text = "", closing: Text = "" }
@@ -9,8 +9,8 @@ pub data Frame is Json { opening: Text = "", closing: Text = "" }
 pub fn Frame.around(self, quoted: Str, width: Width?) -> Text {
   claim if @opening.is_blank() and @closing.is_blank() { result == quoted }
 
-  opening = if @opening.is_blank() { "" } else { "{without_blank_ends(@opening)}\n" }
-  closing = if @closing.is_blank() { "" } else { "\n{without_blank_ends(@closing)}" }
+  opening = if @opening.is_blank() { "" } else { "{without_empty_ends(@opening)}\n" }
+  closing = if @closing.is_blank() { "" } else { "\n{without_empty_ends(@closing)}" }
   "{wrap(opening, width)}{quoted}{wrap(closing, width)}"
 }
 

@@ -6,6 +6,7 @@ import ../thread/speakers { Speaker }
 import ../thread/thread { Thread }
 import ../thread/word { Word }
 import ./rows
+import ./typed
 import ./wrapping { Width, default_width }
 
 const min_text_width = 40
@@ -214,7 +215,7 @@ fn add_answer(edit all: List<Row>, answer: Str) {
 
   if answer.is_blank() { return }
   all.push(:blank(0))
-  all.push(:answer(answer.trim_end()))
+  all.push(:answer(typed.trim_end(answer)))
 }
 
 fn Row.text(self, thread: Thread, speakers: [Speaker], width: Width?) -> Text {
@@ -267,7 +268,7 @@ spec fn quoted_from(message: Int?, words: [Word]) -> [Said] {
 }
 
 spec fn answered(text: Str) -> [Said] {
-  if text.is_blank() { [] } else { [Said.answer(text.trim_end())] }
+  if text.is_blank() { [] } else { [Said.answer(typed.trim_end(text))] }
 }
 
 spec fn read_back(all: [Row]) -> [Said] {

@@ -1,4 +1,5 @@
 // Wraps what the reader types into her reply, at the width that she chose.
+import ./typed { exact_lines }
 
 part proofs/wrapping
 
@@ -11,45 +12,51 @@ const tag_names: List<Text> = ["Fixes:", "Link:", "Closes:", "Cc:"]
 // What "Wrap at" holds. An empty field gives no width.
 pub data Setting { width: Width?, is_mistake: Bool = false }
 
-pub fn Setting.read(typed: Str) -> Setting {
-  if typed.is_blank() { return Setting { width: none } }
-  if typed.trim().to_int() is some(number) and Width.of(number) is some(width) {
+pub fn Setting.read(field: Str) -> Setting {
+  if field.is_blank() { return Setting { width: none } }
+  if field.trim().to_int() is some(number) and Width.of(number) is some(width) {
     return Setting { width }
   }
 
   Setting { width: default_width, is_mistake: true }
 }
 
-// Wraps each line by itself. With no width, the text stays as it is.
+// Wraps each line of prose by itself. With no width, the text stays as it is.
 pub fn wrap(text: Str, width: Width?) -> Text {
   // No word is lost, added, split or moved.
   claim result.bytes.word_list() == text.bytes.word_list()
   claim if width is none { result == text }
 
-  // Only a tag as it was typed, or a line that can't be wrapped, is over the width.
+  // Only a tag, a quotation or code as it was typed, or a line that can't be wrapped, is over the
+  // width.
   claim if width is some(columns) {
     every row in result.bytes.parts('\n') {
-      is_settled(row, columns) or (opens_with_tag(row) and text.bytes.parts('\n').has(row))
+      is_settled(row, columns) or is_exempt(row, text.bytes.parts('\n'), exact_lines(text))
     }
   }
 
-  // A tag, or a line that fits, comes through whole.
-  claim every line in text.bytes.parts('\n') {
-    if width is some(columns) and stays_whole(line, columns) { result.bytes.parts('\n').has(line) }
+  // A tag, a quotation, code, or a line that fits, comes through whole.
+  claim every at, line in text.bytes.parts('\n') {
+    if width is some(columns) and (stays_whole(line, columns) or exact_lines(text).has(at)) {
+      result.bytes.parts('\n').has(line)
+    }
   }
 
   columns = width else return text
   lines = text.split('\n').list()
+  exact = exact_lines(text)
   var rows = List<Text>()
   for at, line in lines {
     invariant words_in(rows) == words_in(lines[..at])
     invariant rows.size >= at and every row in rows {
-      not row.has('\n') and (is_settled(row, columns) or (opens_with_tag(row) and lines.has(row)))
+      not row.has('\n') and (is_settled(row, columns) or is_exempt(row, lines, exact))
     }
 
-    invariant every above in lines[..at] { not stays_whole(above, columns) or rows.has(above) }
+    invariant every i, above in lines[..at] {
+      if stays_whole(above, columns) or exact.has(i) { rows.has(above) }
+    }
 
-    rows.extend(wrap_line(line, columns))
+    if exact.has(at) { rows.push(line) } else { rows.extend(wrap_line(line, columns)) }
   }
 
   proof parts_rejoin(text, lines, "\n")
@@ -136,6 +143,10 @@ spec fn is_settled(line: [u8], width: Int) -> Bool {
   line.char_count() <= width or every at in line.word_start(0) + 1..line.size {
     line[at].is_space() or not line[at - 1].is_space() or line[at] == '>'
   }
+}
+
+spec fn is_exempt(row: [u8], lines: [[u8]], exact: Set<Int>) -> Bool {
+  any at, line in lines { line == row and (opens_with_tag(line) or exact.has(at)) }
 }
 
 spec fn stays_whole(line: [u8], width: Int) -> Bool {

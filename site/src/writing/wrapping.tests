@@ -25,13 +25,14 @@ test "my own line breaks stay, and with no width nothing changes" {
 }
 
 test "the spaces at a new break go, and all others stay" {
-  expect at_50("  a  b \t {long}\t  c  d \n-- ") == ["  a  b", "{long}\t  c", "d ", "-- "]
+  expect at_50("  a  b   {long}   c  d \n-- ") == ["  a  b", "{long}   c", "d ", "-- "]
+  expect wrap_line("  a  b \t {long}\t  c  d ", 50) == ["  a  b", "{long}\t  c", "d "]
 }
 
 test "spaces at either end of a line never make an empty one" {
   expect at_50("{long} {short}  \nc") == ["{long} {short}", "c"]
   expect at_50("a\n{" ".repeat(60)}\nc") == ["a", "", "c"]
-  expect at_50("    {long}{short} c") == ["    {long}{short}", "c"]
+  expect at_50("   {long}{short} c") == ["   {long}{short}", "c"]
 }
 
 test "a word is never split, even at a hyphen or a no-break space" {
@@ -75,7 +76,7 @@ table Letter | text: Str {
 type Length = Int where 1 <= it <= 60
 
 // The model fills rows from whole words, each with the spaces before it.
-test "a line is wrapped as a plain model wraps it" (
+test "a line is wrapped as a plain model wraps it, unless it's a quotation or is spaced as code" (
   drawn: List<(Gap, Letter, Length)>,
   is_indented: Bool,
   width: Width,
@@ -95,5 +96,8 @@ test "a line is wrapped as a plain model wraps it" (
     }
   }
 
-  expect wrap(units.join(""), width) == rows.join("\n")
+  line = units.join("")
+  is_exact = line.trim_start().starts_with(">") or line.has('\t') or line.contains("    ")
+  expect wrap_line(line, width) == rows
+  expect wrap(line, width) == if is_exact { line } else { rows.join("\n") }
 }

@@ -10,8 +10,10 @@ pub fn read_emails(texts: [Text]) -> List<Email> {
 }
 
 // Gives each turn of the conversation, as in "Bo, answering Ann: Yes.", with its line breaks.
-pub fn turns_of(texts: List<Text>) -> List<Text> {
-  untangled = thread.untangle(read_emails(texts))
+pub fn turns_of(texts: List<Text>) -> List<Text> { turns_in(read_emails(texts)) }
+
+pub fn turns_in(emails: List<Email>) -> List<Text> {
+  untangled = thread.untangle(emails)
   names = untangled.passages.map(passage => {
     speakers.decide(untangled.messages[passage.message].evidence, none).label()
   })

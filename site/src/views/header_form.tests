@@ -1,5 +1,6 @@
-import test_tabs { BrowserTab, css }
+import test_tabs { BrowserTab, css, open_tab }
 import extra/mime
+import ../list_mail/inner_headers { private_body, private_header }
 import ./pages { add, open_with }
 import ./patch_thread {
   add_entry, ann, answer_both, be_maren, bo, body, both_answered, by_ann, by_bo, headless, toggle,
@@ -140,4 +141,18 @@ test "a Bcc isn't copied, and can't be smuggled in by a subject" {
     "Subject: Re: locking Bcc: eve@example.com",
     "In-Reply-To: <3@example.org>",
   ]
+}
+
+test "a reply to a private answer goes to its writer, and not to those in the header that it quotes" {
+  (tab, source) = (open_tab("/"), "{private_header}\n{private_body}")
+  if each(true, false) {
+    tab.add_file("no.eml", "", concat([source]))
+    tab.drop_files(css(".page"), ["no.eml"])
+  } else {
+    tab.paste(css(".page"), source)
+  }
+
+  toggle(tab, ["Merge it?", "No."])
+  expect entries(tab, "to") == ["Bo Chen <bo@example.org>"] and entries(tab, "cc") == [ann_lee]
+  expect ids(tab) == ["<2@example.org>", "<2@example.org>"]
 }

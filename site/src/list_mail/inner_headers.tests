@@ -1,6 +1,8 @@
 // A header in an email's body belongs to a patch or a quotation, and doesn't start another email.
+import random
 import ../reading/email { Paste }
 import ../thread/helpers { quote, turns_in }
+import ./git_headers { git_line }
 
 pub const ann = "From: Ann Lee <ann@example.org>\nDate: Mon, 2 Mar 2026 09:00:00 +0000\n"
 pub const bo = "From: Bo Chen <bo@example.org>\nDate: Mon, 2 Mar 2026 11:00:00 +0000\n"
@@ -90,4 +92,100 @@ test "a second header with a Message-ID starts an email in a paste, but not in a
 test "a file is one email even if a field with a dot in its name is above its From" {
   emails = read("Received: by x\nX-example.org-MailScanner: clean\n{bo}\nHello.\n", true)
   expect emails.size == 1 and turns_in(emails) == ["Bo Chen: Hello."]
+}
+
+// Any of these might be taken for the start of an email.
+const scraps: List<Text> = [
+  "\n",
+  "Some words.\n",
+  "-- >8 --\n",
+  "From the log, at 10:30:15:\n",
+  separator,
+  "{git_line}\n",
+  ann,
+  "{ann}To: list@example.org\nMessage-ID: <1@example.org>\n",
+  "From: Cy Diaz\nSubject: [PATCH] n = 1\n",
+]
+
+type Bodies = List<List<u8>> where 1 <= it.size <= 3
+
+test "whatever their bodies say, a file has just the emails that were put in it, each whole" (
+  bodies: Bodies,
+  is_encoded: Bool,
+  is_mbox: Bool,
+) {
+  var file = "", written = List<Text>()
+  for choices in if is_mbox { bodies[..] } else { bodies[..1] } {
+    var middle = choices.map(choice => copy scraps[choice % scraps.size]).join("")
+    if is_mbox { middle = middle.replace(separator, ">{separator}") }
+    body = "Hi.\n{middle}a = 1\n"
+    written.push(body)
+    file.add(if is_mbox { "{separator}{bo}" } else { bo })
+    if is_encoded { file.add("Content-Transfer-Encoding: quoted-printable\n") }
+    file.add("\n{if is_encoded { body.replace("=", "=3D") } else { body }}\n")
+  }
+
+  emails = read(file, true)
+  expect emails.map(each => copy each.envelope.body) == written
+  expect emails.all(each => each.envelope.sender?.name == "Bo Chen")
+}
+
+table Lead | text: Str {
+  nothing  | ""
+  scissors | "-- >8 --\n"
+  tight    | "---8<---\n\n"
+  leading  | ">8------\n"
+  worded   | "--8<---------cut here---------start--------->8---\n"
+  rule     | "--------\n"
+}
+
+table Subject | text: Str {
+  missing     | ""
+  plain       | "Subject: Locks\n"
+  patch       | "Subject: [PATCH v2 1/3] mm:\n scale\n"
+  reply       | "Subject: Re: [PATCH] mm: scale\n"
+}
+
+// Someone may quote the whole email that has the header.
+type Copies = own | quoted | both
+
+test "the words below a header are the writer's if it's a patch's, and otherwise the named person's" (
+  lead: Lead,
+  subject: Subject,
+  has_date: Bool,
+  has_to: Bool,
+  has_more: Bool,
+  seed: u32,
+  is_file: Bool,
+  copies: Copies,
+) {
+  var fields: List<Text> = ["From: Ann Lee <ann@example.org>\n", subject.text]
+  if has_date or subject == :missing { fields.push("Date: Mon, 2 Mar 2026 09:00:00 +0000\n") }
+  if has_to { fields.push("To: bo@example.org,\n\tlist@example.org\n") }
+  var rng = random.new(seed)
+  rng.shuffle(edit fields)
+  header = fields.join("") + (if has_more { "MIME-Version: 1.0\n" } else { "" })
+  (above, below) = ("Here is what I have for you.", "Scale the size first, and then check it.")
+  body = "{above}\n\n{lead.text}{header}\n{below}\n"
+
+  is_patch = lead is not :nothing | :rule or (subject == :patch and not has_to)
+  is_bare = subject == :missing and not has_to and not has_more
+  var pastes = [Paste { id: 0, text: "{bo}Message-ID: <2@example.org>\n\n{body}", is_file }].list()
+
+  // Inside a quotation, a bare From and Date may have been left behind by a quoter.
+  if copies != :own and not is_bare {
+    if copies == :quoted { pastes.clear() }
+    pastes.push(Paste { id: 1, text: "From: Cy\n\nBo Chen wrote:\n{quote(body)}", is_file })
+  }
+
+  emails = email.read_all(pastes)
+  expect emails.size == pastes.size
+  if is_patch {
+    expect turns_in(emails) == ["Bo Chen: {body.trim_end()}"]
+    expect header.lines().all(line => code_in(emails).has(line))
+  } else {
+    name = if is_bare { "Ann Lee?" } else { "Ann Lee" }
+    rest = "{above}\n\n{lead.text}"
+    expect turns_in(emails) == ["{name}: {below}", "Bo Chen, replying to {name}: {rest.trim_end()}"]
+  }
 }

@@ -25,6 +25,29 @@ of context even if they're empty. If it's over the width, it's counted.
   it by four. So is an indented line in your signature.
 - A quotation that you type isn't refilled, and a line of it that has no `>` is your prose.
 
+**A file is split** only at an mbox's separators, or at git's line in a series. **A paste is split** at each
+header that has a From with a Date or a Subject, unless it's under a scissors line such as `-- >8 --`, or it
+lacks a Message-ID and the paste opens with a header that has one. A header with "Sent:", one under a banner
+such as "Forwarded message", a From and a Date above a quotation, and git's header in a message never split.
+- A file is an mbox or a series only if it opens with a separator. So emails that were just run together in
+  a file read as one that quotes the rest. An mbox must escape any separator that's in a body.
+- Paste an email by itself if it has no Message-ID and the one above has, even in an mbox or a series, or if
+  the one above ends with scissors. If the first has none, or a quoted header has one, a paste is still split
+  there, so open the file instead.
+- Scissors are a line that has `>8` or `8<`, and starts and ends with that or a dash. Only empty lines may
+  come between them and the header.
+
+**Such a header that doesn't split is a patch's** if it's under scissors, or has a subject that opens with
+"[PATCH" and no To. It's shown in place as code, and the words below stay the writer's. One with only From
+and Date gives those words to the person named, in doubt. Any other introduces a quotation, as Outlook's does.
+- So a patch's description is under the name of whoever sent it, and not its author's. A patch with a To, or
+  with "[RFC PATCH", and no scissors is a quotation. So is all that its sender wrote below it.
+- A quoted header is read the same way, but a patch's still names a quotation if it's the first thing that's
+  quoted at that depth and there's no attribution. A From or a Subject by itself is prose.
+- An attached email is a quotation too.
+- If you saved an email that was split under the older rule, your ticks, answers and corrections below the
+  inner header no longer apply.
+
 **Two versions of a patch** are two messages, each with its own answers, if their times disagree and a line
 of their code differs, even just in spacing or a sign. Where the times agree or one is missing, the copies
 are folded, and only the better one's spacing is shown. In code, a lone `>` or `>>` counts like any other
@@ -200,6 +223,7 @@ doesn't cover what's wrongly taken for a header, a marker, an attribution or a s
 **A line of a patch stays code.**
 - Proved: once a line has been recognized as a patch's, only your correction of that line can set it aside
   or make it prose. It can still be folded into another copy, like any repeat.
+- That covers a diff, and a header under git's own line. For any other header of a patch, it's only tested.
 
 **A reply quotes every word that you kept, and none that you left out or didn't pick.**
 - Proved, given which passages are ticked and which words are left out or answered: the reply has just those
@@ -295,8 +319,8 @@ Recognizing these habits is only tested, and each rule has inputs that it can't 
   no dashes of its own is kept with it.
 - **Git's header** in the middle of a message, from its line `From HASH Mon Sep 17 00:00:00 2001`, is shown
   there as code. An attached patch that has one is read too. Only a paste that begins with that line is
-  split at it, so paste a series by itself. Where a quoter cut that line out, the rest of the header is
-  taken for an attribution.
+  split at it, so paste a series by itself. Where a quoter cut that line out, the rest is read like any other
+  header in a body.
 
 ## What it reads
 
@@ -312,8 +336,8 @@ in it, or with a line such as "Note: …" directly below.
 A file is decoded as its header says. So is a pasted body, unless it isn't valid in that encoding, or in
 UTF-8 where that's named. Then all of it, or of that part of a multipart email, is left as pasted. Decoded
 text that happens to be valid is still decoded again: with no other `=` in it, "maxcpus=16" becomes
-"maxcpus" and a control character. An email that was saved before this rule is taken for a file if it ends
-with a line break.
+"maxcpus" and a control character. An email that was saved before this rule is decoded as a file if it ends
+with a line break, and is always split as a paste.
 
 ## The code
 

@@ -1,4 +1,5 @@
 // People paste a patch into a message together with the header that git wrote for it.
+import ../reading/envelope
 import ../thread/helpers { quote, read_emails, turns_of }
 
 pub const git_line = "From 0123456789abcdef0123456789abcdef01234567 Mon Sep 17 00:00:00 2001"
@@ -69,10 +70,16 @@ test "whatever patches a message holds, all its lines are its writer's and in or
     == ["Bo: {written.replace("\n\n", "\n").trim_end()}"]
 }
 
-test "a paste that begins with git's line has an email for each patch" (patches: Patches) {
+test "a series has an email for each patch, unless it's pasted and one lacks the first's Message-ID" (
+  patches: Patches,
+) {
   series = List.filled_by(patches.size, at => "{patches[at].text(at)}-- \n2.43.0\n\n").join("")
-  expect read_emails([series]).map(email => email.envelope.sender?.name else "")
+  expect envelope.split(series, is_file: true).map(email => email.sender?.name else "")
     == patches.map(_ => "Ann Lee")
+
+  starts = patches.filter(patch => patch.fields == :threaded or patches[0].fields != :threaded)
+  expect read_emails([series]).map(email => email.envelope.sender?.name else "")
+    == starts.map(_ => "Ann Lee")
 }
 
 test "git's header is read where the quoting is bare, or a reviewer breaks into it" {

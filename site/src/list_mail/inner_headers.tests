@@ -189,3 +189,42 @@ test "the words below a header are the writer's if it's a patch's, and otherwise
     expect turns_in(emails) == ["{name}: {below}", "Bo Chen, replying to {name}: {rest.trim_end()}"]
   }
 }
+
+test "each From and Date in a file names the words below it, in doubt" {
+  emails =
+    read("{bo}\nOne.\n\n{ann}\nTwo.\n\n{ann.replace("Ann Lee <ann", "Cy <cy")}\nThree.", true)
+  expect emails.size == 1
+    and turns_in(emails)
+      == ["Cy?: Three.", "Ann Lee?, replying to Cy?: Two.", "Bo Chen, replying to Ann Lee?: One."]
+}
+
+test "a header is read as Outlook's is, but keeps the writer's line above it" {
+  header = "From: =?utf-8?Q?Zo=C3=AB?=\nDate: today\nTo: a@example.org,\nb@example.org\nSubject: x"
+  expect turns_in(read("{bo}\nNAK: see below\n{header}\n\nMerge it?", true))
+    == ["Zoë: Merge it?", "Bo Chen, replying to Zoë: NAK: see below"]
+}
+
+test "a patch's header still names a quotation that it opens, or one under a banner" {
+  patch = "From: Ann Lee\nSubject: [PATCH] mm: scale\n\nMerge it?\n"
+  below = each(quote(patch), "-----Original Message-----\n{patch}")
+  expect turns_in(read("{bo}\nNo.\n\n{below}", true)) == answered
+}
+
+test "an email that ends with scissors doesn't swallow the next one in an mbox" {
+  text = "{separator}{ann}\nHello.\n-- >8 --\n\n{separator}{bo}\nHi."
+  expect read(text, each(true, false)).size == 2
+}
+
+test "an attached email is a quotation" {
+  attached = "{ann}Content-Transfer-Encoding: quoted-printable\n\n> Is n=3D1?\n\nIt is.\n"
+  parts = "--b\n\nNo.\n--b\nContent-Type: message/rfc822\n\n{attached}--b--\n"
+  expect turns_in(read("{bo}Content-Type: multipart/mixed; boundary=b\n\n{parts}", true)) == [
+    "Unattributed: Is n=1?",
+    "Ann Lee, answering Unattributed: It is.",
+    "Bo Chen, replying to Ann Lee: No.",
+  ]
+}
+
+test "a text that an older version saved, which may not be a file, is still split as a paste" {
+  expect email.read_all([Paste { id: 0, text: "{bo}\nHi.\n\n{ann}To: Bo\n\nHello.\n" }]).size == 2
+}

@@ -1,6 +1,7 @@
 // The second stage, which finds the lines that say who is being quoted.
 import ./credit { Credit, could_be_wrapped }
 import ./fields { field_name, is_folded }
+import ./inner_header { InnerHeader }
 import ./line { Line, are_intact }
 import ./person { Person }
 import ./stamp { Stamp }
@@ -27,6 +28,8 @@ pub fn mark(edit lines: [Line]) {
     if find_byline(lines, at) is some(found) {
       set_attribution(edit lines[at..found.end], lines[at].depth, found.credit)
       at = found.end
+    } else if inner_header.find(lines, at) is some(header) {
+      at = mark_inner_header(edit lines, at, header)
     } else if find_header(lines, at) is some(found) {
       mark_header(edit lines, at, found)
       at = found.end
@@ -113,12 +116,14 @@ fn find_byline(lines: [Line], start: Int) -> Found? {
   }
 
   (sender, date) = (try value_of(fields, "from"), try value_of(fields, "date"))
-  if not is_quote_next(lines, end, depth) and not is_inside_quotation(lines, start) { return none }
+
+  // A quoter may leave a byline behind with no quotation. It isn't a header, which would make all
+  // that follows its writer's.
+  is_left_behind = lines[start].marked_depth > 0 and is_inside_quotation(lines, start)
+  if not is_quote_next(lines, end, depth) and not is_left_behind { return none }
   Found { credit: Credit { person: try Person.read(sender), stamp: Stamp.read(date) }, end }
 }
 
-// There, a byline with no quotation is one that a quoter left behind. It isn't a header, which
-// would make all that follows its writer's.
 fn is_inside_quotation(lines: [Line], at: Int) -> Bool {
   depth = lines[at].depth
   depth > 0 and lines[..at].any(line => line.depth + Int(line.role == :attribution) >= depth)
@@ -179,6 +184,23 @@ fn read_field(text: Str) -> (Str, Str)? {
   name = written.trim_chars(ascii_set(" *"))
   is_known = sender_fields.has(name) or date_fields.has(name) or other_fields.has(name)
   if is_known { (name, value.trim_chars(ascii_set(" *"))) } else { none }
+}
+
+// A patch's header is code, unless it's all that names a quotation's writer. Any other is read as
+// Outlook's is. Returns the line after it.
+fn mark_inner_header(edit lines: [Line], start: Int, header: InnerHeader) -> Int {
+  proved require has_no_code(lines, start, header.end)
+  claim are_intact(old lines, lines)
+
+  if header.is_patch and (lines[start].depth == 0 or is_inside_quotation(lines, start)) {
+    for edit line in lines[start..header.end] { line.role = :code }
+    return header.end
+  }
+
+  // Outlook wraps a long field with no indent.
+  end = max(header.end, find_header(lines, start)?.end else 0)
+  if header.credit is some(credit) { mark_header(edit lines, start, Found { credit, end }) }
+  end
 }
 
 // The header is inside the quotation if Outlook was set to add markers. Otherwise the quotation

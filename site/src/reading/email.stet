@@ -12,10 +12,7 @@ import ./signatures
 // Older versions of the page didn't save whether the text came from a file.
 pub data Paste is Json { id: Int, text: Text, is_file: Bool? = none }
 
-// Those versions ended every file with a line break, so such a text is still read as they read it.
-fn Paste.envelopes(self) -> List<Envelope> {
-  envelope.split(@text, is_file: @is_file else @text.ends_with("\n"))
-}
+fn Paste.envelopes(self) -> List<Envelope> { envelope.split(@text, is_file: @is_file) }
 
 // Names a line in a way that lasts while other pastes come and go. `email` counts within the paste.
 pub data LineId is Json { paste: Int, email: Int, line: Int }

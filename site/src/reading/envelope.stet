@@ -4,7 +4,7 @@ import ./attributions { is_banner, is_byline }
 import ./fields { field_name, is_folded }
 import ./line { Line }
 import ./mailbox { Mailbox }
-import ./patches { is_git_line }
+import ./patches { is_git_line, is_scissors }
 import ./person { Person, cut_address }
 import ./stamp { Stamp }
 
@@ -37,27 +37,51 @@ pub data Envelope {
 }
 
 // A header that starts at some line. Its body starts at `end`.
-data Header { start: Int, end: Int, number: Int }
+data Header { start: Int, end: Int, number: Int, has_id: Bool, is_under_scissors: Bool }
 
 // A file is an email's source. Anything else may have been decoded before it was copied.
-pub fn split(paste: Str, is_file: Bool = false) -> List<Envelope> {
+//
+// Older versions of the page didn't save which a text was. They split both alike, and ended every
+// file with a line break, so such a text is still split as a paste and decoded as it was then.
+pub fn split(paste: Str, is_file: Bool? = false) -> List<Envelope> {
   text = paste.trim_prefix("\u{feff}").replace("\r\n", "\n").replace("\r", "\n")
   lines = text.lines()
-  is_series = lines.first_where(line => not line.is_blank()) is some(first) and starts_patch(first)
-  headers = find_headers(lines).filter(header => not is_inside_message(lines, header, is_series))
+  headers = find_emails(lines, is_file else false)
+  is_source = is_file else paste.ends_with("\n")
   var envelopes = List<Envelope>()
   opening = without_blank_ends(join(lines[..(headers.first()?.start else lines.size)]))
   if not opening.is_blank() { envelopes.push(Envelope { number: 0, body: opening }) }
   for i, header in headers {
     end = headers.get(i + 1)?.start else lines.size
     (fields, body) = (join(lines[header.start..header.end]), join(lines[header.end..end]))
-    envelopes.push(read(header.number, fields, body, is_file))
+    envelopes.push(read(header.number, fields, body, is_source))
   }
 
   envelopes
 }
 
 fn join(lines: [Str]) -> Text { lines.map(line => "{line}\n").join("") }
+
+// Returns the headers that start an email.
+fn find_emails(lines: [Str], is_file: Bool) -> List<Header> {
+  headers = find_headers(lines)
+  opening = lines.first_where(line => not line.is_blank()) else ""
+  needs_id = headers.first() is some(first) and first.number == 0 and first.has_id
+  headers.filter(header => {
+    if header.number == 0 { return true }
+
+    // Git's line separates emails only in a series of patches.
+    is_git = lines[header.start - 1..=header.start].any(starts_patch)
+    if is_git and not starts_patch(opening) { return false }
+    if is_file {
+      return is_git or (is_mbox_separator(opening) and is_dated(lines[header.start]))
+    }
+
+    not header.is_under_scissors
+      and (header.has_id or not needs_id)
+      and (is_git or not introduces_quotation(lines, header))
+  })
+}
 
 fn find_headers(lines: [Str]) -> List<Header> {
   var headers = List<Header>(), at = 0, previous: Str? = none
@@ -66,7 +90,13 @@ fn find_headers(lines: [Str]) -> List<Header> {
     is_quoted = previous is some(above) and is_banner(above)
     if not is_quoted and is_email_header(lines[at..end], is_first: previous is none) {
       number = if previous is none { 0 } else { (headers.last()?.number else 0) + 1 }
-      headers.push(Header { start: at, end, number })
+      headers.push(Header {
+        start: at,
+        end,
+        number,
+        has_id: lines[at..end].any(line => field_name(line) == "message-id"),
+        is_under_scissors: is_scissors(previous else "") and not is_mbox_separator(lines[at]),
+      })
     }
 
     next = max(end, at + 1)
@@ -91,9 +121,15 @@ fn fields_end(lines: [Str], start: Int) -> Int {
 
 fn is_mbox_separator(line: Str) -> Bool { line.starts_with("From ") and line.count(":") >= 2 }
 
+// A sentence can open with "From" and have a time in it, but a true separator has a year too.
+fn is_dated(line: Str) -> Bool {
+  is_mbox_separator(line)
+    and line.words().list().any(word => word.size == 4 and word.parse_digits(10) is not none)
+}
+
 // Further down a paste, a From line by itself names a patch's author, and one with Sent is
 // Outlook's way of quoting.
-fn is_email_header(lines: [Str], is_first: Bool) -> Bool {
+pub fn is_email_header(lines: [Str], is_first: Bool) -> Bool {
   names = lines.filter_map(field_name)
   if not names.has("from") or (names.size == 1 and is_sentence(lines)) { return false }
   is_first or (not names.has("sent") and (names.has("date") or names.has("subject")))
@@ -109,14 +145,13 @@ fn is_sentence(field: [Str]) -> Bool {
 // An mbox may have escaped git's line with a ">".
 fn starts_patch(line: Str) -> Bool { is_git_line(line.trim_prefix(">")) }
 
-// Git's line separates emails only in a series of patches.
-fn is_inside_message(lines: [Str], header: Header, is_series: Bool) -> Bool {
-  opens_paste = header.number == 0
-  if opens_paste { return false }
-  if lines[header.start - 1..=header.start].any(starts_patch) { return not is_series }
+fn introduces_quotation(lines: [Str], header: Header) -> Bool {
   gap = lines[header.end..].find_where(raw => Line(raw).role != :blank) else return false
   is_byline(lines[header.start..=header.end + gap].map(raw => Line(raw)))
 }
+
+// Reads a header that's in a body as it would be read further down a paste.
+pub fn read_inner(fields: [Str]) -> Envelope { read(1, join(fields), "", false) }
 
 fn read(number: Int, header: Str, body: Str, is_file: Bool) -> Envelope {
   fields = if is_mbox_separator(header.cut('\n').0) { header.cut('\n').1 else "" } else { header }
@@ -171,21 +206,36 @@ fn is_encoded(headers: mime.Headers) -> Bool {
     or headers.transfer_encoding() is :base64 | :quoted_printable
 }
 
-// An email that has only HTML gives no text. A patch that git wrote is read even if it's attached.
 fn decode(fields: Str, body: Str, is_file: Bool) -> Text {
   source = "{fields}{body}"
   (message, _) = mime.parse(source.bytes, mime.Limits {})
   if not is_file and not message.is_multipart and not fits_encoding(message) { return body }
-  parts =
-    message.body_parts("text/plain").filter(part => part.headers.content_type() == "text/plain")
 
   // Someone copied the header of a multipart email, but only the text of its body.
   if message.is_multipart and message.parts.is_empty() { return body }
+  plain_text(message, is_file)
+}
+
+// An email that has only HTML gives no text. A patch that git wrote is read even if it's attached,
+// and so is an email.
+fn plain_text(message: mime.Part, is_file: Bool) -> Text {
+  parts =
+    message.body_parts("text/plain").filter(part => part.headers.content_type() == "text/plain")
   texts = parts.map(part => text_of(part, is_file))
   patches = message.attachments()
     .map(part => text_of(part, is_file))
     .filter(text => starts_patch(text.cut('\n').0))
-  (texts + patches.filter(patch => not texts.has(patch))).join("\n")
+  emails =
+    message.attachments().flat_map(part => part.parts.filter_map(each => quote(each, is_file)))
+  (texts + patches.filter(patch => not texts.has(patch)) + emails).join("\n")
+}
+
+// Writes an attached email as a quotation under a byline.
+fn quote(email: mime.Part, is_file: Bool) -> Text? {
+  (sender, date) = (try text_in(email.headers, "from"), text_in(email.headers, "date") else "")
+  body = without_blank_ends(plain_text(email, is_file))
+  if body.is_empty() { return none }
+  "\nFrom: {sender}\nDate: {date}\n\n{body.lines().map(line => "> {line}\n").join("")}"
 }
 
 // A paste is text already, so only a part that's all ASCII can still be in its own charset.

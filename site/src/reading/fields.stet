@@ -3,7 +3,13 @@
 // Returns the name, in lower case, of the field that this line starts.
 pub fn field_name(line: Str) -> Text? {
   (name, some(_)) = line.cut(':') else return none
-  is_plain = name.bytes.all(byte => byte is 'a'..='z' | 'A'..='Z' | '0'..='9' | '-' | '_')
+
+  // A mail filter may put its host in a field's name, as in "X-example.org-MailScanner".
+  is_plain = name.bytes.all(byte => {
+    byte is 'a'..='z' | 'A'..='Z' | '0'..='9' | '-' | '_'
+      or (byte == '.' and name.starts_with("X-"))
+  })
+
   if is_plain and not name.is_empty() { name.lower_ascii() } else { none }
 }
 

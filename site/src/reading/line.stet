@@ -1,6 +1,7 @@
 // One line of an email's body, and what the stages have found out about it.
 import unicode
 import ./credit { Credit }
+import ./patches { is_scissors }
 
 // No real email goes deeper, and a row of thousands of signs would keep the page busy for minutes.
 // Any further signs are kept as text.
@@ -60,12 +61,15 @@ pub fn Line.new(raw: Str, max_depth: Int = deepest, is_padded: Bool = true) -> L
   Line { marker: raw[..end], text, marked_depth: depth, depth, role }
 }
 
-// A sign that's further off than a mail program would put it belongs to the text, as does ">= ".
+// A sign that's further off than a mail program would put it belongs to the text, as do ">= "
+// and ">8------".
 fn next_sign(raw: Str, from: Size) -> Size? {
   var at = from
   if raw.get(at) == ' ' { at += 1 }
   if from > 0 and raw.get(at) == ' ' { at += 1 }
-  if raw.get(at) == '>' and not raw[at..].starts_with(">= ") { at } else { none }
+  if raw.get(at) != '>' { return none }
+  rest = raw[at..]
+  if rest.starts_with(">= ") or (rest.starts_with(">8") and is_scissors(rest)) { none } else { at }
 }
 
 pub fn Line.mark_as_patch(edit self) {

@@ -37,6 +37,13 @@ pub fn is_git_line(text: Str) -> Bool {
     and date.trim_end() is "Mon Sep 17 00:00:00 2001" | "Mon Sep 17 00:00:00"
 }
 
+// As in "-- >8 --" or "---8<---", which tell git that a patch starts below.
+pub fn is_scissors(text: Str) -> Bool {
+  if not (text.contains("8<") or text.contains(">8")) or not text.has('-') { return false }
+  dashed = text.trim().replace("8<", "-").replace(">8", "-")
+  dashed.starts_with("-") and dashed.ends_with("-")
+}
+
 // A header runs from git's line to the next blank one at its depth.
 fn mark_git_headers(edit lines: [Line]) {
   claim are_marked(old lines, lines)

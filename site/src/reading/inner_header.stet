@@ -1,0 +1,59 @@
+// Finds a header that looks like an email's, but stands in the body of one.
+import ./attributions { is_banner }
+import ./credit { Credit }
+import ./envelope { is_email_header }
+import ./fields { field_name, is_folded }
+import ./line { Line }
+import ./patches { is_scissors }
+
+// A header starts at one of these, since a line such as "Note: …" above them may be the writer's.
+const usual_fields: List<Text> = ["from", "date", "to", "cc", "subject", "message-id"]
+
+// `end` is the line after its last.
+pub data InnerHeader { end: Int, credit: Credit?, is_patch: Bool }
+
+pub fn find(lines: [Line], start: Int) -> InnerHeader? {
+  claim if result is some(header) {
+    every at, line in lines {
+      if start <= at < header.end { line.role != :code }
+    }
+  }
+
+  if not is_usual(lines[start]) { return none }
+  depth = lines[start].depth
+  var top = start, end = start
+  while top > 0 and is_field(lines[top - 1], depth) {
+    top -= 1
+    if is_usual(lines[top]) { return none }
+  }
+
+  while end < lines.size and is_field(lines[end], depth) { end += 1 }
+  fields = lines[start..end].map(line => line.text[..])
+  lead = text_above(lines[..top], depth)
+  if is_banner(lead) or not is_email_header(fields, is_first: false) { return none }
+
+  header = envelope.read_inner(fields)
+  is_guess = header.is_guess and lines[start].marked_depth == 0
+  has_to = fields.any(field => field_name(field) == "to")
+  InnerHeader {
+    end,
+    credit: header.sender.map(person => Credit { person, stamp: header.stamp, is_guess }),
+    is_patch: is_scissors(lead) or (header.subject.starts_with("[PATCH") and not has_to),
+  }
+}
+
+// Returns the last line that isn't blank, if it's at this depth.
+fn text_above(lines: [Line], depth: Int) -> Str {
+  at = lines.find_last_where(line => line.role != :blank) else return ""
+  if lines[at].depth == depth { lines[at].text } else { "" }
+}
+
+fn is_usual(line: Line) -> Bool {
+  field_name(line.text) is some(name) and usual_fields.has(name)
+}
+
+fn is_field(line: Line, depth: Int) -> Bool {
+  line.role == :prose
+    and line.depth == depth
+    and (field_name(line.text) is not none or is_folded(line.text))
+}

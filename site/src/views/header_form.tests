@@ -156,3 +156,26 @@ test "a reply to a private answer goes to its writer, and not to those in the he
   expect entries(tab, "to") == ["Bo Chen <bo@example.org>"] and entries(tab, "cc") == [ann_lee]
   expect ids(tab) == ["<2@example.org>", "<2@example.org>"]
 }
+
+const on_list = """
+  From: Ann Lee <ann@example.org>
+  Reply-To: list@example.org
+  To: list@example.org
+  Cc: cy@example.org
+
+  Hi.
+  """
+
+test "a list that I take out of To doesn't move to Cc, until I type it there" {
+  tab = open_with(on_list)
+  toggle(tab, ["Hi."])
+  expect entries(tab, "to") == ["list@example.org"] and entries(tab, "cc") == ["cy@example.org"]
+  tab.click("Remove: list@example.org")
+  add_entry(tab, "To", "ann@example.org")
+  expect entries(tab, "to") == ["ann@example.org"] and entries(tab, "cc") == ["cy@example.org"]
+  tab.reload()
+  tab.click("Write the reply")
+  expect entries(tab, "cc") == ["cy@example.org"] and not download(tab).contains("list@")
+  add_entry(tab, "Cc", "list@example.org")
+  expect entries(tab, "cc") == ["cy@example.org", "list@example.org"]
+}

@@ -1,0 +1,103 @@
+// Whatever else the reader does, a reply doesn't go to someone whom she took out of it.
+import test_tabs { BrowserTab, css, open_tab }
+import ./patch_thread { add_entry, toggle }
+
+with test_tabs
+
+// The reply starts out as one to Bo's, which is the latest.
+const emails: List<Text> = [
+  "From: ann@x.org\nTo: list@x.org\nCc: bo@x.org\nDate: 1 Mar 2026 10:00 +0000\n\nOne.",
+  "From: cy@x.org\nReply-To: list@x.org\nCc: ann@x.org\nDate: 2 Mar 2026 10:00 +0000\n\nTwo.",
+  "From: bo@x.org\nReply-To: list@x.org, cy@x.org\nTo: List@x.org, ann@x.org\n"
+    + "Date: 3 Mar 2026 10:00 +0000\n\nThree.",
+]
+
+table Field | label: Str {
+  to        | "To"
+  cc        | "Cc"
+}
+
+type Person = ann | bo | cy | list
+
+type Step =
+  | remove(Field, u8)
+  | enter(Field, Person)
+  | tick_cy
+  | be(Person)
+  | reload
+  | choose_ann
+  | remove_bo
+
+type Steps = List<Step> where it.size <= 8
+
+fn entries(tab: BrowserTab, field: Field) -> List<Text> {
+  tab.texts(css(".{field.name}-field .entry"))
+}
+
+fn addresses(tab: BrowserTab, field: Field) -> List<Text> {
+  entries(tab, field).map(entry => entry.lower_ascii())
+}
+
+fn other(field: Field) -> Field {
+  if field == :to { :cc } else { :to }
+}
+
+fn open_reply() -> BrowserTab {
+  tab = open_tab("/")
+  for email in emails { tab.paste(css(".page"), email) }
+  toggle(tab, ["One."])
+  tab
+}
+
+test "an address that I remove stays out until I type it or choose another email" (
+  first: (Field, u8),
+  steps: Steps,
+) {
+  set_time_limit(120s)
+  tab = open_reply()
+  var removed = Set<Text>(), me = "", is_to_ann = false, has_bo = true
+  for step in [Step.remove(first.0, first.1)] + steps {
+    before = Field.all.map(field => addresses(tab, field))
+    match step {
+      :remove(field, choice) => {
+        shown = entries(tab, field)
+        if shown.is_empty() { continue }
+        entry = shown[choice % shown.size]
+        tab.click("Remove: {entry}")
+        removed.add(entry.lower_ascii())
+        expect entries(tab, field) == shown.filter(each => each != entry)
+        expect addresses(tab, other(field)) == before[Int(other(field))]
+      }
+      :enter(field, person) => {
+        address = "{person.name}@x.org"
+        add_entry(tab, field.label, address)
+        _ = removed.swap_remove(address)
+        is_in_to = field == :cc and before[0].has(address)
+        expect addresses(tab, field).has(address) == (address != me and not is_in_to)
+        expect addresses(tab, other(field))
+          == before[Int(other(field))].filter(each => each != address or is_in_to)
+      }
+      :tick_cy => toggle(tab, ["Two."])
+      :be(person) => {
+        me = "{person.name}@x.org"
+        tab.type("Your address", me)
+      }
+      :reload => {
+        tab.reload()
+        tab.click("Write the reply")
+        expect Field.all.map(field => addresses(tab, field)) == before
+      }
+      :choose_ann => {
+        tab.type("Replying to", "0")
+        if not is_to_ann { removed = Set() }
+        is_to_ann = true
+      }
+      :remove_bo => if has_bo {
+        for target in ["Conversation", "Remove bo@x.org", "Write the reply"] { tab.click(target) }
+        has_bo = false
+      }
+    }
+
+    expect (addresses(tab, :to) + addresses(tab, :cc)).filter(each => removed.has(each)) == []
+  }
+}

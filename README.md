@@ -157,6 +157,10 @@ lines are reported. It's saved as you typed it, and Start over keeps it.
   ID. An ID counts only if it's printable ASCII in angle brackets, and fits on a line of an email.
 - Editing To, Cc or Subject chooses that email. The field then stays as you left it, whatever you tick, until
   you choose another email or edit a reply to one. It's set aside while its email is removed.
+- Editing To or Cc adds nobody to the other. An address that you remove stays out of both, whatever you tick,
+  until you type it again, choose another email under **Replying to**, or start over. It stays out even if
+  you remove the email, and the reply falls back to the latest. So to move someone from To to Cc, remove the
+  address first, and then type it.
 - An entry that isn't an address stops the download, even if it was pasted, as a sender's bare name is. Rare
   forms with quotation marks, `%` or `!` before the `@` don't count as addresses. A missing From, To or
   Message-ID only brings a warning.
@@ -262,6 +266,14 @@ after the first start with `>`. A quoted line of code counts as one word.
 - Only tested: that the download has just the addresses that the page shows, and each field once. So are
   reading addresses and ignoring their case, finding the quoted senders, that nobody is missed, the subject
   and the IDs, and joining the header to the body.
+
+**The reply never goes to an address that you removed from it, unless you put it back.**
+- Proved, step by step: an edit of To or Cc marks each address that it takes out, and the mark lasts through
+  later edits that don't have that address, and while the email is removed. The To and Cc that the page works
+  out have no such address, whatever you quote and whoever you are.
+- Only tested: handing each edit to those steps and saving it, that an edit adds nobody to the other field,
+  that typing an address brings it back, and edits that an older version of the page saved. Another address
+  of the same person, or a list that she's on, is a different address.
 
 The widest tests invent threads whose truth is known, and check the result against it. Some trim and
 rewrap arguments (thread/rules.tests), and some mix the habits of list mail (list_mail/mixed.tests).

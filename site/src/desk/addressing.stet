@@ -3,13 +3,14 @@ import json { Json }
 import storage
 import ../reading/email { LineId }
 import ../reading/mailbox { Mailbox }
-import ../writing/header as headers { Edits, Header }
+import ../writing/header as headers { Edits, Field, Header }
 import ./draft
 import ./inbox
 
 pub data Identity is Json { name: Text = "", address: Text = "" }
 
-// `email` is the first line of the one that was chosen. The edits apply only while that's here.
+// `email` is the first line of the one that was chosen. While that's away, only the removals
+// apply.
 data Target is Json { email: LineId? = none, edits: Edits = Edits {} }
 
 live saved_identity = storage.slot("me", Identity {})
@@ -18,12 +19,18 @@ live target = storage.slot("header", Target {})
 pub live me = @saved_identity.value
 pub live chosen = if @target.value.email is some(line) { inbox.thread.email_of(line) } else { none }
 pub live replied_to = if @chosen is none { headers.latest(inbox.thread.emails) } else { @chosen }
-pub live edits = if @chosen is none { Edits {} } else { @target.value.edits }
+live my_mailbox = Mailbox(@me.name, @me.address)
+
+pub live edits = if @chosen is some(email) {
+  @target.value.edits.with_removals(@my_mailbox, inbox.thread.emails[email].envelope)
+} else {
+  @target.value.edits.set_aside()
+}
 
 // It's none only if there are no emails.
 pub live header = @replied_to.map(
   email => Header(
-    Mailbox(@me.name, @me.address),
+    @my_mailbox,
     inbox.thread.emails[email].envelope,
     headers.quoted_senders(inbox.thread, draft.quotes.map(quote => quote.passage), email),
     @edits,
@@ -39,19 +46,17 @@ pub fn choose(email: Int) {
   }
 }
 
-pub fn set_to(entries: List<Text>) {
-  choose(@replied_to else return)
-  @target.change(it => it.edits.to = copy entries)
+pub fn set_entries(field: Field, entries: List<Text>) {
+  shown = @header else return
+  save(@edits.with_entries(field, if field == :to { shown.to } else { shown.cc }, entries))
 }
 
-pub fn set_cc(entries: List<Text>) {
-  choose(@replied_to else return)
-  @target.change(it => it.edits.cc = copy entries)
-}
+pub fn set_subject(subject: Text) { save(Edits { ..@edits, subject }) }
 
-pub fn set_subject(subject: Text) {
-  choose(@replied_to else return)
-  @target.change(it => it.edits.subject = copy subject)
+// An edit chooses the email that's being replied to.
+fn save(edits: Edits) {
+  email = @replied_to else return
+  @target.set(Target { email: inbox.thread.emails[email].line_id(0), edits })
 }
 
 // The reader's name and address stay.

@@ -31,8 +31,18 @@ pub view HeaderForm() {
         on.input={addressing.set_address(value)}
       />
     </div>
-    <Recipients id="to" label="To" entries={header.to} on.change={addressing.set_to(value)}/>
-    <Recipients id="cc" label="Cc" entries={header.cc} on.change={addressing.set_cc(value)}/>
+    <Recipients
+      id="to"
+      label="To"
+      entries={header.to}
+      on.change={addressing.set_entries(:to, value)}
+    />
+    <Recipients
+      id="cc"
+      label="Cc"
+      entries={header.cc}
+      on.change={addressing.set_entries(:cc, value)}
+    />
     <label for="reply-subject">"Subject"</label>
     <input
       id="reply-subject"

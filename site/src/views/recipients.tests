@@ -101,3 +101,36 @@ test "an address that I remove stays out until I type it or choose another email
     expect (addresses(tab, :to) + addresses(tab, :cc)).filter(each => removed.has(each)) == []
   }
 }
+
+test "once To has been edited, a tick still adds a sender to Cc, unless I removed her" {
+  tab = open_tab("/")
+  for email in emails { tab.paste(css(".page"), email.replace(", ann@x.org", "")) }
+  toggle(tab, ["Three."])
+  tab.click("Remove: cy@x.org")
+  toggle(tab, ["One.", "Two."])
+  expect entries(tab, :to) == ["list@x.org"] and entries(tab, :cc) == ["ann@x.org"]
+  for email in ["0", "2"] { tab.type("Replying to", email) }
+  expect entries(tab, :to) == ["list@x.org", "cy@x.org"]
+}
+
+test "if the email that I'm replying to goes, those whom I removed stay out, but not one whom I put back" {
+  tab = open_reply()
+  for entry in ["list@x.org", "ann@x.org"] { tab.click("Remove: {entry}") }
+  add_entry(tab, "To", "ann@x.org")
+  for target in ["Conversation", "Remove bo@x.org", "Write the reply"] { tab.click(target) }
+  expect entries(tab, :to) == [] and entries(tab, :cc) == ["ann@x.org"]
+}
+
+test "someone whom I removed from To in an older version of the page stays out too" {
+  tab = open_reply()
+  tab.store(
+    :local,
+    "header",
+    `{"email":{"paste":3,"email":0,"line":0},"edits":{"to":["cy@x.org"]}}`,
+  )
+  tab.reload()
+  tab.click("Write the reply")
+  expect entries(tab, :to) == ["cy@x.org"] and entries(tab, :cc) == ["ann@x.org"]
+  add_entry(tab, "To", "bo@x.org")
+  expect entries(tab, :cc) == ["ann@x.org"]
+}

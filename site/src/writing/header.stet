@@ -5,8 +5,16 @@ import ../reading/envelope { Envelope, Routing }
 import ../reading/mailbox { Mailbox, one_line }
 import ../thread/thread { Thread }
 
-// What the reader has put in place of each field, if anything.
-pub data Edits is Json { to: List<Text>? = none, cc: List<Text>? = none, subject: Text? = none }
+// What the reader has put in place of each field, if anything. `removed` has, in lower case, the
+// addresses that she took out. Those are in the reply only if she types them again.
+pub data Edits is Json {
+  to: List<Text>? = none,
+  cc: List<Text>? = none,
+  subject: Text? = none,
+  removed: List<Text>? = none,
+}
+
+pub type Field = to | cc
 
 pub data Header {
   from: Mailbox?,
@@ -59,19 +67,13 @@ pub fn Header.new(me: Mailbox, original: Envelope, others: List<Mailbox>, edits:
     every entry in result.to + result.cc { is_named(entry, original.routing) or others.has(entry) }
   }
 
-  routing = original.routing
-  is_mine = routing.from.any(sender => sender.lowered == me.lowered)
-  usual_to = if is_mine {
-    routing.to
-  } else if routing.reply_to.is_empty() {
-    routing.from
-  } else {
-    routing.reply_to
-  }
+  // Whoever she is and whatever she quotes, it goes to nobody whom she has taken out.
+  claim every entry in result.to + result.cc { not edits.keep_out(entry.lowered) }
 
+  routing = original.routing
   var seen = Set.of([me.lowered])
-  to = unseen(read_entries(edits.to) else usual_to, edit seen)
-  cc = unseen(read_entries(edits.cc) else (routing.to + routing.cc + others), edit seen)
+  to = unseen(read_entries(edits.to) else edits.sift(usual_to(me, routing)), edit seen)
+  cc = unseen(read_entries(edits.cc) else edits.sift(routing.to + routing.cc + others), edit seen)
   id: Id? = if original.id is some(found) { Id.of(found) } else { none }
   Header {
     from: if me.address.is_empty() { none } else { me },
@@ -89,6 +91,74 @@ pub fn Header.new(me: Mailbox, original: Envelope, others: List<Mailbox>, edits:
       []
     },
   }
+}
+
+fn usual_to(me: Mailbox, routing: Routing) -> List<Mailbox> {
+  if routing.from.any(sender => sender.lowered == me.lowered) { return routing.to }
+  if routing.reply_to.is_empty() { routing.from } else { routing.reply_to }
+}
+
+fn Edits.sift(self, entries: [Mailbox]) -> List<Mailbox> {
+  removed = @removed else return entries
+  entries.filter(entry => not removed.has(entry.lowered))
+}
+
+// Returns the edits once the reader has left `entries` in a field that had `shown`.
+pub fn Edits.with_entries(self, field: Field, shown: [Mailbox], entries: List<Text>) -> Edits {
+  // Whoever is taken out, now or earlier, stays out unless she has just typed the address.
+  claim every entry in shown {
+    has_address(entries, entry.lowered) or result.keep_out(entry.lowered)
+  }
+
+  claim every address in @removed else [] {
+    if @keep_out(address) and not has_address(entries, address) { result.keep_out(address) }
+  }
+
+  gone = shown.map(entry => copy entry.lowered).filter(address => not has_address(entries, address))
+  removed = (@removed else []) + gone
+
+  // The other field may have the address too, where it's hidden as a duplicate.
+  match field {
+    :to => Edits { ..self, to: entries, cc: without(@cc, gone), removed }
+    :cc => Edits { ..self, to: without(@to, gone), cc: entries, removed }
+  }
+}
+
+// Returns what still applies while the edited email is away, and the reply is to another.
+pub fn Edits.set_aside(self) -> Edits {
+  claim every address in @removed else [] {
+    if @keep_out(address) { result.keep_out(address) }
+  }
+
+  Edits { removed: (@removed else []).filter(address => not @has_typed(address)) }
+}
+
+// Older versions of the page saved no removals, but an edited To shows who was taken out of it.
+pub fn Edits.with_removals(self, me: Mailbox, original: Envelope) -> Edits {
+  if @removed is not none or @to is none { return self }
+  Edits { ..self, removed: usual_to(me, original.routing).map(entry => copy entry.lowered) }
+}
+
+spec fn Edits.keep_out(self, address: Text) -> Bool {
+  @removed is some(removed) and removed.has(address) and not @has_typed(address)
+}
+
+fn Edits.has_typed(self, address: Str) -> Bool {
+  (@to is some(to) and has_address(to, address)) or (@cc is some(cc) and has_address(cc, address))
+}
+
+fn has_address(entries: [Text], address: Str) -> Bool {
+  entries.any(entry => Mailbox.read(entry).lowered == address)
+}
+
+fn without(typed: List<Text>?, addresses: [Text]) -> List<Text>? {
+  claim if result is some(kept) {
+    typed is some(all) and every entry in kept {
+      all.has(entry) and not addresses.has(Mailbox.read(entry).lowered)
+    }
+  }
+
+  (try typed).filter(entry => not addresses.has(Mailbox.read(entry).lowered))
 }
 
 spec fn are_distinct(entries: [Mailbox]) -> Bool {

@@ -1,6 +1,7 @@
 import test_tabs { css, open_tab }
 import ../thread/colons
 import ../thread/openings
+import ../thread/rivals
 import ./pages { add, name_first_doubt, open_example, open_with, reply, speakers, speeches }
 
 with test_tabs
@@ -140,4 +141,16 @@ test "a name that's given to the whole message goes to a quotation under a colon
   expect speakers(tab) == ["Di", "Bo Chen", "Di?", "Bo Chen"]
   name_first_doubt(tab, "The kernel")
   expect speakers(tab) == ["Di", "Bo Chen", "The kernel", "Bo Chen"]
+}
+
+test "a quotation that could be either of two people's is listed, and naming it renames nothing else" {
+  tab = open_with(rivals.from_bo)
+  expect tab.texts(css(".doubt strong")) == ["Cy Diaz?"]
+  expect tab.texts(css(".doubt q")) == ["The error path leaks."]
+  expect tab.texts(css(".doubt small"))
+    == ["It has no attribution of its own, and more than one person is quoted above it."]
+  name_first_doubt(tab, "Ann Lee")
+  tab.reload()
+  expect speakers(tab) == ["Ann Lee", "Bo Chen", "Cy Diaz", "Bo Chen", "Ann Lee", "Bo Chen"]
+  expect tab.is_visible("No speakers are in doubt.")
 }

@@ -67,3 +67,73 @@ test "the first person's own email shows that it's hers, and it appears once" {
   expect passages_of(each([from_bo, from_ann], [from_ann, from_bo]))
     == by_ann + answers + ["Cy Diaz: Readers need none."]
 }
+
+table Person | full_name: Str {
+  ann        | "Ann Lee"
+  cy         | "Cy Diaz"
+}
+
+// What else has been pasted of a person's words.
+type Copy = nothing | own_email | quoted_by_another
+
+type Length = Int where 1 <= it <= 20
+data Later { writer: Person, length: Length, is_in_quoted_copy: Bool }
+type Laters = List<Later> where 1 <= it.size <= 4
+type Layers = Int where 0 <= it <= 2
+
+// No two of the words are alike.
+fn sentence(name: Str, length: Int) -> Text {
+  "{List.filled_by(length, at => "{name}w{at}").join(" ")}."
+}
+
+test "each later quotation is shown once, as its writer's if a copy shows that and else in doubt" (
+  laters: Laters,
+  first_length: Length,
+  copies: (Copy, Copy),
+  layers: Layers,
+  has_original: Bool,
+  is_reversed: Bool,
+) {
+  var body = "", written = List<List<Text>>(), quoted = List.filled(2, List<Text>())
+  var expected = List<Text>()
+  for person in Person.all {
+    words = sentence(person.name, first_length)
+    body.add("{person.full_name} wrote:\n> {words}\n\nTo {person.name}.\n\n")
+    written.push([words])
+    expected.push("{person.full_name}: {words}")
+    expected.push("Bo Chen: To {person.name}. (to {person.name}w{first_length - 1}.)")
+  }
+
+  for at, later in laters {
+    words = sentence("q{at}", later.length)
+    body.add("> {words}\n\nTo q{at}.\n\n")
+    written[Int(later.writer)].push(words)
+    if later.is_in_quoted_copy { quoted[Int(later.writer)].push(words) }
+    is_shown = match if later.writer == :ann { copies.0 } else { copies.1 } {
+      :nothing => false
+      :own_email => true
+      :quoted_by_another => later.is_in_quoted_copy
+    }
+
+    // Words that Cy's own email doesn't have are set apart, as any are.
+    doubtful = if copies.1 == :own_email { "Unattributed" } else { "Cy Diaz?" }
+    expected.push("{if is_shown { later.writer.full_name } else { doubtful }}: {words}")
+    expected.push("Bo Chen: To q{at}. (to q{at}w{later.length - 1}.)")
+  }
+
+  var relayed = "Bo Chen wrote:\n{quote(body)}"
+  if layers == 2 { relayed = "Di wrote:\n{quote(relayed)}" }
+  var pastes = List<Text>()
+  if layers > 0 { pastes.push("From: Ed\n\n{relayed}") }
+  if layers == 0 or has_original { pastes.push(bo + body) }
+  for at, kind in [copies.0, copies.1] {
+    name = Person.all[at].full_name
+    if kind == :own_email { pastes.push("From: {name}\n\n{written[at].join("\n\n")}") }
+    if kind == :quoted_by_another and not quoted[at].is_empty() {
+      pastes.push("From: Flo{at}\n\n{name} wrote:\n{quote(quoted[at].join("\n\n"))}")
+    }
+  }
+
+  if is_reversed { pastes.reverse() }
+  expect passages_of(pastes) == expected.sorted()
+}

@@ -7,7 +7,7 @@ import ../thread/thread { Anchor }
 import ./inbox
 
 // The message with this anchor's passage is by `name`, or is unattributed if that's none. A
-// correction of a quotation under a colon covers nothing else.
+// correction of a quotation in doubt covers nothing else.
 data Correction is Json { anchor: Anchor, name: Text?, is_quotation: Bool = false }
 
 live saved = storage.slot("speakers", List<Correction>())
@@ -19,9 +19,9 @@ live rulings = Map.of(@saved.value.filter_map(resolve), each => copy each)
 pub live speakers = List.filled_by(inbox.thread.messages.size, at => {
   message = inbox.thread.messages[at]
 
-  // A quotation under a colon has its host's name, even if that's a correction, but in doubt.
-  if not @rulings.has(at) and message.host is some(host) and @rulings.get(host) is some(ruling) {
-    return Speaker { ..speakers.decide(message.evidence, ruling), basis: :colon }
+  // A doubtful quotation has its host's name, even if that's a correction, but stays in doubt.
+  if not @rulings.has(at) and message.host is some(host) and @rulings.get(host) is some(ruling) and message.evidence.doubt is some(doubt) {
+    return Speaker { ..speakers.decide(message.evidence, ruling), basis: speakers.basis_of(doubt) }
   }
 
   speakers.decide(message.evidence, copy @rulings.get(at))

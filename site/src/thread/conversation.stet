@@ -31,7 +31,7 @@ pub fn arrange(thread: Thread) -> List<Turn> {
     }
   }
 
-  // A quotation under a colon keeps its place in the message that it may be part of.
+  // A quotation in doubt keeps its place in the message that it may be part of.
   claim every later in 0..result.size {
     every earlier in 0..later {
       (a, b) = (result[earlier].passage, result[later].passage)

@@ -5,14 +5,18 @@ import ./groups { Groups }
 import ./layers { Corpus }
 import ./messages { Message, Woven }
 import ./repeats { Repeats }
+import ./speakers { Doubt }
 import ./tokens { is_elision }
 import ./weave { Placed }
 
-// Maps each shown word that's in doubt to the colon that it's under, as that is shown.
-pub fn find_under_colons(corpus: Corpus, groups: Groups, repeats: Repeats) -> Map<Int, Int> {
+// Why a quotation's name is in doubt, and the quoter's word that it's under, as that is shown.
+pub data Cause { doubt: Doubt, under: Int }
+
+// Has the cause for each shown word of a quotation that's in doubt.
+pub fn find_quotations(corpus: Corpus, groups: Groups, repeats: Repeats) -> Map<Int, Cause> {
   var quotations = Map<Int, Int>()
   for at, fragment in corpus.fragments {
-    if fragment.colon is none { continue }
+    if fragment.doubted_under() is none { continue }
     for word in shown_for(corpus, repeats, at) {
       is_same_message =
         groups.group_of[corpus.layer_of_word(word)] == groups.group_of[fragment.layer]
@@ -30,31 +34,34 @@ pub fn find_under_colons(corpus: Corpus, groups: Groups, repeats: Repeats) -> Ma
     }
   }
 
-  var colons = Map<Int, Int>()
+  var causes = Map<Int, Cause>()
   for word, quotation in quotations {
-    if not settled.has(word) and corpus.fragments[quotation].colon is some(colon) {
-      colons[word] = repeats.origins[colon]
+    fragment = corpus.fragments[quotation]
+    if not settled.has(word) and fragment.doubted_under() is some(under) {
+      doubt: Doubt = if fragment.colon is none { :either } else { :colon }
+      causes[word] = Cause { doubt, under: repeats.origins[under] }
     }
   }
 
-  colons
+  causes
 }
 
 // Returns the positions among a message's words at which a doubtful quotation starts or ends.
-pub fn edges(words: [Placed], colons: Map<Int, Int>) -> Set<Int> {
+pub fn edges(words: [Placed], causes: Map<Int, Cause>) -> Set<Int> {
   var found = Set<Int>()
   for i in 1..words.size {
-    if colons.get(words[i].at) != colons.get(words[i - 1].at) { found.add(i) }
+    if causes.get(words[i].at) != causes.get(words[i - 1].at) { found.add(i) }
   }
 
   found
 }
 
-// Whether the fragment `witness` shows whose the words are that it shares with one under a colon.
+// Whether the fragment `witness` shows whose the words are that it shares with one in doubt.
 fn settles(corpus: Corpus, groups: Groups, witness: Int, quotation: Int) -> Bool {
   (ours, theirs) = (corpus.fragments[quotation], corpus.fragments[witness])
   layer = corpus.layers[theirs.layer]
-  if theirs.colon is not none or groups.group_of[theirs.layer] != groups.group_of[ours.layer] {
+  if theirs.doubted_under() is not none
+      or groups.group_of[theirs.layer] != groups.group_of[ours.layer] {
     return false
   }
 
@@ -62,8 +69,8 @@ fn settles(corpus: Corpus, groups: Groups, witness: Int, quotation: Int) -> Bool
   if theirs.layer == ours.layer { return witness < quotation }
   if layer.is_original() { return true }
 
-  // Someone who quotes her email and cuts the line with the colon knows no more than we do.
-  writer = corpus.layer_of_word(ours.colon else return false)
+  // Someone who quotes her email and cuts what raised the doubt knows no more than we do.
+  writer = corpus.layer_of_word(ours.doubted_under() else return false)
   is_relayed =
     layer.email != corpus.layers[writer].email and groups.is_inside(corpus, theirs.layer, writer)
   layer.credit is some(credit) and not credit.is_guess and not is_relayed

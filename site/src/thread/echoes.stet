@@ -135,7 +135,7 @@ fn could_be_source(corpus: Corpus, tokens: Tokens, groups: Groups, echo: Int, so
 
   // A name that's in doubt gives way to someone else's that isn't.
   if corpus.fragments[echo].colon is not none
-      and corpus.fragments[source].colon is none
+      and corpus.fragments[source].doubted_under() is none
       and not groups.of(layer).shares_person(groups.of(source_layer))
       and corpus.layers[source_layer].credit is some(credit)
       and not credit.is_guess {

@@ -25,8 +25,13 @@ pub fn Layer.is_original(self) -> Bool { @depth == 0 }
 
 // A run of a layer's words that nothing interrupts. `follows` is the word just above it, if that's
 // one that it answers, or one that cites it. If it's in a quotation that stands under a word such
-// as "boot:", then `colon` is that word, and the layer's credit may not be meant for it.
-pub data Fragment { layer: Int, start: Int, end: Int, follows: Int?, colon: Int? }
+// as "boot:", then `colon` is that word, and the layer's credit may not be meant for it. Nor may
+// it if the quoter has quoted two people and then answered, and `resumes` is that answer's last
+// word.
+pub data Fragment { layer: Int, start: Int, end: Int, follows: Int?, colon: Int?, resumes: Int? }
+
+// Returns the quoter's word above the fragment, if that puts its name in doubt.
+pub fn Fragment.doubted_under(self) -> Int? { @colon else @resumes }
 
 // Words, fragments and layers refer to each other by their positions in these lists.
 pub data Corpus {
@@ -89,6 +94,15 @@ const short_line = 30
 // `deepest`. Anything deeper has had an attribution since.
 data Colon { word: Int, depth: Int, deepest: Int = Int.max_value() }
 
+// The writer at `depth` has gone on to quote a second person. `answer` is her last word since then,
+// and covers what's quoted under it as a colon does.
+data Switch {
+  depth: Int,
+  has_quoted: Bool = false,
+  answer: Int? = none,
+  deepest: Int = Int.max_value(),
+}
+
 // The state of a walk down one email.
 type Walk {
   email: Int,
@@ -98,6 +112,8 @@ type Walk {
   suspended: List<(Int, List<Int>)> = [],
   // The colons whose writers haven't spoken again.
   colons: List<Colon> = [],
+  // The shallowest comes first.
+  switches: List<Switch> = [],
   last_speech: Int? = none,
   is_interrupted: Bool = true,
 }
@@ -146,6 +162,7 @@ fn Walk.read(edit self, edit corpus: Corpus, email: Email, at: Int) {
   @reach(edit corpus, line.depth)
   @is_interrupted = true
   if line.credit is some(credit) {
+    @note_attribution(corpus, line.depth, credit)
     @open.truncate(line.depth + 1)
     @open_layer(edit corpus, if credit.person.name == nobody { none } else { credit })
     @last_speech = none
@@ -178,12 +195,21 @@ fn Walk.read_speech(edit self, edit corpus: Corpus, email: Email, at: Int) {
   if opening == :unknown {
     is_linked = is_cited or (above else 0) > line.depth
     follows: Int? = if is_linked { corpus.words.size - 1 } else { none }
-    colon = if corpus.layers[@open[line.depth]].is_cited { none } else { @colon_over(line.depth) }
-    corpus.start_fragment(@open[line.depth], follows, colon)
+    (layer, start) = (@open[line.depth], corpus.words.size)
+    could_be_others = not corpus.layers[layer].is_cited
+    corpus.add_fragment(Fragment {
+      layer,
+      start,
+      end: start,
+      follows,
+      colon: if could_be_others { @colon_over(line.depth) } else { none },
+      resumes: if could_be_others { @answer_over(line.depth) } else { none },
+    })
   }
 
   if line.damage is not none { corpus.layers[@open[line.depth]].is_rewrapped = true }
   corpus.add_words(words)
+  @note_speech(line.depth, corpus.words.size - 1)
   @last_speech = at
   @is_interrupted = false
 }
@@ -219,6 +245,38 @@ fn Walk.colon_over(self, depth: Int) -> Int? {
   @colons.filter(colon => colon.depth < depth <= colon.deepest).max_by(colon => colon.depth)?.word
 }
 
+// Brings `switches` up to date for an attribution at `depth`, before its layer is opened.
+fn Walk.note_attribution(edit self, corpus: Corpus, depth: Int, credit: Credit) {
+  earlier = @open[depth + 1..]
+  has_quoted = earlier.any(layer => {
+    corpus.layers[layer].fragments.any(at => corpus.fragments[at].colon is none)
+  })
+
+  is_same_person = has_quoted
+    and corpus.layers[earlier[0]].credit is some(other)
+    and other.person.could_be(credit.person)
+  has_switched =
+    (has_quoted and not is_same_person) or @switches.any(switch => switch.depth == depth)
+  @switches.retain(switch => switch.depth < depth)
+  for edit switch in @switches { switch.deepest = min(switch.deepest, depth) }
+  if has_switched { @switches.push(Switch { depth }) }
+}
+
+fn Walk.note_speech(edit self, depth: Int, last_word: Int) {
+  for edit switch in @switches {
+    if depth > switch.depth { switch.has_quoted = true }
+    if depth == switch.depth and switch.has_quoted {
+      switch = Switch { depth, has_quoted: true, answer: last_word }
+    }
+  }
+}
+
+fn Walk.answer_over(self, depth: Int) -> Int? {
+  @switches.last_where(switch => {
+    switch.answer is not none and switch.depth < depth <= switch.deepest
+  })?.answer
+}
+
 fn Walk.open_citation(edit self, edit corpus: Corpus, depth: Int) {
   @suspended.push((depth - 1, copy @open))
   @open.truncate(depth)
@@ -242,9 +300,9 @@ fn Walk.open_layer(edit self, edit corpus: Corpus, credit: Credit?, is_cited: Bo
   @open.push(corpus.layers.size - 1)
 }
 
-fn Corpus.start_fragment(edit self, layer: Int, follows: Int?, colon: Int?) {
-  @layers[layer].fragments.push(@fragments.size)
-  @fragments.push(Fragment { layer, start: @words.size, end: @words.size, follows, colon })
+pub fn Corpus.add_fragment(edit self, fragment: Fragment) {
+  @layers[fragment.layer].fragments.push(@fragments.size)
+  @fragments.push(fragment)
 }
 
 fn Corpus.add_words(edit self, take words: List<Word>) {

@@ -16,8 +16,8 @@ import ./weave { Placed, are_from, positions, weave }
 pub type Source = pasted | quoted | cited | altered
 
 // `parent` is the position of the message that this one replies to, which is always an earlier one.
-// A quotation that's in doubt under a colon is a message of its own, so that it can be named by
-// itself. `host` is the message that it was quoted as part of.
+// A quotation that's in doubt is a message of its own, so that it can be named by itself. `host`
+// is the message that it was quoted as part of.
 pub data Message {
   source: Source,
   evidence: Evidence,

@@ -2,8 +2,15 @@
 import ../reading/person { Person }
 
 // Words may be someone else's if they're under the attribution that's the `opening` of an email
-// with no markers, or are quoted under a `colon`.
-pub type Doubt = opening | colon
+// with no markers, are quoted under a `colon`, or could be from `either` of the people who are
+// quoted above them.
+pub type Doubt = opening | colon | either
+
+pub table basis_of(doubt: Doubt) -> Basis {
+  :opening => :opening
+  :colon   => :colon
+  :either  => :either
+}
 
 // `credited` has each different name that an attribution line gives. It's a guess if no copy that
 // names someone shows that the words aren't just written under that name.
@@ -30,6 +37,7 @@ pub table Basis | is_doubtful: Bool {
   unmarked      | true
   opening       | true
   colon         | true
+  either        | true
   signature     | true
   disputed      | true
   unknown       | true
@@ -73,10 +81,10 @@ pub fn decide(evidence: Evidence, ruling: Ruling?) -> Speaker {
 
   speaker = weigh(evidence)
   if speaker.name is none { return speaker }
-  match evidence.doubt {
-    some(:opening) => Speaker { ..speaker, basis: :opening }
-    some(:colon) => Speaker { ..speaker, basis: :colon }
-    none => speaker
+  if evidence.doubt is some(doubt) {
+    Speaker { ..speaker, basis: basis_of(doubt) }
+  } else {
+    speaker
   }
 }
 

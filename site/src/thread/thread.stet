@@ -1,7 +1,7 @@
 // Untangles emails into messages and passages, and links each answer to what it answers.
 import json { Json }
 import ../reading/email { Email, LineId, are_same_emails }
-import ./doubts
+import ./doubts { Cause }
 import ./grouping
 import ./groups { Groups }
 import ./layers { Corpus }
@@ -74,14 +74,14 @@ pub fn untangle(take emails: List<Email>) -> Thread {
 
   places = find_places(woven)
   links = find_links(corpus, repeats, woven, places)
-  colons = doubts.find_under_colons(corpus, groups, repeats)
-  var passages = cut_messages(woven, places, links, colons)
+  causes = doubts.find_quotations(corpus, groups, repeats)
+  var passages = cut_messages(woven, places, links, causes)
   passage_of = number_words(corpus, repeats, woven, passages)
   link_passages(edit passages, corpus, links, passage_of)
   note_copies(edit passages, corpus, repeats, passage_of)
   mark_ends(edit passages, corpus, passage_of)
   var all = doubts.mark_openings(emails, corpus, repeats, woven)
-  split_off_quotations(edit all, edit passages, colons, passage_of)
+  split_off_quotations(edit all, edit passages, causes, passage_of)
 
   proof none_made_up(corpus, repeats, woven)
   proof none_lost(corpus, tokens, repeats, woven)
@@ -125,7 +125,8 @@ pub fn Thread.message_of(self, passage: Int) -> read Message {
   @messages[@passages[passage].message]
 }
 
-// Returns the message in whose order a passage stands. That's its own, unless it's under a colon.
+// Returns the message in whose order a passage stands. That's its own, unless it's a
+// quotation in doubt.
 pub fn Thread.host_of(self, passage: Int) -> Int {
   @message_of(passage).host else @passages[passage].message
 }
@@ -236,7 +237,7 @@ pub fn Thread.secure_passage(self, anchor: Anchor) -> Anchor {
   @extend(anchor, if found.is_empty() and @find(anchor) is some(moved) { [moved] } else { found })
 }
 
-// Returns the message that a name was given to. One that was given to a quotation under a colon
+// Returns the message that a name was given to. One that was given to a quotation in doubt
 // never passes to its host, even if another copy shows that the two are one.
 pub fn Thread.find_message(self, anchor: Anchor, is_quotation: Bool = false) -> Int? {
   if not is_quotation { return @host_of(try @find_unmoved(anchor)) }
@@ -302,7 +303,7 @@ fn cut_messages(
   woven: [Woven],
   places: Map<Int, Place>,
   links: Map<Int, Int>,
-  colons: Map<Int, Int>,
+  causes: Map<Int, Cause>,
 ) -> List<Passage> {
   // Each message's passages have just its words, in its order.
   claim words_in(result) == woven_words(woven)
@@ -312,7 +313,7 @@ fn cut_messages(
   }
 
   texts = woven.map(each => each.words.map(placed => copy placed.word))
-  var starts = woven.map(each => doubts.edges(each.words, colons))
+  var starts = woven.map(each => doubts.edges(each.words, causes))
   for first, target in links {
     (answer, answered) = (places[first], places[target])
     starts[answer.message].add(answer.word)
@@ -416,30 +417,29 @@ fn mark_ends(edit all: [Passage], corpus: Corpus, passage_of: [Int]) {
   }
 }
 
-// Makes a message of each quotation that's in doubt under a colon. Its passages stay where they
-// are.
+// Makes a message of each quotation that's in doubt. Its passages stay where they are.
 fn split_off_quotations(
   edit all: List<Message>,
   edit passages: [Passage],
-  colons: Map<Int, Int>,
+  causes: Map<Int, Cause>,
   passage_of: [Int],
 ) {
   claim words_in(passages) == words_in(old passages)
 
-  var colon_of = Map<Int, Int>(), quotations = Map<(Int, Int), Int>()
-  for word, colon in colons { colon_of[passage_of[word]] = colon }
-  for passage, colon in colon_of {
+  var cause_of = Map<Int, Cause>(), quotations = Map<(Int, Int), Int>()
+  for word, cause in causes { cause_of[passage_of[word]] = cause }
+  for passage, cause in cause_of {
     host = passages[passage].message
-    if not quotations.has((host, colon)) {
-      quotations[(host, colon)] = all.size
+    if not quotations.has((host, cause.under)) {
+      quotations[(host, cause.under)] = all.size
       all.push(Message {
         ..all[host],
-        evidence: Evidence { ..all[host].evidence, doubt: :colon },
+        evidence: Evidence { ..all[host].evidence, doubt: cause.doubt },
         host,
       })
     }
 
-    passages[passage].message = quotations[(host, colon)]
+    passages[passage].message = quotations[(host, cause.under)]
   }
 }
 

@@ -74,6 +74,20 @@ passage. Under "says:", "reads:" and the like, it's a citation that names nobody
   that one, it takes the new name, still in doubt. A name that you gave the quotation itself is set aside
   for as long as another copy settles it.
 
+**If a writer quotes one person, then another under a new attribution, and then answers,** her later
+quotations with no attribution could be either's, at any depth. If another copy shows which of them wrote a
+paragraph, it's that person's, and appears once. Otherwise it keeps the second name, in doubt. Each such
+quotation is listed and corrected by itself, as one under a colon is, and keeps the second one's date.
+- They're doubted even if she never goes back. With three people or more, any of them may have written it.
+  The first needs no attribution, but what's under a colon isn't a person, and two emails of one are one.
+- A copy has to name the person, or be a pasted email that has the start of what she first quoted. It needs
+  the whole paragraph, or half of it and six words. If it's a quotation itself, twelve words will do, or
+  just that all of it is in the paragraph. Under four words count only as a whole sentence.
+- If both have the words, the rest of the quotation decides, and then they're the second person's. That one
+  of them lacks the words shows nothing, but words that the second's own email lacks are unattributed.
+- There's no doubt in a copy whose quoter cut the first quotation or the answer. Such a copy settles nothing,
+  but it can show the words again under the second name.
+
 **An email with no markers that opens with an attribution** keeps its words, but in doubt. There's no doubt
 if a cut mark such as `[...]` comes first, or another copy settles it.
 - A copy settles it by naming the sender and having the first words as hers. One that has them as someone
@@ -199,7 +213,8 @@ doesn't cover what's wrongly taken for a header, a marker, an attribution or a s
   attribution. If there's no correction or header, and attributions disagree or nothing names the speaker,
   it's unattributed and doubtful.
 - Proved: until you correct it, a name from a signature alone is doubtful. So is one whose words were found
-  to have no marker, to be under a colon, or to be under an attribution that opens an email with no markers.
+  to have no marker, to be under a colon, to be either of two people's, or to be under an attribution that
+  opens an email with no markers.
 - Only tested: that the speaker is the right one, and that repeats are folded at all. That covers matching
   copies with messages, finding the names and the doubts, which passages a correction covers, and telling
   which names are one person's, which can replace a header's name with another form of it.

@@ -5,6 +5,7 @@ import ./groups { Groups }
 import ./layers { Corpus }
 import ./messages { Message, Woven }
 import ./repeats { Repeats }
+import ./rivals
 import ./speakers { Doubt }
 import ./tokens { is_elision }
 import ./weave { Placed }
@@ -71,8 +72,9 @@ fn settles(corpus: Corpus, groups: Groups, witness: Int, quotation: Int) -> Bool
 
   // Someone who quotes her email and cuts what raised the doubt knows no more than we do.
   writer = corpus.layer_of_word(ours.doubted_under() else return false)
-  is_relayed =
-    layer.email != corpus.layers[writer].email and groups.is_inside(corpus, theirs.layer, writer)
+  is_relayed = rivals.is_relayed(corpus, theirs.layer, ours)
+    or (layer.email != corpus.layers[writer].email
+      and groups.is_inside(corpus, theirs.layer, writer))
   layer.credit is some(credit) and not credit.is_guess and not is_relayed
 }
 

@@ -22,6 +22,7 @@ pub fn group(emails: [Email], corpus: Corpus, tokens: Tokens) -> Groups {
   var grouping = Grouping { emails, corpus, tokens, groups: Groups(corpus), originals }
   grouping.join_double_pastes()
   grouping.join_by_text()
+  for (a, b) in corpus.copies { _ = grouping.join_if_consistent(a, b) }
   grouping.join_by_credit()
   loop {
     decreases grouping.groups.count()
@@ -141,7 +142,11 @@ fn Grouping.join_by_place(edit self) -> Bool {
   var has_joined = false
   for leader in Set.of(@groups.group_of) {
     members = copy @groups.of(leader).layers
-    if members.any(layer => quoted[layer].size > 1) { continue }
+    if members.any(layer => quoted[layer].size > 1) {
+      if @join_by_opening(members.map(layer => copy quoted[layer])) { has_joined = true }
+      continue
+    }
+
     var parents = members.filter_map(layer => copy quoted[layer].first())
     if @groups.of(leader).original is some(original)
         and @replied_to(@corpus.layers[original].email) is some(parent) {
@@ -151,6 +156,29 @@ fn Grouping.join_by_place(edit self) -> Bool {
     for parent in parents {
       if @join_if_consistent(parents[0], parent) { has_joined = true }
     }
+  }
+
+  has_joined
+}
+
+// Where a message quotes several others, their places don't tell them apart, but their first words
+// do. `quoted` has the layers that each of its copies quotes.
+fn Grouping.join_by_opening(edit self, quoted: [List<Int>]) -> Bool {
+  claim @groups.count() + Int(result) <= (old @groups).count()
+
+  var known = Map<List<Int>, Int>(), has_joined = false
+  for layers in quoted {
+    openings = layers.filter_map(layer => {
+      (@tokens.of_fragment(@corpus, try @corpus.layers[layer].fragments.first()).list(), layer)
+    })
+
+    for (opening, layer) in openings {
+      if known.get(opening) is some(other) and @join_if_consistent(other, layer) {
+        has_joined = true
+      }
+    }
+
+    for (opening, layer) in openings { _ = known.get_or_insert(opening, layer) }
   }
 
   has_joined

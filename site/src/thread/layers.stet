@@ -41,6 +41,8 @@ pub data Corpus {
   layers: List<Layer> = [],
   // For each line of each email, this has the layer that's open at each depth down to the line's.
   line_layers: List<List<List<Int>>> = [],
+  // Pairs of layers that were found to be copies of one message when a quotation was settled.
+  copies: List<(Int, Int)> = [],
 }
 
 pub fn Corpus.layer_of_word(self, word: Int) -> Int { @fragments[@fragment_of_word[word]].layer }
@@ -83,6 +85,55 @@ pub fn Corpus.paragraphs_of(self, fragment: Int) -> List<(Int, Int)> {
   }
 
   found
+}
+
+// Returns the layer at each depth, down to this one.
+pub fn Corpus.voices_of(self, layer: Int) -> List<Int> {
+  var voices = List.filled(@layers[layer].depth + 1, layer)
+  for depth in reverse 0..@layers[layer].depth {
+    voices[depth] = @layers[voices[depth + 1]].quoter else panic("a quoted layer has a quoter")
+  }
+
+  voices
+}
+
+// `moves` maps the first words of some paragraphs to the layers that they're now known to be in.
+pub fn Corpus.move_paragraphs(edit self, moves: Map<Int, Int>) {
+  claim identical(@words, old @words)
+
+  var parts = List<Fragment>()
+  for at, fragment in @fragments {
+    for i, (start, end) in @paragraphs_of(at) {
+      part = Fragment {
+        layer: moves.get(start) else fragment.layer,
+        start,
+        end,
+        follows: if i == 0 { fragment.follows } else { none },
+        colon: fragment.colon,
+        resumes: if moves.has(start) { none } else { fragment.resumes },
+      }
+
+      if i > 0
+          and edit parts.last() is some(last)
+          and (last.layer, last.resumes) == (part.layer, part.resumes) {
+        last.end = end
+      } else {
+        parts.push(part)
+      }
+    }
+  }
+
+  @fragments.clear()
+  for edit layer in @layers { layer.fragments.clear() }
+  for part in parts {
+    @fragment_of_word[part.start..part.end].fill(@fragments.size)
+    @add_fragment(part)
+    if not moves.has(part.start) { continue }
+    (first, last) = (@words[part.start].spot.line.line, @words[part.end - 1].spot.line.line)
+    for line in first..=last {
+      @line_layers[@layers[part.layer].email][line] = @voices_of(part.layer)
+    }
+  }
 }
 
 const citing_endings: List<Text> = ["says:", "said:", "wrote:", "reads:", "states:", "put it:"]
@@ -300,7 +351,7 @@ fn Walk.open_layer(edit self, edit corpus: Corpus, credit: Credit?, is_cited: Bo
   @open.push(corpus.layers.size - 1)
 }
 
-pub fn Corpus.add_fragment(edit self, fragment: Fragment) {
+fn Corpus.add_fragment(edit self, fragment: Fragment) {
   @layers[fragment.layer].fragments.push(@fragments.size)
   @fragments.push(fragment)
 }

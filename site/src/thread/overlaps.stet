@@ -113,16 +113,7 @@ fn count_shared(
 ) -> Map<Int, Int> {
   var shared = Map<Int, Int>()
   for fragment in corpus.layers[layer].fragments {
-    ids = tokens.of_fragment(corpus, fragment)
-    var counted_to = Map<Int, Int>()
-    for at in 0..=ids.size - shingle_size {
-      sources = witnesses.get(shingle(ids, at)) else continue
-      for source in sources {
-        end = at + shingle_size
-        shared.get_or_insert(source, 0) += end - max(at, counted_to.get(source) else 0)
-        counted_to[source] = end
-      }
-    }
+    add_shared(edit shared, tokens.of_fragment(corpus, fragment), witnesses)
   }
 
   // A fragment that's too short for a shingle counts for the witnesses that the others have found.
@@ -135,4 +126,17 @@ fn count_shared(
   }
 
   shared
+}
+
+// Adds to each witness's count the tokens of `ids` that are in a shingle which it has too.
+pub fn add_shared(edit shared: Map<Int, Int>, ids: [Int], witnesses: Map<Int, List<Int>>) {
+  var counted_to = Map<Int, Int>()
+  for at in 0..=ids.size - shingle_size {
+    sources = witnesses.get(shingle(ids, at)) else continue
+    for source in sources {
+      end = at + shingle_size
+      shared.get_or_insert(source, 0) += end - max(at, counted_to.get(source) else 0)
+      counted_to[source] = end
+    }
+  }
 }

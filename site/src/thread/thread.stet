@@ -8,6 +8,7 @@ import ./layers { Corpus }
 import ./messages { Message, Woven, are_faithful, times_placed }
 import ./passages
 import ./repeats { Repeats }
+import ./rivals
 import ./speakers { Evidence }
 import ./speech { Said, said, said_by, said_in }
 import ./spills
@@ -112,8 +113,9 @@ fn match_copies(edit emails: [Email]) -> (Corpus, Tokens, Groups) {
   loop {
     decreases spills.headroom(emails)
 
-    corpus = layers.peel(emails)
+    var corpus = layers.peel(emails)
     tokens = Tokens(corpus)
+    rivals.settle(edit corpus, tokens)
     groups = grouping.group(emails, corpus, tokens)
     found = spills.find(emails, corpus, tokens, groups)
     if found.is_empty() { return (corpus, tokens, groups) }

@@ -45,3 +45,49 @@ test "a reply quotes each of those lines as it was written" with test_tabs {
     expect body(tab).ends_with(">\n{quote(listing).replace("> \n", ">\n")}")
   }
 }
+
+// An `opener` makes code of its whole paragraph, and a `single` line just of itself.
+type Kind = opener | single | plain
+
+table Sample     | kind: Kind | text: Str {
+  bug            | :opener    | "BUG: unable to handle page fault"
+  rip            | :opener    | "RIP: 0033:0x7f3a"
+  trace          | :opener    | "Call Trace:"
+  indented_trace | :opener    | "  Call trace:"
+  set            | :single    | "CONFIG_HZ_250=y"
+  number         | :single    | "CONFIG_PHYSICAL_START=0x1000000 "
+  string         | :single    | "CONFIG_CMDLINE=\"console=ttyS0  quiet\""
+  unset          | :single    | "# CONFIG_SCx200 is not set"
+  footnote       | :single    | "[12] https://example.org/b?c=d"
+  bracketed      | :single    | "[3]: <git://example.org/linux.git>"
+  registers      | :plain     | "RAX: 0000000000000000 RBX: ffff888100000000"
+  mention        | :plain     | "It ends with BUG: and a Call Trace: too"
+  other_word     | :plain     | "BUGS: there are two"
+  about_setting  | :plain     | "CONFIG_FOO=y is what I use"
+  sentence_end   | :plain     | "CONFIG_FOO=y."
+  about_unset    | :plain     | "# CONFIG_FOO is not set here"
+  about_link     | :plain     | "[1] https://example.org/a has it"
+  worded_note    | :plain     | "[1] ibid."
+}
+
+type Paragraph = List<Sample> where 1 <= it.size <= 6
+type Layers = Int where 0 <= it <= 2
+
+test "an oops's paragraph, a setting and a footnote are shown exactly, and no line beside them is code" (
+  paragraphs: List<Paragraph>,
+  layers: Layers,
+) {
+  var text = "Hi.\n", expected = List<Text>()
+  for samples in paragraphs {
+    is_oops = samples.any(sample => sample.kind == :opener)
+    text.add("\n{samples.map(sample => "{sample.text}\n").join("")}")
+    for sample in samples {
+      if is_oops or sample.kind == :single { expected.push(sample.text) }
+    }
+  }
+
+  for layer in 0..layers { text = "Ann{"a".repeat(layer)} wrote:\n{quote(text)}" }
+  expect code_in(text) == expected
+  shown = turns_of([text]).join("\n")
+  expect expected.all(line => shown.lines().has(line))
+}

@@ -93,6 +93,16 @@ if a cut mark such as `[...]` comes first, or another copy settles it.
 - A copy settles it by naming the sender and having the first words as hers. One that has them as someone
   else's leaves the doubt, and they're then usually shown twice.
 
+**An oops, a setting and a footnote are code,** quoted or not, and whatever their indent. That's every line
+of a paragraph in which a line opens with "BUG:", "RIP:", "Call Trace:" or "Call trace:", a line that's only
+a setting such as `CONFIG_FOO=y` or `# CONFIG_FOO is not set`, and one that's only a footnote's number and a
+link, such as `[2] https://example.org/b`.
+- Prose in an oops's paragraph is code too. The paragraph goes on past `[...]`, but ends at an empty line or
+  an answer, so registers below those are prose unless a better copy has them as code.
+- A setting's name starts with `CONFIG_`, and its value is one word or number, or is in quotation marks. A
+  config's comments are prose, and so is a footnote with other words, or with no `://` in its link.
+- Under a signature's dashes, all of these go with the signature.
+
 **A piece** is a line of code or a sentence. A sentence ends at a word that ends in `.`, `?` or `!`, even
 inside a closing quotation mark or parenthesis, and at a line break that looks meant, as before a list item.
 - "e.g.", "i.e.", "vs.", "cf.", "Mr." and "Dr." end none, but "etc.", an initial and a list's "1." do. A stop

@@ -20,7 +20,10 @@ pub live speakers = List.filled_by(inbox.thread.messages.size, at => {
   message = inbox.thread.messages[at]
 
   // A doubtful quotation has its host's name, even if that's a correction, but stays in doubt.
-  if not @rulings.has(at) and message.host is some(host) and @rulings.get(host) is some(ruling) and message.evidence.doubt is some(doubt) {
+  if not @rulings.has(at)
+      and message.host is some(host)
+      and @rulings.get(host) is some(ruling)
+      and message.evidence.doubt is some(doubt) {
     return Speaker { ..speakers.decide(message.evidence, ruling), basis: speakers.basis_of(doubt) }
   }
 

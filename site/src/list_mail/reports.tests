@@ -91,3 +91,7 @@ test "an oops's paragraph, a setting and a footnote are shown exactly, and no li
   shown = turns_of([text]).join("\n")
   expect expected.all(line => shown.lines().has(line))
 }
+
+test "an oops goes on past a cut mark, but not into an answer" {
+  expect code_in("> BUG: bad page\n> [...]\n> RAX: 0\nWhich board?") == ["BUG: bad page", "RAX: 0"]
+}

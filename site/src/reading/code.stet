@@ -11,6 +11,10 @@ const code_openers: List<Text> = [
   "static ",
 ]
 
+const oops_openers: List<Text> = ["BUG:", "RIP:", "Call Trace:", "Call trace:"]
+
+const name_bytes = ascii_set_where(byte => byte is 'A'..='Z' | 'a'..='z' | '0'..='9' | '_')
+
 pub fn mark(edit lines: [Line]) {
   claim are_intact(old lines, lines)
 
@@ -22,6 +26,12 @@ pub fn mark(edit lines: [Line]) {
     end = paragraph_end(lines, start)
     if lines[start].is_speech() { mark_paragraph(edit lines[start..end]) }
     start = end
+  }
+
+  // These come last, since they say nothing about the prose next to them.
+  mark_oopses(edit lines)
+  for edit line in lines {
+    if is_setting(line.text.trim()) or is_footnote(line.text.trim()) { make_code(edit line) }
   }
 }
 
@@ -78,6 +88,44 @@ fn mark_paragraph(edit lines: [Line]) {
     is_indented = lines[i].text.get(0) is some(' ' | '+' | '-') and not is_list_item(lines[i].text)
     if is_indented or (is_mostly_code and first < i < last) { make_code(edit lines[i]) }
   }
+}
+
+// People cut lines out of an oops, so its paragraph goes on past a mark such as "[...]".
+fn mark_oopses(edit lines: [Line]) {
+  var start = 0
+  while start < lines.size {
+    size = lines[start..].find_where(line => {
+      line.role is not :prose | :code | :snip or line.depth != lines[start].depth
+    })
+
+    end = start + max(size else lines.size - start, 1)
+    if lines[start..end].any(line => starts_with_any(line.text.trim_start(), oops_openers)) {
+      for edit line in lines[start..end] { make_code(edit line) }
+    }
+
+    start = end
+  }
+}
+
+// As in "CONFIG_FOO=y" or "# CONFIG_FOO is not set".
+fn is_setting(text: Str) -> Bool {
+  if text.strip_prefix("# CONFIG_") is some(rest) {
+    return rest.strip_suffix(" is not set") is some(name) and is_name(name)
+  }
+
+  (name, some(value)) = (text.strip_prefix("CONFIG_") else return false).cut('=') else return false
+  is_string = value.starts_with("\"") and value.ends_with("\"")
+  is_name(name) and (is_string or is_name(value.trim_prefix("-")))
+}
+
+fn is_name(text: Str) -> Bool { text.bytes.all(byte => name_bytes.has(byte)) }
+
+// As in "[2] https://example.org/b".
+fn is_footnote(text: Str) -> Bool {
+  (number, some(rest)) = (text.strip_prefix("[") else return false).cut(']') else return false
+  number.parse_digits(10) is not none
+    and rest.trim_prefix(":").words().list() is [link]
+    and link.contains("://")
 }
 
 fn make_code(edit line: Line) {

@@ -109,7 +109,7 @@ test "the words of an email that opens with an attribution, with no marker, are 
 
 test "a quotation under a colon is listed to be checked, and naming it renames nothing else" {
   tab = open_with("{colons.from_bo}\n\nAnd this:\n\n> Oops.\n\nSee?\n\n> Shall I fix it?")
-  expect tab.texts(css(".doubt q")) == ["BUG: sleeping function called from invalid …", "Oops."]
+  expect tab.texts(css(".doubt q")) == [colons.log, "Oops."]
   expect tab.texts(css(".doubt small"))[0]
     == "It's quoted under a line that ends in a colon, so it may be from somewhere else."
   name_first_doubt(tab, "The kernel")

@@ -37,6 +37,8 @@ table Paragraph | lines: Str {
   listing       | "    WORDS\n\tWORDS  "
   statement     | "f(WORDS);"
   log           | "[  12.345678] WORDS"
+  oops          | "WORDS\nBUG: WORDS"
+  scissors      | "-- >8 --\nFrom: Ann\nSubject: WORDS"
 }
 
 type Length = Int where 1 <= it <= 40

@@ -24,6 +24,10 @@ const scraps: List<Text> = [
   "On 3 March 2026 09:14, Bo wrote:",
   "On 5 March 2026 14:07, Bo wrote:",
   "Sent: today",
+  "Subject: [PATCH] x",
+  "-- >8 --",
+  "BUG: one two three four",
+  "Ann wrote:\n> Yes.\nBo wrote:\n> one two three four\nNo.",
   "-----Original Message-----",
   "@@ -1 +1 @@",
   "\tif (a > b) return c(d, e, f, g, h);",
@@ -46,7 +50,7 @@ test "any pile of scraps, with any corrections, can be untangled and written out
       "{"> ".repeat(depth)}{scraps[rng.below(scraps.size)]}"
     })
 
-    Paste { id, text: lines.join("\n") }
+    Paste { id, text: lines.join("\n"), is_file: rng.below(2) == 0 }
   })
 
   fixes = List.filled_by(rng.below(4), _ => LineFix {

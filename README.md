@@ -27,19 +27,22 @@ of context even if they're empty. If it's over the width, it's counted.
 
 **A file is split** only at an mbox's separators, or at git's line in a series. **A paste is split** at each
 header that has a From with a Date or a Subject, unless it's under a scissors line such as `-- >8 --`, or it
-lacks a Message-ID and the paste opens with a header that has one. A header with "Sent:", one under a banner
-such as "Forwarded message", a From and a Date above a quotation, and git's header in a message never split.
+lacks a Message-ID and the paste opens with a header that has one. Four kinds never split: a header with
+"Sent:", one under a banner such as "Forwarded message", a From and a Date above a quotation, and git's header
+in a message.
 - A file is an mbox or a series only if it opens with a separator. So emails that were just run together in
-  a file read as one that quotes the rest. An mbox must escape any separator that's in a body.
+  a file read as one that quotes the rest, and a header counts as the file's own only at its very top. A
+  separator opens with "From ", and has a time with seconds and a year. An mbox must escape any in a body.
 - Paste an email by itself if it has no Message-ID and the one above has, even in an mbox or a series, or if
   the one above ends with scissors. If the first has none, or a quoted header has one, a paste is still split
   there, so open the file instead.
 - Scissors are a line that has `>8` or `8<`, and starts and ends with that or a dash. Only empty lines may
   come between them and the header.
 
-**Such a header that doesn't split is a patch's** if it's under scissors, or has a subject that opens with
-"[PATCH" and no To. It's shown in place as code, and the words below stay the writer's. One with only From
-and Date gives those words to the person named, in doubt. Any other introduces a quotation, as Outlook's does.
+**Apart from those four, a header in a body is a patch's** if it's under scissors, or has a subject that opens
+with "[PATCH" and no To. It's shown in place as code, and the words below stay the writer's. One with only
+From and Date gives those words to the person named, in doubt. Any other introduces a quotation, as Outlook's
+does.
 - So a patch's description is under the name of whoever sent it, and not its author's. A patch with a To, or
   with "[RFC PATCH", and no scissors is a quotation. So is all that its sender wrote below it.
 - A quoted header is read the same way, but a patch's still names a quotation if it's the first thing that's
@@ -200,7 +203,8 @@ some of them. These gaps are common to all:
   attribution, a wrapped line, a signature, code or a repeat, and Stages shows them. The proofs say what
   holds whatever was guessed.
 - The proofs start from an email's body. Finding the headers, splitting a paste into emails and decoding
-  them are only tested, and so is all that the page draws, saves or copies.
+  them are only tested, and so is all that the page draws, saves or copies. That a file of one email is read
+  as one, whatever its body says, is tested on drawn bodies.
 - Where a rule is proved "step by step", it's only tested that the steps fit together.
 - That the page never crashes or hangs is only tested, except that repairing wrapped lines is proved to end.
 

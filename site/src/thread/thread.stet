@@ -127,8 +127,8 @@ pub fn Thread.message_of(self, passage: Int) -> read Message {
   @messages[@passages[passage].message]
 }
 
-// Returns the message in whose order a passage stands. That's its own, unless it's a
-// quotation in doubt.
+// Returns the message in whose order a passage stands. That's its own, unless it's a quotation in
+// doubt.
 pub fn Thread.host_of(self, passage: Int) -> Int {
   @message_of(passage).host else @passages[passage].message
 }

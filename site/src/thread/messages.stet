@@ -58,6 +58,7 @@ pub fn gather(
   for at, layers in copies {
     invariant are_faithful(corpus, messages) and are_faithful(corpus, altered)
     invariant every each in messages { is_own(corpus, each) }
+    invariant every each in altered { is_own(corpus, each) }
     invariant every word: Int {
       times_placed(messages, word) + times_placed(altered, word)
         == shares[..at].sum(share => share.count_of(word))

@@ -9,9 +9,9 @@ pub data Frame is Json { opening: Text = "", closing: Text = "" }
 pub fn Frame.around(self, quoted: Str, width: Width?) -> Text {
   claim if @opening.is_blank() and @closing.is_blank() { result == quoted }
 
-  opening = if @opening.is_blank() { "" } else { "{without_empty_ends(@opening)}\n" }
-  closing = if @closing.is_blank() { "" } else { "\n{without_empty_ends(@closing)}" }
-  "{wrap(opening, width)}{quoted}{wrap(closing, width)}"
+  opening = if @opening.is_blank() { "" } else { wrap("{without_empty_ends(@opening)}\n", width) }
+  closing = if @closing.is_blank() { "" } else { wrap("\n{without_empty_ends(@closing)}", width) }
+  "{opening}{quoted}{closing}"
 }
 
 expect Frame { opening: "\n  Hi,\n\nall.\n\n" }.around("> a\n", 50) == "  Hi,\n\nall.\n\n> a\n"

@@ -113,7 +113,8 @@ inside a closing quotation mark or parenthesis, and at a line break that looks m
 - If a new email or a correction puts a cut or an answer inside a sentence, that sentence is two pieces.
 
 **Whatever cuts a ticked passage,** every part with a kept piece stays ticked, and the passage's own answer
-goes under the last of them. Cuts and answers stay with their words, and wait for any that are gone.
+goes under the last of them. Cuts and answers stay with their words. If those go, they come back only when you
+undo the removal or the correction, and not if you paste the email again.
 - Words that join a trimmed passage start left out, unless you had kept them. A passage that you haven't
   trimmed is quoted whole, with any words that join it. So is one that a new email moves its words to.
 - If a correction or a removal moves some kept words into an unticked passage, only those are quoted.
@@ -374,7 +375,10 @@ A From line with no address, no other field and more than five words after the c
 shorter sentence that opens a paste with "From:" is still taken for a name, and so is one with an address
 in it, or with a line such as "Note: …" directly below.
 
-A file is decoded as its header says. So is a pasted body, unless it isn't valid in that encoding, or in
+A file's base64 or quoted-printable is decoded as its header says. In any other file, a line that's valid as
+UTF-8 is read as that, whatever charset is named, so iso-2022-jp in 7bit comes out garbled.
+
+A pasted body is decoded as its header says, unless it isn't valid in that encoding, or in
 UTF-8 where that's named. Then all of it, or of that part of a multipart email, is left as pasted. Decoded
 text that happens to be valid is still decoded again: with no other `=` in it, "maxcpus=16" becomes
 "maxcpus" and a control character. An email that was saved before this rule is decoded as a file if it ends

@@ -1,5 +1,5 @@
 import test_tabs { css, open_tab }
-import ./views/pages { add, open_example, open_with, speakers, speeches }
+import ./testing/pages { add, open_example, open_with, speakers, speeches }
 
 with test_tabs
 

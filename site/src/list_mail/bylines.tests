@@ -1,5 +1,5 @@
 // A byline is a From line and a Date line that introduce a quotation.
-import ../thread/helpers { quote, read_emails, turns_of }
+import ../testing/helpers { quote, read_emails, turns_of }
 
 const applied = """
   From: Bo Chen <bo@example.com>

@@ -1,6 +1,6 @@
 // People paste a patch into a message together with the header that git wrote for it.
 import ../reading/envelope
-import ../thread/helpers { quote, read_emails, turns_of }
+import ../testing/helpers { quote, read_emails, turns_of }
 
 pub const git_line = "From 0123456789abcdef0123456789abcdef01234567 Mon Sep 17 00:00:00 2001"
 

@@ -1,7 +1,7 @@
 // A header in an email's body belongs to a patch or a quotation, and doesn't start another email.
 import random
 import ../reading/email { Paste }
-import ../thread/helpers { quote, turns_in }
+import ../testing/helpers { quote, turns_in }
 import ./git_headers { git_line }
 
 pub const ann = "From: Ann Lee <ann@example.org>\nDate: Mon, 2 Mar 2026 09:00:00 +0000\n"

@@ -1,7 +1,7 @@
 // Holds the untangler to its rules on threads that mix the habits of list mail.
 import random
 import ../thread/conversation
-import ../thread/helpers { read_emails }
+import ../testing/helpers { read_emails }
 import ../thread/speakers
 import ../thread/thread { Thread }
 import ./lists { Habit, Paragraph, Post, invent }

@@ -1,6 +1,6 @@
 // Reads kernel list mail back from the page.
 import test_tabs { css, open_tab }
-import ../views/pages { open_with, speakers, speeches }
+import ../testing/pages { open_with, speakers, speeches }
 import ./git_headers { from_cy, git_line }
 import ./patches { below_signature }
 import ./remarks { remark, two_remarks }

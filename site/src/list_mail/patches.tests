@@ -1,5 +1,5 @@
 // Patches stand next to signatures, and have lines that look like them.
-import ../thread/helpers { quote, read_emails, turns_of }
+import ../testing/helpers { quote, read_emails, turns_of }
 import ../thread/thread
 
 pub const below_signature = "From: Bo Chen\n\nTry this.\n\n-- \nBo\n\n"

@@ -1,6 +1,6 @@
 // Reviewers write the same remark under several lines.
 import random
-import ../thread/helpers { quote, turns_of }
+import ../testing/helpers { quote, turns_of }
 
 pub const remark = "Please check the return value here, it can fail."
 

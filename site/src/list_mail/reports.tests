@@ -1,7 +1,7 @@
 // A bug report has an oops, a config and footnotes, none of which may be run together.
 import test_tabs { css }
-import ../thread/helpers { quote, read_emails, turns_of }
-import ../views/pages { open_with }
+import ../testing/helpers { quote, read_emails, turns_of }
+import ../testing/pages { open_with }
 import ../views/patch_thread { body, toggle }
 import ./inner_headers { bo }
 

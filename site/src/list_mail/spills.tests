@@ -1,6 +1,6 @@
 // A mail program wraps a quoted line, and the rest of it loses its markers.
 import random
-import ../thread/helpers { quote, turns_of }
+import ../testing/helpers { quote, turns_of }
 
 const start = "The probe path leaks the clock if the reset line is missing, and the old"
 pub const rest = "boards have no reset line at all, so they leak it at every probe."

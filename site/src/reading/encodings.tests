@@ -1,6 +1,6 @@
 // A mail reader may show an email's full header above its source, or above its decoded text.
 import codec
-import ../thread/helpers { turns_of }
+import ../testing/helpers { turns_of }
 import ./envelope
 
 const lines: List<Text> = [

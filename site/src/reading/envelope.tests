@@ -1,4 +1,4 @@
-import ../thread/helpers { turns_of }
+import ../testing/helpers { turns_of }
 
 const from_ann = "From: Ann Lee <ann@example.org>\nDate: Tue, 3 Mar 2026 09:14:02 +0100\n"
 

@@ -1,5 +1,5 @@
 // Whatever is between two lines of backticks is code.
-import ../thread/helpers { quote, turns_of }
+import ../testing/helpers { quote, turns_of }
 
 test "two dashes inside a fence don't start a signature" {
   body = "Try:\n```\nSELECT 1;\n--\nSELECT  2;\n```\nOk?"

@@ -1,5 +1,5 @@
 // An attribution is set aside, so it mustn't take anyone's words with it.
-import ../thread/helpers { quote, turns_of }
+import ../testing/helpers { quote, turns_of }
 
 const ann_wrote = "On Tue, 3 Mar 2026 10:00:00 +0000, Ann Lee wrote:"
 

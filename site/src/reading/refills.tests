@@ -1,6 +1,6 @@
 // Some mail programs wrap a quoted paragraph again with its markers, as if they were words.
 import random
-import ../thread/helpers { turns_of }
+import ../testing/helpers { turns_of }
 
 type Layers = Int where 1 <= it <= 3
 type WordCount = Int where 40 <= it <= 90

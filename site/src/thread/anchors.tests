@@ -1,8 +1,8 @@
 // The reader's choices are saved under anchors, which have to outlast her other changes.
 import random
 import ../reading/email { LineFix, LineId, Paste }
-import ./arguments { Habits, invent, words_in }
-import ./helpers { quote, read_emails }
+import ../testing/arguments { Habits, invent, words_in }
+import ../testing/helpers { quote, read_emails }
 import ./thread { Thread }
 
 // Ann's five lines are in Bo's email, which doesn't name her. Cy's has her last four, and more.

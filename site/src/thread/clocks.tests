@@ -1,5 +1,5 @@
 // An attribution's time isn't always the one in the header.
-import ./helpers { turns_of }
+import ../testing/helpers { turns_of }
 
 const from_ann = "From: Ann\nDate: 3 Mar 2026 10:00:58 +0000\n\nIt leaks. Should we fix it now?"
 const answered: List<Text> = ["Ann: It leaks. Should we fix it now?", "Bo, answering Ann: Yes."]

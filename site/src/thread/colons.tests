@@ -1,5 +1,5 @@
 // What's quoted under a line such as "I get this on boot:" may not be the answered person's.
-import ./helpers { quote, turns_of }
+import ../testing/helpers { quote, turns_of }
 
 pub const log = "BUG: sleeping function called from invalid context"
 pub const ann_wrote = "On Mon, 2 Mar 2026 10:00:00 +0000, Ann Lee wrote:\n"

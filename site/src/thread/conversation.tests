@@ -1,4 +1,4 @@
-import ./helpers { read_emails }
+import ../testing/helpers { read_emails }
 import ./thread
 
 // Gives each turn's words after a dash for each level, and a "!" if it's displaced.

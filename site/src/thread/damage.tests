@@ -4,7 +4,7 @@ import ../example/example
 import ../writing/blocks
 import ../writing/reply
 import ./conversation
-import ./helpers { read_emails }
+import ../testing/helpers { read_emails }
 import ./speakers
 import ./thread
 

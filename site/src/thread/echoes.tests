@@ -1,4 +1,4 @@
-import ./helpers { quote, turns_of }
+import ../testing/helpers { quote, turns_of }
 
 test "a line that a reviewer typed again with a correction isn't taken for a repeat" {
   (wrong, right) = ("\tpages = (len + off + 1) > SHIFT;", "\tpages = (len + off + 1) >> SHIFT;")

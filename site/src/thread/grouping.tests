@@ -1,4 +1,4 @@
-import ./helpers { read_emails }
+import ../testing/helpers { read_emails }
 import ./layers
 
 const claim_text = "The reader takes no lock, so the entry may be freed while it looks at it."

@@ -1,4 +1,4 @@
-import ./helpers { read_emails }
+import ../testing/helpers { read_emails }
 
 // Gives each layer's name and fragments. A fragment starts with the word that it follows, if any.
 fn outline(text: Text) -> List<Text> {

@@ -1,6 +1,6 @@
 import random
 import ../reading/email { FixedRole, LineFix, Paste }
-import ./arguments { Habits, invent, words_in }
+import ../testing/arguments { Habits, invent, words_in }
 import ./thread
 
 fn untangle(text: Text, fixes: List<(Int, FixedRole)> = []) -> Thread {

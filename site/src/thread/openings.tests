@@ -1,5 +1,5 @@
 // An email with no markers opens with an attribution, so its words may be those of either person.
-import ./helpers { quote, turns_of }
+import ../testing/helpers { quote, turns_of }
 
 pub const from_bo = """
   From: Bo Chen <bo@example.org>

@@ -1,5 +1,5 @@
 import ./grouping
-import ./helpers { read_emails }
+import ../testing/helpers { read_emails }
 import ./layers
 
 const first = "The reader takes no lock at all, so it can race with the writer."

@@ -1,5 +1,5 @@
 // A writer who has quoted two people may go back to the first without saying so.
-import ./helpers { quote, read_emails, turns_of }
+import ../testing/helpers { quote, read_emails, turns_of }
 import ./speakers
 import ./thread
 

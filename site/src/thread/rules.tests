@@ -1,8 +1,8 @@
 // Holds the whole untangler to its rules, on invented arguments whose truth is known.
 import random
-import ./arguments { Habits, Invented, invent, message_of, words_in }
+import ../testing/arguments { Habits, Invented, invent, message_of, words_in }
 import ./conversation
-import ./helpers { read_emails }
+import ../testing/helpers { read_emails }
 import ./speakers
 import ./thread { Thread }
 

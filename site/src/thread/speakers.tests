@@ -1,4 +1,4 @@
-import ./helpers { turns_of }
+import ../testing/helpers { turns_of }
 
 test "two people who write from one address keep their own names" {
   expect turns_of([

@@ -1,4 +1,4 @@
-import ./helpers { read_emails }
+import ../testing/helpers { read_emails }
 
 fn outline(texts: List<Text>) -> List<(Text, Link)> {
   untangle(read_emails(texts)).passages.map(passage => {

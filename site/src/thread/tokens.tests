@@ -1,4 +1,4 @@
-import ./helpers { turns_of }
+import ../testing/helpers { turns_of }
 
 test parts_of {
   "\tret  = a->b;", false  => ["ret", "=", "a->b;"]

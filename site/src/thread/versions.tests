@@ -1,6 +1,6 @@
 // Ann sends a patch twice, and Bo's review quotes the version that she has since mended.
 import random
-import ./helpers { quote, read_emails, turns_of }
+import ../testing/helpers { quote, read_emails, turns_of }
 import ./thread
 
 const sentence = "Scale the size first, so that large requests are refused in time."

@@ -1,5 +1,5 @@
 import ./grouping
-import ./helpers { read_emails }
+import ../testing/helpers { read_emails }
 import ./layers
 import ./tokens { Tokens }
 

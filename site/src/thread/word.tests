@@ -1,4 +1,4 @@
-import ./helpers { turns_of }
+import ../testing/helpers { turns_of }
 
 test "a paragraph that was refilled loses the markers in it, and keeps the signs in its words" {
   paste = "> > > The reader takes no lock at all when it walks the bucket, > > so by\n"

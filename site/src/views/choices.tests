@@ -1,7 +1,9 @@
 // The reader's answers and corrections have to outlast whatever else she changes.
 import test_tabs { BrowserTab, css }
 import ../list_mail/spills
-import ./pages { add, answer, name_first_doubt, open_with, question, reply, speakers, write_answer }
+import ../testing/pages {
+  add, answer, name_first_doubt, open_with, question, reply, speakers, write_answer,
+}
 import ./patch_thread { answer_piece, toggle }
 
 with test_tabs

@@ -1,5 +1,5 @@
 import test_tabs { css, open_tab }
-import ./pages { add, answer, open_example, open_with, question }
+import ../testing/pages { add, answer, open_example, open_with, question }
 
 with test_tabs
 

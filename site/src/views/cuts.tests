@@ -1,7 +1,7 @@
 // A new email can cut a passage that the reader has already ticked.
 import test_tabs { BrowserTab, css, open_tab }
 import ../list_mail/spills
-import ./pages { add, open_with, reply, write_answer }
+import ../testing/pages { add, open_with, reply, write_answer }
 
 with test_tabs
 

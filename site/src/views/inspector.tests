@@ -1,6 +1,6 @@
 import test_tabs { css }
 import ../list_mail/spills
-import ./pages { add, answer, open_example, open_with, question, speakers, speeches }
+import ../testing/pages { add, answer, open_example, open_with, question, speakers, speeches }
 
 with test_tabs
 

@@ -2,7 +2,7 @@ import codec
 import json
 import test_tabs { css, open_tab }
 import ../reading/envelope
-import ./pages { add, answer, open_with, question, speeches }
+import ../testing/pages { add, answer, open_with, question, speeches }
 
 with test_tabs
 

@@ -1,6 +1,6 @@
 // A patch and a review of it, with the steps that the tests of trimming and addressing share.
 import test_tabs { BrowserTab }
-import ./pages { add, open_with }
+import ../testing/pages { add, open_with }
 
 pub const by_ann = """
   From: Ann Lee <ann@example.org>

@@ -1,8 +1,8 @@
 // A reply is trimmed and answered, and then invented emails come and go around it.
 import random
 import test_tabs { BrowserTab, css, open_tab }
-import ../thread/arguments { Habits, invent, words_in }
-import ./pages { reply }
+import ../testing/arguments { Habits, invent, words_in }
+import ../testing/pages { reply }
 
 with test_tabs
 

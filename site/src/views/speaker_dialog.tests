@@ -2,7 +2,9 @@ import test_tabs { css, open_tab }
 import ../thread/colons
 import ../thread/openings
 import ../thread/rivals
-import ./pages { add, name_first_doubt, open_example, open_with, reply, speakers, speeches }
+import ../testing/pages {
+  add, name_first_doubt, open_example, open_with, reply, speakers, speeches,
+}
 
 with test_tabs
 

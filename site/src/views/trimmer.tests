@@ -1,5 +1,5 @@
 import test_tabs { BrowserTab, css, open_blank_tab, open_tab }
-import ./pages { add, open_with, reply, speeches }
+import ../testing/pages { add, open_with, reply, speeches }
 import ./patch_thread {
   ann, ann_wrote, answer_both, answer_piece, body, both_answered, by_ann, by_bo, headless, toggle,
   trim_range,

@@ -1,5 +1,5 @@
 import test_tabs { css, open_tab }
-import ./pages { speakers, speeches }
+import ../testing/pages { speakers, speeches }
 
 test "the first screen's picture is what the page really makes of that email" with test_tabs {
   tab = open_tab("/")

@@ -1,7 +1,7 @@
 // The reply is wrapped at the width in "Wrap at".
 import test_tabs { BrowserTab, css }
 import extra/mime
-import ./pages { open_with }
+import ../testing/pages { open_with }
 import ./patch_thread { answer_piece, body, toggle }
 
 with test_tabs

@@ -1,5 +1,5 @@
 import ../reading/email { LineId }
-import ../thread/helpers { read_emails }
+import ../testing/helpers { read_emails }
 import ../thread/thread
 import ../thread/word { Opening, Spot }
 

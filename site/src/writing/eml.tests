@@ -1,5 +1,5 @@
 import extra/mime
-import ../thread/helpers { read_emails }
+import ../testing/helpers { read_emails }
 import ./header { Edits }
 
 const me = Mailbox("Me", "me@x.org")

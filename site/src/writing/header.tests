@@ -1,4 +1,4 @@
-import ../thread/helpers { read_emails }
+import ../testing/helpers { read_emails }
 import ../thread/thread
 
 fn reply_to(fields: Str, edits: Edits = Edits {}) -> Header {

@@ -1,8 +1,8 @@
 import random
 import ../reading/line { Line }
-import ../thread/arguments { Habits, invent, words_in }
+import ../testing/arguments { Habits, invent, words_in }
 import ../thread/conversation
-import ../thread/helpers { read_emails }
+import ../testing/helpers { read_emails }
 import ../thread/speakers
 import ../thread/thread
 

@@ -1,6 +1,6 @@
 // What the reader types is a mix of her own prose, which is wrapped, and lines that mustn't change.
 import ../thread/conversation
-import ../thread/helpers { read_emails }
+import ../testing/helpers { read_emails }
 import ../thread/speakers
 import ../thread/thread
 import ./frame { Frame }

@@ -1,8 +1,8 @@
 import ../reading/email { Email, Paste }
 import ../writing/rows
-import ./conversation
-import ./speakers
-import ./thread
+import ../thread/conversation
+import ../thread/speakers
+import ../thread/thread
 
 // Reads each text as a paste of its own.
 pub fn read_emails(texts: [Text]) -> List<Email> {

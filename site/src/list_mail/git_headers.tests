@@ -1,27 +1,16 @@
 // People paste a patch into a message together with the header that git wrote for it.
 import ../reading/envelope
+import ../testing/emails { git_line, git_patch_body, git_patch_reply }
 import ../testing/helpers { quote, read_emails, turns_of }
 
-pub const git_line = "From 0123456789abcdef0123456789abcdef01234567 Mon Sep 17 00:00:00 2001"
-
-const question = """
-  Does this help?
-
-  {git_line}
-  From: Bo Chen <bo@example.com>
-  Date: Mon, 2 Mar 2026 11:55:00 +0000
-  Subject: [PATCH] foo: check for NULL
-
-  Check the pointer before use.
-  """
-
-const from_bo = "From: Bo Chen\n\n{question}"
-pub const from_cy = "From: Cy Roy\n\nBo Chen wrote:\n{quote(question)}\nYes it does."
+const original = "From: Bo Chen\n\n{git_patch_body}"
 
 test "git's header stays where it stands in a message, quoted or not" {
-  pastes: List<Text> = each([from_cy], [from_cy, from_bo], [from_bo, from_cy])
+  pastes: List<Text> =
+    each([git_patch_reply], [git_patch_reply, original], [original, git_patch_reply])
   expect read_emails(pastes).size == pastes.size
-  expect turns_of(pastes) == ["Bo Chen: {question}", "Cy Roy, answering Bo Chen: Yes it does."]
+  expect turns_of(pastes)
+    == ["Bo Chen: {git_patch_body}", "Cy Roy, answering Bo Chen: Yes it does."]
 }
 
 table Fields | text: Str {
@@ -97,15 +86,15 @@ test "git's header is read where the quoting is bare, or a reviewer breaks into 
 
 test "an mbox is still split at its own separators" {
   separator = "From mboxrd@z Thu Jan  1 00:00:00 1970\n"
-  emails = read_emails(["{separator}{from_bo}\n\n{separator}Date: today\n{from_cy}"])
+  emails = read_emails(["{separator}{original}\n\n{separator}Date: today\n{git_patch_reply}"])
   expect emails.map(email => email.envelope.sender?.name else "") == ["Bo Chen", "Cy Roy"]
 }
 
 test "an attached patch is part of its message" {
-  patch = question.trim_prefix("Does this help?\n\n")
+  patch = git_patch_body.trim_prefix("Does this help?\n\n")
   (kind, disposition) = (each("text/x-diff", "text/plain"), each("attachment", "inline"))
   attached = "Content-Type: {kind}\nContent-Disposition: {disposition}; filename=a.patch"
   paste = "From: Bo Chen\nContent-Type: multipart/mixed; boundary=b\n\n"
     + "--b\nContent-Type: text/plain\n\nDoes this help?\n\n--b\n{attached}\n\n{each("", ">")}{patch}\n--b--\n"
-  expect turns_of([paste]) == ["Bo Chen: {question}"]
+  expect turns_of([paste]) == ["Bo Chen: {git_patch_body}"]
 }

@@ -1,11 +1,9 @@
 // A header in an email's body belongs to a patch or a quotation, and doesn't start another email.
 import random
 import ../reading/email { Paste }
+import ../testing/emails { ann_header, bo_header, git_line, private_body, private_header }
 import ../testing/helpers { quote, turns_in }
-import ./git_headers { git_line }
 
-pub const ann = "From: Ann Lee <ann@example.org>\nDate: Mon, 2 Mar 2026 09:00:00 +0000\n"
-pub const bo = "From: Bo Chen <bo@example.org>\nDate: Mon, 2 Mar 2026 11:00:00 +0000\n"
 const separator = "From someone@example.org Mon Mar  2 09:00:00 2026\n"
 
 fn read(text: Str, is_file: Bool) -> List<email.Email> {
@@ -30,7 +28,7 @@ test "a patch under scissors stays below the words that introduce it, and is dec
     -n = size;
     +n = size >> shift;
     """
-  source = "{bo}Content-Transfer-Encoding: quoted-printable\n\n{body.replace("=", "=3D")}\n"
+  source = "{bo_header}Content-Transfer-Encoding: quoted-printable\n\n{body.replace("=", "=3D")}\n"
   emails = read(source, each(true, false))
   expect emails.size == 1 and turns_in(emails) == ["Bo Chen: {body}"]
 }
@@ -47,32 +45,13 @@ const nak = """
   """
 
 test "a patch's From and Subject are code, and the words below them stay the writer's" {
-  emails = read("{bo}\n{nak}\n", true)
+  emails = read("{bo_header}\n{nak}\n", true)
   expect emails.size == 1 and turns_in(emails) == ["Bo Chen: {nak}"]
   expect code_in(emails) == ["From: Ann Lee <ann@example.org>", "Subject: [PATCH] mm: scale"]
 
-  mbox = read("{separator}{ann}\nHello.\n\n{separator}{bo}\n{nak}\n", true)
+  mbox = read("{separator}{ann_header}\nHello.\n\n{separator}{bo_header}\n{nak}\n", true)
   expect mbox.size == 2 and turns_in(mbox) == ["Ann Lee: Hello.", "Bo Chen: {nak}"]
 }
-
-pub const private_header = """
-  From: Bo Chen <bo@example.org>
-  Date: Mon, 2 Mar 2026 11:00:00 +0800
-  To: Ann Lee <ann@example.org>
-  Message-ID: <2@example.org>
-
-  """
-
-pub const private_body = """
-  No.
-
-  From: Ann Lee <ann@example.org>
-  Date: Monday, March 2, 2026 at 10:00 AM
-  To: Bo Chen <bo@example.org>, list@example.org
-  Subject: Locks
-
-  Merge it?
-  """
 
 const answered: List<Text> = ["Ann Lee: Merge it?", "Bo Chen, replying to Ann Lee: No."]
 
@@ -90,7 +69,7 @@ test "a second header with a Message-ID starts an email in a paste, but not in a
 }
 
 test "a file is one email even if a field with a dot in its name is above its From" {
-  emails = read("Received: by x\nX-example.org-MailScanner: clean\n{bo}\nHello.\n", true)
+  emails = read("Received: by x\nX-example.org-MailScanner: clean\n{bo_header}\nHello.\n", true)
   expect emails.size == 1 and turns_in(emails) == ["Bo Chen: Hello."]
 }
 
@@ -102,8 +81,8 @@ const scraps: List<Text> = [
   "From the log, at 10:30:15:\n",
   separator,
   "{git_line}\n",
-  ann,
-  "{ann}To: list@example.org\nMessage-ID: <1@example.org>\n",
+  ann_header,
+  "{ann_header}To: list@example.org\nMessage-ID: <1@example.org>\n",
   "From: Cy Diaz\nSubject: [PATCH] n = 1\n",
 ]
 
@@ -120,7 +99,7 @@ test "whatever their bodies say, a file has just the emails that were put in it,
     if is_mbox { middle = middle.replace(separator, ">{separator}") }
     body = "Hi.\n{middle}a = 1\n"
     written.push(body)
-    file.add(if is_mbox { "{separator}{bo}" } else { bo })
+    file.add(if is_mbox { "{separator}{bo_header}" } else { bo_header })
     if is_encoded { file.add("Content-Transfer-Encoding: quoted-printable\n") }
     file.add("\n{if is_encoded { body.replace("=", "=3D") } else { body }}\n")
   }
@@ -170,7 +149,8 @@ test "the words below a header are the writer's if it's a patch's, and otherwise
 
   is_patch = lead is not :nothing | :rule or (subject == :patch and not has_to)
   is_bare = subject == :missing and not has_to and not has_more
-  var pastes = [Paste { id: 0, text: "{bo}Message-ID: <2@example.org>\n\n{body}", is_file }].list()
+  var pastes =
+    [Paste { id: 0, text: "{bo_header}Message-ID: <2@example.org>\n\n{body}", is_file }].list()
 
   // Inside a quotation, a bare From and Date may have been left behind by a quoter.
   if copies != :own and not is_bare {
@@ -191,8 +171,8 @@ test "the words below a header are the writer's if it's a patch's, and otherwise
 }
 
 test "each From and Date in a file names the words below it, in doubt" {
-  emails =
-    read("{bo}\nOne.\n\n{ann}\nTwo.\n\n{ann.replace("Ann Lee <ann", "Cy <cy")}\nThree.", true)
+  cy_header = ann_header.replace("Ann Lee <ann", "Cy <cy")
+  emails = read("{bo_header}\nOne.\n\n{ann_header}\nTwo.\n\n{cy_header}\nThree.", true)
   expect emails.size == 1
     and turns_in(emails)
       == ["Cy?: Three.", "Ann Lee?, replying to Cy?: Two.", "Bo Chen, replying to Ann Lee?: One."]
@@ -200,31 +180,34 @@ test "each From and Date in a file names the words below it, in doubt" {
 
 test "a header is read as Outlook's is, but keeps the writer's line above it" {
   header = "From: =?utf-8?Q?Zo=C3=AB?=\nDate: today\nTo: a@example.org,\nb@example.org\nSubject: x"
-  expect turns_in(read("{bo}\nNAK: see below\n{header}\n\nMerge it?", true))
+  expect turns_in(read("{bo_header}\nNAK: see below\n{header}\n\nMerge it?", true))
     == ["Zoë: Merge it?", "Bo Chen, replying to Zoë: NAK: see below"]
 }
 
 test "a patch's header still names a quotation that it opens, or one under a banner" {
   patch = "From: Ann Lee\nSubject: [PATCH] mm: scale\n\nMerge it?\n"
   below = each(quote(patch), "-----Original Message-----\n{patch}")
-  expect turns_in(read("{bo}\nNo.\n\n{below}", true)) == answered
+  expect turns_in(read("{bo_header}\nNo.\n\n{below}", true)) == answered
 }
 
 test "an email that ends with scissors doesn't swallow the next one in an mbox" {
-  text = "{separator}{ann}\nHello.\n-- >8 --\n\n{separator}{bo}\nHi."
+  text = "{separator}{ann_header}\nHello.\n-- >8 --\n\n{separator}{bo_header}\nHi."
   expect read(text, each(true, false)).size == 2
 }
 
 test "an attached email is a quotation" {
-  attached = "{ann}Content-Transfer-Encoding: quoted-printable\n\n> Is n=3D1?\n\nIt is.\n"
+  attached = "{ann_header}Content-Transfer-Encoding: quoted-printable\n\n> Is n=3D1?\n\nIt is.\n"
   parts = "--b\n\nNo.\n--b\nContent-Type: message/rfc822\n\n{attached}--b--\n"
-  expect turns_in(read("{bo}Content-Type: multipart/mixed; boundary=b\n\n{parts}", true)) == [
-    "Unattributed: Is n=1?",
-    "Ann Lee, answering Unattributed: It is.",
-    "Bo Chen, replying to Ann Lee: No.",
-  ]
+  expect turns_in(read("{bo_header}Content-Type: multipart/mixed; boundary=b\n\n{parts}", true))
+    == [
+      "Unattributed: Is n=1?",
+      "Ann Lee, answering Unattributed: It is.",
+      "Bo Chen, replying to Ann Lee: No.",
+    ]
 }
 
 test "a text that an older version saved, which may not be a file, is still split as a paste" {
-  expect email.read_all([Paste { id: 0, text: "{bo}\nHi.\n\n{ann}To: Bo\n\nHello.\n" }]).size == 2
+  expect email.read_all([
+    Paste { id: 0, text: "{bo_header}\nHi.\n\n{ann_header}To: Bo\n\nHello.\n" },
+  ]).size == 2
 }

@@ -1,7 +1,7 @@
 // Invents threads on a mailing list, in which people have several habits at once, and keeps track
 // of who wrote each paragraph.
 import random
-import ./git_headers { git_line }
+import ../testing/emails { git_line }
 
 const people: List<Text> = ["Ann Lee", "Bo Chen", "Cy Roy", "Di Fox"]
 

@@ -1,9 +1,7 @@
 // Reads kernel list mail back from the page.
 import test_tabs { css, open_tab }
+import ../testing/emails { git_line, git_patch_reply, patch_below_signature, remark, two_remarks }
 import ../testing/pages { open_with, speakers, speeches }
-import ./git_headers { from_cy, git_line }
-import ./patches { below_signature }
-import ./remarks { remark, two_remarks }
 
 with test_tabs
 
@@ -26,13 +24,13 @@ test "quoting the second of two alike remarks leaves out the first" {
 }
 
 test "a patch below a signature is drawn as code" {
-  tab = open_with(below_signature)
+  tab = open_with(patch_below_signature)
   expect tab.texts(css(".speech p")) == ["Try this."]
   expect tab.texts(css(".listing pre")) == ["@@ -1,1 +1,2 @@ int a; + check(p);"]
 }
 
 test "git's header is drawn as code, between the words around it" {
-  tab = open_with(from_cy)
+  tab = open_with(git_patch_reply)
   expect speakers(tab) == ["Bo Chen", "Cy Roy"]
   expect tab.texts(css(".speech p"))
     == ["Does this help?", "Check the pointer before use.", "Yes it does."]

@@ -1,12 +1,10 @@
 // Patches stand next to signatures, and have lines that look like them.
+import ../testing/emails { patch_below_signature }
 import ../testing/helpers { quote, read_emails, turns_of }
 import ../thread/thread
 
-pub const below_signature = "From: Bo Chen\n\nTry this.\n\n-- \nBo\n\n"
-  + "@@ -1,1 +1,2 @@\n     int a;\n+    check(p);\n-- \n2.43.0\n"
-
 test "a patch below a signature is kept, and the signature and git's version go" {
-  expect turns_of([below_signature])
+  expect turns_of([patch_below_signature])
     == ["Bo Chen: Try this.\n\n@@ -1,1 +1,2 @@\n     int a;\n+    check(p);"]
 }
 

@@ -1,26 +1,7 @@
 // Reviewers write the same remark under several lines.
 import random
+import ../testing/emails { remark, two_remarks }
 import ../testing/helpers { quote, turns_of }
-
-pub const remark = "Please check the return value here, it can fail."
-
-pub const two_remarks = """
-  From: Ann Lee
-
-  Bo Chen wrote:
-  > Ann Lee wrote:
-  > > +    ret = a();
-  >
-  > {remark}
-
-  Will do.
-
-  > > +    ret = b();
-  >
-  > {remark}
-
-  This one can't.
-  """
 
 test "the same remark under two passages is shown under each, with its own answer" {
   expect turns_of([two_remarks]) == [

@@ -1,9 +1,9 @@
 // A bug report has an oops, a config and footnotes, none of which may be run together.
 import test_tabs { css }
+import ../testing/emails { bo_header }
 import ../testing/helpers { quote, read_emails, turns_of }
 import ../testing/pages { open_with }
 import ../views/patch_thread { body, toggle }
-import ./inner_headers { bo }
 
 const sentence = "I get this with the config below, as in [1] and [2]."
 
@@ -31,13 +31,13 @@ fn code_in(paste: Text) -> List<Text> {
 }
 
 test "an oops, a config and footnotes are code, and are shown once however they're quoted" {
-  (own, quoted) = ("{bo}\n{report}", "From: Cy\n\nBo Chen wrote:\n{quote(report)}")
+  (own, quoted) = ("{bo_header}\n{report}", "From: Cy\n\nBo Chen wrote:\n{quote(report)}")
   expect code_in(each(own, quoted)).join("\n") == listing.replace("\n\n", "\n")
   expect turns_of(each([own], [quoted], [own, quoted], [quoted, own])) == ["Bo Chen: {report}"]
 }
 
 test "a reply quotes each of those lines as it was written" with test_tabs {
-  tab = open_with("{bo}\n{report}")
+  tab = open_with("{bo_header}\n{report}")
   expect tab.texts(css(".speech p")) == [sentence]
   toggle(tab, ["I get this with the …"])
   for width in ["76", "50"] {

@@ -1,21 +1,16 @@
 // A mail program wraps a quoted line, and the rest of it loses its markers.
 import random
+import ../testing/emails { spill_end, spill_original, spill_reply, spill_start }
 import ../testing/helpers { quote, turns_of }
 
-const start = "The probe path leaks the clock if the reset line is missing, and the old"
-pub const rest = "boards have no reset line at all, so they leak it at every probe."
-
-pub const from_ann = "From: Ann Lee\n\n{start} {rest}"
-pub const from_bo = "From: Bo Chen\n\nAnn Lee wrote:\n> {start}\n{rest}\n\nFine by me."
-
 test "a long spill goes back to its quotation, whichever email was pasted first" {
-  expect turns_of(each([from_ann, from_bo], [from_bo, from_ann]))
-    == ["Ann Lee: {start} {rest}", "Bo Chen, answering Ann Lee: Fine by me."]
+  expect turns_of(each([spill_original, spill_reply], [spill_reply, spill_original]))
+    == ["Ann Lee: {spill_start} {spill_end}", "Bo Chen, answering Ann Lee: Fine by me."]
 }
 
 test "with no other copy, a long spill is left alone" {
-  expect turns_of([from_bo])
-    == ["Ann Lee: {start}", "Bo Chen, answering Ann Lee: {rest}\n\nFine by me."]
+  expect turns_of([spill_reply])
+    == ["Ann Lee: {spill_start}", "Bo Chen, answering Ann Lee: {spill_end}\n\nFine by me."]
 }
 
 type WordCount = Int where 10 <= it <= 60
@@ -67,26 +62,28 @@ test "wherever a line is wrapped, its words are shown once and as their writer's
 fn last_turn(texts: List<Text>) -> Text { copy turns_of(texts).last() else "" }
 
 test "an answer stays an answer unless all of its line carries straight on" {
-  quoted = "From: Bo\n\nAnn Lee wrote:\n> {start}\n"
+  quoted = "From: Bo\n\nAnn Lee wrote:\n> {spill_start}\n"
   for answer in ["boards have no reset line? Mine does.", "so they leak it at every probe."] {
-    expect last_turn([from_ann, "{quoted}{answer}"]) == "Bo, answering Ann Lee: {answer}"
+    expect last_turn([spill_original, "{quoted}{answer}"]) == "Bo, answering Ann Lee: {answer}"
   }
 
-  expect last_turn([from_ann, "{quoted}\n{rest}"]) == "Bo, answering Ann Lee: {rest}"
-  expect turns_of(["From: Ann Lee\n\n{start}\n\nWhy?", "{quoted}Why?"])
-    == ["Ann Lee: {start}", "Bo, answering Ann Lee: Why?", "Ann Lee: Why?"]
+  expect last_turn([spill_original, "{quoted}\n{spill_end}"])
+    == "Bo, answering Ann Lee: {spill_end}"
+  expect turns_of(["From: Ann Lee\n\n{spill_start}\n\nWhy?", "{quoted}Why?"])
+    == ["Ann Lee: {spill_start}", "Bo, answering Ann Lee: Why?", "Ann Lee: Why?"]
 }
 
 test "someone else's words, or a copy with the same break, show nothing" {
-  expect turns_of([from_bo, "From: Cy\n\nOdd. {rest}"]).any(turn => turn.contains("Lee: {rest}"))
-  again = "From: Cy\n\nBo Chen wrote:\n{quote(from_bo.cut_text("\n\n").1 else "")}"
-  expect turns_of([from_bo, again]) == turns_of([from_bo])
+  expect turns_of([spill_reply, "From: Cy\n\nOdd. {spill_end}"])
+    .any(turn => turn.contains("Lee: {spill_end}"))
+  again = "From: Cy\n\nBo Chen wrote:\n{quote(spill_reply.cut_text("\n\n").1 else "")}"
+  expect turns_of([spill_reply, again]) == turns_of([spill_reply])
 }
 
 test "what a reviewer proposed stays the reviewer's, though the patch's next version has it" {
-  patch = "{start} {rest}\n\nSigned-off-by: Ann\nAcked-by: Bo\n---\n+\tput(a, b);\n+\tcheck(p);"
+  patch = "{spill_start} {spill_end}\n\nSigned-off-by: Ann\nAcked-by: Bo\n---\n+\tput(a, b);\n+\tcheck(p);"
   v2 = "From: Ann\nDate: 3 Mar 2026 09:00 +0000\n\n{patch}"
-  review = "From: Bo\n\nOn 2 March 2026 10:10, Ann wrote:\n> {start} {rest}\n>\n"
+  review = "From: Bo\n\nOn 2 March 2026 10:10, Ann wrote:\n> {spill_start} {spill_end}\n>\n"
     + "> Signed-off-by: Ann\nAcked-by: Bo\n\n> +\tput(a, b);\n+\tcheck(p);"
   expect turns_of([v2, review]).filter(turn => turn.starts_with("Bo"))
     == ["Bo, answering Ann: Acked-by: Bo", "Bo, answering Ann: +\tcheck(p);"]
@@ -97,7 +94,7 @@ test "two copies that were wrapped in different places mend each other" {
   more = "That has been so ever since the driver was merged, and nobody has"
   end = "noticed because those boards are hardly ever probed twice."
   expect turns_of([
-    "From: Bo\n\n{ann_wrote}> {start}\n{rest}\n> {more} {end}",
-    "From: Cy\n\n{ann_wrote}> {start} {rest}\n> {more}\n{end}",
-  ]) == ["Ann: {start} {rest} {more} {end}"]
+    "From: Bo\n\n{ann_wrote}> {spill_start}\n{spill_end}\n> {more} {end}",
+    "From: Cy\n\n{ann_wrote}> {spill_start} {spill_end}\n> {more}\n{end}",
+  ]) == ["Ann: {spill_start} {spill_end} {more} {end}"]
 }

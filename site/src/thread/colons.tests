@@ -1,12 +1,6 @@
 // What's quoted under a line such as "I get this on boot:" may not be the answered person's.
+import ../testing/emails { ann_wrote, boot_log, colon_body, colon_reply }
 import ../testing/helpers { quote, turns_of }
-
-pub const log = "BUG: sleeping function called from invalid context"
-pub const ann_wrote = "On Mon, 2 Mar 2026 10:00:00 +0000, Ann Lee wrote:\n"
-const by_bo = "{ann_wrote}> The call can't sleep.\n\nI get this on boot:\n\n> {log}\n\nSo it can."
-
-pub const from_bo = "From: Bo Chen <bo@example.org>\nDate: Mon, 2 Mar 2026 11:00:00 +0000\n"
-  + "Subject: Re: locking\n\n{by_bo}"
 
 // Gives the name over each passage that has these words.
 fn names_over(words: Str, texts: List<Text>) -> List<Text> {
@@ -14,10 +8,10 @@ fn names_over(words: Str, texts: List<Text>) -> List<Text> {
 }
 
 test "a quotation under a colon keeps its name and its place, but is in doubt" {
-  expect turns_of(["{from_bo}\n\n> Shall I fix it?"]) == [
+  expect turns_of(["{colon_reply}\n\n> Shall I fix it?"]) == [
     "Ann Lee: The call can't sleep.",
     "Bo Chen, answering Ann Lee: I get this on boot:",
-    "Ann Lee?: {log}",
+    "Ann Lee?: {boot_log}",
     "Bo Chen, answering Ann Lee?: So it can.",
     "Ann Lee: Shall I fix it?",
   ]
@@ -42,50 +36,60 @@ test "a colon that isn't directly above the quotation, or is quoted itself, chan
 }
 
 test "a citation still names nobody" {
-  expect turns_of([from_bo.replace("I get this on boot:", "The log says:")])[2]
-    == "Unattributed, cited by Bo Chen: {log}"
+  expect turns_of([colon_reply.replace("I get this on boot:", "The log says:")])[2]
+    == "Unattributed, cited by Bo Chen: {boot_log}"
 }
 
-const from_ann = "From: Ann Lee\nDate: Mon, 2 Mar 2026 10:00:00 +0000\n\nThe call can't sleep.\n\n"
+const original = "From: Ann Lee\nDate: Mon, 2 Mar 2026 10:00:00 +0000\n\nThe call can't sleep.\n\n"
 
 test "there's no doubt if another copy shows that the words are the named person's" {
-  other = each("{from_ann}{log}", "{from_ann}    {log}", "From: Cy\n\n{ann_wrote}> {log}\nOdd.")
-  expect names_over(log, each([from_bo, other], [other, from_bo])) == ["Ann Lee"]
-  expect names_over(log, ["{from_bo}\n\n{ann_wrote}> The call can't sleep.\n>\n> {log}"])
-    == ["Ann Lee"]
+  other = each(
+    "{original}{boot_log}",
+    "{original}    {boot_log}",
+    "From: Cy\n\n{ann_wrote}\n> {boot_log}\nOdd.",
+  )
+  expect names_over(boot_log, each([colon_reply, other], [other, colon_reply])) == ["Ann Lee"]
+  expect names_over(boot_log, [
+    "{colon_reply}\n\n{ann_wrote}\n> The call can't sleep.\n>\n> {boot_log}",
+  ]) == ["Ann Lee"]
 }
 
 test "there's no doubt if another copy shows that the words are someone else's" {
-  other = each("From: Di\n\nIt fails.\n\n{log}", "From: Cy\n\nDi wrote:\n> It fails.\n>\n> {log}")
-  pastes: List<Text> = each([from_bo, other], [other, from_bo])
-  expect names_over(log, pastes) == ["Di"] and names_over("can't sleep", pastes) == ["Ann Lee"]
+  other = each(
+    "From: Di\n\nIt fails.\n\n{boot_log}",
+    "From: Cy\n\nDi wrote:\n> It fails.\n>\n> {boot_log}",
+  )
+  pastes: List<Text> = each([colon_reply, other], [other, colon_reply])
+  expect names_over(boot_log, pastes) == ["Di"] and names_over("can't sleep", pastes) == ["Ann Lee"]
   expect turns_of(pastes).any(turn => turn.starts_with("Bo") and turn.ends_with("Di: So it can."))
 }
 
 test "a copy settles just the words that it has" {
   pastes: List<Text> = [
-    from_bo.replace(log, "{log}\n>\n> I have tested it on four boards."),
-    "From: Cy\n\n{ann_wrote}> I have tested it on four boards.\nGood.",
+    colon_reply.replace(boot_log, "{boot_log}\n>\n> I have tested it on four boards."),
+    "From: Cy\n\n{ann_wrote}\n> I have tested it on four boards.\nGood.",
   ]
-  expect names_over(log, pastes) == ["Ann Lee?"] and names_over("boards", pastes) == ["Ann Lee"]
+  expect names_over(boot_log, pastes) == ["Ann Lee?"]
+    and names_over("boards", pastes) == ["Ann Lee"]
 }
 
 test "a copy that only passes the quotation on doesn't settle it" {
   other = each(
-    "From: Cy\n\nBo Chen wrote:\n{quote(by_bo)}",
-    "From: Cy\n\nBo Chen wrote:\n{quote(by_bo.replace("I get this on boot:", ""))}",
-    "From: Cy\n\n> {log}\nOdd.",
+    "From: Cy\n\nBo Chen wrote:\n{quote(colon_body)}",
+    "From: Cy\n\nBo Chen wrote:\n{quote(colon_body.replace("I get this on boot:", ""))}",
+    "From: Cy\n\n> {boot_log}\nOdd.",
   )
-  expect names_over(log, each([from_bo, other], [other, from_bo])) == ["Ann Lee?"]
+  expect names_over(boot_log, each([colon_reply, other], [other, colon_reply])) == ["Ann Lee?"]
 }
 
 test "a writer who quotes her log again doesn't settle it" {
-  expect names_over(log, ["{from_bo.replace(log, "{log} at boot")}\n\n> {log} at boot\n\nSee?"])
-    == ["Ann Lee?"]
+  expect names_over(boot_log, [
+    "{colon_reply.replace(boot_log, "{boot_log} at boot")}\n\n> {boot_log} at boot\n\nSee?",
+  ]) == ["Ann Lee?"]
 }
 
 test "words that the named person's own email doesn't have are still set apart" {
-  expect names_over(log, [from_ann, from_bo]) == ["Unattributed"]
+  expect names_over(boot_log, [original, colon_reply]) == ["Unattributed"]
 }
 
 // Each of Bo's remarks is followed by more of the quotation.

@@ -1,35 +1,8 @@
 // A writer who has quoted two people may go back to the first without saying so.
+import ../testing/emails { bo_header, rivals_original, rivals_reply }
 import ../testing/helpers { quote, read_emails, turns_of }
 import ./speakers
 import ./thread
-
-pub const from_ann = """
-  From: Ann Lee <ann@example.org>
-  Date: Mon, 2 Mar 2026 09:00:00 +0000
-
-  The reader takes no lock.
-
-  The error path leaks.
-  """
-
-const by_bo = """
-  Ann Lee wrote:
-  > The reader takes no lock.
-
-  That was settled.
-
-  Cy Diaz wrote:
-  > Readers need none.
-
-  So no.
-
-  > The error path leaks.
-
-  Yes.
-  """
-
-const bo = "From: Bo Chen <bo@example.org>\nDate: Mon, 2 Mar 2026 11:00:00 +0000\n\n"
-pub const from_bo = bo + by_bo
 
 // Gives each passage with its speaker, and with the last word of any passage that it answers.
 fn passages_of(texts: List<Text>) -> List<Text> {
@@ -57,14 +30,14 @@ const answers: List<Text> = [
 ]
 
 test "a later quotation with no attribution keeps the second name, in doubt" {
-  expect passages_of([from_bo])
+  expect passages_of([rivals_reply])
     == by_ann[1..].list()
       + answers
       + ["Cy Diaz: Readers need none.", "Cy Diaz?: The error path leaks."]
 }
 
 test "the first person's own email shows that it's hers, and it appears once" {
-  expect passages_of(each([from_bo, from_ann], [from_ann, from_bo]))
+  expect passages_of(each([rivals_reply, rivals_original], [rivals_original, rivals_reply]))
     == by_ann + answers + ["Cy Diaz: Readers need none."]
 }
 
@@ -125,7 +98,7 @@ test "each later quotation is shown once, as its writer's if a copy shows that a
   if layers == 2 { relayed = "Di wrote:\n{quote(relayed)}" }
   var pastes = List<Text>()
   if layers > 0 { pastes.push("From: Ed\n\n{relayed}") }
-  if layers == 0 or has_original { pastes.push(bo + body) }
+  if layers == 0 or has_original { pastes.push("{bo_header}\n{body}") }
   for at, kind in [copies.0, copies.1] {
     name = Person.all[at].full_name
     if kind == :own_email { pastes.push("From: {name}\n\n{written[at].join("\n\n")}") }
@@ -148,32 +121,37 @@ fn names_over(words: Str, texts: List<Text>) -> List<Text> {
 test "the doubt needs a quotation of someone else above, and an answer to the second" {
   lead =
     each("Cy wrote:\n> c0\nb", "I get this:\n> a0\nb", "The manual says:\n> a0\nb", "Ann wrote:")
-  expect names_over("c2", [bo + "{lead}\nCy wrote:\n> c1\nb\n> c2"]) == ["Cy"]
-  expect names_over("c1", [bo + "Ann wrote:\n> a0\nb\nOn 3 March 2026, Cy wrote:\nHi.\n> c1"])
-    == ["Cy"]
+  expect names_over("c2", [bo_header + "\n{lead}\nCy wrote:\n> c1\nb\n> c2"]) == ["Cy"]
+  expect names_over("c1", [
+    bo_header + "\nAnn wrote:\n> a0\nb\nOn 3 March 2026, Cy wrote:\nHi.\n> c1",
+  ]) == ["Cy"]
   first = each("Ann wrote:\n> a0", "> a0", "Ann wrote:\n> a0\nCy wrote:\n> c0")
-  expect names_over("c2", [bo + "{first}\nCy wrote:\n> c1\nb\n> c2"]) == ["Cy?"]
+  expect names_over("c2", [bo_header + "\n{first}\nCy wrote:\n> c1\nb\n> c2"]) == ["Cy?"]
 }
 
 test "what's deeper in a later quotation is in doubt too, unless it has its own attribution" {
-  paste = bo + "Ann wrote:\n> a0\nCy wrote:\n> Di wrote:\n> > d1\nb\n> > d2\nb\n> Ed wrote:\n> > e1"
+  paste = bo_header
+    + "\nAnn wrote:\n> a0\nCy wrote:\n> Di wrote:\n> > d1\nb\n> > d2\nb\n> Ed wrote:\n> > e1"
   expect ["d1", "d2", "e1"].flat_map(word => names_over(word, [paste])) == ["Di", "Di?", "Ed"]
 }
 
 const leaks = "The error path leaks."
 
 test "any of three people may have written it" {
-  third = from_bo.replace("Cy Diaz wrote:", "Di wrote:\n> Hm.\n\nCy Diaz wrote:")
-  expect names_over(leaks, [third, from_ann]) == ["Ann Lee"]
+  third = rivals_reply.replace("Cy Diaz wrote:", "Di wrote:\n> Hm.\n\nCy Diaz wrote:")
+  expect names_over(leaks, [third, rivals_original]) == ["Ann Lee"]
 }
 
 test "it's settled under a colon, by an email with no header, or by another of hers" {
-  expect names_over(leaks, [from_bo.replace("So no.", "And this:"), from_ann]) == ["Ann Lee"]
-  expect names_over(leaks, [from_bo, from_ann.cut_text("\n\n").1 else ""]) == ["Ann Lee"]
-  expect names_over(leaks, [from_bo.replace("Ann Lee wrote:\n", ""), from_ann]) == ["Ann Lee"]
+  expect names_over(leaks, [rivals_reply.replace("So no.", "And this:"), rivals_original])
+    == ["Ann Lee"]
+  expect names_over(leaks, [rivals_reply, rivals_original.cut_text("\n\n").1 else ""])
+    == ["Ann Lee"]
+  expect names_over(leaks, [rivals_reply.replace("Ann Lee wrote:\n", ""), rivals_original])
+    == ["Ann Lee"]
   pastes: List<Text> = [
-    from_bo.replace("Ann Lee wrote", "On 2 Mar 2026 09:00 +0000, Ann Lee wrote"),
-    from_ann.replace(leaks, ""),
+    rivals_reply.replace("Ann Lee wrote", "On 2 Mar 2026 09:00 +0000, Ann Lee wrote"),
+    rivals_original.replace(leaks, ""),
     each(
       "From: Ann Lee\nDate: 1 Mar 2026 08:15 +0000\n\n{leaks}",
       "From: Di\n\nOn 1 Mar 2026 08:15 +0000, Ann Lee wrote:\n> {leaks}",
@@ -183,43 +161,44 @@ test "it's settled under a colon, by an email with no header, or by another of h
 }
 
 test "a quotation that she repeats is the first one again" {
-  again = from_bo.replace(leaks, "The reader takes no lock.")
+  again = rivals_reply.replace(leaks, "The reader takes no lock.")
   expect names_over("no lock", [again]) == ["Ann Lee"]
 }
 
 test "each paragraph is settled by itself" {
-  paste = from_bo.replace(leaks, "{leaks}\n\n> Writers need two.\n>\n> Nobody knows why.")
+  paste = rivals_reply.replace(leaks, "{leaks}\n\n> Writers need two.\n>\n> Nobody knows why.")
   from_cy = "From: Di\n\nCy Diaz wrote:\n> Writers need two."
   expect [leaks, "Writers", "Nobody"].flat_map(words => names_over(words, [
     paste,
-    from_ann,
+    rivals_original,
     from_cy,
   ])) == ["Ann Lee", "Cy Diaz", "Cy Diaz?"]
 }
 
 test "words that both wrote go with the rest of the quotation, or else to the second" {
   from_cy = "From: Cy Diaz\n\nReaders need none.\n\nIt's fine."
-  both = "{from_ann}\n\nIt's fine."
-  alone = turns_of([from_bo.replace(leaks, "It's fine."), both, from_cy])
+  both = "{rivals_original}\n\nIt's fine."
+  alone = turns_of([rivals_reply.replace(leaks, "It's fine."), both, from_cy])
   expect alone.any(turn => turn.ends_with("Cy Diaz: Yes."))
-  longer = turns_of([from_bo.replace(leaks, "{leaks}\n>\n> It's fine."), both, from_cy])
+  longer = turns_of([rivals_reply.replace(leaks, "{leaks}\n>\n> It's fine."), both, from_cy])
   expect longer.any(turn => turn.ends_with("Ann Lee: Yes."))
 }
 
 test "someone who quotes her email and cuts her answer doesn't settle it" {
   long = "The error path leaks a page at every probe."
   relayed = "From: Di\n\nBo Chen wrote:\n> Cy Diaz wrote:\n> > {long}"
-  expect names_over(long, [from_bo.replace(leaks, long), relayed]) == ["Cy Diaz?"]
+  expect names_over(long, [rivals_reply.replace(leaks, long), relayed]) == ["Cy Diaz?"]
 }
 
 test "a phrase in common or a third person's words settle nothing" {
-  expect names_over(leaks, [from_bo, from_ann.replace("leaks.", "is fine.")]) == ["Cy Diaz?"]
-  expect names_over(leaks, [from_bo, "From: Di\n\n{leaks}"]) == ["Cy Diaz?", "Di"]
-  expect names_over("No", [from_bo.replace(leaks, "No"), "{from_ann} No more."])
+  expect names_over(leaks, [rivals_reply, rivals_original.replace("leaks.", "is fine.")])
+    == ["Cy Diaz?"]
+  expect names_over(leaks, [rivals_reply, "From: Di\n\n{leaks}"]) == ["Cy Diaz?", "Di"]
+  expect names_over("No", [rivals_reply.replace(leaks, "No"), "{rivals_original} No more."])
     == ["Ann Lee", "Cy Diaz?"]
 }
 
 test "the stages show a settled line as its writer's" {
-  untangled = thread.untangle(read_emails([from_bo, from_ann]))
+  untangled = thread.untangle(read_emails([rivals_reply, rivals_original]))
   expect untangled.traces[0][10].voices == untangled.traces[0][1].voices
 }

@@ -1,5 +1,6 @@
 // Ann sends a patch twice, and Bo's review quotes the version that she has since mended.
 import random
+import ../testing/emails { ann_wrote, bo_header }
 import ../testing/helpers { quote, read_emails, turns_of }
 import ./thread
 
@@ -7,19 +8,18 @@ const sentence = "Scale the size first, so that large requests are refused in ti
 const complaint = "That compares, and you want a shift."
 const faulty = "+\tn = size > shift;"
 const mended = "+\tn = size >> shift;"
-const ann_wrote = "On Mon, 2 Mar 2026 10:00:00 +0000, Ann Lee wrote:"
 const ann_writes = "Ann Lee <ann@example.org> writes:"
 
 fn patch(line: Str) -> Text {
   "{sentence}\n\n@@ -1,2 +1,3 @@\n \tint n;\n{line}\n \treturn n;"
 }
 
-fn from_ann(body: Str, date: Str = "Thu, 5 Mar 2026 14:00:00 +0000") -> Text {
+fn posting_of(body: Str, date: Str = "Thu, 5 Mar 2026 14:00:00 +0000") -> Text {
   "From: Ann Lee <ann@example.org>\nDate: {date}\nSubject: [PATCH v2] mm: scale the size\n\n{body}"
 }
 
-fn from_bo(quoted: Str, attribution: Str = ann_wrote) -> Text {
-  "From: Bo Chen <bo@example.org>\nDate: Mon, 2 Mar 2026 11:00:00 +0000\n"
+fn review_of(quoted: Str, attribution: Str = ann_wrote) -> Text {
+  bo_header
     + "Subject: Re: [PATCH] mm: scale the size\n\n{attribution}\n{quote(quoted)}\n{complaint}"
 }
 
@@ -31,7 +31,7 @@ test "two versions are two messages, and the answer is under the one that was qu
     ("{mended} ", mended),
     ("+\tif (n)", "+\tif (n) \{"),
   )
-  (second, review) = (from_ann(patch(new_line)), from_bo(patch(old_line)))
+  (second, review) = (posting_of(patch(new_line)), review_of(patch(old_line)))
   expect turns_of(each([second, review], [review, second])) == [
     "Ann Lee: {patch(old_line)}",
     "Bo Chen, answering Ann Lee: {complaint}",
@@ -48,7 +48,7 @@ test "a line that was only trimmed doesn't differ" {
     whole.replace("shift; ", "[...]"),
     patch(mended),
   )
-  turns = turns_of([from_ann(whole), from_bo(quoted)])
+  turns = turns_of([posting_of(whole), review_of(quoted)])
   expect turns == ["Ann Lee: {whole}", "Bo Chen, answering Ann Lee: {complaint}"]
 }
 
@@ -56,26 +56,27 @@ test "two quotations that were trimmed to different lines are one message, whate
   (one, other) = each(("@@ -1,2 +1,3 @@\n", " \treturn n;"), ("\n{mended}", "\n \treturn n;"))
   later = ann_wrote.replace("Mon, 2", "Thu, 5")
   turns = turns_of([
-    from_bo(patch(mended).replace(one, "")),
+    review_of(patch(mended).replace(one, "")),
     "From: Cy\n\n{later}\n{quote(patch(mended).replace(other, ""))}",
   ])
   expect turns.count(turn => turn.contains(sentence)) == 1
 }
 
 test "a line doesn't differ for being code in one copy and prose in the other" {
-  turns = turns_of([from_ann("{sentence}\n\nmake clean"), from_bo("{sentence}\n\n\tmake clean")])
+  turns =
+    turns_of([posting_of("{sentence}\n\nmake clean"), review_of("{sentence}\n\n\tmake clean")])
   expect turns.size == 2
 }
 
 test "a version that has two lines the other way round is another message" {
   swapped = patch(mended).replace(" \tint n;\n{mended}", "{mended}\n \tint n;")
-  expect turns_of([from_ann(patch(mended)), from_bo(swapped)])[0] == "Ann Lee: {swapped}"
+  expect turns_of([posting_of(patch(mended)), review_of(swapped)])[0] == "Ann Lee: {swapped}"
 }
 
 test "a line's indent counts though both versions have that line elsewhere" {
   (first, second) = (patch("+\t}\n+\tf();\n+\t}"), patch("+\t\t}\n+\tf();\n+\t}"))
   quoted = first.cut_text("\n+\tf();").0
-  expect turns_of([from_ann(second), from_bo(quoted)])
+  expect turns_of([posting_of(second), review_of(quoted)])
     == ["Ann Lee: {quoted}", "Bo Chen, answering Ann Lee: {complaint}", "Ann Lee: {second}"]
 }
 
@@ -83,15 +84,15 @@ test "the next version still puts back a wrapped line of the first" {
   rest = "and the old boards stop failing at every probe that they make."
   [first, second] = [faulty, mended].map(line => patch(line).replace("time.", "time {rest}"))
     else panic("there are two")
-  review = from_bo(first).replace(" {rest}", "\n{rest}")
-  expect turns_of([from_ann(second), review])
+  review = review_of(first).replace(" {rest}", "\n{rest}")
+  expect turns_of([posting_of(second), review])
     == ["Ann Lee: {first}", "Bo Chen, answering Ann Lee: {complaint}", "Ann Lee: {second}"]
 }
 
 test "two quotations differ in a line though one's reviewer broke in just above it" {
   later = ann_wrote.replace("Mon, 2", "Thu, 5")
   from_cy = "From: Cy\n\n{later}\n{quote(patch("+\tspin_lock();").trim_suffix(" \treturn n;"))}"
-  review = from_bo(patch("+\tmutex_lock();")).replace("int n;\n", "int n;\n\nUse size_t.\n\n")
+  review = review_of(patch("+\tmutex_lock();")).replace("int n;\n", "int n;\n\nUse size_t.\n\n")
   expect turns_of([review, from_cy]).count(turn => turn.contains(sentence)) == 2
 }
 
@@ -141,7 +142,7 @@ test "whoever reviews either version, each answer is under the very line that it
   var pastes = List<Text>(), rng = random.new(seed)
   for version, is_pasted in [is_first_pasted, is_second_pasted] {
     if is_pasted {
-      pastes.push(from_ann(opening + code[version].join("\n"), date: dates[version]))
+      pastes.push(posting_of(opening + code[version].join("\n"), date: dates[version]))
     }
   }
 
@@ -176,22 +177,23 @@ test "whoever reviews either version, each answer is under the very line that it
 test "where a time is missing or agrees, a line with another sign is set apart" {
   line = each(faulty, "+\tn = size * shift;", "+\tn = size shift;")
   attribution = each(ann_writes, "On Thu, 5 Mar 2026 14:00:00 +0000, Ann Lee wrote:")
-  expect turns_of([from_ann(patch(mended)), from_bo(patch(line), attribution: attribution)]) == [
-    "Ann Lee: {patch(mended)}",
-    "Bo Chen, answering Ann Lee: {complaint}",
-    "Unattributed, quoted as Ann Lee: {line}",
-  ]
+  expect turns_of([posting_of(patch(mended)), review_of(patch(line), attribution: attribution)])
+    == [
+      "Ann Lee: {patch(mended)}",
+      "Bo Chen, answering Ann Lee: {complaint}",
+      "Unattributed, quoted as Ann Lee: {line}",
+    ]
 }
 
 test "where a time is missing, a line with another indent is folded" {
   respaced = patch(mended.replace("\t", "        "))
-  expect turns_of([from_ann(patch(mended)), from_bo(respaced, attribution: ann_writes)])
+  expect turns_of([posting_of(patch(mended)), review_of(respaced, attribution: ann_writes)])
     == ["Ann Lee: {patch(mended)}", "Bo Chen, answering Ann Lee: {complaint}"]
 }
 
 test "a sign tells which of two pasted versions a quotation with no time is from" {
-  first = from_ann(patch(faulty), date: "Mon, 2 Mar 2026 10:00:00 +0000")
-  (second, review) = (from_ann(patch(mended)), from_bo(patch(faulty), attribution: ann_writes))
+  first = posting_of(patch(faulty), date: "Mon, 2 Mar 2026 10:00:00 +0000")
+  (second, review) = (posting_of(patch(mended)), review_of(patch(faulty), attribution: ann_writes))
   expect turns_of(each([first, second, review], [second, first, review])) == [
     "Ann Lee: {patch(faulty)}",
     "Bo Chen, answering Ann Lee: {complaint}",

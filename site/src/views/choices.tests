@@ -1,6 +1,6 @@
 // The reader's answers and corrections have to outlast whatever else she changes.
 import test_tabs { BrowserTab, css }
-import ../list_mail/spills
+import ../testing/emails { spill_end, spill_original, spill_reply }
 import ../testing/pages {
   add, answer, name_first_doubt, open_with, question, reply, speakers, write_answer,
 }
@@ -46,9 +46,9 @@ test "a corrected name doesn't go with a line that's given to someone else" {
 }
 
 test "a name isn't passed on with a wrapped line that another email shows to be someone else's" {
-  tab = open_with(spills.from_bo.trim_prefix("From: Bo Chen\n"))
+  tab = open_with(spill_reply.trim_prefix("From: Bo Chen\n"))
   name_first_doubt(tab, "Bo")
-  add(tab, spills.from_ann)
+  add(tab, spill_original)
   expect speakers(tab) == ["Ann Lee", "Bo"]
 }
 
@@ -100,13 +100,13 @@ test "cuts and answers stay with their words through a correction, and its undoi
 }
 
 test "when a removal cuts a ticked passage, its words stay quoted from the copy that's left" {
-  tab = open_with(spills.from_ann)
-  add(tab, spills.from_bo)
+  tab = open_with(spill_original)
+  add(tab, spill_reply)
   write_answer(tab, "The probe path leaks the …")
   before = reply(tab)
   tab.click("Remove Ann Lee")
   expect reply(tab).contains("> > The probe path")
-    and reply(tab).ends_with("> {spills.rest}\n\nIt is.\n")
+    and reply(tab).ends_with("> {spill_end}\n\nIt is.\n")
   tab.click("Undo")
   expect reply(tab) == before
 }

@@ -1,6 +1,6 @@
 // A new email can cut a passage that the reader has already ticked.
 import test_tabs { BrowserTab, css, open_tab }
-import ../list_mail/spills
+import ../testing/emails { spill_original, spill_reply }
 import ../testing/pages { add, open_with, reply, write_answer }
 
 with test_tabs
@@ -88,9 +88,9 @@ test "words that a new email had between two ticked ones aren't ticked, if they'
 }
 
 test "a tick stays on a wrapped line that a new email shows to be someone else's" {
-  tab = open_with(spills.from_bo)
+  tab = open_with(spill_reply)
   write_answer(tab, "boards have no reset line …")
-  add(tab, spills.from_ann)
+  add(tab, spill_original)
   expect reply(tab).contains("at every probe.")
     and reply(tab).ends_with("> Fine by me.\n\nIt is.\n")
 }

@@ -1,6 +1,6 @@
 import test_tabs { BrowserTab, css, open_tab }
 import extra/mime
-import ../list_mail/inner_headers { private_body, private_header }
+import ../testing/emails { private_body, private_header }
 import ../testing/pages { add, open_with }
 import ./patch_thread {
   add_entry, ann, answer_both, be_maren, bo, body, both_answered, by_ann, by_bo, headless, toggle,

@@ -1,5 +1,5 @@
 import test_tabs { css }
-import ../list_mail/spills
+import ../testing/emails { spill_end, spill_original, spill_reply }
 import ../testing/pages { add, answer, open_example, open_with, question, speakers, speeches }
 
 with test_tabs
@@ -64,17 +64,17 @@ test "a wrong repair can be overruled, and the correction undone" {
 }
 
 test "a repair that another copy shows is listed under Rewrapping, and can be overruled too" {
-  tab = open_with(spills.from_bo)
-  add(tab, spills.from_ann)
+  tab = open_with(spill_reply)
+  add(tab, spill_original)
   expect speakers(tab) == ["Ann Lee", "Bo Chen"] and speeches(tab)[1] == "Fine by me."
   tab.click("Stages")
   tab.click(css(".title", text: "Rewrapping"))
-  expect tab.texts(css(".found .text")) == [spills.rest]
-  tab.click(spills.rest)
+  expect tab.texts(css(".found .text")) == [spill_end]
+  tab.click(spill_end)
   tab.click("Give it to")
   tab.click("Bo Chen (layer 0)")
   tab.click("Conversation")
-  expect speeches(tab)[1].starts_with(spills.rest)
+  expect speeches(tab)[1].starts_with(spill_end)
 }
 
 test "a line can be rescued from a signature, made code, or left out" {

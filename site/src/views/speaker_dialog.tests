@@ -1,7 +1,5 @@
 import test_tabs { css, open_tab }
-import ../thread/colons
-import ../thread/openings
-import ../thread/rivals
+import ../testing/emails { ann_wrote, boot_log, colon_reply, rivals_reply, unmarked_reply }
 import ../testing/pages {
   add, name_first_doubt, open_example, open_with, reply, speakers, speeches,
 }
@@ -101,7 +99,7 @@ test "words that only follow an attribution, with no marker, are listed to be ch
 }
 
 test "the words of an email that opens with an attribution, with no marker, are listed to be checked" {
-  tab = open_with(openings.from_bo)
+  tab = open_with(unmarked_reply)
   expect speakers(tab) == ["Bo Chen?"] and tab.texts(css(".doubt strong")) == ["Bo Chen?"]
   expect tab.texts(css(".doubt small"))
     == ["The email opens with an attribution and has no markers, so this may be a quotation."]
@@ -110,8 +108,8 @@ test "the words of an email that opens with an attribution, with no marker, are 
 }
 
 test "a quotation under a colon is listed to be checked, and naming it renames nothing else" {
-  tab = open_with("{colons.from_bo}\n\nAnd this:\n\n> Oops.\n\nSee?\n\n> Shall I fix it?")
-  expect tab.texts(css(".doubt q")) == [colons.log, "Oops."]
+  tab = open_with("{colon_reply}\n\nAnd this:\n\n> Oops.\n\nSee?\n\n> Shall I fix it?")
+  expect tab.texts(css(".doubt q")) == [boot_log, "Oops."]
   expect tab.texts(css(".doubt small"))[0]
     == "It's quoted under a line that ends in a colon, so it may be from somewhere else."
   name_first_doubt(tab, "The kernel")
@@ -121,20 +119,20 @@ test "a quotation under a colon is listed to be checked, and naming it renames n
   expect tab.texts(css(".people .name")) == ["Bo Chen", "Ann Lee", "The kernel"]
 
   tab.click("Quote exchange 2")
-  expect reply(tab).contains("The kernel wrote:\n> > {colons.log}\n")
+  expect reply(tab).contains("The kernel wrote:\n> > {boot_log}\n")
 }
 
 test "a quotation's name doesn't spread when another copy shows that it's part of the message" {
-  tab = open_with(colons.from_bo)
+  tab = open_with(colon_reply)
   name_first_doubt(tab, "The kernel")
-  add(tab, "From: Cy\n\n{colons.ann_wrote}> {colons.log}")
+  add(tab, "From: Cy\n\n{ann_wrote}\n> {boot_log}")
   expect speakers(tab) == ["Ann Lee", "Bo Chen", "Ann Lee", "Bo Chen"]
   tab.click("Remove Cy")
   expect speakers(tab) == ["Ann Lee", "Bo Chen", "The kernel", "Bo Chen"]
 }
 
 test "a name that's given to the whole message goes to a quotation under a colon, in doubt" {
-  tab = open_with(colons.from_bo)
+  tab = open_with(colon_reply)
 
   // An older version saved this when the log was clicked.
   anchor = `"anchor":[{"line":{"paste":1,"email":0,"line":5},"word":0,"depth":1}]`
@@ -146,7 +144,7 @@ test "a name that's given to the whole message goes to a quotation under a colon
 }
 
 test "a quotation that could be either of two people's is listed, and naming it renames nothing else" {
-  tab = open_with(rivals.from_bo)
+  tab = open_with(rivals_reply)
   expect tab.texts(css(".doubt strong")) == ["Cy Diaz?"]
   expect tab.texts(css(".doubt q")) == ["The error path leaks."]
   expect tab.texts(css(".doubt small"))

@@ -2,8 +2,7 @@
 import test_tabs { css }
 import ../testing/emails { bo_header }
 import ../testing/helpers { quote, read_emails, turns_of }
-import ../testing/pages { open_with }
-import ../views/patch_thread { body, toggle }
+import ../testing/pages { copy_reply, open_with, toggle }
 
 const sentence = "I get this with the config below, as in [1] and [2]."
 
@@ -42,7 +41,7 @@ test "a reply quotes each of those lines as it was written" with test_tabs {
   toggle(tab, ["I get this with the …"])
   for width in ["76", "50"] {
     tab.type("Wrap at", width)
-    expect body(tab).ends_with(">\n{quote(listing).replace("> \n", ">\n")}")
+    expect copy_reply(tab).ends_with(">\n{quote(listing).replace("> \n", ">\n")}")
   }
 }
 

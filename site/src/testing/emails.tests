@@ -7,6 +7,53 @@ pub const bo_header = "From: Bo Chen <bo@example.org>\nDate: Mon, 2 Mar 2026 11:
 
 pub const ann_wrote = "On Mon, 2 Mar 2026 10:00:00 +0000, Ann Lee wrote:"
 
+// Ann asks two things, and Bo quotes and answers the first.
+pub const lock_question =
+  "From: Ann\nSubject: Re: RE: Locks\n\nThe reader takes no lock. Is that bad?\n\nShall I fix it?"
+
+pub const lock_answer = "From: Bo\n\nAnn wrote:\n> The reader takes no lock. Is that bad?\n\nVery."
+
+pub const headless =
+  "Ann Lee wrote:\n> The reader takes no lock. The writer takes two of them.\n\nWhy?"
+
+// Ann sends a patch, and Bo reviews it. Both have full headers.
+pub const patch_email = """
+  From: Ann Lee <ann@example.org>
+  To: Maren Holt <maren@example.org>
+  Cc: mm@example.org
+  Date: Mon, 2 Mar 2026 10:00:00 +0000
+  Subject: [PATCH] mm: scale the size
+  Message-ID: <1@example.org>
+
+  Large requests overflow. Scale the size first. It was tested on arm64.
+
+  @@ -1,2 +1,4 @@
+   \tint n;
+  +\tn = size > shift;
+  +\tn += 1;
+   \treturn n;
+  """
+
+pub const review_email = """
+  From: "Chen, Bo" <bo@example.org>
+  To: Ann Lee <ann@example.org>
+  Cc: MAREN@example.org, mm@example.org,
+   =?UTF-8?Q?Zo=C3=AB_Roy?= <zoe@example.org>, Ann@example.org
+  Date: Mon, 2 Mar 2026 06:00:00 -0500
+  Subject: RE: Re: [PATCH] mm: scale the size
+  Message-ID: <2@example.org>
+  In-Reply-To: <1@example.org>
+
+  On Mon, 2 Mar 2026 10:00:00 +0000, Ann Lee wrote:
+  > It was tested on arm64.
+
+  Which board? I have none here.
+  """
+
+// How the page labels Ann's first passage there, and Bo's.
+pub const patch_start = "Large requests overflow. Scale the …"
+pub const review_start = "Which board? I have none …"
+
 // Bo pastes a patch into his message together with git's header, and Cy quotes it.
 pub const git_line = "From 0123456789abcdef0123456789abcdef01234567 Mon Sep 17 00:00:00 2001"
 

@@ -1,10 +1,9 @@
 // The reader's answers and corrections have to outlast whatever else she changes.
 import test_tabs { BrowserTab, css }
-import ../testing/emails { spill_end, spill_original, spill_reply }
+import ../testing/emails { lock_answer, lock_question, spill_end, spill_original, spill_reply }
 import ../testing/pages {
-  add, answer, name_first_doubt, open_with, question, reply, speakers, write_answer,
+  add, answer_piece, name_first_doubt, open_with, peek_at_reply, speakers, toggle, write_answer,
 }
-import ./patch_thread { answer_piece, toggle }
 
 with test_tabs
 
@@ -16,11 +15,11 @@ fn correct_line(tab: BrowserTab, line: Int, steps: [Text]) {
 }
 
 test "an answer outlasts its email being replaced by a better copy" {
-  tab = open_with(answer)
+  tab = open_with(lock_answer)
   write_answer(tab, "The reader takes no lock. …")
-  add(tab, question)
+  add(tab, lock_question)
   tab.click("Remove Bo")
-  expect reply(tab).ends_with("\nIt is.\n")
+  expect peek_at_reply(tab).ends_with("\nIt is.\n")
 }
 
 test "a name outlasts its email being replaced by a better copy" {
@@ -35,7 +34,7 @@ test "an answer outlasts the first and last lines of its passage" {
   tab = open_with("From: Bo\n\nAnn wrote:\n> Hi Bo,\n>\n> It leaks.\n>\n> Bye\n\nYes.")
   write_answer(tab, "Hi Bo, It leaks. Bye")
   for line in [1, 5] { correct_line(tab, line, ["Leave it out"]) }
-  expect reply(tab) == "Ann wrote:\n> It leaks.\n\nIt is.\n"
+  expect peek_at_reply(tab) == "Ann wrote:\n> It leaks.\n\nIt is.\n"
 }
 
 test "a corrected name doesn't go with a line that's given to someone else" {
@@ -58,7 +57,7 @@ test "choices that were saved without a depth still apply" {
   tab.store(:local, "speakers", "[\{{anchor},\"name\":\"Ann\"}]")
   tab.store(:local, "reply", "[\{{anchor},\"is_quoted\":true,\"answer\":\"It is.\"}]")
   tab.reload()
-  expect reply(tab) == "Ann wrote:\n> It leaks.\n\nIt is.\n"
+  expect peek_at_reply(tab) == "Ann wrote:\n> It leaks.\n\nIt is.\n"
 }
 
 const three_points = "From: Bo\n\nAnn wrote:\n> One.\n>\n> Two.\n>\n> Three.\n\nYes."
@@ -66,22 +65,23 @@ const three_points = "From: Bo\n\nAnn wrote:\n> One.\n>\n> Two.\n>\n> Three.\n\n
 test "when a correction cuts a ticked passage, every part stays ticked" {
   tab = open_with(three_points)
   write_answer(tab, "One. Two. Three.")
-  before = reply(tab)
+  before = peek_at_reply(tab)
   correct_line(tab, 3, ["Give it to", "Bo (layer 0)"])
   expect tab.texts(css(".picked .speech")) == ["One.", "Two.", "Three."]
-  expect reply(tab).ends_with("Ann wrote:\n> Three.\n\nIt is.\n")
+  expect peek_at_reply(tab).ends_with("Ann wrote:\n> Three.\n\nIt is.\n")
   correct_line(tab, 3, ["Undo my correction"])
-  expect reply(tab) == before
+  expect peek_at_reply(tab) == before
 }
 
 test "a quoted line that's given to someone else doesn't bring his other words into the reply" {
   tab = open_with(three_points)
   write_answer(tab, "One. Two. Three.")
-  before = reply(tab)
+  before = peek_at_reply(tab)
   correct_line(tab, 5, ["Give it to", "Bo (layer 0)"])
-  expect reply(tab) == "Bo wrote:\n> Ann wrote:\n> > One.\n> >\n> > Two.\n>\n> Three.\n\nIt is.\n"
+  expect peek_at_reply(tab)
+    == "Bo wrote:\n> Ann wrote:\n> > One.\n> >\n> > Two.\n>\n> Three.\n\nIt is.\n"
   correct_line(tab, 5, ["Undo my correction"])
-  expect reply(tab) == before
+  expect peek_at_reply(tab) == before
 }
 
 test "cuts and answers stay with their words through a correction, and its undoing" {
@@ -90,25 +90,25 @@ test "cuts and answers stay with their words through a correction, and its undoi
   tab.click("Keep piece 1: One.")
   answer_piece(tab, "2: Two.", "Why?")
   tab.click("Conversation")
-  before = reply(tab)
+  before = peek_at_reply(tab)
   correct_line(tab, 3, ["Give it to", "Bo (layer 0)"])
-  expect reply(tab) == "Bo wrote:\n> Two.\n\nWhy?\n\nAnn wrote:\n> Three.\n"
+  expect peek_at_reply(tab) == "Bo wrote:\n> Two.\n\nWhy?\n\nAnn wrote:\n> Three.\n"
   correct_line(tab, 3, ["Leave it out"])
-  expect reply(tab) == "Ann wrote:\n> [...]\n> Three.\n"
+  expect peek_at_reply(tab) == "Ann wrote:\n> [...]\n> Three.\n"
   correct_line(tab, 3, ["Undo my correction"])
-  expect reply(tab) == before
+  expect peek_at_reply(tab) == before
 }
 
 test "when a removal cuts a ticked passage, its words stay quoted from the copy that's left" {
   tab = open_with(spill_original)
   add(tab, spill_reply)
   write_answer(tab, "The probe path leaks the …")
-  before = reply(tab)
+  before = peek_at_reply(tab)
   tab.click("Remove Ann Lee")
-  expect reply(tab).contains("> > The probe path")
-    and reply(tab).ends_with("> {spill_end}\n\nIt is.\n")
+  expect peek_at_reply(tab).contains("> > The probe path")
+    and peek_at_reply(tab).ends_with("> {spill_end}\n\nIt is.\n")
   tab.click("Undo")
-  expect reply(tab) == before
+  expect peek_at_reply(tab) == before
 }
 
 test "cuts and answers outlast the email that they were made in" {
@@ -120,5 +120,5 @@ test "cuts and answers outlast the email that they were made in" {
   add(tab, three_points)
   tab.click("Remove Ann")
   tab.reload()
-  expect reply(tab) == "Ann wrote:\n> [...]\n> Two.\n\nWhy?\n\n> Three.\n"
+  expect peek_at_reply(tab) == "Ann wrote:\n> [...]\n> Two.\n\nWhy?\n\n> Three.\n"
 }

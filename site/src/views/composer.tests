@@ -1,5 +1,6 @@
 import test_tabs { css, open_tab }
-import ../testing/pages { add, answer, open_example, open_with, question }
+import ../testing/emails { lock_answer, lock_question }
+import ../testing/pages { add, open_example, open_with }
 
 with test_tabs
 
@@ -39,8 +40,8 @@ test "a whole exchange is picked and left out with one button" {
 }
 
 test "an answer outlasts being unticked, a reload, and its email being swapped for another copy" {
-  tab = open_with(answer)
-  add(tab, question)
+  tab = open_with(lock_answer)
+  add(tab, lock_question)
   tab.click("Quote: The reader takes no lock. …")
   tab.click("Write the reply")
   tab.type("Answer: The reader takes no lock. …", "It is.")
@@ -78,7 +79,7 @@ test "starting over erases the reply" {
 }
 
 test "two tabs can each answer a passage" {
-  first = open_with(answer)
+  first = open_with(lock_answer)
   first.click("Quote exchange 1")
   first.click("Write the reply")
   second = open_tab("/")
@@ -90,7 +91,7 @@ test "two tabs can each answer a passage" {
 }
 
 test "the conversation can be copied or downloaded" {
-  tab = open_with(answer)
+  tab = open_with(lock_answer)
   tab.click("Copy the conversation")
   expect tab.copied()
     == "[Ann]\nThe reader takes no lock. Is that bad?\n\n[Bo, answering Ann]\nVery.\n"
@@ -99,7 +100,7 @@ test "the conversation can be copied or downloaded" {
 }
 
 test "the preview shows the reply, with the quotations shaded" {
-  tab = open_with(answer)
+  tab = open_with(lock_answer)
   tab.click("Quote: Very.")
   tab.click("Write the reply")
   tab.type("Answer: Very.", "Sadly.")

@@ -1,7 +1,7 @@
 // A new email can cut a passage that the reader has already ticked.
 import test_tabs { BrowserTab, css, open_tab }
 import ../testing/emails { spill_original, spill_reply }
-import ../testing/pages { add, open_with, reply, write_answer }
+import ../testing/pages { add, open_with, peek_at_reply, write_answer }
 
 with test_tabs
 
@@ -36,23 +36,24 @@ test "when a new email cuts a ticked passage, both parts are ticked and the answ
   add(tab, on_the_first)
   for _ in 0..2 {
     expect ticked(tab) == ["The reader takes no lock.", "The writer takes two."]
-    expect reply(tab) == both_answered
+    expect peek_at_reply(tab) == both_answered
     tab.reload()
   }
 
   tab.click("Quote: The reader takes no lock.")
-  expect ticked(tab) == ["The writer takes two."] and reply(tab).ends_with("two.\n\nIt is.\n")
+  expect ticked(tab) == ["The writer takes two."]
+    and peek_at_reply(tab).ends_with("two.\n\nIt is.\n")
 }
 
 test "taking the new email away again leaves one passage with one answer, and can be undone" {
   tab = open_with(two_sentences)
   write_answer(tab, "The reader takes no lock. …")
-  before = reply(tab)
+  before = peek_at_reply(tab)
   add(tab, on_the_first)
   tab.click("Remove Bo Chen")
-  expect reply(tab) == before
+  expect peek_at_reply(tab) == before
   tab.click("Undo")
-  expect reply(tab) == both_answered
+  expect peek_at_reply(tab) == both_answered
 }
 
 test "undoing a removal spreads a tick that was made meanwhile, but not one that was on a part" {
@@ -67,7 +68,7 @@ test "undoing a removal spreads a tick that was made meanwhile, but not one that
   tab.click("Remove Bo Chen")
   write_answer(tab, "The reader takes no lock. …")
   tab.click("Undo")
-  expect reply(tab) == both_answered
+  expect peek_at_reply(tab) == both_answered
 }
 
 test "a tick that an older version saved is spread too, by an email that another tab adds" {
@@ -76,7 +77,7 @@ test "a tick that an older version saved is spread too, by an email that another
   tab.store(:local, "reply", "[\{{anchor},\"is_quoted\":true,\"answer\":\"It is.\"}]")
   tab.reload()
   add(open_tab("/"), on_the_first)
-  expect reply(tab) == both_answered
+  expect peek_at_reply(tab) == both_answered
 }
 
 test "words that a new email had between two ticked ones aren't ticked, if they're a passage" {
@@ -91,8 +92,8 @@ test "a tick stays on a wrapped line that a new email shows to be someone else's
   tab = open_with(spill_reply)
   write_answer(tab, "boards have no reset line …")
   add(tab, spill_original)
-  expect reply(tab).contains("at every probe.")
-    and reply(tab).ends_with("> Fine by me.\n\nIt is.\n")
+  expect peek_at_reply(tab).contains("at every probe.")
+    and peek_at_reply(tab).ends_with("> Fine by me.\n\nIt is.\n")
 }
 
 test "a passage that's cut again and again within a line keeps its words, and then the answer" {
@@ -104,7 +105,7 @@ test "a passage that's cut again and again within a line keeps its words, and th
     add(tab, "From: Cy\n\nAnn wrote:\n> {sentences[cut]}\n\nLater{cut}.")
   }
 
-  expect reply(tab).lines() == [
+  expect peek_at_reply(tab).lines() == [
     "Ann wrote:",
     "> {sentences[1]}",
     ">",

@@ -1,9 +1,11 @@
 import test_tabs { BrowserTab, css, open_tab }
 import extra/mime
-import ../testing/emails { private_body, private_header }
-import ../testing/pages { add, open_with }
-import ./patch_thread {
-  add_entry, ann, answer_both, be_maren, bo, body, both_answered, by_ann, by_bo, headless, toggle,
+import ../testing/emails {
+  headless, patch_email, patch_start, private_body, private_header, review_email, review_start,
+}
+import ../testing/pages {
+  add, add_entry, answer_both, be_maren, both_answered, copy_reply, drop_file, entries, open_with,
+  toggle,
 }
 
 with test_tabs
@@ -12,7 +14,6 @@ const ann_lee = "Ann Lee <ann@example.org>"
 const bo_chen = `"Chen, Bo" <bo@example.org>`
 const zoe_roy = "Zoë Roy <zoe@example.org>"
 
-fn entries(tab: BrowserTab, field: Str) -> List<Text> { tab.texts(css(".{field}-field .entry")) }
 fn ids(tab: BrowserTab) -> List<Text> { tab.texts(css(".ids dd")) }
 fn problems(tab: BrowserTab) -> List<Text> { tab.texts(css(".problems p")) }
 
@@ -20,52 +21,52 @@ test "the reply is to the latest email, until another is chosen" {
   tab = answer_both()
   expect problems(tab) == ["There's no From until you give your address."]
   be_maren(tab)
-  expect entries(tab, "to") == [bo_chen]
-    and entries(tab, "cc") == [ann_lee, "mm@example.org", zoe_roy]
+  expect entries(tab, "To") == [bo_chen]
+    and entries(tab, "Cc") == [ann_lee, "mm@example.org", zoe_roy]
   expect tab.value("Subject") == "Re: [PATCH] mm: scale the size" and problems(tab).is_empty()
   expect ids(tab) == ["<2@example.org>", "<1@example.org> <2@example.org>"]
 
   tab.type("Replying to", "0")
-  expect entries(tab, "to") == [ann_lee] and entries(tab, "cc") == ["mm@example.org", bo_chen]
+  expect entries(tab, "To") == [ann_lee] and entries(tab, "Cc") == ["mm@example.org", bo_chen]
   expect ids(tab) == ["<1@example.org>", "<1@example.org>"]
-  toggle(tab, [bo])
-  expect entries(tab, "cc") == ["mm@example.org"]
+  toggle(tab, [review_start])
+  expect entries(tab, "Cc") == ["mm@example.org"]
 }
 
 test "a reply to my own email goes to those whom that went to" {
   tab = answer_both()
   tab.type("Your address", "bo@example.org")
-  expect entries(tab, "to") == [ann_lee]
-  expect entries(tab, "cc") == ["MAREN@example.org", "mm@example.org", zoe_roy]
+  expect entries(tab, "To") == [ann_lee]
+  expect entries(tab, "Cc") == ["MAREN@example.org", "mm@example.org", zoe_roy]
 }
 
 test "an edit chooses its email, and lasts until another is chosen" {
-  tab = open_with(by_ann)
-  toggle(tab, [ann])
+  tab = open_with(patch_email)
+  toggle(tab, [patch_start])
   be_maren(tab)
   add_entry(tab, "Cc", "stable@example.org")
-  add(tab, by_bo)
+  add(tab, review_email)
   tab.reload()
   tab.click("Write the reply")
-  expect entries(tab, "to") == [ann_lee]
-    and entries(tab, "cc") == ["mm@example.org", "stable@example.org"]
+  expect entries(tab, "To") == [ann_lee]
+    and entries(tab, "Cc") == ["mm@example.org", "stable@example.org"]
   add_entry(tab, "Cc", "Greg")
   expect problems(tab) == ["“Greg” isn't an address, so the email can't be downloaded."]
-  expect tab.texts(css(".mistake")) == ["Greg"] and body(tab).contains("> Large requests")
+  expect tab.texts(css(".mistake")) == ["Greg"] and copy_reply(tab).contains("> Large requests")
   expect tab.is_disabled("Download as email")
   tab.type("Subject", "Was: the size")
   tab.type("Replying to", "1")
-  expect entries(tab, "cc") == [ann_lee, "mm@example.org", zoe_roy] and problems(tab).is_empty()
+  expect entries(tab, "Cc") == [ann_lee, "mm@example.org", zoe_roy] and problems(tab).is_empty()
   tab.type("Replying to", "0")
-  expect entries(tab, "cc") == ["mm@example.org"] and tab.value("Subject").starts_with("Re: ")
+  expect entries(tab, "Cc") == ["mm@example.org"] and tab.value("Subject").starts_with("Re: ")
 }
 
 test "if the chosen email is removed, the reply is to the latest, without the edits" {
   tab = answer_both()
   add_entry(tab, "To", `"Roy, Cy" <cy@example.org>`)
-  expect entries(tab, "to") == [bo_chen, `"Roy, Cy" <cy@example.org>`]
+  expect entries(tab, "To") == [bo_chen, `"Roy, Cy" <cy@example.org>`]
   for step in ["Conversation", "Remove Bo Chen", "Write the reply"] { tab.click(step) }
-  expect entries(tab, "to") == [ann_lee]
+  expect entries(tab, "To") == [ann_lee]
 }
 
 test "after starting over, only my name and address remain" {
@@ -76,9 +77,9 @@ test "after starting over, only my name and address remain" {
   for step in ["Start over", "Erase them"] { tab.click(step) }
   saved = tab.stored_keys(:local).filter_map(key => tab.stored(:local, key)).join("")
   expect not ["stable", "Hello", "How large", `"paste"`].any(word => saved.contains(word))
-  tab.paste(css(".page"), by_ann)
-  toggle(tab, [ann])
-  expect tab.value("Your name") == "Maren Holt" and entries(tab, "cc") == ["mm@example.org"]
+  tab.paste(css(".page"), patch_email)
+  toggle(tab, [patch_start])
+  expect tab.value("Your name") == "Maren Holt" and entries(tab, "Cc") == ["mm@example.org"]
 }
 
 test "a paste with no header gives only From, and two warnings" {
@@ -132,7 +133,7 @@ test "a Bcc isn't copied, and can't be smuggled in by a subject" {
     """)
   toggle(tab, ["The call can't sleep."])
   be_maren(tab)
-  expect entries(tab, "to") == ["ann@example.net"] and entries(tab, "cc").is_empty()
+  expect entries(tab, "To") == ["ann@example.net"] and entries(tab, "Cc").is_empty()
   expect tab.value("Subject") == "Re: locking Bcc: eve@example.com"
   text = download(tab)
   expect not text.contains("boss") and text.count("Bcc") == 1
@@ -145,15 +146,10 @@ test "a Bcc isn't copied, and can't be smuggled in by a subject" {
 
 test "a reply to a private answer goes to its writer, and not to those in the header that it quotes" {
   (tab, source) = (open_tab("/"), "{private_header}\n{private_body}")
-  if each(true, false) {
-    tab.add_file("no.eml", "", concat([source]))
-    tab.drop_files(css(".page"), ["no.eml"])
-  } else {
-    tab.paste(css(".page"), source)
-  }
+  if each(true, false) { drop_file(tab, "no.eml", source) } else { tab.paste(css(".page"), source) }
 
   toggle(tab, ["Merge it?", "No."])
-  expect entries(tab, "to") == ["Bo Chen <bo@example.org>"] and entries(tab, "cc") == [ann_lee]
+  expect entries(tab, "To") == ["Bo Chen <bo@example.org>"] and entries(tab, "Cc") == [ann_lee]
   expect ids(tab) == ["<2@example.org>", "<2@example.org>"]
 }
 
@@ -169,13 +165,13 @@ const on_list = """
 test "a list that I take out of To doesn't move to Cc, until I type it there" {
   tab = open_with(on_list)
   toggle(tab, ["Hi."])
-  expect entries(tab, "to") == ["list@example.org"] and entries(tab, "cc") == ["cy@example.org"]
+  expect entries(tab, "To") == ["list@example.org"] and entries(tab, "Cc") == ["cy@example.org"]
   tab.click("Remove: list@example.org")
   add_entry(tab, "To", "ann@example.org")
-  expect entries(tab, "to") == ["ann@example.org"] and entries(tab, "cc") == ["cy@example.org"]
+  expect entries(tab, "To") == ["ann@example.org"] and entries(tab, "Cc") == ["cy@example.org"]
   tab.reload()
   tab.click("Write the reply")
-  expect entries(tab, "cc") == ["cy@example.org"] and not download(tab).contains("list@")
+  expect entries(tab, "Cc") == ["cy@example.org"] and not download(tab).contains("list@")
   add_entry(tab, "Cc", "list@example.org")
-  expect entries(tab, "cc") == ["cy@example.org", "list@example.org"]
+  expect entries(tab, "Cc") == ["cy@example.org", "list@example.org"]
 }

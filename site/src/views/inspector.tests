@@ -1,6 +1,6 @@
 import test_tabs { css }
-import ../testing/emails { spill_end, spill_original, spill_reply }
-import ../testing/pages { add, answer, open_example, open_with, question, speakers, speeches }
+import ../testing/emails { lock_answer, lock_question, spill_end, spill_original, spill_reply }
+import ../testing/pages { add, open_example, open_with, speakers, speeches }
 
 with test_tabs
 
@@ -93,8 +93,8 @@ test "a line can be rescued from a signature, made code, or left out" {
 }
 
 test "a passage is found in the email that it's shown from, even if that's removed afterward" {
-  tab = open_with(answer)
-  add(tab, question)
+  tab = open_with(lock_answer)
+  add(tab, lock_question)
   tab.click("Find in the email: Shall I fix it?")
   expect tab.is_focused("Shall I fix it?")
   tab.click("Conversation")

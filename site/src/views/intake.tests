@@ -2,16 +2,17 @@ import codec
 import json
 import test_tabs { css, open_tab }
 import ../reading/envelope
-import ../testing/pages { add, answer, open_with, question, speeches }
+import ../testing/emails { lock_answer, lock_question }
+import ../testing/pages { add, drop_file, open_with, speeches }
 
 with test_tabs
 
 const whole: List<Text> = ["The reader takes no lock. Is that bad?", "Very.", "Shall I fix it?"]
 
 test "a related email fills in what was trimmed, and all of it outlasts a reload" {
-  tab = open_with(answer)
+  tab = open_with(lock_answer)
   expect speeches(tab) == whole[..2] and tab.texts(css("h1")) == ["No subject"]
-  add(tab, question)
+  add(tab, lock_question)
   tab.reload()
   expect speeches(tab) == whole and tab.texts(css("h1")) == ["Locks"]
   expect tab.texts(css(".summary")) == ["2 messages found in 2 emails"]
@@ -27,17 +28,18 @@ test "a paste with nothing to read, or one that's already here, is refused and s
   tab.click("Untangle")
   expect tab.has_text(css(".alert"), "no plain text")
 
-  tab.type("Email", answer)
+  tab.type("Email", lock_answer)
   tab.click("Untangle")
-  add(tab, "{answer}\n")
-  expect tab.texts(css(".alert")) == ["That's already here."] and tab.value("Email") == "{answer}\n"
+  add(tab, "{lock_answer}\n")
+  expect tab.texts(css(".alert")) == ["That's already here."]
+    and tab.value("Email") == "{lock_answer}\n"
   tab.click("Cancel")
   expect tab.count(css(".pastes li")) == 1
 }
 
 test "an email can be pasted anywhere on the page" {
-  tab = open_with(answer)
-  tab.paste(css("h1"), question)
+  tab = open_with(lock_answer)
+  tab.paste(css("h1"), lock_question)
   expect speeches(tab) == whole
 }
 
@@ -48,14 +50,16 @@ test "a dropped mbox is read, even in Latin-1, but a picture isn't" {
   expect tab.is_visible("cat.png isn't a text file.")
 
   separator = "From x Tue Mar  3 09:14:02 2026\nDate: 3 March 2026\n"
-  tab.add_file("t.mbox", "", concat(["{separator}{question}\n\n{separator}{answer} Caf", [0xe9]]))
-  tab.drop_files(css(".page"), ["t.mbox"])
+  drop_file(tab, "t.mbox", concat([
+    "{separator}{lock_question}\n\n{separator}{lock_answer} Caf",
+    [0xe9],
+  ]))
   expect speeches(tab) == [whole[0], "Very. Café", whole[2]]
   expect tab.texts(css(".pastes div > span")) == ["Ann and 1 more"]
 }
 
 test "a removal can be undone, even of the last email" {
-  tab = open_with(answer)
+  tab = open_with(lock_answer)
   tab.click("Remove Bo")
   expect tab.is_visible("Try an example")
   tab.click("Undo")
@@ -63,8 +67,8 @@ test "a removal can be undone, even of the last email" {
 }
 
 test "starting over asks first, and leaves nothing to undo" {
-  tab = open_with(answer)
-  add(tab, question)
+  tab = open_with(lock_answer)
+  add(tab, lock_question)
   tab.click("Remove Ann")
   tab.click("Start over")
   tab.click("Cancel")
@@ -75,11 +79,11 @@ test "starting over asks first, and leaves nothing to undo" {
 }
 
 test "two tabs can add emails to one thread" {
-  first = open_with(answer)
+  first = open_with(lock_answer)
   second = open_tab("/")
   first.click("Add a related email")
   first.type("Email", "From: Cy\n\n> Shall I fix it?\n\nPlease.")
-  add(second, question)
+  add(second, lock_question)
   first.click("Add")
   expect speeches(first) == whole + ["Please."] and speeches(second) == speeches(first)
 }
@@ -87,8 +91,7 @@ test "two tabs can add emails to one thread" {
 test "a dropped email is read in the charset that it names" {
   tab = open_tab("/")
   header = "From: Ann\nContent-Type: text/plain; charset=iso-8859-2\n\n"
-  tab.add_file("a.eml", "", concat([header, "Ask Micha", [0xb3]]))
-  tab.drop_files(css(".page"), ["a.eml"])
+  drop_file(tab, "a.eml", concat([header, "Ask Micha", [0xb3]]))
   expect speeches(tab) == ["Ask Michał"]
 }
 
@@ -134,8 +137,7 @@ test "a body with a flaw in its encoding is decoded if it's a file's, and left i
   expect speeches(pasted) == ["cpus=3D2 mem=4G"]
 
   dropped = open_tab("/", browser: "other")
-  dropped.add_file("a.eml", "", concat([half_encoded]))
-  dropped.drop_files(css(".page"), ["a.eml"])
+  drop_file(dropped, "a.eml", half_encoded)
   dropped.reload()
   expect speeches(dropped) == ["cpus=2 mem=4G"]
 }

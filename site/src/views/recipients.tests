@@ -1,6 +1,6 @@
 // Whatever else the reader does, a reply doesn't go to someone whom she took out of it.
 import test_tabs { BrowserTab, css, open_tab }
-import ./patch_thread { add_entry, toggle }
+import ../testing/pages { add_entry, entries, toggle }
 
 with test_tabs
 
@@ -30,12 +30,8 @@ type Step =
 
 type Steps = List<Step> where it.size <= 8
 
-fn entries(tab: BrowserTab, field: Field) -> List<Text> {
-  tab.texts(css(".{field.name}-field .entry"))
-}
-
 fn addresses(tab: BrowserTab, field: Field) -> List<Text> {
-  entries(tab, field).map(entry => entry.lower_ascii())
+  entries(tab, field.label).map(entry => entry.lower_ascii())
 }
 
 fn other(field: Field) -> Field {
@@ -60,12 +56,12 @@ test "an address that I remove stays out until I type it or choose another email
     before = Field.all.map(field => addresses(tab, field))
     match step {
       :remove(field, choice) => {
-        shown = entries(tab, field)
+        shown = entries(tab, field.label)
         if shown.is_empty() { continue }
         entry = shown[choice % shown.size]
         tab.click("Remove: {entry}")
         removed.add(entry.lower_ascii())
-        expect entries(tab, field) == shown.filter(each => each != entry)
+        expect entries(tab, field.label) == shown.filter(each => each != entry)
         expect addresses(tab, other(field)) == before[Int(other(field))]
       }
       :enter(field, person) => {
@@ -108,9 +104,9 @@ test "once To has been edited, a tick still adds a sender to Cc, unless I remove
   toggle(tab, ["Three."])
   tab.click("Remove: cy@x.org")
   toggle(tab, ["One.", "Two."])
-  expect entries(tab, :to) == ["list@x.org"] and entries(tab, :cc) == ["ann@x.org"]
+  expect entries(tab, "To") == ["list@x.org"] and entries(tab, "Cc") == ["ann@x.org"]
   for email in ["0", "2"] { tab.type("Replying to", email) }
-  expect entries(tab, :to) == ["list@x.org", "cy@x.org"]
+  expect entries(tab, "To") == ["list@x.org", "cy@x.org"]
 }
 
 test "if the email that I'm replying to goes, those whom I removed stay out, but not one whom I put back" {
@@ -118,7 +114,7 @@ test "if the email that I'm replying to goes, those whom I removed stay out, but
   for entry in ["list@x.org", "ann@x.org"] { tab.click("Remove: {entry}") }
   add_entry(tab, "To", "ann@x.org")
   for target in ["Conversation", "Remove bo@x.org", "Write the reply"] { tab.click(target) }
-  expect entries(tab, :to) == [] and entries(tab, :cc) == ["ann@x.org"]
+  expect entries(tab, "To") == [] and entries(tab, "Cc") == ["ann@x.org"]
 }
 
 test "someone whom I removed from To in an older version of the page stays out too" {
@@ -130,7 +126,7 @@ test "someone whom I removed from To in an older version of the page stays out t
   )
   tab.reload()
   tab.click("Write the reply")
-  expect entries(tab, :to) == ["cy@x.org"] and entries(tab, :cc) == ["ann@x.org"]
+  expect entries(tab, "To") == ["cy@x.org"] and entries(tab, "Cc") == ["ann@x.org"]
   add_entry(tab, "To", "bo@x.org")
-  expect entries(tab, :cc) == ["ann@x.org"]
+  expect entries(tab, "Cc") == ["ann@x.org"]
 }

@@ -2,7 +2,7 @@
 import random
 import test_tabs { BrowserTab, css, open_tab }
 import ../testing/arguments { Habits, invent, words_in }
-import ../testing/pages { reply }
+import ../testing/pages { peek_at_reply }
 
 with test_tabs
 
@@ -53,7 +53,7 @@ test "as emails come and go, the reply has every kept word, no other of its piec
       else => tab.click("Undo")
     }
 
-    (text, shown) = (reply(tab), words_at(tab, ".speech p"))
+    (text, shown) = (peek_at_reply(tab), words_at(tab, ".speech p"))
     quoted = words_in(text)
     expect kept.filter(word => shown.has(word) and not quoted.has(word)) == []
     expect left_out.filter(word => quoted.has(word)) == []

@@ -1,7 +1,7 @@
 import test_tabs { css, open_tab }
 import ../testing/emails { ann_wrote, boot_log, colon_reply, rivals_reply, unmarked_reply }
 import ../testing/pages {
-  add, name_first_doubt, open_example, open_with, reply, speakers, speeches,
+  add, name_first_doubt, open_example, open_with, peek_at_reply, speakers, speeches,
 }
 
 with test_tabs
@@ -119,7 +119,7 @@ test "a quotation under a colon is listed to be checked, and naming it renames n
   expect tab.texts(css(".people .name")) == ["Bo Chen", "Ann Lee", "The kernel"]
 
   tab.click("Quote exchange 2")
-  expect reply(tab).contains("The kernel wrote:\n> > {boot_log}\n")
+  expect peek_at_reply(tab).contains("The kernel wrote:\n> > {boot_log}\n")
 }
 
 test "a quotation's name doesn't spread when another copy shows that it's part of the message" {

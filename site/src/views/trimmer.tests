@@ -1,8 +1,8 @@
 import test_tabs { BrowserTab, css, open_blank_tab, open_tab }
-import ../testing/pages { add, open_with, reply, speeches }
-import ./patch_thread {
-  ann, ann_wrote, answer_both, answer_piece, body, both_answered, by_ann, by_bo, headless, toggle,
-  trim_range,
+import ../testing/emails { ann_wrote, headless, patch_email, patch_start, review_email }
+import ../testing/pages {
+  add, answer_both, answer_piece, both_answered, copy_reply, open_with, peek_at_reply, speeches,
+  toggle, trim_range,
 }
 
 with test_tabs
@@ -18,12 +18,12 @@ fn open_letters() -> BrowserTab {
 test "a range is left out, brought back or kept alone, and the conversation stays whole" {
   tab = open_letters()
   trim_range(tab, letters, "Leave out", 4, 2)
-  expect body(tab) == "Ann wrote:\n> A.\n> [...]\n> E.\n"
+  expect copy_reply(tab) == "Ann wrote:\n> A.\n> [...]\n> E.\n"
   expect tab.texts(css(".left-out .prose")) == ["B.", "C.", "D."]
   trim_range(tab, letters, "Bring back", 3, 4)
-  expect body(tab) == "Ann wrote:\n> A.\n> [...]\n> C. D. E.\n"
+  expect copy_reply(tab) == "Ann wrote:\n> A.\n> [...]\n> C. D. E.\n"
   trim_range(tab, letters, "Keep only", 2, 3)
-  expect body(tab) == "Ann wrote:\n> [...]\n> B. C.\n> [...]\n"
+  expect copy_reply(tab) == "Ann wrote:\n> [...]\n> B. C.\n> [...]\n"
   tab.click("Conversation")
   expect speeches(tab) == [letters]
 }
@@ -34,7 +34,7 @@ test "the last piece can't be left out, and a range has to be in the passage" {
   expect tab.is_visible("Keep at least one piece, or leave out the whole passage.")
   trim_range(tab, letters, "Keep only", 5, 5)
   tab.click("Keep piece 5: E.")
-  expect tab.is_checked("Keep piece 5: E.") and body(tab) == "Ann wrote:\n> [...]\n> E.\n"
+  expect tab.is_checked("Keep piece 5: E.") and copy_reply(tab) == "Ann wrote:\n> [...]\n> E.\n"
   tab.type("To piece: {letters}", each("6", "0", "x"))
   expect tab.is_visible("Give numbers from 1 to 5.")
     and tab.is_disabled("Keep only that range: {letters}")
@@ -44,7 +44,7 @@ test "a passage is trimmed by keyboard" {
   tab = open_letters()
   tab.type("From piece: {letters}", "3")
   for key in ["tab", "tab", "enter", "space", "escape"] { tab.press(key) }
-  expect tab.is_focused("Answer: {letters}") and body(tab) == "Ann wrote:\n> [...]\n> D. E.\n"
+  expect tab.is_focused("Answer: {letters}") and copy_reply(tab) == "Ann wrote:\n> [...]\n> D. E.\n"
 }
 
 test "words that a new email adds to a trimmed passage start left out" {
@@ -58,27 +58,27 @@ test "words that a new email adds to a trimmed passage start left out" {
     This is about the cache. The reader takes no lock. The writer takes two of them.
     """)
   ending = "> [...]\n> The writer takes two of them.\n"
-  expect body(tab) == "Ann Lee wrote:\n{ending}"
+  expect copy_reply(tab) == "Ann Lee wrote:\n{ending}"
   tab.click("Keep piece 1: This is about the cache.")
-  expect body(tab) == "Ann Lee wrote:\n> This is about the cache.\n{ending}"
+  expect copy_reply(tab) == "Ann Lee wrote:\n> This is about the cache.\n{ending}"
 }
 
 test "a part with no kept piece is unticked, and ticking it brings all of it back" {
-  tab = open_with(by_ann)
-  toggle(tab, [ann])
-  trim_range(tab, ann, "Keep only", 1, 1)
-  tab.type("Answer: {ann}", "How large?")
+  tab = open_with(patch_email)
+  toggle(tab, [patch_start])
+  trim_range(tab, patch_start, "Keep only", 1, 1)
+  tab.type("Answer: {patch_start}", "How large?")
   tab.click("Conversation")
   expected = "{ann_wrote}\n> Large requests overflow.\n\nHow large?\n"
-  add(tab, by_bo)
-  expect tab.count(css(".picked")) == 1 and reply(tab) == expected
+  add(tab, review_email)
+  expect tab.count(css(".picked")) == 1 and peek_at_reply(tab) == expected
   for step in ["Remove Bo Chen", "Undo"] {
     tab.click(step)
-    expect reply(tab) == expected
+    expect peek_at_reply(tab) == expected
   }
 
   tab.click(css(".turn:has(.listing) .pick input"))
-  expect reply(tab).trim_prefix(expected).lines().size == 6
+  expect peek_at_reply(tab).trim_prefix(expected).lines().size == 6
 }
 
 const review = """
@@ -104,12 +104,12 @@ const review = """
 const shift = "6: + n = size > shift;"
 
 fn write_review() -> BrowserTab {
-  tab = open_with(by_ann)
-  toggle(tab, [ann])
-  trim_range(tab, ann, "Keep only", 6, 7)
+  tab = open_with(patch_email)
+  toggle(tab, [patch_start])
+  trim_range(tab, patch_start, "Keep only", 6, 7)
   tab.click("Keep piece 2: Scale the size first.")
   answer_piece(tab, shift, "You want a shift.")
-  tab.type("Answer: {ann}", "Why add one?")
+  tab.type("Answer: {patch_start}", "Why add one?")
   tab.type("Opening words", "Hi Ann,")
   tab.type("Closing words", "Thanks,\nMaren")
   tab
@@ -117,28 +117,28 @@ fn write_review() -> BrowserTab {
 
 test "leaving a piece out hides its answer until it's back" {
   tab = write_review()
-  expect body(tab) == review
+  expect copy_reply(tab) == review
   tab.click("Keep piece {shift}")
-  expect body(tab) == review.replace("> +\tn = size > shift;\n\nYou want a shift.\n\n", "")
+  expect copy_reply(tab) == review.replace("> +\tn = size > shift;\n\nYou want a shift.\n\n", "")
   expect not tab.is_visible("Under piece {shift}")
   tab.click("Keep piece {shift}")
-  expect body(tab) == review and tab.value("Under piece {shift}") == "You want a shift."
+  expect copy_reply(tab) == review and tab.value("Under piece {shift}") == "You want a shift."
 }
 
 test "cuts and answers outlast a reload, being unticked, and an email that comes and goes" {
   tab = write_review()
   tab.reload()
-  expect reply(tab) == review
-  for _ in 0..2 { tab.click("Quote: {ann}") }
-  expect reply(tab) == review
-  add(tab, by_bo)
-  expect reply(tab) == review and tab.count(css(".picked")) == 2
+  expect peek_at_reply(tab) == review
+  for _ in 0..2 { tab.click("Quote: {patch_start}") }
+  expect peek_at_reply(tab) == review
+  add(tab, review_email)
+  expect peek_at_reply(tab) == review and tab.count(css(".picked")) == 2
   tab.click("Remove Bo Chen")
-  expect reply(tab) == review
+  expect peek_at_reply(tab) == review
 }
 
 test "a nested quotation resumes at its depth after an answer" {
-  expect body(answer_both()) == both_answered
+  expect copy_reply(answer_both()) == both_answered
 }
 
 test "three lines are kept of 2,000 that are all alike" {
@@ -150,14 +150,14 @@ test "three lines are kept of 2,000 that are all alike" {
   trim_range(tab, start, "Keep only", 1001, 1003)
   answer_piece(tab, "1002: + count++;", "Why?")
   expected = "Ann wrote:\n> [...]\n> {line}\n> {line}\n\nWhy?\n\n> {line}\n> [...]\n"
-  expect body(tab) == expected
+  expect copy_reply(tab) == expected
   tab.reload()
-  expect reply(tab) == expected
+  expect peek_at_reply(tab) == expected
 
   // If other lines were kept now, this would add to them.
   tab.click("Write the reply")
   trim_range(tab, start, "Bring back", 1001, 1003)
-  expect body(tab) == expected
+  expect copy_reply(tab) == expected
 }
 
 test "a passage is trimmed and answered on a phone" {
@@ -165,15 +165,15 @@ test "a passage is trimmed and answered on a phone" {
   tab.add_touch_screen()
   tab.resize(360, 740)
   tab.visit("/")
-  tab.type("Email", by_ann)
-  for target in ["Untangle", "Quote: {ann}", "Write the reply"] { tab.tap(target) }
-  tab.type("From piece: {ann}", "3")
-  tab.tap("Leave out that range: {ann}")
+  tab.type("Email", patch_email)
+  for target in ["Untangle", "Quote: {patch_start}", "Write the reply"] { tab.tap(target) }
+  tab.type("From piece: {patch_start}", "3")
+  tab.tap("Leave out that range: {patch_start}")
   tab.tap("Keep piece 1: Large requests overflow.")
   tab.tap("Answer piece 2: Scale the size first.")
   tab.type("Under piece 2: Scale the size first.", "How?")
   expect not tab.overflows_horizontally(css("html"))
-  expect body(tab) == "{ann_wrote}\n> [...]\n> Scale the size first.\n\nHow?\n"
+  expect copy_reply(tab) == "{ann_wrote}\n> [...]\n> Scale the size first.\n\nHow?\n"
 }
 
 test "two tabs can each trim and answer one passage" {
@@ -185,6 +185,7 @@ test "two tabs can each trim and answer one passage" {
   second.click("Keep piece 5: E.")
   answer_piece(first, "3: C.", "Three.")
   for tab in [first, second] {
-    expect body(tab) == "Ann wrote:\n> [...]\n> B.\n\nTwo.\n\n> C.\n\nThree.\n\n> D.\n> [...]\n"
+    expect copy_reply(tab)
+      == "Ann wrote:\n> [...]\n> B.\n\nTwo.\n\n> C.\n\nThree.\n\n> D.\n> [...]\n"
   }
 }

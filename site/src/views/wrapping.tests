@@ -1,8 +1,8 @@
 // The reply is wrapped at the width in "Wrap at".
 import test_tabs { BrowserTab, css }
 import extra/mime
-import ../testing/pages { open_with }
-import ./patch_thread { answer_piece, body, toggle }
+import ../testing/emails { ann_header }
+import ../testing/pages { answer_piece, copy_reply, open_with, toggle }
 
 with test_tabs
 
@@ -13,7 +13,7 @@ const by_ann = """
   the size first and check it afterward. It was tested on arm64.
   """
 
-const ann = "Large requests overflow when the …"
+const ann_start = "Large requests overflow when the …"
 
 const answer = "That fixes the overflow, but every caller that passes a large size will now get an "
   + "error. Can you check the two callers in the driver?"
@@ -50,8 +50,8 @@ const at_50 = """
 
 fn answer_ann(text: Str) -> BrowserTab {
   tab = open_with(by_ann)
-  toggle(tab, [ann])
-  tab.type("Answer: {ann}", text)
+  toggle(tab, [ann_start])
+  tab.type("Answer: {ann_start}", text)
   tab
 }
 
@@ -59,15 +59,15 @@ fn notes(tab: BrowserTab) -> List<Text> { tab.texts(css("#wrap-notes p")) }
 
 test "an answer is wrapped at 76 to begin with" {
   tab = answer_ann(answer)
-  expect tab.value("Wrap at") == "76" and body(tab) == at_76 and notes(tab).is_empty()
+  expect tab.value("Wrap at") == "76" and copy_reply(tab) == at_76 and notes(tab).is_empty()
 }
 
 test "the reply follows the width, and the answer's field keeps its one line" {
   tab = answer_ann(answer)
   tab.type("Wrap at", "50")
-  expect body(tab) == at_50 and notes(tab).is_empty()
+  expect copy_reply(tab) == at_50 and notes(tab).is_empty()
   tab.type("Wrap at", "100")
-  expect body(tab) == """
+  expect copy_reply(tab) == """
     Ann Lee wrote:
     > Large requests overflow when the size is scaled after the check, so scale the size first and check
     > it afterward. It was tested on arm64.
@@ -76,29 +76,31 @@ test "the reply follows the width, and the answer's field keeps its one line" {
     check the two callers in the driver?
 
     """
-  expect tab.value("Answer: {ann}") == answer
+  expect tab.value("Answer: {ann_start}") == answer
   tab.type("Wrap at", "76")
-  expect body(tab) == at_76
+  expect copy_reply(tab) == at_76
 }
 
 test "anything but a whole number from 50 to 120 is pointed out, and counts as 76" {
   tab = answer_ann(answer)
   for typed in ["49", "121", "72.5", "wide"] {
     tab.type("Wrap at", "120")
-    expect notes(tab).is_empty() and body(tab).lines()[2] == "> was tested on arm64."
+    expect notes(tab).is_empty() and copy_reply(tab).lines()[2] == "> was tested on arm64."
     tab.type("Wrap at", typed)
     expect notes(tab) == ["Give a whole number from 50 to 120. Until then it's 76."]
-    expect tab.value("Wrap at") == typed and body(tab) == at_76
+    expect tab.value("Wrap at") == typed and copy_reply(tab) == at_76
   }
 }
 
 test "with the field empty only the quotation is wrapped, even after a reload" {
   tab = answer_ann(answer)
   tab.type("Wrap at", "")
-  expect answer.size == 134 and body(tab) == "{quoted_at_76}\n{answer}\n" and notes(tab).is_empty()
+  expect answer.size == 134
+    and copy_reply(tab) == "{quoted_at_76}\n{answer}\n"
+    and notes(tab).is_empty()
   tab.reload()
   tab.click("Write the reply")
-  expect tab.value("Wrap at") == "" and body(tab) == "{quoted_at_76}\n{answer}\n"
+  expect tab.value("Wrap at") == "" and copy_reply(tab) == "{quoted_at_76}\n{answer}\n"
 }
 
 test "the width outlasts a reload and starting over" {
@@ -107,9 +109,9 @@ test "the width outlasts a reload and starting over" {
   tab.reload()
   for step in ["Start over", "Erase them"] { tab.click(step) }
   tab.paste(css(".page"), by_ann)
-  toggle(tab, [ann])
-  tab.type("Answer: {ann}", answer)
-  expect body(tab) == at_50
+  toggle(tab, [ann_start])
+  tab.type("Answer: {ann_start}", answer)
+  expect copy_reply(tab) == at_50
 }
 
 test "a nested quotation, an answer inside it, and the opening and closing words are all wrapped" {
@@ -122,12 +124,12 @@ test "a nested quotation, an answer inside it, and the opening and closing words
 
     Which board?
     """)
-  toggle(tab, [ann, "Which board?"])
+  toggle(tab, [ann_start, "Which board?"])
   tab.type("Wrap at", "50")
   tab.type("Opening words", "Thanks for the quick respin of this well-tested series, Ann.")
-  answer_piece(tab, "1: {ann}", "Zoë saw the very same overflow on Jürgen's machine too.")
+  answer_piece(tab, "1: {ann_start}", "Zoë saw the very same overflow on Jürgen's machine too.")
   tab.type("Closing words", "Thanks,\nMaren")
-  expect body(tab) == """
+  expect copy_reply(tab) == """
     Thanks for the quick respin of this well-tested
     series, Ann.
 
@@ -152,7 +154,7 @@ test "a nested quotation, an answer inside it, and the opening and closing words
 
 // Checks that the copy and both downloads have this text, and returns the .eml's encoding.
 fn expect_sent(tab: BrowserTab, text: Str) -> Text? {
-  expect body(tab) == text
+  expect copy_reply(tab) == text
   for step in ["Download the reply", "Download as email"] { tab.click(step) }
   [plain, email] = tab.downloads() else panic("there should be two files")
   (message, flaws) = mime.parse(email.text().bytes, mime.Limits {})
@@ -220,9 +222,7 @@ test "the conversation doesn't follow the width" {
 }
 
 fn answer_review(field: Str, text: Str) -> BrowserTab {
-  tab = open_with(
-    "From: Ann Lee <ann@example.org>\nDate: Mon, 2 Mar 2026 09:00:00 +0000\n\nPlease review."
-  )
+  tab = open_with("{ann_header}\nPlease review.")
   toggle(tab, ["Please review."])
   tab.type(field, text)
   tab
@@ -255,11 +255,12 @@ test "a quotation and a fence that I type aren't wrapped, but my prose between t
   end = "patch says.\n\n```\nmake ARCH=arm64 CROSS_COMPILE=aarch64-linux-gnu- defconfig Image\n```"
   tab = answer_review("Answer: Please review.", "{start} {end}")
   tab.type("Wrap at", "50")
-  expect body(tab) == "{review}\n{start}\n{end}\n" and notes(tab) == ["2 lines are over the width."]
+  expect copy_reply(tab) == "{review}\n{start}\n{end}\n"
+    and notes(tab) == ["2 lines are over the width."]
 }
 
 test "a patch keeps the spaces that end it, even its last line of context" {
   end = each("@@ -1 +1 @@\n-a\n+a \t", "@@ -1,2 +1,2 @@\n-a\n+b\n ")
   tab = answer_review(each("Answer: Please review.", "Closing words"), "{end}\n\n")
-  expect body(tab) == "{review}\n{end}\n"
+  expect copy_reply(tab) == "{review}\n{end}\n"
 }

@@ -1,7 +1,7 @@
 // People paste a patch into a message together with the header that git wrote for it.
 import ../reading/envelope
 import ../testing/emails { git_line, git_patch_body, git_patch_reply }
-import ../testing/helpers { quote, read_emails, turns_of }
+import ../testing/helpers { Layers, quote, read_emails, turns_of }
 
 const original = "From: Bo Chen\n\n{git_patch_body}"
 
@@ -26,7 +26,6 @@ type Lead = nothing | words | words_and_gap | signature
 // An mbox file puts a ">" before a line that begins with "From ".
 data Patch { lead: Lead, fields: Fields, is_escaped: Bool }
 type Patches = List<Patch> where 1 <= it.size <= 3
-type Layers = Int where 0 <= it <= 2
 
 fn Patch.text(self, number: Int) -> Text {
   "{git_line}\n{@fields.text}\n\nMend bug {number}.\n\n@@ -{number} +{number} @@\n-a\n+b\n"

@@ -2,16 +2,12 @@
 import random
 import ../reading/email { Paste }
 import ../testing/emails { ann_header, bo_header, git_line, private_body, private_header }
-import ../testing/helpers { quote, turns_in }
+import ../testing/helpers { code_in, quote, turns_in }
 
 const separator = "From someone@example.org Mon Mar  2 09:00:00 2026\n"
 
 fn read(text: Str, is_file: Bool) -> List<email.Email> {
   email.read_all([Paste { id: 0, text, is_file }])
-}
-
-fn code_in(emails: [email.Email]) -> List<Text> {
-  emails.flat_map(each => each.lines.filter(line => line.role == :code).map(line => copy line.text))
 }
 
 test "a patch under scissors stays below the words that introduce it, and is decoded" {

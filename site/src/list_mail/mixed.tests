@@ -1,8 +1,6 @@
 // Holds the untangler to its rules on threads that mix the habits of list mail.
-import random
 import ../thread/conversation
-import ../testing/helpers { read_emails }
-import ../thread/speakers
+import ../testing/helpers { pick, speakers_of, thread_of }
 import ../thread/thread { Thread }
 import ./lists { Habit, Paragraph, Post, invent }
 
@@ -14,10 +12,11 @@ data Trial { posts: List<Post>, pasted: List<Post>, untangled: Thread, shown: Li
 
 fn run(seed: Int, habits: [Habit]) -> Trial {
   posts = invent(seed, 2 + seed % 6, habits)
-  pasted = pick(seed, posts)
-  untangled = thread.untangle(read_emails(pasted.map(post => copy post.text)))
+  pasted = with_originals(pick(seed, posts), posts)
+  untangled = thread_of(pasted.map(post => copy post.text))
+  names = speakers_of(untangled)
   shown = conversation.arrange(untangled).flat_map(turn => {
-    speaker = speakers.decide(untangled.message_of(turn.passage).evidence, none).label()
+    speaker = names[untangled.passages[turn.passage].message].label()
     untangled.passages[turn.passage].words.map(word => {
       Shown { text: word.text, is_code: word.is_code, speaker, passage: turn.passage }
     })
@@ -26,11 +25,8 @@ fn run(seed: Int, habits: [Habit]) -> Trial {
   Trial { posts, pasted, untangled, shown }
 }
 
-// Picks some of the posts, in any order. Only a whole copy can show that a long line was wrapped.
-fn pick(seed: Int, posts: [Post]) -> List<Post> {
-  var rng = random.new(seed), picked = posts.list()
-  rng.shuffle(edit picked)
-  picked.truncate(1 + rng.below(picked.size))
+// Only a whole copy can show that a long line was wrapped, so this adds the post that has one.
+fn with_originals(take picked: List<Post>, posts: [Post]) -> List<Post> {
   var at = 0
   while at < picked.size {
     for paragraph in copy picked[at].paragraphs {

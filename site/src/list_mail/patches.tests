@@ -1,7 +1,6 @@
 // Patches stand next to signatures, and have lines that look like them.
 import ../testing/emails { patch_below_signature }
-import ../testing/helpers { quote, read_emails, turns_of }
-import ../thread/thread
+import ../testing/helpers { Layers, code_of, quote, thread_of, turns_of }
 
 test "a patch below a signature is kept, and the signature and git's version go" {
   expect turns_of([patch_below_signature])
@@ -56,7 +55,6 @@ table Signature | text: Str {
 
 type Hunk = List<(Change, u8)> where 1 <= it.size <= 12
 type Hunks = List<Hunk> where 1 <= it.size <= 3
-type Layers = Int where 0 <= it <= 2
 
 fn write_hunk(line: Int, hunk: Hunk) -> Text {
   before = hunk.count(((change, _)) => change != :added)
@@ -87,19 +85,12 @@ test "every line of a patch is shown exactly, as its sender's code, and no signa
     body = "{if layer == 0 { "Bo" } else { "Cy" }} wrote:\n{lines.join("")}"
   }
 
-  untangled =
-    thread.untangle(read_emails(["From: {if layers == 0 { "Bo" } else { "Di" }}\n\n{body}"]))
+  untangled = thread_of(["From: {if layers == 0 { "Bo" } else { "Di" }}\n\n{body}"])
   shown = untangled.passages
     .filter(passage => untangled.messages[passage.message].evidence.names() == ["Bo"])
     .flat_map(passage => passage.words.map(word => (copy word.text, word.is_code)))
   written = patch.lines().filter(line => not line.is_blank()).map(line => ("{line}", true))
   expect shown[..2] == [("Try", false), ("this.", false)] and shown[2..] == written
-}
-
-fn code_of(texts: List<Text>) -> List<Text> {
-  thread.untangle(read_emails(texts)).emails.flat_map(email => {
-    email.lines.filter(line => line.role == :code).map(line => copy line.text)
-  })
 }
 
 test "a patch isn't taken for the rest of a header above it" {

@@ -1,7 +1,7 @@
 // A bug report has an oops, a config and footnotes, none of which may be run together.
 import test_tabs { css }
 import ../testing/emails { bo_header }
-import ../testing/helpers { quote, read_emails, turns_of }
+import ../testing/helpers { Layers, code_of, quote, turns_of }
 import ../testing/pages { copy_reply, open_with, toggle }
 
 const sentence = "I get this with the config below, as in [1] and [2]."
@@ -25,13 +25,9 @@ const listing = """
 
 const report = "{sentence}\n\n{listing}"
 
-fn code_in(paste: Text) -> List<Text> {
-  read_emails([paste])[0].lines.filter(line => line.role == :code).map(line => copy line.text)
-}
-
 test "an oops, a config and footnotes are code, and are shown once however they're quoted" {
   (own, quoted) = ("{bo_header}\n{report}", "From: Cy\n\nBo Chen wrote:\n{quote(report)}")
-  expect code_in(each(own, quoted)).join("\n") == listing.replace("\n\n", "\n")
+  expect code_of([each(own, quoted)]).join("\n") == listing.replace("\n\n", "\n")
   expect turns_of(each([own], [quoted], [own, quoted], [quoted, own])) == ["Bo Chen: {report}"]
 }
 
@@ -70,7 +66,6 @@ table Sample     | kind: Kind | text: Str {
 }
 
 type Paragraph = List<Sample> where 1 <= it.size <= 6
-type Layers = Int where 0 <= it <= 2
 
 test "an oops's paragraph, a setting and a footnote are shown exactly, and no line beside them is code" (
   paragraphs: List<Paragraph>,
@@ -86,11 +81,12 @@ test "an oops's paragraph, a setting and a footnote are shown exactly, and no li
   }
 
   for layer in 0..layers { text = "Ann{"a".repeat(layer)} wrote:\n{quote(text)}" }
-  expect code_in(text) == expected
+  expect code_of([text]) == expected
   shown = turns_of([text]).join("\n")
   expect expected.all(line => shown.lines().has(line))
 }
 
 test "an oops goes on past a cut mark, but not into an answer" {
-  expect code_in("> BUG: bad page\n> [...]\n> RAX: 0\nWhich board?") == ["BUG: bad page", "RAX: 0"]
+  expect code_of(["> BUG: bad page\n> [...]\n> RAX: 0\nWhich board?"])
+    == ["BUG: bad page", "RAX: 0"]
 }

@@ -1,7 +1,6 @@
 // A mail reader may show an email's full header above its source, or above its decoded text.
 import codec
-import ../testing/helpers { turns_of }
-import ./envelope
+import ../testing/helpers { bodies, turns_of }
 
 const lines: List<Text> = [
   "maxcpus=16", "It can.", "", "\tif (a)", "  indented", "a=3D", "Applied", "> quoted",
@@ -35,8 +34,6 @@ fn header(encoding: Encoding, is_flowed: Bool = false) -> Text {
   "Content-Type: text/plain; charset=UTF-8{if is_flowed { "; format=flowed" } else { "" }}\n"
     + "Content-Transfer-Encoding: {encoding.label}\n\n"
 }
-
-fn bodies(paste: Str) -> List<Text> { envelope.split(paste).map(email => copy email.body) }
 
 test "a pasted body is what was written, whether or not it's still encoded" (
   above: List<u8>,

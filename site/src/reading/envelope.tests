@@ -1,8 +1,6 @@
-import ../testing/helpers { turns_of }
+import ../testing/helpers { bodies, turns_of }
 
 const from_ann = "From: Ann Lee <ann@example.org>\nDate: Tue, 3 Mar 2026 09:14:02 +0100\n"
-
-fn bodies(paste: Str) -> List<Text> { split(paste).map(envelope => copy envelope.body) }
 
 test "a header is read, with its folded and encoded fields" {
   [envelope] = split(

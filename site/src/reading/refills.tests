@@ -1,8 +1,7 @@
 // Some mail programs wrap a quoted paragraph again with its markers, as if they were words.
 import random
-import ../testing/helpers { turns_of }
+import ../testing/helpers { Layers, turns_of }
 
-type Layers = Int where 1 <= it <= 3
 type WordCount = Int where 40 <= it <= 90
 
 // No two words are alike, and none is a sign.
@@ -32,22 +31,26 @@ fn refill(words: [Text], layers: Int) -> Text {
 
 test "a refilled paragraph is read back as it was written" (
   size: WordCount,
-  layers: Layers,
+  more_layers: Layers,
   seed: u32,
 ) {
   var rng = random.new(seed), words = invent_words(size, edit rng)
-  expect turns_of([refill(words, layers)]) == ["Unattributed: {words.join(" ")}"]
+  expect turns_of([refill(words, 1 + more_layers)]) == ["Unattributed: {words.join(" ")}"]
 }
 
-test "a refilled paragraph keeps its writer's sign" (size: WordCount, layers: Layers, seed: u32) {
+test "a refilled paragraph keeps its writer's sign" (
+  size: WordCount,
+  more_layers: Layers,
+  seed: u32,
+) {
   var rng = random.new(seed), words = invent_words(size + 30, edit rng)
 
   // In the last line, a sign could be the marker of one more.
   before = rng.below(size)
   words.insert(before + 1, ">")
-  [turn] = turns_of([refill(words, layers)]) else panic("the paragraph was split")
+  [turn] = turns_of([refill(words, 1 + more_layers)]) else panic("the paragraph was split")
   expected = "Unattributed: {words.join(" ")}"
-  if layers > 1 {
+  if more_layers > 0 {
     expect turn == expected
   } else {
     // The sign is just like a marker, so the markers next to it may be kept too.

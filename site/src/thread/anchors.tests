@@ -2,7 +2,7 @@
 import random
 import ../reading/email { LineFix, LineId, Paste }
 import ../testing/arguments { Habits, invent, words_in }
-import ../testing/helpers { quote, read_emails }
+import ../testing/helpers { quote, thread_of }
 import ./thread { Thread }
 
 // Ann's five lines are in Bo's email, which doesn't name her. Cy's has her last four, and more.
@@ -72,8 +72,8 @@ test "whatever email comes next, a passage's parts are just those that have its 
 ) {
   var rng = random.new(seed), texts = invent(seed, 2 + seed % 5, habits).map(each => copy each.text)
   rng.shuffle(edit texts)
-  before = thread.untangle(read_emails(texts[..texts.size - 1]))
-  after = thread.untangle(read_emails(texts))
+  before = thread_of(texts[..texts.size - 1])
+  after = thread_of(texts)
   var passage_of = Map<Text, Int>()
   for at, passage in after.passages {
     for word in passage.words.flat_map(word => words_in(word.text)) { passage_of[word] = at }

@@ -1,11 +1,6 @@
 // What's quoted under a line such as "I get this on boot:" may not be the answered person's.
 import ../testing/emails { ann_wrote, boot_log, colon_body, colon_reply }
-import ../testing/helpers { quote, turns_of }
-
-// Gives the name over each passage that has these words.
-fn names_over(words: Str, texts: List<Text>) -> List<Text> {
-  turns_of(texts).filter(turn => turn.contains(words)).map(turn => "{turn.cut(':').0.cut(',').0}")
-}
+import ../testing/helpers { names_over, quote, turns_of }
 
 test "a quotation under a colon keeps its name and its place, but is in doubt" {
   expect turns_of(["{colon_reply}\n\n> Shall I fix it?"]) == [

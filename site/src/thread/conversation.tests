@@ -1,9 +1,8 @@
-import ../testing/helpers { read_emails }
-import ./thread
+import ../testing/helpers { thread_of }
 
 // Gives each turn's words after a dash for each level, and a "!" if it's displaced.
 fn outline(texts: List<Text>) -> Text {
-  untangled = thread.untangle(read_emails(texts))
+  untangled = thread_of(texts)
   arrange(untangled)
     .map(turn => {
       words = untangled.passages[turn.passage].words.map(word => copy word.text).join(" ")

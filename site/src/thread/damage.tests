@@ -3,10 +3,7 @@
 import ../example/example
 import ../writing/blocks
 import ../writing/reply
-import ./conversation
-import ../testing/helpers { read_emails }
-import ./speakers
-import ./thread
+import ../testing/helpers { reply_body, text_of, thread_of }
 
 type Mishap =
   | delete(line: u8)
@@ -77,11 +74,7 @@ test "however an email is mangled, no word is lost or made up" (
   other: List<Mishap>,
 ) {
   [argument, side_reply] = example.pastes() else panic("the example has two emails")
-  untangled = thread.untangle(read_emails([
-    mangle(argument, one),
-    mangle(argument, other),
-    mangle(side_reply, one),
-  ]))
+  untangled = thread_of([mangle(argument, one), mangle(argument, other), mangle(side_reply, one)])
 
   for passage in untangled.passages {
     for word in passage.words {
@@ -90,8 +83,7 @@ test "however an email is mangled, no word is lost or made up" (
     }
   }
 
-  shown =
-    untangled.passages.map(passage => letters(passage.words.map(word => copy word.text).join(" ")))
+  shown = untangled.passages.map(passage => letters(text_of(passage)))
   for number, email in untangled.emails {
     for at, line in email.lines {
       if line.role != :prose or line.damage is not none { continue }
@@ -104,8 +96,6 @@ test "however an email is mangled, no word is lost or made up" (
   // Whatever came of it can be drawn and quoted.
   var picks = Map<Int, reply.Choice>()
   for passage in 0..untangled.passages.size { picks[passage] = reply.Choice {} }
-  names = untangled.messages.map(message => speakers.decide(message.evidence, none))
-  quotes = reply.plan(untangled, conversation.arrange(untangled), picks)
-  expect reply.write(untangled, names, quotes, picks, 76).is_empty() == picks.is_empty()
+  expect reply_body(untangled, picks).is_empty() == picks.is_empty()
   for passage in untangled.passages { expect not blocks.blocks(passage.words).is_empty() }
 }

@@ -1,22 +1,21 @@
 // A writer who has quoted two people may go back to the first without saying so.
 import ../testing/emails { bo_header, rivals_original, rivals_reply }
-import ../testing/helpers { quote, read_emails, turns_of }
-import ./speakers
-import ./thread
+import ../testing/helpers { Layers, names_over, quote, speakers_of, text_of, thread_of, turns_of }
 
 // Gives each passage with its speaker, and with the last word of any passage that it answers.
 fn passages_of(texts: List<Text>) -> List<Text> {
-  untangled = thread.untangle(read_emails(texts))
+  untangled = thread_of(texts)
+  names = speakers_of(untangled)
   untangled.passages
     .map(passage => {
-      name = speakers.decide(untangled.messages[passage.message].evidence, none).label()
+      name = names[passage.message].label()
       under = if passage.link is :answers(target) {
         " (to {untangled.passages[target].words.last()?.text else ""})"
       } else {
         ""
       }
 
-      "{name}: {passage.words.map(word => copy word.text).join(" ")}{under}"
+      "{name}: {text_of(passage)}{under}"
     })
     .sorted()
 }
@@ -52,7 +51,6 @@ type Copy = nothing | own_email | quoted_by_another
 type Length = Int where 1 <= it <= 20
 data Later { writer: Person, length: Length, is_in_quoted_copy: Bool }
 type Laters = List<Later> where 1 <= it.size <= 4
-type Layers = Int where 0 <= it <= 2
 
 // No two of the words are alike.
 fn sentence(name: Str, length: Int) -> Text {
@@ -109,13 +107,6 @@ test "each later quotation is shown once, as its writer's if a copy shows that a
 
   if is_reversed { pastes.reverse() }
   expect passages_of(pastes) == expected.sorted()
-}
-
-// Gives the name over each passage that has these words.
-fn names_over(words: Str, texts: List<Text>) -> List<Text> {
-  passages_of(texts)
-    .filter(each => each.cut('(').0.contains(words))
-    .map(each => "{each.cut(':').0}")
 }
 
 test "the doubt needs a quotation of someone else above, and an answer to the second" {
@@ -199,6 +190,6 @@ test "a phrase in common or a third person's words settle nothing" {
 }
 
 test "the stages show a settled line as its writer's" {
-  untangled = thread.untangle(read_emails([rivals_reply, rivals_original]))
+  untangled = thread_of([rivals_reply, rivals_original])
   expect untangled.traces[0][10].voices == untangled.traces[0][1].voices
 }

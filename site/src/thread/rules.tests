@@ -1,29 +1,20 @@
 // Holds the whole untangler to its rules, on invented arguments whose truth is known.
-import random
-import ../testing/arguments { Habits, Invented, invent, message_of, words_in }
+import ../testing/arguments { Habits, invent, message_of, words_in }
 import ./conversation
-import ../testing/helpers { read_emails }
-import ./speakers
+import ../testing/helpers { pick, speakers_of, thread_of }
 import ./thread { Thread }
 
 // One word of the conversation, as a reader sees it.
 data Shown { word: Text, speaker: Text?, passage: Int }
 
 fn read_back(untangled: Thread) -> List<Shown> {
+  names = speakers_of(untangled)
   conversation.arrange(untangled).flat_map(turn => {
-    speaker = speakers.decide(untangled.message_of(turn.passage).evidence, none).name
+    speaker = names[untangled.passages[turn.passage].message].name
     untangled.passages[turn.passage].words
       .flat_map(word => words_in(word.text))
       .map(word => Shown { word, speaker, passage: turn.passage })
   })
-}
-
-// Picks some of an argument's emails, in any order.
-fn pick(seed: Int, argument: [Invented]) -> List<Invented> {
-  var rng = random.new(seed), picked = argument.list()
-  rng.shuffle(edit picked)
-  picked.truncate(1 + rng.below(picked.size))
-  picked
 }
 
 test "every word is shown once and in order, under its writer or nobody" (
@@ -32,7 +23,7 @@ test "every word is shown once and in order, under its writer or nobody" (
 ) {
   argument = invent(seed, 2 + seed % 9, habits)
   pasted = pick(seed, argument)
-  shown = read_back(thread.untangle(read_emails(pasted.map(email => copy email.text))))
+  shown = read_back(thread_of(pasted.map(email => copy email.text)))
 
   expected = Set.of(pasted.flat_map(email => words_in(email.text))).keys()
   expect shown.map(each => copy each.word).sorted() == expected.sorted()
@@ -54,7 +45,7 @@ test "every word is shown once and in order, under its writer or nobody" (
 test "every line of code is shown exactly as its writer spaced it" (seed: u32, habits: Habits) {
   argument = invent(seed, 2 + seed % 9, habits)
   pasted = pick(seed, argument)
-  untangled = thread.untangle(read_emails(pasted.map(email => copy email.text)))
+  untangled = thread_of(pasted.map(email => copy email.text))
 
   written = pasted.flat_map(email => email.blocks.flat_map(block => copy block.lines))
   shown = untangled.passages.flat_map(passage => passage.words.filter(word => word.is_code))
@@ -64,7 +55,7 @@ test "every line of code is shown exactly as its writer spaced it" (seed: u32, h
 
 test "every pasted answer is linked to the words it was written under" (seed: u32, habits: Habits) {
   pasted = pick(seed, invent(seed, 2 + seed % 9, habits))
-  untangled = thread.untangle(read_emails(pasted.map(email => copy email.text)))
+  untangled = thread_of(pasted.map(email => copy email.text))
   shown = read_back(untangled)
   passage_of = Map.of(shown, each => (copy each.word, each.passage))
 

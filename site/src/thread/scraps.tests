@@ -1,10 +1,10 @@
 // A paste that panicked would be saved, and would blank the page until she started over.
 import random
 import ../reading/email { FixedRole, LineFix, LineId, Paste }
+import ../testing/helpers { reply_body, speakers_of }
 import ../writing/reply
 import ../writing/transcript
 import ./conversation
-import ./speakers
 import ./thread
 
 // There are few of these, so that they repeat and contradict each other.
@@ -61,10 +61,8 @@ test "any pile of scraps, with any corrections, can be untangled and written out
 
   untangled = thread.untangle(email.read_all(pastes, fixes: fixes))
   turns = conversation.arrange(untangled)
-  names = untangled.messages.map(message => speakers.decide(message.evidence, none))
   picks = Map.of(turns, turn => (turn.passage, reply.Choice {}))
-  quotes = reply.plan(untangled, turns, picks)
-  expect reply.write(untangled, names, quotes, picks, 76).is_empty() == turns.is_empty()
-  expect transcript.write(untangled, names, turns).is_empty() == turns.is_empty()
+  expect reply_body(untangled, picks).is_empty() == turns.is_empty()
+  expect transcript.write(untangled, speakers_of(untangled), turns).is_empty() == turns.is_empty()
   for at, passage in untangled.passages { expect untangled.find_unmoved(passage.anchor) == at }
 }

@@ -1,8 +1,7 @@
 // Ann sends a patch twice, and Bo's review quotes the version that she has since mended.
 import random
 import ../testing/emails { ann_wrote, bo_header }
-import ../testing/helpers { quote, read_emails, turns_of }
-import ./thread
+import ../testing/helpers { quote, thread_of, turns_of }
 
 const sentence = "Scale the size first, so that large requests are refused in time."
 const complaint = "That compares, and you want a shift."
@@ -155,7 +154,7 @@ test "whoever reviews either version, each answer is under the very line that it
   }
 
   rng.shuffle(edit pastes)
-  untangled = thread.untangle(read_emails(pastes))
+  untangled = thread_of(pastes)
   expect untangled.messages.all(message => message.source != :altered)
   for number, review in reviews {
     version = Int(review.is_of_second)

@@ -1,8 +1,8 @@
 import codec
 import json
 import test_tabs { css, open_tab }
-import ../reading/envelope
 import ../testing/emails { lock_answer, lock_question }
+import ../testing/helpers { bodies }
 import ../testing/pages { add, drop_file, open_with, speeches }
 
 with test_tabs
@@ -125,8 +125,7 @@ test "however a file carries an email, its body is what was written" (
     concat(["From: Ann\n", part])
   }
 
-  expect envelope.split(decode(file), is_file: true).map(email => copy email.body)
-    == ["a{charset.text}\n  b;\n\tc;\n"]
+  expect bodies(decode(file), is_file: true) == ["a{charset.text}\n  b;\n\tc;\n"]
 }
 
 const half_encoded = "From: Ann\nContent-Transfer-Encoding: quoted-printable\n\ncpus=3D2 mem=4G\n"

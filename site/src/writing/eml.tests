@@ -1,12 +1,6 @@
 import extra/mime
-import ../testing/helpers { read_emails }
+import ../testing/helpers { reply_header }
 import ./header { Edits }
-
-const me = Mailbox("Me", "me@x.org")
-
-fn reply_to(fields: Str, edits: Edits = Edits {}, sender: Mailbox = me) -> Header {
-  Header(sender, read_emails(["{fields}\n\nHello."])[0].envelope, [], edits)
-}
 
 fn written(header: Header, body: Str) -> Text {
   write(header, body, Clock.now()) else panic("an entry isn't an address")
@@ -21,13 +15,13 @@ fn has_entries(message: mime.Part, field: Str, entries: [Mailbox]) -> Bool {
 test "a body is never encoded, and is declared binary if a line is too long for 8bit" {
   (size, encoding) = each((998, "8bit"), (999, "binary"))
   long = "x".repeat(size)
-  expect written(reply_to("From: a@x.org"), "> +\té = 1;  \n.\nFrom me\n{long}\n")
+  expect written(reply_header("From: a@x.org"), "> +\té = 1;  \n.\nFrom me\n{long}\n")
     .ends_with("Encoding: {encoding}\r\n\r\n> +\té = 1;  \r\n.\r\nFrom me\r\n{long}\r\n")
 }
 
 test "empty fields are omitted" {
-  expect written(reply_to("No header."), "a\n").starts_with("From: Me <me@x.org>\r\nDate: ")
-  expect written(reply_to("No header.", sender: Mailbox("Me", "")), "a\n").starts_with("Date: ")
+  expect written(reply_header("No header."), "a\n").starts_with("From: Me <Me@x.org>\r\nDate: ")
+  expect written(reply_header("No header.", sender: Mailbox("Me", "")), "a\n").starts_with("Date: ")
 }
 
 table Scrap    | spelling: Str {
@@ -56,7 +50,7 @@ test "whatever is pasted or typed, a mail program reads just the header that the
   entry: List<Scrap>?,
 ) {
   hidden = "=?UTF-8?B?{codec.base64(spell(pasted))}?="
-  header = reply_to(
+  header = reply_header(
     "From: {hidden} <a@x.org>\nCc: {hidden} <b@x.org>, c@x.org\nSubject: {hidden}\nMessage-ID: <1@x>",
     edits: Edits {
       to: entry.map(scraps => [spell(scraps)].list()),
@@ -80,7 +74,7 @@ test "whatever is pasted or typed, a mail program reads just the header that the
 test "long names, subjects and lists are folded" {
   long = "é".repeat(600)
   many = List.filled_by(99, at => "<{at}@x.org>")
-  header = reply_to(
+  header = reply_header(
     "From: {long} <a@x.org>\nCc: {many.join(",")}\nSubject: {"x".repeat(2000)}\nReferences: {many.join("")}\nMessage-ID: <1@x>"
   )
   expect written(header, "a\n").lines().all(line => line.size <= 76)

@@ -1,9 +1,8 @@
-import ../testing/helpers { read_emails }
-import ../thread/thread
+import ../testing/helpers { thread_of }
 import ./rows
 
 fn texts(body: Text, left_out: List<Int> = [], answered: List<Int> = []) -> List<Text> {
-  words = copy thread.untangle(read_emails([body])).passages[0].words
+  words = copy thread_of([body]).passages[0].words
   split(words, Set.of(left_out), Set.of(answered))
     .map(piece => rows.text_of(words[piece.start..piece.end]))
 }

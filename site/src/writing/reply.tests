@@ -2,9 +2,7 @@ import random
 import ../reading/line { Line }
 import ../testing/arguments { Habits, invent, words_in }
 import ../thread/conversation
-import ../testing/helpers { read_emails }
-import ../thread/speakers
-import ../thread/thread
+import ../testing/helpers { reply_body, speakers_of, thread_of }
 
 const argument = """
   From: Cy
@@ -23,30 +21,16 @@ const argument = """
   > > a3
   """
 
-fn speakers_of(untangled: Thread) -> List<Speaker> {
-  untangled.messages.map(message => speakers.decide(message.evidence, none))
-}
-
-fn reply_to(untangled: Thread, picks: Map<Int, Choice>, width: Width? = 76) -> Text {
-  write(
-    untangled,
-    speakers_of(untangled),
-    plan(untangled, conversation.arrange(untangled), picks),
-    picks,
-    width,
-  )
-}
-
 // Picks passages by their first words.
 fn reply(text: Text, chosen: List<(Text, Text)>, width: Width? = 76) -> Text {
-  untangled = thread.untangle(read_emails([text]))
+  untangled = thread_of([text])
   picks = Map.of(chosen, ((start, answer)) => {
     passage =
       untangled.passages.find_where(passage => passage.words[0].text.trim().starts_with(start))
     (passage else panic("no passage starts with that"), Choice { answer })
   })
 
-  reply_to(untangled, picks, width: width)
+  reply_body(untangled, picks, width: width)
 }
 
 test "an exchange is quoted with its attributions, and its code as it was" {
@@ -123,15 +107,14 @@ test "a quoted answer never stands straight under other words unless what it ans
   seed: u32,
   habits: Habits,
 ) {
-  untangled =
-    thread.untangle(read_emails(invent(seed, 2 + seed % 7, habits).map(email => copy email.text)))
+  untangled = thread_of(invent(seed, 2 + seed % 7, habits).map(email => copy email.text))
   var rng = random.new(seed), picks = Map<Int, Choice>()
   for passage in 0..untangled.passages.size {
     if rng.below(2) == 0 { picks[passage] = Choice {} }
   }
 
   lines =
-    reply_to(untangled, picks).lines().map(line => Line(line)).filter(line => line.is_speech())
+    reply_body(untangled, picks).lines().map(line => Line(line)).filter(line => line.is_speech())
   for at in 1..lines.size {
     (above, line) = (lines[at - 1], lines[at])
     if above.text == "[...]" { expect above.depth == line.depth and line.text != "[...]" }
@@ -203,14 +186,13 @@ test "untangling a reply gives just the picked words, under the same speakers" (
   habits: Habits,
   width: Width?,
 ) {
-  untangled =
-    thread.untangle(read_emails(invent(seed, 2 + seed % 7, habits).map(email => copy email.text)))
+  untangled = thread_of(invent(seed, 2 + seed % 7, habits).map(email => copy email.text))
   var rng = random.new(seed), picks = Map<Int, Choice>()
   for passage in 0..untangled.passages.size {
     if rng.below(3) == 0 { picks[passage] = Choice {} }
   }
 
-  again = thread.untangle(read_emails([reply_to(untangled, picks, width: width)]))
+  again = thread_of([reply_body(untangled, picks, width: width)])
   expect spoken(again, List.filled_by(again.passages.size, at => Int(at)))
     == spoken(untangled, picks.keys())
 }
@@ -235,7 +217,7 @@ test "however emails contradict each other, a quoted passage is under its own me
     "From: Writer {number}\n\n{lines.join("")}"
   })
 
-  untangled = thread.untangle(read_emails(pastes))
+  untangled = thread_of(pastes)
   var picks = Map<Int, Choice>()
   for passage in 0..untangled.passages.size { picks[passage] = Choice {} }
   for quote in plan(untangled, conversation.arrange(untangled), picks) {
@@ -246,12 +228,10 @@ test "however emails contradict each other, a quoted passage is under its own me
 test "two passages that answer each other are each quoted under their own writer's name" {
   (by_ann, by_bo) =
     ("The reader takes no lock when it looks there.", "So the entry may be freed while in use.")
-  untangled = thread.untangle(read_emails([
-    "From: Ann\n\n> {by_bo}\n\n{by_ann}",
-    "From: Bo\n\n> > {by_ann}\n\n{by_bo}",
-  ]))
+  untangled =
+    thread_of(["From: Ann\n\n> {by_bo}\n\n{by_ann}", "From: Bo\n\n> > {by_ann}\n\n{by_bo}"])
 
-  again = thread.untangle(read_emails([reply_to(untangled, Map.of([0, 1], at => (at, Choice {})))]))
+  again = thread_of([reply_body(untangled, Map.of([0, 1], at => (at, Choice {})))])
   expect spoken(again, List.filled_by(again.passages.size, at => Int(at)))
     == spoken(untangled, [0, 1])
 }
@@ -265,7 +245,7 @@ test "a header can't put lines of its own into a reply" {
 // Each of Ann's sentences is one word. Bo's answers cut them into the passages 0, 1 and 2.
 fn trimmed(choices: List<(Int, Choice)>) -> Text {
   paste = "From: Bo\n\nAnn wrote:\n> A. B. C.\n\nX. Y.\n\n> D. E.\n\nZ.\n\n> F. G."
-  text = reply_to(thread.untangle(read_emails([paste])), Map.of(choices, each => copy each))
+  text = reply_body(thread_of([paste]), Map.of(choices, each => copy each))
   text.trim_prefix("Ann wrote:\n").lines().join("|")
 }
 

@@ -1,8 +1,5 @@
 // What the reader types is a mix of her own prose, which is wrapped, and lines that mustn't change.
-import ../thread/conversation
-import ../testing/helpers { read_emails }
-import ../thread/speakers
-import ../thread/thread
+import ../testing/helpers { reply_body, thread_of }
 import ./frame { Frame }
 import ./reply { Choice }
 import ./wrapping { Width }
@@ -11,7 +8,7 @@ type Place = answer | note | opening | closing
 
 // Returns all that the reply has, apart from Ann's quotation and the empty line beside it.
 fn sent(text: Text, place: Place, width: Width?) -> Text {
-  untangled = thread.untangle(read_emails(["From: Ann\n\nHi."]))
+  untangled = thread_of(["From: Ann\n\nHi."])
   var choice = Choice {}, frame = Frame {}
   match place {
     :answer => choice.answer = text
@@ -21,9 +18,7 @@ fn sent(text: Text, place: Place, width: Width?) -> Text {
   }
 
   picks = Map.of([0], passage => (passage, copy choice))
-  quotes = reply.plan(untangled, conversation.arrange(untangled), picks)
-  names = untangled.messages.map(message => speakers.decide(message.evidence, none))
-  whole = frame.around(reply.write(untangled, names, quotes, picks, width), width)
+  whole = frame.around(reply_body(untangled, picks, width: width), width)
   whole.trim_prefix("Ann wrote:\n> Hi.\n\n").trim_suffix("\nAnn wrote:\n> Hi.\n")
 }
 

@@ -1,5 +1,5 @@
 import test_tabs { css, open_tab }
-import ./testing/pages { add, open_example, open_with, speakers, speeches }
+import ./testing/pages { add, open_example, open_with, speakers, speeches, toggle }
 
 with test_tabs
 
@@ -91,4 +91,27 @@ test "code is drawn with its spacing, and the line that's answered is marked" {
   widths = tab.bounding_boxes(css(".listing pre span:not(:has(*))")).map(box => box.width)
   expect widths.map(width => (width * 10.0 / widths[0]).round()) == [10.0, 12.0, 8.0, 12.0]
   expect tab.texts(css(".listing [class*=mark]")) == ["i(a, b);"]
+}
+
+test "a German Outlook's header is read, and the subject's prefixes go only from the heading" {
+  tab = open_with("""
+    From: Bo Chen <bo@example.org>
+    Subject: AW: Fwd: Locks
+
+    No.
+
+    Von: Ann Lee <ann@example.org>
+    Gesendet: Montag, 2. März 2026 09:00
+    An: Bo Chen <bo@example.org>
+    Betreff: Locks
+
+    Merge it?
+    """)
+  expect tab.texts(css("h1")) == ["Locks"]
+  expect tab.texts(css(".summary")) == ["2 messages found in 1 email"]
+  expect speakers(tab) == ["Ann Lee", "Bo Chen"] and speeches(tab) == ["Merge it?", "No."]
+  expect tab.texts(css(".relation")) == ["replying to Ann Lee"]
+  expect tab.is_visible("No speakers are in doubt.")
+  toggle(tab, ["No."])
+  expect tab.value("Subject") == "Re: AW: Fwd: Locks"
 }

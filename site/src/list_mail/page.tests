@@ -1,7 +1,10 @@
 // Reads kernel list mail back from the page.
 import test_tabs { css, open_tab }
-import ../testing/emails { git_line, git_patch_reply, patch_below_signature, remark, two_remarks }
-import ../testing/pages { open_with, speakers, speeches }
+import ../testing/emails {
+  bo_header, git_line, git_patch_reply, patch_below_signature, remark, two_remarks,
+}
+import ../testing/helpers { quote }
+import ../testing/pages { copy_conversation, open_with, speakers, speeches }
 
 with test_tabs
 
@@ -50,4 +53,12 @@ test "a correction stays with its email when a header above it is no longer one"
   )
   tab.reload()
   expect speeches(tab).sorted() == ["Kept.", "a", "b"]
+}
+
+test "a hunk goes on past any note in brackets, but only a known cut mark is left out" {
+  hunk = "@@ -1,9 +1,9 @@\n+a\n[20 more lines]\n--"
+  answer = "Why?\n\n[snipped]\n\nAnd why (...) this?"
+  tab = open_with("{bo_header}\nAnn Lee wrote:\n{quote(hunk)}\n{answer}")
+  expect copy_conversation(tab)
+    == "[Ann Lee]\n{hunk}\n\n[Bo Chen, answering Ann Lee]\nWhy?\n\nAnd why (...) this?\n"
 }

@@ -31,8 +31,18 @@ pub fn drop_file(tab: BrowserTab, name: Str, bytes: [u8]) {
 pub fn speakers(tab: BrowserTab) -> List<Text> { tab.texts(css(".exchange .speaker")) }
 pub fn speeches(tab: BrowserTab) -> List<Text> { tab.texts(css(".exchange .speech")) }
 
+pub fn copy_conversation(tab: BrowserTab) -> Text {
+  tab.click("Copy the conversation")
+  tab.copied() else ""
+}
+
 pub fn name_first_doubt(tab: BrowserTab, name: Str) {
   tab.click(css(".doubts li:first-child .doubt"))
+  enter_name(tab, name)
+}
+
+// Answers the dialog "Who wrote this?".
+pub fn enter_name(tab: BrowserTab, name: Str) {
   tab.type("Name", name)
   tab.press("enter")
 }

@@ -1,6 +1,6 @@
 import test_tabs { css, open_tab }
 import ../testing/emails { lock_answer, lock_question }
-import ../testing/pages { add, open_example, open_with }
+import ../testing/pages { add, copy_conversation, enter_name, open_example, open_with }
 
 with test_tabs
 
@@ -60,8 +60,7 @@ test "a corrected name is the one in the reply" {
   tab = open_with("From: Bo\n\n> \tif (x)  \n\nWhy?")
   tab.click("Quote: if (x)")
   tab.click(css(".doubt"))
-  tab.type("Name", "Ann")
-  tab.press("enter")
+  enter_name(tab, "Ann")
   tab.click("Write the reply")
   tab.click("Copy the reply")
   expect tab.copied() == "Ann wrote:\n> \tif (x)  \n"
@@ -92,8 +91,7 @@ test "two tabs can each answer a passage" {
 
 test "the conversation can be copied or downloaded" {
   tab = open_with(lock_answer)
-  tab.click("Copy the conversation")
-  expect tab.copied()
+  expect copy_conversation(tab)
     == "[Ann]\nThe reader takes no lock. Is that bad?\n\n[Bo, answering Ann]\nVery.\n"
   tab.click("Download the conversation")
   expect tab.downloads().map(file => copy file.name) == ["conversation.txt"]

@@ -1,6 +1,6 @@
 import test_tabs { css }
 import ../testing/emails { lock_answer, lock_question, spill_end, spill_original, spill_reply }
-import ../testing/pages { add, open_example, open_with, speakers, speeches }
+import ../testing/pages { add, copy_conversation, open_example, open_with, speakers, speeches }
 
 with test_tabs
 
@@ -88,8 +88,7 @@ test "a line can be rescued from a signature, made code, or left out" {
   }
 
   tab.click("Conversation")
-  tab.click("Copy the conversation")
-  expect tab.copied() == "[Bo]\na  b\n\nPS: it's urgent\n"
+  expect copy_conversation(tab) == "[Bo]\na  b\n\nPS: it's urgent\n"
 }
 
 test "a passage is found in the email that it's shown from, even if that's removed afterward" {

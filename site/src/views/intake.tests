@@ -1,9 +1,9 @@
 import codec
 import json
-import test_tabs { css, open_tab }
-import ../testing/emails { lock_answer, lock_question }
+import test_tabs { BrowserTab, css, open_tab }
+import ../testing/emails { ann_header, bo_header, lock_answer, lock_question }
 import ../testing/helpers { bodies }
-import ../testing/pages { add, drop_file, open_with, speeches }
+import ../testing/pages { add, drop_file, open_with, speakers, speeches }
 
 with test_tabs
 
@@ -147,4 +147,22 @@ test "a file that an older version of the page saved is read as it was then" {
   tab.store(:local, "inbox", "\{\"pastes\":[\{\"id\":1,\"text\":{text}}],\"next_id\":2}")
   tab.reload()
   expect speeches(tab) == ["cpus=2 mem=4G"]
+}
+
+test "an mbox is read despite a byte order mark and CR LF, but not if it's over 3 MB" {
+  separator = "From 1793@xxx Mon Mar 02 09:00:00 +0000 2026\n"
+  mbox = "{separator}{ann_header}\nMerge it?\n\n{separator}{bo_header}\n> Merge it?\n\nNo.\n"
+  tab = open_tab("/")
+  drop_file(tab, "locks.mbox", "\u{feff}{mbox.replace("\n", "\r\n")}")
+  expect_merge_refused(tab)
+
+  drop_file(tab, "big.mbox", "a".repeat(3_000_001))
+  expect tab.is_visible("big.mbox is over 3 MB. Try just the emails of this thread.")
+  expect_merge_refused(tab)
+}
+
+fn expect_merge_refused(tab: BrowserTab) {
+  expect tab.texts(css(".summary")) == ["2 messages found in 2 emails"]
+  expect speakers(tab) == ["Ann Lee", "Bo Chen"] and speeches(tab) == ["Merge it?", "No."]
+  expect tab.texts(css(".relation")) == ["answering Ann Lee"]
 }

@@ -1,7 +1,10 @@
 import test_tabs { css, open_tab }
-import ../testing/emails { ann_wrote, boot_log, colon_reply, rivals_reply, unmarked_reply }
+import ../testing/emails {
+  ann_wrote, boot_log, colon_reply, rivals_original, rivals_reply, unmarked_reply,
+}
 import ../testing/pages {
-  add, name_first_doubt, open_example, open_with, peek_at_reply, speakers, speeches,
+  add, copy_conversation, enter_name, name_first_doubt, open_example, open_with, peek_at_reply,
+  speakers, speeches,
 }
 
 with test_tabs
@@ -9,14 +12,19 @@ with test_tabs
 const nameless =
   "From: Bo Chen\n\n> The reader takes no lock at all.\n\nTrue.\n\n> Shall I fix it?\n\nPlease."
 
+const colon_reason =
+  "It's quoted under a line that ends in a colon, so it may be from somewhere else."
+
+const rivals_reason =
+  "It has no attribution of its own, and more than one person is quoted above it."
+
 test "naming a speaker names the whole message, and can be taken back" {
   tab = open_with(nameless)
   expect speakers(tab) == ["Unattributed", "Bo Chen", "Unattributed", "Bo Chen"]
   expect tab.texts(css(".doubts h2")) == ["1 speaker to check"]
 
   tab.click(css(".doubt"))
-  tab.type("Name", "  Ann   Lee ")
-  tab.press("enter")
+  enter_name(tab, "  Ann   Lee ")
   tab.reload()
   expect speakers(tab) == ["Ann Lee", "Bo Chen", "Ann Lee", "Bo Chen"]
   expect tab.texts(css(".relation")) == ["answering Ann Lee", "answering Ann Lee"]
@@ -30,8 +38,7 @@ test "naming a speaker names the whole message, and can be taken back" {
 test "a name that's typed in another case is the person who's already there" {
   tab = open_with(nameless)
   tab.click(css(".doubt"))
-  tab.type("Name", "bo chen")
-  tab.press("enter")
+  enter_name(tab, "bo chen")
   expect tab.texts(css(".people .name")) == ["Bo Chen"]
     and tab.texts(css(".people small")) == ["2 messages"]
 }
@@ -48,8 +55,7 @@ test "a half-typed name is dropped with the dialog" {
 test "a correction follows its message as emails come and go" {
   tab = open_with(nameless)
   tab.click(css(".doubt"))
-  tab.type("Name", "Ann")
-  tab.press("enter")
+  enter_name(tab, "Ann")
   add(tab, "Hello.\n\nThe reader takes no lock at all.\n\nShall I fix it?")
   expect speakers(tab) == ["Ann", "Bo Chen", "Ann", "Bo Chen"]
     and speeches(tab)[0].starts_with("Hello.")
@@ -110,8 +116,7 @@ test "the words of an email that opens with an attribution, with no marker, are 
 test "a quotation under a colon is listed to be checked, and naming it renames nothing else" {
   tab = open_with("{colon_reply}\n\nAnd this:\n\n> Oops.\n\nSee?\n\n> Shall I fix it?")
   expect tab.texts(css(".doubt q")) == [boot_log, "Oops."]
-  expect tab.texts(css(".doubt small"))[0]
-    == "It's quoted under a line that ends in a colon, so it may be from somewhere else."
+  expect tab.texts(css(".doubt small"))[0] == colon_reason
   name_first_doubt(tab, "The kernel")
   tab.reload()
   expect speakers(tab)
@@ -147,10 +152,30 @@ test "a quotation that could be either of two people's is listed, and naming it 
   tab = open_with(rivals_reply)
   expect tab.texts(css(".doubt strong")) == ["Cy Diaz?"]
   expect tab.texts(css(".doubt q")) == ["The error path leaks."]
-  expect tab.texts(css(".doubt small"))
-    == ["It has no attribution of its own, and more than one person is quoted above it."]
+  expect tab.texts(css(".doubt small")) == [rivals_reason]
   name_first_doubt(tab, "Ann Lee")
   tab.reload()
   expect speakers(tab) == ["Ann Lee", "Bo Chen", "Cy Diaz", "Bo Chen", "Ann Lee", "Bo Chen"]
+  expect tab.is_visible("No speakers are in doubt.")
+}
+
+test "correcting the second of two people renames a quotation that could be either's, in doubt" {
+  tab = open_with(rivals_reply)
+  tab.click(css(".speaker", text: "Cy Diaz"))
+  enter_name(tab, "Di Fox")
+  expect speakers(tab) == ["Ann Lee", "Bo Chen", "Di Fox", "Bo Chen", "Di Fox?", "Bo Chen"]
+  expect tab.texts(css(".doubt small")) == [rivals_reason]
+}
+
+test "a quotation with both doubts is listed once, for its colon, and one email settles both" {
+  tab = open_with(rivals_reply.replace("So no.", "So no. See this:"))
+  leaks = "The error path leaks."
+  expect speeches(tab)[4] == leaks and speakers(tab)[4] == "Cy Diaz?"
+  expect tab.texts(css(".doubt q")) == [leaks] and tab.texts(css(".doubt small")) == [colon_reason]
+
+  add(tab, rivals_original)
+  text = copy_conversation(tab)
+  expect text.count(leaks) == 1
+  expect text.ends_with("[Ann Lee]\n{leaks}\n\n[Bo Chen, answering Ann Lee]\nYes.\n")
   expect tab.is_visible("No speakers are in doubt.")
 }

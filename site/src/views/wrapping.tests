@@ -2,7 +2,7 @@
 import test_tabs { BrowserTab, css }
 import extra/mime
 import ../testing/emails { ann_header }
-import ../testing/pages { answer_piece, copy_reply, open_with, toggle }
+import ../testing/pages { answer_piece, copy_conversation, copy_reply, open_with, toggle }
 
 with test_tabs
 
@@ -212,8 +212,8 @@ test "the preview breaks no line of its own, even on a phone" {
 test "the conversation doesn't follow the width" {
   tab = answer_ann(answer)
   tab.type("Wrap at", "50")
-  for step in ["Conversation", "Copy the conversation"] { tab.click(step) }
-  expect tab.copied() == """
+  tab.click("Conversation")
+  expect copy_conversation(tab) == """
     [Ann Lee]
     Large requests overflow when the size is scaled after the check, so
     scale the size first and check it afterward. It was tested on arm64.
@@ -263,4 +263,24 @@ test "a patch keeps the spaces that end it, even its last line of context" {
   end = each("@@ -1 +1 @@\n-a\n+a \t", "@@ -1,2 +1,2 @@\n-a\n+b\n ")
   tab = answer_review(each("Answer: Please review.", "Closing words"), "{end}\n\n")
   expect copy_reply(tab) == "{review}\n{end}\n"
+}
+
+test "a pasted tag needs a space after its colon, but one that I type doesn't" {
+  sentence = "This is the fix for the overflow that we saw"
+  (spaced, tight) = ("Link: https://example.org/a", "Link:https://example.org/b")
+  tab = open_with("{ann_header}\n{sentence}\n{spaced}\n{tight}")
+  expect copy_conversation(tab) == "[Ann Lee]\n{sentence}\n{spaced} {tight}\n"
+
+  closing = """
+    {tight} has the whole of the report in it
+
+    [1] https://example.org/r/20260302090000.1234-1-ann
+
+    CONFIG_CMDLINE="console=ttyS0 root=/dev/sda1 quiet splash"
+    """
+  toggle(tab, ["This is the fix for …"])
+  tab.type("Wrap at", "50")
+  tab.type("Closing words", closing)
+  expect copy_reply(tab).ends_with("\n\n{closing}\n")
+  expect notes(tab) == ["3 lines are over the width."]
 }

@@ -1,5 +1,6 @@
 // The second stage, which finds the lines that say who is being quoted.
 import ./credit { Credit, could_be_wrapped }
+import ./dividers { is_banner }
 import ./fields { field_name, is_folded }
 import ./inner_header { InnerHeader }
 import ./line { Line, are_intact }
@@ -171,12 +172,6 @@ fn is_wrapped_field(lines: [Line], at: Int) -> Bool {
     and rest.role == :prose
     and rest.depth == lines[at].depth
     and after.role == :blank
-}
-
-pub fn is_banner(text: Str) -> Bool {
-  words = text.trim_chars(ascii_set(" -:")).lower_ascii()
-  is_rule = text.size >= 20 and text.trim().bytes.all(byte => byte == '_') and not text.is_blank()
-  is_rule or ["original message", "forwarded message", "begin forwarded message"].has(words)
 }
 
 fn read_field(text: Str) -> (Str, Str)? {

@@ -1,10 +1,10 @@
 // Splits a paste into emails, and reads their headers.
 import extra/mime
-import ./attributions { is_banner, is_byline }
+import ./attributions { is_byline }
+import ./dividers { is_banner, is_scissors, is_separator, resembles_separator, starts_patch }
 import ./fields { field_name, is_folded }
 import ./line { Line }
 import ./mailbox { Mailbox }
-import ./patches { is_git_line, is_scissors }
 import ./person { Person, cut_address }
 import ./stamp { Stamp }
 
@@ -74,7 +74,7 @@ fn find_emails(lines: [Str], is_file: Bool) -> List<Header> {
     is_git = lines[header.start - 1..=header.start].any(starts_patch)
     if is_git and not starts_patch(opening) { return false }
     if is_file {
-      return is_git or (is_mbox_separator(opening) and is_dated(lines[header.start]))
+      return is_git or (resembles_separator(opening) and is_separator(lines[header.start]))
     }
 
     not header.is_under_scissors
@@ -95,7 +95,7 @@ fn find_headers(lines: [Str]) -> List<Header> {
         end,
         number,
         has_id: lines[at..end].any(line => field_name(line) == "message-id"),
-        is_under_scissors: is_scissors(previous else "") and not is_mbox_separator(lines[at]),
+        is_under_scissors: is_scissors(previous else "") and not resembles_separator(lines[at]),
       })
     }
 
@@ -110,21 +110,13 @@ fn find_headers(lines: [Str]) -> List<Header> {
 // Returns the end of the run of fields that begins at `start`, which may have an mbox's From line.
 fn fields_end(lines: [Str], start: Int) -> Int {
   var end = start
-  if is_mbox_separator(lines[start]) { end += 1 }
+  if resembles_separator(lines[start]) { end += 1 }
   while lines.get(end) is some(line) {
     if field_name(line) is none and not (end > start and is_folded(line)) { break }
     end += 1
   }
 
   end
-}
-
-fn is_mbox_separator(line: Str) -> Bool { line.starts_with("From ") and line.count(":") >= 2 }
-
-// A sentence can open with "From" and have a time in it, but a true separator has a year too.
-fn is_dated(line: Str) -> Bool {
-  is_mbox_separator(line)
-    and line.words().list().any(word => word.size == 4 and word.parse_digits(10) is not none)
 }
 
 // Further down a paste, a From line by itself names a patch's author, and one with Sent is
@@ -142,9 +134,6 @@ fn is_sentence(field: [Str]) -> Bool {
     and cut_address(join(field)).1.is_empty()
 }
 
-// An mbox may have escaped git's line with a ">".
-fn starts_patch(line: Str) -> Bool { is_git_line(line.trim_prefix(">")) }
-
 fn introduces_quotation(lines: [Str], header: Header) -> Bool {
   gap = lines[header.end..].find_where(raw => Line(raw).role != :blank) else return false
   is_byline(lines[header.start..=header.end + gap].map(raw => Line(raw)))
@@ -154,7 +143,7 @@ fn introduces_quotation(lines: [Str], header: Header) -> Bool {
 pub fn read_inner(fields: [Str]) -> Envelope { read(1, join(fields), "", false) }
 
 fn read(number: Int, header: Str, body: Str, is_file: Bool) -> Envelope {
-  fields = if is_mbox_separator(header.cut('\n').0) { header.cut('\n').1 else "" } else { header }
+  fields = if resembles_separator(header.cut('\n').0) { header.cut('\n').1 else "" } else { header }
   headers = mime.Headers.parse("{fields}\n".bytes)
   date = text_in(headers, "date") else text_in(headers, "sent") else ""
   names = header.lines().filter_map(field_name)

@@ -1,10 +1,9 @@
 // Finds a header that looks like an email's, but stands in the body of one.
-import ./attributions { is_banner }
 import ./credit { Credit }
+import ./dividers { is_banner, is_scissors }
 import ./envelope { is_email_header }
 import ./fields { field_name, is_folded }
 import ./line { Line }
-import ./patches { is_scissors }
 
 // A header starts at one of these, since a line such as "Note: …" above them may be the writer's.
 const usual_fields: List<Text> = ["from", "date", "to", "cc", "subject", "message-id"]

@@ -1,7 +1,7 @@
 // One line of an email's body, and what the stages have found out about it.
 import unicode
 import ./credit { Credit }
-import ./patches { is_scissors }
+import ./dividers { is_scissors }
 
 // No real email goes deeper, and a row of thousands of signs would keep the page busy for minutes.
 // Any further signs are kept as text.

@@ -1,5 +1,6 @@
 // Marks the lines that are surely a patch's as code. It runs before the stages that set lines
 // aside, since a patch can hold anything that they look for. The fifth stage finds the other code.
+import ./dividers { is_git_line }
 import ./fields { field_name, is_folded }
 import ./line { Line }
 
@@ -27,21 +28,6 @@ spec fn are_marked(before: [Line], after: [Line]) -> Bool {
       and ((line.is_patch and line.role == :code)
         or (line.is_patch, line.role) == (before[at].is_patch, before[at].role))
   }
-}
-
-// As in "From 0123abcd Mon Sep 17 00:00:00 2001". The year may have been wrapped onto the next
-// line.
-pub fn is_git_line(text: Str) -> Bool {
-  (hash, some(date)) = (text.strip_prefix("From ") else return false).cut(' ') else return false
-  hash.bytes.all(byte => byte is '0'..='9' | 'a'..='f')
-    and date.trim_end() is "Mon Sep 17 00:00:00 2001" | "Mon Sep 17 00:00:00"
-}
-
-// As in "-- >8 --" or "---8<---", which tell git that a patch starts below.
-pub fn is_scissors(text: Str) -> Bool {
-  if not (text.contains("8<") or text.contains(">8")) or not text.has('-') { return false }
-  dashed = text.trim().replace("8<", "-").replace(">8", "-")
-  dashed.starts_with("-") and dashed.ends_with("-")
 }
 
 // A header runs from git's line to the next blank one at its depth.

@@ -6,6 +6,7 @@ import ./fields { field_name, is_folded }
 import ./line { Line }
 import ./mailbox { Mailbox }
 import ./person { Person, cut_address }
+import ./raw_text { join_lines, without_blank_ends }
 import ./stamp { Stamp }
 
 const max_name_words = 5
@@ -49,18 +50,17 @@ pub fn split(paste: Str, is_file: Bool? = false) -> List<Envelope> {
   headers = find_emails(lines, is_file else false)
   is_source = is_file else paste.ends_with("\n")
   var envelopes = List<Envelope>()
-  opening = without_blank_ends(join(lines[..(headers.first()?.start else lines.size)]))
+  opening = without_blank_ends(join_lines(lines[..(headers.first()?.start else lines.size)]))
   if not opening.is_blank() { envelopes.push(Envelope { number: 0, body: opening }) }
   for i, header in headers {
     end = headers.get(i + 1)?.start else lines.size
-    (fields, body) = (join(lines[header.start..header.end]), join(lines[header.end..end]))
+    (fields, body) =
+      (join_lines(lines[header.start..header.end]), join_lines(lines[header.end..end]))
     envelopes.push(read(header.number, fields, body, is_source))
   }
 
   envelopes
 }
-
-fn join(lines: [Str]) -> Text { lines.map(line => "{line}\n").join("") }
 
 // Returns the headers that start an email.
 fn find_emails(lines: [Str], is_file: Bool) -> List<Header> {
@@ -131,7 +131,7 @@ pub fn is_email_header(lines: [Str], is_first: Bool) -> Bool {
 fn is_sentence(field: [Str]) -> Bool {
   field_name(field[0]) == "from"
     and field[0]["from:".size..].words().list().size > max_name_words
-    and cut_address(join(field)).1.is_empty()
+    and cut_address(join_lines(field)).1.is_empty()
 }
 
 fn introduces_quotation(lines: [Str], header: Header) -> Bool {
@@ -140,7 +140,7 @@ fn introduces_quotation(lines: [Str], header: Header) -> Bool {
 }
 
 // Reads a header that's in a body as it would be read further down a paste.
-pub fn read_inner(fields: [Str]) -> Envelope { read(1, join(fields), "", false) }
+pub fn read_inner(fields: [Str]) -> Envelope { read(1, join_lines(fields), "", false) }
 
 fn read(number: Int, header: Str, body: Str, is_file: Bool) -> Envelope {
   fields = if resembles_separator(header.cut('\n').0) { header.cut('\n').1 else "" } else { header }
@@ -256,12 +256,5 @@ fn fits_encoding(part: mime.Part) -> Bool {
 fn unstuff(headers: mime.Headers, text: Str) -> Text {
   format = headers.param_lossy("content-type", "format") else return text
   if not format.equals_no_case_ascii("flowed") { return text }
-  join(text.lines().map(line => line.trim_prefix(" ")))
-}
-
-fn without_blank_ends(body: Str) -> Text {
-  lines = body.lines()
-  first = lines.find_where(line => not line.is_blank()) else return ""
-  last = lines.find_last_where(line => not line.is_blank()) else first
-  join(lines[first..=last])
+  join_lines(text.lines().map(line => line.trim_prefix(" ")))
 }

@@ -1,6 +1,6 @@
 // The words that open and close a reply.
 import json { Json }
-import ./typed { without_empty_ends }
+import ./typed { trim_lines }
 import ./wrapping { Width, wrap }
 
 pub data Frame is Json { opening: Text = "", closing: Text = "" }
@@ -9,8 +9,8 @@ pub data Frame is Json { opening: Text = "", closing: Text = "" }
 pub fn Frame.around(self, quoted: Str, width: Width?) -> Text {
   claim if @opening.is_blank() and @closing.is_blank() { result == quoted }
 
-  opening = if @opening.is_blank() { "" } else { wrap("{without_empty_ends(@opening)}\n", width) }
-  closing = if @closing.is_blank() { "" } else { wrap("\n{without_empty_ends(@closing)}", width) }
+  opening = if @opening.is_blank() { "" } else { wrap("{trim_lines(@opening)}\n", width) }
+  closing = if @closing.is_blank() { "" } else { wrap("\n{trim_lines(@closing)}", width) }
   "{opening}{quoted}{closing}"
 }
 

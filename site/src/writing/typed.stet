@@ -1,5 +1,6 @@
 // Tells which of the lines that the reader types have to go out exactly as they are.
 import ../reading/email
+import ../reading/raw_text { without_blank_ends }
 
 // Returns the positions of the lines that are quotations, or would be code in a pasted email.
 pub fn exact_lines(text: Str) -> Set<Int> {
@@ -27,13 +28,8 @@ pub fn trim_end(text: Str) -> Str {
   text[..max(text.trim_end().size, exact.sum(line => line.size + 1) - 1)]
 }
 
-// Drops the empty lines at both ends, but for those that have to be exact.
-pub fn without_empty_ends(text: Str) -> Text {
-  lines = text.lines()
-  first = lines.find_where(line => not line.is_blank()) else return ""
-  last = lines.find_last_where(line => not line.is_blank()) else first
-  lines[first..max(last + 1, exact_end(text))].map(line => "{line}\n").join("")
-}
+// Drops the blank lines at both ends, but for those that have to be exact.
+pub fn trim_lines(text: Str) -> Text { without_blank_ends(text, min_end: exact_end(text)) }
 
 // Returns the line after the last that has to be exact.
 fn exact_end(text: Str) -> Int { (exact_lines(text).keys().max() else -1) + 1 }

@@ -1,4 +1,5 @@
 // The lines of a header, wherever it stands.
+import extra/mime
 
 // Returns the name, in lower case, of the field that this line starts.
 pub fn field_name(line: Str) -> Text? {
@@ -15,3 +16,8 @@ pub fn field_name(line: Str) -> Text? {
 
 // Whether this line could carry on the field above it.
 pub fn is_folded(line: Str) -> Bool { line.get(0) is some(' ' | '\t') and not line.is_blank() }
+
+// An encoded field can hide a line break, which would start a line of its own in a reply.
+pub fn text_in(headers: mime.Headers, field: Str) -> Text? {
+  (try headers.get_text(field)).replace("\r", " ").replace("\n", " ")
+}

@@ -1,11 +1,11 @@
 // The ways in which emails come and go, other than by the form.
-import extra/mime
 import widgets/dialog
 import widgets/toasts
 import ../desk/addressing
 import ../desk/cast
 import ../desk/draft
 import ../desk/inbox
+import ../reading/decoding
 
 // Much more than this wouldn't fit in the browser's storage.
 const max_file_size = 3_000_000
@@ -32,31 +32,7 @@ pub action open_file(file: File) {
     return toasts.show("{name} isn't a text file.", kind: :warning)
   }
 
-  add_or_explain(decode(bytes), is_file: true)
-}
-
-// The emails in one mbox can have different charsets. A line that isn't UTF-8 is in the one that
-// was last named, or else most often Latin-1.
-fn decode(bytes: [u8]) -> Text {
-  var text = "", content_type = "text/plain"
-  for line in bytes.split('\n') {
-    if line.utf8() is some(valid) {
-      text.add(valid)
-      if valid.lower_ascii().cut_text("charset=").1 is some(charset) {
-        content_type = if charset.contains("utf-") {
-          "text/plain"
-        } else {
-          "text/plain; charset={charset}"
-        }
-      }
-    } else {
-      text.add(mime.decode_web_page_lossy(line, content_type))
-    }
-
-    text.add("\n")
-  }
-
-  text
+  add_or_explain(decoding.file_text(bytes), is_file: true)
 }
 
 pub action remove(id: Int) {

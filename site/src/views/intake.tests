@@ -1,6 +1,7 @@
 import codec
 import json
 import test_tabs { BrowserTab, css, open_tab }
+import ../reading/decoding
 import ../testing/emails { ann_header, bo_header, lock_answer, lock_question }
 import ../testing/helpers { bodies }
 import ../testing/pages { add, drop_file, open_with, speakers, speeches }
@@ -125,7 +126,7 @@ test "however a file carries an email, its body is what was written" (
     concat(["From: Ann\n", part])
   }
 
-  expect bodies(decode(file), is_file: true) == ["a{charset.text}\n  b;\n\tc;\n"]
+  expect bodies(decoding.file_text(file), is_file: true) == ["a{charset.text}\n  b;\n\tc;\n"]
 }
 
 const half_encoded = "From: Ann\nContent-Transfer-Encoding: quoted-printable\n\ncpus=3D2 mem=4G\n"
@@ -143,7 +144,7 @@ test "a body with a flaw in its encoding is decoded if it's a file's, and left i
 
 test "a file that an older version of the page saved is read as it was then" {
   tab = open_tab("/")
-  text = json.encode(decode(half_encoded))
+  text = json.encode(decoding.file_text(half_encoded))
   tab.store(:local, "inbox", "\{\"pastes\":[\{\"id\":1,\"text\":{text}}],\"next_id\":2}")
   tab.reload()
   expect speeches(tab) == ["cpus=2 mem=4G"]

@@ -1,7 +1,7 @@
 // The second stage, which finds the lines that say who is being quoted.
 import ./credit { Credit, could_be_wrapped }
 import ./dividers { is_banner }
-import ./fields { field_name, is_folded }
+import ./fields { Field, is_folded }
 import ./inner_header { InnerHeader }
 import ./line { Line, are_intact }
 import ./person { Person }
@@ -10,13 +10,6 @@ import ./stamp { Stamp }
 const max_wrapped_lines = 3
 const max_header_lines = 20
 const min_wrapped_size = 60
-
-const sender_fields: List<Text> = ["From", "Von", "De"]
-const date_fields: List<Text> = ["Sent", "Date", "Gesendet", "Datum", "Envoyé", "Enviado"]
-
-const other_fields: List<Text> = [
-  "To", "Cc", "Subject", "An", "Betreff", "À", "Objet", "Para", "Asunto",
-]
 
 // An attribution that starts at some line. `end` is the line after its last.
 data Found { credit: Credit, end: Int }
@@ -92,14 +85,14 @@ fn mark_sentence(edit lines: [Line], start: Int, found: Found) {
 fn find_byline(lines: [Line], start: Int) -> Found? {
   claim if result is some(found) { has_no_code(lines, start, found.end) }
 
-  if lines[start].role == :code or field_name(lines[start].text) is not some("from" | "date") {
+  if lines[start].role == :code or Field(lines[start].text).name() is not some("from" | "date") {
     return none
   }
 
   depth = lines[start].depth
   if lines[..start].last() is some(above)
       and above.depth == depth
-      and read_field(above.text) is not none {
+      and Field(above.text).outlook_meaning() is not none {
     return none
   }
 
@@ -131,7 +124,7 @@ fn is_inside_quotation(lines: [Line], at: Int) -> Bool {
 }
 
 fn value_of(fields: [Text], name: Str) -> Text? {
-  field = try fields.first_where(each => field_name(each) == name)
+  field = try fields.first_where(each => Field(each).name() == name)
   (try field.cut(':').1).trim()
 }
 
@@ -148,21 +141,22 @@ fn find_header(lines: [Line], start: Int) -> Found? {
     first = start + 1 + (try lines[start + 1..].find_where(line => line.role != :blank))
   }
 
-  (name, sender) = try read_field(lines[first].text)
-  if not sender_fields.has(name) or lines[first].role == :code { return none }
+  sender = Field(lines[first].text)
+  if sender.outlook_meaning() is not some(:sender) or lines[first].role == :code { return none }
 
   var stamp: Stamp? = none, last = first
   for at in first + 1..min(first + max_header_lines, lines.size) {
     if lines[at].role is :blank | :code or lines[at].depth != lines[first].depth { break }
-    (field, value) = read_field(lines[at].text) else continue
-    if date_fields.has(field) { stamp = Stamp.read(value) }
+    field = Field(lines[at].text)
+    meaning = field.outlook_meaning() else continue
+    if meaning == :date { stamp = Stamp.read(field.outlook_value()) }
     last = at
   }
 
   // A patch has a From line by itself, to name its author.
   if last == first { return none }
   if is_wrapped_field(lines, last) { last += 1 }
-  Found { credit: Credit { person: try Person.read(sender), stamp }, end: last + 1 }
+  Found { credit: Credit { person: try Person.read(sender.outlook_value()), stamp }, end: last + 1 }
 }
 
 // A long subject runs onto one more line before the blank that ends the header.
@@ -172,13 +166,6 @@ fn is_wrapped_field(lines: [Line], at: Int) -> Bool {
     and rest.role == :prose
     and rest.depth == lines[at].depth
     and after.role == :blank
-}
-
-fn read_field(text: Str) -> (Str, Str)? {
-  (written, some(value)) = text.cut(':') else return none
-  name = written.trim_chars(ascii_set(" *"))
-  is_known = sender_fields.has(name) or date_fields.has(name) or other_fields.has(name)
-  if is_known { (name, value.trim_chars(ascii_set(" *"))) } else { none }
 }
 
 // A patch's header is code, unless it's all that names a quotation's writer. Any other is read as

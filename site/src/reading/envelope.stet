@@ -3,7 +3,7 @@ import extra/mime
 import ./attributions { is_byline }
 import ./decoding
 import ./dividers { is_banner, is_scissors, is_separator, resembles_separator, starts_patch }
-import ./fields { field_name, is_folded, text_in }
+import ./fields { Field, is_bare, is_folded, names_in, parse, sender_in, stamp_in, subject_in }
 import ./line { Line }
 import ./mailbox { Mailbox }
 import ./person { Person, cut_address }
@@ -95,7 +95,7 @@ fn find_headers(lines: [Str]) -> List<Header> {
         start: at,
         end,
         number,
-        has_id: lines[at..end].any(line => field_name(line) == "message-id"),
+        has_id: lines[at..end].any(line => Field(line).name() == "message-id"),
         is_under_scissors: is_scissors(previous else "") and not resembles_separator(lines[at]),
       })
     }
@@ -113,7 +113,7 @@ fn fields_end(lines: [Str], start: Int) -> Int {
   var end = start
   if resembles_separator(lines[start]) { end += 1 }
   while lines.get(end) is some(line) {
-    if field_name(line) is none and not (end > start and is_folded(line)) { break }
+    if Field(line).name() is none and not (end > start and is_folded(line)) { break }
     end += 1
   }
 
@@ -123,14 +123,14 @@ fn fields_end(lines: [Str], start: Int) -> Int {
 // Further down a paste, a From line by itself names a patch's author, and one with Sent is
 // Outlook's way of quoting.
 pub fn is_email_header(lines: [Str], is_first: Bool) -> Bool {
-  names = lines.filter_map(field_name)
+  names = names_in(lines)
   if not names.has("from") or (names.size == 1 and is_sentence(lines)) { return false }
   is_first or (not names.has("sent") and (names.has("date") or names.has("subject")))
 }
 
 // As in "From: what I can tell, the lock is never taken."
 fn is_sentence(field: [Str]) -> Bool {
-  field_name(field[0]) == "from"
+  Field(field[0]).name() == "from"
     and field[0]["from:".size..].words().list().size > max_name_words
     and cut_address(join_lines(field)).1.is_empty()
 }
@@ -140,21 +140,15 @@ fn introduces_quotation(lines: [Str], header: Header) -> Bool {
   is_byline(lines[header.start..=header.end + gap].map(raw => Line(raw)))
 }
 
-// Reads a header that's in a body as it would be read further down a paste.
-pub fn read_inner(fields: [Str]) -> Envelope { read(1, join_lines(fields), "", false) }
-
 fn read(number: Int, header: Str, body: Str, is_file: Bool) -> Envelope {
   fields = if resembles_separator(header.cut('\n').0) { header.cut('\n').1 else "" } else { header }
-  headers = mime.Headers.parse("{fields}\n".bytes)
-  date = text_in(headers, "date") else text_in(headers, "sent") else ""
-  names = header.lines().filter_map(field_name)
+  headers = parse(fields)
   Envelope {
     number,
-    is_guess: number > 0 and fields == header and names.all(name => name is "from" | "date"),
-    sender: Person.read(text_in(headers, "from") else ""),
-    // An archive's page has a link after the date.
-    stamp: Stamp.read(date.cut('[').0.trim()),
-    subject: (text_in(headers, "subject") else "").trim(),
+    is_guess: number > 0 and fields == header and is_bare(header.lines()),
+    sender: sender_in(headers),
+    stamp: stamp_in(headers),
+    subject: subject_in(headers),
     id: first_id(headers, "message-id"),
     reply_to: first_id(headers, "in-reply-to"),
     routing: read_routing(headers),

@@ -2,8 +2,11 @@
 import ./credit { Credit }
 import ./dividers { is_banner, is_scissors }
 import ./envelope { is_email_header }
-import ./fields { field_name, is_folded }
+import ./fields {
+  Field, could_be_in_header, is_bare, names_in, parse, sender_in, stamp_in, subject_in,
+}
 import ./line { Line }
+import ./raw_text { join_lines }
 
 // A header starts at one of these, since a line such as "Note: …" above them may be the writer's.
 const usual_fields: List<Text> = ["from", "date", "to", "cc", "subject", "message-id"]
@@ -31,13 +34,13 @@ pub fn find(lines: [Line], start: Int) -> InnerHeader? {
   lead = text_above(lines[..top], depth)
   if is_banner(lead) or not is_email_header(fields, is_first: false) { return none }
 
-  header = envelope.read_inner(fields)
-  is_guess = header.is_guess and lines[start].marked_depth == 0
-  has_to = fields.any(field => field_name(field) == "to")
+  header = parse(join_lines(fields))
+  is_guess = is_bare(fields) and lines[start].marked_depth == 0
   InnerHeader {
     end,
-    credit: header.sender.map(person => Credit { person, stamp: header.stamp, is_guess }),
-    is_patch: is_scissors(lead) or (header.subject.starts_with("[PATCH") and not has_to),
+    credit: sender_in(header).map(person => Credit { person, stamp: stamp_in(header), is_guess }),
+    is_patch: is_scissors(lead)
+      or (subject_in(header).starts_with("[PATCH") and not names_in(fields).has("to")),
   }
 }
 
@@ -48,11 +51,9 @@ fn text_above(lines: [Line], depth: Int) -> Str {
 }
 
 fn is_usual(line: Line) -> Bool {
-  field_name(line.text) is some(name) and usual_fields.has(name)
+  Field(line.text).name() is some(name) and usual_fields.has(name)
 }
 
 fn is_field(line: Line, depth: Int) -> Bool {
-  line.role == :prose
-    and line.depth == depth
-    and (field_name(line.text) is not none or is_folded(line.text))
+  line.role == :prose and line.depth == depth and could_be_in_header(line.text)
 }

@@ -1,7 +1,7 @@
 // Marks the lines that are surely a patch's as code. It runs before the stages that set lines
 // aside, since a patch can hold anything that they look for. The fifth stage finds the other code.
 import ./dividers { is_git_line }
-import ./fields { field_name, is_folded }
+import ./fields { could_be_in_header }
 import ./line { Line }
 
 pub const patch_headers: List<Text> = [
@@ -43,8 +43,7 @@ fn mark_git_headers(edit lines: [Line]) {
       lines[at].mark_as_patch()
     } else if lines[at].role == :blank {
       header_depths.swap_remove(lines[at].depth)
-    } else if header_depths.has(lines[at].depth)
-        and (field_name(lines[at].text) is not none or is_folded(lines[at].text)) {
+    } else if header_depths.has(lines[at].depth) and could_be_in_header(lines[at].text) {
       lines[at].mark_as_patch()
     }
   }

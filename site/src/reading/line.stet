@@ -89,7 +89,18 @@ pub spec fn are_intact(before: [Line], after: [Line]) -> Bool {
   after.size == before.size and every at, line in before { is_intact(line, after[at]) }
 }
 
+pub spec fn has_no_code(lines: [Line], start: Int, end: Int) -> Bool {
+  every at, line in lines {
+    if start <= at < end { line.role != :code }
+  }
+}
+
 pub fn Line.raw(self) -> Text { @marker + @text }
 
 // Whether the line holds something that a speaker said, as opposed to the packaging around it.
 pub fn Line.is_speech(self) -> Bool { @role is :prose | :code }
+
+// Whether the first line from `from` on that isn't blank is deeper than `depth`.
+pub fn is_quote_next(lines: [Line], from: Int, depth: Int) -> Bool {
+  lines[from..].first_where(line => line.role != :blank) is some(next) and next.depth > depth
+}

@@ -2,8 +2,9 @@
 // so a cut is noted beside each pasted line that has a copy of its words.
 import json { Json }
 import ../reading/email { LineId }
-import ./thread { Span, Thread }
+import ./thread { Thread }
 import ./tokens { parts_of }
+import ./traces { Span }
 import ./word { Word }
 
 // Maps each trimmed passage to the positions of the words that are left out of it. There may be

@@ -2,7 +2,8 @@
 import json { Json }
 import ../reading/email { LineId }
 import ./passages { last_sentence_start }
-import ./thread { Span, Thread }
+import ./thread { Thread }
+import ./traces { Span }
 
 // The last word that a pasted line has of a piece. That's none for a line of code, so that it's
 // still the line's end if the line becomes prose.

@@ -1,6 +1,6 @@
 // Describes what each stage did to an email, so that the reader can check it.
 import ../reading/line { Line }
-import ./thread { Trace }
+import ./traces { Trace }
 
 pub table Stage | title: Str      | description: Str {
   pasted        | "As pasted"     | "The email's body, before anything is done to it."

@@ -2,6 +2,7 @@
 import json { Json }
 import storage
 import unicode
+import ../thread/anchors
 import ../thread/speakers { Ruling, Speaker }
 import ../thread/thread { Anchor }
 import ./inbox
@@ -41,8 +42,16 @@ pub live names = Set.of(
     + @speakers.filter_map(speaker => speaker.name)
 ).keys()
 
+fn Correction.message(self) -> Int? {
+  if @is_quotation {
+    anchors.find_quotation(inbox.thread, @anchor)
+  } else {
+    anchors.find_message(inbox.thread, @anchor)
+  }
+}
+
 fn resolve(correction: Correction) -> (Int, Ruling)? {
-  message = try inbox.thread.find_message(correction.anchor, is_quotation: correction.is_quotation)
+  message = try correction.message()
   (message, if correction.name is some(name) { :named(name) } else { :unattributed })
 }
 
@@ -92,18 +101,20 @@ pub fn correct(passage: Int, name: Text?) {
 
 pub fn withdraw(passage: Int) {
   message = inbox.thread.passages[passage].message
-  stale = @saved.value.filter(correction => resolve(correction)?.0 == message)
+  stale = @saved.value.filter(correction => correction.message() == message)
   @saved.change(corrections => corrections.retain(correction => not stale.has(correction)))
 }
 
 // Ties each correction to all that its message has now, some of which may be about to go.
 pub fn secure() {
-  anchors = Map.of(@saved.value, each => {
-    (copy each, inbox.thread.secure_message(each.anchor, is_quotation: each.is_quotation))
-  })
+  var secured = Map<Correction, Anchor>()
+  for each in @saved.value {
+    message = each.message() else continue
+    secured[each] = anchors.secure_message(inbox.thread, each.anchor, message)
+  }
 
   @saved.change(all => {
-    for edit each in all { each.anchor = copy anchors.get(each) else continue }
+    for edit each in all { each.anchor = copy secured.get(each) else continue }
   })
 }
 

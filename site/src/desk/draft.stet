@@ -1,6 +1,7 @@
 // The reply that the reader is putting together, which is saved as she goes.
 import json { Json }
 import storage
+import ../thread/anchors
 import ../thread/thread { Anchor }
 import ../thread/word { Word }
 import ../writing/frame as framing { Frame }
@@ -49,7 +50,7 @@ pub live long_lines = wrapping.count_long_lines(@text, @wrap_at.width)
 fn by_passage(all: [Pick]) -> Map<Int, Pick> {
   var found = Map<Int, Pick>()
   for pick in all {
-    passage = inbox.thread.find(pick.anchor) else continue
+    passage = anchors.find_passage(inbox.thread, pick.anchor) else continue
     edit merged = found.get_or_insert(passage, Pick { anchor: [], is_quoted: false })
     merged.is_quoted = merged.is_quoted or pick.is_quoted
     if not merged.answer.is_empty() and not pick.answer.is_empty() { merged.answer.add("\n\n") }
@@ -95,11 +96,11 @@ pub fn trim(passage: Int, how: Trim, start: Int, end: Int) -> Bool {
 
 // Replaces whatever was saved about these picks' passages.
 fn save(changed: [Pick]) {
-  passages = Set.of(changed.map(pick => inbox.thread.find(pick.anchor)))
+  passages = Set.of(changed.map(pick => anchors.find_passage(inbox.thread, pick.anchor)))
   stale = Set.of(
     @saved.value
       .map(pick => copy pick.anchor)
-      .filter(anchor => passages.has(inbox.thread.find(anchor)))
+      .filter(anchor => passages.has(anchors.find_passage(inbox.thread, anchor)))
   )
   swap(stale, changed)
 }
@@ -121,8 +122,8 @@ pub fn hold(leaving: Int? = none) -> List<Held> {
   var held = List<Held>()
   if @saved.value.is_empty() { return held }
   spans = inbox.thread.spans()
-  copies = leaving.map(paste => inbox.thread.copies_outside(paste)) else Map()
-  for found, all in @saved.value.group_by(pick => inbox.thread.find(pick.anchor)) {
+  copies = leaving.map(paste => anchors.copies_outside(inbox.thread, paste)) else Map()
+  for found, all in @saved.value.group_by(pick => anchors.find_passage(inbox.thread, pick.anchor)) {
     passage = found else continue
     left_out = trims.left_out(passage)
     var words = List<Word>()
@@ -155,9 +156,9 @@ pub fn Held.is_whole(self) -> Bool { @anchors == [@pick.anchor] }
 pub fn spread(held: [Held], by_words: Bool = false) {
   var stale = Set<Anchor>(), fresh = List<Pick>()
   for each in held {
-    found = inbox.thread.passages_with(each.words)
+    found = anchors.passages_with(inbox.thread, each.words)
     if found.size == 1
-        and each.anchors.all(anchor => inbox.thread.find(anchor) == found.keys()[0]) {
+        and each.anchors.all(anchor => anchors.find_passage(inbox.thread, anchor) == found.keys()[0]) {
       continue
     }
 
@@ -195,10 +196,12 @@ pub fn keep_through(change: fn(), leaving: Int? = none) {
 
 // Ties each pick to all that its passage has now, some of which may be about to go.
 pub fn secure() {
-  anchors =
-    Map.of(@saved.value, each => (copy each.anchor, inbox.thread.secure_passage(each.anchor)))
+  secured = Map.of(@saved.value, each => {
+    (copy each.anchor, anchors.secure_passage(inbox.thread, each.anchor))
+  })
+
   @saved.change(all => {
-    for edit each in all { each.anchor = copy anchors.get(each.anchor) else continue }
+    for edit each in all { each.anchor = copy secured.get(each.anchor) else continue }
   })
 }
 

@@ -3,7 +3,6 @@ import random
 import ../reading/email { LineFix, LineId, Paste }
 import ../testing/arguments { Habits, invent, words_in }
 import ../testing/helpers { quote, thread_of }
-import ./thread { Thread }
 
 // Ann's five lines are in Bo's email, which doesn't name her. Cy's has her last four, and more.
 type Line = Int where 0 <= it <= 3
@@ -33,6 +32,10 @@ fn untangle(pastes: [Paste], fixes: [LineFix]) -> Thread {
   thread.untangle(email.read_all(pastes, fixes: fixes))
 }
 
+fn secure_name(shown: Thread, name: Anchor) -> Anchor {
+  secure_message(shown, name, find_message(shown, name) else return name)
+}
+
 test "an answer and a name stay with their passage for as long as any of it is shown" (
   changes: Changes,
   swap: Swap,
@@ -44,7 +47,7 @@ test "an answer and a name stay with their passage for as long as any of it is s
   var answer = copy shown.passages[0].anchor, name = copy answer
 
   for change in changes {
-    (answer, name) = (shown.secure_passage(answer), shown.secure_message(name))
+    (answer, name) = (secure_passage(shown, answer), secure_name(shown, name))
     fixes.retain(fix => fix.at != change.fix().at)
     fixes.push(change.fix())
     shown = untangle(pastes, fixes)
@@ -54,12 +57,12 @@ test "an answer and a name stay with their passage for as long as any of it is s
   if swap != :no_swap {
     // Once half of the lines are said to be Bo's, Cy's quotation passes for a copy of his email.
     if fixes.count(fix => fix.depth == 0 and fix.at.line > 0) >= 2 { return }
-    (answer, name) = (shown.secure_passage(answer), shown.secure_message(name))
+    (answer, name) = (secure_passage(shown, answer), secure_name(shown, name))
     shown = untangle([from_cy], fixes)
   }
 
   ending = shown.passages.first_where(passage => passage.words.any(word => word.text == "cycle."))
-  for found in [shown.find(answer), shown.find_unmoved(name)] {
+  for found in [find_passage(shown, answer), find_unmoved(shown, name)] {
     expect found.map(passage => shown.passages[passage].message) == ending?.message
     expect found is not none
   }
@@ -81,6 +84,6 @@ test "whatever email comes next, a passage's parts are just those that have its 
 
   for passage in before.passages {
     expected = passage.words.flat_map(word => words_in(word.text)).map(word => passage_of[word])
-    expect after.passages_with(passage.words).keys().sorted() == Set.of(expected).keys().sorted()
+    expect passages_with(after, passage.words).keys().sorted() == Set.of(expected).keys().sorted()
   }
 }

@@ -4,6 +4,7 @@ import ../reading/email { FixedRole, LineFix, LineId, Paste }
 import ../testing/helpers { reply_body, speakers_of }
 import ../writing/reply
 import ../writing/transcript
+import ./anchors
 import ./conversation
 import ./thread
 
@@ -64,5 +65,7 @@ test "any pile of scraps, with any corrections, can be untangled and written out
   picks = Map.of(turns, turn => (turn.passage, reply.Choice {}))
   expect reply_body(untangled, picks).is_empty() == turns.is_empty()
   expect transcript.write(untangled, speakers_of(untangled), turns).is_empty() == turns.is_empty()
-  for at, passage in untangled.passages { expect untangled.find_unmoved(passage.anchor) == at }
+  for at, passage in untangled.passages {
+    expect anchors.find_unmoved(untangled, passage.anchor) == at
+  }
 }

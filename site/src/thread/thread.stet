@@ -1,4 +1,5 @@
-// Untangles emails into messages and passages, and links each answer to what it answers.
+// Untangles emails into messages and passages, and links each answer to what it answers. Each
+// passage gets an anchor, by which anchors.stet finds it again in a later untangling.
 import json { Json }
 import ../reading/email { Email, LineId, are_same_emails }
 import ./doubts { Cause }
@@ -15,7 +16,7 @@ import ./spills
 import ./tokens { Tokens, parts_of }
 import ./traces { Span, Trace, trace_lines }
 import ./weave { Placed, are_from, positions }
-import ./word { Spot, Word }
+import ./word { Word }
 
 part proofs/thread
 
@@ -160,93 +161,6 @@ pub fn Thread.voices_around(self, email: Int, at: Int) -> List<Int> {
   }
 
   voices
-}
-
-// Follows the words to another speaker only if they have all gone there.
-pub fn Thread.find(self, anchor: Anchor) -> Int? {
-  @find_unmoved(anchor) else @find_unmoved(anchor.map(mark => Mark { ..mark, depth: none }))
-}
-
-// Goes by the first mark whose line is still speech, and still the same speaker's.
-pub fn Thread.find_unmoved(self, anchor: Anchor) -> Int? {
-  for mark in anchor {
-    email = @email_of(mark.line) else continue
-    line = @emails[email].lines.get(mark.line.line) else continue
-    if mark.depth is some(depth) and depth != line.depth { continue }
-
-    // A line that has been made code is one word.
-    passages = @traces[email][mark.line.line].passages
-    if (passages.get(mark.word) else passages.last()) is some(passage) { return passage }
-  }
-
-  none
-}
-
-// Returns the passages in which these words, from an earlier untangling, are shown now.
-pub fn Thread.passages_with(self, words: [Word]) -> Set<Int> {
-  var found = Set<Int>()
-  for word in words {
-    passages = @traces[@email_of(word.spot.line) else continue][word.spot.line.line].passages
-
-    // Repairing a line can turn it from code into prose, or the other way.
-    if word.is_code {
-      for passage in passages { found.add(passage) }
-    } else if (passages.get(word.spot.word) else passages.last()) is some(passage) {
-      found.add(passage)
-    }
-  }
-
-  found
-}
-
-// Maps the position of each shown word to where the first email outside this paste has a copy of
-// it.
-pub fn Thread.copies_outside(self, paste: Int) -> Map<Int, List<Spot>> {
-  var found = Map<Int, List<Spot>>()
-  for number, email in @emails {
-    if email.paste == paste { continue }
-    for at, trace in @traces[number] {
-      markers = if email.lines[at].damage is some(:refilled(all)) { all[..] } else { [] }
-      for word, span in trace.spans {
-        spot = Spot { line: email.line_id(at), word: word - markers.count(marker => marker < word) }
-        for position in span.start..span.end {
-          edit spots = found.get_or_insert(position, [])
-          if spots.all(other => other.line == email.line_id(other.line.line)) { spots.push(spot) }
-        }
-      }
-    }
-  }
-
-  found
-}
-
-// Adds the marks that an anchor's passages have now. The old ones stay first, so that undoing a
-// change puts a choice back where it was.
-pub fn Thread.secure_passage(self, anchor: Anchor) -> Anchor {
-  found = anchor.filter_map(mark => @find_unmoved([mark]))
-  @extend(anchor, if found.is_empty() and @find(anchor) is some(moved) { [moved] } else { found })
-}
-
-// Returns the message that a name was given to. One that was given to a quotation in doubt
-// never passes to its host, even if another copy shows that the two are one.
-pub fn Thread.find_message(self, anchor: Anchor, is_quotation: Bool = false) -> Int? {
-  if not is_quotation { return @host_of(try @find_unmoved(anchor)) }
-  found = anchor.filter_map(mark => @find_unmoved([mark]))
-  @passages[try found.first_where(at => @message_of(at).host is not none)].message
-}
-
-// Adds the marks of every passage in an anchor's message.
-pub fn Thread.secure_message(self, anchor: Anchor, is_quotation: Bool = false) -> Anchor {
-  message = @find_message(anchor, is_quotation: is_quotation) else return anchor
-  everything = List.filled_by(@passages.size, at => Int(at))
-  @extend(
-    anchor,
-    everything.filter(at => @passages[at].message == message or @host_of(at) == message),
-  )
-}
-
-fn Thread.extend(self, anchor: Anchor, passages: List<Int>) -> Anchor {
-  Set.of(anchor + Set.of(passages).keys().flat_map(at => copy @passages[at].anchor)).keys()
 }
 
 fn find_places(woven: [Woven]) -> Map<Int, Place> {

@@ -1,4 +1,5 @@
 import ../testing/helpers { read_emails }
+import ./anchors
 
 fn outline(texts: List<Text>) -> List<(Text, Link)> {
   untangle(read_emails(texts)).passages.map(passage => {
@@ -46,7 +47,7 @@ test "a passage knows how often it was quoted, and is found from any copy" {
   thread = untangle(read_emails(["> {text}\nb", text, "> {text}\nc"]))
   passage = thread.passages[0]
   expect passage.times_quoted == 2 and passage.anchor.size == 3
-  for spot in passage.anchor { expect thread.find([spot]) == 0 }
+  for spot in passage.anchor { expect anchors.find_passage(thread, [spot]) == 0 }
   expect thread.traces.map(lines => lines[0].is_repeat) == [true, false, true]
 }
 

@@ -3,6 +3,7 @@ import widgets/combobox
 import widgets/dialog
 import ../desk/cast
 import ../desk/inbox
+import ../thread/anchors
 import ../thread/thread { Anchor }
 import ../writing/blocks { excerpt }
 import ./speech { Face }
@@ -13,7 +14,7 @@ var asking: Anchor? = none
 pub fn ask_about(passage: Int) { @asking = inbox.thread.passages[passage].anchor }
 
 pub view SpeakerDialog() {
-  if @asking is some(anchor) and inbox.thread.find(anchor) is some(passage) {
+  if @asking is some(anchor) and anchors.find_passage(inbox.thread, anchor) is some(passage) {
     <Question passage={passage}/>
   }
 }

@@ -1,23 +1,21 @@
 // Finds the words whose name is in doubt because of where they stand, unless another copy settles
 // it.
 import ../reading/email { Email }
+import ./causes { Cause }
 import ./groups { Groups }
 import ./layers { Corpus }
 import ./messages { Message, Woven }
 import ./repeats { Repeats }
 import ./rivals
-import ./speakers { Doubt }
 import ./tokens { is_elision }
 import ./weave { Placed }
 
-// Why a quotation's name is in doubt, and the quoter's word that it's under, as that is shown.
-pub data Cause { doubt: Doubt, under: Int }
-
-// Has the cause for each shown word of a quotation that's in doubt.
+// Has the cause for each shown word of a quotation that's in doubt. The quoter's word in it is the
+// copy that's shown.
 pub fn find_quotations(corpus: Corpus, groups: Groups, repeats: Repeats) -> Map<Int, Cause> {
   var quotations = Map<Int, Int>()
   for at, fragment in corpus.fragments {
-    if fragment.doubted_under() is none { continue }
+    if not fragment.is_doubtful() { continue }
     for word in shown_for(corpus, repeats, at) {
       is_same_message =
         groups.group_of[corpus.layer_of_word(word)] == groups.group_of[fragment.layer]
@@ -37,10 +35,9 @@ pub fn find_quotations(corpus: Corpus, groups: Groups, repeats: Repeats) -> Map<
 
   var causes = Map<Int, Cause>()
   for word, quotation in quotations {
-    fragment = corpus.fragments[quotation]
-    if not settled.has(word) and fragment.doubted_under() is some(under) {
-      doubt: Doubt = if fragment.colon is none { :either } else { :colon }
-      causes[word] = Cause { doubt, under: repeats.origins[under] }
+    if not settled.has(word) {
+      cause = corpus.fragments[quotation].causes[0]
+      causes[word] = Cause { ..cause, under: repeats.origins[cause.under] }
     }
   }
 
@@ -61,8 +58,7 @@ pub fn edges(words: [Placed], causes: Map<Int, Cause>) -> Set<Int> {
 fn settles(corpus: Corpus, groups: Groups, witness: Int, quotation: Int) -> Bool {
   (ours, theirs) = (corpus.fragments[quotation], corpus.fragments[witness])
   layer = corpus.layers[theirs.layer]
-  if theirs.doubted_under() is not none
-      or groups.group_of[theirs.layer] != groups.group_of[ours.layer] {
+  if theirs.is_doubtful() or groups.group_of[theirs.layer] != groups.group_of[ours.layer] {
     return false
   }
 
@@ -71,7 +67,7 @@ fn settles(corpus: Corpus, groups: Groups, witness: Int, quotation: Int) -> Bool
   if layer.is_original() { return true }
 
   // Someone who quotes her email and cuts what raised the doubt knows no more than we do.
-  writer = corpus.layer_of_word(ours.doubted_under() else return false)
+  writer = corpus.layer_of_word(ours.causes[0].under)
   is_relayed = rivals.is_relayed(corpus, theirs.layer, ours)
     or (layer.email != corpus.layers[writer].email
       and groups.is_inside(corpus, theirs.layer, writer))

@@ -10,7 +10,7 @@ import ./versions
 // Anything shorter could be a coincidence. What's under a colon is likely to be from elsewhere, so
 // it only has to be more than a stock phrase.
 fn min_echo_size(fragment: Fragment) -> Int {
-  if fragment.colon is none { 8 } else { stock_phrase_size + 1 }
+  if fragment.has_doubt(:colon) { stock_phrase_size + 1 } else { 8 }
 }
 
 // Maps each fragment that's an echo to the token where its source starts. Following the sources
@@ -134,8 +134,8 @@ fn could_be_source(corpus: Corpus, tokens: Tokens, groups: Groups, echo: Int, so
   if groups.is_quoted_by(corpus, source_layer, layer) { return true }
 
   // A name that's in doubt gives way to someone else's that isn't.
-  if corpus.fragments[echo].colon is not none
-      and corpus.fragments[source].doubted_under() is none
+  if corpus.fragments[echo].has_doubt(:colon)
+      and not corpus.fragments[source].is_doubtful()
       and not groups.of(layer).shares_person(groups.of(source_layer))
       and corpus.layers[source_layer].credit is some(credit)
       and not credit.is_guess {

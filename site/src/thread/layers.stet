@@ -5,6 +5,8 @@ import ../reading/credit { Credit, nobody }
 import ../reading/email { Email }
 import ../reading/line { Line }
 import ../reading/signatures { signed_name }
+import ./causes { Cause, Watch }
+import ./speakers { Doubt }
 import ./speech { said_above, said_by, said_in, said_on }
 import ./word { Opening, Word, words_of }
 
@@ -24,14 +26,13 @@ pub data Layer {
 pub fn Layer.is_original(self) -> Bool { @depth == 0 }
 
 // A run of a layer's words that nothing interrupts. `follows` is the word just above it, if that's
-// one that it answers, or one that cites it. If it's in a quotation that stands under a word such
-// as "boot:", then `colon` is that word, and the layer's credit may not be meant for it. Nor may
-// it if the quoter has quoted two people and then answered, and `resumes` is that answer's last
-// word.
-pub data Fragment { layer: Int, start: Int, end: Int, follows: Int?, colon: Int?, resumes: Int? }
+// one that it answers, or one that cites it. `causes` are the reasons why the layer's credit may
+// not be meant for it, and the first is the one that the reader is told.
+pub data Fragment { layer: Int, start: Int, end: Int, follows: Int?, causes: List<Cause> }
 
-// Returns the quoter's word above the fragment, if that puts its name in doubt.
-pub fn Fragment.doubted_under(self) -> Int? { @colon else @resumes }
+pub fn Fragment.is_doubtful(self) -> Bool { not @causes.is_empty() }
+
+pub fn Fragment.has_doubt(self, doubt: Doubt) -> Bool { @causes.any(cause => cause.doubt == doubt) }
 
 // Words, fragments and layers refer to each other by their positions in these lists.
 pub data Corpus {
@@ -98,6 +99,7 @@ pub fn Corpus.voices_of(self, layer: Int) -> List<Int> {
 }
 
 // `moves` maps the first words of some paragraphs to the layers that they're now known to be in.
+// Those paragraphs no longer have rivals.
 pub fn Corpus.move_paragraphs(edit self, moves: Map<Int, Int>) {
   claim identical(@words, old @words)
 
@@ -109,13 +111,13 @@ pub fn Corpus.move_paragraphs(edit self, moves: Map<Int, Int>) {
         start,
         end,
         follows: if i == 0 { fragment.follows } else { none },
-        colon: fragment.colon,
-        resumes: if moves.has(start) { none } else { fragment.resumes },
+        causes: fragment.causes.filter(cause => cause.doubt != :rivals or not moves.has(start)),
       }
 
       if i > 0
           and edit parts.last() is some(last)
-          and (last.layer, last.resumes) == (part.layer, part.resumes) {
+          and last.layer == part.layer
+          and last.causes == part.causes {
         last.end = end
       } else {
         parts.push(part)
@@ -141,19 +143,6 @@ const citing_endings: List<Text> = ["says:", "said:", "wrote:", "reads:", "state
 // A line that's shorter than this, and opens its paragraph, was ended on purpose.
 const short_line = 30
 
-// A word that ends a line at `depth` with a colon. It covers what's quoted under it, as far down as
-// `deepest`. Anything deeper has had an attribution since.
-data Colon { word: Int, depth: Int, deepest: Int = Int.max_value() }
-
-// The writer at `depth` has gone on to quote a second person. `answer` is her last word since then,
-// and covers what's quoted under it as a colon does.
-data Switch {
-  depth: Int,
-  has_quoted: Bool = false,
-  answer: Int? = none,
-  deepest: Int = Int.max_value(),
-}
-
 // The state of a walk down one email.
 type Walk {
   email: Int,
@@ -161,10 +150,7 @@ type Walk {
   open: List<Int>,
   // What `open` was before each citation that's under way, and the depth of the line that cited it.
   suspended: List<(Int, List<Int>)> = [],
-  // The colons whose writers haven't spoken again.
-  colons: List<Colon> = [],
-  // The shallowest comes first.
-  switches: List<Switch> = [],
+  watch: Watch = Watch(),
   last_speech: Int? = none,
   is_interrupted: Bool = true,
 }
@@ -208,12 +194,18 @@ fn Walk.read(edit self, edit corpus: Corpus, email: Email, at: Int) {
     @open = (@suspended.pop() else break).1
   }
 
-  @follow_colons(email.lines, at, corpus.words.size - 1)
+  if not @is_interrupted
+      and @last_speech is some(last)
+      and is_under_colon(email.lines[last], line) {
+    @watch.note_colon(email.lines[last].depth, corpus.words.size - 1)
+  }
+
   if line.is_speech() { return @read_speech(edit corpus, email, at) }
   @reach(edit corpus, line.depth)
   @is_interrupted = true
   if line.credit is some(credit) {
-    @note_attribution(corpus, line.depth, credit)
+    is_second_person = @has_quoted_another(corpus, line.depth, credit)
+    @watch.note_attribution(line.depth, is_second_person)
     @open.truncate(line.depth + 1)
     @open_layer(edit corpus, if credit.person.name == nobody { none } else { credit })
     @last_speech = none
@@ -230,6 +222,7 @@ fn Walk.read_speech(edit self, edit corpus: Corpus, email: Email, at: Int) {
   claim said_by(corpus.words) == said_by(old corpus.words) + said_on(email, at)
 
   line = email.lines[at]
+  @watch.start_speech(line.depth)
   above = @last_speech.map(last => email.lines[last].depth)
   is_cited = @last_speech is some(last) and cites(email.lines[last], line)
   if is_cited { @open_citation(edit corpus, line.depth) }
@@ -247,20 +240,18 @@ fn Walk.read_speech(edit self, edit corpus: Corpus, email: Email, at: Int) {
     is_linked = is_cited or (above else 0) > line.depth
     follows: Int? = if is_linked { corpus.words.size - 1 } else { none }
     (layer, start) = (@open[line.depth], corpus.words.size)
-    could_be_others = not corpus.layers[layer].is_cited
-    corpus.add_fragment(Fragment {
-      layer,
-      start,
-      end: start,
-      follows,
-      colon: if could_be_others { @colon_over(line.depth) } else { none },
-      resumes: if could_be_others { @answer_over(line.depth) } else { none },
-    })
+    causes: List<Cause> = if corpus.layers[layer].is_cited {
+      []
+    } else {
+      @watch.causes_over(line.depth)
+    }
+
+    corpus.add_fragment(Fragment { layer, start, end: start, follows, causes })
   }
 
   if line.damage is not none { corpus.layers[@open[line.depth]].is_rewrapped = true }
   corpus.add_words(words)
-  @note_speech(line.depth, corpus.words.size - 1)
+  @watch.end_speech(line.depth, corpus.words.size - 1)
   @last_speech = at
   @is_interrupted = false
 }
@@ -273,59 +264,23 @@ fn has_citing_ending(line: Line) -> Bool {
   citing_endings.any(ending => line.text.trim_end().ends_with(ending))
 }
 
-// Brings `colons` up to date for a line that isn't blank.
-fn Walk.follow_colons(edit self, lines: [Line], at: Int, last_word: Int) {
-  line = lines[at]
-  if not @is_interrupted
-      and @last_speech is some(last)
-      and line.depth > lines[last].depth
-      and [":", "："].any(colon => unicode.trim(lines[last].text).ends_with(colon))
-      and not has_citing_ending(lines[last]) {
-    @colons.push(Colon { word: last_word, depth: lines[last].depth })
-  }
-
-  if line.is_speech() {
-    @colons.retain(colon => colon.depth != line.depth)
-  } else if line.credit is not none {
-    @colons.retain(colon => colon.depth < line.depth)
-    for edit colon in @colons { colon.deepest = min(colon.deepest, line.depth) }
-  }
+fn is_under_colon(above: Line, line: Line) -> Bool {
+  line.depth > above.depth
+    and [":", "："].any(colon => unicode.trim(above.text).ends_with(colon))
+    and not has_citing_ending(above)
 }
 
-fn Walk.colon_over(self, depth: Int) -> Int? {
-  @colons.filter(colon => colon.depth < depth <= colon.deepest).max_by(colon => colon.depth)?.word
-}
-
-// Brings `switches` up to date for an attribution at `depth`, before its layer is opened.
-fn Walk.note_attribution(edit self, corpus: Corpus, depth: Int, credit: Credit) {
+// Whether the writer at `depth` has been quoting someone other than the person whom she now
+// credits. What's under a colon isn't a person.
+fn Walk.has_quoted_another(self, corpus: Corpus, depth: Int, credit: Credit) -> Bool {
   earlier = @open[depth + 1..]
   has_quoted = earlier.any(layer => {
-    corpus.layers[layer].fragments.any(at => corpus.fragments[at].colon is none)
+    corpus.layers[layer].fragments.any(at => not corpus.fragments[at].has_doubt(:colon))
   })
 
-  is_same_person = has_quoted
-    and corpus.layers[earlier[0]].credit is some(other)
-    and other.person.could_be(credit.person)
-  has_switched =
-    (has_quoted and not is_same_person) or @switches.any(switch => switch.depth == depth)
-  @switches.retain(switch => switch.depth < depth)
-  for edit switch in @switches { switch.deepest = min(switch.deepest, depth) }
-  if has_switched { @switches.push(Switch { depth }) }
-}
-
-fn Walk.note_speech(edit self, depth: Int, last_word: Int) {
-  for edit switch in @switches {
-    if depth > switch.depth { switch.has_quoted = true }
-    if depth == switch.depth and switch.has_quoted {
-      switch = Switch { depth, has_quoted: true, answer: last_word }
-    }
-  }
-}
-
-fn Walk.answer_over(self, depth: Int) -> Int? {
-  @switches.last_where(switch => {
-    switch.answer is not none and switch.depth < depth <= switch.deepest
-  })?.answer
+  has_quoted
+    and not (corpus.layers[earlier[0]].credit is some(other)
+      and other.person.could_be(credit.person))
 }
 
 fn Walk.open_citation(edit self, edit corpus: Corpus, depth: Int) {
@@ -351,7 +306,7 @@ fn Walk.open_layer(edit self, edit corpus: Corpus, credit: Credit?, is_cited: Bo
   @open.push(corpus.layers.size - 1)
 }
 
-fn Corpus.add_fragment(edit self, fragment: Fragment) {
+fn Corpus.add_fragment(edit self, take fragment: Fragment) {
   @layers[fragment.layer].fragments.push(@fragments.size)
   @fragments.push(fragment)
 }

@@ -39,10 +39,10 @@ pub fn settle(edit corpus: Corpus, tokens: Tokens) {
 // Has a finding for the first word of each paragraph that's settled.
 fn find(corpus: Corpus, tokens: Tokens) -> Map<Int, Finding> {
   var findings = Map<Int, Finding>()
-  if corpus.fragments.all(fragment => fragment.resumes is none) { return findings }
+  if not corpus.fragments.any(fragment => fragment.has_doubt(:rivals)) { return findings }
   var search = Search(corpus, tokens)
   for at, fragment in corpus.fragments {
-    if fragment.resumes is none { continue }
+    if not fragment.has_doubt(:rivals) { continue }
     var found = Map<Int, List<Finding>>(), totals = Map<Int, Int>()
     for (start, end) in corpus.paragraphs_of(at) {
       found[start] = search.findings(fragment, tokens.of_words(start, end))
@@ -66,7 +66,7 @@ fn find(corpus: Corpus, tokens: Tokens) -> Map<Int, Finding> {
 fn Search.new(corpus: Corpus, tokens: Tokens) -> Search {
   var search = Search { corpus, tokens }
   for at, fragment in corpus.fragments {
-    if fragment.resumes is none { continue }
+    if not fragment.has_doubt(:rivals) { continue }
     ids = tokens.of_fragment(corpus, at)
     for start in 0..=ids.size - shingle_size { search.shingles[shingle(ids, start)] = [] }
   }
@@ -75,7 +75,7 @@ fn Search.new(corpus: Corpus, tokens: Tokens) -> Search {
     // A quotation that names nobody shows nothing.
     if layer.credit is none and not layer.is_original() { continue }
     for at in layer.fragments {
-      if corpus.fragments[at].doubted_under() is none { search.add_witness(number, at) }
+      if not corpus.fragments[at].is_doubtful() { search.add_witness(number, at) }
     }
   }
 
@@ -133,7 +133,8 @@ fn Search.is_telling(self, overlap: Overlap) -> Bool {
 
 // Someone who quotes the writer's email and cuts what raised the doubt knows no more than we do.
 pub fn is_relayed(corpus: Corpus, witness: Int, fragment: Fragment) -> Bool {
-  writer = corpus.layers[corpus.layer_of_word(fragment.resumes else return false)]
+  cause = fragment.causes.first_where(each => each.doubt == :rivals) else return false
+  writer = corpus.layers[corpus.layer_of_word(cause.under)]
   depth = corpus.layers[witness].depth - (corpus.layers[fragment.layer].depth - writer.depth)
   depth > 0
     and corpus.layers[witness].email != writer.email
@@ -153,7 +154,7 @@ fn Search.find_rival(self, layer: Int, witness: Int) -> Int? {
     if rival.credit is some(ours) and @corpus.layers[witness].credit is some(theirs) {
       if ours.person.could_be(theirs.person) { return at }
     } else if rival.fragments.first() is some(first)
-        and @corpus.fragments[first].doubted_under() is none
+        and not @corpus.fragments[first].is_doubtful()
         and @tokens.has_paragraphs_of(@corpus, witness, first) {
       return at
     }

@@ -2,14 +2,14 @@
 import ../reading/person { Person }
 
 // Words may be someone else's if they're under the attribution that's the `opening` of an email
-// with no markers, are quoted under a `colon`, or could be from `either` of the people who are
-// quoted above them.
-pub type Doubt = opening | colon | either
+// with no markers, are quoted under a `colon`, or could be from any of the `rivals` who are quoted
+// above them.
+pub type Doubt = opening | colon | rivals
 
 pub table basis_of(doubt: Doubt) -> Basis {
   :opening => :opening
   :colon   => :colon
-  :either  => :either
+  :rivals  => :rivals
 }
 
 // `credited` has each different name that an attribution line gives. It's a guess if no copy that
@@ -37,7 +37,7 @@ pub table Basis | is_doubtful: Bool {
   unmarked      | true
   opening       | true
   colon         | true
-  either        | true
+  rivals        | true
   signature     | true
   disputed      | true
   unknown       | true

@@ -2,7 +2,8 @@
 // passage gets an anchor, by which anchors.stet finds it again in a later untangling.
 import json { Json }
 import ../reading/email { Email, LineId, are_same_emails }
-import ./doubts { Cause }
+import ./causes { Cause }
+import ./doubts
 import ./grouping
 import ./groups { Groups }
 import ./layers { Corpus }

@@ -82,7 +82,7 @@ pub fn reason(passage: Int) -> Text {
     :opening =>
       "The email opens with an attribution and has no markers, so this may be a quotation."
     :colon => "It's quoted under a line that ends in a colon, so it may be from somewhere else."
-    :either => "It has no attribution of its own, and more than one person is quoted above it."
+    :rivals => "It has no attribution of its own, and more than one person is quoted above it."
     :signature => "Only a signature suggests this name."
     :disputed => "The emails disagree: {message.evidence.credited.join(" or ")}."
     :unknown => match message.source {

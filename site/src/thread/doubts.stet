@@ -5,8 +5,8 @@ import ./causes { Cause }
 import ./groups { Groups }
 import ./layers { Corpus }
 import ./messages { Message, Woven }
+import ./relays { is_relayed }
 import ./repeats { Repeats }
-import ./rivals
 import ./tokens { is_elision }
 import ./weave { Placed }
 
@@ -65,13 +65,9 @@ fn settles(corpus: Corpus, groups: Groups, witness: Int, quotation: Int) -> Bool
   // A writer may go through her log again, a line at a time.
   if theirs.layer == ours.layer { return witness < quotation }
   if layer.is_original() { return true }
-
-  // Someone who quotes her email and cuts what raised the doubt knows no more than we do.
-  writer = corpus.layer_of_word(ours.causes[0].under)
-  is_relayed = rivals.is_relayed(corpus, theirs.layer, ours)
-    or (layer.email != corpus.layers[writer].email
-      and groups.is_inside(corpus, theirs.layer, writer))
-  layer.credit is some(credit) and not credit.is_guess and not is_relayed
+  layer.credit is some(credit)
+    and not credit.is_guess
+    and not is_relayed(corpus, groups, theirs.layer, ours)
 }
 
 pub fn mark_openings(

@@ -3,6 +3,7 @@
 import ./layers { Corpus, Fragment, Layer }
 import ./overlaps { Overlap }
 import ./passages { starts_sentence }
+import ./relays { is_relayed_by_name }
 import ./tokens { Tokens, shingle, shingle_size }
 
 // The layer `witness` has `shared` tokens of a paragraph, and is by the same person as `rival`,
@@ -115,7 +116,7 @@ fn Search.findings(edit self, fragment: Fragment, ids: [Int]) -> List<Finding> {
   var found = List<Finding>()
   for witness, shared in counts {
     overlap = Overlap { copy_layer: layer, source: witness, shared, size: ids.size }
-    if not @is_telling(overlap) or is_relayed(@corpus, witness, fragment) { continue }
+    if not @is_telling(overlap) or is_relayed_by_name(@corpus, witness, fragment) { continue }
     if not @rivals.has((layer, witness)) { @rivals[(layer, witness)] = @find_rival(layer, witness) }
     found.push(Finding { witness, rival: @rivals[(layer, witness)] else continue, shared })
   }
@@ -129,18 +130,6 @@ fn Search.is_telling(self, overlap: Overlap) -> Bool {
     or overlap.is_suggestive(@corpus)
     or (not @corpus.layers[overlap.source].is_original()
       and overlap.shared == @tokens.layer_size(@corpus, overlap.source))
-}
-
-// Someone who quotes the writer's email and cuts what raised the doubt knows no more than we do.
-pub fn is_relayed(corpus: Corpus, witness: Int, fragment: Fragment) -> Bool {
-  cause = fragment.causes.first_where(each => each.doubt == :rivals) else return false
-  writer = corpus.layers[corpus.layer_of_word(cause.under)]
-  depth = corpus.layers[witness].depth - (corpus.layers[fragment.layer].depth - writer.depth)
-  depth > 0
-    and corpus.layers[witness].email != writer.email
-    and corpus.layers[corpus.voices_of(witness)[depth]].credit is some(quoter)
-    and writer.credit is some(credit)
-    and quoter.person.could_be(credit.person)
 }
 
 // Returns `layer`, or an earlier one at its depth, that's by the same person as `witness`. If a

@@ -17,19 +17,7 @@ live saved = storage.slot("speakers", List<Correction>())
 live rulings = Map.of(@saved.value.filter_map(resolve), each => copy each)
 
 // There's one for each message.
-pub live speakers = List.filled_by(inbox.thread.messages.size, at => {
-  message = inbox.thread.messages[at]
-
-  // A doubtful quotation has its host's name, even if that's a correction, but stays in doubt.
-  if not @rulings.has(at)
-      and message.host is some(host)
-      and @rulings.get(host) is some(ruling)
-      and message.evidence.doubt is some(doubt) {
-    return Speaker { ..speakers.decide(message.evidence, ruling), basis: speakers.basis_of(doubt) }
-  }
-
-  speakers.decide(message.evidence, copy @rulings.get(at))
-})
+pub live speakers = inbox.thread.speakers(@rulings)
 
 // The first passage of each message that has any words.
 pub live openings = inbox.thread.openings()

@@ -43,9 +43,7 @@ pub fn code_in(emails: [Email]) -> List<Text> {
 }
 
 // Gives each message's speaker, when the reader has corrected none.
-pub fn speakers_of(untangled: Thread) -> List<Speaker> {
-  untangled.messages.map(message => speakers.decide(message.evidence, none))
-}
+pub fn speakers_of(untangled: Thread) -> List<Speaker> { untangled.speakers(Map()) }
 
 pub fn text_of(passage: Passage) -> Text { passage.words.map(word => copy word.text).join(" ") }
 

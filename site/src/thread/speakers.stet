@@ -6,7 +6,7 @@ import ../reading/person { Person }
 // above them.
 pub type Doubt = opening | colon | rivals
 
-pub table basis_of(doubt: Doubt) -> Basis {
+table basis_of(doubt: Doubt) -> Basis {
   :opening => :opening
   :colon   => :colon
   :rivals  => :rivals
@@ -86,6 +86,24 @@ pub fn decide(evidence: Evidence, ruling: Ruling?) -> Speaker {
   } else {
     speaker
   }
+}
+
+// A quotation in doubt has the name of its host, which is the message that it was quoted as part
+// of. `host_ruling` is none for any other message.
+pub fn decide_with_host(evidence: Evidence, ruling: Ruling?, host_ruling: Ruling?) -> Speaker {
+  // The host's correction never overrules the message's own.
+  claim if ruling is not none or host_ruling is none { result == decide(evidence, ruling) }
+
+  // Otherwise it renames the quotation, which stays in doubt.
+  claim if ruling is none and evidence.doubt is not none {
+    result.basis.is_doubtful and if host_ruling is some(:named(name)) { result.name == name }
+  }
+
+  if ruling is none and host_ruling is not none and evidence.doubt is some(doubt) {
+    return Speaker { ..decide(evidence, host_ruling), basis: basis_of(doubt) }
+  }
+
+  decide(evidence, ruling)
 }
 
 fn weigh(evidence: Evidence) -> Speaker {

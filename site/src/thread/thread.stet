@@ -11,7 +11,7 @@ import ./messages { Message, Woven, are_faithful, times_placed }
 import ./passages
 import ./repeats { Repeats }
 import ./rivals
-import ./speakers { Evidence }
+import ./speakers { Evidence, Ruling, Speaker }
 import ./speech { Said, said, said_by, said_in }
 import ./spills
 import ./tokens { Tokens, parts_of }
@@ -121,6 +121,15 @@ pub fn Thread.message_of(self, passage: Int) -> read Message {
 // doubt.
 pub fn Thread.host_of(self, passage: Int) -> Int {
   @message_of(passage).host else @passages[passage].message
+}
+
+// There's one for each message. `rulings` has what the reader says about some of them.
+pub fn Thread.speakers(self, rulings: Map<Int, Ruling>) -> List<Speaker> {
+  List.filled_by(@messages.size, at => {
+    message = @messages[at]
+    host_ruling = if message.host is some(host) { copy rulings.get(host) } else { none }
+    speakers.decide_with_host(message.evidence, copy rulings.get(at), host_ruling)
+  })
 }
 
 // Whether another passage comes before this one in its host.

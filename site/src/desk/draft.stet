@@ -3,7 +3,6 @@ import json { Json }
 import storage
 import ../thread/anchors
 import ../thread/thread { Anchor }
-import ../thread/word { Word }
 import ../writing/frame as framing { Frame }
 import ../writing/pieces { Trim }
 import ../writing/reply { Choice }
@@ -13,16 +12,16 @@ import ./inbox
 import ./trims
 
 // An answer is kept while its passage isn't quoted, so that a stray click can't lose it.
-data Pick is Json { anchor: Anchor, is_quoted: Bool, answer: Text = "" }
+internal data Pick is Json { anchor: Anchor, is_quoted: Bool, answer: Text = "" }
 
-live saved = storage.slot("reply", List<Pick>())
+internal live saved = storage.slot("reply", List<Pick>())
 live saved_frame = storage.slot("frame", Frame {})
 live saved_width = storage.slot("width", "{default_width}")
 
 pub live typed_width = @saved_width.value
 pub live wrap_at = Setting.read(@typed_width)
 
-live picks = by_passage(@saved.value)
+internal live picks = by_passage(@saved.value)
 
 pub live ticked = Set.of(
   @picks.keys().filter(passage => @picks[passage].is_quoted and not trims.keeps_nothing(passage))
@@ -105,93 +104,12 @@ fn save(changed: [Pick]) {
   swap(stale, changed)
 }
 
-fn swap(stale: Set<Anchor>, changed: [Pick]) {
+// Replaces the picks that have these anchors.
+internal fn swap(stale: Set<Anchor>, changed: [Pick]) {
   @saved.change(all => {
     all.retain(pick => not stale.has(pick.anchor))
     all.extend(changed.filter(pick => pick.is_quoted or not pick.answer.is_empty()))
   })
-}
-
-// What's picked of one passage, with its kept words and the anchors of the saved picks that are on
-// it.
-pub type Held { pick: Pick, words: List<Word>, anchors: List<Anchor> }
-
-// Notes the picks before the thread changes, so that `spread` can follow their words afterward.
-// `leaving` is a paste that's about to be removed.
-pub fn hold(leaving: Int? = none) -> List<Held> {
-  var held = List<Held>()
-  if @saved.value.is_empty() { return held }
-  spans = inbox.thread.spans()
-  copies = leaving.map(paste => anchors.copies_outside(inbox.thread, paste)) else Map()
-  for found, all in @saved.value.group_by(pick => anchors.find_passage(inbox.thread, pick.anchor)) {
-    passage = found else continue
-    left_out = trims.left_out(passage)
-    var words = List<Word>()
-    for at, word in inbox.thread.passages[passage].words {
-      if left_out.has(at) { continue }
-      if word.spot.line.paste != leaving {
-        words.push(word)
-      } else if copies.get(spans[passage].start + at) is some(spots) {
-        for spot in spots { words.push(Word { ..word, spot }) }
-      }
-    }
-
-    held.push(Held {
-      pick: Pick { ..@picks[passage], anchor: inbox.thread.passages[passage].anchor },
-      words,
-      anchors: all.map(pick => copy pick.anchor),
-    })
-  }
-
-  held
-}
-
-// Whether the passage was picked as it stands, and not as one of several that have since been
-// joined.
-pub fn Held.is_whole(self) -> Bool { @anchors == [@pick.anchor] }
-
-// Where a passage has been cut, each part with a kept word gets the tick, and the last gets the
-// answer.
-// That's the last in the conversation, or with `by_words` the one with the last word.
-pub fn spread(held: [Held], by_words: Bool = false) {
-  var stale = Set<Anchor>(), fresh = List<Pick>()
-  for each in held {
-    found = anchors.passages_with(inbox.thread, each.words)
-    if found.size == 1
-        and each.anchors.all(anchor => anchors.find_passage(inbox.thread, anchor) == found.keys()[0]) {
-      continue
-    }
-
-    parts = if by_words {
-      found.keys()
-    } else {
-      inbox.turns.map(turn => turn.passage).filter(passage => found.has(passage))
-    }
-
-    for at, part in parts {
-      fresh.push(Pick {
-        anchor: inbox.thread.passages[part].anchor,
-        is_quoted: each.pick.is_quoted,
-        answer: if at == parts.size - 1 { each.pick.answer } else { "" },
-      })
-
-      for anchor in each.anchors { stale.add(anchor) }
-    }
-  }
-
-  if not stale.is_empty() { swap(stale, fresh) }
-}
-
-// Makes a correction or a removal, which can move quoted words into a passage that isn't ticked.
-// They stay quoted, but don't bring the rest of it along, so undoing the change leaves no tick
-// there.
-pub fn keep_through(change: fn(), leaving: Int? = none) {
-  held = hold(leaving: leaving).filter(each => each.pick.is_quoted)
-  quoted = trims.note_quoted()
-  change()
-  still_ticked = copy @ticked
-  spread(held, by_words: true)
-  trims.keep_only(@ticked.keys().filter(passage => not still_ticked.has(passage)), quoted)
 }
 
 // Ties each pick to all that its passage has now, some of which may be about to go.

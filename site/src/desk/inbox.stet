@@ -4,9 +4,7 @@ import storage
 import ../reading/email { Email, LineFix, LineId, Paste }
 import ../thread/conversation
 import ../thread/thread as untangler
-import ./cast
-import ./draft
-import ./trims
+import ./changes { carry_choices }
 
 data Inbox is Json { pastes: List<Paste> = [], fixes: List<LineFix> = [], next_id: Int = 1 }
 
@@ -28,58 +26,41 @@ pub fn add(text: Str, is_file: Bool = false) fails Refusal {
   emails = email.read_all([Paste { id: 0, text, is_file }])
   if not emails.any(each => each.lines.any(line => line.is_speech())) { fail Refusal.no_text }
 
-  trims.secure()
-  held = draft.hold()
-  @saved.change(inbox => {
+  carry_choices(:addition, () => @saved.change(inbox => {
     inbox.pastes.push(Paste { id: inbox.next_id, text, is_file })
     inbox.next_id += 1
-  })
-
-  draft.spread(held)
-}
-
-// This comes before any change that can take words away from a passage.
-fn secure_choices() {
-  cast.secure()
-  draft.secure()
-  trims.secure()
+  }))
 }
 
 // Returns what was removed, unless another tab got there first.
 pub fn remove(id: Int) -> Paste? {
-  secure_choices()
   paste = copy @pastes.first_where(each => each.id == id)
-  draft.keep_through(
-    () => @saved.change(inbox => inbox.pastes.retain(each => each.id != id)),
-    leaving: id,
-  )
+  carry_choices(:removal(id), () => {
+    @saved.change(inbox => inbox.pastes.retain(each => each.id != id))
+  })
+
   paste
 }
 
-// A paste comes back with its old id, so the choices that were made about it apply again. Only
-// the picks that were made in the meantime are spread.
+// A paste comes back with its old id, so the choices that were made about it apply again.
 pub fn restore(paste: Paste) {
-  trims.secure()
-  held = draft.hold().filter(each => each.is_whole())
-  @saved.change(inbox => {
+  carry_choices(:restoration, () => @saved.change(inbox => {
     if inbox.pastes.any(other => other.id == paste.id or other.text == paste.text) { return }
     inbox.pastes.insert(inbox.pastes.partition_point(other => other.id < paste.id), paste)
-  })
-
-  draft.spread(held)
+  }))
 }
 
 pub fn fix(correction: LineFix) {
-  secure_choices()
-  draft.keep_through(() => @saved.change(inbox => {
+  carry_choices(:correction, () => @saved.change(inbox => {
     inbox.fixes.retain(other => other.at != correction.at)
     inbox.fixes.push(correction)
   }))
 }
 
 pub fn unfix(line: LineId) {
-  secure_choices()
-  draft.keep_through(() => @saved.change(inbox => inbox.fixes.retain(other => other.at != line)))
+  carry_choices(:correction, () => {
+    @saved.change(inbox => inbox.fixes.retain(other => other.at != line))
+  })
 }
 
 pub fn is_fixed(line: LineId) -> Bool { @saved.value.fixes.any(other => other.at == line) }

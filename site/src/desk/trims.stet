@@ -12,6 +12,8 @@ live saved_notes = storage.slot("notes", List<Note>())
 live cuts = cutter.find(inbox.thread, @sheets.value)
 live notes = noter.find(inbox.thread, @saved_notes.value)
 
+pub fn has_cuts(passage: Int) -> Bool { @cuts.has(passage) }
+
 pub fn left_out(passage: Int) -> Set<Int> { copy @cuts.get(passage) else Set() }
 
 pub fn notes_in(passage: Int) -> Map<Int, Text> { copy @notes.get(passage) else Map() }
@@ -30,23 +32,6 @@ pub fn set_left_out(passages: [Int], words: Set<Int>) {
   }
 
   @sheets.set(cutter.record(inbox.thread, @sheets.value, changed, draft.ticked, edited: passages))
-}
-
-// Notes which words are quoted now, for `keep_only`.
-pub fn note_quoted() -> List<Sheet> {
-  quoted = Map.of(draft.ticked.keys(), passage => (passage, left_out(passage)))
-  cutter.record(inbox.thread, [], quoted, draft.ticked)
-}
-
-// Trims these passages to the words that were quoted, unless they have cuts of their own.
-pub fn keep_only(passages: [Int], quoted: [Sheet]) {
-  if passages.is_empty() { return }
-  found = cutter.find(inbox.thread, quoted)
-  for passage in passages {
-    if not @cuts.has(passage) and found.get(passage) is some(others) and not others.is_empty() {
-      set_left_out([passage], others)
-    }
-  }
 }
 
 pub fn set_note(passage: Int, word: Int, text: Str) {

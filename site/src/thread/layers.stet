@@ -5,6 +5,7 @@ import ../reading/credit { Credit, nobody }
 import ../reading/email { Email }
 import ../reading/line { Line }
 import ../reading/signatures { signed_name }
+import ../reading/tags { is_pasted_tag }
 import ./causes { Cause, Watch }
 import ./speakers { Doubt }
 import ./speech { said_above, said_by, said_in, said_on }
@@ -326,12 +327,6 @@ fn opening_after(lines: [Line], above: Int, at: Int) -> Opening {
   opens_paragraph = above == 0 or not lines[above - 1].is_speech()
   is_meant = (opens_paragraph and lines[above].text.size < short_line)
     or is_list_item(lines[at].text)
-    or is_trailer(lines[at].text)
+    or is_pasted_tag(lines[at].text)
   if is_meant { :line } else { :space }
-}
-
-// As in "Reviewed-by: Ngozi Okafor".
-pub fn is_trailer(text: Str) -> Bool {
-  (name, some(_)) = text.cut_text(": ") else return false
-  not name.has(' ') and (name.ends_with("-by") or name is "Fixes" | "Link" | "Closes" | "Cc")
 }

@@ -2,8 +2,9 @@
 // however long it is, if another copy shows that its words carry straight on from there.
 import ../reading/email { Email, are_same_emails }
 import ../reading/line { Line, Role }
+import ../reading/tags { is_pasted_tag }
 import ./groups { Groups }
-import ./layers { Corpus, is_trailer }
+import ./layers { Corpus }
 import ./tokens { Tokens }
 
 // This many tokens are enough to find a place in another copy.
@@ -164,7 +165,7 @@ fn Copies.is_witness(self, first: Int, theirs: Int, shared: Int) -> Bool {
 fn Copies.is_new_start(self, token: Int, alike: Int) -> Bool {
   word = @tokens.word_of[token]
   if @tokens.starts[word] != token or @corpus.words[word].spot.word != 0 { return false }
-  is_trailer(@line_of(word).text)
+  is_pasted_tag(@line_of(word).text)
     or @line_of(word).damage is not none
     or (@corpus.words[word].opening is :paragraph(_) and alike < landmark_size)
 }

@@ -1,4 +1,5 @@
 // Wraps what the reader types into her reply, at the width that she chose.
+import ../reading/tags { is_typed_tag, opens_with_tag }
 import ./typed { exact_lines }
 
 part proofs/wrapping
@@ -6,8 +7,6 @@ part proofs/wrapping
 pub type Width = Int where 50 <= it <= 120
 
 pub const default_width: Width = 76
-
-const tag_names: List<Text> = ["Fixes:", "Link:", "Closes:", "Cc:"]
 
 // What "Wrap at" holds. An empty field gives no width.
 pub data Setting { width: Width?, is_mistake: Bool = false }
@@ -81,7 +80,7 @@ fn wrap_line(line: Str, width: Width) -> List<Text> {
     result.all(row => is_settled(row, width))
   }
 
-  if is_tag(line) { return [line] }
+  if is_typed_tag(line) { return [line] }
   var rows = List<Text>(), rest = line
   while find_break(rest, width) is some(at) {
     invariant words_in(rows) + rest.bytes.word_list() == line.bytes.word_list()
@@ -95,14 +94,6 @@ fn wrap_line(line: Str, width: Width) -> List<Text> {
 
   rows.push(rest)
   rows
-}
-
-// Tools read a tag from one line.
-fn is_tag(line: Str) -> Bool {
-  claim result == opens_with_tag(line)
-
-  first_word = line.bytes[..line.bytes.find_where(byte => byte.is_space()) else line.size]
-  first_word.ends_with("-by:") or tag_names.any(name => line.starts_with(name))
 }
 
 // Finds the last break that fits, or else the first that there is. A line that fits needs none.
@@ -151,12 +142,4 @@ spec fn is_exempt(row: [u8], lines: [[u8]], exact: Set<Int>) -> Bool {
 
 spec fn stays_whole(line: [u8], width: Int) -> Bool {
   line.char_count() <= width or opens_with_tag(line)
-}
-
-spec fn opens_with_tag(line: [u8]) -> Bool {
-  line[..line.word_end(0)].ends_with("-by:")
-    or line.starts_with("Fixes:")
-    or line.starts_with("Link:")
-    or line.starts_with("Closes:")
-    or line.starts_with("Cc:")
 }

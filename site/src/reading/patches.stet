@@ -1,5 +1,6 @@
 // Marks the lines that are surely a patch's as code. It runs before the stages that set lines
 // aside, since a patch can hold anything that they look for. The fifth stage finds the other code.
+import ./cut_marks { opens_like_cut }
 import ./dividers { is_git_line }
 import ./fields { could_be_in_header }
 import ./line { Line }
@@ -64,7 +65,7 @@ fn mark_diffs(edit lines: [Line]) {
     } else if opens_patch(lines, at) or continues_patch(lines, at, hunk) {
       hunks[depth] = read_hunk(text) else hunk.past(text)
       lines[at].mark_as_patch()
-    } else if not is_elision(text) {
+    } else if not opens_like_cut(text) {
       hunks.swap_remove(depth)
     }
   }
@@ -100,7 +101,10 @@ fn removes_dash(lines: [Line], at: Int, hunk: Hunk) -> Bool {
   }
 
   if hunk == (Hunk { before: 1, after: 0 }) { return not is_version(below) }
-  below.is_blank() or could_follow_patch(below) or is_elision(below) or opens_patch(lines, at + 1)
+  below.is_blank()
+    or could_follow_patch(below)
+    or opens_like_cut(below)
+    or opens_patch(lines, at + 1)
 }
 
 // Reads "@@ -212,7 +212,9 @@". A count of one is left out.
@@ -129,10 +133,6 @@ fn neighbor(lines: [Line], at: Int, offset: Int) -> read Line? {
 pub fn is_hunk_line(text: Str) -> Bool { text.get(0) is some('+' | '-' | ' ' | '\t') }
 
 pub fn is_dashes(text: Str) -> Bool { text.trim_end() == "--" or text == "--\u{a0}" }
-
-fn is_elision(text: Str) -> Bool {
-  ["[", "<", "(", "..", "…"].any(start => text.starts_with(start))
-}
 
 // As in "2.43.0" or "2.39.5 (Apple Git-154)", which git puts below a patch.
 pub fn is_version(text: Str) -> Bool {

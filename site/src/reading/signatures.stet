@@ -1,6 +1,7 @@
 // The fourth stage, which sets aside signatures, sign-offs, lists' footers and marks such as
 // "[snip]".
 import ./code { paragraph_end }
+import ./cut_marks { CutLine }
 import ./line { Line, Role, are_intact }
 import ./patches { is_dashes, is_version }
 import ./person { looks_like_name }
@@ -49,17 +50,15 @@ pub fn mark(edit lines: [Line], first_names: [Text]) {
   }
 }
 
-// Dots by themselves could be part of what someone is saying, unless they touch a quotation.
+// A line of only dots is a cut mark if it touches a quotation.
 fn is_snip(lines: [Line], at: Int) -> Bool {
-  text = lines[at].text.trim()
-  inside = text.trim_chars(ascii_set("[]<>()-* ")).lower_ascii()
-  if inside is "snip" | "snipped" | "trimmed" | "cut" { return text.size > inside.size }
-  if inside is not "..." | ".." | "…" { return false }
+  found = CutLine.read(lines[at].text) else return false
+  if found == :certain { return true }
   neighbors = [
     lines[..at].last_where(line => line.role != :blank)?.depth,
     lines[at + 1..].first_where(line => line.role != :blank)?.depth,
   ]
-  text.starts_with("[") or neighbors.any(depth => (depth else 0) > lines[at].depth)
+  neighbors.any(depth => (depth else 0) > lines[at].depth)
 }
 
 fn signature_end(lines: [Line], start: Int) -> Int? {

@@ -1,5 +1,6 @@
 // Finds the words whose name is in doubt because of where they stand, unless another copy settles
 // it.
+import ../reading/cut_marks { is_cut_word }
 import ../reading/email { Email }
 import ./causes { Cause }
 import ./groups { Groups }
@@ -7,7 +8,6 @@ import ./layers { Corpus }
 import ./messages { Message, Woven }
 import ./relays { is_relayed }
 import ./repeats { Repeats }
-import ./tokens { is_elision }
 import ./weave { Placed }
 
 // Has the cause for each shown word of a quotation that's in doubt. The quoter's word in it is the
@@ -107,7 +107,7 @@ fn opens_unmarked(email: Email) -> Bool {
     and lines.first_where(line => line.is_speech() or line.role == :snip) is some(first)
     and first.is_speech()
     and first.depth == 0
-    and not is_elision(first.text.trim())
+    and not is_cut_word(first.text.trim())
     and lines.all(line => line.marked_depth == 0)
 }
 

@@ -1,6 +1,7 @@
 // The corpus as a row of numbers, in which the same text looks the same however it was wrapped,
 // indented or classified.
 import unicode
+import ../reading/cut_marks { is_cut_word }
 import ../reading/prose { is_quote_signs }
 import ./layers { Corpus }
 import ./word { Word }
@@ -30,9 +31,6 @@ spec fn is_row(starts: [Int], word_of: [Int]) -> Bool {
       0 <= word < starts.size - 1 and starts[word] <= token < starts[word + 1]
     }
 }
-
-// Quoters add and lose these, so they aren't compared.
-const elisions: List<Text> = ["[...]", "[..]", "[…]", "(...)", "...", "…", "[snip]", "<snip>"]
 
 pub fn Tokens.new(corpus: Corpus) -> Tokens {
   // So two tokens have the same id only if they're spelled alike.
@@ -123,16 +121,15 @@ pub fn parts_of(text: Str, is_code: Bool) -> List<Text> {
   unicode.words(text).filter(part => not is_mark(part, is_code)).map(part => straighten(part))
 }
 
+// Quoters add and lose these, so they aren't compared.
 fn is_mark(part: Str, is_code: Bool) -> Bool {
   claim if result {
     (not is_code and every byte in part.bytes { byte == '>' })
       or part is "[...]" | "[..]" | "[…]" | "(...)" | "..." | "…" | "[snip]" | "<snip>"
   }
 
-  (not is_code and is_quote_signs(part)) or is_elision(part)
+  (not is_code and is_quote_signs(part)) or is_cut_word(part)
 }
-
-pub fn is_elision(text: Str) -> Bool { elisions.has(text) }
 
 // Some programs curl the quotation marks in what they quote.
 fn straighten(text: Str) -> Text {

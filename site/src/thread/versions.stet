@@ -1,8 +1,9 @@
 // Tells two versions of a patch from two copies of one.
 import unicode
+import ../reading/cut_marks { is_cut_word }
 import ./groups { Group }
 import ./layers { Corpus }
-import ./tokens { Tokens, find_run, is_elision }
+import ./tokens { Tokens, find_run }
 import ./word { Word }
 
 // Where a line of code stands: on one side of a line with this text.
@@ -118,7 +119,7 @@ fn code_of(corpus: Corpus, group: Group) -> List<Int> {
 fn is_whole_line(word: Word) -> Bool {
   if not word.is_code { return false }
   parts = unicode.words(word.text)
-  not parts.is_empty() and not parts.any(is_elision)
+  not parts.is_empty() and not parts.any(is_cut_word)
 }
 
 fn text_of(corpus: Corpus, word: Int) -> Text { corpus.words[word].text.trim_end() }

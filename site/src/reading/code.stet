@@ -37,7 +37,12 @@ pub fn mark(edit lines: [Line]) {
 
 // Returns the line after the run of speech, at one depth, that begins at `start`.
 pub fn paragraph_end(lines: [Line], start: Int) -> Int {
-  size = lines[start..].find_where(line => not line.is_speech() or line.depth != lines[start].depth)
+  run_end(lines, start, line => line.is_speech())
+}
+
+// Returns the line after the run of those that belong, at one depth. A run has at least one line.
+fn run_end(lines: [Line], start: Int, belongs: fn(Line) -> Bool) -> Int {
+  size = lines[start..].find_where(line => not belongs(line) or line.depth != lines[start].depth)
   start + max(size else lines.size - start, 1)
 }
 
@@ -94,11 +99,7 @@ fn mark_paragraph(edit lines: [Line]) {
 fn mark_oopses(edit lines: [Line]) {
   var start = 0
   while start < lines.size {
-    size = lines[start..].find_where(line => {
-      line.role is not :prose | :code | :snip or line.depth != lines[start].depth
-    })
-
-    end = start + max(size else lines.size - start, 1)
+    end = run_end(lines, start, line => line.is_speech() or line.role == :snip)
     if lines[start..end].any(line => starts_with_any(line.text.trim_start(), oops_openers)) {
       for edit line in lines[start..end] { make_code(edit line) }
     }

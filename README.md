@@ -202,7 +202,8 @@ section above says otherwise.
 The page reads `>` quoting up to 200 layers deep, Outlook's quoted headers, and attributions in English and a
 few other languages. It doesn't read HTML-only email, or quoting by `|` or initials, and it doesn't rejoin a
 word that flowed text split. It reads an attached email as a quotation, and an attached patch as part of the
-message if that patch has git's header.
+message if that patch has git's header. An attached diff with no such header, or an HTML-only email in an
+mbox, is left out with no notice.
 
 A file of over 3 MB is refused. A megabyte of email takes two to five seconds, and up to twice that if another
 copy has to repair its wrapped lines, or it has dozens of versions of one patch.
@@ -215,6 +216,7 @@ copy has to repair its wrapped lines, or it has dozens of versions of one patch.
 
 **A file in 7bit or 8bit isn't always read in the charset that it names,** since any line that's valid as
 UTF-8 is taken for that. So iso-2022-jp in 7bit comes out garbled, unless it's a part of a multipart email.
+A short line in 8bit can too, as "谢谢" in gb2312 is shown as "лл".
 
 ### Where one email ends and the next begins
 
@@ -233,7 +235,8 @@ is `From HASH Mon Sep 17 00:00:00 2001`, which separates the patches of a series
   if the one above it ends with scissors.
 - If it opens with a header that has a Message-ID, it isn't split at one that has none, even in an mbox or a
   series. So paste such an email by itself. If the first header has no ID, or a quoted header has one, the
-  paste is still split at the quoted header, so open the file instead.
+  paste is still split at the quoted header, so open the file instead. The same goes for a patch's header
+  with no scissors, which then gives the sender's later words to the patch's author.
 - It isn't split at git's line unless it begins with that line, so paste a series by itself.
 - It isn't split at just a From and a Date above a quotation, unless they follow an mbox's separator. So a
   second email that has only those two fields, and begins with a quotation, is taken for part of the first.
@@ -241,6 +244,9 @@ is `From HASH Mon Sep 17 00:00:00 2001`, which separates the patches of a series
 **A From line that opens a paste is its header,** unless it has no address, no other field and more than five
 words after the colon, which makes it speech. So a shorter sentence that opens with "From:" is still taken for
 a name, and so is one with an address in it, or with a line such as "Note: …" directly below.
+
+**A field with a dot in its name ends the header,** unless the name opens with "X-". It and the fields below
+it are then shown as speech, so any Cc, Subject, Message-ID or encoding among them is ignored.
 
 ### Headers inside an email
 
@@ -263,6 +269,10 @@ patch's if it's under git's line or scissors, or if it has a subject that opens 
   depth and there's no attribution.
 
 **Any other header introduces a quotation,** as Outlook's does.
+- Prose can pass for one. "From: the user buffer" above "To: the bounce page" makes up a speaker, who gets the
+  words below with no sign of doubt.
+- A line such as Mutt's "End forwarded message" ends nothing, so the sender's words below it go to the writer
+  of the forwarded email, with no sign of doubt.
 
 ### Who wrote what
 
@@ -271,6 +281,9 @@ patch's if it's under git's line or scissors, or if it has a subject that opens 
   there, since "Plan B." above "Lee writes:" looks the same.
 - Where no marker shows that the words under it were quoted, they go to the person named, in doubt. Another
   copy can settle that.
+- An unusual end to its date, such as "[+0100]", "JST" or "Central European Standard Time", becomes part of
+  the name. That makes up a speaker, and the quotation can be shown twice. "a.m." does the same, or leaves the
+  attribution as prose.
 
 **An email with no markers that opens with an attribution keeps its words, but in doubt.** There's no doubt if
 a cut mark such as `[...]` comes first, or if another copy names the sender and has the first words as hers. A
@@ -278,6 +291,9 @@ copy that has them as someone else's leaves the doubt, and they're then usually 
 
 **One address is one person, unless the names have nothing in common.** So "Wei Wang" and "Wei Zhang" are
 taken for one if a bug tracker sends both. A first name stands for a full one unless their addresses differ.
+
+**One name is one person, even with different addresses.** So one Wei Wang's NAK of another reads as his
+answer to himself, and if both send an undated "Looks good.", only one is shown.
 
 ### Doubtful quotations
 
@@ -311,13 +327,24 @@ them wrote a paragraph, it's that person's, and appears once. Otherwise it stays
 
 ### Markers and wrapped lines
 
+**A `>` that opens a line is usually taken for a marker.**
+- So a writer's own line such as ">4096 on arm64." goes to the person quoted above, with no doubt and no sign.
+- A quoted line of a patch whose text starts with `>` can be shown twice, once as nobody's, if an answer
+  interrupts its hunk above it.
+- Where a program quotes with a bare `>` and no space, a patch's context can lose its indent and be run
+  together as prose. A line that opens with ">From " can be taken for the quoter's own answer.
+
 **A wrapped line that lost its markers goes back to its quotation,** however long it is, if another pasted
 copy has all of its words straight after the quoted ones.
 - So does an answer that happens to be those very words, unless it's a tag such as Acked-by.
 - With no other copy it's a guess, which is made only for up to three lines of at most 30 characters each,
-  whose first word would have taken the quoted line past column 68.
+  whose first word would have taken the quoted line past column 68. A short answer such as "why not" between
+  two quoted lines can fit that, and then goes to the quoted writer with no sign of doubt.
 
 ### Code and signatures
+
+**Lines that aren't recognized as code are run together as prose,** in the reply too. A line of code that's
+only dots and brackets, such as `...)`, is dropped as a cut mark if it's next to a quotation.
 
 **A patch is code from the start of its diff or hunk, and is never part of a signature.**
 - Words between a signature and a short patch go with the signature.
@@ -334,11 +361,19 @@ only a number and a link, such as `[2] https://example.org/b`.
   config's comments are prose, and so is a footnote with other words, or with no `://` in its link.
 - Under a signature's dashes, all of these go with the signature.
 
+**Whatever looks like a signature, a sign-off or a footer is left out,** and only Stages shows it.
+- That takes a P.S. under `-- ` and a name, and all that follows the first `--` in a short `grep` output.
+- It takes an answer that's just the first name of someone in the email, and "Thanks!" above "Rejected".
+- It takes a short paragraph that opens with "Sent from my", such as "Sent from my laptop, the packet arrives."
+
 **A changelog under two dashes is kept** if it opens with a version such as "v2", or with "Changes" or
 "Changelog". A short one that opens any other way goes as a signature. A signature that follows one with no
 dashes of its own is kept with it.
 
 ### Repeats and versions
+
+**Copies are compared by their words, which end at spaces.** So a quotation in Chinese isn't folded if it was
+trimmed or rewrapped, and is shown twice.
 
 **Words that are alike aren't always a repeat.**
 - A few words such as "Yes." can honestly occur twice, so they're folded only where their place or their
@@ -404,8 +439,8 @@ between them, or where the passage that it answers is quoted further up.
 ### When the emails change under your reply
 
 **Cuts and answers stay with their words,** for as long as some copy has them. If those words go, undoing the
-removal or the correction brings the cuts and answers back. Pasting a removed email again doesn't. Undoing a
-removal also puts your earlier ticks back as they were.
+removal or the correction brings the cuts and answers back. Pasting a removed email again doesn't, and the
+page doesn't warn you of that. Undoing a removal also puts your earlier ticks back as they were.
 
 **Whatever cuts a ticked passage, every part with a kept piece stays ticked,** and the passage's own answer
 goes under the last of them.
@@ -415,6 +450,12 @@ goes under the last of them.
 - If a correction or a removal moves some kept words into an unticked passage, only those are quoted.
 - A line of code can't be split. So if you make code of a line that's partly left out, all of it is left out
   until you bring it back or undo that. An answer from inside such a line goes under the line.
+
+**Some changes alter the reply in ways that nothing points out.**
+- If a new email adds a question to the end of an untrimmed passage, your answer moves under that question.
+- If a removal joins an unticked passage to a ticked one, an answer that you had taken out with it comes back.
+- Leaving a line out in Stages and then undoing that can leave the line in the reply, though you never ticked
+  it.
 
 ### Wrapping
 

@@ -153,6 +153,7 @@ doesn't cover what's wrongly taken for a header, a marker, an attribution or a s
 - It's proved that an answer under a sentence or a line comes straight after the word that it's tied to, and
   only if that's kept. A passage's own answer comes last. There's nothing else but attributions, markers,
   blank lines and `[...]`.
+- It's proved that a trim that's accepted does just what its button says, and leaves some word kept.
 - It's only tested that your ticks, cuts and answers stay with their words when you add or remove an email, or
   make or undo a correction. That can change what's quoted, so read the reply again afterward.
 - Adding opening or closing words is only tested, and so is keeping the rest of the reply whole when you do.
@@ -294,6 +295,9 @@ taken for one if a bug tracker sends both. A first name stands for a full one un
 
 **One name is one person, even with different addresses.** So one Wei Wang's NAK of another reads as his
 answer to himself, and if both send an undated "Looks good.", only one is shown.
+
+**A name that you correct covers its whole message,** even words that arrive later. So if you guess at a
+quotation's writer and then paste the email that it's from, your guess overrules its header, with no doubt.
 
 ### Doubtful quotations
 
@@ -441,6 +445,7 @@ between them, or where the passage that it answers is quoted further up.
 **Cuts and answers stay with their words,** for as long as some copy has them. If those words go, undoing the
 removal or the correction brings the cuts and answers back. Pasting a removed email again doesn't, and the
 page doesn't warn you of that. Undoing a removal also puts your earlier ticks back as they were.
+An answer follows its words if you give them all to someone else, but a corrected name doesn't.
 
 **Whatever cuts a ticked passage, every part with a kept piece stays ticked,** and the passage's own answer
 goes under the last of them.
@@ -475,6 +480,8 @@ columns, what you type isn't wrapped, and no long lines are reported. It's saved
 - A word, an attribution and a line of code are never split. Nor is a tag that you type, which is a line that
   opens with `Fixes:`, `Link:`, `Closes:`, `Cc:` or a word ending in `-by:`, in just those capitals and with
   no indent. A quoted tag is refilled like other prose, and counts as a tag only with a space after its colon.
+- Wrapping can make a tag. If a sentence of yours mentions "Reviewed-by:", that can land at the start of a
+  line, where a tool would take it as given.
 - The page says how many lines are over the width, whatever the reason. That stops no copy or download.
 
 **A line that you type goes out exactly** if it opens with `>`, even after an indent, or if it would be code
@@ -521,6 +528,8 @@ What an older version of the page saved still opens, with these differences:
   as a file if it ends with a line break.
 - Some emails that were once split at a header in their body are now read as one. Your ticks, answers and
   corrections below that header no longer apply.
+- An "X-" field with a dot in its name once ended the header. In an email that has one, your choices can
+  shift by a few lines.
 - An address that you removed from a reply in an older version stays out too, but that's only tested.
 
 ## Working on the code

@@ -1,6 +1,6 @@
 // What README.md shows a newcomer has to come out as it's shown there.
-import test_tabs
-import ./testing/pages { copy_conversation, copy_reply, open_with }
+import test_tabs { css }
+import ./testing/pages { copy_conversation, copy_reply, entries, open_with }
 
 const email = """
   From: Bo Chen <bo@example.org>
@@ -44,6 +44,7 @@ const reply = """
 
 test "README.md's email gives its conversation and its trimmed reply" with test_tabs {
   tab = open_with(email)
+  expect tab.texts(css(".summary")) == ["3 messages found in 1 email"]
   expect copy_conversation(tab) == conversation
 
   start = "It doesn't need one. I …"
@@ -52,5 +53,5 @@ test "README.md's email gives its conversation and its trimmed reply" with test_
   }
 
   tab.type("Answer: {start}", "Please test it on x86 first.")
-  expect copy_reply(tab) == reply
+  expect copy_reply(tab) == reply and entries(tab, "To") == ["Bo Chen <bo@example.org>"]
 }

@@ -21,7 +21,8 @@ data Held { pick: Pick, words: List<Word>, anchors: List<Anchor> }
 
 // `save` makes the change. The steps above it see the old thread, and those below see the new one.
 pub fn carry_choices(change: Change, save: fn()) {
-  // 1. Tie each choice to every line that has its words now, in case the one that it's on goes. Cuts
+  // 1. Tie each choice to every line that has its words now, in case the one that it's on goes.
+  //    Cuts
   // always need this, since it's how the words that are new to a passage are told from the rest.
   if change.can_take_words() {
     cast.secure()
@@ -134,7 +135,9 @@ fn keep_only(passages: [Int], quoted: [Sheet]) {
   if passages.is_empty() { return }
   found = cuts.find(inbox.thread, quoted)
   for passage in passages {
-    if not trims.has_cuts(passage) and found.get(passage) is some(others) and not others.is_empty() {
+    if not trims.has_cuts(passage)
+        and found.get(passage) is some(others)
+        and not others.is_empty() {
       trims.set_left_out([passage], others)
     }
   }

@@ -160,7 +160,7 @@ fn Copies.is_witness(self, first: Int, theirs: Int, shared: Int) -> Bool {
 }
 
 // Whether a line of the other copy starts at this token, and shows nothing about a spill. That's so
-// of a trailer, of a line that was itself repaired, and of a new paragraph that has too few tokens
+// of a tag, of a line that was itself repaired, and of a new paragraph that has too few tokens
 // `alike` to rule out chance.
 fn Copies.is_new_start(self, token: Int, alike: Int) -> Bool {
   word = @tokens.word_of[token]

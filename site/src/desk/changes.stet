@@ -22,8 +22,7 @@ data Held { pick: Pick, words: List<Word>, anchors: List<Anchor> }
 // `save` makes the change. The steps above it see the old thread, and those below see the new one.
 pub fn carry_choices(change: Change, save: fn()) {
   // 1. Tie each choice to every line that has its words now, in case the one that it's on goes.
-  //    Cuts
-  // always need this, since it's how the words that are new to a passage are told from the rest.
+  // Cuts always need this, since it's how a passage's new words are told from the rest.
   if change.can_take_words() {
     cast.secure()
     draft.secure()
